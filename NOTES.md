@@ -1,0 +1,21 @@
+# Notes
+
+## Open questions about the spec
+- **Where does the span end?** It's taken from the lower edge of the lowest populated bucket to the
+  lower edge of the highest, so one bucket alone has a span of 0. The true periods may be further
+  apart than that, and a probe with very wide buckets can clear an alarm by blurring the others.
+  Keep every probe's width well below the bound.
+- **Which width is the common one?** It's the widest among the probes' latest reports, since a
+  bucket can't be split. It narrows again when that probe goes back to a finer width.
+- **What makes a report late or a duplicate?** Each report has a sequence number, which its probe
+  has to keep raising across reconnects and restarts. A timestamp will do.
+- **Does a probe that has gone away still count?** Yes, since the spec sums over every probe. Its
+  latest report stays in the histogram until the monitor stops.
+
+## Rules that must always hold
+1. Each merged bucket holds the sum of that bucket over every probe's latest accepted report.
+2. A duplicated, late or refused report changes nothing.
+3. The alarm is raised exactly when the merged span exceeds the bound.
+4. Rebinning loses no count, and moves each to the bucket that contains its original lower edge.
+5. A percentile is always the lower edge of a populated bucket.
+6. A probe that stalls, disconnects or sends nonsense doesn't hold up the others.
