@@ -1,0 +1,27 @@
+pub fn histogram_of(width: Width, buckets: [(Picoseconds, Count)]) -> Histogram {
+  var histogram = Histogram(width)
+  for (edge, count) in buckets { histogram.record(edge, count) }
+  histogram
+}
+
+test "periods in one bucket add up, and a count of 0 populates nothing" {
+  histogram = histogram_of(10, [(100, 1), (109, 2), (110, 4), (500, 0)])
+  expect histogram.counts == Map.of_pairs([(100, 3), (110, 4)])
+  expect histogram.total == 7
+}
+
+test "rebinning to a multiple of the width joins neighbors" {
+  fine = histogram_of(5, [(95, 1), (100, 2), (105, 4), (110, 8)])
+  expect fine.rebinned(10) == histogram_of(10, [(90, 1), (100, 6), (110, 8)])
+  expect fine.rebinned(5) == fine
+}
+
+test "a bucket that straddles two coarser ones goes by its lower edge" {
+  expect histogram_of(4, [(8, 3), (12, 5)]).rebinned(10).counts == Map.of_pairs([(0, 3), (10, 5)])
+}
+
+test "the largest edge, count and width can be rebinned" {
+  top = Int.max_value()
+  expect histogram_of(1, [(top, top)]).rebinned(top) == histogram_of(top, [(top, top)])
+  expect histogram_of(1, [(top - 1, top)]).rebinned(top) == histogram_of(top, [(0, top)])
+}
