@@ -5,7 +5,7 @@ must not panic
 pub type Picoseconds = Int where it >= 0
 pub type Width = Int where it >= 1
 pub type Count = Int where it >= 0
-type Bucket = MapEntry<Picoseconds, Count>
+pub type Bucket = MapEntry<Picoseconds, Count>
 
 pub type Histogram {
   pub readonly width: Width,
@@ -76,4 +76,20 @@ pub fn Histogram.rebinned(self, width: Width) -> Histogram {
   }
 
   coarser
+}
+
+// The lower edges of the lowest and the highest populated buckets.
+pub data Extent { lowest: Picoseconds, highest: Picoseconds }
+
+pub fn Extent.span(self) -> Int { @highest - @lowest }
+
+pub fn Histogram.extent(self) -> Extent? {
+  claim (result is none) == @counts.is_empty()
+  claim if result is some(extent) {
+    @counts.has(extent.lowest) and @counts.has(extent.highest)
+      and every edge, _ in @counts { extent.lowest <= edge <= extent.highest }
+  }
+
+  edges = @counts.keys()
+  Extent { lowest: try edges.min(), highest: try edges.max() }
 }

@@ -1,8 +1,4 @@
-pub fn histogram_of(width: Width, buckets: [(Picoseconds, Count)]) -> Histogram {
-  var histogram = Histogram(width)
-  for (edge, count) in buckets { histogram.record(edge, count) }
-  histogram
-}
+import ./helpers { histogram_of }
 
 test "periods in one bucket add up, and a count of 0 populates nothing" {
   histogram = histogram_of(10, [(100, 1), (109, 2), (110, 4), (500, 0)])
@@ -24,4 +20,10 @@ test "the largest edge, count and width can be rebinned" {
   top = Int.max_value()
   expect histogram_of(1, [(top, top)]).rebinned(top) == histogram_of(top, [(top, top)])
   expect histogram_of(1, [(top - 1, top)]).rebinned(top) == histogram_of(top, [(0, top)])
+}
+
+test "the extent covers the populated buckets, in whatever order they came" {
+  expect histogram_of(5, [(100, 1), (900, 0), (120, 1), (85, 1)]).extent()?.span() == 35
+  expect histogram_of(5, [(100, 9)]).extent()?.span() == 0
+  expect Histogram(5).extent() is none
 }
