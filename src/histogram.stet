@@ -78,6 +78,59 @@ pub fn Histogram.rebinned(self, width: Width) -> Histogram {
   coarser
 }
 
+pub fn Histogram.add(edit self, other: Histogram) {
+  proved require other.width == @width and @has_room_for(other.total)
+  claim @width == old @width and @total == old @total + other.total
+  claim every edge: Int {
+    @count_at(edge) == (old self).count_at(edge) + other.count_at(edge)
+  }
+
+  buckets = other.counts.entry_list()
+  for at, bucket in buckets {
+    invariant @width == old @width and @total == old @total + buckets[..at].sum(each => each.value)
+    invariant every edge: Int {
+      @count_at(edge) == (old self).count_at(edge) + sum_at(buckets[..at], edge)
+    }
+
+    @record(bucket.key, bucket.value)
+  }
+}
+
+// Takes out a histogram that was added earlier.
+pub fn Histogram.subtract(edit self, other: Histogram) {
+  proved require every edge: Int { other.count_at(edge) <= @count_at(edge) }
+  claim @width == old @width and @total == old @total - other.total
+  claim every edge: Int {
+    @count_at(edge) == (old self).count_at(edge) - other.count_at(edge)
+  }
+
+  buckets = other.counts.entry_list()
+  for at, bucket in buckets {
+    invariant @width == old @width and @total == old @total - buckets[..at].sum(each => each.value)
+    invariant every edge: Int {
+      @count_at(edge) == (old self).count_at(edge) - sum_at(buckets[..at], edge)
+    }
+
+    @remove(bucket.key, bucket.value)
+  }
+}
+
+fn Histogram.remove(edit self, from: Picoseconds, count: Count) {
+  proved require 0 < count <= @count_at(from)
+  claim @width == old @width and @total == old @total - count
+  claim every edge: Int {
+    @count_at(edge) == (old self).count_at(edge) - if edge == from { count } else { 0 }
+  }
+
+  left = @counts[from] - count
+  if left == 0 { @counts.swap_remove(from) } else { @counts[from] = left }
+  @total -= count
+}
+
+spec fn sum_at(buckets: [Bucket], edge: Int) -> Int {
+  buckets.sum(bucket => if bucket.key == edge { bucket.value } else { 0 })
+}
+
 // The lower edges of the lowest and the highest populated buckets.
 pub data Extent { lowest: Picoseconds, highest: Picoseconds }
 
@@ -86,7 +139,8 @@ pub fn Extent.span(self) -> Int { @highest - @lowest }
 pub fn Histogram.extent(self) -> Extent? {
   claim (result is none) == @counts.is_empty()
   claim if result is some(extent) {
-    @counts.has(extent.lowest) and @counts.has(extent.highest)
+    @counts.has(extent.lowest)
+      and @counts.has(extent.highest)
       and every edge, _ in @counts { extent.lowest <= edge <= extent.highest }
   }
 

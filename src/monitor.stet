@@ -1,0 +1,131 @@
+// The latest report from each probe, and the histogram that merges them.
+must not panic
+
+import maps
+import ./histogram { Count, Histogram, Width }
+
+pub const max_probes = 256  // This is a quota on memory, since a probe is never forgotten.
+
+// Of two reports from one probe, the one with the higher sequence number is the later.
+pub data Report { probe: Text, sequence: Count, histogram: Histogram }
+
+pub type Verdict = accepted | duplicate | late(latest: Count) | refused(Refusal)
+
+pub table Refusal  | message: Str {
+  sequence_reused  | "a different report already has this sequence number"
+  too_many_probes  | "there are too many probes"
+  too_many_periods | "the merged counts would be too large"
+}
+
+type Reports = Map<Text, Report>
+
+pub type Monitor {
+  pub readonly latest: Reports = Map(),
+  pub readonly merged: Histogram = Histogram(1),
+}
+  claim is_common_width(@merged.width, @latest)
+  claim is_sum_of(@merged, @latest)
+
+// The common width is the widest that any probe uses.
+spec fn is_common_width(width: Width, reports: Reports) -> Bool {
+  (every _, report in reports { report.histogram.width <= width })
+    and (reports.is_empty() or any _, report in reports { report.histogram.width == width })
+}
+
+spec fn is_sum_of(merged: Histogram, reports: Reports) -> Bool {
+  merged.total == maps.sum(reports, report => report.histogram.total) and every edge: Int {
+    merged.count_at(edge)
+      == maps.sum(reports, report => report.histogram.count_within(edge, merged.width))
+  }
+}
+
+pub fn Monitor.new() -> Monitor { Monitor {} }
+
+fn Monitor.judge(self, report: Report) -> Verdict {
+  var other_periods = @merged.total
+  if @latest.get(report.probe) is some(previous) {
+    if report.sequence < previous.sequence { return :late(previous.sequence) }
+    if report.sequence == previous.sequence {
+      return if report.histogram == previous.histogram {
+        :duplicate
+      } else {
+        :refused(:sequence_reused)
+      }
+    }
+
+    other_periods -= previous.histogram.total
+  } else if @latest.size >= max_probes {
+    return :refused(:too_many_probes)
+  }
+
+  if report.histogram.total > Int.max_value() - other_periods { return :refused(:too_many_periods) }
+  :accepted
+}
+
+// An accepted report takes the place of its probe's previous one.
+pub fn Monitor.submit(edit self, report: Report) -> Verdict {
+  // A report is accepted exactly when it's its probe's newest, and there's room for it.
+  claim (result is :accepted) == match (old @latest).get(report.probe) {
+    some(previous) => report.sequence > previous.sequence
+      and old @merged.total - previous.histogram.total + report.histogram.total <= Int.max_value()
+    none => old @latest.size < max_probes
+      and old @merged.total + report.histogram.total <= Int.max_value()
+  }
+
+  claim if result is :accepted {
+    identical(@latest.get(report.probe), some(report))
+  } else {
+    identical(self, old self)
+  }
+
+  claim every probe: Text {
+    probe == report.probe or identical(@latest.get(probe), (old @latest).get(probe))
+  }
+
+  verdict = @judge(report)
+  if verdict is not :accepted { return verdict }
+
+  if @latest.get(report.probe) is some(previous) {
+    @merged.subtract(previous.histogram.rebinned(@merged.width))
+  }
+
+  @latest[report.probe] = report
+  width = common_width(@latest)
+  if width == @merged.width {
+    @merged.add(report.histogram.rebinned(width))
+  } else {
+    @merged = merge(@latest, width)
+  }
+
+  :accepted
+}
+
+fn common_width(reports: Reports) -> Width {
+  claim is_common_width(result, reports)
+
+  reports.map((_, report) => report.histogram.width).max() else 1
+}
+
+// This starts from the reports as they were sent. Rebinning the old merged histogram would misplace
+// counts whenever the new width isn't a multiple of the old one.
+fn merge(reports: Reports, width: Width) -> Histogram {
+  proved require is_common_width(width, reports)
+  proved require maps.sum(reports, report => report.histogram.total) <= Int.max_value()
+  claim result.width == width and is_sum_of(result, reports)
+
+  var merged = Histogram(width)
+  for _, report in reports {
+    invariant merged.width == width
+    invariant merged.total + _rest.entry_list().sum(each => each.value.histogram.total)
+      == maps.sum(reports, each => each.histogram.total)
+    invariant every edge: Int {
+      merged.count_at(edge)
+          + _rest.entry_list().sum(each => each.value.histogram.count_within(edge, width))
+        == maps.sum(reports, each => each.histogram.count_within(edge, width))
+    }
+
+    merged.add(report.histogram.rebinned(width))
+  }
+
+  merged
+}

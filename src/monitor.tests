@@ -1,0 +1,66 @@
+import ./helpers { expected_counts, histogram_of, report_of }
+
+test "probes add up, and a newer report replaces its probe's last one" {
+  var monitor = Monitor()
+  expect monitor.submit(report_of("a", 1, 2, [(100, 5), (102, 1)])) is :accepted
+  expect monitor.submit(report_of("b", 1, 2, [(100, 2)])) is :accepted
+  expect monitor.merged == histogram_of(2, [(100, 7), (102, 1)])
+
+  expect monitor.submit(report_of("a", 2, 2, [(98, 3)])) is :accepted
+  expect monitor.merged == histogram_of(2, [(98, 3), (100, 2)])
+}
+
+test "duplicated, late and conflicting reports aren't counted" {
+  var monitor = Monitor()
+  expect monitor.submit(report_of("a", 7, 1, [(100, 5), (101, 1)])) is :accepted
+  expect monitor.submit(report_of("a", 7, 1, [(101, 1), (100, 5)])) is :duplicate
+  expect monitor.submit(report_of("a", 6, 9, [(0, 1)])) == :late(7)
+  expect monitor.submit(report_of("a", 7, 1, [(100, 6)])) == :refused(:sequence_reused)
+  expect monitor.merged == histogram_of(1, [(100, 5), (101, 1)])
+}
+
+test "the common width widens and narrows without moving counts twice" {
+  var monitor = Monitor()
+  _ = monitor.submit(report_of("a", 1, 1, [(11, 1)]))
+  for sequence, (width, edge) in [(4, 8), (10, 10), (1, 11)] {
+    _ = monitor.submit(report_of("b", sequence, width, []))
+    expect monitor.merged == histogram_of(width, [(edge, 1)])
+  }
+}
+
+test "a report that would overflow the counts is refused, but one that replaces them fits" {
+  var monitor = Monitor()
+  expect monitor.submit(report_of("a", 1, 1, [(5, Int.max_value())])) is :accepted
+  expect monitor.submit(report_of("b", 1, 1, [(6, 1)])) == :refused(:too_many_periods)
+  expect monitor.submit(report_of("a", 2, 1, [(7, Int.max_value())])) is :accepted
+}
+
+test "at the quota, known probes still report" {
+  var monitor = Monitor()
+  for n in 0..256 {
+    expect monitor.submit(report_of("p{n}", 1, 1, [(5, 1)])) is :accepted
+  }
+
+  expect monitor.submit(report_of("extra", 1, 1, [])) == :refused(:too_many_probes)
+  expect monitor.submit(report_of("p0", 2, 1, [])) is :accepted
+}
+
+// There are few probes, sequence numbers and widths, so that reports often meet.
+type Few = Int where 1 <= it <= 5
+data Draft { probe: Few, sequence: Few, width: Few, buckets: List<(u8, u8)> }
+
+fn Draft.report(self) -> Report {
+  report_of("p{@probe}", @sequence, @width, @buckets.map(((edge, count)) => (edge, count)))
+}
+
+test "the merged counts match a model after every report" (drafts: List<Draft>) {
+  var monitor = Monitor(), newest = Map<Int, Report>()
+  for draft in drafts {
+    _ = monitor.submit(draft.report())
+    if draft.sequence > (newest.get(draft.probe)?.sequence else 0) {
+      newest[draft.probe] = draft.report()
+    }
+
+    expect monitor.merged.counts == expected_counts(newest.values())
+  }
+}
