@@ -35,7 +35,7 @@ spec fn sum_within(buckets: [Bucket], edge: Int, width: Width) -> Int {
   buckets.sum(bucket => if bucket_contains(edge, width, bucket.key) { bucket.value } else { 0 })
 }
 
-fn bucket_edge(period: Picoseconds, width: Width) -> Picoseconds {
+pub fn bucket_edge(period: Picoseconds, width: Width) -> Picoseconds {
   claim every edge: Int { bucket_contains(edge, width, period) == (edge == result) }
 
   period - period % width

@@ -1,8 +1,8 @@
-// The latest report from each probe, and the histogram that merges them.
+// The latest report from each probe, the histogram that merges them, and the jitter alarm.
 must not panic
 
 import maps
-import ./histogram { Count, Histogram, Width }
+import ./histogram { Count, Histogram, Picoseconds, Width, bucket_edge }
 
 pub const max_probes = 256  // This is a quota on memory, since a probe is never forgotten.
 
@@ -20,11 +20,14 @@ pub table Refusal  | message: Str {
 type Reports = Map<Text, Report>
 
 pub type Monitor {
+  pub readonly bound: Picoseconds,
   pub readonly latest: Reports = Map(),
   pub readonly merged: Histogram = Histogram(1),
+  pub readonly is_alarm_raised: Bool = false,
 }
   claim is_common_width(@merged.width, @latest)
   claim is_sum_of(@merged, @latest)
+  claim @is_alarm_raised == has_buckets_apart(@merged, @bound)
 
 // The common width is the widest that any probe uses.
 spec fn is_common_width(width: Width, reports: Reports) -> Bool {
@@ -39,7 +42,17 @@ spec fn is_sum_of(merged: Histogram, reports: Reports) -> Bool {
   }
 }
 
-pub fn Monitor.new() -> Monitor { Monitor {} }
+spec fn has_buckets_apart(histogram: Histogram, bound: Picoseconds) -> Bool {
+  any low, _ in histogram.counts {
+    any high, _ in histogram.counts { high - low > bound }
+  }
+}
+
+pub fn Monitor.new(bound: Picoseconds) -> Monitor {
+  claim result.bound == bound and result.latest.is_empty()
+
+  Monitor { bound }
+}
 
 fn Monitor.judge(self, report: Report) -> Verdict {
   var other_periods = @merged.total
@@ -78,6 +91,7 @@ pub fn Monitor.submit(edit self, report: Report) -> Verdict {
     identical(self, old self)
   }
 
+  claim @bound == old @bound
   claim every probe: Text {
     probe == report.probe or identical(@latest.get(probe), (old @latest).get(probe))
   }
@@ -97,7 +111,14 @@ pub fn Monitor.submit(edit self, report: Report) -> Verdict {
     @merged = merge(@latest, width)
   }
 
+  @is_alarm_raised = span_exceeds(@merged, @bound)
   :accepted
+}
+
+fn span_exceeds(histogram: Histogram, bound: Picoseconds) -> Bool {
+  claim result == has_buckets_apart(histogram, bound)
+
+  histogram.extent() is some(extent) and extent.span() > bound
 }
 
 fn common_width(reports: Reports) -> Width {
@@ -128,4 +149,47 @@ fn merge(reports: Reports, width: Width) -> Histogram {
   }
 
   merged
+}
+
+// Rebinning can't hide jitter that passes the bound by a whole bucket, whichever probes saw it.
+pub proof fn jitter_is_not_missed(
+  monitor: Monitor,
+  first: Text,
+  low: Picoseconds,
+  second: Text,
+  high: Picoseconds,
+) {
+  require monitor.latest.has(first) and monitor.latest[first].histogram.count_at(low) > 0
+  require monitor.latest.has(second) and monitor.latest[second].histogram.count_at(high) > 0
+  require high - low >= monitor.bound + monitor.merged.width
+  claim monitor.is_alarm_raised
+
+  reported_period_is_merged(monitor, first, low)
+  reported_period_is_merged(monitor, second, high)
+}
+
+proof fn reported_period_is_merged(monitor: Monitor, probe: Text, period: Picoseconds) {
+  require monitor.latest.has(probe) and monitor.latest[probe].histogram.count_at(period) > 0
+  claim monitor.merged.counts.has(bucket_edge(period, monitor.merged.width))
+
+  edge = bucket_edge(period, monitor.merged.width)
+  prove monitor.latest[probe].histogram.count_within(edge, monitor.merged.width) > 0
+  prove monitor.merged.count_at(edge) > 0
+}
+
+// Nor can it, or a replaced report, keep the alarm raised for a clock that's a whole bucket inside
+// the bound.
+pub proof fn alarm_is_not_false(monitor: Monitor, low: Picoseconds, high: Picoseconds) {
+  require every _, report in monitor.latest {
+    every edge, _ in report.histogram.counts { low <= edge <= high }
+  }
+
+  require high - low <= monitor.bound - monitor.merged.width
+  claim not monitor.is_alarm_raised
+
+  width = monitor.merged.width
+  prove every edge, _ in monitor.merged.counts { low - width < edge <= high } by {
+    prove monitor.merged.count_at(edge) > 0
+    prove any _, report in monitor.latest { report.histogram.count_within(edge, width) > 0 }
+  }
 }

@@ -1,7 +1,7 @@
 import ./helpers { expected_counts, histogram_of, report_of }
 
 test "probes add up, and a newer report replaces its probe's last one" {
-  var monitor = Monitor()
+  var monitor = Monitor(bound: 10)
   expect monitor.submit(report_of("a", 1, 2, [(100, 5), (102, 1)])) is :accepted
   expect monitor.submit(report_of("b", 1, 2, [(100, 2)])) is :accepted
   expect monitor.merged == histogram_of(2, [(100, 7), (102, 1)])
@@ -11,7 +11,7 @@ test "probes add up, and a newer report replaces its probe's last one" {
 }
 
 test "duplicated, late and conflicting reports aren't counted" {
-  var monitor = Monitor()
+  var monitor = Monitor(bound: 10)
   expect monitor.submit(report_of("a", 7, 1, [(100, 5), (101, 1)])) is :accepted
   expect monitor.submit(report_of("a", 7, 1, [(101, 1), (100, 5)])) is :duplicate
   expect monitor.submit(report_of("a", 6, 9, [(0, 1)])) == :late(7)
@@ -20,7 +20,7 @@ test "duplicated, late and conflicting reports aren't counted" {
 }
 
 test "the common width widens and narrows without moving counts twice" {
-  var monitor = Monitor()
+  var monitor = Monitor(bound: 10)
   _ = monitor.submit(report_of("a", 1, 1, [(11, 1)]))
   for sequence, (width, edge) in [(4, 8), (10, 10), (1, 11)] {
     _ = monitor.submit(report_of("b", sequence, width, []))
@@ -29,20 +29,40 @@ test "the common width widens and narrows without moving counts twice" {
 }
 
 test "a report that would overflow the counts is refused, but one that replaces them fits" {
-  var monitor = Monitor()
+  var monitor = Monitor(bound: 10)
   expect monitor.submit(report_of("a", 1, 1, [(5, Int.max_value())])) is :accepted
   expect monitor.submit(report_of("b", 1, 1, [(6, 1)])) == :refused(:too_many_periods)
   expect monitor.submit(report_of("a", 2, 1, [(7, Int.max_value())])) is :accepted
 }
 
 test "at the quota, known probes still report" {
-  var monitor = Monitor()
+  var monitor = Monitor(bound: 10)
   for n in 0..256 {
     expect monitor.submit(report_of("p{n}", 1, 1, [(5, 1)])) is :accepted
   }
 
   expect monitor.submit(report_of("extra", 1, 1, [])) == :refused(:too_many_probes)
   expect monitor.submit(report_of("p0", 2, 1, [])) is :accepted
+}
+
+test "the alarm is raised just past the bound, and clears when the outlier is replaced" {
+  var monitor = Monitor(bound: 10)
+  _ = monitor.submit(report_of("a", 1, 1, [(100, 1)]))
+  for sequence, (edge, is_raised) in [(110, false), (111, true), (90, false), (89, true)] {
+    _ = monitor.submit(report_of("b", sequence, 1, [(edge, 1)]))
+    expect monitor.is_alarm_raised == is_raised
+  }
+
+  _ = monitor.submit(report_of("b", 9, 1, []))
+  expect not monitor.is_alarm_raised
+}
+
+test "the alarm goes by the merged buckets, and not by the probe's own" {
+  var monitor = Monitor(bound: 10)
+  _ = monitor.submit(report_of("a", 1, 1, [(100, 1), (119, 1)]))
+  expect monitor.is_alarm_raised
+  _ = monitor.submit(report_of("b", 1, 10, [(100, 1)]))
+  expect not monitor.is_alarm_raised
 }
 
 // There are few probes, sequence numbers and widths, so that reports often meet.
@@ -53,14 +73,17 @@ fn Draft.report(self) -> Report {
   report_of("p{@probe}", @sequence, @width, @buckets.map(((edge, count)) => (edge, count)))
 }
 
-test "the merged counts match a model after every report" (drafts: List<Draft>) {
-  var monitor = Monitor(), newest = Map<Int, Report>()
+test "the merged counts and the alarm match a model after every report" (drafts: List<Draft>) {
+  var monitor = Monitor(bound: 10), newest = Map<Int, Report>()
   for draft in drafts {
     _ = monitor.submit(draft.report())
     if draft.sequence > (newest.get(draft.probe)?.sequence else 0) {
       newest[draft.probe] = draft.report()
     }
 
-    expect monitor.merged.counts == expected_counts(newest.values())
+    expected = expected_counts(newest.values())
+    expect monitor.merged.counts == expected
+    expect monitor.is_alarm_raised
+      == expected.any((low, _) => expected.any((high, _) => high - low > 10))
   }
 }
