@@ -1,0 +1,67 @@
+// What probes and the monitor say to each other. A report is one line, and so is its answer:
+//
+//     PROBE SEQUENCE WIDTH EDGE:COUNT EDGE:COUNT ...
+must not panic
+
+import ./histogram { Count, Histogram, Picoseconds, Width }
+import ./monitor { Report, Verdict }
+
+const name_characters =
+  ascii_set_where(c => c is 'a'..='z' | 'A'..='Z' | '0'..='9' | '.' | '_' | '-')
+
+pub table Malformed | message: Str {
+  incomplete        | "expected PROBE SEQUENCE WIDTH EDGE:COUNT ..."
+  bad_name          | "a probe's name can only have letters, digits, dots, underscores and hyphens"
+  bad_sequence      | "the sequence number has to be from 0 to 2^63 - 1"
+  bad_width         | "the width has to be from 1 to 2^63 - 1"
+  bad_bucket        | "a bucket has to be EDGE:COUNT, each from 0 to 2^63 - 1"
+  misaligned_edge   | "an edge isn't a multiple of the width"
+  repeated_edge     | "a bucket is listed twice"
+  too_many_periods  | "the counts add up to more than 2^63 - 1"
+}
+
+pub fn parse_report(line: [u8]) -> Report {
+  words = line.words().list()
+  [name, sequence_digits, width_digits, ..] = words else fail Malformed.incomplete
+  probe = parse_name(name) else fail Malformed.bad_name
+  sequence = parse_number(sequence_digits) else fail Malformed.bad_sequence
+  width = parse_width(width_digits) else fail Malformed.bad_width
+  Report { probe, sequence, histogram: parse_histogram(width, words[3..]) }
+}
+
+fn parse_histogram(width: Width, words: [[u8]]) -> Histogram {
+  var histogram = Histogram(width), listed = Set<Picoseconds>()
+  for word in words {
+    (edge, count) = parse_bucket(word) else fail Malformed.bad_bucket
+    if edge % width != 0 { fail Malformed.misaligned_edge }
+    if not listed.add(edge) { fail Malformed.repeated_edge }
+    if not histogram.has_room_for(count) { fail Malformed.too_many_periods }
+    histogram.record(edge, count)
+  }
+
+  histogram
+}
+
+fn parse_name(word: [u8]) -> Str? {
+  if word.all(c => name_characters.has(c)) { word.utf8() } else { none }
+}
+
+fn parse_number(word: [u8]) -> Count? { Count.of(try word.parse_digits(10)) }
+
+fn parse_width(word: [u8]) -> Width? { Width.of(try parse_number(word)) }
+
+fn parse_bucket(word: [u8]) -> (Picoseconds, Count)? {
+  (edge, count) = word.cut(':')
+  (try parse_number(edge), try parse_number(try count))
+}
+
+pub fn answer(verdict: Verdict) -> Text {
+  match verdict {
+    :accepted => "accepted"
+    :duplicate => "duplicate"
+    :late(latest) => "late {latest}"
+    :refused(reason) => refusal(reason.message)
+  }
+}
+
+pub fn refusal(reason: Str) -> Text { "refused {reason}" }

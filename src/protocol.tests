@@ -1,0 +1,36 @@
+import ./helpers { report_of }
+
+test "a report may have any spacing, any order, empty buckets or none at all" {
+  expect parse_report("osc-1.A 7 2 1000:5 998:1")
+    == report_of("osc-1.A", 7, 2, [(998, 1), (1000, 5)])
+  expect parse_report("  a\t0  5 10:0 15:1 ") == report_of("a", 0, 5, [(15, 1)])
+  expect parse_report("a 1 5") == report_of("a", 1, 5, [])
+}
+
+test "the largest numbers are read" {
+  top = Int.max_value()
+  expect parse_report("a {top} {top} {top}:{top}") == report_of("a", top, top, [(top, top)])
+}
+
+expect parse_report(each("", "a", "a 1")) fails :incomplete
+expect parse_report(each("a/b 1 1", "é 1 1", "\u{1b}[2J 1 1")) fails :bad_name
+expect parse_report(each("a -1 1", "a x 1", "a 9223372036854775808 1")) fails :bad_sequence
+expect parse_report(each("a 1 0", "a 1 -2", "a 1 1.5", "a 1 10:3")) fails :bad_width
+expect parse_report("a 1 1 {each("5", "5:", ":5", "5:-1", "-5:1", "5:1:1")}") fails :bad_bucket
+expect parse_report("a 1 1 5:9223372036854775808") fails :bad_bucket
+expect parse_report("a 1 4 10:1") fails :misaligned_edge
+expect parse_report(each("a 1 1 5:1 5:1", "a 1 1 5:0 05:1")) fails :repeated_edge
+expect parse_report("a 1 1 5:9223372036854775807 6:1") fails :too_many_periods
+
+test "a report reads back as it was written" (sequence: Count, histogram: Histogram) {
+  buckets = histogram.counts.map((edge, count) => " {edge}:{count}").join("")
+  expect parse_report("a {sequence} {histogram.width}{buckets}")
+    == Report { probe: "a", sequence, histogram }
+}
+
+test "each verdict has its answer" {
+  expect answer(:accepted) == "accepted"
+  expect answer(:duplicate) == "duplicate"
+  expect answer(:late(12)) == "late 12"
+  expect answer(:refused(:too_many_probes)) == "refused there are too many probes"
+}
