@@ -10,6 +10,7 @@ const name_characters =
   ascii_set_where(c => c is 'a'..='z' | 'A'..='Z' | '0'..='9' | '.' | '_' | '-')
 
 pub table Malformed | message: Str {
+  too_long          | "the line is too long"
   incomplete        | "expected PROBE SEQUENCE WIDTH EDGE:COUNT ..."
   bad_name          | "a probe's name can only have letters, digits, dots, underscores and hyphens"
   bad_sequence      | "the sequence number has to be from 0 to 2^63 - 1"

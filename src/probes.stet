@@ -1,0 +1,73 @@
+// Serves the probes' connections, each in a task of its own.
+import net
+import streams
+import tasks
+import ./monitor { Monitor, Report, Verdict }
+import ./protocol
+
+const max_line_bytes = 256 << 10
+
+// Probes report every few seconds, so one that's silent for this long has gone without closing.
+const max_silence = 10m
+
+pub shared port Board = Monitor { submit }
+
+// Runs until it's canceled.
+pub fn serve(listener: net.Conn) {
+  tasks.workers(() => listener.next_client(), serve_connection)
+}
+
+fn serve_connection(take connection: net.Conn) {
+  var lines = streams.LineReader.new(max_line_bytes), is_listening = true
+
+  // Yielding keeps a probe with a backlog from holding up the others.
+  while tasks.yield_now() {
+    answer = match receive(connection, edit lines) {
+      :line => handle_line(lines.line())
+      :long_line => refuse(:too_long)
+      :blank_line => continue
+      :ended => return
+    }
+
+    // A probe may send its reports and leave without reading the answers. They still count.
+    if is_listening {
+      connection.add("{answer}\n") catch _ { is_listening = false }
+    }
+  }
+}
+
+type Received = line | long_line | blank_line | ended
+
+// A line that's cut off by the end of its connection is never returned, since its last count may
+// have lost digits.
+fn receive(connection: net.Conn, edit lines: streams.LineReader) -> Received {
+  has_line = tasks.limit_waits(max_silence, () => connection.next_line(edit lines)) catch e {
+    if e.cause is :long_line(..) { return :long_line }
+    if not tasks.is_canceled() { Log.line("a probe's connection was dropped: {e}") }
+    return :ended
+  }
+
+  if not has_line { :ended } else if lines.line().trim().is_empty() { :blank_line } else { :line }
+}
+
+fn refuse(problem: protocol.Malformed) -> Text {
+  Log.line("a line was refused: {problem.message}")
+  protocol.refusal(problem.message)
+}
+
+fn handle_line(line: [u8]) -> Text {
+  report = protocol.parse_report(line) catch problem { return refuse(problem) }
+  verdict = Board.submit(report)
+  log_verdict(report, verdict)
+  protocol.answer(verdict)
+}
+
+// A probe that restarts its numbering is late from then on, which its engineer needs to see.
+fn log_verdict(report: Report, verdict: Verdict) {
+  match verdict {
+    :accepted | :duplicate => {}
+    :late(latest) => Log.line("report {report.sequence} of {report.probe} came after {latest}")
+    :refused(reason) =>
+      Log.line("report {report.sequence} of {report.probe} was refused: {reason.message}")
+  }
+}
