@@ -1,19 +1,27 @@
-// jitter --listen HOST:PORT --bound PS
+// jitter --listen HOST:PORT --bound PS [--every DURATION]
 import cli
 import io
 import net
 import serving
+import tasks
+import ./board { Board }
 import ./histogram { Picoseconds }
 import ./monitor { Monitor }
-import ./probes { Board }
+import ./printer
+import ./probes
 
 // Merges the period histograms that clock probes report, and raises an alarm on jitter.
 data Options {
-  listen: net.Address,  // where probes connect
-  bound: Picoseconds,   // the widest span that doesn't raise the alarm, in picoseconds
+  listen: net.Address,      // where probes connect
+  bound: Picoseconds,       // the widest span that doesn't raise the alarm, in picoseconds
+  interval: Interval = 2s,  // how often to print a summary
 }
 
-Options is cli.Cli { listen as "--listen HOST:PORT", bound as "--bound PS" }
+type Interval = Duration where it > 0s, "has to be more than 0s"
+
+Options is cli.Cli {
+  listen as "--listen HOST:PORT", bound as "--bound PS", interval as "--every DURATION"
+}
 
 fn main() -> u8 {
   options = cli.read<Options>("jitter") catch e { return cli.report(e) }
@@ -26,6 +34,11 @@ fn main() -> u8 {
 
   port = net.LocalPort.of_conn(listener) else panic("a TCP listener has a port")
   Log.line("listening on {options.listen.line_with_port(port)}")
-  with Board = Monitor(options.bound) { probes.serve(listener) }
+  with Board = Monitor(options.bound) {
+    tasks.cancel_when(() => printer.run(options.interval), () => probes.serve(listener)) catch e {
+      return io.report(3, "jitter: output was lost: {e}")
+    }
+  }
+
   0
 }

@@ -64,10 +64,48 @@ test "a connection that's silent for ten minutes is closed" with scenarios {
   })
 }
 
+// Returns what has been printed, without the time that begins each line.
+fn printed(process: HostProcess) -> List<Text> {
+  process.stdout().lines().map(line => copy (line.cut(' ').1 else panic("a line has a time")))
+}
+
+test "a summary is printed every two seconds, and a probe that has left still counts"
+    with scenarios {
+  with_monitor(process => {
+    wait(2s)
+    expect send("a", "a 1 2 998:10 1000:80 1002:10") == "accepted"
+    expect send("b", "b 1 4 1000:99 1004:1") == "accepted"
+    close("b")
+    wait(2s)
+    expect process.stdout().starts_with("2027-03-01T09:00:0")
+    expect printed(process) == [
+      "probes=0 periods=0 width=1 bound=10 alarm=clear",
+      "probes=2 periods=200 width=4 p0.1=996 p1=996 p50=1000 p99=1000 p99.9=1004 "
+        + "min=996 max=1004 span=8 bound=10 alarm=clear",
+    ]
+  })
+}
+
+test "--every sets the time between summaries" with scenarios {
+  scenarios.run(main, autostart: false, () => {
+    process = start_command("{arguments} --every 10s")
+    wait(35s)
+    expect printed(process).size == 3
+  })
+}
+
+test "the monitor exits with 3 when its output is closed" with scenarios {
+  with_monitor(process => {
+    process.close_output()
+    expect process.wait_for_exit(5s) == 3
+  })
+}
+
 test "a bad option or a port that's taken exits with 2" with scenarios {
   with_monitor(_ => {
     expect run_command("--listen 127.0.0.1:8091").exit_code == 2
     expect run_command("--listen 127.0.0.1:8091 --bound=-1").exit_code == 2
+    expect run_command("--listen 127.0.0.1:8091 --bound 1 --every 0s").exit_code == 2
     expect run_command(arguments).exit_code == 2
   })
 }

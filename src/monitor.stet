@@ -2,7 +2,8 @@
 must not panic
 
 import maps
-import ./histogram { Count, Histogram, Picoseconds, Width, bucket_edge }
+import ./histogram { Count, Extent, Histogram, Picoseconds, Width, bucket_edge }
+import ./percentiles { Permille, percentiles }
 
 pub const max_probes = 256  // This is a quota on memory, since a probe is never forgotten.
 
@@ -149,6 +150,30 @@ fn merge(reports: Reports, width: Width) -> Histogram {
   }
 
   merged
+}
+
+pub data Alarm { is_raised: Bool, extent: Extent?, bound: Picoseconds }
+
+pub fn Monitor.alarm(self) -> Alarm {
+  Alarm { is_raised: @is_alarm_raised, extent: @merged.extent(), bound: @bound }
+}
+
+pub data Summary {
+  probes: Size,
+  periods: Count,
+  width: Width,
+  percentiles: List<Picoseconds>?,
+  alarm: Alarm,
+}
+
+pub fn Monitor.summary(self, shares: [Permille]) -> Summary {
+  Summary {
+    probes: @latest.size,
+    periods: @merged.total,
+    width: @merged.width,
+    percentiles: percentiles(@merged, shares),
+    alarm: @alarm(),
+  }
 }
 
 // Rebinning can't hide jitter that passes the bound by a whole bucket, whichever probes saw it.

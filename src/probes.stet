@@ -2,15 +2,14 @@
 import net
 import streams
 import tasks
-import ./monitor { Monitor, Report, Verdict }
+import ./board { Board }
+import ./monitor { Report, Verdict }
 import ./protocol
 
 const max_line_bytes = 256 << 10
 
 // Probes report every few seconds, so one that's silent for this long has gone without closing.
 const max_silence = 10m
-
-pub shared port Board = Monitor { submit }
 
 // Runs until it's canceled.
 pub fn serve(listener: net.Conn) {
