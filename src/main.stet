@@ -4,7 +4,7 @@ import io
 import net
 import serving
 import tasks
-import ./board { Board }
+import ./board { Backlog, Board, Changes }
 import ./histogram { Picoseconds }
 import ./monitor { Monitor }
 import ./printer
@@ -34,7 +34,7 @@ fn main() -> u8 {
 
   port = net.LocalPort.of_conn(listener) else panic("a TCP listener has a port")
   Log.line("listening on {options.listen.line_with_port(port)}")
-  with Board = Monitor(options.bound) {
+  with Board = Monitor(options.bound), Changes = Backlog {} {
     tasks.cancel_when(() => printer.run(options.interval), () => probes.serve(listener)) catch e {
       return io.report(3, "jitter: output was lost: {e}")
     }

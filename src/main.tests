@@ -86,6 +86,28 @@ test "a summary is printed every two seconds, and a probe that has left still co
   })
 }
 
+test "each change of the alarm is printed at once, however briefly it lasts" with scenarios {
+  with_monitor(process => {
+    _ = send("a", "a 1 1 100:1 110:1")
+    _ = write_bytes("b", "b 1 1 111:1\nb 1 1 111:1\nb 2 1 112:1\nb 3 1 105:1\nb 2 1 112:1\n", 100ms)
+    expect printed(process) == [
+      "ALARM raised probe=b sequence=1 min=100 max=111 span=11 bound=10",
+      "ALARM clear probe=b sequence=3 min=100 max=110 span=10 bound=10",
+    ]
+  })
+}
+
+test "a flickering alarm doesn't put off the summary" with scenarios {
+  with_monitor(process => {
+    for n in 0..10 {
+      _ = send("a", "a {n} 1 100:1 200:{n % 2}")
+      wait(400ms)  // With the 100 ms that a send takes, the loop lasts 5 s.
+    }
+
+    expect printed(process).count(line => line.starts_with("probes=")) == 2
+  })
+}
+
 test "--every sets the time between summaries" with scenarios {
   scenarios.run(main, autostart: false, () => {
     process = start_command("{arguments} --every 10s")

@@ -152,6 +152,8 @@ fn merge(reports: Reports, width: Width) -> Histogram {
   merged
 }
 
+pub fn Monitor.is_raised(self) -> Bool { @is_alarm_raised }
+
 pub data Alarm { is_raised: Bool, extent: Extent?, bound: Picoseconds }
 
 pub fn Monitor.alarm(self) -> Alarm {

@@ -2,7 +2,7 @@
 import io
 import tasks
 import time
-import ./board { Board }
+import ./board { Backlog, Board, Change, Changes, alarm_changed }
 import ./monitor { Alarm, Summary }
 import ./percentiles { Permille }
 
@@ -11,7 +11,20 @@ const shares: List<Permille> = [1, 10, 500, 990, 999]
 
 // Runs until it's canceled, or fails if the output can't be written.
 pub fn run(interval: Duration) {
-  while tasks.sleep(interval) is :woke { io.write_stdout(current_summary()) }
+  var summary_due = Clock.monotonic() + interval
+  loop {
+    _ = alarm_changed.wait_until(summary_due - Clock.monotonic(), () => not Changes.is_empty())
+    if tasks.is_canceled() { return }
+
+    // Nothing waits between taking the changes and the summary, so the two agree.
+    var output = describe_backlog(Changes.take_all())
+    if Clock.monotonic() >= summary_due {
+      output.add(current_summary())
+      summary_due = Clock.monotonic() + interval
+    }
+
+    io.write_stdout(output)
+  }
 }
 
 fn current_summary() -> Text {
@@ -19,6 +32,21 @@ fn current_summary() -> Text {
 }
 
 fn stamped(at: Moment, line: Str) -> Text { "{time.format_ms(at)} {line}\n" }
+
+fn describe_backlog(backlog: Backlog) -> Text {
+  var lines = ""
+  if backlog.dropped > 0 {
+    lines.add(stamped(backlog.waiting[0].at, "ALARM changes dropped={backlog.dropped}"))
+  }
+
+  for change in backlog.waiting { lines.add(stamped(change.at, describe_change(change))) }
+  lines
+}
+
+fn describe_change(change: Change) -> Text {
+  cause = "probe={change.probe} sequence={change.sequence}"
+  "ALARM {state(change.alarm)} {cause} {describe_spread(change.alarm)}"
+}
 
 fn describe_summary(summary: Summary) -> Text {
   var line = "probes={summary.probes} periods={summary.periods} width={summary.width}"

@@ -2,7 +2,7 @@
 import net
 import streams
 import tasks
-import ./board { Board }
+import ./board
 import ./monitor { Report, Verdict }
 import ./protocol
 
@@ -56,7 +56,7 @@ fn refuse(problem: protocol.Malformed) -> Text {
 
 fn handle_line(line: [u8]) -> Text {
   report = protocol.parse_report(line) catch problem { return refuse(problem) }
-  verdict = Board.submit(report)
+  verdict = board.submit(report)
   log_verdict(report, verdict)
   protocol.answer(verdict)
 }
