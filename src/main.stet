@@ -3,6 +3,7 @@ import cli
 import io
 import net
 import serving
+import sockets
 import tasks
 import ./board { Backlog, Board, Changes }
 import ./histogram { Picoseconds }
@@ -23,6 +24,17 @@ Options is cli.Cli {
   listen as "--listen HOST:PORT", bound as "--bound PS", interval as "--every DURATION"
 }
 
+// This is longer than the 5 s that the last write may take.
+const grace = 10s
+
+// Runs until it's canceled.
+fn watch(listener: net.Conn, options: Options) {
+  with Board = Monitor(options.bound), Changes = Backlog {} {
+    tasks.cancel_when(() => printer.run(options.interval), () => probes.serve(listener))
+    printer.finish()
+  }
+}
+
 fn main() -> u8 {
   options = cli.read<Options>("jitter") catch e { return cli.report(e) }
 
@@ -34,10 +46,8 @@ fn main() -> u8 {
 
   port = net.LocalPort.of_conn(listener) else panic("a TCP listener has a port")
   Log.line("listening on {options.listen.line_with_port(port)}")
-  with Board = Monitor(options.bound), Changes = Backlog {} {
-    tasks.cancel_when(() => printer.run(options.interval), () => probes.serve(listener)) catch e {
-      return io.report(3, "jitter: output was lost: {e}")
-    }
+  _ = sockets.until_signal([:int, :term, :hup], grace, () => watch(listener, options)) catch e {
+    return io.report(3, "jitter: output was lost: {e}")
   }
 
   0

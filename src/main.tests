@@ -1,4 +1,5 @@
 // These tests run the real main on a simulated machine.
+import unix
 import server/scenarios {
   HostProcess, close, run_command, start_command, wait, write_bytes, write_bytes_until,
 }
@@ -113,6 +114,19 @@ test "--every sets the time between summaries" with scenarios {
     process = start_command("{arguments} --every 10s")
     wait(35s)
     expect printed(process).size == 3
+  })
+}
+
+test "a signal ends the monitor with a last summary, while a probe is connected" with scenarios {
+  signal = each(unix.SignalKind.int, :term, :hup)
+  with_monitor(process => {
+    expect send("a", "a 1 5 100:3") == "accepted"
+    process.signal(signal)
+    expect process.wait_for_exit(1s) == 0
+    expect printed(process) == [
+      "probes=1 periods=3 width=5 p0.1=100 p1=100 p50=100 p99=100 p99.9=100 "
+        + "min=100 max=100 span=0 bound=10 alarm=clear",
+    ]
   })
 }
 

@@ -23,9 +23,17 @@ pub fn run(interval: Duration) {
       summary_due = Clock.monotonic() + interval
     }
 
-    io.write_stdout(output)
+    write(output)
   }
 }
+
+// Prints what's left once the probes' tasks have ended.
+pub fn finish() {
+  write(describe_backlog(Changes.take_all()) + current_summary())
+}
+
+// A signal mustn't cancel this, since the changes in it have already left the backlog.
+fn write(output: Str) { as_cleanup(() => io.write_stdout(output)) }
 
 fn current_summary() -> Text {
   stamped(Clock.now(), describe_summary(Board.summary(shares)))
