@@ -1,4 +1,5 @@
 // These tests run the real main on a simulated machine.
+import tasks
 import unix
 import server/scenarios {
   HostProcess, close, run_command, start_command, wait, write_bytes, write_bytes_until,
@@ -114,6 +115,30 @@ test "--every sets the time between summaries" with scenarios {
     process = start_command("{arguments} --every 10s")
     wait(35s)
     expect printed(process).size == 3
+  })
+}
+
+// Sends three reports, then reconnects and sends them all again, as a probe that missed its answers
+// would.
+fn report_twice(probe: Str) -> List<Text> {
+  lines = ["{probe} 1 1 100:5", "{probe} 2 4 100:3 120:1", "{probe} 3 3 99:1 102:7"]
+  answers = lines.map(line => send(probe, line))
+  close(probe)
+  answers + lines.map(line => send(probe, line))
+}
+
+test "probes that report and reconnect at the same time are each counted once" with scenarios {
+  with_monitor(process => {
+    answers = simulate(only: [], () => tasks.map(["a", "b", "c"], probe => report_twice(probe)))
+    for each_probe in answers {
+      expect each_probe == ["accepted", "accepted", "accepted", "late 3", "late 3", "duplicate"]
+    }
+
+    process.signal(:term)
+    expect process.wait_for_exit(10s) == 0
+    expect printed(process).last()
+      == "probes=3 periods=24 width=3 p0.1=99 p1=99 p50=102 p99=102 p99.9=102 "
+        + "min=99 max=102 span=3 bound=10 alarm=clear"
   })
 }
 
