@@ -1,0 +1,108 @@
+#!/usr/bin/env python3
+"""Runs the built program, $PROGRAM, on real sockets and pipes."""
+import os
+import signal
+import socket
+import subprocess
+import time
+from concurrent.futures import ThreadPoolExecutor
+
+PROGRAM = os.environ["PROGRAM"]
+MAX_PROBES = 256
+MAX_LINE_BYTES = 256 << 10
+
+
+class Monitor:
+    """Nothing reads its output or its log until it's stopped."""
+
+    def __init__(self, *options):
+        self.process = subprocess.Popen(
+            [PROGRAM, "--listen", "127.0.0.1:0", "--bound", "10", *options],
+            stdout=subprocess.PIPE, stderr=subprocess.PIPE, text=True)
+        self.port = int(self.process.stderr.readline().rsplit(":", 1)[1])
+
+    def __enter__(self):
+        return self
+
+    def __exit__(self, *_):
+        self.process.kill()
+        self.process.wait()
+
+    def connect(self):
+        return socket.create_connection(("127.0.0.1", self.port), timeout=120)
+
+    def send(self, lines):
+        answers = []
+        with self.connect() as connection, connection.makefile() as reader:
+            for line in lines:
+                connection.sendall(f"{line}\n".encode())
+                answers.append(reader.readline().strip())
+        return answers
+
+    def stop(self):
+        self.process.send_signal(signal.SIGTERM)
+        output, log = self.process.communicate(timeout=60)
+        assert self.process.returncode == 0, (self.process.returncode, log[-500:])
+        return output.splitlines()
+
+
+def fields(line):
+    return dict(word.split("=") for word in line.split() if "=" in word)
+
+
+def test_usage():
+    assert "usage" in subprocess.check_output([PROGRAM, "--help"], text=True)
+    run = subprocess.run([PROGRAM, "--listen", "127.0.0.1:0"], capture_output=True, text=True)
+    assert run.returncode == 2 and "--bound" in run.stderr, run
+
+
+def test_probe_that_reads_no_answers():
+    with Monitor() as monitor:
+        with monitor.connect() as connection:
+            connection.sendall("".join(f"a {n} 1 100:{n}\n" for n in range(1, 501)).encode())
+        deadline = time.monotonic() + 20
+        while monitor.send(["a 0 1"]) != ["late 500"]:
+            assert time.monotonic() < deadline, "the last report was lost"
+            time.sleep(0.05)
+        assert fields(monitor.stop()[-1])["periods"] == "500"
+
+
+def test_unread_output_and_log():
+    """Both pipes fill up, but probes are still answered and no change of the alarm is lost."""
+    with Monitor("--every", "10ms") as monitor:
+        assert all(answer.startswith("refused") for answer in monitor.send(["nonsense"] * 5000))
+        flickers = [f"a {n} 1 100:1 200:{n % 2}" for n in range(1, 5001)]
+        assert monitor.send(flickers) == ["accepted"] * 5000
+        changes = [fields(line)["sequence"] for line in monitor.stop() if " ALARM " in line]
+        assert changes == [str(n) for n in range(1, 5001)], len(changes)
+
+
+def longest_report(probe, sequence, first_edge):
+    """Returns the line, and how many buckets it has."""
+    head = f"p{probe} {sequence} 1"
+    size = (MAX_LINE_BYTES - 20) // len(f" {first_edge}:1")
+    return head + "".join(f" {first_edge + n}:1" for n in range(size)), size
+
+
+def test_largest_input():
+    """Every probe sends the longest line, and no two share a bucket."""
+    reports = [longest_report(n, 1, 1_000_000 + n * 30_000) for n in range(MAX_PROBES)]
+    with Monitor() as monitor:
+        with ThreadPoolExecutor(MAX_PROBES) as pool:
+            answers = list(pool.map(lambda report: monitor.send([report[0]]), reports))
+        assert answers == [["accepted"]] * MAX_PROBES
+        assert monitor.send(["extra 1 1"]) == ["refused there are too many probes"]
+        assert monitor.send(["p0 2 7", "p0 3 1"]) == ["accepted"] * 2
+        summary = fields(monitor.stop()[-1])
+
+    size = reports[0][1]
+    assert summary["periods"] == str(size * (MAX_PROBES - 1)), summary
+    assert summary["min"] == "1030000", summary
+    assert summary["max"] == str(1_000_000 + (MAX_PROBES - 1) * 30_000 + size - 1), summary
+
+
+for test in [test_usage, test_probe_that_reads_no_answers, test_unread_output_and_log,
+             test_largest_input]:
+    began = time.monotonic()
+    test()
+    print(f"{test.__name__}: {time.monotonic() - began:.1f} s", flush=True)
