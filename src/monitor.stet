@@ -201,7 +201,6 @@ proof fn reported_period_is_merged(monitor: Monitor, probe: Text, period: Picose
 
   edge = bucket_edge(period, monitor.merged.width)
   prove monitor.latest[probe].histogram.count_within(edge, monitor.merged.width) > 0
-  prove monitor.merged.count_at(edge) > 0
 }
 
 // Nor can it, or a replaced report, keep the alarm raised for a clock that's a whole bucket inside

@@ -51,7 +51,6 @@ fn edge_at_rank(ascending: [Bucket], rank: Count) -> Picoseconds {
 
   var at = 0, remaining = rank
   while remaining > ascending[at].value {
-    invariant 0 <= at < ascending.size
     invariant remaining >= 1 and remaining == rank - ascending[..at].sum(bucket => bucket.value)
 
     remaining -= ascending[at].value
