@@ -6,13 +6,16 @@ must not panic
 import ./histogram { Count, Histogram, Picoseconds, Width }
 import ./monitor { Report, Verdict }
 
+// This is a quota on memory, since every unprinted change of the alarm holds a name.
+const max_name_bytes = 100
+
 const name_characters =
   ascii_set_where(c => c is 'a'..='z' | 'A'..='Z' | '0'..='9' | '.' | '_' | '-')
 
 pub table Malformed | message: Str {
   too_long          | "the line is too long"
   incomplete        | "expected PROBE SEQUENCE WIDTH EDGE:COUNT ..."
-  bad_name          | "a probe's name can only have letters, digits, dots, underscores and hyphens"
+  bad_name          | "a name has to be up to 100 letters, digits, dots, underscores and hyphens"
   bad_sequence      | "the sequence number has to be from 0 to 2^63 - 1"
   bad_width         | "the width has to be from 1 to 2^63 - 1"
   bad_bucket        | "a bucket has to be EDGE:COUNT, each from 0 to 2^63 - 1"
@@ -44,6 +47,7 @@ fn parse_histogram(width: Width, words: [[u8]]) -> Histogram {
 }
 
 fn parse_name(word: [u8]) -> Str? {
+  if word.size > max_name_bytes { return none }
   if word.all(c => name_characters.has(c)) { word.utf8() } else { none }
 }
 

@@ -14,6 +14,8 @@ test "the largest numbers are read" {
 
 expect parse_report(each("", "a", "a 1")) fails :incomplete
 expect parse_report(each("a/b 1 1", "é 1 1", "\u{1b}[2J 1 1")) fails :bad_name
+expect parse_report("{"a".repeat(101)} 1 1") fails :bad_name
+expect parse_report("{"a".repeat(100)} 1 1").probe.size == 100
 expect parse_report(each("a -1 1", "a x 1", "a 9223372036854775808 1")) fails :bad_sequence
 expect parse_report(each("a 1 0", "a 1 -2", "a 1 1.5", "a 1 10:3")) fails :bad_width
 expect parse_report("a 1 1 {each("5", "5:", ":5", "5:-1", "-5:1", "5:1:1")}") fails :bad_bucket
