@@ -19,3 +19,19 @@
 4. Rebinning loses no count, and moves each to the bucket that contains its original lower edge.
 5. A percentile is always the lower edge of a populated bucket.
 6. A probe that stalls, disconnects or sends nonsense doesn't hold up the others.
+
+## Other rules
+- A report with no buckets is valid. It withdraws its probe's counts, but its width still takes part
+  in choosing the common one.
+- With no periods at all, the alarm is clear, and the summary has no percentiles, min, max or span.
+- The alarm doesn't latch. It clears as soon as the span is back within the bound.
+- Numbers are whole and from 0 to 2^63 - 1, and a width is at least 1. A report is refused if its
+  counts, or the merged ones, would add up to more.
+- Blank lines get no answer. A line that's cut off by a disconnect isn't counted.
+- A refused line leaves its connection open. A connection with no whole line for 10 minutes is closed.
+- A probe that stops reading its answers stalls for 30 seconds once they fill the connection. After
+  that its reports are taken without answers. A probe that closes with answers unread may lose its
+  last reports, as TCP then resets the connection.
+- Late and refused reports are logged on standard error. Log lines that nobody reads may be dropped.
+- While nobody reads standard output, summaries are skipped and the newest 10,000 changes of the
+  alarm are kept. An `ALARM changes dropped=N` line stands for any older ones.
