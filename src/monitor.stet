@@ -26,6 +26,7 @@ pub type Monitor {
   pub readonly merged: Histogram = Histogram(1),
   pub readonly is_alarm_raised: Bool = false,
 }
+  claim every probe, report in @latest { report.probe == probe }
   claim is_common_width(@merged.width, @latest)
   claim is_sum_of(@merged, @latest)
   claim @is_alarm_raised == has_buckets_apart(@merged, @bound)
@@ -76,6 +77,26 @@ fn Monitor.judge(self, report: Report) -> Verdict {
   :accepted
 }
 
+// What each answer tells the probe. Of those that turn a report down, at most one is true of it.
+spec fn is_true_answer(monitor: Monitor, report: Report, answer: Verdict) -> Bool {
+  previous = monitor.latest.get(report.probe)
+  match answer {
+    :accepted => if previous is some(held) { held.sequence < report.sequence }
+    :duplicate => previous is some(held)
+      and held.sequence == report.sequence
+      and held.histogram == report.histogram
+    :late(latest) => previous is some(held) and held.sequence == latest and report.sequence < latest
+    :refused(:sequence_reused) => previous is some(held)
+      and held.sequence == report.sequence
+      and held.histogram != report.histogram
+    :refused(:too_many_probes) => previous is none and monitor.latest.size >= max_probes
+    :refused(:too_many_periods) => match previous {
+      some(held) => held.sequence < report.sequence
+      none => monitor.latest.size < max_probes
+    }
+  }
+}
+
 // An accepted report takes the place of its probe's previous one.
 pub fn Monitor.submit(edit self, report: Report) -> Verdict {
   // A report is accepted exactly when it's its probe's newest, and there's room for it.
@@ -85,6 +106,11 @@ pub fn Monitor.submit(edit self, report: Report) -> Verdict {
     none => old @latest.size < max_probes
       and old @merged.total + report.histogram.total <= Int.max_value()
   }
+
+  claim is_true_answer(old self, report, result)
+
+  // A probe that's told "accepted" or "duplicate" can forget its report, so it has to be counted.
+  claim if result is :accepted | :duplicate { @latest.get(report.probe) == some(report) }
 
   claim if result is :accepted {
     identical(@latest.get(report.probe), some(report))

@@ -19,6 +19,13 @@ test "duplicated, late and conflicting reports aren't counted" {
   expect monitor.merged == histogram_of(1, [(100, 5), (101, 1)])
 }
 
+test "the same counts at another width aren't a duplicate" {
+  var monitor = Monitor(bound: 10)
+  buckets: List<(Picoseconds, Count)> = each([(100, 5)], [])
+  expect monitor.submit(report_of("a", 1, 1, buckets)) is :accepted
+  expect monitor.submit(report_of("a", 1, 2, buckets)) == :refused(:sequence_reused)
+}
+
 test "the common width widens and narrows without moving counts twice" {
   var monitor = Monitor(bound: 10)
   _ = monitor.submit(report_of("a", 1, 1, [(11, 1)]))
@@ -73,12 +80,20 @@ fn Draft.report(self) -> Report {
   report_of("p{@probe}", @sequence, @width, @buckets.map(((edge, count)) => (edge, count)))
 }
 
-test "the merged counts and the alarm match a model after every report" (drafts: List<Draft>) {
+test "the answer, the merged counts and the alarm match a model" (drafts: List<Draft>) {
   var monitor = Monitor(bound: 10), newest = Map<Int, Report>()
   for draft in drafts {
-    _ = monitor.submit(draft.report())
-    if draft.sequence > (newest.get(draft.probe)?.sequence else 0) {
-      newest[draft.probe] = draft.report()
+    report = draft.report()
+    verdict = monitor.submit(report)
+    newest_sequence = newest.get(draft.probe)?.sequence else 0
+    if draft.sequence > newest_sequence {
+      expect verdict is :accepted
+      newest[draft.probe] = report
+    } else if draft.sequence < newest_sequence {
+      expect verdict == :late(newest_sequence)
+    } else {
+      expect verdict
+        == if newest[draft.probe] == report { :duplicate } else { :refused(:sequence_reused) }
     }
 
     expected = expected_counts(newest.values())
