@@ -136,13 +136,15 @@ pub data Extent { lowest: Picoseconds, highest: Picoseconds }
 
 pub fn Extent.span(self) -> Int { @highest - @lowest }
 
+pub spec fn Histogram.has_extent(self, found: Extent?) -> Bool {
+  extent = found else return @counts.is_empty()
+  @counts.has(extent.lowest)
+    and @counts.has(extent.highest)
+    and every edge, _ in @counts { extent.lowest <= edge <= extent.highest }
+}
+
 pub fn Histogram.extent(self) -> Extent? {
-  claim (result is none) == @counts.is_empty()
-  claim if result is some(extent) {
-    @counts.has(extent.lowest)
-      and @counts.has(extent.highest)
-      and every edge, _ in @counts { extent.lowest <= edge <= extent.highest }
-  }
+  claim @has_extent(result)
 
   edges = @counts.keys()
   Extent { lowest: try edges.min(), highest: try edges.max() }

@@ -3,7 +3,7 @@ must not panic
 
 import maps
 import ./histogram { Count, Extent, Histogram, Picoseconds, Width, bucket_edge }
-import ./percentiles { Permille, percentiles }
+import ./percentiles { Permille, are_percentiles, percentiles }
 
 pub const max_probes = 256  // This is a quota on memory, since a probe is never forgotten.
 
@@ -178,11 +178,26 @@ fn merge(reports: Reports, width: Width) -> Histogram {
   merged
 }
 
-pub fn Monitor.is_raised(self) -> Bool { @is_alarm_raised }
+pub fn Monitor.is_raised(self) -> Bool {
+  claim result == has_buckets_apart(@merged, @bound)
+
+  @is_alarm_raised
+}
 
 pub data Alarm { is_raised: Bool, extent: Extent?, bound: Picoseconds }
 
+pub spec fn Monitor.has_alarm(self, alarm: Alarm) -> Bool {
+  alarm.is_raised == has_buckets_apart(@merged, @bound)
+    and @merged.has_extent(alarm.extent)
+    and alarm.bound == @bound
+}
+
 pub fn Monitor.alarm(self) -> Alarm {
+  claim @has_alarm(result)
+
+  // An engineer never sees a state that the figures beside it contradict.
+  claim result.is_raised == (result.extent is some(extent) and extent.span() > result.bound)
+
   Alarm { is_raised: @is_alarm_raised, extent: @merged.extent(), bound: @bound }
 }
 
@@ -195,6 +210,24 @@ pub data Summary {
 }
 
 pub fn Monitor.summary(self, shares: [Permille]) -> Summary {
+  claim result.probes == @latest.size
+  claim result.periods == maps.sum(@latest, report => report.histogram.total)
+  claim result.width == @merged.width
+  claim are_percentiles(@merged, shares, result.percentiles)
+  claim @has_alarm(result.alarm)
+
+  // No percentile is shown outside the min and the max, or below that of a smaller share.
+  claim if result.percentiles is some(edges) {
+    result.alarm.extent is some(extent)
+      and every edge in edges { extent.lowest <= edge <= extent.highest }
+  }
+
+  claim if result.percentiles is some(edges) {
+    every i in 0..shares.size, j in 0..shares.size {
+      if shares[i] <= shares[j] { edges[i] <= edges[j] }
+    }
+  }
+
   Summary {
     probes: @latest.size,
     periods: @merged.total,

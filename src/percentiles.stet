@@ -18,14 +18,20 @@ spec fn is_percentile(histogram: Histogram, share: Permille, edge: Picoseconds) 
     <= 1000 * count_below(buckets, edge + 1)
 }
 
+pub spec fn are_percentiles(
+  histogram: Histogram,
+  shares: [Permille],
+  found: List<Picoseconds>?,
+) -> Bool {
+  edges = found else return histogram.total == 0
+  histogram.total > 0 and edges.size == shares.size and every at in 0..shares.size {
+    histogram.count_at(edges[at]) > 0 and is_percentile(histogram, shares[at], edges[at])
+  }
+}
+
 // Returns a percentile for each share, or none if the histogram is empty.
 pub fn percentiles(histogram: Histogram, shares: [Permille]) -> List<Picoseconds>? {
-  claim (result is none) == (histogram.total == 0)
-  claim if result is some(edges) {
-    edges.size == shares.size and every at in 0..shares.size {
-      histogram.count_at(edges[at]) > 0 and is_percentile(histogram, shares[at], edges[at])
-    }
-  }
+  claim are_percentiles(histogram, shares, result)
 
   if histogram.total == 0 { return none }
   var ascending = histogram.counts.entry_list()
