@@ -15,9 +15,27 @@ const max_backlog = 10_000
 pub data Change { at: Moment, probe: Text, sequence: Count, alarm: Alarm }
 
 // The changes that haven't been printed, oldest first, and how many older ones were dropped.
-pub data Backlog { waiting: Deque<Change> = Deque(), dropped: Int = 0 }
+pub type Backlog { pub readonly waiting: Deque<Change> = Deque(), pub readonly dropped: Int = 0 }
+  claim @waiting.size <= max_backlog
+  claim @dropped == 0 or @dropped > 0 and @waiting.size == max_backlog
+
+pub fn Backlog.new() -> Backlog {
+  claim result.waiting.is_empty()
+
+  Backlog {}
+}
 
 fn Backlog.push(edit self, take change: Change) {
+  claim @waiting.items()
+    == if old @waiting.size < max_backlog {
+      (old @waiting).items() + [change]
+    } else {
+      (old @waiting).items()[1..] + [change]
+    }
+
+  // No change goes missing without being counted.
+  claim @dropped + @waiting.size == old @dropped + old @waiting.size + 1
+
   if @waiting.size >= max_backlog {
     _ = @waiting.pop_front()
     @dropped += 1
@@ -29,11 +47,35 @@ fn Backlog.push(edit self, take change: Change) {
 
 fn Backlog.is_empty(self) -> Bool { @waiting.is_empty() }
 
-fn Backlog.take_all(edit self) -> Backlog { replace(edit self, Backlog {}) }
+fn Backlog.take_all(edit self) -> Backlog {
+  claim identical(result, old self) and @waiting.is_empty() and @dropped == 0
+
+  replace(edit self, Backlog {})
+}
 
 // Replacing the report, merging it and noting what it did to the alarm are one step, so each change
-// is noted once, in order, and against the report that caused it.
-pub fn submit(report: Report) -> Verdict {
+// is noted once, in order, and against the report that caused it. The claims are about this call
+// alone, so they rely on nothing in its `uses` list being able to wait.
+pub fn submit(report: Report) -> Verdict uses Board, Changes, Clock.now {
+  // The monitor gets this report once, and its verdict is the result.
+  claim Board.submit.calls.size == 1
+  claim last Board.submit(given) returned verdict and identical(given, report) and verdict == result
+
+  // A change is noted exactly when the alarm is different before and after that.
+  claim Board.is_raised.calls.size == 2
+  claim before Board.submit { Board.is_raised.calls.size == 1 }
+  claim Changes.push.calls.size
+    == if Board.is_raised returned true and Board.is_raised returned false { 1 } else { 0 }
+
+  // It has this report's name, the time of this call, and the alarm as the report left it.
+  claim before Changes.push(change) {
+    change.probe == report.probe and change.sequence == report.sequence
+  }
+
+  claim before Changes.push(change) { last Clock.now returned now and change.at == now }
+  claim before Changes.push(change) { last Board.alarm returned alarm and change.alarm == alarm }
+  claim before Board.alarm { Board.submit returned _ }
+
   at = Clock.now()
   atomic Board {
     was_raised = Board.is_raised()

@@ -3,7 +3,7 @@ import ./helpers { expected_counts, report_of }
 
 const bound = 10
 
-with Board = Monitor(bound), Changes = Backlog {}
+with Board = Monitor(bound), Changes = Backlog()
 
 fn merged_is_sum_of_probes() -> Bool {
   Board.merged.counts == expected_counts(Board.latest.values())

@@ -11,6 +11,12 @@ import ./monitor { Monitor }
 import ./printer
 import ./probes
 
+// No report reaches the monitor without its effect on the alarm being noted, no change is made up,
+// and only the printer takes the changes away.
+claim never uses Board.submit except [board.submit]
+claim never uses Changes.push except [board.submit]
+claim never uses Changes.take_all except [printer.run, printer.finish]
+
 // Merges the period histograms that clock probes report, and raises an alarm on jitter.
 data Options {
   listen: net.Address,      // where probes connect
@@ -29,7 +35,7 @@ const grace = 10s
 
 // Runs until it's canceled.
 fn watch(listener: net.Conn, options: Options) {
-  with Board = Monitor(options.bound), Changes = Backlog {} {
+  with Board = Monitor(options.bound), Changes = Backlog() {
     tasks.cancel_when(() => printer.run(options.interval), () => probes.serve(listener))
     printer.finish()
   }

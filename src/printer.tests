@@ -11,7 +11,7 @@ test "each percentile has its own label" {
 }
 
 test "an unread backlog keeps the newest changes, and says how many it dropped"
-    with Board = Monitor(bound: 0), Changes = Backlog {} {
+    with Board = Monitor(bound: 0), Changes = Backlog() {
   set_time_limit(120s)
   for n in 0..10_003 {
     _ = board.submit(report_of("a", n, 1, [(5, 1), (6, (n + 1) % 2)]))
