@@ -41,7 +41,8 @@ fn current_summary() -> Text {
 
 fn stamped(at: Moment, line: Str) -> Text { "{time.format_ms(at)} {line}\n" }
 
-fn describe_backlog(backlog: Backlog) -> Text {
+// A change may be printed long after it happened, so this mustn't read the clock.
+fn describe_backlog(backlog: Backlog) -> Text uses nothing {
   var lines = ""
   if backlog.dropped > 0 {
     lines.add(stamped(backlog.waiting[0].at, "ALARM changes dropped={backlog.dropped}"))

@@ -1,4 +1,7 @@
+import clock { FakeClock }
+import sim
 import ./board
+import ./histogram { Count, Picoseconds }
 import ./helpers { report_of }
 import ./monitor { Monitor }
 
@@ -11,16 +14,85 @@ test "each percentile has its own label" {
 }
 
 test "an unread backlog keeps the newest changes, and says how many it dropped"
-    with Board = Monitor(bound: 0), Changes = Backlog() {
+    with Board = Monitor(bound: 0), Changes = Backlog(), Clock = FakeClock { frozen: true } {
   set_time_limit(120s)
   for n in 0..10_003 {
+    Clock.ms = 1000 * n
     _ = board.submit(report_of("a", n, 1, [(5, 1), (6, (n + 1) % 2)]))
   }
 
   lines = describe_backlog(Changes.take_all())
   expect lines.lines().size == 10_001
-  expect lines.lines()[0].ends_with(" ALARM changes dropped=3")
-  expect lines.lines()[1].contains(" ALARM clear probe=a sequence=3 ")
-  expect lines.lines()[10_000].contains(" ALARM raised probe=a sequence=10002 ")
+  expect lines.lines()[0] == "1970-01-01T00:00:03.000Z ALARM changes dropped=3"
+  expect lines.lines()[1].starts_with("1970-01-01T00:00:03.000Z ALARM clear probe=a sequence=3 ")
+  expect lines.lines()[10_000]
+    .starts_with("1970-01-01T02:46:42.000Z ALARM raised probe=a sequence=10002 ")
   expect describe_backlog(Changes.take_all()) == ""
+}
+
+// Standard output, with a reader that takes nothing until `stalled_until` on the simulated clock.
+shared type SlowStdout { stalled_until: Int, text: Text = "" }
+
+SlowStdout is Stdout {
+  fn write(edit self, _data: [u8]) { panic("a write that blocks would hold up the probes") }
+  fn flush(edit self) -> Stdout.flush { :done }
+
+  fn write_unbuffered(edit self, data: [u8], _more_ms: Int) -> Stdout.write_unbuffered {
+    Sim.delay(max(@stalled_until - Sim.now(), 0))
+    @text.add(data.utf8_lossy())
+    :done
+  }
+}
+
+fn submit_at(ms: Int, sequence: Count, highest: Picoseconds) {
+  _ = tasks.sleep(Duration.from_ms(ms - Sim.now()))
+  _ = board.submit(report_of("a", sequence, 1, [(100, 9), (highest, 1)]))
+}
+
+test "a change that's printed late shows when it happened, and the missed summaries are skipped"
+    with Board = Monitor(bound: 10),
+      Changes = Backlog(),
+      Clock = FakeClock { ms: 0 },
+      Stdout = SlowStdout { stalled_until: 60_000 } {
+  sim.set_max_delay(0s)
+  tasks.cancel_when(
+    () => run(2s),
+    () => {
+      submit_at(1000, 1, 111)
+      submit_at(15_250, 2, 110)
+      submit_at(30_500, 3, 120)
+      _ = tasks.sleep(30s)
+    },
+  )
+
+  expect Stdout.text.lines() == [
+    "1970-01-01T00:00:01.000Z ALARM raised probe=a sequence=1 min=100 max=111 span=11 bound=10",
+    "1970-01-01T00:00:15.250Z ALARM clear probe=a sequence=2 min=100 max=110 span=10 bound=10",
+    "1970-01-01T00:00:30.500Z ALARM raised probe=a sequence=3 min=100 max=120 span=20 bound=10",
+    "1970-01-01T00:01:00.000Z probes=1 periods=10 width=1 p0.1=100 p1=100 p50=100 p99=120 p99.9=120 "
+      + "min=100 max=120 span=20 bound=10 alarm=raised",
+  ]
+}
+
+test "stopping while the reader is slow loses no change"
+    with Board = Monitor(bound: 10),
+      Changes = Backlog(),
+      Clock = FakeClock { ms: 0 },
+      Stdout = SlowStdout { stalled_until: 5000 } {
+  sim.set_max_delay(0s)
+  tasks.cancel_when(
+    () => run(1m),
+    () => {
+      submit_at(1000, 1, 111)
+      submit_at(2000, 2, 110)
+    },
+  )
+
+  finish()
+  expect Stdout.text.lines() == [
+    "1970-01-01T00:00:01.000Z ALARM raised probe=a sequence=1 min=100 max=111 span=11 bound=10",
+    "1970-01-01T00:00:02.000Z ALARM clear probe=a sequence=2 min=100 max=110 span=10 bound=10",
+    "1970-01-01T00:00:05.000Z probes=1 periods=10 width=1 p0.1=100 p1=100 p50=100 p99=110 p99.9=110 "
+      + "min=100 max=110 span=10 bound=10 alarm=clear",
+  ]
 }
