@@ -39,6 +39,27 @@ test "a bad line is refused and logged, and a blank one is skipped" with scenari
   })
 }
 
+test "late and refused reports are logged with their probe's name, and no others are"
+    with scenarios {
+  with_monitor(process => {
+    expect send("a", "a 7 1 100:5") == "accepted"
+    expect send("a", "a 7 1 100:5") == "duplicate"
+    expect send("a", "a 1 1 100:5") == "late 7"
+    expect send("a", "a 7 2 100:5") == "refused a different report already has this sequence number"
+    expect send("a", "b 3 1 100:{Int.max_value()}")
+      == "refused the merged counts would be too large"
+    _ = write_bytes("a", List.filled_by(255, n => "p{n} 1 1\n").join(""), 1s)
+    expect send("a", "extra 4 1") == "refused there are too many probes"
+    expect process.stderr().lines() == [
+      "listening on 127.0.0.1:8090",
+      "report 1 of a came after 7",
+      `report 7 of a was refused: "a different report already has this sequence number"`,
+      `report 3 of b was refused: "the merged counts would be too large"`,
+      `report 4 of extra was refused: "there are too many probes"`,
+    ]
+  })
+}
+
 test "half a report holds nobody up, and isn't counted when its probe dies" with scenarios {
   with_monitor(_ => {
     _ = write_bytes("a", "a 1 1 100:1", 10ms)
@@ -49,10 +70,11 @@ test "half a report holds nobody up, and isn't counted when its probe dies" with
 }
 
 test "a line over 256 KiB with its newline is refused, and the next one is read" with scenarios {
-  with_monitor(_ => {
+  with_monitor(process => {
     expect send("a", "a 1 1".pad_end((256 << 10) - 1)) == "accepted"
     expect send("a", "a 2 1".pad_end(256 << 10)) == "refused the line is too long"
     expect send("a", "a 2 1") == "accepted"
+    expect process.stderr().lines()[1..] == [`a line was refused: "the line is too long"`]
   })
 }
 

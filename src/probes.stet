@@ -55,6 +55,21 @@ fn refuse(problem: protocol.Malformed) -> Text {
 }
 
 fn handle_line(line: [u8]) -> Text {
+  // A line is submitted once, as it was parsed, unless it's malformed.
+  claim protocol.parse_report.calls.size == 1 and protocol.parse_report(line) called
+  claim board.submit.calls.size == if protocol.parse_report returned _ { 1 } else { 0 }
+  claim before board.submit(given) {
+    last protocol.parse_report returned parsed and identical(given, parsed)
+  }
+
+  // The probe is told what really became of it.
+  claim every board.submit returned verdict { result == protocol.answer(verdict) }
+  claim every protocol.parse_report failed problem { result == protocol.refusal(problem.message) }
+
+  // No report is ignored in silence.
+  claim Log.line.calls.size
+    == if board.submit returned :accepted or board.submit returned :duplicate { 0 } else { 1 }
+
   report = protocol.parse_report(line) catch problem { return refuse(problem) }
   verdict = board.submit(report)
   log_verdict(report, verdict)
