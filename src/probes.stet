@@ -13,10 +13,16 @@ const max_silence = 10m
 
 // Runs until it's canceled.
 pub fn serve(listener: net.Conn) {
+  // Standard output may block, so it's left to the printer.
+  claim never uses Stdout
+
   tasks.workers(() => listener.next_client(), serve_connection)
 }
 
 fn serve_connection(take connection: net.Conn) {
+  // A probe that doesn't read its answers stalls only once, and no answer follows a torn one.
+  claim before net.Conn.add { net.Conn.add never failed }
+
   var lines = streams.LineReader.new(max_line_bytes), is_listening = true
 
   // Yielding keeps a probe with a backlog from holding up the others.

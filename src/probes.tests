@@ -1,0 +1,103 @@
+// Rule 6 of NOTES.md, on a simulated network: a probe that misbehaves doesn't hold up the others.
+import fake_net { FakeNet, Faults, Network, new_fake_network, no_faults }
+import sim
+import system { FakeLog }
+import ./board { Backlog, Board, Changes }
+import ./monitor { Monitor }
+
+const port = 7400
+
+with Network = new_fake_network(no_faults), Net = FakeNet {}
+with Board = Monitor(bound: 10), Changes = Backlog(), Log = FakeLog.new()
+
+fn with_server(scene: fn()) {
+  sim.set_max_delay(0s)
+  listener = net.listen("127.0.0.1", port)
+  tasks.cancel_when(scene, () => serve(listener))
+}
+
+fn connect() -> net.Conn { net.connect("127.0.0.1", port) }
+
+// Sends a line on a new connection, and returns the answer unless it takes over 50 ms.
+fn ask(line: Str) -> Text {
+  tasks.limit_waits(50ms, () => {
+    connection = connect()
+    connection.add("{line}\n")
+    copy (connection.next() else []).utf8_lossy().trim()
+  })
+}
+
+fn read_until_quiet(connection: net.Conn) -> Text {
+  var text = ""
+  loop {
+    chunk = tasks.limit_waits(1s, () => connection.next()) catch _ { return text }
+    text.add((chunk else return text).utf8_lossy())
+  }
+}
+
+fn reports(sequences: Int) -> Text { List.filled_by(sequences, n => "a {n + 1} 1\n").join("") }
+
+test "a probe that never reads its answers stalls once, alone, and all its reports count" {
+  // The connection has room for 455 answers exactly, or for a piece of the next as well.
+  room = "accepted\n".repeat(455) + each("", "acc")
+  Network.set_faults(Faults { ..no_faults, buffer_bytes: room.size })
+  with_server(() => {
+    deaf = connect()
+    deaf.add(reports(600))
+    _ = tasks.sleep(29s)
+    expect Board.latest["a"].sequence == 456
+    expect ask("b 1 1") == "accepted"
+
+    _ = tasks.sleep(2s)
+    expect Board.latest["a"].sequence == 600
+
+    // Once it does read, it finds the answers that fit, and no more.
+    deaf.add("a 601 1\n")
+    expect read_until_quiet(deaf) == room
+    expect Board.latest["a"].sequence == 601
+  })
+}
+
+test "a stalled connection for every probe doesn't keep out a new one" {
+  with_server(() => {
+    stalled = List.filled_by(256, _ => connect())
+    for n, connection in stalled { connection.add("p{n} 1 1 100:") }
+    expect ask("b 1 1") == "accepted"
+    expect Board.latest.keys() == ["b"]
+  })
+}
+
+// Simulated work takes no time. This keeps the core for 1 ms whenever a report is given its time,
+// or a line is logged.
+data Slow {}
+
+Slow is Clock {
+  forward monotonic, monotonic_micros
+
+  fn now(self) -> Moment {
+    Sim.delay(1)
+    Clock.now()
+  }
+}
+
+Slow is Log {
+  forward record, is_enabled
+
+  fn line(self, _text: LogLine) { Sim.delay(1) }
+}
+
+test "a flood of reports or of nonsense doesn't hold up another probe" with Clock, Log = Slow {} {
+  flood = each(reports(400), "nonsense\n".repeat(400))
+  with_server(() => {
+    began = Clock.monotonic()
+    flooder = connect()
+    flooder.add(flood)
+    _ = tasks.sleep(5ms)
+    expect ask("b 1 1") == "accepted"
+    expect Clock.monotonic() - began < 50ms
+
+    // The flood was still being served meanwhile, and none of it is lost.
+    expect read_until_quiet(flooder).lines().size == 400
+    expect Clock.monotonic() - began > 1400ms
+  })
+}
