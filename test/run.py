@@ -1,53 +1,13 @@
 #!/usr/bin/env python3
 """Runs the built program, $PROGRAM, on real sockets and pipes."""
-import os
-import signal
-import socket
 import subprocess
 import time
 from concurrent.futures import ThreadPoolExecutor
 
-PROGRAM = os.environ["PROGRAM"]
+from harness import PROGRAM, Monitor, fields, run_tests
+
 MAX_PROBES = 256
 MAX_LINE_BYTES = 256 << 10
-
-
-class Monitor:
-    """Nothing reads its output or its log until it's stopped."""
-
-    def __init__(self, *options):
-        self.process = subprocess.Popen(
-            [PROGRAM, "--listen", "127.0.0.1:0", "--bound", "10", *options],
-            stdout=subprocess.PIPE, stderr=subprocess.PIPE, text=True)
-        self.port = int(self.process.stderr.readline().rsplit(":", 1)[1])
-
-    def __enter__(self):
-        return self
-
-    def __exit__(self, *_):
-        self.process.kill()
-        self.process.wait()
-
-    def connect(self):
-        return socket.create_connection(("127.0.0.1", self.port), timeout=120)
-
-    def send(self, lines):
-        answers = []
-        with self.connect() as connection, connection.makefile() as reader:
-            for line in lines:
-                connection.sendall(f"{line}\n".encode())
-                answers.append(reader.readline().strip())
-        return answers
-
-    def stop(self):
-        self.process.send_signal(signal.SIGTERM)
-        output, log = self.process.communicate(timeout=60)
-        assert self.process.returncode == 0, (self.process.returncode, log[-500:])
-        return output.splitlines()
-
-
-def fields(line):
-    return dict(word.split("=") for word in line.split() if "=" in word)
 
 
 def test_usage():
@@ -101,8 +61,5 @@ def test_largest_input():
     assert summary["max"] == str(1_000_000 + (MAX_PROBES - 1) * 30_000 + size - 1), summary
 
 
-for test in [test_usage, test_probe_that_reads_no_answers, test_unread_output_and_log,
-             test_largest_input]:
-    began = time.monotonic()
-    test()
-    print(f"{test.__name__}: {time.monotonic() - began:.1f} s", flush=True)
+run_tests(test_usage, test_probe_that_reads_no_answers, test_unread_output_and_log,
+          test_largest_input)

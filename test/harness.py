@@ -1,0 +1,53 @@
+"""What the scripts share, to run the built program, $PROGRAM."""
+import os
+import signal
+import socket
+import subprocess
+import time
+
+PROGRAM = os.environ["PROGRAM"]
+
+
+class Monitor:
+    """Nothing reads its output or its log until it's stopped."""
+
+    def __init__(self, *options):
+        self.process = subprocess.Popen(
+            [PROGRAM, "--listen", "127.0.0.1:0", "--bound", "10", *options],
+            stdout=subprocess.PIPE, stderr=subprocess.PIPE, text=True)
+        self.port = int(self.process.stderr.readline().rsplit(":", 1)[1])
+
+    def __enter__(self):
+        return self
+
+    def __exit__(self, *_):
+        self.process.kill()
+        self.process.wait()
+
+    def connect(self):
+        return socket.create_connection(("127.0.0.1", self.port), timeout=120)
+
+    def send(self, lines):
+        answers = []
+        with self.connect() as connection, connection.makefile() as reader:
+            for line in lines:
+                connection.sendall(f"{line}\n".encode())
+                answers.append(reader.readline().strip())
+        return answers
+
+    def stop(self):
+        self.process.send_signal(signal.SIGTERM)
+        output, log = self.process.communicate(timeout=60)
+        assert self.process.returncode == 0, (self.process.returncode, log[-500:])
+        return output.splitlines()
+
+
+def fields(line):
+    return dict(word.split("=") for word in line.split() if "=" in word)
+
+
+def run_tests(*tests):
+    for test in tests:
+        began = time.monotonic()
+        test()
+        print(f"{test.__name__}: {time.monotonic() - began:.1f} s", flush=True)
