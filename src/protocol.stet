@@ -25,6 +25,20 @@ pub table Malformed | message: Str {
 }
 
 pub fn parse_report(line: [u8]) -> Report {
+  spec listed = line.words().remaining()
+  claim if succeeds {
+    listed.size >= 3
+      and result.probe.bytes == listed[0]
+      and listed[1].parse_digits(10) == some(result.sequence)
+      and listed[2].parse_digits(10) == some(result.histogram.width)
+      and has_just_these(result.histogram, listed[3..])
+  }
+
+  // A name can't forge a line or a field of the output, or send codes to a terminal.
+  claim if succeeds {
+    every c in result.probe.bytes { '!' <= c <= '~' and c != '=' }
+  }
+
   words = line.words().list()
   [name, sequence_digits, width_digits, ..] = words else fail Malformed.incomplete
   probe = parse_name(name) else fail Malformed.bad_name
@@ -33,9 +47,32 @@ pub fn parse_report(line: [u8]) -> Report {
   Report { probe, sequence, histogram: parse_histogram(width, words[3..]) }
 }
 
+// Whether each bucket is counted just as it's listed, and no other is.
+spec fn has_just_these(histogram: Histogram, words: [[u8]]) -> Bool {
+  (every word in words {
+    parse_bucket(word) is some((edge, count)) and histogram.count_at(edge) == count
+  }) and every edge: Int { histogram.count_at(edge) == 0 or lists_edge(words, edge) }
+}
+
+spec fn lists_edge(words: [[u8]], edge: Int) -> Bool {
+  any word in words { parse_bucket(word) is some((listed, _)) and listed == edge }
+}
+
 fn parse_histogram(width: Width, words: [[u8]]) -> Histogram {
+  claim if succeeds { result.width == width and has_just_these(result, words) }
+
   var histogram = Histogram(width), listed = Set<Picoseconds>()
-  for word in words {
+  for at, word in words {
+    invariant histogram.width == width
+    invariant every done in words[..at] {
+      parse_bucket(done) is some((edge, count))
+        and listed.has(edge)
+        and histogram.count_at(edge) == count
+    }
+
+    invariant every edge: Picoseconds { histogram.count_at(edge) == 0 or listed.has(edge) }
+    invariant every edge in listed { lists_edge(words[..at], edge) }
+
     (edge, count) = parse_bucket(word) else fail Malformed.bad_bucket
     if edge % width != 0 { fail Malformed.misaligned_edge }
     if not listed.add(edge) { fail Malformed.repeated_edge }
@@ -56,6 +93,14 @@ fn parse_number(word: [u8]) -> Count? { Count.of(try word.parse_digits(10)) }
 fn parse_width(word: [u8]) -> Width? { Width.of(try parse_number(word)) }
 
 fn parse_bucket(word: [u8]) -> (Picoseconds, Count)? {
+  claim if result is some((edge, count)) {
+    any colon in 0..word.size {
+      word[colon] == ':'
+        and word[..colon].parse_digits(10) == some(edge)
+        and word[colon + 1..].parse_digits(10) == some(count)
+    }
+  }
+
   (edge, count) = word.cut(':')
   (try parse_number(edge), try parse_number(try count))
 }
