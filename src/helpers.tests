@@ -16,6 +16,14 @@ pub fn report_of(
   Report { probe, sequence, histogram: histogram_of(width, buckets) }
 }
 
+// There are few probes, sequence numbers and widths, so that reports often meet.
+pub type Few = Int where 1 <= it <= 5
+pub data Draft { probe: Few, sequence: Few, width: Few, buckets: List<(u8, u8)> }
+
+pub fn Draft.report(self) -> Report {
+  report_of("p{@probe}", @sequence, @width, @buckets.map(((edge, count)) => (edge, count)))
+}
+
 // A slow model of the merged counts, which calls none of the code that it checks.
 pub fn expected_counts(reports: [Report]) -> Map<Picoseconds, Count> {
   width = reports.map(report => report.histogram.width).max() else 1

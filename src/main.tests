@@ -4,6 +4,8 @@ import unix
 import server/scenarios {
   HostProcess, close, run_command, start_command, wait, write_bytes, write_bytes_until,
 }
+import ./helpers { Draft, expected_counts }
+import ./monitor { Report }
 
 const arguments = "--listen 127.0.0.1:8090 --bound 10"
 
@@ -190,5 +192,72 @@ test "a bad option or a port that's taken exits with 2" with scenarios {
     expect run_command("--listen 127.0.0.1:8091 --bound=-1").exit_code == 2
     expect run_command("--listen 127.0.0.1:8091 --bound 1 --every 0s").exit_code == 2
     expect run_command(arguments).exit_code == 2
+  })
+}
+
+// A slow model of what the monitor prints, which calls none of its code.
+data Model { bound: Int, newest: Map<Text, Report> = Map() }
+
+// The merged bucket of each period, in ascending order.
+fn Model.periods(self) -> List<Picoseconds> {
+  buckets = expected_counts(@newest.values()).entry_list()
+  buckets.flat_map(bucket => List.filled(bucket.value, bucket.key)).sorted()
+}
+
+fn Model.state(self) -> Str {
+  periods = @periods()
+  if periods.size > 0 and periods[periods.size - 1] - periods[0] > @bound {
+    "raised"
+  } else {
+    "clear"
+  }
+}
+
+fn Model.spread(self) -> Text {
+  periods = @periods()
+  (some(low), some(high)) = (periods.first(), periods.last()) else return "bound={@bound}"
+  "min={low} max={high} span={high - low} bound={@bound}"
+}
+
+fn Model.summary(self) -> Text {
+  periods = @periods()
+  width = @newest.map((_, report) => report.histogram.width).max() else 1
+  var line = "probes={@newest.size} periods={periods.size} width={width}"
+  for (label, share) in [("0.1", 1), ("1", 10), ("50", 500), ("99", 990), ("99.9", 999)] {
+    if periods.size > 0 {
+      line.add(" p{label}={periods[(periods.size * share).ceil_div(1000) - 1]}")
+    }
+  }
+
+  "{line} {@spread()} alarm={@state()}"
+}
+
+type Drafts = List<Draft> where it.size <= 12
+
+test "all that's printed matches a model, for any bound" (bound: u8, drafts: Drafts)
+    with scenarios {
+  scenarios.run(main, autostart: false, () => {
+    process = start_command("--listen 127.0.0.1:8090 --bound {bound} --every 1h")
+    wait(10ms)
+    var model = Model { bound }, expected = List<Text>()
+    for draft in drafts {
+      report = draft.report()
+      buckets = report.histogram.counts.map((edge, count) => " {edge}:{count}").join("")
+      answer = send(report.probe, "{report.probe} {draft.sequence} {draft.width}{buckets}")
+      is_newest = draft.sequence > (model.newest.get(report.probe)?.sequence else 0)
+      expect (answer == "accepted") == is_newest
+
+      state_before = copy model.state()
+      if is_newest { model.newest[report.probe] = report }
+      if model.state() != state_before {
+        expected.push(
+          "ALARM {model.state()} probe={report.probe} sequence={draft.sequence} {model.spread()}"
+        )
+      }
+    }
+
+    process.signal(:term)
+    expect process.wait_for_exit(1s) == 0
+    expect printed(process) == expected + [model.summary()]
   })
 }

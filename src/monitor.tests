@@ -1,4 +1,4 @@
-import ./helpers { expected_counts, histogram_of, report_of }
+import ./helpers { Draft, expected_counts, histogram_of, report_of }
 
 test "probes add up, and a newer report replaces its probe's last one" {
   var monitor = Monitor(bound: 10)
@@ -70,14 +70,6 @@ test "the alarm goes by the merged buckets, and not by the probe's own" {
   expect monitor.is_alarm_raised
   _ = monitor.submit(report_of("b", 1, 10, [(100, 1)]))
   expect not monitor.is_alarm_raised
-}
-
-// There are few probes, sequence numbers and widths, so that reports often meet.
-type Few = Int where 1 <= it <= 5
-data Draft { probe: Few, sequence: Few, width: Few, buckets: List<(u8, u8)> }
-
-fn Draft.report(self) -> Report {
-  report_of("p{@probe}", @sequence, @width, @buckets.map(((edge, count)) => (edge, count)))
 }
 
 test "the answer, the merged counts and the alarm match a model" (drafts: List<Draft>) {
