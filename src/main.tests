@@ -80,6 +80,26 @@ test "a line over 256 KiB with its newline is refused, and the next one is read"
   })
 }
 
+test "a very long line gets one answer, and its tail isn't taken for a report" with scenarios {
+  with_monitor(_ => {
+    reply = write_bytes("a", "{" ".repeat(600 << 10)}a 5 1\na 1 1\n", 1s)
+    expect reply.bytes() == "refused the line is too long\naccepted\n".bytes
+  })
+}
+
+test "a line that trickles in doesn't keep its connection open" with scenarios {
+  with_monitor(_ => {
+    expect send("a", "a 1 1") == "accepted"
+    for _ in 0..3 {
+      wait(3m)
+      expect not write_bytes("a", "a", 10ms).is_closed()
+    }
+
+    wait(2m)
+    expect write_bytes("a", "", 10ms).is_closed()
+  })
+}
+
 test "a connection that's silent for ten minutes is closed" with scenarios {
   with_monitor(_ => {
     expect send("a", "a 1 1") == "accepted"
