@@ -33,12 +33,19 @@ Options is cli.Cli {
 // This is longer than the 5 s that the last write may take.
 const grace = 10s
 
-// Runs until it's canceled.
-fn watch(listener: net.Conn, options: Options) {
+// Runs until it's canceled, and returns the exit code. If it passed a failure on after a signal,
+// the program would end by that signal instead.
+fn watch(listener: net.Conn, options: Options) -> u8 {
   with Board = Monitor(options.bound), Changes = Backlog() {
-    tasks.cancel_when(() => printer.run(options.interval), () => probes.serve(listener))
-    printer.finish()
+    {
+      tasks.cancel_when(() => printer.run(options.interval), () => probes.serve(listener))
+      printer.finish()
+    } catch e {
+      return io.report(3, "jitter: output was lost: {e}")
+    }
   }
+
+  0
 }
 
 fn main() -> u8 {
@@ -52,9 +59,6 @@ fn main() -> u8 {
 
   port = net.LocalPort.of_conn(listener) else panic("a TCP listener has a port")
   Log.line("listening on {options.listen.line_with_port(port)}")
-  _ = sockets.until_signal([:int, :term, :hup], grace, () => watch(listener, options)) catch e {
-    return io.report(3, "jitter: output was lost: {e}")
-  }
-
-  0
+  (exit_code, _) = sockets.until_signal([:int, :term, :hup], grace, () => watch(listener, options))
+  exit_code
 }

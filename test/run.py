@@ -37,6 +37,15 @@ def test_unread_output_and_log():
         assert changes == [str(n) for n in range(1, 5001)], len(changes)
 
 
+def test_output_still_unread_at_a_signal():
+    with Monitor() as monitor:
+        flickers = [f"a {n} 1 100:1 200:{n % 2}" for n in range(1, 5001)]
+        assert monitor.send(flickers) == ["accepted"] * 5000
+        monitor.process.terminate()
+        assert monitor.process.wait(60) == 3, monitor.process.returncode
+        assert "output was lost" in monitor.process.stderr.read()
+
+
 def longest_report(probe, sequence, first_edge):
     """Returns the line, and how many buckets it has."""
     head = f"p{probe} {sequence} 1"
@@ -62,4 +71,4 @@ def test_largest_input():
 
 
 run_tests(test_usage, test_probe_that_reads_no_answers, test_unread_output_and_log,
-          test_largest_input)
+          test_output_still_unread_at_a_signal, test_largest_input)
