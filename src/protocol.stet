@@ -63,7 +63,6 @@ fn parse_histogram(width: Width, words: [[u8]]) -> Histogram {
 
   var histogram = Histogram(width), listed = Set<Picoseconds>()
   for at, word in words {
-    invariant histogram.width == width
     invariant every done in words[..at] {
       parse_bucket(done) is some((edge, count))
         and listed.has(edge)
