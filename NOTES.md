@@ -11,6 +11,10 @@
   has to keep raising across reconnects and restarts. A timestamp will do.
 - **Does a probe that has gone away still count?** Yes, since the spec sums over every probe. Its
   latest report stays in the histogram until the monitor stops.
+- **Should a probe's connections or work be rationed?** They aren't, so rule 6 has two limits. The
+  monitor serves about half as many connections as its hard limit on open files, and if a probe
+  leaks that many, new ones wait until one closes. And probes take turns between lines, so others
+  wait while one report is merged. A change of the common width takes about a second at the quotas.
 
 ## Rules that must always hold
 1. Each merged bucket holds the sum of that bucket over every probe's latest accepted report.
@@ -18,7 +22,7 @@
 3. The alarm is raised exactly when the merged span exceeds the bound.
 4. Rebinning loses no count, and moves each to the bucket that contains its original lower edge.
 5. A percentile is always the lower edge of a populated bucket.
-6. A probe that stalls, disconnects or sends nonsense doesn't hold up the others.
+6. A probe that stalls, floods, disconnects or sends nonsense doesn't hold up the others.
 
 ## Other rules
 - A report with no buckets is valid. It withdraws its probe's counts, but its width still takes part
@@ -35,3 +39,5 @@
 - Late and refused reports are logged on standard error. Log lines that nobody reads may be dropped.
 - While nobody reads standard output, summaries are skipped and the newest 10,000 changes of the
   alarm are kept. An `ALARM changes dropped=N` line stands for any older ones.
+- An ALARM line has the time of its change, even if it's printed later.
+- Output that's still unread 5 seconds after a signal is lost, so the monitor exits with 3.

@@ -48,10 +48,14 @@ The quotas are 256 probes, and 256 KiB for a line with its newline. With both fu
 shared, the monitor takes about 700 MB.
 
 ## What's proved
-For any series of reports, once they've been parsed:
-- Each merged bucket holds the sum of that bucket over every probe's latest accepted report.
+For any series of reports:
+- Each merged bucket holds the sum of that bucket over every probe's latest accepted report, at the
+  widest of their widths.
 - A report is accepted exactly when it's its probe's newest, the probe fits in the quota, and the
   merged total fits in 63 bits. It then replaces only that probe's report. Any other changes nothing.
+- Any other gets the verdict that's true of it. It's a duplicate only if its number, width and
+  counts all match the report that's counted. `late N` names that report, and a refusal has the
+  right reason.
 - The alarm is raised exactly when two populated merged buckets' lower edges are more than the
   bound apart.
 - Rebinning shifts the alarm by at most one common width. It's raised if the reported edges spread
@@ -59,11 +63,44 @@ For any series of reports, once they've been parsed:
 - Rebinning keeps the total, and moves each count to the bucket that contains its lower edge.
 - A percentile is the lower edge of a populated bucket: the lowest by which that share of the
   periods has been counted.
-- Parsing a report, merging it and computing percentiles can't overflow or panic.
+- The figures that are handed to the printer, for a summary or an ALARM line, are those of the
+  merged histogram. Their span and bound always agree with the alarm's state, and the percentiles
+  are in order between the min and the max.
+
+On a report's way in:
+- If a line is parsed, the report has just the name, number, width and buckets that the line gave.
+  The name is printable ASCII with no space or `=`, so it can't forge a line or a field.
+- That report goes to the monitor once, and its answer is worded from the verdict that it got.
+- A line that's late, malformed or refused by the monitor makes one log line. An accepted or
+  duplicated report makes none.
+- A change of the alarm is noted exactly when a report raises or clears it, with that report's name
+  and number, the time when it was submitted, and the figures that it left. No other code can
+  submit a report or note a change, and only the printer can take the changes.
+- Changes wait in order. One is dropped only when the backlog is full, and then it's the oldest and
+  is counted.
+- Once a write to a probe has failed, nothing more is written to it. The probes' tasks never write
+  to standard output.
+- Parsing a report, merging it and working out a summary can't overflow or panic.
+
+### Where the proofs stop
+- They begin with a whole line, and end with the values that are put into words. Nothing is proved
+  about the printer, or about the wording of an answer or a log line.
+- The monitor, the backlog and `board.submit`, which calls them both, are proved one at a time. That
+  the noted changes alternate, and end at the alarm's present state, is only tested.
+- They take the quotas from the code, so the numbers themselves are only tested.
+- They say nothing about time, so that one probe doesn't hold up another is only tested.
 
 ## What's only tested
-- That a line is parsed as it was meant, which answer an unaccepted report gets, and that the
-  printed lines show the monitor's state.
+- That every well-formed line is parsed, and which reason a malformed one gets.
+- That the printed lines show the monitor's state, by comparing the ALARM lines and the last summary
+  with a model's on generated reports and bounds.
+- That an ALARM line has the time of its change, however late it's printed, and what the log says.
 - Probes that report at the same time. A simulation reorders them, and checks the sums and the
   alarm at every step.
-- Reconnects, cut-off lines, signals, output that nobody reads, and the largest input.
+- That others are answered while a probe floods the monitor, stalls or never reads its answers, on a
+  simulated network. The floods and the unread answers are also tried on real sockets.
+- Reconnects, cut-off and overlong lines, signals, output that nobody reads, and the largest input.
+
+## What's checked at run time
+The options are checked as they're read. In the printer and the rest of the code around the proved
+parts, an index or a sum that went out of range would panic, and not give a wrong figure.
