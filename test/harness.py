@@ -11,11 +11,12 @@ PROGRAM = os.environ["PROGRAM"]
 class Monitor:
     """Nothing reads its output or its log until it's stopped."""
 
-    def __init__(self, *options):
+    def __init__(self, *options, log=subprocess.PIPE):
         self.process = subprocess.Popen(
             [PROGRAM, "--listen", "127.0.0.1:0", "--bound", "10", *options],
-            stdout=subprocess.PIPE, stderr=subprocess.PIPE, text=True)
-        self.port = int(self.process.stderr.readline().rsplit(":", 1)[1])
+            stdout=subprocess.PIPE, stderr=log, text=True)
+        greeting = (self.process.stderr or self.process.stdout).readline()
+        self.port = int(greeting.rsplit(":", 1)[1])
 
     def __enter__(self):
         return self

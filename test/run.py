@@ -1,5 +1,7 @@
 #!/usr/bin/env python3
 """Runs the built program, $PROGRAM, on real sockets and pipes."""
+import os
+import re
 import subprocess
 import time
 from concurrent.futures import ThreadPoolExecutor
@@ -37,6 +39,29 @@ def test_unread_output_and_log():
         assert changes == [str(n) for n in range(1, 5001)], len(changes)
 
 
+def test_output_and_log_in_one_slow_pipe():
+    """As after `2>&1 | slow-reader`. Lines are logged while the ALARM lines wait for room."""
+    sent = []
+    for n in range(1, 8001):
+        sent += [f"a {n} 1 100:1 200:{n % 2}"] + ["a 0 1"] * (n % 10 == 0)
+
+    with Monitor("--every", "1h", log=subprocess.STDOUT) as monitor, ThreadPoolExecutor(1) as pool:
+        pool.submit(monitor.send, sent)
+        output, count = b"", 0
+        while count < len(sent):
+            piece = os.read(monitor.process.stdout.fileno(), 1000)
+            assert piece, "the monitor ended"
+            output += piece
+            count += piece.count(b"\n")
+            time.sleep(0.002)
+
+    alarm = r"\S+Z ALARM \w+ probe=a sequence=\d+ min=100 max=\d+ span=\d+ bound=10"
+    late = r"report 0 of a came after \d+"
+    torn = [line for line in output.decode().splitlines()
+            if not re.fullmatch(f"{alarm}|{late}", line)]
+    assert not torn, torn[:4]
+
+
 def test_output_still_unread_at_a_signal():
     with Monitor() as monitor:
         flickers = [f"a {n} 1 100:1 200:{n % 2}" for n in range(1, 5001)]
@@ -71,4 +96,5 @@ def test_largest_input():
 
 
 run_tests(test_usage, test_probe_that_reads_no_answers, test_unread_output_and_log,
-          test_output_still_unread_at_a_signal, test_largest_input)
+          test_output_and_log_in_one_slow_pipe, test_output_still_unread_at_a_signal,
+          test_largest_input)
