@@ -96,3 +96,38 @@ test "stopping while the reader is slow loses no change"
       + "min=100 max=110 span=10 bound=10 alarm=clear",
   ]
 }
+
+// Standard output, with each write kept apart.
+shared type SeparateWrites { writes: List<Text> = [] }
+
+SeparateWrites is Stdout {
+  fn write(edit self, _data: [u8]) { panic("a write that blocks would hold up the probes") }
+  fn flush(edit self) -> Stdout.flush { :done }
+
+  fn write_unbuffered(edit self, data: [u8], _more_ms: Int) -> Stdout.write_unbuffered {
+    @writes.push(data.utf8_lossy())
+    :done
+  }
+}
+
+// POSIX lets another writer, such as the log, into the middle of a longer write to a pipe.
+const max_atomic_write = 512
+
+test "every write is whole lines that a pipe won't split" (early: u8, late: u8)
+    with Board = Monitor(bound: 1 << 61), Changes = Backlog(), Stdout = SeparateWrites {} {
+  // The name and all the numbers are as long as they can be.
+  huge = 1 << 60
+  flicker = List.filled_by(Int(early) + late, n => {
+    report_of("p".repeat(100), huge + n, huge, [(huge, huge), (7 * huge, (n + 1) % 2)])
+  })
+
+  for report in flicker[..early] { _ = board.submit(report) }
+  tasks.cancel_when(() => run(2s), () => { _ = tasks.sleep(3s) })
+  for report in flicker[early..] { _ = board.submit(report) }
+  finish()
+
+  expect Stdout.writes.join("").lines().size == flicker.size + 2
+  for text in Stdout.writes {
+    expect text.ends_with("\n") and text.size <= max_atomic_write
+  }
+}
