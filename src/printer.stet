@@ -33,7 +33,12 @@ pub fn finish() {
 }
 
 // A signal mustn't cancel this, since the changes in it have already left the backlog.
-fn write(output: Str) { as_cleanup(() => io.write_stdout(output)) }
+fn write(output: Str) {
+  as_cleanup(() => {
+    // The log may share this pipe, which only keeps short writes whole.
+    for line in output.lines() { io.write_stdout("{line}\n") }
+  })
+}
 
 fn current_summary() -> Text {
   stamped(Clock.now(), describe_summary(Board.summary(shares)))
