@@ -62,6 +62,18 @@ test "late and refused reports are logged with their probe's name, and no others
   })
 }
 
+test "a web page can't clear the alarm by posting a report" with scenarios {
+  with_monitor(process => {
+    expect send("a", "a 1 1 100:1 200:1") == "accepted"
+    post = "POST / HTTP/1.1\r\nHost: 127.0.0.1:8090\r\nContent-Type: text/plain\r\n\r\na 9 1\n"
+    reply = write_bytes("browser", post, 1s)
+    expect printed(process) == ["ALARM raised probe=a sequence=1 min=100 max=200 span=100 bound=10"]
+    expect reply.is_closed()
+    expect process.stderr().contains("a connection was closed, since it sent an HTTP request")
+    expect send("a", "a 2 1") == "accepted"
+  })
+}
+
 test "half a report holds nobody up, and isn't counted when its probe dies" with scenarios {
   with_monitor(_ => {
     _ = write_bytes("a", "a 1 1 100:1", 10ms)
