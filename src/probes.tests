@@ -3,6 +3,7 @@ import fake_net { FakeNet, Faults, Network, new_fake_network, no_faults }
 import sim
 import system { FakeLog }
 import ./board { Backlog, Board, Changes }
+import ./helpers { Draft }
 import ./monitor { Monitor }
 
 const port = 7400
@@ -64,6 +65,30 @@ test "a stalled connection for every probe doesn't keep out a new one" {
     for n, connection in stalled { connection.add("p{n} 1 1 100:") }
     expect ask("b 1 1") == "accepted"
     expect Board.latest.keys() == ["b"]
+  })
+}
+
+// A page chooses the path, some of the headers and the body. A path may be too long for a line.
+type Method = post | put | get | options
+data WebRequest { method: Method, has_long_path: Bool, is_lower_case: Bool, host_at: u8 }
+
+fn WebRequest.head(self) -> Text {
+  path = "/" + "x".repeat(if @has_long_path { 300 << 10 } else { 0 })
+  var headers: List<Text> = ["Accept: 1 1", "Content-Type: text/plain"]
+  headers.insert(@host_at % 3, "{if @is_lower_case { "host" } else { "Host" }}: 127.0.0.1:{port}")
+  "{@method.name.upper_ascii()} {path} HTTP/1.1\r\n{headers.join("\r\n")}\r\n\r\n"
+}
+
+test "no part of an HTTP request is taken for a report" (request: WebRequest, body: List<Draft>) {
+  lines = body.map(draft => "p{draft.probe} {draft.sequence} {draft.width}\n")
+  with_server(() => {
+    browser = connect()
+    browser.add(request.head() + lines.join("")) catch _ {}  // It may be closed partway.
+    _ = read_until_quiet(browser)
+    expect Board.latest.is_empty()
+
+    // A probe can still have any name.
+    for name in ["Host", "POST"] { expect ask("{name} 1 1 5:1") == "accepted" }
   })
 }
 
