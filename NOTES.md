@@ -33,6 +33,8 @@
   counts, or the merged ones, would add up to more.
 - Blank lines get no answer. A line that's cut off by a disconnect isn't counted.
 - A refused line leaves its connection open. A connection with no whole line for 10 minutes is closed.
+- A line that begins with `Host:`, in any case, closes its connection, so that a web page can't post
+  reports through a browser.
 - A probe that stops reading its answers stalls for 30 seconds once they fill the connection. After
   that its reports are taken without answers. A probe that closes with answers unread may lose its
   last reports, as TCP then resets the connection.

@@ -52,8 +52,18 @@ fn receive(connection: net.Conn, edit lines: streams.LineReader) -> Received {
     return :ended
   }
 
-  if not has_line { :ended } else if lines.line().trim().is_empty() { :blank_line } else { :line }
+  if not has_line { return :ended }
+  if is_host_header(lines.line()) {
+    Log.line("a connection was closed, since it sent an HTTP request")
+    return :ended
+  }
+
+  if lines.line().trim().is_empty() { :blank_line } else { :line }
 }
+
+// Any web page can have a browser post reports, even to a loopback port, but this header always
+// comes before them. No report begins this way, since a name has no colon.
+fn is_host_header(line: [u8]) -> Bool { line.first_items(5).equals_no_case_ascii("host:") }
 
 fn refuse(problem: protocol.Malformed) -> Text {
   Log.line("a line was refused: {problem.message}")
