@@ -57,6 +57,26 @@ def test_flood_of_costly_reports():
         assert fields(monitor.stop()[-1])["periods"] == "1600000"
 
 
+def test_signal_during_a_flood_on_many_connections():
+    """Each connection in turn changes the width, so one round of them takes many seconds."""
+    reports = [f"p{n} 1 1" + "".join(f" {edge}:1" for edge in range(n, 1_280_000, 64))
+               for n in range(64)]
+    with Monitor() as monitor, contextlib.ExitStack() as stack:
+        assert monitor.send(reports) == ["accepted"] * 64
+        connections = [stack.enter_context(monitor.connect()) for _ in range(190)]
+        for connection in connections:
+            connection.sendall(b"p0 0 1\n")
+            assert connection.recv(100) == b"late 1\n"
+        for n, connection in enumerate(connections):
+            lines = [f"a {1000 * turn + n} {1 + (turn + n) % 2}\n" for turn in range(10)]
+            connection.sendall("".join(lines).encode())
+        time.sleep(1)
+        began = time.monotonic()
+        assert fields(monitor.stop()[-1])["periods"] == "1280000"
+        waited = time.monotonic() - began
+        assert waited < MAX_WAIT, f"stopping took {waited:.1f} s"
+
+
 def test_flood_that_gets_no_answers():
     """Blank lines, or one line that never ends, can be sent for ever without reading anything."""
     for byte in [b"\n", b"x"]:
@@ -81,5 +101,5 @@ def test_probe_that_stays_and_never_reads():
             assert fields(monitor.stop()[-1])["periods"] == "7"
 
 
-run_tests(test_flood_of_costly_reports, test_flood_that_gets_no_answers,
-          test_probe_that_stays_and_never_reads)
+run_tests(test_flood_of_costly_reports, test_signal_during_a_flood_on_many_connections,
+          test_flood_that_gets_no_answers, test_probe_that_stays_and_never_reads)
