@@ -126,3 +126,26 @@ test "a flood of reports or of nonsense doesn't hold up another probe" with Cloc
     expect Clock.monotonic() - began > 1400ms
   })
 }
+
+type Crowd = Int where 1 <= it <= 64
+
+// The test's own task stands for the printer, and for the one that waits for a signal.
+test "other tasks and a stop wait for one line, however many probes are flooding" (crowd: Crowd)
+    with Clock, Log = Slow {} {
+  flood = each(reports(20), "nonsense\n".repeat(20))
+  var stopped_at = Clock.monotonic()
+  with_server(() => {
+    flooders = List.filled_by(crowd, _ => connect())
+    _ = tasks.sleep(10ms)
+    for flooder in flooders { flooder.add(flood) }
+    for _ in 0..5 {
+      began = Clock.monotonic()
+      _ = tasks.sleep(1ms)
+      expect Clock.monotonic() - began <= 3ms
+    }
+
+    stopped_at = Clock.monotonic()
+  })
+
+  expect Clock.monotonic() - stopped_at <= 3ms
+}
