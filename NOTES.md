@@ -42,4 +42,5 @@
 - While nobody reads standard output, summaries are skipped and the newest 10,000 changes of the
   alarm are kept. An `ALARM changes dropped=N` line stands for any older ones.
 - An ALARM line has the time of its change, even if it's printed later.
+- A report that hasn't been answered when a signal comes may be left out of the last summary.
 - Output that's still unread 5 seconds after a signal is lost, so the monitor exits with 3.

@@ -1,5 +1,6 @@
 // Serves the probes' connections, each in a task of its own.
 import net
+import semaphore { Semaphore }
 import streams
 import tasks
 import ./board
@@ -11,12 +12,16 @@ const max_line_bytes = 256 << 10
 // Probes report every few seconds, so one that's silent for this long has gone without closing.
 const max_silence = 10m
 
+shared port Turn = Semaphore
+
 // Runs until it's canceled.
 pub fn serve(listener: net.Conn) {
   // Standard output may block, so it's left to the printer.
   claim never uses Stdout
 
-  tasks.workers(() => listener.next_client(), serve_connection)
+  with Turn = Semaphore.new(1) {
+    tasks.workers(() => listener.next_client(), serve_connection)
+  }
 }
 
 fn serve_connection(take connection: net.Conn) {
@@ -28,7 +33,7 @@ fn serve_connection(take connection: net.Conn) {
   // Yielding keeps a probe with a backlog from holding up the others.
   while tasks.yield_now() {
     answer = match receive(connection, edit lines) {
-      :line => handle_line(lines.line())
+      :line => in_turn(() => handle_line(lines.line())) catch _ { return }
       :long_line => refuse(:too_long)
       :blank_line => continue
       :ended => return
@@ -39,6 +44,17 @@ fn serve_connection(take connection: net.Conn) {
       connection.add("{answer}\n") catch _ { is_listening = false }
     }
   }
+}
+
+// Probes wait here, and not among the tasks that are ready to run. So however many are busy, the
+// printer and a signal wait for one line at most. Fails without calling `handle` once it's
+// canceled.
+fn in_turn(handle: fn() -> Text) -> Text {
+  semaphore.with_permit(Turn, () => {
+    answer = handle()
+    _ = tasks.yield_now()
+    answer
+  })
 }
 
 type Received = line | long_line | blank_line | ended
