@@ -87,6 +87,13 @@ def test_largest_input():
         assert answers == [["accepted"]] * MAX_PROBES
         assert monitor.send(["extra 1 1"]) == ["refused there are too many probes"]
         assert monitor.send(["p0 2 7", "p0 3 1"]) == ["accepted"] * 2
+
+        # Probes report every few seconds, so a round of short reports mustn't take longer.
+        began = time.monotonic()
+        short_reports = [f"p0 {4 + n} 1 1030000:{n % 2}" for n in range(MAX_PROBES + 1)]
+        assert monitor.send(short_reports) == ["accepted"] * len(short_reports)
+        took = time.monotonic() - began
+        assert took < 5, f"a round took {took:.1f} s"
         summary = fields(monitor.stop()[-1])
 
     size = reports[0][1]
