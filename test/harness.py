@@ -11,9 +11,9 @@ PROGRAM = os.environ["PROGRAM"]
 class Monitor:
     """Nothing reads its output or its log until it's stopped."""
 
-    def __init__(self, *options, log=subprocess.PIPE):
+    def __init__(self, *options, bound=10, log=subprocess.PIPE):
         self.process = subprocess.Popen(
-            [PROGRAM, "--listen", "127.0.0.1:0", "--bound", "10", *options],
+            [PROGRAM, "--listen", "127.0.0.1:0", "--bound", str(bound), *options],
             stdout=subprocess.PIPE, stderr=log, text=True)
         greeting = (self.process.stderr or self.process.stdout).readline()
         self.port = int(greeting.rsplit(":", 1)[1])

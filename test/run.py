@@ -1,6 +1,7 @@
 #!/usr/bin/env python3
 """Runs the built program, $PROGRAM, on real sockets and pipes."""
 import os
+import random
 import re
 import subprocess
 import time
@@ -78,6 +79,33 @@ def longest_report(probe, sequence, first_edge):
     return head + "".join(f" {first_edge + n}:1" for n in range(size)), size
 
 
+def time_short_reports(crowd):
+    """Times drawn reports of one width, after the crowd's. They may be late, duplicated or empty,
+    and many move an end of the merged histogram, or raise or clear the alarm."""
+    draw = random.Random(1)
+    lines = []
+    for n in range(2000):
+        edges = draw.sample([0, 1_000_000, 1_500_000, 9_000_000], draw.randrange(3))
+        buckets = "".join(f" {edge}:1" for edge in edges)
+        line = f"s{draw.randrange(2)} {n + draw.randrange(5)} 1{buckets}"
+        lines += [line] * draw.choice([1, 1, 2])
+
+    with Monitor("--every", "1h", bound=5_000_000) as monitor:
+        assert monitor.send(crowd) == ["accepted"] * len(crowd)
+        began = time.monotonic()
+        answers = monitor.send(lines)
+        took = time.monotonic() - began
+        assert {"accepted", "duplicate", "late"} <= {answer.split()[0] for answer in answers}
+        assert sum(" ALARM " in line for line in monitor.stop()) > 100
+        return took
+
+
+def test_time_of_a_report_ignores_other_probes_buckets():
+    few = time_short_reports([f"p{n} 1 1 1000000:1" for n in range(64)])
+    many = time_short_reports([longest_report(n, 1, 1_000_000 + n * 30_000)[0] for n in range(64)])
+    assert many < 5 * few + 1, f"{many:.2f} s among many buckets, and {few:.2f} s among few"
+
+
 def test_largest_input():
     """Every probe sends the longest line, and no two share a bucket."""
     reports = [longest_report(n, 1, 1_000_000 + n * 30_000) for n in range(MAX_PROBES)]
@@ -104,4 +132,4 @@ def test_largest_input():
 
 run_tests(test_usage, test_probe_that_reads_no_answers, test_unread_output_and_log,
           test_output_and_log_in_one_slow_pipe, test_output_still_unread_at_a_signal,
-          test_largest_input)
+          test_time_of_a_report_ignores_other_probes_buckets, test_largest_input)
