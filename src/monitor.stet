@@ -20,16 +20,27 @@ pub table Refusal  | message: Str {
 
 type Reports = Map<Text, Report>
 
+// The extent of each probe's latest report, unless that's empty. The merged extent is found from
+// these, since there may be millions of merged buckets.
+type Extents = Map<Text, Extent>
+
 pub type Monitor {
   pub readonly bound: Picoseconds,
   pub readonly latest: Reports = Map(),
+  extents: Extents = Map(),
   pub readonly merged: Histogram = Histogram(1),
   pub readonly is_alarm_raised: Bool = false,
 }
   claim every probe, report in @latest { report.probe == probe }
+  claim are_extents_of(@extents, @latest)
   claim is_common_width(@merged.width, @latest)
   claim is_sum_of(@merged, @latest)
   claim @is_alarm_raised == has_buckets_apart(@merged, @bound)
+
+spec fn are_extents_of(extents: Extents, reports: Reports) -> Bool {
+  (every probe, _ in extents { reports.has(probe) })
+    and every probe, report in reports { report.histogram.has_extent(extents.get(probe)) }
+}
 
 // The common width is the widest that any probe uses.
 spec fn is_common_width(width: Width, reports: Reports) -> Bool {
@@ -131,6 +142,11 @@ pub fn Monitor.submit(edit self, report: Report) -> Verdict {
   }
 
   @latest[report.probe] = report
+  match report.histogram.extent() {
+    some(extent) => @extents[report.probe] = extent
+    none => _ = @extents.swap_remove(report.probe)
+  }
+
   width = common_width(@latest)
   if width == @merged.width {
     @merged.add(report.histogram.rebinned(width))
@@ -138,14 +154,36 @@ pub fn Monitor.submit(edit self, report: Report) -> Verdict {
     @merged = merge(@latest, width)
   }
 
-  @is_alarm_raised = span_exceeds(@merged, @bound)
+  proof extents_give_merged_extent(@extents, @latest, @merged)
+  @is_alarm_raised = merged_extent(@extents, width) is some(extent) and extent.span() > @bound
   :accepted
 }
 
-fn span_exceeds(histogram: Histogram, bound: Picoseconds) -> Bool {
-  claim result == has_buckets_apart(histogram, bound)
+fn merged_extent(extents: Extents, width: Width) -> Extent? {
+  lowest = try extents.map((_, extent) => extent.lowest).min()
+  highest = try extents.map((_, extent) => extent.highest).max()
+  Extent { lowest: bucket_edge(lowest, width), highest: bucket_edge(highest, width) }
+}
 
-  histogram.extent() is some(extent) and extent.span() > bound
+proof fn extents_give_merged_extent(extents: Extents, reports: Reports, merged: Histogram) {
+  require are_extents_of(extents, reports) and is_sum_of(merged, reports)
+  claim merged.has_extent(merged_extent(extents, merged.width))
+
+  width = merged.width
+  prove every probe, extent in extents {
+    merged.counts.has(bucket_edge(extent.lowest, width))
+      and merged.counts.has(bucket_edge(extent.highest, width))
+  } by {
+    reported_period_is_merged(reports, merged, probe, extent.lowest)
+    reported_period_is_merged(reports, merged, probe, extent.highest)
+  }
+
+  prove every edge, _ in merged.counts {
+    any _, extent in extents { extent.lowest < edge + width and edge <= extent.highest }
+  } by {
+    prove merged.count_at(edge) > 0
+    prove any _, report in reports { report.histogram.count_within(edge, width) > 0 }
+  }
 }
 
 fn common_width(reports: Reports) -> Width {
@@ -198,7 +236,9 @@ pub fn Monitor.alarm(self) -> Alarm {
   // An engineer never sees a state that the figures beside it contradict.
   claim result.is_raised == (result.extent is some(extent) and extent.span() > result.bound)
 
-  Alarm { is_raised: @is_alarm_raised, extent: @merged.extent(), bound: @bound }
+  proof extents_give_merged_extent(@extents, @latest, @merged)
+  extent = merged_extent(@extents, @merged.width)
+  Alarm { is_raised: @is_alarm_raised, extent, bound: @bound }
 }
 
 pub data Summary {
@@ -250,16 +290,22 @@ pub proof fn jitter_is_not_missed(
   require high - low >= monitor.bound + monitor.merged.width
   claim monitor.is_alarm_raised
 
-  reported_period_is_merged(monitor, first, low)
-  reported_period_is_merged(monitor, second, high)
+  reported_period_is_merged(monitor.latest, monitor.merged, first, low)
+  reported_period_is_merged(monitor.latest, monitor.merged, second, high)
 }
 
-proof fn reported_period_is_merged(monitor: Monitor, probe: Text, period: Picoseconds) {
-  require monitor.latest.has(probe) and monitor.latest[probe].histogram.count_at(period) > 0
-  claim monitor.merged.counts.has(bucket_edge(period, monitor.merged.width))
+proof fn reported_period_is_merged(
+  reports: Reports,
+  merged: Histogram,
+  probe: Text,
+  period: Picoseconds,
+) {
+  require is_sum_of(merged, reports)
+  require reports.has(probe) and reports[probe].histogram.count_at(period) > 0
+  claim merged.counts.has(bucket_edge(period, merged.width))
 
-  edge = bucket_edge(period, monitor.merged.width)
-  prove monitor.latest[probe].histogram.count_within(edge, monitor.merged.width) > 0
+  edge = bucket_edge(period, merged.width)
+  prove reports[probe].histogram.count_within(edge, merged.width) > 0
 }
 
 // Nor can it, or a replaced report, keep the alarm raised for a clock that's a whole bucket inside
