@@ -17,6 +17,9 @@ claim never uses Board.submit except [board.submit]
 claim never uses Changes.push except [board.submit]
 claim never uses Changes.take_all except [printer.run, printer.finish]
 
+// Every report comes from a line that a probe sent.
+claim never uses board.submit except [probes.handle_line]
+
 // Merges the period histograms that clock probes report, and raises an alarm on jitter.
 data Options {
   listen: net.Address,      // where probes connect
