@@ -44,8 +44,10 @@ width among the probes' latest reports.
 | `late N` | The probe's report N is newer, so this one is ignored. |
 | `refused REASON` | The line is malformed or over a quota, or a different report has its number. |
 
+A probe should read its answers before it closes, or its last reports may be lost.
+
 The quotas are 256 probes, and 256 KiB for a line with its newline. With both full and no bucket
-shared, the monitor takes about 700 MB.
+shared, the monitor takes about 700 MB. Each open connection can hold another 256 KiB.
 
 ## What's proved
 For any series of reports:
@@ -60,6 +62,7 @@ For any series of reports:
   bound apart.
 - Rebinning shifts the alarm by at most one common width. It's raised if the reported edges spread
   over the bound plus that width or more, and clear if they stay within the bound minus that width.
+  Any probe can make that width as large as it likes, and so clear the alarm.
 - Rebinning keeps the total, and moves each count to the bucket that contains its lower edge.
 - A percentile is the lower edge of a populated bucket: the lowest by which that share of the
   periods has been counted.
@@ -75,7 +78,8 @@ On a report's way in:
   duplicated report makes none.
 - A change of the alarm is noted exactly when a report raises or clears it, with that report's name
   and number, the time when it was submitted, and the figures that it left. No other code can
-  submit a report or note a change, and only the printer can take the changes.
+  note a change, and only the printer can take the changes. Only the code that handles a probe's
+  line can submit a report.
 - Changes wait in order. One is dropped only when the backlog is full, and then it's the oldest and
   is counted.
 - Once a write to a probe has failed, nothing more is written to it. The probes' tasks never write
@@ -99,6 +103,9 @@ On a report's way in:
   alarm at every step.
 - That others are answered while a probe floods the monitor, stalls or never reads its answers, on a
   simulated network. The floods and the unread answers are also tried on real sockets.
+- That a crowd of busy connections doesn't hold up the other tasks or a signal, and that a report
+  which keeps the width takes no longer when other probes have many buckets.
+- That nothing in an HTTP request is taken for a report, and that the log doesn't split a line.
 - Reconnects, cut-off and overlong lines, signals, output that nobody reads, and the largest input.
 
 ## What's checked at run time
