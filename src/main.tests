@@ -155,6 +155,35 @@ test "each change of the alarm is printed at once, however briefly it lasts" wit
   })
 }
 
+// Sends the lines to a fresh monitor, and stops it. Returns their answers, and all that it printed.
+fn play(lines: [Str], bound: Int = 10) -> (List<Text>, List<Text>) {
+  var answers = List<Text>(), output = List<Text>()
+  scenarios.run(main, autostart: false, () => {
+    process = start_command("--listen 127.0.0.1:8090 --bound {bound} --every 1h")
+    wait(10ms)
+    answers = lines.map(line => send("a", line))
+    process.signal(:term)
+    expect process.wait_for_exit(1s) == 0
+    output = printed(process)
+  })
+
+  (answers, output)
+}
+
+fn output_after(reports: [Str], bound: Int = 10) -> List<Text> {
+  (answers, output) = play(reports, bound)
+  expect answers.all(answer => answer == "accepted")
+  output
+}
+
+test "a coarse report doesn't clear a real alarm" with scenarios {
+  expect output_after(["a 1 1 1000:5 1900:5", "b 1 1000 1000:1"]) == [
+    "ALARM raised probe=a sequence=1 min=1000 max=1900 span=900 bound=10",
+    "probes=2 periods=11 width=1000 p0.1=1000 p1=1000 p50=1000 p99=1000 p99.9=1000 "
+      + "min=1000 max=1999 span=999 bound=10 alarm=raised",
+  ]
+}
+
 test "a flickering alarm doesn't put off the summary" with scenarios {
   with_monitor(process => {
     for n in 0..10 {
