@@ -277,7 +277,7 @@ pub fn Monitor.summary(self, shares: [Permille]) -> Summary {
   }
 }
 
-// Rebinning can't hide jitter that passes the bound by a whole bucket, whichever probes saw it.
+// Nothing can hide jitter that passes the bound, whichever probes saw it and whatever their widths.
 pub proof fn jitter_is_not_missed(
   monitor: Monitor,
   first: Text,
@@ -287,7 +287,7 @@ pub proof fn jitter_is_not_missed(
 ) {
   require monitor.latest.has(first) and monitor.latest[first].histogram.count_at(low) > 0
   require monitor.latest.has(second) and monitor.latest[second].histogram.count_at(high) > 0
-  require high - low >= monitor.bound + monitor.merged.width
+  require high - low > monitor.bound
   claim monitor.is_alarm_raised
 
   reported_period_is_merged(monitor.latest, monitor.merged, first, low)
