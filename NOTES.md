@@ -1,16 +1,8 @@
 # Notes
 
 ## Open questions about the spec
-- **Where does the span end?** It's taken from the lower edge of the lowest populated bucket to the
-  lower edge of the highest, so one bucket alone has a span of 0. The true periods may be further
-  apart than that, and a probe with very wide buckets can clear an alarm by blurring the others.
-  Keep every probe's width well below the bound.
 - **Which width is the common one?** It's the widest among the probes' latest reports, since a
   bucket can't be split. It narrows again when that probe goes back to a finer width.
-- **Should a report with no counts be able to clear the alarm?** It can, since its width still takes
-  part. With a bound of 10, `a 1 1 1000:5 1900:5` raises the alarm, and `b 1 1000` clears it until b
-  reports a finer width. The alternative is to leave out empty reports' widths, and to refuse any
-  width over the bound.
 - **What makes a report late or a duplicate?** Each report has a sequence number, which its probe
   has to keep raising across reconnects and restarts. A timestamp will do. One number that's far too
   high makes that probe late, with its old counts kept, until the monitor restarts. The alternative
@@ -31,7 +23,10 @@
 ## Rules that must always hold
 1. Each merged bucket holds the sum of that bucket over every probe's latest accepted report.
 2. A duplicated, late or refused report changes nothing.
-3. The alarm is raised exactly when the merged span exceeds the bound.
+3. The alarm is raised exactly when the merged span, up to the top of the highest bucket, exceeds the
+   bound. So it's raised if two populated buckets in the probes' latest reports have edges more than
+   the bound apart, whatever widths any probes use. It's clear if the reported edges spread over no
+   more than the bound minus 2 × (common width - 1).
 4. Rebinning loses no count, and moves each to the bucket that contains its original lower edge.
 5. A percentile is always the lower edge of a populated bucket.
 6. A probe that stalls, floods, disconnects or sends nonsense doesn't hold up the others, within the

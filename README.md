@@ -20,8 +20,16 @@ Then play two probes from another bash shell:
 The monitor prints each change of the alarm at once, and a summary every 2 seconds, or as often as
 `--every 500ms` says. Each line begins with the time in UTC, which is left out here.
 
-    ALARM raised probe=b sequence=1 min=996 max=1012 span=16 bound=10
-    probes=2 periods=200 width=4 p0.1=996 p1=996 p50=1000 p99=1000 p99.9=1012 min=996 max=1012 span=16 bound=10 alarm=raised
+    ALARM raised probe=b sequence=1 min=996 max=1015 span=19 bound=10
+    probes=2 periods=200 width=4 p0.1=996 p1=996 p50=1000 p99=1000 p99.9=1012 min=996 max=1015 span=19 bound=10 alarm=raised
+
+`min` is the lower edge of the lowest populated bucket, and `max` is the top of the highest: its
+lower edge plus the common width minus 1, or 2^63 - 1 if that's less. The span is `max` minus `min`.
+Percentiles are lower edges.
+
+So no probe can hide jitter, but **wide buckets can raise the alarm for a good clock.** The alarm is
+sure to be clear when the reported edges spread over no more than the bound minus
+2 × (common width - 1), so keep every probe's width well below the bound.
 
 Ctrl-C, SIGTERM or SIGHUP prints a last summary and exits with 0, whatever the alarm's state. It
 exits with 2 if it can't start, and with 3 if its output is lost. It saves nothing. Anyone who can
@@ -58,11 +66,11 @@ For any series of reports:
 - Any other gets the verdict that's true of it. It's a duplicate only if its number, width and
   counts all match the report that's counted. `late N` names that report, and a refusal has the
   right reason.
-- The alarm is raised exactly when two populated merged buckets' lower edges are more than the
-  bound apart.
-- Rebinning shifts the alarm by at most one common width. It's raised if the reported edges spread
-  over the bound plus that width or more, and clear if they stay within the bound minus that width.
-  Any probe can make that width as large as it likes, and so clear the alarm.
+- The alarm is raised exactly when the top of the highest populated merged bucket is more than the
+  bound above the lower edge of the lowest.
+- It's raised if two populated buckets in the latest reports have edges more than the bound apart,
+  whatever widths any probes use. It's clear if those edges spread over no more than the bound minus
+  2 × (common width - 1).
 - Rebinning keeps the total, and moves each count to the bucket that contains its lower edge.
 - A percentile is the lower edge of a populated bucket: the lowest by which that share of the
   periods has been counted.

@@ -1,5 +1,5 @@
 import sim
-import ./helpers { expected_counts, report_of }
+import ./helpers { expected_counts, expects_alarm, report_of }
 
 const bound = 10
 
@@ -10,8 +10,7 @@ fn merged_is_sum_of_probes() -> Bool {
 }
 
 fn alarm_matches_span() -> Bool {
-  edges = expected_counts(Board.latest.values()).keys()
-  Board.is_raised() == edges.any(low => edges.any(high => high - low > bound))
+  Board.is_raised() == expects_alarm(Board.latest.values(), bound)
 }
 
 // The changes go raised, clear, raised and so on, and end at the alarm's present state.

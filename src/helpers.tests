@@ -24,9 +24,13 @@ pub fn Draft.report(self) -> Report {
   report_of("p{@probe}", @sequence, @width, @buckets.map(((edge, count)) => (edge, count)))
 }
 
-// A slow model of the merged counts, which calls none of the code that it checks.
+// These are a slow model of the merged histogram, which calls none of the code that it checks.
+pub fn expected_width(reports: [Report]) -> Int {
+  reports.map(report => report.histogram.width).max() else 1
+}
+
 pub fn expected_counts(reports: [Report]) -> Map<Picoseconds, Count> {
-  width = reports.map(report => report.histogram.width).max() else 1
+  width = expected_width(reports)
   var counts = Map<Picoseconds, Count>()
   for report in reports {
     for edge, count in report.histogram.counts {
@@ -35,4 +39,13 @@ pub fn expected_counts(reports: [Report]) -> Map<Picoseconds, Count> {
   }
 
   counts
+}
+
+pub fn expected_min_and_max(reports: [Report]) -> (Int, Int)? {
+  edges = expected_counts(reports).keys()
+  (try edges.min(), (try edges.max()) + expected_width(reports) - 1)
+}
+
+pub fn expects_alarm(reports: [Report], bound: Int) -> Bool {
+  expected_min_and_max(reports) is some((low, high)) and high - low > bound
 }

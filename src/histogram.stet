@@ -134,8 +134,6 @@ spec fn sum_at(buckets: [Bucket], edge: Int) -> Int {
 // The lower edges of the lowest and the highest populated buckets.
 pub data Extent { lowest: Picoseconds, highest: Picoseconds }
 
-pub fn Extent.span(self) -> Int { @highest - @lowest }
-
 pub spec fn Histogram.has_extent(self, found: Extent?) -> Bool {
   extent = found else return @counts.is_empty()
   @counts.has(extent.lowest)
@@ -148,4 +146,24 @@ pub fn Histogram.extent(self) -> Extent? {
 
   edges = @counts.keys()
   Extent { lowest: try edges.min(), highest: try edges.max() }
+}
+
+// The shortest and the longest period that the populated buckets could hold.
+pub data Spread { min: Picoseconds, max: Picoseconds }
+
+pub fn Spread.span(self) -> Int { @max - @min }
+
+// The longest period that the bucket at `edge` could hold.
+pub spec fn Histogram.top_of(self, edge: Int) -> Int { min(edge + @width - 1, Int.max_value()) }
+
+pub spec fn Histogram.has_spread(self, found: Spread?) -> Bool {
+  spread = found else return @counts.is_empty()
+  @counts.has(spread.min)
+    and (any edge, _ in @counts { @top_of(edge) == spread.max })
+    and every edge, _ in @counts { spread.min <= edge and @top_of(edge) <= spread.max }
+}
+
+// `width` is that of the histogram that has this extent.
+pub fn Extent.spread(self, width: Width) -> Spread {
+  Spread { min: @lowest, max: @highest.saturating_add(width - 1) }
 }

@@ -23,7 +23,8 @@ test "the largest edge, count and width can be rebinned" {
 }
 
 test "the extent covers the populated buckets, in whatever order they came" {
-  expect histogram_of(5, [(100, 1), (900, 0), (120, 1), (85, 1)]).extent()?.span() == 35
-  expect histogram_of(5, [(100, 9)]).extent()?.span() == 0
+  expect histogram_of(5, [(100, 1), (900, 0), (120, 1), (85, 1)]).extent()
+    == Extent { lowest: 85, highest: 120 }
+  expect histogram_of(5, [(100, 9)]).extent() == Extent { lowest: 100, highest: 100 }
   expect Histogram(5).extent() is none
 }

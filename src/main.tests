@@ -4,7 +4,7 @@ import unix
 import server/scenarios {
   HostProcess, close, run_command, start_command, wait, write_bytes, write_bytes_until,
 }
-import ./helpers { Draft, expected_counts }
+import ./helpers { Draft, expected_counts, expected_min_and_max, expected_width, expects_alarm }
 import ./monitor { Report }
 
 const arguments = "--listen 127.0.0.1:8090 --bound 10"
@@ -138,8 +138,9 @@ test "a summary is printed every two seconds, and a probe that has left still co
     expect process.stdout().starts_with("2027-03-01T09:00:0")
     expect printed(process) == [
       "probes=0 periods=0 width=1 bound=10 alarm=clear",
+      "ALARM raised probe=b sequence=1 min=996 max=1007 span=11 bound=10",
       "probes=2 periods=200 width=4 p0.1=996 p1=996 p50=1000 p99=1000 p99.9=1004 "
-        + "min=996 max=1004 span=8 bound=10 alarm=clear",
+        + "min=996 max=1007 span=11 bound=10 alarm=raised",
     ]
   })
 }
@@ -184,6 +185,21 @@ test "a coarse report doesn't clear a real alarm" with scenarios {
   ]
 }
 
+test "a span that's just the bound, up to the top of the highest bucket, is clear" with scenarios {
+  expect output_after(["a 1 2 998:10 1000:80 1002:10", "b 1 4 1000:99 1004:1"], bound: 11) == [
+    "probes=2 periods=200 width=4 p0.1=996 p1=996 p50=1000 p99=1000 p99.9=1004 "
+      + "min=996 max=1007 span=11 bound=11 alarm=clear",
+  ]
+}
+
+test "the max stops at 2^63 - 1" with scenarios {
+  edge = 9223372036854775800
+  expect output_after(["a 1 10 {edge}:1"]) == [
+    "probes=1 periods=1 width=10 p0.1={edge} p1={edge} p50={edge} p99={edge} p99.9={edge} "
+      + "min={edge} max=9223372036854775807 span=7 bound=10 alarm=clear",
+  ]
+}
+
 test "a flickering alarm doesn't put off the summary" with scenarios {
   with_monitor(process => {
     for n in 0..10 {
@@ -223,7 +239,7 @@ test "probes that report and reconnect at the same time are each counted once" w
     expect process.wait_for_exit(10s) == 0
     expect printed(process).last()
       == "probes=3 periods=24 width=3 p0.1=99 p1=99 p50=102 p99=102 p99.9=102 "
-        + "min=99 max=102 span=3 bound=10 alarm=clear"
+        + "min=99 max=104 span=5 bound=10 alarm=clear"
   })
 }
 
@@ -235,7 +251,7 @@ test "a signal ends the monitor with a last summary, while a probe is connected"
     expect process.wait_for_exit(1s) == 0
     expect printed(process) == [
       "probes=1 periods=3 width=5 p0.1=100 p1=100 p50=100 p99=100 p99.9=100 "
-        + "min=100 max=100 span=0 bound=10 alarm=clear",
+        + "min=100 max=104 span=4 bound=10 alarm=clear",
     ]
   })
 }
@@ -266,23 +282,17 @@ fn Model.periods(self) -> List<Picoseconds> {
 }
 
 fn Model.state(self) -> Str {
-  periods = @periods()
-  if periods.size > 0 and periods[periods.size - 1] - periods[0] > @bound {
-    "raised"
-  } else {
-    "clear"
-  }
+  if expects_alarm(@newest.values(), @bound) { "raised" } else { "clear" }
 }
 
 fn Model.spread(self) -> Text {
-  periods = @periods()
-  (some(low), some(high)) = (periods.first(), periods.last()) else return "bound={@bound}"
+  (low, high) = expected_min_and_max(@newest.values()) else return "bound={@bound}"
   "min={low} max={high} span={high - low} bound={@bound}"
 }
 
 fn Model.summary(self) -> Text {
   periods = @periods()
-  width = @newest.map((_, report) => report.histogram.width).max() else 1
+  width = expected_width(@newest.values())
   var line = "probes={@newest.size} periods={periods.size} width={width}"
   for (label, share) in [("0.1", 1), ("1", 10), ("50", 500), ("99", 990), ("99.9", 999)] {
     if periods.size > 0 {

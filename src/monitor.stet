@@ -2,7 +2,7 @@
 must not panic
 
 import maps
-import ./histogram { Count, Extent, Histogram, Picoseconds, Width, bucket_edge }
+import ./histogram { Count, Extent, Histogram, Picoseconds, Spread, Width, bucket_edge }
 import ./percentiles { Permille, are_percentiles, percentiles }
 
 pub const max_probes = 256  // This is a quota on memory, since a probe is never forgotten.
@@ -35,7 +35,7 @@ pub type Monitor {
   claim are_extents_of(@extents, @latest)
   claim is_common_width(@merged.width, @latest)
   claim is_sum_of(@merged, @latest)
-  claim @is_alarm_raised == has_buckets_apart(@merged, @bound)
+  claim @is_alarm_raised == may_exceed(@merged, @bound)
 
 spec fn are_extents_of(extents: Extents, reports: Reports) -> Bool {
   (every probe, _ in extents { reports.has(probe) })
@@ -55,9 +55,10 @@ spec fn is_sum_of(merged: Histogram, reports: Reports) -> Bool {
   }
 }
 
-spec fn has_buckets_apart(histogram: Histogram, bound: Picoseconds) -> Bool {
+// Whether two of the periods that it has counted could be more than the bound apart.
+spec fn may_exceed(histogram: Histogram, bound: Picoseconds) -> Bool {
   any low, _ in histogram.counts {
-    any high, _ in histogram.counts { high - low > bound }
+    any high, _ in histogram.counts { histogram.top_of(high) - low > bound }
   }
 }
 
@@ -155,7 +156,8 @@ pub fn Monitor.submit(edit self, report: Report) -> Verdict {
   }
 
   proof extents_give_merged_extent(@extents, @latest, @merged)
-  @is_alarm_raised = merged_extent(@extents, width) is some(extent) and extent.span() > @bound
+  @is_alarm_raised =
+    merged_extent(@extents, width) is some(extent) and extent.spread(width).span() > @bound
   :accepted
 }
 
@@ -217,16 +219,16 @@ fn merge(reports: Reports, width: Width) -> Histogram {
 }
 
 pub fn Monitor.is_raised(self) -> Bool {
-  claim result == has_buckets_apart(@merged, @bound)
+  claim result == may_exceed(@merged, @bound)
 
   @is_alarm_raised
 }
 
-pub data Alarm { is_raised: Bool, extent: Extent?, bound: Picoseconds }
+pub data Alarm { is_raised: Bool, spread: Spread?, bound: Picoseconds }
 
 pub spec fn Monitor.has_alarm(self, alarm: Alarm) -> Bool {
-  alarm.is_raised == has_buckets_apart(@merged, @bound)
-    and @merged.has_extent(alarm.extent)
+  alarm.is_raised == may_exceed(@merged, @bound)
+    and @merged.has_spread(alarm.spread)
     and alarm.bound == @bound
 }
 
@@ -234,11 +236,11 @@ pub fn Monitor.alarm(self) -> Alarm {
   claim @has_alarm(result)
 
   // An engineer never sees a state that the figures beside it contradict.
-  claim result.is_raised == (result.extent is some(extent) and extent.span() > result.bound)
+  claim result.is_raised == (result.spread is some(spread) and spread.span() > result.bound)
 
   proof extents_give_merged_extent(@extents, @latest, @merged)
-  extent = merged_extent(@extents, @merged.width)
-  Alarm { is_raised: @is_alarm_raised, extent, bound: @bound }
+  spread = merged_extent(@extents, @merged.width)?.spread(@merged.width)
+  Alarm { is_raised: @is_alarm_raised, spread, bound: @bound }
 }
 
 pub data Summary {
@@ -258,8 +260,7 @@ pub fn Monitor.summary(self, shares: [Permille]) -> Summary {
 
   // No percentile is shown outside the min and the max, or below that of a smaller share.
   claim if result.percentiles is some(edges) {
-    result.alarm.extent is some(extent)
-      and every edge in edges { extent.lowest <= edge <= extent.highest }
+    result.alarm.spread is some(spread) and every edge in edges { spread.min <= edge <= spread.max }
   }
 
   claim if result.percentiles is some(edges) {
@@ -308,14 +309,14 @@ proof fn reported_period_is_merged(
   prove reports[probe].histogram.count_within(edge, merged.width) > 0
 }
 
-// Nor can it, or a replaced report, keep the alarm raised for a clock that's a whole bucket inside
-// the bound.
+// Wide buckets can raise the alarm for a good clock, but each end adds less than one width to the
+// span, and a replaced report adds nothing.
 pub proof fn alarm_is_not_false(monitor: Monitor, low: Picoseconds, high: Picoseconds) {
   require every _, report in monitor.latest {
     every edge, _ in report.histogram.counts { low <= edge <= high }
   }
 
-  require high - low <= monitor.bound - monitor.merged.width
+  require high - low <= monitor.bound - 2 * (monitor.merged.width - 1)
   claim not monitor.is_alarm_raised
 
   width = monitor.merged.width

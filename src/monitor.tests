@@ -1,4 +1,4 @@
-import ./helpers { Draft, expected_counts, histogram_of, report_of }
+import ./helpers { Draft, expected_counts, expects_alarm, histogram_of, report_of }
 
 test "probes add up, and a newer report replaces its probe's last one" {
   var monitor = Monitor(bound: 10)
@@ -66,10 +66,10 @@ test "the alarm is raised just past the bound, and clears when the outlier is re
 
 test "the alarm goes by the merged buckets, and not by the probe's own" {
   var monitor = Monitor(bound: 10)
-  _ = monitor.submit(report_of("a", 1, 1, [(100, 1), (119, 1)]))
-  expect monitor.is_alarm_raised
-  _ = monitor.submit(report_of("b", 1, 10, [(100, 1)]))
+  _ = monitor.submit(report_of("a", 1, 1, [(109, 1), (110, 1)]))
   expect not monitor.is_alarm_raised
+  _ = monitor.submit(report_of("b", 1, 10, [(100, 1)]))
+  expect monitor.is_alarm_raised
 }
 
 test "the answer, the merged counts and the alarm match a model" (drafts: List<Draft>) {
@@ -88,9 +88,7 @@ test "the answer, the merged counts and the alarm match a model" (drafts: List<D
         == if newest[draft.probe] == report { :duplicate } else { :refused(:sequence_reused) }
     }
 
-    expected = expected_counts(newest.values())
-    expect monitor.merged.counts == expected
-    expect monitor.is_alarm_raised
-      == expected.any((low, _) => expected.any((high, _) => high - low > 10))
+    expect monitor.merged.counts == expected_counts(newest.values())
+    expect monitor.is_alarm_raised == expects_alarm(newest.values(), 10)
   }
 }

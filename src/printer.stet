@@ -72,8 +72,8 @@ fn describe_summary(summary: Summary) -> Text {
 }
 
 fn describe_spread(alarm: Alarm) -> Text {
-  extent = alarm.extent else return "bound={alarm.bound}"
-  "min={extent.lowest} max={extent.highest} span={extent.span()} bound={alarm.bound}"
+  spread = alarm.spread else return "bound={alarm.bound}"
+  "min={spread.min} max={spread.max} span={spread.span()} bound={alarm.bound}"
 }
 
 fn state(alarm: Alarm) -> Str {
