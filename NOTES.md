@@ -1,8 +1,6 @@
 # Notes
 
 ## Open questions about the spec
-- **Which width is the common one?** It's the widest among the probes' latest reports, since a
-  bucket can't be split. It narrows again when that probe goes back to a finer width.
 - **What makes a report late or a duplicate?** Each report has a sequence number, which its probe
   has to keep raising across reconnects and restarts. A timestamp will do. One number that's far too
   high makes that probe late, with its old counts kept, until the monitor restarts. The alternative
@@ -33,7 +31,10 @@
    two limits above. However many are busy, they don't hold up the output or a signal.
 
 ## Other rules
-- A report with no buckets is valid, and withdraws its probe's counts.
+- The common width is the widest, since a bucket can't be split. It narrows again when that probe
+  goes back to a finer width.
+- A report with no periods is valid, and withdraws its probe's counts. It takes no part in the common
+  width, but it's still its probe's latest report, with its sequence number and place in the quota.
 - With no periods at all, the alarm is clear, and the summary has no percentiles, min, max or span.
 - The alarm doesn't latch. It clears as soon as the span is back within the bound.
 - Numbers are whole and from 0 to 2^63 - 1, and a width is at least 1. A report is refused if its

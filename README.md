@@ -43,7 +43,7 @@ A report is one line, which ends with a newline and replaces that probe's previo
 PROBE is a name of up to 100 letters, digits, dots, underscores and hyphens. SEQUENCE has to rise
 with each new report, even across restarts. Each EDGE is a bucket's lower edge, and a multiple of
 WIDTH. The buckets may come in any order, each at most once. Reports are rebinned to the widest
-width among the probes' latest reports.
+width among the probes' latest reports that have periods, or to 1 if none has.
 
 | The answer | Meaning |
 |-|-|
@@ -60,7 +60,7 @@ shared, the monitor takes about 700 MB. Each open connection can hold another 25
 ## What's proved
 For any series of reports:
 - Each merged bucket holds the sum of that bucket over every probe's latest accepted report, at the
-  widest of their widths.
+  widest width among those that have periods, or at 1 if none has.
 - A report is accepted exactly when it's its probe's newest, the probe fits in the quota, and the
   merged total fits in 63 bits. It then replaces only that probe's report. Any other changes nothing.
 - Any other gets the verdict that's true of it. It's a duplicate only if its number, width and

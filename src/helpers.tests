@@ -26,7 +26,8 @@ pub fn Draft.report(self) -> Report {
 
 // These are a slow model of the merged histogram, which calls none of the code that it checks.
 pub fn expected_width(reports: [Report]) -> Int {
-  reports.map(report => report.histogram.width).max() else 1
+  populated = reports.filter(report => not report.histogram.counts.is_empty())
+  populated.map(report => report.histogram.width).max() else 1
 }
 
 pub fn expected_counts(reports: [Report]) -> Map<Picoseconds, Count> {

@@ -60,7 +60,7 @@ pub fn Histogram.record(edit self, period: Picoseconds, count: Count) {
 }
 
 pub fn Histogram.rebinned(self, width: Width) -> Histogram {
-  proved require width >= @width
+  proved require width >= @width or @total == 0
   claim result.width == width and result.total == @total
   claim every edge: Int { result.count_at(edge) == @count_within(edge, width) }
 

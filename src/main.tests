@@ -185,6 +185,22 @@ test "a coarse report doesn't clear a real alarm" with scenarios {
   ]
 }
 
+test "a report with no periods takes no part in the common width" with scenarios {
+  expect output_after(["a 1 1 1000:5 1900:5", "b 1 1000", "b 2 1000 1000:0"]) == [
+    "ALARM raised probe=a sequence=1 min=1000 max=1900 span=900 bound=10",
+    "probes=2 periods=10 width=1 p0.1=1000 p1=1000 p50=1000 p99=1900 p99.9=1900 "
+      + "min=1000 max=1900 span=900 bound=10 alarm=raised",
+  ]
+}
+
+test "one wide bucket raises the alarm, and with no periods the width is 1" with scenarios {
+  expect output_after(["a 1 20 1000:7", "a 2 20"]) == [
+    "ALARM raised probe=a sequence=1 min=1000 max=1019 span=19 bound=10",
+    "ALARM clear probe=a sequence=2 bound=10",
+    "probes=1 periods=0 width=1 bound=10 alarm=clear",
+  ]
+}
+
 test "a span that's just the bound, up to the top of the highest bucket, is clear" with scenarios {
   expect output_after(["a 1 2 998:10 1000:80 1002:10", "b 1 4 1000:99 1004:1"], bound: 11) == [
     "probes=2 periods=200 width=4 p0.1=996 p1=996 p50=1000 p99=1000 p99.9=1004 "

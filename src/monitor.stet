@@ -42,10 +42,14 @@ spec fn are_extents_of(extents: Extents, reports: Reports) -> Bool {
     and every probe, report in reports { report.histogram.has_extent(extents.get(probe)) }
 }
 
-// The common width is the widest that any probe uses.
+// The common width is the widest among the reports that have periods, or 1 if none has.
 spec fn is_common_width(width: Width, reports: Reports) -> Bool {
-  (every _, report in reports { report.histogram.width <= width })
-    and (reports.is_empty() or any _, report in reports { report.histogram.width == width })
+  (every _, report in reports {
+    report.histogram.total == 0 or report.histogram.width <= width
+  })
+    and (width == 1 or any _, report in reports {
+      report.histogram.total > 0 and report.histogram.width == width
+    })
 }
 
 spec fn is_sum_of(merged: Histogram, reports: Reports) -> Bool {
@@ -191,7 +195,10 @@ proof fn extents_give_merged_extent(extents: Extents, reports: Reports, merged: 
 fn common_width(reports: Reports) -> Width {
   claim is_common_width(result, reports)
 
-  reports.map((_, report) => report.histogram.width).max() else 1
+  reports
+      .map((_, report) => if report.histogram.total > 0 { report.histogram.width } else { 1 })
+      .max()
+    else 1
 }
 
 // This starts from the reports as they were sent. Rebinning the old merged histogram would misplace

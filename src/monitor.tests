@@ -1,4 +1,4 @@
-import ./helpers { Draft, expected_counts, expects_alarm, histogram_of, report_of }
+import ./helpers { Draft, expected_counts, expected_width, expects_alarm, histogram_of, report_of }
 
 test "probes add up, and a newer report replaces its probe's last one" {
   var monitor = Monitor(bound: 10)
@@ -30,8 +30,8 @@ test "the common width widens and narrows without moving counts twice" {
   var monitor = Monitor(bound: 10)
   _ = monitor.submit(report_of("a", 1, 1, [(11, 1)]))
   for sequence, (width, edge) in [(4, 8), (10, 10), (1, 11)] {
-    _ = monitor.submit(report_of("b", sequence, width, []))
-    expect monitor.merged == histogram_of(width, [(edge, 1)])
+    _ = monitor.submit(report_of("b", sequence, width, [(0, 1)]))
+    expect monitor.merged == histogram_of(width, [(0, 1), (edge, 1)])
   }
 }
 
@@ -88,6 +88,7 @@ test "the answer, the merged counts and the alarm match a model" (drafts: List<D
         == if newest[draft.probe] == report { :duplicate } else { :refused(:sequence_reused) }
     }
 
+    expect monitor.merged.width == expected_width(newest.values())
     expect monitor.merged.counts == expected_counts(newest.values())
     expect monitor.is_alarm_raised == expects_alarm(newest.values(), 10)
   }

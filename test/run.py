@@ -114,7 +114,7 @@ def test_largest_input():
             answers = list(pool.map(lambda report: monitor.send([report[0]]), reports))
         assert answers == [["accepted"]] * MAX_PROBES
         assert monitor.send(["extra 1 1"]) == ["refused there are too many probes"]
-        assert monitor.send(["p0 2 7", "p0 3 1"]) == ["accepted"] * 2
+        assert monitor.send(["p0 2 7 1050000:1", "p0 3 1"]) == ["accepted"] * 2
 
         # Probes report every few seconds, so a round of short reports mustn't take longer.
         began = time.monotonic()

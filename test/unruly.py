@@ -48,13 +48,14 @@ def test_flood_of_costly_reports():
         assert monitor.send([f"p{n} 1 1 {buckets}" for n in range(64)]) == ["accepted"] * 64
         assert monitor.send(["a 1 1"]) == ["accepted"]
         with monitor.connect() as connection:
-            connection.sendall("".join(f"a {n} {1 + n % 2}\n" for n in range(2, 5000)).encode())
+            lines = [f"a {n} {1 + n % 2} 0:1\n" for n in range(2, 5000)]
+            connection.sendall("".join(lines).encode())
         deadline = time.monotonic() + 20
         while latest_sequence(monitor, "a") < 5:
             assert time.monotonic() < deadline, "the flood was lost"
         seen = [latest_sequence(monitor, "a") for _ in range(5)]
         assert seen[0] < seen[-1], f"the flood had ended: {seen}"
-        assert fields(monitor.stop()[-1])["periods"] == "1600000"
+        assert fields(monitor.stop()[-1])["periods"] == "1600001"
 
 
 def test_signal_during_a_flood_on_many_connections():
@@ -68,11 +69,11 @@ def test_signal_during_a_flood_on_many_connections():
             connection.sendall(b"p0 0 1\n")
             assert connection.recv(100) == b"late 1\n"
         for n, connection in enumerate(connections):
-            lines = [f"a {1000 * turn + n} {1 + (turn + n) % 2}\n" for turn in range(10)]
+            lines = [f"a {1000 * turn + n} {1 + (turn + n) % 2} 0:1\n" for turn in range(10)]
             connection.sendall("".join(lines).encode())
         time.sleep(1)
         began = time.monotonic()
-        assert fields(monitor.stop()[-1])["periods"] == "1280000"
+        assert fields(monitor.stop()[-1])["periods"] == "1280001"
         waited = time.monotonic() - began
         assert waited < MAX_WAIT, f"stopping took {waited:.1f} s"
 
