@@ -216,6 +216,35 @@ test "the max stops at 2^63 - 1" with scenarios {
   ]
 }
 
+test "a stuck probe can be forgotten, and then it starts afresh" with scenarios {
+  (answers, output) = play([
+    "a 9999999999 1 1000:5 1040:5",
+    "a 1 1 1000:5",
+    "forget a",
+    "forget a",
+    "a 1 1 1000:5",
+    "forget a/b",
+    "forget 1 1 1002:1",
+  ])
+
+  expect answers == [
+    "accepted",
+    "late 9999999999",
+    "forgotten",
+    "unknown",
+    "accepted",
+    "refused a name has to be up to 100 letters, digits, dots, underscores and hyphens",
+    "accepted",
+  ]
+
+  expect output == [
+    "ALARM raised probe=a sequence=9999999999 min=1000 max=1040 span=40 bound=10",
+    "ALARM clear forgot=a bound=10",
+    "probes=2 periods=6 width=1 p0.1=1000 p1=1000 p50=1000 p99=1002 p99.9=1002 "
+      + "min=1000 max=1002 span=2 bound=10 alarm=clear",
+  ]
+}
+
 test "a flickering alarm doesn't put off the summary" with scenarios {
   with_monitor(process => {
     for n in 0..10 {
