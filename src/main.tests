@@ -4,7 +4,7 @@ import unix
 import server/scenarios {
   HostProcess, close, run_command, start_command, wait, write_bytes, write_bytes_until,
 }
-import ./helpers { Draft, expected_counts, expected_min_and_max, expected_width, expects_alarm }
+import ./helpers { Step, expected_counts, expected_min_and_max, expected_width, expects_alarm }
 import ./monitor { Report }
 
 const arguments = "--listen 127.0.0.1:8090 --bound 10"
@@ -348,27 +348,38 @@ fn Model.summary(self) -> Text {
   "{line} {@spread()} alarm={@state()}"
 }
 
-type Drafts = List<Draft> where it.size <= 12
+// Sends the step's line, checks its answer and follows it. Returns the cause for an ALARM line.
+fn Model.follow(edit self, step: Step) -> Text {
+  match step {
+    :report(draft) => {
+      report = draft.report()
+      buckets = report.histogram.counts.map((edge, count) => " {edge}:{count}").join("")
+      answer = send(report.probe, "{report.probe} {draft.sequence} {draft.width}{buckets}")
+      is_newest = draft.sequence > (@newest.get(report.probe)?.sequence else 0)
+      expect (answer == "accepted") == is_newest
+      if is_newest { @newest[report.probe] = report }
+      "probe={report.probe} sequence={draft.sequence}"
+    }
+    :forget(n) => {
+      was_held = @newest.swap_remove("p{n}") is not none
+      expect send("engineer", "forget p{n}") == if was_held { "forgotten" } else { "unknown" }
+      "forgot=p{n}"
+    }
+  }
+}
 
-test "all that's printed matches a model, for any bound" (bound: u8, drafts: Drafts)
-    with scenarios {
+type Steps = List<Step> where it.size <= 24
+
+test "all that's printed matches a model, for any bound" (bound: u8, steps: Steps) with scenarios {
   scenarios.run(main, autostart: false, () => {
     process = start_command("--listen 127.0.0.1:8090 --bound {bound} --every 1h")
     wait(10ms)
     var model = Model { bound }, expected = List<Text>()
-    for draft in drafts {
-      report = draft.report()
-      buckets = report.histogram.counts.map((edge, count) => " {edge}:{count}").join("")
-      answer = send(report.probe, "{report.probe} {draft.sequence} {draft.width}{buckets}")
-      is_newest = draft.sequence > (model.newest.get(report.probe)?.sequence else 0)
-      expect (answer == "accepted") == is_newest
-
+    for step in steps {
       state_before = copy model.state()
-      if is_newest { model.newest[report.probe] = report }
+      cause = model.follow(step)
       if model.state() != state_before {
-        expected.push(
-          "ALARM {model.state()} probe={report.probe} sequence={draft.sequence} {model.spread()}"
-        )
+        expected.push("ALARM {model.state()} {cause} {model.spread()}")
       }
     }
 
