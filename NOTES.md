@@ -1,12 +1,6 @@
 # Notes
 
 ## Open questions about the spec
-- **What makes a report late or a duplicate?** Each report has a sequence number, which its probe
-  has to keep raising across reconnects and restarts. A timestamp will do. One number that's far too
-  high makes that probe late, with its old counts kept, until the monitor restarts. The alternative
-  is a line that makes the monitor forget a probe.
-- **Does a probe that has gone away still count?** Yes, since the spec sums over every probe. Its
-  latest report stays in the histogram until the monitor stops.
 - **Should a probe's connections or work be rationed?** They aren't, so rule 6 has two limits. The
   monitor serves about half as many connections as its hard limit on open files, and if a probe
   leaks that many, new ones wait until one closes, and nothing is logged. And connections take turns
@@ -19,8 +13,9 @@
   a mode with no answers.
 
 ## Rules that must always hold
-1. Each merged bucket holds the sum of that bucket over every probe's latest accepted report.
-2. A duplicated, late or refused report changes nothing.
+1. Each merged bucket holds the sum of that bucket over the latest accepted report of every probe
+   that hasn't been forgotten since.
+2. A duplicated, late or refused report changes nothing, and nor does an unknown or refused `forget`.
 3. The alarm is raised exactly when the merged span, up to the top of the highest bucket, exceeds the
    bound. So it's raised if two populated buckets in the probes' latest reports have edges more than
    the bound apart, whatever widths any probes use. It's clear if the reported edges spread over no
@@ -29,12 +24,19 @@
 5. A percentile is always the lower edge of a populated bucket.
 6. A probe that stalls, floods, disconnects or sends nonsense doesn't hold up the others, within the
    two limits above. However many are busy, they don't hold up the output or a signal.
+7. Every change of the alarm is noted once, in order, with the report or the forgetting that caused it.
 
 ## Other rules
 - The common width is the widest, since a bucket can't be split. It narrows again when that probe
   goes back to a finer width.
 - A report with no periods is valid, and withdraws its probe's counts. It takes no part in the common
   width, but it's still its probe's latest report, with its sequence number and place in the quota.
+- A probe's sequence numbers have to rise, across reconnects and restarts. A timestamp will do.
+- A probe that has gone counts until it's forgotten.
+- A forgotten probe's next report is taken whatever its number, even an old one that was on its way.
+  So stop a probe before forgetting it for good.
+- Only `forget` in lower case, with one more word, forgets. `Forget a` and `forget` alone are refused
+  as incomplete reports.
 - With no periods at all, the alarm is clear, and the summary has no percentiles, min, max or span.
 - The alarm doesn't latch. It clears as soon as the span is back within the bound.
 - Numbers are whole and from 0 to 2^63 - 1, and a width is at least 1. A report is refused if its
@@ -42,10 +44,11 @@
 - Blank lines get no answer. A line that's cut off by a disconnect isn't counted.
 - A refused line leaves its connection open. A connection with no whole line for 10 minutes is closed.
 - A line that begins with `Host:`, in any case, closes its connection, so that a web page can't post
-  reports through a browser.
+  lines through a browser.
 - A probe that stops reading its answers stalls for 30 seconds once they fill the connection. After
   that its reports are taken without answers.
-- Late and refused reports are logged on standard error. Log lines that nobody reads may be dropped.
+- Late reports, refused lines and forgotten probes are logged on standard error, and an unknown probe
+  isn't. Log lines that nobody reads may be dropped.
 - If the output and the log share a pipe, a log line never lands inside a line of output.
 - While nobody reads standard output, summaries are skipped and the newest 10,000 changes of the
   alarm are kept. An `ALARM changes dropped=N` line stands for any older ones.

@@ -33,7 +33,7 @@ sure to be clear when the reported edges spread over no more than the bound minu
 
 Ctrl-C, SIGTERM or SIGHUP prints a last summary and exits with 0, whatever the alarm's state. It
 exits with 2 if it can't start, and with 3 if its output is lost. It saves nothing. Anyone who can
-reach the port can report as any probe, so listen only on a network that you trust.
+reach the port can report as any probe or forget it, so listen only on a network that you trust.
 
 ## What a probe sends
 A report is one line, which ends with a newline and replaces that probe's previous report:
@@ -57,15 +57,28 @@ A probe should read its answers before it closes, or its last reports may be los
 The quotas are 256 probes, and 256 KiB for a line with its newline. With both full and no bucket
 shared, the monitor takes about 700 MB. Each open connection can hold another 256 KiB.
 
+## Forgetting a probe
+A probe that has gone still counts, and one that restarts its numbering is late from then on. To
+forget it, send just these two words, on any connection:
+
+    forget PROBE
+
+The answer is `forgotten`, and the log names the probe. The monitor is then as if it had never
+reported: its counts, width, sequence number and place in the quota go. If that raises or clears the
+alarm, the ALARM line has `forgot=PROBE` in place of `probe=` and `sequence=`. If no such probe is
+held, the answer is `unknown`, and a bad name is refused. A longer line is a report, so a probe may
+be called `forget`.
+
 ## What's proved
-For any series of reports:
-- Each merged bucket holds the sum of that bucket over every probe's latest accepted report, at the
-  widest width among those that have periods, or at 1 if none has.
+For any series of reports and forgettings:
+- Each merged bucket holds the sum of that bucket over the latest accepted report of every probe that
+  hasn't been forgotten since, at the widest width among those that have periods, or at 1 if none has.
 - A report is accepted exactly when it's its probe's newest, the probe fits in the quota, and the
   merged total fits in 63 bits. It then replaces only that probe's report. Any other changes nothing.
 - Any other gets the verdict that's true of it. It's a duplicate only if its number, width and
   counts all match the report that's counted. `late N` names that report, and a refusal has the
   right reason.
+- Forgetting a probe removes its report and no other. If it isn't held, nothing changes.
 - The alarm is raised exactly when the top of the highest populated merged bucket is more than the
   bound above the lower edge of the lowest.
 - It's raised if two populated buckets in the latest reports have edges more than the bound apart,
@@ -78,37 +91,42 @@ For any series of reports:
   merged histogram. Their span and bound always agree with the alarm's state, and the percentiles
   are in order between the min and the max.
 
-On a report's way in:
+On a line's way in:
 - If a line is parsed, the report has just the name, number, width and buckets that the line gave.
   The name is printable ASCII with no space or `=`, so it can't forge a line or a field.
 - That report goes to the monitor once, and its answer is worded from the verdict that it got.
-- A line that's late, malformed or refused by the monitor makes one log line. An accepted or
-  duplicated report makes none.
-- A change of the alarm is noted exactly when a report raises or clears it, with that report's name
-  and number, the time when it was submitted, and the figures that it left. No other code can
-  note a change, and only the printer can take the changes. Only the code that handles a probe's
-  line can submit a report.
+- A line is taken for a forgetting exactly when it has two words and the first is `forget`. Unless
+  its name is refused, just that probe is forgotten, and the answer is worded from whether it was
+  held. That name can't forge a line or a field either.
+- A line that's late, malformed or refused by the monitor makes one log line, and so does one that
+  forgets a probe. An accepted or duplicated report makes none, and nor does an unknown probe.
+- A change of the alarm is noted exactly when a report or a forgetting raises or clears it, with the
+  report's name and number or the forgotten name, the time when it was submitted, and the figures
+  that it left. No other code can note a change, and only the printer can take the changes. Only the
+  code that handles a line can submit a report or forget a probe.
 - Changes wait in order. One is dropped only when the backlog is full, and then it's the oldest and
   is counted.
 - Once a write to a probe has failed, nothing more is written to it. The probes' tasks never write
   to standard output.
-- Parsing a report, merging it and working out a summary can't overflow or panic.
+- Parsing a line, merging a report, forgetting a probe and working out a summary can't overflow or
+  panic.
 
 ### Where the proofs stop
 - They begin with a whole line, and end with the values that are put into words. Nothing is proved
   about the printer, or about the wording of an answer or a log line.
-- The monitor, the backlog and `board.submit`, which calls them both, are proved one at a time. That
-  the noted changes alternate, and end at the alarm's present state, is only tested.
+- The monitor, the backlog, and `board.submit` and `board.forget`, which call them both, are proved
+  one at a time. That the noted changes alternate, and end at the alarm's present state, is only
+  tested.
 - They take the quotas from the code, so the numbers themselves are only tested.
 - They say nothing about time, so that one probe doesn't hold up another is only tested.
 
 ## What's only tested
 - That every well-formed line is parsed, and which reason a malformed one gets.
 - That the printed lines show the monitor's state, by comparing the ALARM lines and the last summary
-  with a model's on generated reports and bounds.
+  with a model's on generated reports, forgettings and bounds.
 - That an ALARM line has the time of its change, however late it's printed, and what the log says.
-- Probes that report at the same time. A simulation reorders them, and checks the sums and the
-  alarm at every step.
+- Probes that report and are forgotten at the same time. A simulation reorders them, and checks the
+  sums and the alarm at every step.
 - That others are answered while a probe floods the monitor, stalls or never reads its answers, on a
   simulated network. The floods and the unread answers are also tried on real sockets.
 - That a crowd of busy connections doesn't hold up the other tasks or a signal, and that a report

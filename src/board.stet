@@ -3,7 +3,7 @@ import tasks
 import ./histogram { Count }
 import ./monitor { Alarm, Monitor, Report, Verdict }
 
-pub shared port Board = Monitor { submit, alarm, is_raised, summary }
+pub shared port Board = Monitor { submit, forget, alarm, is_raised, summary }
 pub shared port Changes = Backlog { push, is_empty, take_all }
 
 pub const alarm_changed = tasks.Notify.new()
@@ -11,8 +11,10 @@ pub const alarm_changed = tasks.Notify.new()
 // This is a quota on memory, for when nobody is reading the output.
 const max_backlog = 10_000
 
-// The alarm was raised or cleared by this report.
-pub data Change { at: Moment, probe: Text, sequence: Count, alarm: Alarm }
+// The alarm was raised or cleared.
+pub data Change { at: Moment, cause: Cause, alarm: Alarm }
+
+pub type Cause = report(probe: Text, sequence: Count) | forgetting(probe: Text)
 
 // The changes that haven't been printed, oldest first, and how many older ones were dropped.
 pub type Backlog { pub readonly waiting: Deque<Change> = Deque(), pub readonly dropped: Int = 0 }
@@ -68,9 +70,7 @@ pub fn submit(report: Report) -> Verdict uses Board, Changes, Clock.now {
     == if Board.is_raised returned true and Board.is_raised returned false { 1 } else { 0 }
 
   // It has this report's name, the time of this call, and the alarm as the report left it.
-  claim before Changes.push(change) {
-    change.probe == report.probe and change.sequence == report.sequence
-  }
+  claim before Changes.push(change) { change.cause == :report(report.probe, report.sequence) }
 
   claim before Changes.push(change) { last Clock.now returned now and change.at == now }
   claim before Changes.push(change) { last Board.alarm returned alarm and change.alarm == alarm }
@@ -80,15 +80,39 @@ pub fn submit(report: Report) -> Verdict uses Board, Changes, Clock.now {
   atomic Board {
     was_raised = Board.is_raised()
     verdict = Board.submit(report)
-    if Board.is_raised() != was_raised {
-      Changes.push(Change {
-        at,
-        probe: report.probe,
-        sequence: report.sequence,
-        alarm: Board.alarm(),
-      })
-    }
+    if Board.is_raised() != was_raised { note_change(at, :report(report.probe, report.sequence)) }
 
     verdict
   }
+}
+
+// Returns whether the probe was held. Like `submit`, this is one step.
+pub fn forget(probe: Str) -> Bool uses Board, Changes, Clock.now {
+  // The monitor is asked once, to forget this probe, and its answer is the result.
+  claim Board.forget.calls.size == 1
+  claim last Board.forget(given) returned was_held and given == probe and was_held == result
+
+  // A change is noted exactly when the alarm is different before and after that.
+  claim Board.is_raised.calls.size == 2
+  claim before Board.forget { Board.is_raised.calls.size == 1 }
+  claim Changes.push.calls.size
+    == if Board.is_raised returned true and Board.is_raised returned false { 1 } else { 0 }
+
+  // It has this probe's name, the time of this call, and the alarm as it was left.
+  claim before Changes.push(change) { change.cause == :forgetting(probe) }
+  claim before Changes.push(change) { last Clock.now returned now and change.at == now }
+  claim before Changes.push(change) { last Board.alarm returned alarm and change.alarm == alarm }
+  claim before Board.alarm { Board.forget returned _ }
+
+  at = Clock.now()
+  atomic Board {
+    was_raised = Board.is_raised()
+    was_held = Board.forget(probe)
+    if Board.is_raised() != was_raised { note_change(at, :forgetting(probe)) }
+    was_held
+  }
+}
+
+fn note_change(at: Moment, take cause: Cause) {
+  Changes.push(Change { at, cause, alarm: Board.alarm() })
 }

@@ -49,3 +49,24 @@ test "the rules hold at every step, while probes send late and duplicated report
 
   expect Board.merged.counts == Map.of_pairs([(99, 3), (102, 21)])
 }
+
+test "the rules hold at every step, while probes are forgotten as they report" {
+  probes: List<Text> = ["a", "b", "c"]
+  sent = probes.flat_map(probe => reports_of(probe))
+  always(rules_hold, () => simulate(only: [], () => {
+    _ = tasks.all(
+      () => tasks.map(sent, report => {
+        _ = tasks.sleep(1ms * Sim.below(20))
+        submit(report)
+      }),
+      () => tasks.map(probes + probes, probe => {
+        _ = tasks.sleep(1ms * Sim.below(20))
+        was_held = Board.latest.has(probe)
+        expect forget(probe) == was_held and not Board.latest.has(probe)
+      }),
+    )
+  }))
+
+  for probe in probes { _ = forget(probe) }
+  expect rules_hold() and Board.merged == Monitor(bound).merged
+}

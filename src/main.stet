@@ -11,14 +11,16 @@ import ./monitor { Monitor }
 import ./printer
 import ./probes
 
-// No report reaches the monitor without its effect on the alarm being noted, no change is made up,
-// and only the printer takes the changes away.
+// No report or forgetting reaches the monitor without its effect on the alarm being noted, no
+// change is made up, and only the printer takes the changes away.
 claim never uses Board.submit except [board.submit]
-claim never uses Changes.push except [board.submit]
+claim never uses Board.forget except [board.forget]
+claim never uses Changes.push except [board.submit, board.forget]
 claim never uses Changes.take_all except [printer.run, printer.finish]
 
-// Every report comes from a line that a probe sent.
+// Every report and every forgetting comes from a line that was sent.
 claim never uses board.submit except [probes.handle_line]
+claim never uses board.forget except [probes.handle_line]
 
 // Merges the period histograms that clock probes report, and raises an alarm on jitter.
 data Options {

@@ -62,11 +62,11 @@ test "late and refused reports are logged with their probe's name, and no others
   })
 }
 
-test "a web page can't clear the alarm by posting a report" with scenarios {
+test "a web page can't clear the alarm by posting lines" with scenarios {
   with_monitor(process => {
     expect send("a", "a 1 1 100:1 200:1") == "accepted"
-    post = "POST / HTTP/1.1\r\nHost: 127.0.0.1:8090\r\nContent-Type: text/plain\r\n\r\na 9 1\n"
-    reply = write_bytes("browser", post, 1s)
+    head = "POST / HTTP/1.1\r\nHost: 127.0.0.1:8090\r\nContent-Type: text/plain\r\n\r\n"
+    reply = write_bytes("browser", "{head}a 9 1\nforget a\n", 1s)
     expect printed(process) == ["ALARM raised probe=a sequence=1 min=100 max=200 span=100 bound=10"]
     expect reply.is_closed()
     expect process.stderr().contains("a connection was closed, since it sent an HTTP request")
@@ -243,6 +243,32 @@ test "a stuck probe can be forgotten, and then it starts afresh" with scenarios 
     "probes=2 periods=6 width=1 p0.1=1000 p1=1000 p50=1000 p99=1002 p99.9=1002 "
       + "min=1000 max=1002 span=2 bound=10 alarm=clear",
   ]
+}
+
+test "forgetting a probe can raise the alarm, by moving the buckets' edges" with scenarios {
+  lines: List<Str> = ["b 1 6 1002:1", "a 1 1 1003:1 1004:1", "c 1 4 1004:1", "forget b"]
+  (answers, output) = play(lines, bound: 6)
+  expect answers == ["accepted", "accepted", "accepted", "forgotten"]
+  expect output == [
+    "ALARM raised forgot=b min=1000 max=1007 span=7 bound=6",
+    "probes=2 periods=3 width=4 p0.1=1000 p1=1000 p50=1004 p99=1004 p99.9=1004 "
+      + "min=1000 max=1007 span=7 bound=6 alarm=raised",
+  ]
+}
+
+test "a forgotten probe and a bad name are logged, and an unknown probe isn't" with scenarios {
+  with_monitor(process => {
+    expect send("a", "osc-1 1 1") == "accepted"
+    expect send("engineer", "forget osc-1\r") == "forgotten"
+    expect send("engineer", "forget osc-1") == "unknown"
+    expect send("engineer", "forget a/b") == send("a", "a/b 1 1")
+    bad_name = "a name has to be up to 100 letters, digits, dots, underscores and hyphens"
+    expect process.stderr().lines()[1..] == [
+      "probe osc-1 was forgotten",
+      "a line was refused: \"{bad_name}\"",
+      "a line was refused: \"{bad_name}\"",
+    ]
+  })
 }
 
 test "a flickering alarm doesn't put off the summary" with scenarios {

@@ -5,7 +5,7 @@ import maps
 import ./histogram { Count, Extent, Histogram, Picoseconds, Spread, Width, bucket_edge }
 import ./percentiles { Permille, are_percentiles, percentiles }
 
-pub const max_probes = 256  // This is a quota on memory, since a probe is never forgotten.
+pub const max_probes = 256  // This is a quota on memory, since a probe that has gone still counts.
 
 // Of two reports from one probe, the one with the higher sequence number is the later.
 pub data Report { probe: Text, sequence: Count, histogram: Histogram }
@@ -160,9 +160,37 @@ pub fn Monitor.submit(edit self, report: Report) -> Verdict {
   }
 
   proof extents_give_merged_extent(@extents, @latest, @merged)
-  @is_alarm_raised =
-    merged_extent(@extents, width) is some(extent) and extent.spread(width).span() > @bound
+  @is_alarm_raised = span_exceeds(@extents, width, @bound)
   :accepted
+}
+
+// Leaves the monitor as if this probe had never reported. Returns whether it was held.
+pub fn Monitor.forget(edit self, probe: Str) -> Bool {
+  claim result == (old @latest).has(probe)
+  claim result or identical(self, old self)
+
+  // The type's claims tie the counts, the width and the alarm to the reports that are left.
+  claim not @latest.has(probe) and @bound == old @bound
+  claim every other: Text {
+    other == probe or identical(@latest.get(other), (old @latest).get(other))
+  }
+
+  forgotten = @latest.swap_remove(probe) else return false
+  _ = @extents.swap_remove(probe)
+  width = common_width(@latest)
+  if width == @merged.width {
+    @merged.subtract(forgotten.histogram.rebinned(width))
+  } else {
+    @merged = merge(@latest, width)
+  }
+
+  proof extents_give_merged_extent(@extents, @latest, @merged)
+  @is_alarm_raised = span_exceeds(@extents, width, @bound)
+  true
+}
+
+fn span_exceeds(extents: Extents, width: Width, bound: Picoseconds) -> Bool {
+  merged_extent(extents, width) is some(extent) and extent.spread(width).span() > bound
 }
 
 fn merged_extent(extents: Extents, width: Width) -> Extent? {

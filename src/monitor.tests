@@ -42,7 +42,7 @@ test "a report that would overflow the counts is refused, but one that replaces 
   expect monitor.submit(report_of("a", 2, 1, [(7, Int.max_value())])) is :accepted
 }
 
-test "at the quota, known probes still report" {
+test "at the quota, known probes still report, and forgetting one makes room for another" {
   var monitor = Monitor(bound: 10)
   for n in 0..256 {
     expect monitor.submit(report_of("p{n}", 1, 1, [(5, 1)])) is :accepted
@@ -50,6 +50,10 @@ test "at the quota, known probes still report" {
 
   expect monitor.submit(report_of("extra", 1, 1, [])) == :refused(:too_many_probes)
   expect monitor.submit(report_of("p0", 2, 1, [])) is :accepted
+
+  expect monitor.forget("p0")
+  expect monitor.submit(report_of("extra", 1, 1, [])) is :accepted
+  expect monitor.submit(report_of("p0", 3, 1, [])) == :refused(:too_many_probes)
 }
 
 test "the alarm is raised just past the bound, and clears when the outlier is replaced" {

@@ -58,7 +58,11 @@ fn describe_backlog(backlog: Backlog) -> Text uses nothing {
 }
 
 fn describe_change(change: Change) -> Text {
-  cause = "probe={change.probe} sequence={change.sequence}"
+  cause = match change.cause {
+    :report(probe, sequence) => "probe={probe} sequence={sequence}"
+    :forgetting(probe) => "forgot={probe}"
+  }
+
   "ALARM {state(change.alarm)} {cause} {describe_spread(change.alarm)}"
 }
 

@@ -87,20 +87,43 @@ fn refuse(problem: protocol.Malformed) -> Text {
 }
 
 fn handle_line(line: [u8]) -> Text {
-  // A line is submitted once, as it was parsed, unless it's malformed.
-  claim protocol.parse_report.calls.size == 1 and protocol.parse_report(line) called
+  // A probe is forgotten once, and only by a line that asks for it.
+  claim protocol.parse_forget.calls.size == 1 and protocol.parse_forget(line) called
+  claim board.forget.calls.size == if protocol.parse_forget returned some(_) { 1 } else { 0 }
+  claim before board.forget(given) {
+    last protocol.parse_forget returned parsed and parsed is some(probe) and given == probe
+  }
+
+  // Any other line is submitted once, as it was parsed, unless it's malformed.
+  claim protocol.parse_report.calls.size == if protocol.parse_forget returned none { 1 } else { 0 }
+  claim before protocol.parse_report(given) { given == line }
   claim board.submit.calls.size == if protocol.parse_report returned _ { 1 } else { 0 }
   claim before board.submit(given) {
     last protocol.parse_report returned parsed and identical(given, parsed)
   }
 
-  // The probe is told what really became of it.
+  // The sender is told what really became of it.
   claim every board.submit returned verdict { result == protocol.answer(verdict) }
+  claim every board.forget returned was_held { result == protocol.forget_answer(was_held) }
   claim every protocol.parse_report failed problem { result == protocol.refusal(problem.message) }
+  claim every protocol.parse_forget failed problem { result == protocol.refusal(problem.message) }
 
-  // No report is ignored in silence.
+  // No report is ignored in silence, and no probe is forgotten in silence.
   claim Log.line.calls.size
-    == if board.submit returned :accepted or board.submit returned :duplicate { 0 } else { 1 }
+    == if board.submit returned :accepted
+        or board.submit returned :duplicate
+        or board.forget returned false {
+          0
+        } else {
+          1
+        }
+
+  to_forget = protocol.parse_forget(line) catch problem { return refuse(problem) }
+  if to_forget is some(probe) {
+    was_held = board.forget(probe)
+    if was_held { Log.line("probe {probe} was forgotten") }
+    return protocol.forget_answer(was_held)
+  }
 
   report = protocol.parse_report(line) catch problem { return refuse(problem) }
   verdict = board.submit(report)

@@ -1,6 +1,10 @@
 // What probes and the monitor say to each other. A report is one line, and so is its answer:
 //
 //     PROBE SEQUENCE WIDTH EDGE:COUNT EDGE:COUNT ...
+//
+// So is an engineer's request to forget a probe:
+//
+//     forget PROBE
 must not panic
 
 import ./histogram { Count, Histogram, Picoseconds, Width }
@@ -34,10 +38,7 @@ pub fn parse_report(line: [u8]) -> Report {
       and has_just_these(result.histogram, listed[3..])
   }
 
-  // A name can't forge a line or a field of the output, or send codes to a terminal.
-  claim if succeeds {
-    every c in result.probe.bytes { '!' <= c <= '~' and c != '=' }
-  }
+  claim if succeeds { is_safe_to_print(result.probe) }
 
   words = line.words().list()
   [name, sequence_digits, width_digits, ..] = words else fail Malformed.incomplete
@@ -45,6 +46,25 @@ pub fn parse_report(line: [u8]) -> Report {
   sequence = parse_number(sequence_digits) else fail Malformed.bad_sequence
   width = parse_width(width_digits) else fail Malformed.bad_width
   Report { probe, sequence, histogram: parse_histogram(width, words[3..]) }
+}
+
+// Returns the probe that the line asks to forget, or none for any other line.
+pub fn parse_forget(line: [u8]) -> Text? {
+  spec listed = line.words().remaining()
+  claim (listed.size == 2 and listed[0] == "forget".bytes) == (fails or result is not none)
+  claim if succeeds {
+    if result is some(probe) { probe.bytes == listed[1] and is_safe_to_print(probe) }
+  }
+
+  var words = line.words()
+  (some("forget"), some(name), none) = (words.next(), words.next(), words.next()) else return none
+  probe = parse_name(name) else fail Malformed.bad_name
+  probe
+}
+
+// A name can't forge a line or a field of the output, or send codes to a terminal.
+spec fn is_safe_to_print(name: Str) -> Bool {
+  every c in name.bytes { '!' <= c <= '~' and c != '=' }
 }
 
 // Whether each bucket is counted just as it's listed, and no other is.
@@ -111,6 +131,10 @@ pub fn answer(verdict: Verdict) -> Text {
     :late(latest) => "late {latest}"
     :refused(reason) => refusal(reason.message)
   }
+}
+
+pub fn forget_answer(was_held: Bool) -> Text {
+  if was_held { "forgotten" } else { "unknown" }
 }
 
 pub fn refusal(reason: Str) -> Text { "refused {reason}" }

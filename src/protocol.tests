@@ -24,6 +24,11 @@ expect parse_report("a 1 4 10:1") fails :misaligned_edge
 expect parse_report(each("a 1 1 5:1 5:1", "a 1 1 5:0 05:1")) fails :repeated_edge
 expect parse_report("a 1 1 5:9223372036854775807 6:1") fails :too_many_periods
 
+expect parse_forget(each("forget a", " forget\ta ")) == "a"
+expect parse_forget("forget forget") == "forget"
+expect parse_forget(each("", "forget", "Forget a", "forgets a", "a forget", "forget 1 1")) is none
+expect parse_forget(each("forget a/b", "forget é", "forget {"a".repeat(101)}")) fails :bad_name
+
 test "a report reads back as it was written" (sequence: Count, histogram: Histogram) {
   buckets = histogram.counts.map((edge, count) => " {edge}:{count}").join("")
   expect parse_report("a {sequence} {histogram.width}{buckets}")

@@ -122,12 +122,16 @@ def test_largest_input():
         assert monitor.send(short_reports) == ["accepted"] * len(short_reports)
         took = time.monotonic() - began
         assert took < 5, f"a round took {took:.1f} s"
+
+        # Forgetting p0 narrows the width again, and forgetting the last probe keeps it.
+        lines = ["p0 999 7 1050000:1", "forget p0", f"forget p{MAX_PROBES - 1}", "extra 1 1"]
+        assert monitor.send(lines) == ["accepted", "forgotten", "forgotten", "accepted"]
         summary = fields(monitor.stop()[-1])
 
     size = reports[0][1]
-    assert summary["periods"] == str(size * (MAX_PROBES - 1)), summary
+    assert summary["periods"] == str(size * (MAX_PROBES - 2)), summary
     assert summary["min"] == "1030000", summary
-    assert summary["max"] == str(1_000_000 + (MAX_PROBES - 1) * 30_000 + size - 1), summary
+    assert summary["max"] == str(1_000_000 + (MAX_PROBES - 2) * 30_000 + size - 1), summary
 
 
 run_tests(test_usage, test_probe_that_reads_no_answers, test_unread_output_and_log,
