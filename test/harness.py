@@ -1,5 +1,6 @@
 """What the scripts share, to run the built program, $PROGRAM."""
 import os
+import resource
 import signal
 import socket
 import subprocess
@@ -11,10 +12,14 @@ PROGRAM = os.environ["PROGRAM"]
 class Monitor:
     """Nothing reads its output or its log until it's stopped."""
 
-    def __init__(self, *options, bound=10, log=subprocess.PIPE):
+    def __init__(self, *options, bound=10, log=subprocess.PIPE, max_files=None):
+        def limit_files():
+            resource.setrlimit(resource.RLIMIT_NOFILE, (max_files, max_files))
+
         self.process = subprocess.Popen(
             [PROGRAM, "--listen", "127.0.0.1:0", "--bound", str(bound), *options],
-            stdout=subprocess.PIPE, stderr=log, text=True)
+            stdout=subprocess.PIPE, stderr=log, text=True,
+            preexec_fn=limit_files if max_files else None)
         greeting = (self.process.stderr or self.process.stdout).readline()
         self.port = int(greeting.rsplit(":", 1)[1])
 
@@ -38,8 +43,8 @@ class Monitor:
 
     def stop(self):
         self.process.send_signal(signal.SIGTERM)
-        output, log = self.process.communicate(timeout=60)
-        assert self.process.returncode == 0, (self.process.returncode, log[-500:])
+        output, self.log = self.process.communicate(timeout=60)
+        assert self.process.returncode == 0, (self.process.returncode, self.log[-500:])
         return output.splitlines()
 
 
