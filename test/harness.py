@@ -12,14 +12,14 @@ PROGRAM = os.environ["PROGRAM"]
 class Monitor:
     """Nothing reads its output or its log until it's stopped."""
 
-    def __init__(self, *options, bound=10, log=subprocess.PIPE, max_files=None):
+    def __init__(self, *options, bound=10, log=subprocess.PIPE, max_files=None, **popen):
         def limit_files():
             resource.setrlimit(resource.RLIMIT_NOFILE, (max_files, max_files))
 
         self.process = subprocess.Popen(
             [PROGRAM, "--listen", "127.0.0.1:0", "--bound", str(bound), *options],
             stdout=subprocess.PIPE, stderr=log, text=True,
-            preexec_fn=limit_files if max_files else None)
+            preexec_fn=limit_files if max_files else None, **popen)
         greeting = (self.process.stderr or self.process.stdout).readline()
         self.port = int(greeting.rsplit(":", 1)[1])
 
