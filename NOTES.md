@@ -1,16 +1,9 @@
 # Notes
 
 ## Open questions about the spec
-- **Should a probe's connections or work be rationed?** They aren't, so rule 6 has two limits. The
-  monitor serves about half as many connections as its hard limit on open files, and if a probe
-  leaks that many, new ones wait until one closes, and nothing is logged. And connections take turns
-  between lines, so a probe waits for one line from each busy one. A change of the common width takes
-  about a second at the quotas, so 40 connections that each change it keep a probe waiting 30 s. The
-  alternatives are to close the longest silent connection when full, and to limit changes of width.
-- **Does a probe have to read its answers?** If it closes with some unread, TCP resets the connection
-  and discards what hasn't arrived. Of 20 reports of 150 KB that were sent that way at once, only
-  the first 3 were counted, and the log said only that a connection was dropped. The alternative is
-  a mode with no answers.
+- **Does rule 7 reach all the way to the output?** It's taken to mean that every change enters the
+  backlog. While nobody reads the output, that keeps the newest 10,000 and counts the rest. The
+  alternatives are a backlog with no limit, or holding up the probes until the output is read.
 
 ## Rules that must always hold
 1. Each merged bucket holds the sum of that bucket over the latest accepted report of every probe
@@ -22,8 +15,13 @@
    more than the bound minus 2 × (common width - 1).
 4. Rebinning loses no count, and moves each to the bucket that contains its original lower edge.
 5. A percentile is always the lower edge of a populated bucket.
-6. A probe that stalls, floods, disconnects or sends nonsense doesn't hold up the others, within the
-   two limits above. However many are busy, they don't hold up the output or a signal.
+6. A probe that stalls, floods, disconnects or sends nonsense doesn't hold up the others. However
+   many are busy, they don't hold up the output or a signal. Connections and changes of width aren't
+   rationed, so this has two limits:
+   - If a probe leaks all the connections that the monitor can serve, new ones wait until one closes.
+   - Connections take turns between lines, so a probe waits for one line from each busy one. A change
+     of the common width takes about a second at the quotas, so 40 connections that each change it
+     keep a probe waiting 30 s.
 7. Every change of the alarm is noted once, in order, with the report or the forgetting that caused it.
 
 ## Other rules
@@ -45,6 +43,10 @@
 - A refused line leaves its connection open. A connection with no whole line for 10 minutes is closed.
 - A line that begins with `Host:`, in any case, closes its connection, so that a web page can't post
   lines through a browser.
+- The monitor is full once its last connection is taken, whether or not another is waiting. If that
+  happens within a minute of the last log line about it, nothing is logged, then or later.
+- A probe has to read its answers before it closes. If some are unread, TCP resets the connection and
+  discards the reports that haven't arrived, and the log says only that a connection was dropped.
 - A probe that stops reading its answers stalls for 30 seconds once they fill the connection. After
   that its reports are taken without answers.
 - Late reports, refused lines and forgotten probes are logged on standard error, and an unknown probe

@@ -57,6 +57,10 @@ A probe should read its answers before it closes, or its last reports may be los
 The quotas are 256 probes, and 256 KiB for a line with its newline. With both full and no bucket
 shared, the monitor takes about 700 MB. Each open connection can hold another 256 KiB.
 
+The monitor serves half as many connections as its hard limit on open files, or fewer if it's short
+of memory or free files. Any more wait until one closes. When it becomes full, the log says so and
+gives the number, at most once a minute.
+
 ## Forgetting a probe
 A probe that has gone still counts, and one that restarts its numbering is late from then on. To
 forget it, send just these two words, on any connection:
@@ -132,6 +136,8 @@ On a line's way in:
 - That a crowd of busy connections doesn't hold up the other tasks or a signal, and that a report
   which keeps the width takes no longer when other probes have many buckets.
 - That nothing in an HTTP request is taken for a report, and that the log doesn't split a line.
+- That a full monitor says so, with the right number, under real limits on files and memory, and that
+  it does so at most once a minute.
 - Reconnects, cut-off and overlong lines, signals, output that nobody reads, and the largest input.
 
 ## What's checked at run time

@@ -6,6 +6,7 @@ import serving
 import sockets
 import tasks
 import ./board { Backlog, Board, Changes }
+import ./capacity
 import ./histogram { Picoseconds }
 import ./monitor { Monitor }
 import ./printer
@@ -41,9 +42,13 @@ const grace = 10s
 // Runs until it's canceled, and returns the exit code. If it passed a failure on after a signal,
 // the program would end by that signal instead.
 fn watch(listener: net.Conn, options: Options) -> u8 {
+  max_connections = capacity.of_process()
   with Board = Monitor(options.bound), Changes = Backlog() {
     {
-      tasks.cancel_when(() => printer.run(options.interval), () => probes.serve(listener))
+      tasks.cancel_when(
+        () => printer.run(options.interval),
+        () => probes.serve(listener, max_connections),
+      )
       printer.finish()
     } catch e {
       return io.report(3, "jitter: output was lost: {e}")

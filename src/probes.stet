@@ -4,6 +4,7 @@ import semaphore { Semaphore }
 import streams
 import tasks
 import ./board
+import ./capacity { Capacity, Occupancy, Places }
 import ./monitor { Report, Verdict }
 import ./protocol
 
@@ -14,13 +15,13 @@ const max_silence = 10m
 
 shared port Turn = Semaphore
 
-// Runs until it's canceled.
-pub fn serve(listener: net.Conn) {
+// Runs until it's canceled. While `max_connections` are open, new ones wait.
+pub fn serve(listener: net.Conn, max_connections: Capacity) {
   // Standard output may block, so it's left to the printer.
   claim never uses Stdout
 
-  with Turn = Semaphore.new(1) {
-    tasks.workers(() => listener.next_client(), serve_connection)
+  with Turn = Semaphore.new(1), Places = Occupancy(max_connections) {
+    tasks.workers(max_tasks: max_connections, () => listener.next_client(), serve_connection)
   }
 }
 
@@ -28,6 +29,7 @@ fn serve_connection(take connection: net.Conn) {
   // A probe that doesn't read its answers stalls only once, and no answer follows a torn one.
   claim before net.Conn.add { net.Conn.add never failed }
 
+  _place = Places.enter(Clock.monotonic())
   var lines = streams.LineReader.new(max_line_bytes), is_listening = true
 
   // Yielding keeps a probe with a backlog from holding up the others.

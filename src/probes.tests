@@ -11,10 +11,10 @@ const port = 7400
 with Network = new_fake_network(no_faults), Net = FakeNet {}
 with Board = Monitor(bound: 10), Changes = Backlog(), Log = FakeLog.new()
 
-fn with_server(scene: fn()) {
+fn with_server(max_connections: Capacity = 512, scene: fn()) {
   sim.set_max_delay(0s)
   listener = net.listen("127.0.0.1", port)
-  tasks.cancel_when(scene, () => serve(listener))
+  tasks.cancel_when(scene, () => serve(listener, max_connections))
 }
 
 fn connect() -> net.Conn { net.connect("127.0.0.1", port) }
@@ -65,6 +65,40 @@ test "a stalled connection for every probe doesn't keep out a new one" {
     for n, connection in stalled { connection.add("p{n} 1 1 100:") }
     expect ask("b 1 1") == "accepted"
     expect Board.latest.keys() == ["b"]
+  })
+}
+
+fn times_said_full(count: Int) -> Int {
+  line = "the monitor is full: it's serving all the connections that it can, which is {count}"
+  Log.lines.count(logged => logged == line)
+}
+
+test "the log says when the monitor becomes full, at most once a minute" {
+  count = each(1, 2, 5)
+  with_server(max_connections: count, () => {
+    idle = List.filled_by(count - 1, _ => connect())
+    _ = tasks.sleep(2m)
+    expect Log.lines.is_empty()
+
+    // Each of these fills it for a moment.
+    for (pause, expected) in [(0s, 1), (30s, 1), (29s, 1), (1s, 2), (59s, 2), (1s, 3)] {
+      _ = tasks.sleep(pause)
+      expect ask("a 1 1") is "accepted" | "duplicate"
+      expect times_said_full(count) == expected
+    }
+
+    // Staying full isn't news, and nor is a probe that waits meanwhile.
+    _ = tasks.sleep(1m)
+    held = connect()
+    waiting = connect()
+    waiting.add("b 1 1\n")
+    _ = tasks.sleep(3m)
+    expect times_said_full(count) == 4 and not Board.latest.has("b")
+
+    _ = take held
+    expect read_until_quiet(waiting) == "accepted\n"
+    expect times_said_full(count) == 5
+    _ = take idle
   })
 }
 
