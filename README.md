@@ -27,7 +27,7 @@ The monitor prints each change of the alarm at once, and a summary every 2 secon
 lower edge plus the common width minus 1, or 2^63 - 1 if that's less. The span is `max` minus `min`.
 Percentiles are lower edges.
 
-So no probe can hide jitter, but **wide buckets can raise the alarm for a good clock.** The alarm is
+So no width can hide jitter, but **wide buckets can raise the alarm for a good clock.** The alarm is
 sure to be clear when the reported edges spread over no more than the bound minus
 2 × (common width - 1), so keep every probe's width well below the bound.
 

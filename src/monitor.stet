@@ -223,10 +223,11 @@ proof fn extents_give_merged_extent(extents: Extents, reports: Reports, merged: 
 fn common_width(reports: Reports) -> Width {
   claim is_common_width(result, reports)
 
-  reports
-      .map((_, report) => if report.histogram.total > 0 { report.histogram.width } else { 1 })
-      .max()
-    else 1
+  widths = reports.map((_, report) => {
+    if report.histogram.total > 0 { report.histogram.width } else { 1 }
+  })
+
+  widths.max() else 1
 }
 
 // This starts from the reports as they were sent. Rebinning the old merged histogram would misplace
@@ -313,7 +314,7 @@ pub fn Monitor.summary(self, shares: [Permille]) -> Summary {
   }
 }
 
-// Nothing can hide jitter that passes the bound, whichever probes saw it and whatever their widths.
+// No width can hide jitter that passes the bound, whichever probes saw it.
 pub proof fn jitter_is_not_missed(
   monitor: Monitor,
   first: Text,
