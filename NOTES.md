@@ -1,14 +1,17 @@
 # Notes
 
 ## Open questions about the spec
-- **Does rule 7 reach all the way to the output?** It's taken to mean that every change enters the
-  backlog. While nobody reads the output, that keeps the newest 10,000 and counts the rest. The
-  alternatives are a backlog with no limit, or holding up the probes until the output is read.
+- **Is a line well formed if it's over 256 KiB, or its own counts add up to more than 2^63 - 1?** Both
+  are taken to be malformed, since neither is ever read as a report. So a glitch in one fails no run.
+- **Does silence from before a run count against it?** It's taken not to. The time without a period
+  starts at `begin`, or when the probe is first held if that's later.
 
 ## Rules that must always hold
 1. Each merged bucket holds the sum of that bucket over the latest accepted report of every probe
    that hasn't been forgotten since.
-2. A duplicated, late or refused report changes nothing, and nor does an unknown or refused `forget`.
+2. A duplicated report or a malformed line changes nothing, and nor does an unknown or refused
+   `forget`, `begin` or `end`. A report that's late, or well formed but refused, changes only the open
+   runs' `min`, `max` and `span`, and where those came from.
 3. The alarm is raised exactly when the merged span, up to the top of the highest bucket, exceeds the
    bound. So it's raised if two populated buckets in the probes' latest reports have edges more than
    the bound apart, whatever widths any probes use. It's clear if the reported edges spread over no
@@ -23,6 +26,15 @@
      of the common width takes about a second at the quotas, so 40 connections that each change it
      keep a probe waiting 30 s.
 7. Every change of the alarm is noted once, in order, with the report or the forgetting that caused it.
+   So is the result of every run that ends, in the same order of events.
+8. A run fails if two populated buckets in the well-formed reports that arrived during it, duplicates
+   aside, have edges more than the bound apart. Nothing that comes later undoes that.
+9. A run's periods are the sum over just the reports accepted while it was open, each counted once.
+10. Runs never change the merged histogram, the alarm or a report's answer, and a run's memory doesn't
+    grow with its length.
+11. A run passes only if it has counted a period, and no probe that's held is silent.
+12. The monitor never exits with 0 once a run has ended without passing, even if that result was
+    dropped from the output.
 
 ## Other rules
 - The common width is the widest, since a bucket can't be split. It narrows again when that probe
@@ -33,8 +45,16 @@
 - A probe that has gone counts until it's forgotten.
 - A forgotten probe's next report is taken whatever its number, even an old one that was on its way.
   So stop a probe before forgetting it for good.
-- Only `forget` in lower case, with one more word, forgets. `Forget a` and `forget` alone are refused
-  as incomplete reports.
+- Only `forget`, `begin`, `show` or `end` in lower case, with one more word, is a command. `Forget a`
+  and `end` alone are refused as incomplete reports.
+- A resent report that's no longer its probe's latest is late, and not a duplicate. So it can fail a
+  run, even if it was first accepted before that run began.
+- Only an accepted report with periods breaks a probe's silence. An empty, duplicated, late or refused
+  one doesn't. A gap of exactly `--silence` isn't too long.
+- Silence is timed by when the monitor handles each line, on a clock that setting the date doesn't move.
+- A probe that's forgotten and reports again is new to the open runs, so it's silent until they count
+  another of its periods.
+- A signal ends the runs as soon as the probes are no longer served, even if the output is stalled.
 - With no periods at all, the alarm is clear, and the summary has no percentiles, min, max or span.
 - The alarm doesn't latch. It clears as soon as the span is back within the bound.
 - Numbers are whole and from 0 to 2^63 - 1, and a width is at least 1. A report is refused if its
@@ -49,11 +69,13 @@
   discards the reports that haven't arrived, and the log says only that a connection was dropped.
 - A probe that stops reading its answers stalls for 30 seconds once they fill the connection. After
   that its reports are taken without answers.
-- Late reports, refused lines and forgotten probes are logged on standard error, and an unknown probe
-  isn't. Log lines that nobody reads may be dropped.
-- If the output and the log share a pipe, a log line never lands inside a line of output.
-- While nobody reads standard output, summaries are skipped and the newest 10,000 changes of the
-  alarm are kept. An `ALARM changes dropped=N` line stands for any older ones.
-- An ALARM line has the time of its change, even if it's printed later.
+- Late reports, refused lines and forgotten probes are logged on standard error. An unknown probe or
+  run isn't, and nor is a run that begins, is shown or ends. Log lines that nobody reads may be dropped.
+- If the output and the log share a pipe, a log line never lands inside a line of output. A RUN line
+  with long names can pass 512 bytes, so for those it takes a pipe that keeps 4 KiB whole, as Linux's do.
+- While nobody reads standard output, summaries are skipped, and the newest 10,000 changes of the alarm
+  and results are kept between them. An `ALARM changes dropped=N` line stands for any older ones, of
+  either kind.
+- An ALARM or RUN line has the time when it happened, even if it's printed later.
 - A report that hasn't been answered when a signal comes may be left out of the last summary.
 - Output that's still unread 5 seconds after a signal is lost, so the monitor exits with 3.
