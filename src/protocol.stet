@@ -7,8 +7,10 @@
 //     forget PROBE
 must not panic
 
+import big { Nat }
 import ./histogram { Count, Histogram, Picoseconds, Width }
 import ./monitor { Report, Verdict }
+import ./run { Outcome, Source }
 
 // This is a quota on memory, since every unprinted change of the alarm holds a name.
 const max_name_bytes = 100
@@ -138,3 +140,29 @@ pub fn forget_answer(was_held: Bool) -> Text {
 }
 
 pub fn refusal(reason: Str) -> Text { "refused {reason}" }
+
+// This is both the answer to `show` or `end`, and the line that's printed for a run.
+pub fn describe_outcome(outcome: Outcome) -> Text {
+  var line = "RUN {outcome.name} {outcome.grade.word}"
+  line.add(" reports={outcome.reports} periods={outcome.periods}")
+  if outcome.statistics is some(statistics) {
+    line.add(" mean={three_decimals(statistics.mean)} rms={three_decimals(statistics.rms)}")
+  }
+
+  if outcome.extremes is some(extremes) {
+    spread = extremes.spread
+    line.add(" min_from={describe_source(extremes.min_from)}")
+    line.add(" max_from={describe_source(extremes.max_from)}")
+    line.add(" min={spread.min} max={spread.max} span={spread.span()}")
+  }
+
+  line.add(" bound={outcome.bound}")
+  line
+}
+
+fn describe_source(source: Source) -> Text { "{source.probe}:{source.sequence}" }
+
+fn three_decimals(thousandths: Nat) -> Text {
+  digits = thousandths.decimal().pad_start(4, '0')
+  "{digits.first_bytes(digits.size - 3)}.{digits.last_bytes(3)}"
+}
