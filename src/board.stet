@@ -2,22 +2,25 @@
 import tasks
 import ./histogram { Count }
 import ./monitor { Alarm, Monitor, Report, Verdict }
+import ./run { Outcome }
 
 pub shared port Board = Monitor { submit, forget, alarm, is_raised, summary }
-pub shared port Changes = Backlog { push, is_empty, take_all }
+pub shared port Notices = Backlog { push, is_empty, take_all }
 
-pub const alarm_changed = tasks.Notify.new()
+pub const notice_added = tasks.Notify.new()
 
 // This is a quota on memory, for when nobody is reading the output.
 const max_backlog = 10_000
 
-// The alarm was raised or cleared.
-pub data Change { at: Moment, cause: Cause, alarm: Alarm }
+// Something to print, and when it happened.
+pub data Notice { at: Moment, event: Event }
+
+pub type Event = alarm_changed(Cause, Alarm) | run_ended(Outcome)
 
 pub type Cause = report(probe: Text, sequence: Count) | forgetting(probe: Text)
 
-// The changes that haven't been printed, oldest first, and how many older ones were dropped.
-pub type Backlog { pub readonly waiting: Deque<Change> = Deque(), pub readonly dropped: Int = 0 }
+// The notices that haven't been printed, oldest first, and how many older ones were dropped.
+pub type Backlog { pub readonly waiting: Deque<Notice> = Deque(), pub readonly dropped: Int = 0 }
   claim @waiting.size <= max_backlog
   claim @dropped == 0 or @dropped > 0 and @waiting.size == max_backlog
 
@@ -27,15 +30,15 @@ pub fn Backlog.new() -> Backlog {
   Backlog {}
 }
 
-fn Backlog.push(edit self, take change: Change) {
+fn Backlog.push(edit self, take notice: Notice) {
   claim @waiting.items()
     == if old @waiting.size < max_backlog {
-      (old @waiting).items() + [change]
+      (old @waiting).items() + [notice]
     } else {
-      (old @waiting).items()[1..] + [change]
+      (old @waiting).items()[1..] + [notice]
     }
 
-  // No change goes missing without being counted.
+  // No notice goes missing without being counted.
   claim @dropped + @waiting.size == old @dropped + old @waiting.size + 1
 
   if @waiting.size >= max_backlog {
@@ -43,8 +46,8 @@ fn Backlog.push(edit self, take change: Change) {
     @dropped += 1
   }
 
-  @waiting.push_back(change)
-  alarm_changed.wake_all()
+  @waiting.push_back(notice)
+  notice_added.wake_all()
 }
 
 fn Backlog.is_empty(self) -> Bool { @waiting.is_empty() }
@@ -58,7 +61,7 @@ fn Backlog.take_all(edit self) -> Backlog {
 // Replacing the report, merging it and noting what it did to the alarm are one step, so each change
 // is noted once, in order, and against the report that caused it. The claims are about this call
 // alone, so they rely on nothing in its `uses` list being able to wait.
-pub fn submit(report: Report) -> Verdict uses Board, Changes, Clock.now {
+pub fn submit(report: Report) -> Verdict uses Board, Notices, Clock.now {
   // The monitor gets this report once, and its verdict is the result.
   claim Board.submit.calls.size == 1
   claim last Board.submit(given) returned verdict and identical(given, report) and verdict == result
@@ -66,14 +69,19 @@ pub fn submit(report: Report) -> Verdict uses Board, Changes, Clock.now {
   // A change is noted exactly when the alarm is different before and after that.
   claim Board.is_raised.calls.size == 2
   claim before Board.submit { Board.is_raised.calls.size == 1 }
-  claim Changes.push.calls.size
+  claim Notices.push.calls.size
     == if Board.is_raised returned true and Board.is_raised returned false { 1 } else { 0 }
 
   // It has this report's name, the time of this call, and the alarm as the report left it.
-  claim before Changes.push(change) { change.cause == :report(report.probe, report.sequence) }
+  claim before Notices.push(notice) {
+    notice.event is :alarm_changed(cause, _) and cause == :report(report.probe, report.sequence)
+  }
 
-  claim before Changes.push(change) { last Clock.now returned now and change.at == now }
-  claim before Changes.push(change) { last Board.alarm returned alarm and change.alarm == alarm }
+  claim before Notices.push(notice) { last Clock.now returned now and notice.at == now }
+  claim before Notices.push(notice) {
+    last Board.alarm returned alarm and notice.event is :alarm_changed(_, noted) and noted == alarm
+  }
+
   claim before Board.alarm { Board.submit returned _ }
 
   at = Clock.now()
@@ -87,7 +95,7 @@ pub fn submit(report: Report) -> Verdict uses Board, Changes, Clock.now {
 }
 
 // Returns whether the probe was held. Like `submit`, this is one step.
-pub fn forget(probe: Str) -> Bool uses Board, Changes, Clock.now {
+pub fn forget(probe: Str) -> Bool uses Board, Notices, Clock.now {
   // The monitor is asked once, to forget this probe, and its answer is the result.
   claim Board.forget.calls.size == 1
   claim last Board.forget(given) returned was_held and given == probe and was_held == result
@@ -95,13 +103,19 @@ pub fn forget(probe: Str) -> Bool uses Board, Changes, Clock.now {
   // A change is noted exactly when the alarm is different before and after that.
   claim Board.is_raised.calls.size == 2
   claim before Board.forget { Board.is_raised.calls.size == 1 }
-  claim Changes.push.calls.size
+  claim Notices.push.calls.size
     == if Board.is_raised returned true and Board.is_raised returned false { 1 } else { 0 }
 
   // It has this probe's name, the time of this call, and the alarm as it was left.
-  claim before Changes.push(change) { change.cause == :forgetting(probe) }
-  claim before Changes.push(change) { last Clock.now returned now and change.at == now }
-  claim before Changes.push(change) { last Board.alarm returned alarm and change.alarm == alarm }
+  claim before Notices.push(notice) {
+    notice.event is :alarm_changed(cause, _) and cause == :forgetting(probe)
+  }
+
+  claim before Notices.push(notice) { last Clock.now returned now and notice.at == now }
+  claim before Notices.push(notice) {
+    last Board.alarm returned alarm and notice.event is :alarm_changed(_, noted) and noted == alarm
+  }
+
   claim before Board.alarm { Board.forget returned _ }
 
   at = Clock.now()
@@ -114,5 +128,5 @@ pub fn forget(probe: Str) -> Bool uses Board, Changes, Clock.now {
 }
 
 fn note_change(at: Moment, take cause: Cause) {
-  Changes.push(Change { at, cause, alarm: Board.alarm() })
+  Notices.push(Notice { at, event: :alarm_changed(cause, Board.alarm()) })
 }

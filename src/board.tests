@@ -3,7 +3,7 @@ import ./helpers { expected_counts, expects_alarm, report_of }
 
 const bound = 10
 
-with Board = Monitor(bound), Changes = Backlog()
+with Board = Monitor(bound), Notices = Backlog()
 
 fn merged_is_sum_of_probes() -> Bool {
   Board.merged.counts == expected_counts(Board.latest.values())
@@ -15,7 +15,10 @@ fn alarm_matches_span() -> Bool {
 
 // The changes go raised, clear, raised and so on, and end at the alarm's present state.
 fn every_change_is_noted() -> Bool {
-  states = Changes.waiting.map(change => change.alarm.is_raised)
+  states = Notices.waiting.filter_map(notice => {
+    if notice.event is :alarm_changed(_, alarm) { alarm.is_raised } else { none }
+  })
+
   states == List.filled_by(states.size, n => n % 2 == 0)
     and Board.is_raised() == (states.size % 2 == 1)
 }

@@ -5,7 +5,7 @@ import net
 import serving
 import sockets
 import tasks
-import ./board { Backlog, Board, Changes }
+import ./board { Backlog, Board, Notices }
 import ./capacity
 import ./histogram { Picoseconds }
 import ./monitor { Monitor }
@@ -13,11 +13,11 @@ import ./printer
 import ./probes
 
 // No report or forgetting reaches the monitor without its effect on the alarm being noted, no
-// change is made up, and only the printer takes the changes away.
+// change is made up, and only the printer takes the notices away.
 claim never uses Board.submit except [board.submit]
 claim never uses Board.forget except [board.forget]
-claim never uses Changes.push except [board.submit, board.forget]
-claim never uses Changes.take_all except [printer.run, printer.finish]
+claim never uses Notices.push except [board.submit, board.forget]
+claim never uses Notices.take_all except [printer.run, printer.finish]
 
 // Every report and every forgetting comes from a line that was sent.
 claim never uses board.submit except [probes.handle_line]
@@ -43,7 +43,7 @@ const grace = 10s
 // the program would end by that signal instead.
 fn watch(listener: net.Conn, options: Options) -> u8 {
   max_connections = capacity.of_process()
-  with Board = Monitor(options.bound), Changes = Backlog() {
+  with Board = Monitor(options.bound), Notices = Backlog() {
     {
       tasks.cancel_when(
         () => printer.run(options.interval),

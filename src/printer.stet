@@ -2,9 +2,10 @@
 import io
 import tasks
 import time
-import ./board { Backlog, Board, Change, Changes, alarm_changed }
+import ./board { Backlog, Board, Cause, Event, Notices, notice_added }
 import ./monitor { Alarm, Summary }
 import ./percentiles { Permille }
+import ./protocol
 
 // Jitter shows in both tails.
 const shares: List<Permille> = [1, 10, 500, 990, 999]
@@ -13,11 +14,11 @@ const shares: List<Permille> = [1, 10, 500, 990, 999]
 pub fn run(interval: Duration) {
   var summary_due = Clock.monotonic() + interval
   loop {
-    _ = alarm_changed.wait_until(summary_due - Clock.monotonic(), () => not Changes.is_empty())
+    _ = notice_added.wait_until(summary_due - Clock.monotonic(), () => not Notices.is_empty())
     if tasks.is_canceled() { return }
 
-    // Nothing waits between taking the changes and the summary, so the two agree.
-    var output = describe_backlog(Changes.take_all())
+    // Nothing waits between taking the notices and the summary, so the two agree.
+    var output = describe_backlog(Notices.take_all())
     if Clock.monotonic() >= summary_due {
       output.add(current_summary())
       summary_due = Clock.monotonic() + interval
@@ -29,10 +30,10 @@ pub fn run(interval: Duration) {
 
 // Prints what's left once the probes' tasks have ended.
 pub fn finish() {
-  write(describe_backlog(Changes.take_all()) + current_summary())
+  write(describe_backlog(Notices.take_all()) + current_summary())
 }
 
-// A signal mustn't cancel this, since the changes in it have already left the backlog.
+// A signal mustn't cancel this, since the notices in it have already left the backlog.
 fn write(output: Str) {
   as_cleanup(() => {
     // The log may share this pipe, which only keeps short writes whole.
@@ -46,24 +47,30 @@ fn current_summary() -> Text {
 
 fn stamped(at: Moment, line: Str) -> Text { "{time.format_ms(at)} {line}\n" }
 
-// A change may be printed long after it happened, so this mustn't read the clock.
+// A notice may be printed long after it happened, so this mustn't read the clock.
 fn describe_backlog(backlog: Backlog) -> Text uses nothing {
   var lines = ""
   if backlog.dropped > 0 {
     lines.add(stamped(backlog.waiting[0].at, "ALARM changes dropped={backlog.dropped}"))
   }
 
-  for change in backlog.waiting { lines.add(stamped(change.at, describe_change(change))) }
+  for notice in backlog.waiting { lines.add(stamped(notice.at, describe_event(notice.event))) }
   lines
 }
 
-fn describe_change(change: Change) -> Text {
-  cause = match change.cause {
+fn describe_event(event: Event) -> Text {
+  match event {
+    :alarm_changed(cause, alarm) =>
+      "ALARM {state(alarm)} {describe_cause(cause)} {describe_spread(alarm)}"
+    :run_ended(outcome) => protocol.describe_outcome(outcome)
+  }
+}
+
+fn describe_cause(cause: Cause) -> Text {
+  match cause {
     :report(probe, sequence) => "probe={probe} sequence={sequence}"
     :forgetting(probe) => "forgot={probe}"
   }
-
-  "ALARM {state(change.alarm)} {cause} {describe_spread(change.alarm)}"
 }
 
 fn describe_summary(summary: Summary) -> Text {

@@ -1,9 +1,10 @@
 import clock { FakeClock }
 import sim
-import ./board
+import ./board { Notice }
 import ./histogram { Count, Picoseconds }
 import ./helpers { report_of }
 import ./monitor { Monitor }
+import ./run { Run }
 
 test "each percentile has its own label" {
   var monitor = Monitor(bound: 10)
@@ -14,20 +15,35 @@ test "each percentile has its own label" {
 }
 
 test "an unread backlog keeps the newest changes, and says how many it dropped"
-    with Board = Monitor(bound: 0), Changes = Backlog(), Clock = FakeClock { frozen: true } {
+    with Board = Monitor(bound: 0), Notices = Backlog(), Clock = FakeClock { frozen: true } {
   set_time_limit(120s)
   for n in 0..10_003 {
     Clock.ms = 1000 * n
     _ = board.submit(report_of("a", n, 1, [(5, 1), (6, (n + 1) % 2)]))
   }
 
-  lines = describe_backlog(Changes.take_all())
+  lines = describe_backlog(Notices.take_all())
   expect lines.lines().size == 10_001
   expect lines.lines()[0] == "1970-01-01T00:00:03.000Z ALARM changes dropped=3"
   expect lines.lines()[1].starts_with("1970-01-01T00:00:03.000Z ALARM clear probe=a sequence=3 ")
   expect lines.lines()[10_000]
     .starts_with("1970-01-01T02:46:42.000Z ALARM raised probe=a sequence=10002 ")
-  expect describe_backlog(Changes.take_all()) == ""
+  expect describe_backlog(Notices.take_all()) == ""
+}
+
+test "a run's result waits in order among the changes of the alarm"
+    with Board = Monitor(bound: 10),
+      Notices = Backlog(),
+      Clock = FakeClock { ms: 0, frozen: true } {
+  _ = board.submit(report_of("a", 1, 20, [(0, 1)]))
+  Notices.push(Notice { at: Moment.from_ms(5), event: :run_ended(Run("r", bound: 10).outcome()) })
+  Clock.ms = 9
+  _ = board.forget("a")
+  expect describe_backlog(Notices.take_all()).lines() == [
+    "1970-01-01T00:00:00.000Z ALARM raised probe=a sequence=1 min=0 max=19 span=19 bound=10",
+    "1970-01-01T00:00:00.005Z RUN r incomplete reports=0 periods=0 bound=10",
+    "1970-01-01T00:00:00.009Z ALARM clear forgot=a bound=10",
+  ]
 }
 
 // Standard output, with a reader that takes nothing until `stalled_until` on the simulated clock.
@@ -51,7 +67,7 @@ fn submit_at(ms: Int, sequence: Count, highest: Picoseconds) {
 
 test "a change that's printed late shows when it happened, and the missed summaries are skipped"
     with Board = Monitor(bound: 10),
-      Changes = Backlog(),
+      Notices = Backlog(),
       Clock = FakeClock { ms: 0 },
       Stdout = SlowStdout { stalled_until: 60_000 } {
   sim.set_max_delay(0s)
@@ -76,7 +92,7 @@ test "a change that's printed late shows when it happened, and the missed summar
 
 test "stopping while the reader is slow loses no change"
     with Board = Monitor(bound: 10),
-      Changes = Backlog(),
+      Notices = Backlog(),
       Clock = FakeClock { ms: 0 },
       Stdout = SlowStdout { stalled_until: 5000 } {
   sim.set_max_delay(0s)
@@ -114,7 +130,7 @@ SeparateWrites is Stdout {
 const max_atomic_write = 512
 
 test "every write is whole lines that a pipe won't split" (early: u8, late: u8)
-    with Board = Monitor(bound: 1 << 61), Changes = Backlog(), Stdout = SeparateWrites {} {
+    with Board = Monitor(bound: 1 << 61), Notices = Backlog(), Stdout = SeparateWrites {} {
   // The name and all the numbers are as long as they can be.
   huge = 1 << 60
   flicker = List.filled_by(Int(early) + late, n => {
