@@ -2,9 +2,11 @@
 import tasks
 import ./histogram { Count }
 import ./monitor { Alarm, Monitor, Report, Verdict }
+import ./open_runs { OpenRuns, Refusal }
 import ./run { Outcome }
 
 pub shared port Board = Monitor { submit, forget, alarm, is_raised, summary }
+pub shared port Runs = OpenRuns { begin, record, show, end }
 pub shared port Notices = Backlog { push, is_empty, take_all }
 
 pub const notice_added = tasks.Notify.new()
@@ -61,7 +63,7 @@ fn Backlog.take_all(edit self) -> Backlog {
 // Replacing the report, merging it and noting what it did to the alarm are one step, so each change
 // is noted once, in order, and against the report that caused it. The claims are about this call
 // alone, so they rely on nothing in its `uses` list being able to wait.
-pub fn submit(report: Report) -> Verdict uses Board, Notices, Clock.now {
+pub fn submit(report: Report) -> Verdict uses Board, Runs, Notices, Clock.now {
   // The monitor gets this report once, and its verdict is the result.
   claim Board.submit.calls.size == 1
   claim last Board.submit(given) returned verdict and identical(given, report) and verdict == result
@@ -89,7 +91,7 @@ pub fn submit(report: Report) -> Verdict uses Board, Notices, Clock.now {
     was_raised = Board.is_raised()
     verdict = Board.submit(report)
     if Board.is_raised() != was_raised { note_change(at, :report(report.probe, report.sequence)) }
-
+    Runs.record(report, verdict)
     verdict
   }
 }
@@ -124,6 +126,22 @@ pub fn forget(probe: Str) -> Bool uses Board, Notices, Clock.now {
     was_held = Board.forget(probe)
     if Board.is_raised() != was_raised { note_change(at, :forgetting(probe)) }
     was_held
+  }
+}
+
+// Returns none if the run has begun.
+pub fn begin_run(name: Str) -> Refusal? uses Runs { Runs.begin(name) }
+
+// Returns none if no such run is open.
+pub fn show_run(name: Str) -> Outcome? uses Runs { Runs.show(name) }
+
+// Returns none if no such run is open. Ending a run and noting its result are one step.
+pub fn end_run(name: Str) -> Outcome? uses Runs, Notices, Clock.now {
+  at = Clock.now()
+  atomic Runs {
+    ended = Runs.end(name)
+    if ended is some(outcome) { Notices.push(Notice { at, event: :run_ended(outcome) }) }
+    ended
   }
 }
 

@@ -5,10 +5,11 @@ import net
 import serving
 import sockets
 import tasks
-import ./board { Backlog, Board, Notices }
+import ./board { Backlog, Board, Notices, Runs }
 import ./capacity
 import ./histogram { Picoseconds }
 import ./monitor { Monitor }
+import ./open_runs { OpenRuns }
 import ./printer
 import ./probes
 
@@ -16,7 +17,7 @@ import ./probes
 // change is made up, and only the printer takes the notices away.
 claim never uses Board.submit except [board.submit]
 claim never uses Board.forget except [board.forget]
-claim never uses Notices.push except [board.submit, board.forget]
+claim never uses Notices.push except [board.submit, board.forget, board.end_run]
 claim never uses Notices.take_all except [printer.run, printer.finish]
 
 // Every report and every forgetting comes from a line that was sent.
@@ -43,7 +44,7 @@ const grace = 10s
 // the program would end by that signal instead.
 fn watch(listener: net.Conn, options: Options) -> u8 {
   max_connections = capacity.of_process()
-  with Board = Monitor(options.bound), Notices = Backlog() {
+  with Board = Monitor(options.bound), Runs = OpenRuns(options.bound), Notices = Backlog() {
     {
       tasks.cancel_when(
         () => printer.run(options.interval),

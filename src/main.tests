@@ -157,14 +157,14 @@ test "each change of the alarm is printed at once, however briefly it lasts" wit
 }
 
 // Sends the lines to a fresh monitor, and stops it. Returns their answers, and all that it printed.
-fn play(lines: [Str], bound: Int = 10) -> (List<Text>, List<Text>) {
+fn play(lines: [Str], bound: Int = 10, exit_code: Int = 0) -> (List<Text>, List<Text>) {
   var answers = List<Text>(), output = List<Text>()
   scenarios.run(main, autostart: false, () => {
     process = start_command("--listen 127.0.0.1:8090 --bound {bound} --every 1h")
     wait(10ms)
     answers = lines.map(line => send("a", line))
     process.signal(:term)
-    expect process.wait_for_exit(1s) == 0
+    expect process.wait_for_exit(1s) == exit_code
     output = printed(process)
   })
 
@@ -269,6 +269,93 @@ test "a forgotten probe and a bad name are logged, and an unknown probe isn't" w
       "a line was refused: \"{bad_name}\"",
     ]
   })
+}
+
+test "a run fails for a glitch that the alarm has forgotten" with scenarios {
+  (answers, output) = play([
+    "begin soak",
+    "a 1 1 999:25 1000:50 1001:25",
+    "a 2 1 1000:99 1060:1",
+    "a 3 1 1000:100",
+    "end soak",
+    "end soak",
+  ])
+
+  outcome = "RUN soak fail reports=3 periods=300 mean=1000.200 rms=3.482 min_from=a:1 max_from=a:2 "
+    + "min=999 max=1060 span=61 bound=10"
+  expect answers == ["begun", "accepted", "accepted", "accepted", outcome, "unknown"]
+  expect output == [
+    "ALARM raised probe=a sequence=2 min=1000 max=1060 span=60 bound=10",
+    "ALARM clear probe=a sequence=3 min=1000 max=1000 span=0 bound=10",
+    outcome,
+    "probes=1 periods=100 width=1 p0.1=1000 p1=1000 p50=1000 p99=1000 p99.9=1000 "
+      + "min=1000 max=1000 span=0 bound=10 alarm=clear",
+  ]
+}
+
+test "a run ignores the previous oscillator, duplicates and the alarm" with scenarios {
+  (answers, output) = play([
+    "a 1 1 1200:5",
+    "b 1 1 1200:5",
+    "begin r",
+    "a 1 1 1200:5",
+    "a 2 2 998:10 1000:80 1002:10",
+    "b 2 4 1000:99 1004:1",
+    "b 2 4 1000:99 1004:1",
+    "end r",
+  ])
+
+  outcome = "RUN r pass reports=2 periods=200 mean=1001.020 rms=0.866 min_from=a:2 max_from=b:2 "
+    + "min=998 max=1007 span=9 bound=10"
+  expect answers
+    == ["accepted", "accepted", "begun", "duplicate", "accepted", "accepted", "duplicate", outcome]
+  expect output == [
+    "ALARM raised probe=a sequence=2 min=998 max=1201 span=203 bound=10",
+    outcome,
+    "probes=2 periods=200 width=4 p0.1=996 p1=996 p50=1000 p99=1000 p99.9=1004 "
+      + "min=996 max=1007 span=11 bound=10 alarm=raised",
+  ]
+}
+
+test "late and refused reports widen a run's span, and a malformed line doesn't" with scenarios {
+  (answers, output) = play([
+    "begin r",
+    "a 2 1 1000:1999 1001:1",
+    "a 2 1 990:1 991:x",
+    "a 2 1 995:1",
+    "show r",
+    "a 1 1 1006:1",
+    "end r",
+  ])
+
+  counted = "reports=1 periods=2000 mean=1000.001 rms=0.022"
+  outcome = "RUN r fail {counted} min_from=a:2 max_from=a:1 min=995 max=1006 span=11 bound=10"
+  expect answers == [
+    "begun",
+    "accepted",
+    "refused a bucket has to be EDGE:COUNT, each from 0 to 2^63 - 1",
+    "refused a different report already has this sequence number",
+    "RUN r pass {counted} min_from=a:2 max_from=a:2 min=995 max=1001 span=6 bound=10",
+    "late 2",
+    outcome,
+  ]
+
+  expect output[..output.size - 1] == [outcome]
+}
+
+test "a run's totals are exact past 2^63 - 1" with scenarios {
+  (answers, output) = play([
+    "begin r",
+    "a 1 1 9223372036854775797:9223372036854775807",
+    "a 2 10 9223372036854775800:9223372036854775807",
+    "end r",
+  ])
+
+  outcome = "RUN r pass reports=2 periods=18446744073709551614 mean=9223372036854775800.250 "
+    + "rms=3.250 min_from=a:1 max_from=a:2 min=9223372036854775797 max=9223372036854775807 "
+    + "span=10 bound=10"
+  expect answers == ["begun", "accepted", "accepted", outcome]
+  expect output[..output.size - 1] == [outcome]
 }
 
 test "a flickering alarm doesn't put off the summary" with scenarios {

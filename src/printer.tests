@@ -1,10 +1,12 @@
 import clock { FakeClock }
 import sim
-import ./board { Notice }
+import ./board { Runs }
 import ./histogram { Count, Picoseconds }
 import ./helpers { report_of }
 import ./monitor { Monitor }
-import ./run { Run }
+import ./open_runs { OpenRuns }
+
+with Runs = OpenRuns(bound: 10)
 
 test "each percentile has its own label" {
   var monitor = Monitor(bound: 10)
@@ -36,7 +38,9 @@ test "a run's result waits in order among the changes of the alarm"
       Notices = Backlog(),
       Clock = FakeClock { ms: 0, frozen: true } {
   _ = board.submit(report_of("a", 1, 20, [(0, 1)]))
-  Notices.push(Notice { at: Moment.from_ms(5), event: :run_ended(Run("r", bound: 10).outcome()) })
+  _ = board.begin_run("r")
+  Clock.ms = 5
+  _ = board.end_run("r")
   Clock.ms = 9
   _ = board.forget("a")
   expect describe_backlog(Notices.take_all()).lines() == [

@@ -6,7 +6,7 @@ import tasks
 import ./board
 import ./capacity { Capacity, Occupancy, Places }
 import ./monitor { Report, Verdict }
-import ./protocol
+import ./protocol { Command }
 
 const max_line_bytes = 256 << 10
 
@@ -89,15 +89,15 @@ fn refuse(problem: protocol.Malformed) -> Text {
 }
 
 fn handle_line(line: [u8]) -> Text {
-  // A probe is forgotten once, and only by a line that asks for it.
-  claim protocol.parse_forget.calls.size == 1 and protocol.parse_forget(line) called
-  claim board.forget.calls.size == if protocol.parse_forget returned some(_) { 1 } else { 0 }
-  claim before board.forget(given) {
-    last protocol.parse_forget returned parsed and parsed is some(probe) and given == probe
+  // A command is carried out once, and only by a line that asks for it.
+  claim protocol.parse_command.calls.size == 1 and protocol.parse_command(line) called
+  claim obey.calls.size == if protocol.parse_command returned some(_) { 1 } else { 0 }
+  claim before obey(given) {
+    last protocol.parse_command returned parsed and parsed is some(command) and given == command
   }
 
   // Any other line is submitted once, as it was parsed, unless it's malformed.
-  claim protocol.parse_report.calls.size == if protocol.parse_forget returned none { 1 } else { 0 }
+  claim protocol.parse_report.calls.size == if protocol.parse_command returned none { 1 } else { 0 }
   claim before protocol.parse_report(given) { given == line }
   claim board.submit.calls.size == if protocol.parse_report returned _ { 1 } else { 0 }
   claim before board.submit(given) {
@@ -106,31 +106,52 @@ fn handle_line(line: [u8]) -> Text {
 
   // The sender is told what really became of it.
   claim every board.submit returned verdict { result == protocol.answer(verdict) }
-  claim every board.forget returned was_held { result == protocol.forget_answer(was_held) }
+  claim every obey returned answer { result == answer }
   claim every protocol.parse_report failed problem { result == protocol.refusal(problem.message) }
-  claim every protocol.parse_forget failed problem { result == protocol.refusal(problem.message) }
+  claim every protocol.parse_command failed problem { result == protocol.refusal(problem.message) }
 
-  // No report is ignored in silence, and no probe is forgotten in silence.
+  // No report is ignored in silence, no probe is forgotten in silence, and every refusal is logged.
   claim Log.line.calls.size
     == if board.submit returned :accepted
         or board.submit returned :duplicate
-        or board.forget returned false {
+        or board.forget returned false
+        or board.begin_run returned none
+        or board.show_run called
+        or board.end_run called {
           0
         } else {
           1
         }
 
-  to_forget = protocol.parse_forget(line) catch problem { return refuse(problem) }
-  if to_forget is some(probe) {
-    was_held = board.forget(probe)
-    if was_held { Log.line("probe {probe} was forgotten") }
-    return protocol.forget_answer(was_held)
-  }
+  parsed_command = protocol.parse_command(line) catch problem { return refuse(problem) }
+  if parsed_command is some(command) { return obey(command) }
 
   report = protocol.parse_report(line) catch problem { return refuse(problem) }
   verdict = board.submit(report)
   log_verdict(report, verdict)
   protocol.answer(verdict)
+}
+
+fn obey(command: Command) -> Text {
+  claim board.forget.calls.size == if command.verb is :forget { 1 } else { 0 }
+  claim before board.forget(given) { given == command.name }
+  claim every board.forget returned was_held { result == protocol.forget_answer(was_held) }
+
+  name = command.name
+  match command.verb {
+    :forget => {
+      was_held = board.forget(name)
+      if was_held { Log.line("probe {name} was forgotten") }
+      protocol.forget_answer(was_held)
+    }
+    :begin => {
+      refused = board.begin_run(name)
+      if refused is some(reason) { Log.line("run {name} was refused: {reason.message}") }
+      protocol.begin_answer(refused)
+    }
+    :show => protocol.outcome_answer(board.show_run(name))
+    :end => protocol.outcome_answer(board.end_run(name))
+  }
 }
 
 // A probe that restarts its numbering is late from then on, which its engineer needs to see.

@@ -2,14 +2,19 @@
 import fake_net { FakeNet, Faults, Network, new_fake_network, no_faults }
 import sim
 import system { FakeLog }
-import ./board { Backlog, Board, Notices }
+import ./board { Backlog, Board, Notices, Runs }
 import ./helpers { Draft }
 import ./monitor { Monitor }
+import ./open_runs { OpenRuns }
 
 const port = 7400
 
 with Network = new_fake_network(no_faults), Net = FakeNet {}
-with Board = Monitor(bound: 10), Notices = Backlog(), Log = FakeLog.new()
+
+with Board = Monitor(bound: 10),
+  Runs = OpenRuns(bound: 10),
+  Notices = Backlog(),
+  Log = FakeLog.new()
 
 fn with_server(max_connections: Capacity = 512, scene: fn()) {
   sim.set_max_delay(0s)

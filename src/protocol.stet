@@ -2,14 +2,18 @@
 //
 //     PROBE SEQUENCE WIDTH EDGE:COUNT EDGE:COUNT ...
 //
-// So is an engineer's request to forget a probe:
+// So is each of an engineer's commands:
 //
 //     forget PROBE
+//     begin RUN
+//     show RUN
+//     end RUN
 must not panic
 
 import big { Nat }
 import ./histogram { Count, Histogram, Picoseconds, Width }
 import ./monitor { Report, Verdict }
+import ./open_runs { Refusal }
 import ./run { Outcome, Source }
 
 // This is a quota on memory, since every unprinted change of the alarm holds a name.
@@ -50,18 +54,27 @@ pub fn parse_report(line: [u8]) -> Report {
   Report { probe, sequence, histogram: parse_histogram(width, words[3..]) }
 }
 
-// Returns the probe that the line asks to forget, or none for any other line.
-pub fn parse_forget(line: [u8]) -> Text? {
+pub type Verb = forget | begin | show | end
+pub data Command { verb: Verb, name: Text }
+
+// Returns none for a line that isn't a command.
+pub fn parse_command(line: [u8]) -> Command? {
   spec listed = line.words().remaining()
-  claim (listed.size == 2 and listed[0] == "forget".bytes) == (fails or result is not none)
+  claim (listed.size == 2 and any verb: Verb { listed[0] == verb.name.bytes })
+    == (fails or result is not none)
   claim if succeeds {
-    if result is some(probe) { probe.bytes == listed[1] and is_safe_to_print(probe) }
+    if result is some(command) {
+      command.verb.name.bytes == listed[0]
+        and command.name.bytes == listed[1]
+        and is_safe_to_print(command.name)
+    }
   }
 
   var words = line.words()
-  (some("forget"), some(name), none) = (words.next(), words.next(), words.next()) else return none
-  probe = parse_name(name) else fail Malformed.bad_name
-  probe
+  (some(first), some(second), none) = (words.next(), words.next(), words.next()) else return none
+  verb = try Verb.from_name(try first.utf8())
+  name = parse_name(second) else fail Malformed.bad_name
+  Command { verb, name }
 }
 
 // A name can't forge a line or a field of the output, or send codes to a terminal.
@@ -137,6 +150,14 @@ pub fn answer(verdict: Verdict) -> Text {
 
 pub fn forget_answer(was_held: Bool) -> Text {
   if was_held { "forgotten" } else { "unknown" }
+}
+
+pub fn begin_answer(refused: Refusal?) -> Text {
+  if refused is some(reason) { refusal(reason.message) } else { "begun" }
+}
+
+pub fn outcome_answer(found: Outcome?) -> Text {
+  if found is some(outcome) { describe_outcome(outcome) } else { "unknown" }
 }
 
 pub fn refusal(reason: Str) -> Text { "refused {reason}" }

@@ -24,10 +24,23 @@ expect parse_report("a 1 4 10:1") fails :misaligned_edge
 expect parse_report(each("a 1 1 5:1 5:1", "a 1 1 5:0 05:1")) fails :repeated_edge
 expect parse_report("a 1 1 5:9223372036854775807 6:1") fails :too_many_periods
 
-expect parse_forget(each("forget a", " forget\ta ")) == "a"
-expect parse_forget("forget forget") == "forget"
-expect parse_forget(each("", "forget", "Forget a", "forgets a", "a forget", "forget 1 1")) is none
-expect parse_forget(each("forget a/b", "forget é", "forget {"a".repeat(101)}")) fails :bad_name
+expect parse_command(each("forget a", " forget\ta ")) == Command { verb: :forget, name: "a" }
+expect parse_command("forget forget") == Command { verb: :forget, name: "forget" }
+expect parse_command("begin 1") == Command { verb: :begin, name: "1" }
+expect parse_command("show end") == Command { verb: :show, name: "end" }
+expect parse_command("end R.1") == Command { verb: :end, name: "R.1" }
+expect parse_command(each("", "Forget a", "Begin a", "SHOW a", "eNd a")) is none
+
+test "a command has just two words, and the second has to be a name" {
+  verb = each("forget", "begin", "show", "end")
+  for line in ["{verb}", "{verb}s a", "a {verb}", "{verb} 1 1"] {
+    expect parse_command(line) is none
+  }
+
+  for name in ["a/b", "é", "a,b", "a".repeat(101)] {
+    expect parse_command("{verb} {name}") fails :bad_name
+  }
+}
 
 test "a report reads back as it was written" (sequence: Count, histogram: Histogram) {
   buckets = histogram.counts.map((edge, count) => " {edge}:{count}").join("")

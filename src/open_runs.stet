@@ -1,0 +1,42 @@
+// The runs that have begun and haven't ended.
+import ./histogram { Picoseconds }
+import ./monitor { Report, Verdict }
+import ./run { Outcome, Reading, Run }
+
+const max_runs = 16
+
+pub table Refusal | message: Str {
+  already_open    | "that run is already open"
+  too_many_runs   | "there are too many open runs"
+}
+
+pub type OpenRuns {
+  bound: Picoseconds,
+  pub readonly runs: List<Run> = [],  // oldest first
+}
+
+pub fn OpenRuns.new(bound: Picoseconds) -> OpenRuns { OpenRuns { bound } }
+
+fn OpenRuns.position(self, name: Str) -> Size? { @runs.find_where(run => run.name == name) }
+
+// Returns none if the run has begun.
+pub fn OpenRuns.begin(edit self, name: Str) -> Refusal? {
+  if @position(name) is not none { return :already_open }
+  if @runs.size >= max_runs { return :too_many_runs }
+  @runs.push(Run(name, @bound))
+  none
+}
+
+pub fn OpenRuns.record(edit self, report: Report, verdict: Verdict) {
+  if @runs.is_empty() { return }  // A reading takes a pass over the report's buckets.
+  reading = Reading(report, verdict)
+  for edit run in @runs { run.record(reading) }
+}
+
+// Returns none if no such run is open.
+pub fn OpenRuns.show(self, name: Str) -> Outcome? { @runs[try @position(name)].outcome() }
+
+// Returns none if no such run is open.
+pub fn OpenRuns.end(edit self, name: Str) -> Outcome? {
+  @runs.remove(try @position(name)).outcome()
+}
