@@ -6,7 +6,7 @@ import ./open_runs { OpenRuns, Refusal }
 import ./run { Outcome }
 
 pub shared port Board = Monitor { submit, forget, alarm, is_raised, summary }
-pub shared port Runs = OpenRuns { begin, record, show, end }
+pub shared port Runs = OpenRuns { begin, record, show, end, names, have_all_passed }
 pub shared port Notices = Backlog { push, is_empty, take_all }
 
 pub const notice_added = tasks.Notify.new()
@@ -143,6 +143,10 @@ pub fn end_run(name: Str) -> Outcome? uses Runs, Notices, Clock.now {
     if ended is some(outcome) { Notices.push(Notice { at, event: :run_ended(outcome) }) }
     ended
   }
+}
+
+pub fn end_all_runs() uses Runs, Notices, Clock.now {
+  for name in Runs.names() { _ = end_run(name) }
 }
 
 fn note_change(at: Moment, take cause: Cause) {

@@ -48,15 +48,20 @@ fn watch(listener: net.Conn, options: Options) -> u8 {
     {
       tasks.cancel_when(
         () => printer.run(options.interval),
-        () => probes.serve(listener, max_connections),
+        () => {
+          probes.serve(listener, max_connections)
+
+          // The printer may take seconds to stop, which mustn't count as the probes' silence.
+          board.end_all_runs()
+        },
       )
       printer.finish()
     } catch e {
       return io.report(3, "jitter: output was lost: {e}")
     }
-  }
 
-  0
+    if Runs.have_all_passed() { 0 } else { 1 }
+  }
 }
 
 fn main() -> u8 {

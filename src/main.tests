@@ -272,14 +272,17 @@ test "a forgotten probe and a bad name are logged, and an unknown probe isn't" w
 }
 
 test "a run fails for a glitch that the alarm has forgotten" with scenarios {
-  (answers, output) = play([
-    "begin soak",
-    "a 1 1 999:25 1000:50 1001:25",
-    "a 2 1 1000:99 1060:1",
-    "a 3 1 1000:100",
-    "end soak",
-    "end soak",
-  ])
+  (answers, output) = play(
+    [
+      "begin soak",
+      "a 1 1 999:25 1000:50 1001:25",
+      "a 2 1 1000:99 1060:1",
+      "a 3 1 1000:100",
+      "end soak",
+      "end soak",
+    ],
+    exit_code: 1,
+  )
 
   outcome = "RUN soak fail reports=3 periods=300 mean=1000.200 rms=3.482 min_from=a:1 max_from=a:2 "
     + "min=999 max=1060 span=61 bound=10"
@@ -318,15 +321,18 @@ test "a run ignores the previous oscillator, duplicates and the alarm" with scen
 }
 
 test "late and refused reports widen a run's span, and a malformed line doesn't" with scenarios {
-  (answers, output) = play([
-    "begin r",
-    "a 2 1 1000:1999 1001:1",
-    "a 2 1 990:1 991:x",
-    "a 2 1 995:1",
-    "show r",
-    "a 1 1 1006:1",
-    "end r",
-  ])
+  (answers, output) = play(
+    [
+      "begin r",
+      "a 2 1 1000:1999 1001:1",
+      "a 2 1 990:1 991:x",
+      "a 2 1 995:1",
+      "show r",
+      "a 1 1 1006:1",
+      "end r",
+    ],
+    exit_code: 1,
+  )
 
   counted = "reports=1 periods=2000 mean=1000.001 rms=0.022"
   outcome = "RUN r fail {counted} min_from=a:2 max_from=a:1 min=995 max=1006 span=11 bound=10"
@@ -356,6 +362,83 @@ test "a run's totals are exact past 2^63 - 1" with scenarios {
     + "span=10 bound=10"
   expect answers == ["begun", "accepted", "accepted", outcome]
   expect output[..output.size - 1] == [outcome]
+}
+
+test "runs overlap and outlive their connections, and a signal ends them" with scenarios {
+  signal = each(unix.SignalKind.int, :term, :hup)
+  cold = "RUN cold pass reports=1 periods=2 mean=1001.000 rms=1.000 min_from=a:1 max_from=a:1 "
+    + "min=1000 max=1002 span=2 bound=10"
+  with_monitor(process => {
+    for (line, answer) in [
+      ("begin whole", "begun"),
+      ("begin cold", "begun"),
+      ("a 1 1 1000:1 1002:1", "accepted"),
+      ("end cold", cold[..]),
+      ("begin hot", "begun"),
+      ("a 2 1 1020:1 1022:1", "accepted"),
+    ] {
+      expect send("brief", line) == answer
+      close("brief")
+    }
+
+    process.signal(signal)
+    expect process.wait_for_exit(1s) == 1
+    expect printed(process) == [
+      cold,
+      "RUN whole fail reports=2 periods=4 mean=1011.000 rms=10.050 min_from=a:1 max_from=a:2 "
+        + "min=1000 max=1022 span=22 bound=10",
+      "RUN hot pass reports=1 periods=2 mean=1021.000 rms=1.000 min_from=a:2 max_from=a:2 "
+        + "min=1020 max=1022 span=2 bound=10",
+      "probes=1 periods=2 width=1 p0.1=1020 p1=1020 p50=1020 p99=1022 p99.9=1022 "
+        + "min=1020 max=1022 span=2 bound=10 alarm=clear",
+    ]
+  })
+}
+
+test "sixteen runs can be open, and one that didn't pass sets the exit code for good"
+    with scenarios {
+  bad_name = "a name has to be up to 100 letters, digits, dots, underscores and hyphens"
+  passed = "pass reports=1 periods=1 mean=1000.000 rms=0.000 min_from=end:1 max_from=end:1 "
+    + "min=1000 max=1000 span=0 bound=10"
+  with_monitor(process => {
+    for n in 1..=16 { expect send("a", "begin r{n}") == "begun" }
+    expect send("a", "begin r17") == "refused there are too many open runs"
+    expect send("a", "begin r1") == "refused that run is already open"
+    expect send("a", "show a/b") == "refused {bad_name}"
+    expect send("a", "show r17") == "unknown"
+    expect send("a", "end r1") == "RUN r1 incomplete reports=0 periods=0 bound=10"
+    expect send("a", "begin r1") == "begun"
+    expect send("a", "end 1 1 1000:1") == "accepted"
+    expect send("a", "show r1") == "RUN r1 {passed}"
+    expect process.stderr().lines()[1..] == [
+      `run r17 was refused: "there are too many open runs"`,
+      `run r1 was refused: "that run is already open"`,
+      "a line was refused: \"{bad_name}\"",
+    ]
+
+    process.signal(:term)
+    expect process.wait_for_exit(1s) == 1
+    expect printed(process).filter(line => not line.starts_with("probes="))
+      == ["RUN r1 incomplete reports=0 periods=0 bound=10"]
+        + List.filled_by(15, n => "RUN r{n + 2} {passed}")
+        + ["RUN r1 {passed}"]
+  })
+}
+
+test "only a run that ends sets the exit code, and a probe may share its name" with scenarios {
+  (answers, _) = play(["begin a", "show a", "a 1 1 5:1", "forget a", "end b"], exit_code: 0)
+  expect answers[1] == "RUN a incomplete reports=0 periods=0 bound=10"
+  expect answers[2..] == ["accepted", "forgotten", "unknown"]
+}
+
+test "lost output comes before a run that didn't pass" with scenarios {
+  with_monitor(process => {
+    expect send("a", "begin r") == "begun"
+    expect send("a", "end r") == "RUN r incomplete reports=0 periods=0 bound=10"
+    process.close_output()
+    process.signal(:term)
+    expect process.wait_for_exit(5s) == 3
+  })
 }
 
 test "a flickering alarm doesn't put off the summary" with scenarios {

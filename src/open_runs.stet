@@ -13,6 +13,7 @@ pub table Refusal | message: Str {
 pub type OpenRuns {
   bound: Picoseconds,
   pub readonly runs: List<Run> = [],  // oldest first
+  has_only_passes: Bool = true,
 }
 
 pub fn OpenRuns.new(bound: Picoseconds) -> OpenRuns { OpenRuns { bound } }
@@ -38,5 +39,13 @@ pub fn OpenRuns.show(self, name: Str) -> Outcome? { @runs[try @position(name)].o
 
 // Returns none if no such run is open.
 pub fn OpenRuns.end(edit self, name: Str) -> Outcome? {
-  @runs.remove(try @position(name)).outcome()
+  outcome = @runs.remove(try @position(name)).outcome()
+  if outcome.grade is not :passed { @has_only_passes = false }
+  outcome
 }
+
+// The oldest comes first.
+pub fn OpenRuns.names(self) -> List<Text> { @runs.map(run => copy run.name) }
+
+// Whether every run that has ended passed.
+pub fn OpenRuns.have_all_passed(self) -> Bool { @has_only_passes }
