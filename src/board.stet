@@ -5,8 +5,8 @@ import ./monitor { Alarm, Monitor, Report, Verdict }
 import ./open_runs { OpenRuns, Refusal }
 import ./run { Outcome }
 
-pub shared port Board = Monitor { submit, forget, alarm, is_raised, summary }
-pub shared port Runs = OpenRuns { begin, record, show, end, names, have_all_passed }
+pub shared port Board = Monitor { submit, forget, held_probes, alarm, is_raised, summary }
+pub shared port Runs = OpenRuns { begin, record, forget, show, end, names, have_all_passed }
 pub shared port Notices = Backlog { push, is_empty, take_all }
 
 pub const notice_added = tasks.Notify.new()
@@ -63,7 +63,7 @@ fn Backlog.take_all(edit self) -> Backlog {
 // Replacing the report, merging it and noting what it did to the alarm are one step, so each change
 // is noted once, in order, and against the report that caused it. The claims are about this call
 // alone, so they rely on nothing in its `uses` list being able to wait.
-pub fn submit(report: Report) -> Verdict uses Board, Runs, Notices, Clock.now {
+pub fn submit(report: Report) -> Verdict uses Board, Runs, Notices, Clock {
   // The monitor gets this report once, and its verdict is the result.
   claim Board.submit.calls.size == 1
   claim last Board.submit(given) returned verdict and identical(given, report) and verdict == result
@@ -91,13 +91,13 @@ pub fn submit(report: Report) -> Verdict uses Board, Runs, Notices, Clock.now {
     was_raised = Board.is_raised()
     verdict = Board.submit(report)
     if Board.is_raised() != was_raised { note_change(at, :report(report.probe, report.sequence)) }
-    Runs.record(report, verdict)
+    Runs.record(report, verdict, Clock.monotonic())
     verdict
   }
 }
 
 // Returns whether the probe was held. Like `submit`, this is one step.
-pub fn forget(probe: Str) -> Bool uses Board, Notices, Clock.now {
+pub fn forget(probe: Str) -> Bool uses Board, Runs, Notices, Clock {
   // The monitor is asked once, to forget this probe, and its answer is the result.
   claim Board.forget.calls.size == 1
   claim last Board.forget(given) returned was_held and given == probe and was_held == result
@@ -125,27 +125,30 @@ pub fn forget(probe: Str) -> Bool uses Board, Notices, Clock.now {
     was_raised = Board.is_raised()
     was_held = Board.forget(probe)
     if Board.is_raised() != was_raised { note_change(at, :forgetting(probe)) }
+    Runs.forget(probe)
     was_held
   }
 }
 
 // Returns none if the run has begun.
-pub fn begin_run(name: Str) -> Refusal? uses Runs { Runs.begin(name) }
+pub fn begin_run(name: Str) -> Refusal? uses Board, Runs, Clock {
+  atomic Board { Runs.begin(name, Board.held_probes(), Clock.monotonic()) }
+}
 
 // Returns none if no such run is open.
-pub fn show_run(name: Str) -> Outcome? uses Runs { Runs.show(name) }
+pub fn show_run(name: Str) -> Outcome? uses Runs, Clock { Runs.show(name, Clock.monotonic()) }
 
 // Returns none if no such run is open. Ending a run and noting its result are one step.
-pub fn end_run(name: Str) -> Outcome? uses Runs, Notices, Clock.now {
+pub fn end_run(name: Str) -> Outcome? uses Runs, Notices, Clock {
   at = Clock.now()
   atomic Runs {
-    ended = Runs.end(name)
+    ended = Runs.end(name, Clock.monotonic())
     if ended is some(outcome) { Notices.push(Notice { at, event: :run_ended(outcome) }) }
     ended
   }
 }
 
-pub fn end_all_runs() uses Runs, Notices, Clock.now {
+pub fn end_all_runs() uses Runs, Notices, Clock {
   for name in Runs.names() { _ = end_run(name) }
 }
 

@@ -3,7 +3,7 @@ import ./helpers { expected_counts, expects_alarm, report_of }
 
 const bound = 10
 
-with Board = Monitor(bound), Runs = OpenRuns(bound), Notices = Backlog()
+with Board = Monitor(bound), Runs = OpenRuns(bound, silence: 30s), Notices = Backlog()
 
 fn merged_is_sum_of_probes() -> Bool {
   Board.merged.counts == expected_counts(Board.latest.values())

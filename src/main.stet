@@ -1,4 +1,4 @@
-// jitter --listen HOST:PORT --bound PS [--every DURATION]
+// jitter --listen HOST:PORT --bound PS [--every DURATION] [--silence DURATION]
 import cli
 import io
 import net
@@ -26,15 +26,19 @@ claim never uses board.forget except [probes.handle_line]
 
 // Merges the period histograms that clock probes report, and raises an alarm on jitter.
 data Options {
-  listen: net.Address,      // where probes connect
-  bound: Picoseconds,       // the widest span that doesn't raise the alarm, in picoseconds
+  listen: net.Address,  // where probes connect
+  bound: Picoseconds,  // the widest span that doesn't raise the alarm or fail a run, in picoseconds
   interval: Interval = 2s,  // how often to print a summary
+  silence: Interval = 30s,  // how long a probe may go without a period during a run
 }
 
 type Interval = Duration where it > 0s, "has to be more than 0s"
 
 Options is cli.Cli {
-  listen as "--listen HOST:PORT", bound as "--bound PS", interval as "--every DURATION"
+  listen as "--listen HOST:PORT",
+  bound as "--bound PS",
+  interval as "--every DURATION",
+  silence as "--silence DURATION"
 }
 
 // This is longer than the 5 s that the last write may take.
@@ -44,7 +48,9 @@ const grace = 10s
 // the program would end by that signal instead.
 fn watch(listener: net.Conn, options: Options) -> u8 {
   max_connections = capacity.of_process()
-  with Board = Monitor(options.bound), Runs = OpenRuns(options.bound), Notices = Backlog() {
+  with Board = Monitor(options.bound),
+      Runs = OpenRuns(options.bound, options.silence),
+      Notices = Backlog() {
     {
       tasks.cancel_when(
         () => printer.run(options.interval),

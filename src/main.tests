@@ -349,6 +349,69 @@ test "late and refused reports widen a run's span, and a malformed line doesn't"
   expect output[..output.size - 1] == [outcome]
 }
 
+test "a held probe with no periods leaves a run incomplete until it's forgotten" with scenarios {
+  (answers, _) = play([
+    "b 1 1 1000:1",
+    "B 1 1 1000:1",
+    "begin r",
+    "show r",
+    "a 1 1 1000:1 1010:1",
+    "b 2 1",
+    "show r",
+    "forget b",
+    "forget B",
+    "forget a",
+    "end r",
+  ])
+
+  figures = "reports=2 periods=2 mean=1005.000 rms=5.000 min_from=a:1 max_from=a:1 "
+    + "min=1000 max=1010 span=10 bound=10"
+  expect answers.filter(answer => answer.starts_with("RUN ")) == [
+    "RUN r incomplete reports=0 periods=0 bound=10 silent=B,b",
+    "RUN r incomplete {figures} silent=B,b",
+    "RUN r pass {figures}",
+  ]
+}
+
+test "a probe that pauses for longer than --silence leaves a run incomplete" with scenarios {
+  (option, grade, silent, exit_code) =
+    each((" --silence 1s", "incomplete", " silent=b", 1), ("", "pass", "", 0))
+  scenarios.run(main, autostart: false, () => {
+    process = start_command("{arguments}{option}")
+    wait(10ms)
+    expect send("a", "begin r") == "begun"
+    for probe in ["a", "b"] { expect send("a", "{probe} 1 1 1000:1") == "accepted" }
+    for sequence in 2..=7 {
+      wait(150ms)  // A send takes another 100 ms.
+      expect send("a", "a {sequence} 1 1000:1") == "accepted"
+    }
+
+    for line in ["b 2 1 1000:1", "c 1 1 1000:1"] { expect send("a", line) == "accepted" }
+    expect send("a", "end r")
+      == "RUN r {grade} reports=10 periods=10 mean=1000.000 rms=0.000 min_from=a:1 max_from=a:1 "
+        + "min=1000 max=1000 span=0 bound=10{silent}"
+    process.signal(:term)
+    expect process.wait_for_exit(1s) == exit_code
+  })
+}
+
+test "a probe that dies is silent after 30 seconds, counting from no earlier than the run"
+    with scenarios {
+  with_monitor(process => {
+    expect send("a", "a 1 1 5:1") == "accepted"
+    wait(1m)
+    expect send("a", "begin r") == "begun"
+    wait(29s)
+    expect send("a", "a 2 1 5:1") == "accepted"
+    wait(29.5s)
+    expect send("a", "show r").starts_with("RUN r pass ")
+    wait(0.5s)
+    process.signal(:term)
+    expect process.wait_for_exit(1s) == 1
+    expect printed(process).last_items(2)[0].ends_with(" bound=10 silent=a")
+  })
+}
+
 test "a run's totals are exact past 2^63 - 1" with scenarios {
   (answers, output) = play([
     "begin r",
@@ -509,6 +572,7 @@ test "a bad option or a port that's taken exits with 2" with scenarios {
     expect run_command("--listen 127.0.0.1:8091").exit_code == 2
     expect run_command("--listen 127.0.0.1:8091 --bound=-1").exit_code == 2
     expect run_command("--listen 127.0.0.1:8091 --bound 1 --every 0s").exit_code == 2
+    expect run_command("--listen 127.0.0.1:8091 --bound 1 --silence 0s").exit_code == 2
     expect run_command(arguments).exit_code == 2
   })
 }

@@ -254,6 +254,8 @@ fn merge(reports: Reports, width: Width) -> Histogram {
   merged
 }
 
+pub fn Monitor.held_probes(self) -> List<Text> { @latest.keys() }
+
 pub fn Monitor.is_raised(self) -> Bool {
   claim result == may_exceed(@merged, @bound)
 

@@ -2,6 +2,7 @@
 import ./histogram { Picoseconds }
 import ./monitor { Report, Verdict }
 import ./run { Outcome, Reading, Run }
+import ./silence { Watch }
 
 const max_runs = 16
 
@@ -12,34 +13,43 @@ pub table Refusal | message: Str {
 
 pub type OpenRuns {
   bound: Picoseconds,
+  silence: Duration,
   pub readonly runs: List<Run> = [],  // oldest first
   has_only_passes: Bool = true,
 }
 
-pub fn OpenRuns.new(bound: Picoseconds) -> OpenRuns { OpenRuns { bound } }
+pub fn OpenRuns.new(bound: Picoseconds, silence: Duration) -> OpenRuns {
+  OpenRuns { bound, silence }
+}
 
 fn OpenRuns.position(self, name: Str) -> Size? { @runs.find_where(run => run.name == name) }
 
-// Returns none if the run has begun.
-pub fn OpenRuns.begin(edit self, name: Str) -> Refusal? {
+// `held` names the probes that the monitor holds. Returns none if the run has begun.
+pub fn OpenRuns.begin(edit self, name: Str, held: [Text], now: MonotonicTime) -> Refusal? {
   if @position(name) is not none { return :already_open }
   if @runs.size >= max_runs { return :too_many_runs }
-  @runs.push(Run(name, @bound))
+  @runs.push(Run(name, @bound, Watch(@silence, held, now)))
   none
 }
 
-pub fn OpenRuns.record(edit self, report: Report, verdict: Verdict) {
+pub fn OpenRuns.record(edit self, report: Report, verdict: Verdict, now: MonotonicTime) {
   if @runs.is_empty() { return }  // A reading takes a pass over the report's buckets.
   reading = Reading(report, verdict)
-  for edit run in @runs { run.record(reading) }
+  for edit run in @runs { run.record(reading, now) }
+}
+
+pub fn OpenRuns.forget(edit self, probe: Str) {
+  for edit run in @runs { run.forget(probe) }
 }
 
 // Returns none if no such run is open.
-pub fn OpenRuns.show(self, name: Str) -> Outcome? { @runs[try @position(name)].outcome() }
+pub fn OpenRuns.show(self, name: Str, now: MonotonicTime) -> Outcome? {
+  @runs[try @position(name)].outcome(now)
+}
 
 // Returns none if no such run is open.
-pub fn OpenRuns.end(edit self, name: Str) -> Outcome? {
-  outcome = @runs.remove(try @position(name)).outcome()
+pub fn OpenRuns.end(edit self, name: Str, now: MonotonicTime) -> Outcome? {
+  outcome = @runs.remove(try @position(name)).outcome(now)
   if outcome.grade is not :passed { @has_only_passes = false }
   outcome
 }

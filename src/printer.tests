@@ -6,7 +6,7 @@ import ./helpers { report_of }
 import ./monitor { Monitor }
 import ./open_runs { OpenRuns }
 
-with Runs = OpenRuns(bound: 10)
+with Runs = OpenRuns(bound: 10, silence: 30s)
 
 test "each percentile has its own label" {
   var monitor = Monitor(bound: 10)
@@ -45,7 +45,7 @@ test "a run's result waits in order among the changes of the alarm"
   _ = board.forget("a")
   expect describe_backlog(Notices.take_all()).lines() == [
     "1970-01-01T00:00:00.000Z ALARM raised probe=a sequence=1 min=0 max=19 span=19 bound=10",
-    "1970-01-01T00:00:00.005Z RUN r incomplete reports=0 periods=0 bound=10",
+    "1970-01-01T00:00:00.005Z RUN r incomplete reports=0 periods=0 bound=10 silent=a",
     "1970-01-01T00:00:00.009Z ALARM clear forgot=a bound=10",
   ]
 }

@@ -12,7 +12,7 @@ const port = 7400
 with Network = new_fake_network(no_faults), Net = FakeNet {}
 
 with Board = Monitor(bound: 10),
-  Runs = OpenRuns(bound: 10),
+  Runs = OpenRuns(bound: 10, silence: 30s),
   Notices = Backlog(),
   Log = FakeLog.new()
 

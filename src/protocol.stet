@@ -178,6 +178,7 @@ pub fn describe_outcome(outcome: Outcome) -> Text {
   }
 
   line.add(" bound={outcome.bound}")
+  if not outcome.silent.is_empty() { line.add(" silent={outcome.silent.join(",")}") }
   line
 }
 

@@ -2,7 +2,10 @@
 import big { Nat }
 import ./histogram { Count, Picoseconds, Spread }
 import ./monitor { Report, Verdict }
+import ./silence { Watch }
 import ./sums { Statistics, Sums }
+
+const max_silent_names = 10
 
 pub data Source { probe: Text, sequence: Count }
 
@@ -37,14 +40,17 @@ fn Extremes.widen(edit self, spread: Spread, source: Source) {
 pub type Run {
   pub readonly name: Text,
   bound: Picoseconds,
+  watch: Watch,
   reports: Nat = Nat.zero(),
   sums: Sums = Sums(),
   extremes: Extremes? = none,
 }
 
-pub fn Run.new(name: Str, bound: Picoseconds) -> Run { Run { name, bound } }
+pub fn Run.new(name: Str, bound: Picoseconds, take watch: Watch) -> Run {
+  Run { name, bound, watch }
+}
 
-pub fn Run.record(edit self, reading: Reading) {
+pub fn Run.record(edit self, reading: Reading, now: MonotonicTime) {
   if reading.spread is some(spread) {
     if edit @extremes is some(extremes) {
       extremes.widen(spread, reading.source)
@@ -56,8 +62,12 @@ pub fn Run.record(edit self, reading: Reading) {
   if reading.counted is some(sums) {
     @reports = @reports.add(Nat.from_u64(1))
     @sums.add(sums)
+    @watch.hear(reading.source.probe, has_periods: not sums.periods.is_zero(), now)
   }
 }
+
+// The probe's reports stay in the figures.
+pub fn Run.forget(edit self, probe: Str) { @watch.forget(probe) }
 
 // A run's verdict. A report's is a `Verdict`.
 pub table Grade | word: Str {
@@ -74,13 +84,15 @@ pub data Outcome {
   statistics: Statistics?,
   extremes: Extremes?,
   bound: Picoseconds,
+  silent: List<Text>,  // the first few, in byte order
 }
 
 // The result so far.
-pub fn Run.outcome(self) -> Outcome {
+pub fn Run.outcome(self, now: MonotonicTime) -> Outcome {
+  silent = @watch.silent_probes(now)
   grade: Grade = if @extremes is some(extremes) and extremes.spread.span() > @bound {
     :failed
-  } else if @sums.periods.is_zero() {
+  } else if @sums.periods.is_zero() or not silent.is_empty() {
     :incomplete
   } else {
     :passed
@@ -94,5 +106,6 @@ pub fn Run.outcome(self) -> Outcome {
     statistics: @sums.statistics(),
     extremes: @extremes,
     bound: @bound,
+    silent: copy silent.first_items(max_silent_names),
   }
 }

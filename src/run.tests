@@ -1,21 +1,25 @@
 import ./protocol { describe_outcome, parse_report }
 
+const now = MonotonicTime.distant_past()
+
+fn new_run(held: [Text] = []) -> Run { Run("r", bound: 10, Watch(30s, held, now)) }
+
 fn Run.receive(edit self, line: Str, verdict: Verdict = :accepted) {
-  @record(Reading(parse_report(line), verdict))
+  @record(Reading(parse_report(line), verdict), now)
 }
 
-fn Run.shown(self) -> Text { describe_outcome(@outcome()) }
+fn Run.shown(self) -> Text { describe_outcome(@outcome(now)) }
 
 test "a run with no periods is incomplete, though it counts empty reports" {
-  var run = Run("r", bound: 10)
+  var run = new_run()
   expect run.shown() == "RUN r incomplete reports=0 periods=0 bound=10"
   run.receive("a 1 1000")
   run.receive("a 2 1 5:0")
-  expect run.shown() == "RUN r incomplete reports=2 periods=0 bound=10"
+  expect run.shown() == "RUN r incomplete reports=2 periods=0 bound=10 silent=a"
 }
 
 test "a run fails just past the bound, and a later report doesn't undo that" {
-  var run = Run("r", bound: 10)
+  var run = new_run()
   for (line, grade) in [
     ("a 1 1 100:1", Grade.passed),
     ("a 2 1 110:1", :passed),
@@ -24,12 +28,12 @@ test "a run fails just past the bound, and a later report doesn't undo that" {
     ("a 5 1", :failed),
   ] {
     run.receive(line)
-    expect run.outcome().grade == grade
+    expect run.outcome(now).grade == grade
   }
 }
 
 test "each bucket keeps its own width, and an extreme belongs to the first report to reach it" {
-  var run = Run("r", bound: 10)
+  var run = new_run()
   for line in ["a 1 1 2:1", "b 7 1 0:1", "c 8 4 4:1", "a 2 1 0:1 7:1"] { run.receive(line) }
   expect run.shown()
     == "RUN r pass reports=4 periods=5 mean=2.900 rms=2.871 min_from=b:7 max_from=c:8 "
@@ -38,18 +42,30 @@ test "each bucket keeps its own width, and an extreme belongs to the first repor
 
 test "a late or refused report can fail a run, but isn't counted" {
   verdict: Verdict = each(:late(9), :refused(each(monitor.Refusal.all)))
-  var run = Run("r", bound: 10)
+  var run = new_run()
   run.receive("a 1 1 100:1", verdict)
   expect run.shown()
     == "RUN r incomplete reports=0 periods=0 min_from=a:1 max_from=a:1 "
       + "min=100 max=100 span=0 bound=10"
 
   run.receive("a 2 1 111:1", verdict)
-  expect run.outcome().grade is :failed
+  expect run.outcome(now).grade is :failed
 }
 
 test "a duplicate takes no part" {
-  var run = Run("r", bound: 10)
+  var run = new_run()
   run.receive("a 1 1 100:1 200:1", :duplicate)
   expect run.shown() == "RUN r incomplete reports=0 periods=0 bound=10"
+}
+
+test "the first ten silent probes are listed, and a failure comes before silence" {
+  var run = new_run(held: List.filled_by(12, n => "p{n}"))
+  run.receive("p0 1 1 100:1")
+  expect run.outcome(now).grade is :incomplete
+  expect run.shown().ends_with(" silent=p1,p10,p11,p2,p3,p4,p5,p6,p7,p8")
+
+  // A late report doesn't break its probe's silence.
+  run.receive("p1 1 1 111:1", :late(2))
+  expect run.outcome(now).grade is :failed
+  expect run.outcome(now).silent.first() == "p1"
 }

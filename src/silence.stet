@@ -1,0 +1,37 @@
+// What one run knows about the silence of the probes that are held.
+must not panic
+
+type Standing =
+  | awaited(since: MonotonicTime)  // None of its periods has been counted.
+  | heard(at: MonotonicTime)       // This is when the latest was counted.
+  | lapsed                         // It went too long without one, which no report can undo.
+
+pub type Watch { limit: Duration, probes: Map<Text, Standing> }
+
+pub fn Watch.new(limit: Duration, held: [Text], now: MonotonicTime) -> Watch {
+  var probes = Map<Text, Standing>()
+  for probe in held { probes[probe] = :awaited(now) }
+  Watch { limit, probes }
+}
+
+// A report of this probe's was accepted, so it's held from now on if it wasn't before.
+pub fn Watch.hear(edit self, probe: Str, has_periods: Bool, now: MonotonicTime) {
+  edit standing = @probes.get_or_insert(probe, :awaited(now))
+  if not has_periods { return }
+  standing = match standing {
+    :awaited(since) | :heard(since) => if now - since > @limit { :lapsed } else { :heard(now) }
+    :lapsed => :lapsed
+  }
+}
+
+pub fn Watch.forget(edit self, probe: Str) { _ = @probes.swap_remove(probe) }
+
+// Returns their names in byte order.
+pub fn Watch.silent_probes(self, now: MonotonicTime) -> List<Text> {
+  var silent = List<Text>()
+  for probe, standing in @probes {
+    if not (standing is :heard(at) and now - at <= @limit) { silent.push(probe) }
+  }
+
+  silent.sorted()
+}
