@@ -1,5 +1,7 @@
 import sim
-import ./helpers { expected_counts, expects_alarm, report_of }
+import ./helpers { Draft, Few, expected_counts, expects_alarm, report_of }
+import ./protocol { describe_outcome, outcome_answer }
+import ./run_model { RunModel }
 
 const bound = 10
 
@@ -72,4 +74,123 @@ test "the rules hold at every step, while probes are forgotten as they report" {
 
   for probe in probes { _ = forget(probe) }
   expect rules_hold() and Board.merged == Monitor(bound).merged
+}
+
+fn noted_results() -> List<Text> {
+  Notices.waiting.filter_map(notice => {
+    if notice.event is :run_ended(outcome) { describe_outcome(outcome) } else { none }
+  })
+}
+
+test "each report is in just the runs that are open, while engineers and probes act at once" {
+  probes: List<Text> = ["a", "b", "c"]
+  sent = probes.flat_map(probe => reports_of(probe))
+  for name in ["whole", "part"] { expect begin_run(name) is none }
+  (counted, _, _) = always(
+    rules_hold,
+    () => simulate(
+      only: [],
+      () => tasks.all(
+        () => tasks.map(sent + sent, report => {
+          _ = tasks.sleep(1ms * Sim.below(20))
+          if submit(report) is :accepted { report.histogram.total } else { 0 }
+        }),
+        () => tasks.map(probes, probe => {
+          _ = tasks.sleep(1ms * Sim.below(20))
+          forget(probe)
+        }),
+        () => tasks.map_index(3, _ => {
+          _ = tasks.sleep(1ms * Sim.below(20))
+          expect end_run("part") is not none and begin_run("part") is none
+        }),
+      ),
+    ),
+  )
+
+  // The parts follow each other with no gap, so they add up to the whole.
+  end_all_runs()
+  var periods = Map<Text, Int>()
+  for notice in Notices.waiting {
+    if notice.event is :run_ended(outcome) {
+      periods.get_or_insert(outcome.name, 0) += "{outcome.periods}".to_int()
+        else panic("it's small")
+    }
+  }
+
+  expect noted_results().size == 5
+  expect periods == Map.of_pairs([("whole", counted.sum()), ("part", counted.sum())])
+}
+
+type RunName = first | second
+
+type Action =
+  | report(Draft)
+  | steady(probe: Few)
+  | forget(probe: Few)
+  | begin(RunName)
+  | end(RunName)
+  | wait(seconds: Few)
+
+type Actions = List<Action> where it.size <= 40
+
+test "runs match a model, and leave the monitor as it would be without them" (
+  span: u8,
+  actions: Actions,
+) with Board = Monitor(span), Runs = OpenRuns(span, silence: 4s) {
+  sim.set_max_delay(0s)
+  var plain = Monitor(span), models = List<RunModel>(), results = List<Text>(), now = 0
+  for action in [Action.begin(:first)] + actions {
+    match action {
+      :report(draft) => submit_to_all(draft.report(), edit plain, edit models, now)
+      :steady(n) => {
+        sequence = (plain.latest.get("p{n}")?.sequence else 0) + 1
+        submit_to_all(report_of("p{n}", sequence, 1, [(n, 1)]), edit plain, edit models, now)
+      }
+      :forget(n) => {
+        expect forget("p{n}") == plain.forget("p{n}")
+        for edit model in models { model.history.push((now, :forgetting("p{n}"))) }
+      }
+      :begin(run) => {
+        is_open = models.any(model => model.name == run.name)
+        expect begin_run(run.name) == if is_open { :already_open } else { none }
+        if not is_open {
+          held_at_first = plain.latest.keys()
+          models.push(RunModel {
+            name: run.name,
+            bound: span,
+            silence: 4,
+            began: now,
+            held_at_first,
+          })
+        }
+      }
+      :end(run) => if models.find_where(model => model.name == run.name) is some(at) {
+        results.push(models.remove(at).line(plain.latest.keys(), now))
+        expect outcome_answer(end_run(run.name)) == results.last()
+      } else {
+        expect end_run(run.name) is none and show_run(run.name) is none
+      }
+      :wait(seconds) => {
+        now += seconds
+        _ = tasks.sleep(1s * seconds)
+      }
+    }
+
+    expect Board.latest == plain.latest and Board.merged == plain.merged
+    expect Board.alarm() == plain.alarm() and every_change_is_noted()
+    for model in models {
+      expect outcome_answer(show_run(model.name)) == model.line(plain.latest.keys(), now)
+    }
+  }
+
+  end_all_runs()
+  results.append(models.map(model => model.line(plain.latest.keys(), now)))
+  expect noted_results() == results
+  expect Runs.have_all_passed() == results.all(line => line.contains(" pass "))
+}
+
+fn submit_to_all(report: Report, edit plain: Monitor, edit models: List<RunModel>, now: Int) {
+  verdict = plain.submit(report)
+  expect submit(report) == verdict
+  for edit model in models { model.history.push((now, :arrival(report, verdict))) }
 }

@@ -1,0 +1,93 @@
+// A slow model of a run, from the ticket's words. It keeps the run's whole history, and calls none
+// of the code that it checks.
+import ./monitor { Report, Verdict }
+
+pub type Happening = arrival(Report, Verdict) | forgetting(probe: Text)
+
+// Times are in seconds.
+pub data RunModel {
+  name: Text,
+  bound: Int,
+  silence: Int,
+  began: Int,
+  held_at_first: List<Text>,
+  history: List<(Int, Happening)> = [],
+}
+
+data Bucket { source: Text, edge: Int, top: Int, count: Int, is_counted: Bool }
+
+fn RunModel.buckets(self) -> List<Bucket> {
+  var buckets = List<Bucket>()
+  for (_, happening) in @history {
+    if happening is :arrival(report, verdict) and verdict is not :duplicate {
+      source = "{report.probe}:{report.sequence}"
+      for edge, count in report.histogram.counts {
+        top = edge + report.histogram.width - 1
+        buckets.push(Bucket { source, edge, top, count, is_counted: verdict is :accepted })
+      }
+    }
+  }
+
+  buckets
+}
+
+fn RunModel.is_silent(self, probe: Str, now: Int) -> Bool {
+  // When it came to be held, and then each time that its periods were counted.
+  var times: List<Int> = if @held_at_first.any(held => held == probe) { [@began] } else { [] }
+  for (at, happening) in @history {
+    match happening {
+      :arrival(report, verdict) => if report.probe == probe and verdict is :accepted {
+        if times.is_empty() { times.push(at) }
+        if report.histogram.total > 0 { times.push(at) }
+      }
+      :forgetting(forgotten) => if forgotten == probe { times.clear() }
+    }
+  }
+
+  times.push(now)
+  times.size == 2 or List.filled_by(times.size - 1, n => times[n + 1] - times[n]).any(gap => gap > @silence)
+}
+
+// `reaches` says whether the value is at least that many halves of a thousandth.
+fn three_decimals(reaches: fn(i128) -> Bool) -> Text {
+  var thousandths = 0
+  for bit in reverse 0..20 {
+    if reaches(2 * (thousandths + (1 << bit)) - 1) { thousandths += 1 << bit }
+  }
+
+  "{thousandths / 1000}.{(thousandths % 1000).zero_pad(3)}"
+}
+
+fn mean_and_rms(counted: [Bucket]) -> Text {
+  n = i128(counted.sum(bucket => bucket.count))
+  doubled = i128(counted.sum(bucket => bucket.count * (bucket.edge + bucket.top)))
+  var squared_deviations = i128(0)
+  for bucket in counted {
+    deviation = n * (bucket.edge + bucket.top) - doubled
+    squared_deviations += deviation * deviation * bucket.count
+  }
+
+  mean = three_decimals(halves => halves * n <= 1000 * doubled)
+  rms = three_decimals(halves => halves * halves * n * n * n <= 1_000_000 * squared_deviations)
+  " mean={mean} rms={rms}"
+}
+
+pub fn RunModel.line(self, held: [Text], now: Int) -> Text {
+  buckets = @buckets()
+  counted = buckets.filter(bucket => bucket.is_counted)
+  reports = @history.count(((_, happening)) => happening is :arrival(_, :accepted))
+  silent = held.filter(probe => @is_silent(probe, now)).sorted()
+  var grade = if counted.is_empty() or not silent.is_empty() { "incomplete" } else { "pass" }
+  var figures = "reports={reports} periods={counted.sum(bucket => bucket.count)}"
+  if not counted.is_empty() { figures.add(mean_and_rms(counted)) }
+  if not buckets.is_empty() {
+    low = buckets.sorted_by(bucket => bucket.edge)[0]
+    high = buckets.sorted_by(bucket => -bucket.top)[0]
+    figures.add(" min_from={low.source} max_from={high.source}")
+    figures.add(" min={low.edge} max={high.top} span={high.top - low.edge}")
+    if high.top - low.edge > @bound { grade = "fail" }
+  }
+
+  listed = if silent.is_empty() { "" } else { " silent={silent.first_items(10).join(",")}" }
+  "RUN {@name} {grade} {figures} bound={@bound}{listed}"
+}
