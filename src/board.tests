@@ -1,3 +1,4 @@
+import clock { FakeClock }
 import sim
 import ./helpers { Draft, Few, expected_counts, expects_alarm, report_of }
 import ./protocol { describe_outcome, outcome_answer }
@@ -193,4 +194,11 @@ fn submit_to_all(report: Report, edit plain: Monitor, edit models: List<RunModel
   verdict = plain.submit(report)
   expect submit(report) == verdict
   for edit model in models { model.history.push((now, :arrival(report, verdict))) }
+}
+
+test "setting the date doesn't make a probe silent" with Clock = FakeClock {} {
+  _ = begin_run("r")
+  _ = submit(report_of("a", 1, 1, [(5, 1)]))
+  Clock.ms += 3_600_000
+  expect show_run("r")?.grade == :passed
 }

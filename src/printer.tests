@@ -50,6 +50,27 @@ test "a run's result waits in order among the changes of the alarm"
   ]
 }
 
+test "results and changes share the backlog's limit, and a dropped result still counts"
+    with Board = Monitor(bound: 0), Notices = Backlog() {
+  set_time_limit(120s)
+  _ = board.begin_run("first")
+  _ = board.end_run("first")
+  for n in 0..10_001 {
+    _ = board.submit(report_of("a", n, 1, [(5, 1), (6, (n + 1) % 2)]))
+  }
+
+  _ = board.begin_run("last")
+  _ = board.submit(report_of("a", 10_001, 1, [(5, 1)]))
+  _ = board.end_run("last")
+
+  text = describe_backlog(Notices.take_all())
+  lines = text.lines()
+  expect lines.size == 10_001 and lines[0].ends_with(" ALARM changes dropped=4")
+  expect lines[9999].contains(" ALARM clear probe=a sequence=10001 ")
+  expect lines[10_000].contains(" RUN last pass ")
+  expect not Runs.have_all_passed()
+}
+
 // Standard output, with a reader that takes nothing until `stalled_until` on the simulated clock.
 shared type SlowStdout { stalled_until: Int, text: Text = "" }
 

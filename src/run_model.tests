@@ -45,7 +45,8 @@ fn RunModel.is_silent(self, probe: Str, now: Int) -> Bool {
   }
 
   times.push(now)
-  times.size == 2 or List.filled_by(times.size - 1, n => times[n + 1] - times[n]).any(gap => gap > @silence)
+  times.size == 2
+    or List.filled_by(times.size - 1, n => times[n + 1] - times[n]).any(gap => gap > @silence)
 }
 
 // `reaches` says whether the value is at least that many halves of a thousandth.

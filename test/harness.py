@@ -7,6 +7,8 @@ import subprocess
 import time
 
 PROGRAM = os.environ["PROGRAM"]
+MAX_PROBES = 256
+MAX_LINE_BYTES = 256 << 10
 
 
 class Monitor:
@@ -41,11 +43,18 @@ class Monitor:
                 answers.append(reader.readline().strip())
         return answers
 
-    def stop(self):
+    def stop(self, exit_code=0):
         self.process.send_signal(signal.SIGTERM)
         output, self.log = self.process.communicate(timeout=60)
-        assert self.process.returncode == 0, (self.process.returncode, self.log[-500:])
+        assert self.process.returncode == exit_code, (self.process.returncode, self.log[-500:])
         return output.splitlines()
+
+
+def longest_report(probe, sequence, first_edge):
+    """Returns the line, and how many buckets it has."""
+    head = f"p{probe} {sequence} 1"
+    size = (MAX_LINE_BYTES - 20) // len(f" {first_edge}:1")
+    return head + "".join(f" {first_edge + n}:1" for n in range(size)), size
 
 
 def fields(line):

@@ -7,10 +7,7 @@ import subprocess
 import time
 from concurrent.futures import ThreadPoolExecutor
 
-from harness import PROGRAM, Monitor, fields, run_tests
-
-MAX_PROBES = 256
-MAX_LINE_BYTES = 256 << 10
+from harness import MAX_PROBES, PROGRAM, Monitor, fields, longest_report, run_tests
 
 
 def test_usage():
@@ -70,13 +67,6 @@ def test_output_still_unread_at_a_signal():
         monitor.process.terminate()
         assert monitor.process.wait(60) == 3, monitor.process.returncode
         assert "output was lost" in monitor.process.stderr.read()
-
-
-def longest_report(probe, sequence, first_edge):
-    """Returns the line, and how many buckets it has."""
-    head = f"p{probe} {sequence} 1"
-    size = (MAX_LINE_BYTES - 20) // len(f" {first_edge}:1")
-    return head + "".join(f" {first_edge + n}:1" for n in range(size)), size
 
 
 def time_short_reports(crowd):

@@ -1,0 +1,111 @@
+#!/usr/bin/env python3
+"""Runs, on the built program: the largest numbers and inputs, and real pipes and signals."""
+import decimal
+import os
+import random
+import re
+import subprocess
+import time
+from concurrent.futures import ThreadPoolExecutor
+from fractions import Fraction
+
+from harness import MAX_PROBES, Monitor, fields, longest_report, run_tests
+
+MAX_RUNS = 16
+MAX_NUMBER = 2**63 - 1
+
+
+def three_decimals(square):
+    """Returns the square root of a fraction, with halves rounded up."""
+    with decimal.localcontext(decimal.Context(prec=300, rounding=decimal.ROUND_HALF_UP)):
+        root = (decimal.Decimal(square.numerator) / square.denominator).sqrt()
+        return str(root.quantize(decimal.Decimal("0.001")))
+
+
+def test_mean_and_rms_of_any_size():
+    draw = random.Random(1)
+
+    def number():
+        small = draw.getrandbits(draw.choice([2, 10, 40, 63]))
+        return draw.choice([small, MAX_NUMBER - small])
+
+    with Monitor() as monitor:
+        for _ in range(200):
+            lines, buckets = ["begin r"], []
+            for sequence in range(draw.randrange(1, 6)):
+                width, size = max(number(), 1), draw.randrange(1, 5)
+                counts = {number() // width * width: number() // size or 1 for _ in range(size)}
+                listed = " ".join(f"{edge}:{count}" for edge, count in counts.items())
+                lines.append(f"a {sequence} {width} {listed}")
+                buckets += [(Fraction(edge + min(edge + width - 1, MAX_NUMBER), 2), count)
+                            for edge, count in counts.items()]
+
+            result = fields(monitor.send(lines + ["forget a", "end r"])[-1])
+            periods = sum(count for _, count in buckets)
+            mean = sum(middle * count for middle, count in buckets) / periods
+            variance = sum((middle - mean)**2 * count for middle, count in buckets) / periods
+            assert result["periods"] == str(periods), (lines, result)
+            assert result["mean"] == three_decimals(mean**2), (lines, result)
+            assert result["rms"] == three_decimals(variance), (lines, result)
+
+
+def test_largest_input():
+    """Every run is open while every probe sends the longest line."""
+    reports = [longest_report(n, 1, 1_000_000 + n * 30_000) for n in range(MAX_PROBES)]
+    with Monitor("--every", "1h", "--silence", "1h") as monitor:
+        assert monitor.send([f"begin r{n}" for n in range(MAX_RUNS)]) == ["begun"] * MAX_RUNS
+        assert monitor.send([line for line, _ in reports]) == ["accepted"] * MAX_PROBES
+
+        # None of these lines may take longer for all the buckets that the monitor holds.
+        began = time.monotonic()
+        for n in range(MAX_PROBES):
+            answers = monitor.send(["end r0", "begin r0", f"p0 {2 + n} 1 1030000:1", "show r1"])
+            assert answers[1:3] == ["begun", "accepted"], answers
+        took = time.monotonic() - began
+        assert took < 5, f"a round took {took:.1f} s"
+        results = [fields(line) for line in monitor.stop(exit_code=1)[-1 - MAX_RUNS:-1]]
+
+    size = reports[0][1]
+    for result in results[:-1]:
+        assert result["periods"] == str((size + 1) * MAX_PROBES), result
+        assert (result["min_from"], result["max_from"]) == ("p0:1", "p255:1"), result
+        assert "silent" not in result, result
+    assert results[-1]["silent"] == "p1,p10,p100,p101,p102,p103,p104,p105,p106,p107", results[-1]
+
+
+def test_longest_results_and_log_in_one_slow_pipe():
+    """As after `2>&1 | slow-reader`. Lines are logged while the RUN lines wait for room."""
+    names = [f"{n:0100}" for n in range(12)]
+    sent = [f"{name} 1 1" for name in names]
+    for n in range(500):
+        sent += [f"begin {names[0]}", f"{names[0]} 0 1 0:1 {MAX_NUMBER}:1", f"end {names[0]}"]
+
+    with Monitor("--every", "1h", log=subprocess.STDOUT) as monitor, ThreadPoolExecutor(1) as pool:
+        pool.submit(monitor.send, sent)
+        output = b""
+        while output.count(b" RUN ") < 500 or not output.endswith(b"\n"):
+            piece = os.read(monitor.process.stdout.fileno(), 1000)
+            assert piece, "the monitor ended"
+            output += piece
+            time.sleep(0.002)
+
+    result = r"\S+Z RUN 0{100} fail( \w+=[\d:]+){8} silent=(\d{100},){9}\d{100}"
+    late = r'report 0 of "0{100}" came after 1'
+    torn = [line for line in output.decode().splitlines()
+            if not re.fullmatch(f"{result}|{late}", line)]
+    assert not torn, torn[:2]
+
+
+def test_stalled_output_at_a_signal_is_not_silence():
+    with Monitor("--silence", "2s") as monitor:
+        flickers = [f"a {n} 1 100:1 200:{n % 2}" for n in range(1, 5001)]
+        assert monitor.send(flickers) == ["accepted"] * 5000
+        assert monitor.send(["begin r", "a 5001 1 100:1"]) == ["begun", "accepted"]
+        monitor.process.terminate()
+        time.sleep(2.5)
+        lines = monitor.process.communicate(timeout=60)[0].splitlines()
+        assert " RUN r pass " in lines[-2] and monitor.process.returncode == 0, lines[-2:]
+
+
+run_tests(test_mean_and_rms_of_any_size, test_longest_results_and_log_in_one_slow_pipe,
+          test_stalled_output_at_a_signal_is_not_silence, test_largest_input)
