@@ -26,8 +26,14 @@ pub fn Watch.hear(edit self, probe: Str, has_periods: Bool, now: MonotonicTime) 
 
 pub fn Watch.forget(edit self, probe: Str) { _ = @probes.swap_remove(probe) }
 
+pub spec fn Watch.has_silent_probe(self, now: MonotonicTime) -> Bool {
+  any _, standing in @probes { not (standing is :heard(at) and now - at <= @limit) }
+}
+
 // Returns their names in byte order.
 pub fn Watch.silent_probes(self, now: MonotonicTime) -> List<Text> {
+  claim result.is_empty() == not @has_silent_probe(now)
+
   var silent = List<Text>()
   for probe, standing in @probes {
     if not (standing is :heard(at) and now - at <= @limit) { silent.push(probe) }
