@@ -86,6 +86,12 @@ pub fn submit(report: Report) -> Verdict uses Board, Runs, Notices, Clock {
 
   claim before Board.alarm { Board.submit returned _ }
 
+  // The runs get it once too, with that verdict.
+  claim Runs.record.calls.size == 1
+  claim before Runs.record(given, given_verdict, _) {
+    identical(given, report) and last Board.submit returned verdict and given_verdict == verdict
+  }
+
   at = Clock.now()
   atomic Board {
     was_raised = Board.is_raised()
@@ -120,6 +126,8 @@ pub fn forget(probe: Str) -> Bool uses Board, Runs, Notices, Clock {
 
   claim before Board.alarm { Board.forget returned _ }
 
+  claim Runs.forget.calls.size == 1 and Runs.forget(probe) called
+
   at = Clock.now()
   atomic Board {
     was_raised = Board.is_raised()
@@ -132,14 +140,33 @@ pub fn forget(probe: Str) -> Bool uses Board, Runs, Notices, Clock {
 
 // Returns none if the run has begun.
 pub fn begin_run(name: Str) -> Refusal? uses Board, Runs, Clock {
+  claim Runs.begin.calls.size == 1
+  claim last Runs.begin(given, _, _) returned refused and given == name and refused == result
+
   atomic Board { Runs.begin(name, Board.held_probes(), Clock.monotonic()) }
 }
 
 // Returns none if no such run is open.
-pub fn show_run(name: Str) -> Outcome? uses Runs, Clock { Runs.show(name, Clock.monotonic()) }
+pub fn show_run(name: Str) -> Outcome? uses Runs, Clock {
+  claim last Runs.show(given, _) returned found and given == name and identical(found, result)
+
+  Runs.show(name, Clock.monotonic())
+}
 
 // Returns none if no such run is open. Ending a run and noting its result are one step.
 pub fn end_run(name: Str) -> Outcome? uses Runs, Notices, Clock {
+  claim Runs.end.calls.size == 1
+  claim last Runs.end(given, _) returned found and given == name and identical(found, result)
+
+  // The result that's noted is the one that's returned, with the time of this call.
+  claim Notices.push.calls.size == if result is none { 0 } else { 1 }
+  claim before Notices.push(notice) { last Clock.now returned now and notice.at == now }
+  claim before Notices.push(notice) {
+    last Runs.end returned found
+      and notice.event is :run_ended(noted)
+      and identical(found, some(noted))
+  }
+
   at = Clock.now()
   atomic Runs {
     ended = Runs.end(name, Clock.monotonic())

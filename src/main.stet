@@ -20,9 +20,17 @@ claim never uses Board.forget except [board.forget]
 claim never uses Notices.push except [board.submit, board.forget, board.end_run]
 claim never uses Notices.take_all except [printer.run, printer.finish]
 
-// Every report and every forgetting comes from a line that was sent.
+// The runs hear of just what the monitor does, and none ends without its result being noted.
+claim never uses Runs.record except [board.submit]
+claim never uses Runs.forget except [board.forget]
+claim never uses Runs.begin except [board.begin_run]
+claim never uses Runs.end except [board.end_run]
+
+// Every report, forgetting and run comes from a line that was sent.
 claim never uses board.submit except [probes.handle_line]
 claim never uses board.forget except [probes.handle_line]
+claim never uses board.begin_run except [probes.handle_line]
+claim never uses board.end_run except [probes.handle_line, board.end_all_runs]
 
 // Merges the period histograms that clock probes report, and raises an alarm on jitter.
 data Options {
@@ -47,6 +55,8 @@ const grace = 10s
 // Runs until it's canceled, and returns the exit code. If it passed a failure on after a signal,
 // the program would end by that signal instead.
 fn watch(listener: net.Conn, options: Options) -> u8 {
+  claim (result == 0) == (OpenRuns.have_all_passed returned true)
+
   max_connections = capacity.of_process()
   with Board = Monitor(options.bound),
       Runs = OpenRuns(options.bound, options.silence),

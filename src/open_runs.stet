@@ -1,7 +1,9 @@
 // The runs that have begun and haven't ended.
+must not panic
+
 import ./histogram { Picoseconds }
 import ./monitor { Report, Verdict }
-import ./run { Outcome, Reading, Run }
+import ./run { Arrival, Outcome, Reading, Run }
 import ./silence { Watch }
 
 const max_runs = 16
@@ -17,8 +19,13 @@ pub type OpenRuns {
   pub readonly runs: List<Run> = [],  // oldest first
   has_only_passes: Bool = true,
 }
+  claim @runs.size <= max_runs
+  claim every run in @runs { run.bound == @bound }
+  claim every i in 0..@runs.size, j in 0..i { @runs[i].name != @runs[j].name }
 
 pub fn OpenRuns.new(bound: Picoseconds, silence: Duration) -> OpenRuns {
+  claim result.bound == bound and result.runs.is_empty() and result.has_only_passes
+
   OpenRuns { bound, silence }
 }
 
@@ -26,6 +33,26 @@ fn OpenRuns.position(self, name: Str) -> Size? { @runs.find_where(run => run.nam
 
 // `held` names the probes that the monitor holds. Returns none if the run has begun.
 pub fn OpenRuns.begin(edit self, name: Str, held: [Text], now: MonotonicTime) -> Refusal? {
+  claim result
+    == if old @runs.any(run => run.name == name) {
+      some(Refusal.already_open)
+    } else if old @runs.size == max_runs {
+      some(Refusal.too_many_runs)
+    } else {
+      none
+    }
+
+  // The new run comes last, and has nothing from before.
+  claim identical(self, OpenRuns { ..old self, runs: @runs })
+  claim if result is none {
+    @runs.last() is some(run)
+      and run.name == name
+      and run.arrivals.is_empty()
+      and identical(@runs, old @runs + [run])
+  } else {
+    identical(@runs, old @runs)
+  }
+
   if @position(name) is not none { return :already_open }
   if @runs.size >= max_runs { return :too_many_runs }
   @runs.push(Run(name, @bound, Watch(@silence, held, now)))
@@ -33,29 +60,65 @@ pub fn OpenRuns.begin(edit self, name: Str, held: [Text], now: MonotonicTime) ->
 }
 
 pub fn OpenRuns.record(edit self, report: Report, verdict: Verdict, now: MonotonicTime) {
+  claim identical(self, OpenRuns { ..old self, runs: @runs }) and @runs.size == old @runs.size
+  claim every at, run in @runs {
+    run.name == (old @runs)[at].name
+      and identical(run.arrivals, (old @runs)[at].arrivals + [Arrival { report, verdict }])
+  }
+
   if @runs.is_empty() { return }  // A reading takes a pass over the report's buckets.
   reading = Reading(report, verdict)
   for edit run in @runs { run.record(reading, now) }
 }
 
 pub fn OpenRuns.forget(edit self, probe: Str) {
+  claim identical(self, OpenRuns { ..old self, runs: @runs }) and @runs.size == old @runs.size
+  claim every at, run in @runs {
+    run.name == (old @runs)[at].name and identical(run.arrivals, (old @runs)[at].arrivals)
+  }
+
   for edit run in @runs { run.forget(probe) }
+}
+
+spec fn OpenRuns.has_outcome(self, name: Str, found: Outcome?, now: MonotonicTime) -> Bool {
+  outcome = found else return every run in @runs { run.name != name }
+  any run in @runs { run.name == name and run.has_outcome(outcome, now) }
 }
 
 // Returns none if no such run is open.
 pub fn OpenRuns.show(self, name: Str, now: MonotonicTime) -> Outcome? {
+  claim @has_outcome(name, result, now)
+
   @runs[try @position(name)].outcome(now)
 }
 
 // Returns none if no such run is open.
 pub fn OpenRuns.end(edit self, name: Str, now: MonotonicTime) -> Outcome? {
+  claim (old self).has_outcome(name, result, now)
+  claim @has_only_passes == (old @has_only_passes and (result is none or result?.grade == :passed))
+
+  // Just that run goes, and the others keep their order.
+  claim @bound == old @bound and @silence == old @silence
+  claim match (old self).position(name) {
+    some(at) => identical(@runs, (old @runs)[..at] + (old @runs)[at + 1..])
+    none => identical(@runs, old @runs)
+  }
+
   outcome = @runs.remove(try @position(name)).outcome(now)
   if outcome.grade is not :passed { @has_only_passes = false }
   outcome
 }
 
 // The oldest comes first.
-pub fn OpenRuns.names(self) -> List<Text> { @runs.map(run => copy run.name) }
+pub fn OpenRuns.names(self) -> List<Text> {
+  claim result.size == @runs.size and every at, run in @runs { result[at] == run.name }
+
+  @runs.map(run => copy run.name)
+}
 
 // Whether every run that has ended passed.
-pub fn OpenRuns.have_all_passed(self) -> Bool { @has_only_passes }
+pub fn OpenRuns.have_all_passed(self) -> Bool {
+  claim result == @has_only_passes
+
+  @has_only_passes
+}

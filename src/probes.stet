@@ -96,6 +96,9 @@ fn handle_line(line: [u8]) -> Text {
     last protocol.parse_command returned parsed and parsed is some(command) and given == command
   }
 
+  claim obey called
+    or board.forget never called and board.begin_run never called and board.end_run never called
+
   // Any other line is submitted once, as it was parsed, unless it's malformed.
   claim protocol.parse_report.calls.size == if protocol.parse_command returned none { 1 } else { 0 }
   claim before protocol.parse_report(given) { given == line }
@@ -133,9 +136,22 @@ fn handle_line(line: [u8]) -> Text {
 }
 
 fn obey(command: Command) -> Text {
+  // Only the command that was given is carried out, once and on that name.
+  claim board.submit never called
   claim board.forget.calls.size == if command.verb is :forget { 1 } else { 0 }
+  claim board.begin_run.calls.size == if command.verb is :begin { 1 } else { 0 }
+  claim board.show_run.calls.size == if command.verb is :show { 1 } else { 0 }
+  claim board.end_run.calls.size == if command.verb is :end { 1 } else { 0 }
   claim before board.forget(given) { given == command.name }
+  claim before board.begin_run(given) { given == command.name }
+  claim before board.show_run(given) { given == command.name }
+  claim before board.end_run(given) { given == command.name }
+
+  // The sender is told what really became of it.
   claim every board.forget returned was_held { result == protocol.forget_answer(was_held) }
+  claim every board.begin_run returned refused { result == protocol.begin_answer(refused) }
+  claim every board.show_run returned found { result == protocol.outcome_answer(found) }
+  claim every board.end_run returned found { result == protocol.outcome_answer(found) }
 
   name = command.name
   match command.verb {
