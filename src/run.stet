@@ -77,8 +77,6 @@ proof fn widening_keeps_extremes(found: Extremes?, arrivals: [Arrival], reading:
   claim are_extremes_of(widened(found, reading), arrivals + [reading.arrival])
 
   all = arrivals + [reading.arrival]
-  prove identical(all[arrivals.size], reading.arrival)
-  prove every at in 0..arrivals.size { identical(all[at], arrivals[at]) }
   if widened(found, reading) is some(extremes) {
     prove is_min_of(extremes.spread.min, extremes.min_from, all)
     prove is_max_of(extremes.spread.max, extremes.max_from, all)
