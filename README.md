@@ -2,7 +2,8 @@
 
 A monitor for qualifying oscillators. Clock probes connect over TCP and report histograms of period
 lengths. It merges the latest report from every probe, prints a rolling summary with percentiles,
-and raises an alarm while the merged span exceeds a bound. All lengths are in picoseconds.
+and raises an alarm while the merged span exceeds a bound. A run gives one verdict for a whole test.
+All lengths are in picoseconds.
 
 ## Running it
 Build it with `stet build`, and start it:
@@ -31,9 +32,11 @@ So no width can hide jitter, but **wide buckets can raise the alarm for a good c
 sure to be clear when the reported edges spread over no more than the bound minus
 2 × (common width - 1), so keep every probe's width well below the bound.
 
-Ctrl-C, SIGTERM or SIGHUP prints a last summary and exits with 0, whatever the alarm's state. It
-exits with 2 if it can't start, and with 3 if its output is lost. It saves nothing. Anyone who can
-reach the port can report as any probe or forget it, so listen only on a network that you trust.
+Ctrl-C, SIGTERM or SIGHUP ends the open runs, oldest first, and prints a last summary. The monitor
+exits with 2 if it can't start, and with 3 if its output is lost. Otherwise it exits with 1 if any run
+ended without passing, and else with 0, whatever the alarm's state. It saves nothing. Anyone who can
+reach the port can report as any probe, forget it or end a run, so listen only on a network that you
+trust.
 
 ## What a probe sends
 A report is one line, which ends with a newline and replaces that probe's previous report:
@@ -73,6 +76,36 @@ alarm, the ALARM line has `forgot=PROBE` in place of `probe=` and `sequence=`. I
 held, the answer is `unknown`, and a bad name is refused. A longer line is a report, so a probe may
 be called `forget`.
 
+## Runs
+The summary shows only each probe's latest report. For one result over a whole test, send these
+lines, on any connection. A run is named like a probe, and outlives its connection.
+
+| The line | What it does |
+|-|-|
+| `begin RUN` | Opens a run, and answers `begun`. It's refused if that run is already open, or if 16 are. |
+| `show RUN` | Answers with the result so far, or with `unknown` if no such run is open. |
+| `end RUN` | Answers in the same way, prints the result, and frees the name. |
+
+    RUN soak fail reports=3 periods=300 mean=1000.200 rms=3.482 min_from=a:1 max_from=a:2 min=999 max=1060 span=61 bound=10
+
+The verdict is `fail` if `span` exceeds the bound. Otherwise it's `incomplete` if a probe is silent
+or no period was counted, and else `pass`. It doesn't depend on the alarm.
+
+- `reports` and `periods` count every report that's accepted while the run is open, with no limit.
+- Nothing is rebinned. `mean` and `rms`, the standard deviation, put each period halfway between its
+  bucket's edge and its top. They have three decimals, with halves rounded up, and are left out if
+  there are no periods.
+- `min` is the lowest edge of a populated bucket, and `max` is the highest top. `min_from` and
+  `max_from` give the probe and number of the first report to reach each. A report that's late, or
+  well formed but refused, takes part in these and in `span`, since it may hold the only glitch. A
+  duplicate or a malformed line doesn't. With no populated bucket, all five are left out.
+- `silent=` ends the line if any probes are silent, with the first ten in byte order. A held probe is
+  silent if the run has counted none of its periods. It's also silent if it has ever gone longer than
+  `--silence` without one during the run, which is 30s by default.
+
+So forget a probe that you've unplugged, or no run will pass. That wipes what runs know about its
+silence, but its reports stay in their figures.
+
 ## What's proved
 For any series of reports and forgettings:
 - Each merged bucket holds the sum of that bucket over the latest accepted report of every probe that
@@ -95,30 +128,49 @@ For any series of reports and forgettings:
   merged histogram. Their span and bound always agree with the alarm's state, and the percentiles
   are in order between the min and the max.
 
+For a run, whatever arrives while it's open:
+- It fails if two populated buckets in the reports that it was given, duplicates aside, have edges
+  more than the bound apart, whatever came later. It doesn't fail if all those buckets fit within the
+  bound.
+- `reports` and `periods` are the exact totals of the accepted ones, and `mean` is their exact mean,
+  rounded as above. The sums behind `rms` are exact too, but the last step, with its square root, is
+  only tested.
+- `min` and `max` are the extremes of those buckets, and each names the first report to reach it.
+- It fails exactly when its span exceeds the bound. Otherwise it passes exactly when it has counted a
+  period and found no probe silent. Finding the silent probes is only tested.
+- It begins with no reports. Each report that reaches the monitor is given once to every open run,
+  with the monitor's verdict. Forgetting a probe takes none away.
+- `begin` is refused exactly when the name is open or the runs are at their quota. `show` and `end`
+  give the named run's result, and `end` removes just that run and notes that result once.
+- The three commands never submit a report or forget a probe, which are the only ways to change the
+  merged histogram or the alarm.
+- Once a run has ended without passing, the record of that stays, and the last step chooses exit code
+  0 only if it finds no such record. That a signal ends the open runs before then is only tested.
+
 On a line's way in:
 - If a line is parsed, the report has just the name, number, width and buckets that the line gave.
   The name is printable ASCII with no space or `=`, so it can't forge a line or a field.
 - That report goes to the monitor once, and its answer is worded from the verdict that it got.
-- A line is taken for a forgetting exactly when it has two words and the first is `forget`. Unless
-  its name is refused, just that probe is forgotten, and the answer is worded from whether it was
-  held. That name can't forge a line or a field either.
-- A line that's late, malformed or refused by the monitor makes one log line, and so does one that
-  forgets a probe. An accepted or duplicated report makes none, and nor does an unknown probe.
+- A line is taken for a command exactly when it has two words and the first is `forget`, `begin`,
+  `show` or `end`. Unless its name is refused, just that command is carried out, on that name, and the
+  answer is worded from what came of it. That name can't forge a line or a field either.
+- A line that's late, malformed or refused makes one log line, and so does one that forgets a probe.
+  No other report or command makes any.
 - A change of the alarm is noted exactly when a report or a forgetting raises or clears it, with the
   report's name and number or the forgotten name, the time when it was submitted, and the figures
   that it left. No other code can note a change, and only the printer can take the changes. Only the
   code that handles a line can submit a report or forget a probe.
-- Changes wait in order. One is dropped only when the backlog is full, and then it's the oldest and
-  is counted.
+- Changes and results wait in order. One is dropped only when the backlog is full, and then it's the
+  oldest and is counted.
 - Once a write to a probe has failed, nothing more is written to it. The probes' tasks never write
   to standard output.
-- Parsing a line, merging a report, forgetting a probe and working out a summary can't overflow or
-  panic.
+- Parsing a line, merging a report, forgetting a probe, keeping a run, and working out a summary or a
+  result can't overflow or panic.
 
 ### Where the proofs stop
 - They begin with a whole line, and end with the values that are put into words. Nothing is proved
   about the printer, or about the wording of an answer or a log line.
-- The monitor, the backlog, and `board.submit` and `board.forget`, which call them both, are proved
+- The monitor, the runs, the backlog, and the functions in src/board.stet that call them are proved
   one at a time. That the noted changes alternate, and end at the alarm's present state, is only
   tested.
 - They take the quotas from the code, so the numbers themselves are only tested.
@@ -128,9 +180,12 @@ On a line's way in:
 - That every well-formed line is parsed, and which reason a malformed one gets.
 - That the printed lines show the monitor's state, by comparing the ALARM lines and the last summary
   with a model's on generated reports, forgettings and bounds.
-- That an ALARM line has the time of its change, however late it's printed, and what the log says.
+- Which probes are silent, and the wording of a result, by comparing runs with a model's on generated
+  reports, commands and pauses. `mean` and `rms` are also compared with Python's, for numbers of any size.
+- That an ALARM or RUN line has the time when it happened, however late it's printed, and what the
+  log says.
 - Probes that report and are forgotten at the same time. A simulation reorders them, and checks the
-  sums and the alarm at every step.
+  sums and the alarm at every step. Another begins and ends runs among them.
 - That others are answered while a probe floods the monitor, stalls or never reads its answers, on a
   simulated network. The floods and the unread answers are also tried on real sockets.
 - That a crowd of busy connections doesn't hold up the other tasks or a signal, and that a report
@@ -139,6 +194,9 @@ On a line's way in:
 - That a full monitor says so, with the right number, under real limits on files and memory, and that
   it does so at most once a minute.
 - Reconnects, cut-off and overlong lines, signals, output that nobody reads, and the largest input.
+
+That a run's memory doesn't grow with its length was measured by hand. It keeps four totals, which gain
+a digit for each tenfold, two extremes, and one time for each held probe.
 
 ## What's checked at run time
 The options are checked as they're read. In the printer and the rest of the code around the proved
