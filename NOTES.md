@@ -1,17 +1,18 @@
 # Notes
 
 ## Open questions about the spec
-- **Is a line well formed if it's over 256 KiB, or its own counts add up to more than 2^63 - 1?** Both
-  are taken to be malformed, since neither is ever read as a report. So a glitch in one fails no run.
-- **Does silence from before a run count against it?** It's taken not to. The time without a period
-  starts at `begin`, or when the probe is first held if that's later.
+- **Should a looser bound rescue an open run that has already failed?** A new bound applies to runs
+  "from then on", but rule 8 says that nothing undoes a failure. Where they clash, rule 8 is kept: a run
+  that has had edges more than the bound apart still fails. So after a bound that was mistyped too low,
+  even for a moment, such a run has to be begun again. A run that failed only by the top of a wide bucket
+  is outside rule 8, so a looser bound can let it pass.
 
 ## Rules that must always hold
 1. Each merged bucket holds the sum of that bucket over the latest accepted report of every probe
    that hasn't been forgotten since.
 2. A duplicated report or a malformed line changes nothing, and nor does an unknown or refused
-   `forget`, `begin` or `end`. A report that's late, or well formed but refused, changes only the open
-   runs' `min`, `max` and `span`, and where those came from.
+   `forget`, `begin`, `end` or `bound`. A report that's late, or well formed but refused, changes only
+   the open runs' `min`, `max` and `span`, and where those came from.
 3. The alarm is raised exactly when the merged span, up to the top of the highest bucket, exceeds the
    bound. So it's raised if two populated buckets in the probes' latest reports have edges more than
    the bound apart, whatever widths any probes use. It's clear if the reported edges spread over no
@@ -25,16 +26,18 @@
    - Connections take turns between lines, so a probe waits for one line from each busy one. A change
      of the common width takes about a second at the quotas, so 40 connections that each change it
      keep a probe waiting 30 s.
-7. Every change of the alarm is noted once, in order, with the report or the forgetting that caused it.
-   So is the result of every run that ends, in the same order of events.
+7. Every change of the alarm is noted once, in order, with the report, the forgetting or the new bound
+   that caused it. So is the result of every run that ends, in the same order of events.
 8. A run fails if two populated buckets in the well-formed reports that arrived during it, duplicates
-   aside, have edges more than the bound apart. Nothing that comes later undoes that.
+   aside, have edges more than the bound apart. Nothing that comes later undoes that, not even a looser
+   bound.
 9. A run's periods are the sum over just the reports accepted while it was open, each counted once.
 10. Runs never change the merged histogram, the alarm or a report's answer, and a run's memory doesn't
     grow with its length.
 11. A run passes only if it has counted a period, and no probe that's held is silent.
 12. The monitor never exits with 0 once a run has ended without passing, even if that result was
     dropped from the output.
+13. Changing the bound never changes the merged histogram, which probes are held, or a report's answer.
 
 ## Other rules
 - The common width is the widest, since a bucket can't be split. It narrows again when that probe
@@ -45,8 +48,15 @@
 - A probe that has gone counts until it's forgotten.
 - A forgotten probe's next report is taken whatever its number, even an old one that was on its way.
   So stop a probe before forgetting it for good.
-- Only `forget`, `begin`, `show` or `end` in lower case, with one more word, is a command. `Forget a`
-  and `end` alone are refused as incomplete reports.
+- Only `forget`, `begin`, `show`, `end` or `bound` in lower case, with one more word, is a command.
+  `Forget a` and `end` alone are refused as incomplete reports.
+- The bound is `--bound` until a `bound` line replaces it. The new one applies at once, to the alarm and
+  to all that the open runs have seen, so a tighter one can fail a run for its earlier reports.
+- A run that fails only because of an earlier bound shows that one in `bound=`: the latest that its
+  edges exceeded. Any other result shows the present bound.
+- A line over 256 KiB, or whose own counts pass 2^63 - 1, is malformed, so a glitch in it fails no run.
+- Silence from before `begin` doesn't count. A probe's time without a period starts at `begin`, or when
+  it's first held if that's later.
 - A resent report that's no longer its probe's latest is late, and not a duplicate. So it can fail a
   run, even if it was first accepted before that run began.
 - Only an accepted report with periods breaks a probe's silence. An empty, duplicated, late or refused
@@ -69,8 +79,9 @@
   discards the reports that haven't arrived, and the log says only that a connection was dropped.
 - A probe that stops reading its answers stalls for 30 seconds once they fill the connection. After
   that its reports are taken without answers.
-- Late reports, refused lines and forgotten probes are logged on standard error. An unknown probe or
-  run isn't, and nor is a run that begins, is shown or ends. Log lines that nobody reads may be dropped.
+- Late reports, refused lines, forgotten probes and each new bound, even an equal one, are logged on
+  standard error. An unknown probe or run isn't, and nor is a run that begins, is shown or ends. Log
+  lines that nobody reads may be dropped.
 - If the output and the log share a pipe, a log line never lands inside a line of output. A RUN line
   with long names can pass 512 bytes, so for those it takes a pipe that keeps 4 KiB whole, as Linux's do.
 - While nobody reads standard output, summaries are skipped, and the newest 10,000 changes of the alarm
