@@ -189,6 +189,18 @@ pub fn Monitor.forget(edit self, probe: Str) -> Bool {
   true
 }
 
+// Returns the bound that it replaced.
+pub fn Monitor.set_bound(edit self, bound: Picoseconds) -> Picoseconds {
+  claim result == old @bound and @bound == bound
+
+  // The type's claims tie the alarm to the new bound.
+  claim identical(@latest, old @latest) and identical(@merged, old @merged)
+
+  proof extents_give_merged_extent(@extents, @latest, @merged)
+  @is_alarm_raised = span_exceeds(@extents, @merged.width, bound)
+  replace(edit @bound, bound)
+}
+
 fn span_exceeds(extents: Extents, width: Width, bound: Picoseconds) -> Bool {
   merged_extent(extents, width) is some(extent) and extent.spread(width).span() > bound
 }

@@ -76,6 +76,25 @@ test "the alarm goes by the merged buckets, and not by the probe's own" {
   expect monitor.is_alarm_raised
 }
 
+test "a new bound moves the alarm at once, by the top of the highest bucket" {
+  var monitor = Monitor(bound: 10)
+  expect monitor.set_bound(0) == 10 and not monitor.is_alarm_raised
+  _ = monitor.submit(report_of("a", 1, 4, [(100, 1), (104, 1)]))
+  for (bound, was, is_raised) in [(7, 0, false), (6, 7, true), (6, 6, true), (8, 6, false)] {
+    expect monitor.set_bound(bound) == was
+    expect monitor.is_alarm_raised == is_raised
+  }
+}
+
+test "the bound takes no part in an answer or the counts" (steps: List<(Picoseconds, Draft)>) {
+  var monitor = Monitor(bound: 10), plain = Monitor(bound: 10)
+  for (bound, draft) in steps {
+    _ = monitor.set_bound(bound)
+    expect monitor.submit(draft.report()) == plain.submit(draft.report())
+    expect monitor.latest == plain.latest and monitor.merged == plain.merged
+  }
+}
+
 test "the answer, the merged counts and the alarm match a model" (drafts: List<Draft>) {
   var monitor = Monitor(bound: 10), newest = Map<Int, Report>()
   for draft in drafts {
