@@ -48,6 +48,7 @@ pub fn OpenRuns.begin(edit self, name: Str, held: [Text], now: MonotonicTime) ->
     @runs.last() is some(run)
       and run.name == name
       and run.arrivals.is_empty()
+      and run.broken_bound is none
       and identical(@runs, old @runs + [run])
   } else {
     identical(@runs, old @runs)
@@ -63,6 +64,7 @@ pub fn OpenRuns.record(edit self, report: Report, verdict: Verdict, now: Monoton
   claim identical(self, OpenRuns { ..old self, runs: @runs }) and @runs.size == old @runs.size
   claim every at, run in @runs {
     run.name == (old @runs)[at].name
+      and run.broken_bound == (old @runs)[at].broken_bound
       and identical(run.arrivals, (old @runs)[at].arrivals + [Arrival { report, verdict }])
   }
 
@@ -74,10 +76,27 @@ pub fn OpenRuns.record(edit self, report: Report, verdict: Verdict, now: Monoton
 pub fn OpenRuns.forget(edit self, probe: Str) {
   claim identical(self, OpenRuns { ..old self, runs: @runs }) and @runs.size == old @runs.size
   claim every at, run in @runs {
-    run.name == (old @runs)[at].name and identical(run.arrivals, (old @runs)[at].arrivals)
+    run.name == (old @runs)[at].name
+      and run.broken_bound == (old @runs)[at].broken_bound
+      and identical(run.arrivals, (old @runs)[at].arrivals)
   }
 
   for edit run in @runs { run.forget(probe) }
+}
+
+// This is for the runs that are open, and for those that begin later.
+pub fn OpenRuns.set_bound(edit self, bound: Picoseconds) {
+  claim identical(self, OpenRuns { ..old self, bound, runs: @runs })
+  claim @runs.size == old @runs.size
+  claim every at, run in @runs {
+    run.name == (old @runs)[at].name
+      and run.broken_bound == (old @runs)[at].latest_broken_bound()
+      and identical(run.arrivals, (old @runs)[at].arrivals)
+      and identical(run.watch, (old @runs)[at].watch)
+  }
+
+  for edit run in @runs { run.set_bound(bound) }
+  @bound = bound
 }
 
 spec fn OpenRuns.has_outcome(self, name: Str, found: Outcome?, now: MonotonicTime) -> Bool {

@@ -2,7 +2,7 @@
 must not panic
 
 import big { Nat }
-import ./histogram { Count, Picoseconds, Spread }
+import ./histogram { Count, Extent, Picoseconds, Spread }
 import ./monitor { Report, Verdict }
 import ./silence { Watch }
 import ./sums { Statistics, Sums, lengths_in, squares_in }
@@ -27,14 +27,15 @@ spec fn Arrival.shows(self, edge: Picoseconds) -> Bool {
 pub type Reading {
   pub readonly arrival: ProofOnly<Arrival>,
   source: Source,
+  extent: Extent?,
   spread: Spread?,
   counted: Sums?,
 }
   claim @arrival.is_from(@source)
   claim if @arrival.verdict is :duplicate {
-    @spread is none
+    @extent is none and @spread is none
   } else {
-    @arrival.report.histogram.has_spread(@spread)
+    @arrival.report.histogram.has_extent(@extent) and @arrival.report.histogram.has_spread(@spread)
   }
   claim (@counted is not none) == (@arrival.verdict is :accepted)
   claim if @counted is some(sums) { sums.are_of(@arrival.report.histogram) }
@@ -44,10 +45,12 @@ pub fn Reading.new(report: Report, verdict: Verdict) -> Reading {
   claim identical(result.arrival, Arrival { report, verdict })
 
   histogram = report.histogram
+  extent = if verdict is :duplicate { none } else { histogram.extent() }
   Reading {
     arrival: proof_only(Arrival { report, verdict }),
     source: Source { probe: report.probe, sequence: report.sequence },
-    spread: if verdict is :duplicate { none } else { histogram.extent()?.spread(histogram.width) },
+    extent,
+    spread: extent?.spread(histogram.width),
     counted: if verdict is :accepted { Sums.of(histogram) } else { none },
   }
 }
@@ -118,6 +121,25 @@ spec fn Arrival.is_below(self, limit: Int) -> Bool {
   @verdict is :duplicate or every edge, _ in histogram.counts { histogram.top_of(edge) < limit }
 }
 
+// It's 0 until there's a populated bucket.
+spec fn is_highest_edge_of(highest: Picoseconds, arrivals: [Arrival]) -> Bool {
+  (highest == 0 or any arrival in arrivals { arrival.shows(highest) })
+    and every arrival in arrivals {
+      every edge: Picoseconds {
+        if arrival.shows(edge) { edge <= highest }
+      }
+    }
+}
+
+// A glitch is two populated buckets whose edges are more than the bound apart.
+spec fn has_glitch(arrivals: [Arrival], bound: Picoseconds) -> Bool {
+  any first in arrivals, second in arrivals {
+    any low: Picoseconds, high: Picoseconds {
+      first.shows(low) and second.shows(high) and high - low > bound
+    }
+  }
+}
+
 spec fn are_sums_of(sums: Sums, arrivals: [Arrival]) -> Bool {
   sums.periods.value() == arrivals.sum(arrival => arrival.counted_periods())
     and sums.lengths.value() == arrivals.sum(arrival => arrival.counted_lengths())
@@ -141,29 +163,44 @@ spec fn Arrival.counted_squares(self) -> Int {
 pub type Run {
   pub readonly name: Text,
   pub readonly bound: Picoseconds,
+  pub readonly broken_bound: Picoseconds? = none,  // the latest earlier one that saw a glitch
   pub readonly arrivals: ProofOnly<List<Arrival>> = proof_only([]),
   pub readonly watch: Watch,
   reports: Nat = Nat.zero(),
   sums: Sums = Sums(),
   extremes: Extremes? = none,
+  highest_edge: Picoseconds = 0,
 }
   claim @reports.value() == @arrivals.count(arrival => arrival.verdict is :accepted)
   claim are_sums_of(@sums, @arrivals)
   claim are_extremes_of(@extremes, @arrivals)
+  claim is_highest_edge_of(@highest_edge, @arrivals)
+  claim if @broken_bound is some(broken) { has_glitch(@arrivals, broken) }
+
+  // Nothing that comes later undoes a glitch.
+  claim every method {
+    if (old self).has_had_glitch() { @has_had_glitch() }
+  }
+
+spec fn Run.has_had_glitch(self) -> Bool {
+  @broken_bound is not none or has_glitch(@arrivals, @bound)
+}
 
 pub fn Run.new(name: Str, bound: Picoseconds, take watch: Watch) -> Run {
   claim result.name == name and result.bound == bound and result.arrivals.is_empty()
+  claim result.broken_bound is none
 
   Run { name, bound, watch }
 }
 
 pub fn Run.record(edit self, reading: Reading, now: MonotonicTime) {
-  claim @name == old @name and @bound == old @bound
+  claim @name == old @name and @bound == old @bound and @broken_bound == old @broken_bound
   claim identical(@arrivals, old @arrivals + [reading.arrival])
 
   proof widening_keeps_extremes(@extremes, @arrivals, reading)
   @arrivals = proof_only(@arrivals + [reading.arrival])
   @extremes = widened(@extremes.take(), reading)
+  if reading.extent is some(extent) { @highest_edge = max(@highest_edge, extent.highest) }
   if reading.counted is some(sums) {
     @reports = @reports.add(Nat.from_u64(1))
     @sums.add(sums)
@@ -176,6 +213,22 @@ pub fn Run.forget(edit self, probe: Str) {
   claim identical(self, Run { ..old self, watch: @watch })
 
   @watch.forget(probe)
+}
+
+// The new bound judges all that the run has seen, but can't undo a glitch under the old one.
+pub fn Run.set_bound(edit self, bound: Picoseconds) {
+  claim identical(self, Run { ..old self, bound, broken_bound: @broken_bound })
+  claim @broken_bound == (old self).latest_broken_bound()
+
+  if @extremes is some(extremes) and @highest_edge - extremes.spread.min > @bound {
+    @broken_bound = @bound
+  }
+
+  @bound = bound
+}
+
+pub spec fn Run.latest_broken_bound(self) -> Picoseconds? {
+  if has_glitch(@arrivals, @bound) { @bound } else { @broken_bound }
 }
 
 // A run's verdict. A report's is a `Verdict`.
@@ -198,23 +251,29 @@ pub data Outcome {
 
 pub spec fn Run.has_outcome(self, outcome: Outcome, now: MonotonicTime) -> Bool {
   is_too_wide = outcome.extremes is some(extremes) and extremes.spread.span() > @bound
+  is_failed = is_too_wide or @broken_bound is not none
   is_complete = outcome.periods.value() > 0 and not @watch.has_silent_probe(now)
   outcome.name == @name
-    and outcome.bound == @bound
+    and outcome.bound == (if is_too_wide { @bound } else { @broken_bound else @bound })
     and outcome.reports.value() == @arrivals.count(arrival => arrival.verdict is :accepted)
     and outcome.periods.value() == @arrivals.sum(arrival => arrival.counted_periods())
     and @sums.has_mean(outcome.statistics)
     and are_extremes_of(outcome.extremes, @arrivals)
-    and (outcome.grade is :failed) == is_too_wide
-    and (outcome.grade is :passed) == (not is_too_wide and is_complete)
+    and (outcome.grade is :failed) == is_failed
+    and (outcome.grade is :passed) == (not is_failed and is_complete)
 }
 
 // The result so far.
 pub fn Run.outcome(self, now: MonotonicTime) -> Outcome {
   claim @has_outcome(result, now)
 
+  // An engineer never sees a verdict that the figures beside it contradict.
+  claim (result.grade is :failed)
+    == (result.extremes is some(extremes) and extremes.spread.span() > result.bound)
+
   silent = @watch.silent_probes(now)
-  grade: Grade = if @extremes is some(extremes) and extremes.spread.span() > @bound {
+  is_too_wide = @extremes is some(extremes) and extremes.spread.span() > @bound
+  grade: Grade = if is_too_wide or @broken_bound is not none {
     :failed
   } else if @sums.periods.is_zero() or not silent.is_empty() {
     :incomplete
@@ -229,7 +288,7 @@ pub fn Run.outcome(self, now: MonotonicTime) -> Outcome {
     periods: @sums.periods,
     statistics: @sums.statistics(),
     extremes: @extremes,
-    bound: @bound,
+    bound: if is_too_wide { @bound } else { @broken_bound else @bound },
     silent: copy silent.first_items(max_silent_names),
   }
 }
@@ -244,18 +303,22 @@ pub proof fn glitch_fails_the_run(run: Run, outcome: Outcome, now: MonotonicTime
       }
     }
   }
+
+  claim if run.has_had_glitch() { outcome.grade is :failed }
 }
 
-// A good oscillator isn't failed, if all its buckets fit within the bound.
+// A good oscillator isn't failed, if all its buckets fit within each bound that the run has had.
 pub proof fn failure_is_not_false(
   run: Run,
   outcome: Outcome,
   now: MonotonicTime,
   low: Picoseconds,
+  tightest: Picoseconds,
 ) {
   require run.has_outcome(outcome, now)
+  require tightest <= run.bound and if run.broken_bound is some(broken) { tightest <= broken }
   require every arrival in run.arrivals {
-    arrival.is_above(low - 1) and arrival.is_below(low + run.bound + 1)
+    arrival.is_above(low - 1) and arrival.is_below(low + tightest + 1)
   }
 
   claim outcome.grade is not :failed

@@ -32,6 +32,55 @@ test "a run fails just past the bound, and a later report doesn't undo that" {
   }
 }
 
+fn Run.judged(self) -> (Grade, Picoseconds) {
+  outcome = @outcome(now)
+  (outcome.grade, outcome.bound)
+}
+
+test "a looser bound covers the reports that come after it" {
+  var run = new_run()
+  run.receive("a 1 1 100:1 110:1")
+  run.set_bound(20)
+  run.receive("a 2 1 120:1")
+  expect run.judged() == (:passed, 20)
+  run.receive("a 3 1 121:1")
+  expect run.judged() == (:failed, 20)
+}
+
+test "a tighter bound fails a run for its earlier reports, for good" {
+  var run = new_run()
+  run.receive("a 1 1 100:1 108:1")
+  for (bound, grade, shown) in [(8, Grade.passed, 8), (7, :failed, 7), (10, :failed, 7)] {
+    run.set_bound(bound)
+    expect run.judged() == (grade, shown)
+  }
+}
+
+test "no looser bound undoes a glitch, and the result shows a bound that the span exceeds" {
+  verdict: Verdict = each(:accepted, :late(9), :refused(:sequence_reused))
+  var run = new_run()
+  run.receive("a 1 1 100:1")
+  run.receive("a 2 5 115:1", verdict)
+
+  // The edges are 15 apart, and the span is 19.
+  for (bound, shown) in [(19, 10), (14, 14), (15, 15), (18, 18), (Int.max_value(), 14), (20, 14)] {
+    run.set_bound(bound)
+    expect run.judged() == (:failed, shown)
+  }
+
+  run.receive("a 3 1 121:1")
+  expect run.judged() == (:failed, 20)
+}
+
+test "a run that failed only by the top of a bucket takes a looser bound" {
+  var run = new_run()
+  run.receive("a 1 10 100:1 110:1")
+  run.receive("b 1 1 200:1", :duplicate)
+  expect run.judged() == (:failed, 10)
+  run.set_bound(19)
+  expect run.judged() == (:passed, 19)
+}
+
 test "each bucket keeps its own width, and an extreme belongs to the first report to reach it" {
   var run = new_run()
   for line in ["a 1 1 2:1", "b 7 1 0:1", "c 8 4 4:1", "a 2 1 0:1 7:1"] { run.receive(line) }
