@@ -1,12 +1,31 @@
 // The state that the probes' tasks and the printer share.
 import tasks
-import ./histogram { Count }
+import ./histogram { Count, Picoseconds }
 import ./monitor { Alarm, Monitor, Report, Verdict }
 import ./open_runs { OpenRuns, Refusal }
 import ./run { Outcome }
 
-pub shared port Board = Monitor { submit, forget, held_probes, alarm, is_raised, summary }
-pub shared port Runs = OpenRuns { begin, record, forget, show, end, names, have_all_passed }
+pub shared port Board = Monitor {
+  submit,
+  forget,
+  set_bound,
+  held_probes,
+  alarm,
+  is_raised,
+  summary,
+}
+
+pub shared port Runs = OpenRuns {
+  begin,
+  record,
+  forget,
+  set_bound,
+  show,
+  end,
+  names,
+  have_all_passed,
+}
+
 pub shared port Notices = Backlog { push, is_empty, take_all }
 
 pub const notice_added = tasks.Notify.new()
@@ -19,7 +38,10 @@ pub data Notice { at: Moment, event: Event }
 
 pub type Event = alarm_changed(Cause, Alarm) | run_ended(Outcome)
 
-pub type Cause = report(probe: Text, sequence: Count) | forgetting(probe: Text)
+pub type Cause =
+  | report(probe: Text, sequence: Count)
+  | forgetting(probe: Text)
+  | new_bound(was: Picoseconds)
 
 // The notices that haven't been printed, oldest first, and how many older ones were dropped.
 pub type Backlog { pub readonly waiting: Deque<Notice> = Deque(), pub readonly dropped: Int = 0 }
@@ -135,6 +157,44 @@ pub fn forget(probe: Str) -> Bool uses Board, Runs, Notices, Clock {
     if Board.is_raised() != was_raised { note_change(at, :forgetting(probe)) }
     Runs.forget(probe)
     was_held
+  }
+}
+
+// Returns the bound that it replaced. This is one step too, so the alarm and the runs never go by
+// different bounds.
+pub fn set_bound(bound: Picoseconds) -> Picoseconds uses Board, Runs, Notices, Clock {
+  // The monitor and the runs each get this bound once, and the monitor's old one is the result.
+  claim Board.set_bound.calls.size == 1
+  claim last Board.set_bound(given) returned was and given == bound and was == result
+  claim Runs.set_bound.calls.size == 1 and Runs.set_bound(bound) called
+
+  // A change is noted exactly when the alarm is different before and after that.
+  claim Board.is_raised.calls.size == 2
+  claim before Board.set_bound { Board.is_raised.calls.size == 1 }
+  claim Notices.push.calls.size
+    == if Board.is_raised returned true and Board.is_raised returned false { 1 } else { 0 }
+
+  // It has the old bound, the time of this call, and the alarm as it was left.
+  claim before Notices.push(notice) {
+    last Board.set_bound returned was
+      and notice.event is :alarm_changed(cause, _)
+      and cause == :new_bound(was)
+  }
+
+  claim before Notices.push(notice) { last Clock.now returned now and notice.at == now }
+  claim before Notices.push(notice) {
+    last Board.alarm returned alarm and notice.event is :alarm_changed(_, noted) and noted == alarm
+  }
+
+  claim before Board.alarm { Board.set_bound returned _ }
+
+  at = Clock.now()
+  atomic Board {
+    was_raised = Board.is_raised()
+    was = Board.set_bound(bound)
+    if Board.is_raised() != was_raised { note_change(at, :new_bound(was)) }
+    Runs.set_bound(bound)
+    was
   }
 }
 

@@ -13,7 +13,7 @@ fn merged_is_sum_of_probes() -> Bool {
 }
 
 fn alarm_matches_span() -> Bool {
-  Board.is_raised() == expects_alarm(Board.latest.values(), bound)
+  Board.is_raised() == expects_alarm(Board.latest.values(), Board.bound)
 }
 
 // The changes go raised, clear, raised and so on, and end at the alarm's present state.
@@ -75,6 +75,32 @@ test "the rules hold at every step, while probes are forgotten as they report" {
 
   for probe in probes { _ = forget(probe) }
   expect rules_hold() and Board.merged == Monitor(bound).merged
+}
+
+test "the rules hold at every step, while engineers change the bound as probes report" {
+  sent = reports_of("a") + reports_of("b")
+  bounds: List<Picoseconds> = [0, 4, 5, 22, 23, 30]
+  expect begin_run("r") is none
+  (_, replaced) = always(
+    () => rules_hold() and Runs.runs[0].bound == Board.bound,
+    () => simulate(
+      only: [],
+      () => tasks.all(
+        () => tasks.map(sent, report => {
+          _ = tasks.sleep(1ms * Sim.below(20))
+          submit(report)
+        }),
+        () => tasks.map(bounds, new_bound => {
+          _ = tasks.sleep(1ms * Sim.below(20))
+          set_bound(new_bound)
+        }),
+      ),
+    ),
+  )
+
+  // Each bound but the last was replaced once.
+  expect (replaced + [Board.bound]).sorted() == (bounds + [bound]).sorted()
+  expect Board.merged.counts == Map.of_pairs([(99, 2), (102, 14)])
 }
 
 fn noted_results() -> List<Text> {

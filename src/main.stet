@@ -13,16 +13,18 @@ import ./open_runs { OpenRuns }
 import ./printer
 import ./probes
 
-// No report or forgetting reaches the monitor without its effect on the alarm being noted, no
-// change is made up, and only the printer takes the notices away.
+// No report, forgetting or bound reaches the monitor without its effect on the alarm being noted,
+// no change is made up, and only the printer takes the notices away.
 claim never uses Board.submit except [board.submit]
 claim never uses Board.forget except [board.forget]
-claim never uses Notices.push except [board.submit, board.forget, board.end_run]
+claim never uses Board.set_bound except [board.set_bound]
+claim never uses Notices.push except [board.submit, board.forget, board.set_bound, board.end_run]
 claim never uses Notices.take_all except [printer.run, printer.finish]
 
 // The runs hear of just what the monitor does, and none ends without its result being noted.
 claim never uses Runs.record except [board.submit]
 claim never uses Runs.forget except [board.forget]
+claim never uses Runs.set_bound except [board.set_bound]
 claim never uses Runs.begin except [board.begin_run]
 claim never uses Runs.end except [board.end_run]
 

@@ -70,6 +70,7 @@ fn describe_cause(cause: Cause) -> Text {
   match cause {
     :report(probe, sequence) => "probe={probe} sequence={sequence}"
     :forgetting(probe) => "forgot={probe}"
+    :new_bound(was) => "was={was}"
   }
 }
 

@@ -50,6 +50,25 @@ test "a run's result waits in order among the changes of the alarm"
   ]
 }
 
+test "a line that's waiting keeps the bound that it had"
+    with Board = Monitor(bound: 10),
+      Notices = Backlog(),
+      Clock = FakeClock { ms: 0, frozen: true } {
+  _ = board.begin_run("r")
+  _ = board.submit(report_of("a", 1, 20, [(0, 1)]))
+  _ = board.end_run("r")
+  Clock.ms = 5
+  expect board.set_bound(19) == 10
+  Clock.ms = 9
+  expect board.set_bound(30) == 19
+  expect describe_backlog(Notices.take_all()).lines() == [
+    "1970-01-01T00:00:00.000Z ALARM raised probe=a sequence=1 min=0 max=19 span=19 bound=10",
+    "1970-01-01T00:00:00.000Z RUN r fail reports=1 periods=1 mean=9.500 rms=0.000 "
+      + "min_from=a:1 max_from=a:1 min=0 max=19 span=19 bound=10",
+    "1970-01-01T00:00:00.005Z ALARM clear was=10 min=0 max=19 span=19 bound=19",
+  ]
+}
+
 test "results and changes share the backlog's limit, and a dropped result still counts"
     with Board = Monitor(bound: 0), Notices = Backlog() {
   set_time_limit(120s)
