@@ -28,9 +28,10 @@ claim never uses Runs.set_bound except [board.set_bound]
 claim never uses Runs.begin except [board.begin_run]
 claim never uses Runs.end except [board.end_run]
 
-// Every report, forgetting and run comes from a line that was sent.
+// Every report, forgetting, new bound and run comes from a line that was sent.
 claim never uses board.submit except [probes.handle_line]
 claim never uses board.forget except [probes.handle_line]
+claim never uses board.set_bound except [probes.handle_line]
 claim never uses board.begin_run except [probes.handle_line]
 claim never uses board.end_run except [probes.handle_line, board.end_all_runs]
 

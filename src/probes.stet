@@ -98,6 +98,7 @@ fn handle_line(line: [u8]) -> Text {
 
   claim obey called
     or board.forget never called and board.begin_run never called and board.end_run never called
+  claim obey called or board.set_bound never called
 
   // Any other line is submitted once, as it was parsed, unless it's malformed.
   claim protocol.parse_report.calls.size == if protocol.parse_command returned none { 1 } else { 0 }
@@ -113,7 +114,7 @@ fn handle_line(line: [u8]) -> Text {
   claim every protocol.parse_report failed problem { result == protocol.refusal(problem.message) }
   claim every protocol.parse_command failed problem { result == protocol.refusal(problem.message) }
 
-  // No report is ignored in silence, no probe is forgotten in silence, and every refusal is logged.
+  // No report is ignored, probe forgotten or bound set in silence, and every refusal is logged.
   claim Log.line.calls.size
     == if board.submit returned :accepted
         or board.submit returned :duplicate
@@ -136,37 +137,44 @@ fn handle_line(line: [u8]) -> Text {
 }
 
 fn obey(command: Command) -> Text {
-  // Only the command that was given is carried out, once and on that name.
+  // Only the command that was given is carried out, once and on that name or number.
   claim board.submit never called
-  claim board.forget.calls.size == if command.verb is :forget { 1 } else { 0 }
-  claim board.begin_run.calls.size == if command.verb is :begin { 1 } else { 0 }
-  claim board.show_run.calls.size == if command.verb is :show { 1 } else { 0 }
-  claim board.end_run.calls.size == if command.verb is :end { 1 } else { 0 }
-  claim before board.forget(given) { given == command.name }
-  claim before board.begin_run(given) { given == command.name }
-  claim before board.show_run(given) { given == command.name }
-  claim before board.end_run(given) { given == command.name }
+  claim board.forget.calls.size == if command is :named(:forget, _) { 1 } else { 0 }
+  claim board.begin_run.calls.size == if command is :named(:begin, _) { 1 } else { 0 }
+  claim board.show_run.calls.size == if command is :named(:show, _) { 1 } else { 0 }
+  claim board.end_run.calls.size == if command is :named(:end, _) { 1 } else { 0 }
+  claim board.set_bound.calls.size == if command is :bound(_) { 1 } else { 0 }
+  claim before board.forget(given) { command is :named(_, name) and given == name }
+  claim before board.begin_run(given) { command is :named(_, name) and given == name }
+  claim before board.show_run(given) { command is :named(_, name) and given == name }
+  claim before board.end_run(given) { command is :named(_, name) and given == name }
+  claim before board.set_bound(given) { command == :bound(given) }
 
   // The sender is told what really became of it.
   claim every board.forget returned was_held { result == protocol.forget_answer(was_held) }
   claim every board.begin_run returned refused { result == protocol.begin_answer(refused) }
   claim every board.show_run returned found { result == protocol.outcome_answer(found) }
   claim every board.end_run returned found { result == protocol.outcome_answer(found) }
+  claim every board.set_bound returned was { result == protocol.bound_answer(was) }
 
-  name = command.name
-  match command.verb {
-    :forget => {
+  match command {
+    :named(:forget, name) => {
       was_held = board.forget(name)
       if was_held { Log.line("probe {name} was forgotten") }
       protocol.forget_answer(was_held)
     }
-    :begin => {
+    :named(:begin, name) => {
       refused = board.begin_run(name)
       if refused is some(reason) { Log.line("run {name} was refused: {reason.message}") }
       protocol.begin_answer(refused)
     }
-    :show => protocol.outcome_answer(board.show_run(name))
-    :end => protocol.outcome_answer(board.end_run(name))
+    :named(:show, name) => protocol.outcome_answer(board.show_run(name))
+    :named(:end, name) => protocol.outcome_answer(board.end_run(name))
+    :bound(bound) => {
+      was = board.set_bound(bound)
+      Log.line("the bound is now {bound}, and was {was}")
+      protocol.bound_answer(was)
+    }
   }
 }
 

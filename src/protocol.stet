@@ -8,6 +8,7 @@
 //     begin RUN
 //     show RUN
 //     end RUN
+//     bound PS
 must not panic
 
 import big { Nat }
@@ -32,6 +33,7 @@ pub table Malformed | message: Str {
   misaligned_edge   | "an edge isn't a multiple of the width"
   repeated_edge     | "a bucket is listed twice"
   too_many_periods  | "the counts add up to more than 2^63 - 1"
+  bad_bound         | "the bound has to be from 0 to 2^63 - 1"
 }
 
 pub fn parse_report(line: [u8]) -> Report {
@@ -55,26 +57,33 @@ pub fn parse_report(line: [u8]) -> Report {
 }
 
 pub type Verb = forget | begin | show | end
-pub data Command { verb: Verb, name: Text }
+pub type Command = named(Verb, name: Text) | bound(Picoseconds)
 
 // Returns none for a line that isn't a command.
 pub fn parse_command(line: [u8]) -> Command? {
   spec listed = line.words().remaining()
-  claim (listed.size == 2 and any verb: Verb { listed[0] == verb.name.bytes })
+  spec is_bound = listed.size == 2 and listed[0] == "bound".bytes
+  claim (is_bound or listed.size == 2 and any verb: Verb { listed[0] == verb.name.bytes })
     == (fails or result is not none)
   claim if succeeds {
-    if result is some(command) {
-      command.verb.name.bytes == listed[0]
-        and command.name.bytes == listed[1]
-        and is_safe_to_print(command.name)
+    if result is some(:named(verb, name)) {
+      verb.name.bytes == listed[0] and name.bytes == listed[1] and is_safe_to_print(name)
     }
+  }
+
+  claim if succeeds {
+    if result is some(:bound(bound)) { is_bound and listed[1].parse_digits(10) == some(bound) }
   }
 
   var words = line.words()
   (some(first), some(second), none) = (words.next(), words.next(), words.next()) else return none
+  if first == "bound".bytes {
+    return :bound(parse_number(second) else fail Malformed.bad_bound)
+  }
+
   verb = try Verb.from_name(try first.utf8())
   name = parse_name(second) else fail Malformed.bad_name
-  Command { verb, name }
+  :named(verb, name)
 }
 
 // A name can't forge a line or a field of the output, or send codes to a terminal.
@@ -155,6 +164,8 @@ pub fn forget_answer(was_held: Bool) -> Text {
 pub fn begin_answer(refused: Refusal?) -> Text {
   if refused is some(reason) { refusal(reason.message) } else { "begun" }
 }
+
+pub fn bound_answer(was: Picoseconds) -> Text { "was {was}" }
 
 pub fn outcome_answer(found: Outcome?) -> Text {
   if found is some(outcome) { describe_outcome(outcome) } else { "unknown" }

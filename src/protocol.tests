@@ -24,11 +24,11 @@ expect parse_report("a 1 4 10:1") fails :misaligned_edge
 expect parse_report(each("a 1 1 5:1 5:1", "a 1 1 5:0 05:1")) fails :repeated_edge
 expect parse_report("a 1 1 5:9223372036854775807 6:1") fails :too_many_periods
 
-expect parse_command(each("forget a", " forget\ta ")) == Command { verb: :forget, name: "a" }
-expect parse_command("forget forget") == Command { verb: :forget, name: "forget" }
-expect parse_command("begin 1") == Command { verb: :begin, name: "1" }
-expect parse_command("show end") == Command { verb: :show, name: "end" }
-expect parse_command("end R.1") == Command { verb: :end, name: "R.1" }
+expect parse_command(each("forget a", " forget\ta ")) == :named(:forget, "a")
+expect parse_command("forget forget") == :named(:forget, "forget")
+expect parse_command("begin 1") == :named(:begin, "1")
+expect parse_command("show end") == :named(:show, "end")
+expect parse_command("end R.1") == :named(:end, "R.1")
 expect parse_command(each("", "Forget a", "Begin a", "SHOW a", "eNd a")) is none
 
 test "a command has just two words, and the second has to be a name" {
@@ -40,6 +40,16 @@ test "a command has just two words, and the second has to be a name" {
   for name in ["a/b", "é", "a,b", "a".repeat(101)] {
     expect parse_command("{verb} {name}") fails :bad_name
   }
+}
+
+expect parse_command(each("bound 20", " bound\t020 ", "bound {"0".repeat(200)}20")) == :bound(20)
+expect parse_command("forget bound") == :named(:forget, "bound")
+expect parse_command(each("bound", "Bound 20", "bounds 20", "20 bound", "bound 1 1")) is none
+expect parse_command("bound {each("-0", "+5", "1.5", "1_0", "1e3", "0x10", "٢")}") fails :bad_bound
+expect parse_command("bound {each("9223372036854775808", "18446744073709551621")}") fails :bad_bound
+
+test "a bound reads back as it was written" (bound: Picoseconds) {
+  expect parse_command("bound {bound}") == :bound(bound)
 }
 
 test "a report reads back as it was written" (sequence: Count, histogram: Histogram) {
