@@ -154,6 +154,8 @@ type Action =
   | report(Draft)
   | steady(probe: Few)
   | forget(probe: Few)
+  | bound(u8)
+  | near_bound(Few)  // This is near the span of the steady reports.
   | begin(RunName)
   | end(RunName)
   | wait(seconds: Few)
@@ -177,6 +179,8 @@ test "runs match a model, and leave the monitor as it would be without them" (
         expect forget("p{n}") == plain.forget("p{n}")
         for edit model in models { model.history.push((now, :forgetting("p{n}"))) }
       }
+      :bound(next) => set_bound_of_all(next, edit plain, edit models, now)
+      :near_bound(next) => set_bound_of_all(next - 1, edit plain, edit models, now)
       :begin(run) => {
         is_open = models.any(model => model.name == run.name)
         expect begin_run(run.name) == if is_open { :already_open } else { none }
@@ -184,7 +188,7 @@ test "runs match a model, and leave the monitor as it would be without them" (
           held_at_first = plain.latest.keys()
           models.push(RunModel {
             name: run.name,
-            bound: span,
+            first_bound: plain.bound,
             silence: 4,
             began: now,
             held_at_first,
@@ -220,6 +224,11 @@ fn submit_to_all(report: Report, edit plain: Monitor, edit models: List<RunModel
   verdict = plain.submit(report)
   expect submit(report) == verdict
   for edit model in models { model.history.push((now, :arrival(report, verdict))) }
+}
+
+fn set_bound_of_all(next: Picoseconds, edit plain: Monitor, edit models: List<RunModel>, now: Int) {
+  expect set_bound(next) == plain.set_bound(next)
+  for edit model in models { model.history.push((now, :new_bound(next))) }
 }
 
 test "setting the date doesn't make a probe silent" with Clock = FakeClock {} {

@@ -19,7 +19,7 @@ pub fn report_of(
 // There are few probes, sequence numbers and widths, so that reports often meet.
 pub type Few = Int where 1 <= it <= 5
 pub data Draft { probe: Few, sequence: Few, width: Few, buckets: List<(u8, u8)> }
-pub type Step = report(Draft) | forget(probe: Few)
+pub type Step = report(Draft) | forget(probe: Few) | bound(u8)
 
 pub fn Draft.report(self) -> Report {
   report_of("p{@probe}", @sequence, @width, @buckets.map(((edge, count)) => (edge, count)))

@@ -759,6 +759,11 @@ fn Model.follow(edit self, step: Step) -> Text {
       expect send("engineer", "forget p{n}") == if was_held { "forgotten" } else { "unknown" }
       "forgot=p{n}"
     }
+    :bound(bound) => {
+      was = replace(edit @bound, bound)
+      expect send("engineer", "bound {bound}") == "was {was}"
+      "was={was}"
+    }
   }
 }
 

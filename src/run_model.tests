@@ -2,12 +2,12 @@
 // of the code that it checks.
 import ./monitor { Report, Verdict }
 
-pub type Happening = arrival(Report, Verdict) | forgetting(probe: Text)
+pub type Happening = arrival(Report, Verdict) | forgetting(probe: Text) | new_bound(Int)
 
 // Times are in seconds.
 pub data RunModel {
   name: Text,
-  bound: Int,
+  first_bound: Int,
   silence: Int,
   began: Int,
   held_at_first: List<Text>,
@@ -16,9 +16,9 @@ pub data RunModel {
 
 data Bucket { source: Text, edge: Int, top: Int, count: Int, is_counted: Bool }
 
-fn RunModel.buckets(self) -> List<Bucket> {
+fn buckets_in(history: [(Int, Happening)]) -> List<Bucket> {
   var buckets = List<Bucket>()
-  for (_, happening) in @history {
+  for (_, happening) in history {
     if happening is :arrival(report, verdict) and verdict is not :duplicate {
       source = "{report.probe}:{report.sequence}"
       for edge, count in report.histogram.counts {
@@ -31,6 +31,18 @@ fn RunModel.buckets(self) -> List<Bucket> {
   buckets
 }
 
+// The present bound, and each that two edges were more than apart while it was in force.
+fn RunModel.bounds(self) -> (Int, List<Int>) {
+  var bound = @first_bound, broken = List<Int>()
+  for at, (_, happening) in @history {
+    if happening is :new_bound(next) { bound = next }
+    seen = buckets_in(@history[..at + 1]).map(bucket => bucket.edge).sorted()
+    if not seen.is_empty() and seen[seen.size - 1] - seen[0] > bound { broken.push(bound) }
+  }
+
+  (bound, broken)
+}
+
 fn RunModel.is_silent(self, probe: Str, now: Int) -> Bool {
   // When it came to be held, and then each time that its periods were counted.
   var times: List<Int> = if @held_at_first.any(held => held == probe) { [@began] } else { [] }
@@ -41,6 +53,7 @@ fn RunModel.is_silent(self, probe: Str, now: Int) -> Bool {
         if report.histogram.total > 0 { times.push(at) }
       }
       :forgetting(forgotten) => if forgotten == probe { times.clear() }
+      :new_bound(_) => {}
     }
   }
 
@@ -74,7 +87,9 @@ fn mean_and_rms(counted: [Bucket]) -> Text {
 }
 
 pub fn RunModel.line(self, held: [Text], now: Int) -> Text {
-  buckets = @buckets()
+  buckets = buckets_in(@history)
+  (bound, broken) = @bounds()
+  var shown_bound = bound
   counted = buckets.filter(bucket => bucket.is_counted)
   reports = @history.count(((_, happening)) => happening is :arrival(_, :accepted))
   silent = held.filter(probe => @is_silent(probe, now)).sorted()
@@ -86,9 +101,14 @@ pub fn RunModel.line(self, held: [Text], now: Int) -> Text {
     high = buckets.sorted_by(bucket => -bucket.top)[0]
     figures.add(" min_from={low.source} max_from={high.source}")
     figures.add(" min={low.edge} max={high.top} span={high.top - low.edge}")
-    if high.top - low.edge > @bound { grade = "fail" }
+    if high.top - low.edge > bound {
+      grade = "fail"
+    } else if broken.last() is some(earlier) {
+      grade = "fail"
+      shown_bound = earlier
+    }
   }
 
   listed = if silent.is_empty() { "" } else { " silent={silent.first_items(10).join(",")}" }
-  "RUN {@name} {grade} {figures} bound={@bound}{listed}"
+  "RUN {@name} {grade} {figures} bound={shown_bound}{listed}"
 }
