@@ -9,7 +9,7 @@ import time
 from concurrent.futures import ThreadPoolExecutor
 from fractions import Fraction
 
-from harness import MAX_PROBES, Monitor, fields, longest_report, run_tests
+from harness import MAX_LINE_BYTES, MAX_PROBES, Monitor, fields, longest_report, run_tests
 
 MAX_RUNS = 16
 MAX_NUMBER = 2**63 - 1
@@ -73,6 +73,30 @@ def test_largest_input():
     assert results[-1]["silent"] == "p1,p10,p100,p101,p102,p103,p104,p105,p106,p107", results[-1]
 
 
+def test_new_bounds_with_the_largest_input():
+    """A new bound takes no longer for all the buckets that the monitor and its runs have seen."""
+    reports = [longest_report(n, 1, 1_000_000 + n * 30_000) for n in range(MAX_PROBES)]
+    with Monitor("--every", "1h", "--silence", "1h") as monitor:
+        assert monitor.send([f"begin r{n}" for n in range(MAX_RUNS)]) == ["begun"] * MAX_RUNS
+        assert monitor.send([line for line, _ in reports]) == ["accepted"] * MAX_PROBES
+
+        began = time.monotonic()
+        answers = monitor.send([f"bound {MAX_NUMBER}", "bound 10"] * 500)
+        took = time.monotonic() - began
+        assert answers == ["was 10", f"was {MAX_NUMBER}"] * 500, answers[:4]
+        assert took < 5, f"a round took {took:.1f} s"
+
+        longest = "bound " + str(MAX_NUMBER).zfill(MAX_LINE_BYTES - len("bound \n"))
+        assert monitor.send([longest]) == ["was 10"]
+        output = monitor.stop(exit_code=1)
+
+    assert sum(" was=" in line for line in output) == 1001
+    for line in output[-1 - MAX_RUNS:-1]:
+        assert " fail " in line and line.endswith(" bound=10"), line
+    assert output[-1].endswith(f" bound={MAX_NUMBER} alarm=clear"), output[-1]
+    assert fields(output[-1])["periods"] == str(reports[0][1] * MAX_PROBES), output[-1]
+
+
 def test_longest_results_and_log_in_one_slow_pipe():
     """As after `2>&1 | slow-reader`. Lines are logged while the RUN lines wait for room."""
     names = [f"{n:0100}" for n in range(12)]
@@ -108,4 +132,5 @@ def test_stalled_output_at_a_signal_is_not_silence():
 
 
 run_tests(test_mean_and_rms_of_any_size, test_longest_results_and_log_in_one_slow_pipe,
-          test_stalled_output_at_a_signal_is_not_silence, test_largest_input)
+          test_stalled_output_at_a_signal_is_not_silence, test_largest_input,
+          test_new_bounds_with_the_largest_input)
