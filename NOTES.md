@@ -50,13 +50,7 @@
   So stop a probe before forgetting it for good.
 - Only `forget`, `begin`, `show`, `end` or `bound` in lower case, with one more word, is a command.
   `Forget a` and `end` alone are refused as incomplete reports.
-- The bound is `--bound` until a `bound` line replaces it. The new one applies at once, to the alarm and
-  to all that the open runs have seen, so a tighter one can fail a run for its earlier reports.
-- A run that fails only because of an earlier bound shows that one in `bound=`: the latest that its
-  edges exceeded. Any other result shows the present bound.
-- A line over 256 KiB, or whose own counts pass 2^63 - 1, is malformed, so a glitch in it fails no run.
-- Silence from before `begin` doesn't count. A probe's time without a period starts at `begin`, or when
-  it's first held if that's later.
+- A probe's time without a period starts at `begin`, or when it's first held if that's later.
 - A resent report that's no longer its probe's latest is late, and not a duplicate. So it can fail a
   run, even if it was first accepted before that run began.
 - Only an accepted report with periods breaks a probe's silence. An empty, duplicated, late or refused

@@ -35,8 +35,8 @@ sure to be clear when the reported edges spread over no more than the bound minu
 Ctrl-C, SIGTERM or SIGHUP ends the open runs, oldest first, and prints a last summary. The monitor
 exits with 2 if it can't start, and with 3 if its output is lost. Otherwise it exits with 1 if any run
 ended without passing, and else with 0, whatever the alarm's state. It saves nothing. Anyone who can
-reach the port can report as any probe, forget it or end a run, so listen only on a network that you
-trust.
+reach the port can report as any probe, forget it, end a run or change the bound, so listen only on a
+network that you trust.
 
 ## What a probe sends
 A report is one line, which ends with a newline and replaces that probe's previous report:
@@ -88,7 +88,7 @@ lines, on any connection. A run is named like a probe, and outlives its connecti
 
     RUN soak fail reports=3 periods=300 mean=1000.200 rms=3.482 min_from=a:1 max_from=a:2 min=999 max=1060 span=61 bound=10
 
-The verdict is `fail` if `span` exceeds the bound. Otherwise it's `incomplete` if a probe is silent
+The verdict is `fail` if `span` exceeds `bound`. Otherwise it's `incomplete` if a probe is silent
 or no period was counted, and else `pass`. It doesn't depend on the alarm.
 
 - `reports` and `periods` count every report that's accepted while the run is open, with no limit.
@@ -99,15 +99,43 @@ or no period was counted, and else `pass`. It doesn't depend on the alarm.
   `max_from` give the probe and number of the first report to reach each. A report that's late, or
   well formed but refused, takes part in these and in `span`, since it may hold the only glitch. A
   duplicate or a malformed line doesn't. With no populated bucket, all five are left out.
+- A line is malformed if it's over 256 KiB with its newline, or if its own counts add up to more than
+  2^63 - 1. So **a glitch in such a line fails no run.**
 - `silent=` ends the line if any probes are silent, with the first ten in byte order. A held probe is
   silent if the run has counted none of its periods. It's also silent if it has ever gone longer than
-  `--silence` without one during the run, which is 30s by default.
+  `--silence` without one during the run, which is 30s by default. Silence from before `begin` doesn't
+  count.
 
 So forget a probe that you've unplugged, or no run will pass. That wipes what runs know about its
 silence, but its reports stay in their figures.
 
+## Changing the bound
+To move to another grade or correct `--bound` without a restart, send just these two words, on any
+connection:
+
+    bound PS
+
+PS is digits only, from 0 to 2^63 - 1, and anything else is refused. The answer is `was N`, where N is
+the bound that it replaced, and the log gives both. A longer line is a report, so a probe may be called
+`bound`. Nothing is saved, so a restart goes back to `--bound`.
+
+**Anyone who can reach the port can send this line,** and so clear the alarm, or decide whether a run
+passes.
+
+The new bound applies at once. If that raises or clears the alarm, the ALARM line has `was=N` in place
+of `probe=` and `sequence=`. Lines that are already waiting to be printed stay as they were.
+
+    ALARM clear was=10 min=1000 max=1015 span=15 bound=15
+
+Open runs take it too, for all that they've seen, so **end a run before you move to the next grade.**
+- A tighter bound can fail a run for its earlier reports.
+- A looser one doesn't undo a glitch. Once a run's bucket edges have been more than the bound apart,
+  even for a moment, it fails. If its span is within the present bound, its `bound=` is the latest one
+  that those edges exceeded. So begin such a run again after a bound that was mistyped too low.
+- A run that failed only by the top of a wide bucket can pass under a looser bound.
+
 ## What's proved
-For any series of reports and forgettings:
+For any series of reports, forgettings and new bounds:
 - Each merged bucket holds the sum of that bucket over the latest accepted report of every probe that
   hasn't been forgotten since, at the widest width among those that have periods, or at 1 if none has.
 - A report is accepted exactly when it's its probe's newest, the probe fits in the quota, and the
@@ -116,6 +144,7 @@ For any series of reports and forgettings:
   counts all match the report that's counted. `late N` names that report, and a refusal has the
   right reason.
 - Forgetting a probe removes its report and no other. If it isn't held, nothing changes.
+- A new bound replaces the old one, and leaves the held reports and the merged histogram as they were.
 - The alarm is raised exactly when the top of the highest populated merged bucket is more than the
   bound above the lower edge of the lowest.
 - It's raised if two populated buckets in the latest reports have edges more than the bound apart,
@@ -130,20 +159,23 @@ For any series of reports and forgettings:
 
 For a run, whatever arrives while it's open:
 - It fails if two populated buckets in the reports that it was given, duplicates aside, have edges
-  more than the bound apart, whatever came later. It doesn't fail if all those buckets fit within the
-  bound.
+  more than the bound apart, whatever came later, even a looser bound. It doesn't fail if all those
+  buckets fit within each bound that it has had.
 - `reports` and `periods` are the exact totals of the accepted ones, and `mean` is their exact mean,
   rounded as above. The sums behind `rms` are exact too, but the last step, with its square root, is
   only tested.
 - `min` and `max` are the extremes of those buckets, and each names the first report to reach it.
-- It fails exactly when its span exceeds the bound. Otherwise it passes exactly when it has counted a
-  period and found no probe silent. Finding the silent probes is only tested.
+- It fails exactly when its span exceeds the present bound, or its edges exceeded an earlier one while
+  that was in force. That's also exactly when its span exceeds the bound in its result. Otherwise it
+  passes exactly when it has counted a period and found no probe silent. Finding the silent probes is
+  only tested.
 - It begins with no reports. Each report that reaches the monitor is given once to every open run,
-  with the monitor's verdict. Forgetting a probe takes none away.
+  with the monitor's verdict. Forgetting a probe takes none away, and nor does a new bound.
+- Each new bound goes to the monitor, to every open run and to those that begin later.
 - `begin` is refused exactly when the name is open or the runs are at their quota. `show` and `end`
   give the named run's result, and `end` removes just that run and notes that result once.
-- The three commands never submit a report or forget a probe, which are the only ways to change the
-  merged histogram or the alarm.
+- The three commands never submit a report, forget a probe or set the bound, which are the only ways to
+  change the merged histogram or the alarm.
 - Once a run has ended without passing, the record of that stays, and the last step chooses exit code
   0 only if it finds no such record. That a signal ends the open runs before then is only tested.
 
@@ -152,20 +184,22 @@ On a line's way in:
   The name is printable ASCII with no space or `=`, so it can't forge a line or a field.
 - That report goes to the monitor once, and its answer is worded from the verdict that it got.
 - A line is taken for a command exactly when it has two words and the first is `forget`, `begin`,
-  `show` or `end`. Unless its name is refused, just that command is carried out, on that name, and the
-  answer is worded from what came of it. That name can't forge a line or a field either.
-- A line that's late, malformed or refused makes one log line, and so does one that forgets a probe.
-  No other report or command makes any.
-- A change of the alarm is noted exactly when a report or a forgetting raises or clears it, with the
-  report's name and number or the forgotten name, the time when it was submitted, and the figures
-  that it left. No other code can note a change, and only the printer can take the changes. Only the
-  code that handles a line can submit a report or forget a probe.
+  `show`, `end` or `bound`. If its name or number is refused, nothing is carried out. Otherwise just
+  that command is, on that name or number, and the answer is worded from what came of it. That name
+  can't forge a line or a field either.
+- A line that's late, malformed or refused makes one log line, and so does one that forgets a probe or
+  sets the bound. No other report or command makes any.
+- A change of the alarm is noted exactly when a report, a forgetting or a new bound raises or clears
+  it. The note has the report's name and number, the forgotten name or the old bound, the time when it
+  was submitted, and the figures that it left. No other code can note a change, and only the printer
+  can take the changes. Only the code that handles a line can submit a report, forget a probe or set
+  the bound.
 - Changes and results wait in order. One is dropped only when the backlog is full, and then it's the
   oldest and is counted.
 - Once a write to a probe has failed, nothing more is written to it. The probes' tasks never write
   to standard output.
-- Parsing a line, merging a report, forgetting a probe, keeping a run, and working out a summary or a
-  result can't overflow or panic.
+- Parsing a line, merging a report, forgetting a probe, setting the bound, keeping a run, and working
+  out a summary or a result can't overflow or panic.
 
 ### Where the proofs stop
 - They begin with a whole line, and end with the values that are put into words. Nothing is proved
@@ -185,7 +219,7 @@ On a line's way in:
 - That an ALARM or RUN line has the time when it happened, however late it's printed, and what the
   log says.
 - Probes that report and are forgotten at the same time. A simulation reorders them, and checks the
-  sums and the alarm at every step. Another begins and ends runs among them.
+  sums and the alarm at every step. Others begin and end runs among them, or change the bound.
 - That others are answered while a probe floods the monitor, stalls or never reads its answers, on a
   simulated network. The floods and the unread answers are also tried on real sockets.
 - That a crowd of busy connections doesn't hold up the other tasks or a signal, and that a report
@@ -196,7 +230,7 @@ On a line's way in:
 - Reconnects, cut-off and overlong lines, signals, output that nobody reads, and the largest input.
 
 That a run's memory doesn't grow with its length was measured by hand. It keeps four totals, which gain
-a digit for each tenfold, two extremes, and one time for each held probe.
+a digit for each tenfold, two extremes, its highest edge, two bounds, and one time for each held probe.
 
 ## What's checked at run time
 The options are checked as they're read. In the printer and the rest of the code around the proved
