@@ -28,9 +28,14 @@ The monitor prints each change of the alarm at once, and a summary every 2 secon
 lower edge plus the common width minus 1, or 2^63 - 1 if that's less. The span is `max` minus `min`.
 Percentiles are lower edges.
 
-So no width can hide jitter, but **wide buckets can raise the alarm for a good clock.** The alarm is
-sure to be clear when the reported edges spread over no more than the bound minus
-2 × (common width - 1), so keep every probe's width well below the bound.
+The alarm is sure to be raised when the reported edges spread over more than the bound, whatever the
+widths. It's sure to be clear when they spread over no more than the bound minus
+2 × (common width - 1). Between those, **wide buckets can raise the alarm for a good clock,** so keep
+every probe's width well below the bound.
+
+**Mixed widths can also hide a little jitter from the alarm,** since a bucket is rebinned by its lower
+edge. With a bound of 10, `a 1 4 1000:5 1008:5` raises it, and `b 1 5 1000:5` then clears it, though a's
+periods may be 11 apart. To avoid that, use widths that all divide the widest. Runs aren't affected.
 
 Ctrl-C, SIGTERM or SIGHUP ends the open runs, oldest first, and prints a last summary. The monitor
 exits with 2 if it can't start, and with 3 if its output is lost. Otherwise it exits with 1 if any run
@@ -137,76 +142,81 @@ Open runs take it too, for all that they've seen, so **end a run before you move
 ## What's proved
 For any series of reports, forgettings and new bounds:
 - Each merged bucket holds the sum of that bucket over the latest accepted report of every probe that
-  hasn't been forgotten since, at the widest width among those that have periods, or at 1 if none has.
+  hasn't been forgotten since. The width is the widest among those that have periods, or 1 if none has.
 - A report is accepted exactly when it's its probe's newest, the probe fits in the quota, and the
-  merged total fits in 63 bits. It then replaces only that probe's report. Any other changes nothing.
-- Any other gets the verdict that's true of it. It's a duplicate only if its number, width and
-  counts all match the report that's counted. `late N` names that report, and a refusal has the
-  right reason.
+  merged total fits in 63 bits. It then replaces only that probe's report.
+- A report that isn't accepted leaves the held reports, the merged histogram and the alarm as they
+  were, though a late or refused one can still fail a run.
+- Its answer is true. It's a duplicate only if its number, width and counts all match the report that's
+  counted. `late N` names that report, and a refusal has the right reason.
 - Forgetting a probe removes its report and no other. If it isn't held, nothing changes.
 - A new bound replaces the old one, and leaves the held reports and the merged histogram as they were.
-- The alarm is raised exactly when the top of the highest populated merged bucket is more than the
-  bound above the lower edge of the lowest.
-- It's raised if two populated buckets in the latest reports have edges more than the bound apart,
+- The alarm is raised exactly when the merged span, up to the top of the highest bucket, exceeds the bound.
+- It's raised if two populated buckets in the latest reports have lower edges more than the bound apart,
   whatever widths any probes use. It's clear if those edges spread over no more than the bound minus
   2 × (common width - 1).
 - Rebinning keeps the total, and moves each count to the bucket that contains its lower edge.
 - A percentile is the lower edge of a populated bucket: the lowest by which that share of the
   periods has been counted.
-- The figures that are handed to the printer, for a summary or an ALARM line, are those of the
-  merged histogram. Their span and bound always agree with the alarm's state, and the percentiles
-  are in order between the min and the max.
+- The figures for a summary or an ALARM line are those of the merged histogram. Their span and bound
+  always agree with the alarm's state, and the percentiles are in order between the min and the max.
 
-For a run, whatever arrives while it's open:
-- It fails if two populated buckets in the reports that it was given, duplicates aside, have edges
-  more than the bound apart, whatever came later, even a looser bound. It doesn't fail if all those
-  buckets fit within each bound that it has had.
-- `reports` and `periods` are the exact totals of the accepted ones, and `mean` is their exact mean,
+For a run, and the reports that the monitor handles while it's open:
+- It begins with no reports, and gets each of those once. Forgetting a probe takes none away, and nor
+  does a new bound.
+- It fails if two populated buckets in those reports, duplicates aside, have lower edges more than the
+  bound apart. Nothing later undoes that, not even a looser bound.
+- Otherwise it fails only if its span exceeds the present bound. So it doesn't fail if all its buckets
+  fit within each bound that it has had.
+- Its result says `fail` exactly when the span in it exceeds the bound in it.
+- If it doesn't fail, it passes exactly when it has counted a period and found no probe silent. Finding
+  the silent probes is only tested.
+- `reports` and `periods` are the exact totals of the accepted reports, and `mean` is their exact mean,
   rounded as above. The sums behind `rms` are exact too, but the last step, with its square root, is
   only tested.
-- `min` and `max` are the extremes of those buckets, and each names the first report to reach it.
-- It fails exactly when its span exceeds the present bound, or its edges exceeded an earlier one while
-  that was in force. That's also exactly when its span exceeds the bound in its result. Otherwise it
-  passes exactly when it has counted a period and found no probe silent. Finding the silent probes is
-  only tested.
-- It begins with no reports. Each report that reaches the monitor is given once to every open run,
-  with the monitor's verdict. Forgetting a probe takes none away, and nor does a new bound.
-- Each new bound goes to the monitor, to every open run and to those that begin later.
+- `min` and `max` are the extremes of the populated buckets, duplicates aside, and each names the first
+  report to reach it.
+- Each new bound applies to the alarm, to every open run and to those that begin later.
 - `begin` is refused exactly when the name is open or the runs are at their quota. `show` and `end`
-  give the named run's result, and `end` removes just that run and notes that result once.
-- The three commands never submit a report, forget a probe or set the bound, which are the only ways to
-  change the merged histogram or the alarm.
-- Once a run has ended without passing, the record of that stays, and the last step chooses exit code
-  0 only if it finds no such record. That a signal ends the open runs before then is only tested.
+  give the named run's result. `end` removes just that run, and queues its result for printing once.
+- `begin`, `show` and `end` never change the merged histogram or the alarm.
+- The monitor never chooses exit code 0 once a run has ended without passing. That a signal ends the
+  open runs first is only tested.
 
-On a line's way in:
-- If a line is parsed, the report has just the name, number, width and buckets that the line gave.
-  The name is printable ASCII with no space or `=`, so it can't forge a line or a field.
-- That report goes to the monitor once, and its answer is worded from the verdict that it got.
-- A line is taken for a command exactly when it has two words and the first is `forget`, `begin`,
-  `show`, `end` or `bound`. If its name or number is refused, nothing is carried out. Otherwise just
-  that command is, on that name or number, and the answer is worded from what came of it. That name
-  can't forge a line or a field either.
+For each line that the monitor handles:
+- It's taken for a command exactly when it has two words and the first is `forget`, `begin`, `show`,
+  `end` or `bound`. If its name or number is refused, nothing is carried out. Otherwise just that command
+  is, on that name or number.
+- If it's taken for a report, that report has just the name, number, width and buckets that the line
+  gave, and is judged once.
+- Its answer comes from what really became of it.
+- A probe's or a run's name is printable ASCII with no space or `=`, so it can't forge a line or a field.
 - A line that's late, malformed or refused makes one log line, and so does one that forgets a probe or
   sets the bound. No other report or command makes any.
-- A change of the alarm is noted exactly when a report, a forgetting or a new bound raises or clears
-  it. The note has the report's name and number, the forgotten name or the old bound, the time when it
-  was submitted, and the figures that it left. No other code can note a change, and only the printer
-  can take the changes. Only the code that handles a line can submit a report, forget a probe or set
-  the bound.
-- Changes and results wait in order. One is dropped only when the backlog is full, and then it's the
-  oldest and is counted.
-- Once a write to a probe has failed, nothing more is written to it. The probes' tasks never write
-  to standard output.
+- Nothing but such a line can submit a report, forget a probe or set the bound.
 - Parsing a line, merging a report, forgetting a probe, setting the bound, keeping a run, and working
   out a summary or a result can't overflow or panic.
 
+For the output:
+- An ALARM line is queued exactly when a report, a forgetting or a new bound raises or clears the alarm.
+  It has that cause, its time, and the figures that it left.
+- ALARM and RUN lines wait in order, and only the printer takes them. One is dropped only when the queue
+  is full, and then it's the oldest and is counted.
+- The code that serves the probes never writes to standard output. Once a write to a probe has failed,
+  nothing more is written to it.
+
 ### Where the proofs stop
-- They begin with a whole line, and end with the values that are put into words. Nothing is proved
-  about the printer, or about the wording of an answer or a log line.
-- The monitor, the runs, the backlog, and the functions in src/board.stet that call them are proved
-  one at a time. That the noted changes alternate, and end at the alarm's present state, is only
-  tested.
+- They begin when the monitor handles a whole line. Reading lines from a connection, handling each of
+  them once, and refusing and logging an overlong one are only tested.
+- **A report that's still waiting on its connection when a run ends isn't in that run,** so the run can
+  pass without its glitch. The wait can be 30 s for a probe that doesn't read its answers. End a run, or
+  send a signal, only after the probes' reports have been answered.
+- They end with the values that are put into words. Nothing is proved about the printer, the wording of
+  an answer or a log line, or its delivery.
+- That `--bound` and `--silence` are the values in use, and that the chosen exit code is the one
+  returned, are only tested.
+- They cover one step at a time. That the ALARM lines alternate, and end at the alarm's present state,
+  is only tested.
 - They take the quotas from the code, so the numbers themselves are only tested.
 - They say nothing about time, so that one probe doesn't hold up another is only tested.
 
