@@ -78,3 +78,50 @@ only a few hundred. The owner may accept that window, and then rule 8 should say
 5. **Whether a looser bound rescues a failed run depends on the bucket width.** With `bound 20`,
    `begin r` and `a 1 4 1000:1 1020:1`, `show r` fails, and after `bound 30` it passes with no sign of the
    change. With `a 1 1 1000:1 1023:1`, the same span, it stays failed. This is the open question in NOTES.md.
+
+## 2027-01-07, at a78da96
+No new bug, and five more gaps for the owner to decide. The code hasn't changed since the review above, so
+its bug is still open. The bound is 10 throughout.
+
+### What I tried
+This was on the built program, where the review above didn't look. Apart from the gaps, I found nothing wrong.
+- `--every` and `--silence` from 1us to 292 years, IPv6 and odd addresses, a second monitor on the same
+  port, and a restart at once.
+- Output and log on files, pipes, sockets and terminals: shared, closed, slow or never read. Also `nohup`,
+  and 200,000 changes of the alarm in a burst, which were all printed.
+- 256 probes that report at once, break off in the middle of a line or before the answer, reconnect and
+  resend. The run counted each of their 25,600 reports once.
+- Connections that are idle or trickle for over 10 minutes, and 1,200 lines of up to 768 KiB that arrive
+  in awkward pieces.
+- 20,000 values of `rms` against exact fractions, aimed at rounding ties and powers of two.
+- Edges that might collide in a hash table, and 400,000 probes and runs that come and go. Memory stayed
+  at 2 MB for those.
+- Memory limits from 16 MB to 1 GB, filled by reports or by unfinished lines. The monitor stayed up, and
+  cut off and logged the connections that didn't fit.
+- 256 probes that keep sending the longest line. The longest wait for an answer was 7 s by default, and
+  28 s with `--every 100ms`.
+
+### For the owner to decide
+1. **A run can pass though nothing was measured for most of it.** Both ways follow the rules, but the result
+   shows neither the gap nor the run's length. With `--silence 500ms`, each of these passes, with exit code 0:
+   - `begin r`, a wait of 3 s, `a 1 1 1000:5` and `end r`. A probe's silence starts only once it's held.
+   - `begin r`, `a 1 1 1000:5`, a wait of 3 s, `forget a` and `end r`, though `show r` said `incomplete`
+     before the forgetting. A probe that crashes and restarts its numbering has to be forgotten, so the
+     usual cure also hides its outage.
+2. **A run's result can be missing from both the output and the log.**
+   - Start the monitor with `| tee FILE`, send `begin r` and `a 1 1 1000:5`, and press Ctrl-C. That ends `tee`
+     too, so the result was lost in 5 tries of 5. The exit code is 3, and the log says that output was lost,
+     but not the verdict. README.md could suggest `tee -i`.
+   - With the output unread, a failed run that ended before 11,000 more changes of the alarm was never
+     printed. `ALARM changes dropped=2272` stood for it, and doesn't say that a result was among them. `end`
+     did get its answer, and the exit code was 1.
+3. **An engineer's connection doesn't outlast a long run.** Send `begin r` and wait. After 10 minutes the
+   connection is closed, so an `end r` on it can't arrive, and the run stays open. The log says "a probe's
+   connection was dropped". NOTES.md gives this rule, but README.md doesn't, and its example keeps one
+   connection open in a shell.
+4. **A report that's resent after a forgetting counts twice in a run.** `begin r`, `a 1 1 1000:5`, `forget a`,
+   `a 1 1 1000:5` and `end r` give `reports=2 periods=10`. It was accepted twice, so rule 9 holds, but SPEC.md
+   says that a duplicated report is counted once.
+5. **On a terminal that falls behind, a log line can run on from an ALARM line.** NOTES.md rules that out only
+   for a pipe. With the output and the log on one slow terminal, and 20,000 changes of the alarm that
+   alternate with malformed lines, it happened about 90 times, as in `bound=10a line was refused: …`.
