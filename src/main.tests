@@ -349,6 +349,62 @@ test "late and refused reports widen a run's span, and a malformed line doesn't"
   expect output[..output.size - 1] == [outcome]
 }
 
+// The figures of a run that has counted only a's reports 1 to `reports`, each of 1000:5.
+fn steady_figures(reports: Int) -> Text {
+  "reports={reports} periods={5 * reports} mean=1000.000 rms=0.000 min_from=a:1 max_from=a:1 "
+    + "min=1000 max=1000 span=0 bound=10"
+}
+
+test "a malformed report leaves the open runs incomplete, and the log names its probe"
+    with scenarios {
+  misaligned = "an edge isn't a multiple of the width"
+  with_monitor(process => {
+    for (line, answer) in [
+      ("begin r", "begun"),
+      ("a 1 1 1000:5", "accepted"),
+      ("b 1 4 1002:5 1062:5", "refused an edge isn't a multiple of the width"),
+      ("forget b", "unknown"),
+      ("begin s", "begun"),
+      ("a 2 1 1000:5", "accepted"),
+    ] {
+      expect send("a", line) == answer
+    }
+
+    expect send("a", "end s") == "RUN s pass {steady_figures(1).replace("a:1", "a:2")}"
+    expect send("a", "show r") == "RUN r incomplete {steady_figures(2)} missed=malformed"
+    expect send("a", "a 3 1 1011:5") == "accepted"
+    expect send("a", "end r")
+      == "RUN r fail reports=3 periods=15 mean=1003.667 rms=5.185 min_from=a:1 max_from=a:3 "
+        + "min=1000 max=1011 span=11 bound=10 missed=malformed"
+    expect process.stderr().lines()[1] == "a line from probe b was refused: \"{misaligned}\""
+    process.signal(:term)
+    expect process.wait_for_exit(1s) == 1
+  })
+}
+
+test "a mistyped command leaves a run alone, but an overlong line doesn't" with scenarios {
+  (answers, _) = play(
+    [
+      "begin r",
+      "a 1 1 1000:5",
+      "shwo r",
+      "bound 10 ps",
+      "begin a/b",
+      "show r",
+      "x".repeat(300_000),
+      "end r",
+    ],
+    exit_code: 1,
+  )
+
+  expect answers[2..5].all(answer => answer.starts_with("refused "))
+  expect answers[5..] == [
+    "RUN r pass {steady_figures(1)}",
+    "refused the line is too long",
+    "RUN r incomplete {steady_figures(1)} missed=malformed",
+  ]
+}
+
 test "a held probe with no periods leaves a run incomplete until it's forgotten" with scenarios {
   (answers, _) = play([
     "b 1 1 1000:1",
