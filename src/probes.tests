@@ -131,6 +131,49 @@ test "no part of an HTTP request is taken for a report" (request: WebRequest, bo
   })
 }
 
+// Every bucket here is a glitch, in a run that has counted 1000:5.
+table Word    | text: Str {
+  name        | "b"
+  verb        | "show"
+  bad_name    | "b/c"
+  one         | "1"
+  seven       | "7"
+  glitch      | "1060:1"
+  huge_glitch | "1070:9223372036854775807"
+  torn_glitch | "1060:"
+}
+
+type Words = List<Word> where 1 <= it.size <= 6
+
+test "no run passes after a line that could have held a glitch, however it was spoiled" (
+  words: Words,
+  is_overlong: Bool,
+) {
+  line =
+    words.map(word => copy word.text).join(" \t").pad_end(if is_overlong { 300_000 } else { 0 })
+  with_server(() => {
+    for sent in ["begin r", "begin s", "a 1 1 1000:5"] { _ = ask(sent) }
+    answer = ask(line)
+    is_lost = is_overlong
+      or words.size >= 4 and answer.starts_with("refused ") and not answer.contains("merged counts")
+    if is_lost {
+      is_named = words[0] is :name | :verb | :one | :seven and not is_overlong
+      expect Log.lines.size == 1
+      expect Log.lines[0].contains(" probe {words[0].text} ") == is_named
+    }
+
+    // None of this undoes it, and a run that begins afterward has missed nothing.
+    for probe in ["b", "show", "1", "7"] { _ = ask("forget {probe}") }
+    for sent in ["bound 11", "begin later", "a 2 1 1000:5"] { _ = ask(sent) }
+    expect ask("end later").starts_with("RUN later pass ")
+    for run in ["r", "s"] {
+      outcome = ask("end {run}")
+      expect outcome.contains(" pass ") == (words.size < 4 and not is_overlong)
+      expect outcome.ends_with(" missed=malformed") == is_lost
+    }
+  })
+}
+
 // Simulated work takes no time. This keeps the core for 1 ms whenever a report is given its time,
 // or a line is logged.
 data Slow {}
