@@ -1,18 +1,15 @@
 # Notes
 
 ## Open questions about the spec
-- **Should a looser bound rescue an open run that has already failed?** A new bound applies to runs
-  "from then on", but rule 8 says that nothing undoes a failure. Where they clash, rule 8 is kept: a run
-  that has had edges more than the bound apart still fails. So after a bound that was mistyped too low,
-  even for a moment, such a run has to be begun again. A run that failed only by the top of a wide bucket
-  is outside rule 8, so a looser bound can let it pass.
+None.
 
 ## Rules that must always hold
 1. Each merged bucket holds the sum of that bucket over the latest accepted report of every probe
    that hasn't been forgotten since.
 2. A duplicated report or a malformed line changes nothing, and nor does an unknown or refused
    `forget`, `begin`, `end` or `bound`. A report that's late, or well formed but refused, changes only
-   the open runs' `min`, `max` and `span`, and where those came from.
+   the open runs' `min`, `max` and `span`, and where those came from. The one exception is a malformed
+   line that's overlong or has four or more words, which every open run has then missed.
 3. The alarm is raised exactly when the merged span, up to the top of the highest bucket, exceeds the
    bound. So it's raised if two populated buckets in the probes' latest reports have edges more than
    the bound apart, whatever widths any probes use. It's clear if the reported edges spread over no
@@ -34,10 +31,11 @@
 9. A run's periods are the sum over just the reports accepted while it was open, each counted once.
 10. Runs never change the merged histogram, the alarm or a report's answer, and a run's memory doesn't
     grow with its length.
-11. A run passes only if it has counted a period, and no probe that's held is silent.
+11. A run passes only if it has counted a period, has missed nothing, and no probe that's held is silent.
 12. The monitor never exits with 0 once a run has ended without passing, even if that result was
     dropped from the output.
 13. Changing the bound never changes the merged histogram, which probes are held, or a report's answer.
+14. Nothing undoes what a run has missed, not even a forgetting.
 
 ## Other rules
 - The common width is the widest, since a bucket can't be split. It narrows again when that probe

@@ -93,8 +93,8 @@ lines, on any connection. A run is named like a probe, and outlives its connecti
 
     RUN soak fail reports=3 periods=300 mean=1000.200 rms=3.482 min_from=a:1 max_from=a:2 min=999 max=1060 span=61 bound=10
 
-The verdict is `fail` if `span` exceeds `bound`. Otherwise it's `incomplete` if a probe is silent
-or no period was counted, and else `pass`. It doesn't depend on the alarm.
+The verdict is `fail` if `span` exceeds `bound`. Otherwise it's `incomplete` if the run has missed
+anything, a probe is silent or no period was counted, and else `pass`. It doesn't depend on the alarm.
 
 - `reports` and `periods` count every report that's accepted while the run is open, with no limit.
 - Nothing is rebinned. `mean` and `rms`, the standard deviation, put each period halfway between its
@@ -104,8 +104,12 @@ or no period was counted, and else `pass`. It doesn't depend on the alarm.
   `max_from` give the probe and number of the first report to reach each. A report that's late, or
   well formed but refused, takes part in these and in `span`, since it may hold the only glitch. A
   duplicate or a malformed line doesn't. With no populated bucket, all five are left out.
-- A line is malformed if it's over 256 KiB with its newline, or if its own counts add up to more than
-  2^63 - 1. So **a glitch in such a line fails no run.**
+- `missed=` follows `bound=` if the run has missed anything, which nothing undoes:
+  - `malformed`: a line was malformed and had four or more words, or was over 256 KiB with its newline.
+    It may have been a report, so every open run has missed it. That includes a report whose own counts
+    add up to more than 2^63 - 1. The log names the probe if the first word is a valid name, unless the
+    line is overlong. **A malformed line of up to three words changes nothing,** so a mistyped command
+    is harmless unless it's longer.
 - `silent=` ends the line if any probes are silent, with the first ten in byte order. A held probe is
   silent if the run has counted none of its periods. It's also silent if it has ever gone longer than
   `--silence` without one during the run, which is 30s by default. Silence from before `begin` doesn't

@@ -18,6 +18,7 @@ pub shared port Board = Monitor {
 pub shared port Runs = OpenRuns {
   begin,
   record,
+  lose_report,
   forget,
   set_bound,
   show,

@@ -153,6 +153,7 @@ type RunName = first | second
 type Action =
   | report(Draft)
   | steady(probe: Few)
+  | lose_report
   | forget(probe: Few)
   | bound(u8)
   | near_bound(Few)  // This is near the span of the steady reports.
@@ -174,6 +175,10 @@ test "runs match a model, and leave the monitor as it would be without them" (
       :steady(n) => {
         sequence = (plain.latest.get("p{n}")?.sequence else 0) + 1
         submit_to_all(report_of("p{n}", sequence, 1, [(n, 1)]), edit plain, edit models, now)
+      }
+      :lose_report => {
+        Runs.lose_report()
+        for edit model in models { model.history.push((now, :lost_report)) }
       }
       :forget(n) => {
         expect forget("p{n}") == plain.forget("p{n}")

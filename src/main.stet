@@ -23,6 +23,7 @@ claim never uses Notices.take_all except [printer.run, printer.finish]
 
 // The runs hear of just what the monitor does, and none ends without its result being noted.
 claim never uses Runs.record except [board.submit]
+claim never uses Runs.lose_report except [probes.lose_report]
 claim never uses Runs.forget except [board.forget]
 claim never uses Runs.set_bound except [board.set_bound]
 claim never uses Runs.begin except [board.begin_run]

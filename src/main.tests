@@ -336,12 +336,14 @@ test "late and refused reports widen a run's span, and a malformed line doesn't"
 
   counted = "reports=1 periods=2000 mean=1000.001 rms=0.022"
   outcome = "RUN r fail {counted} min_from=a:2 max_from=a:1 min=995 max=1006 span=11 bound=10"
+    + " missed=malformed"
   expect answers == [
     "begun",
     "accepted",
     "refused a bucket has to be EDGE:COUNT, each from 0 to 2^63 - 1",
     "refused a different report already has this sequence number",
-    "RUN r pass {counted} min_from=a:2 max_from=a:2 min=995 max=1001 span=6 bound=10",
+    "RUN r incomplete {counted} min_from=a:2 max_from=a:2 min=995 max=1001 span=6 bound=10"
+      + " missed=malformed",
     "late 2",
     outcome,
   ]

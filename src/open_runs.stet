@@ -2,6 +2,7 @@
 must not panic
 
 import ./histogram { Picoseconds }
+import ./misses { Misses }
 import ./monitor { Report, Verdict }
 import ./run { Arrival, Outcome, Reading, Run }
 import ./silence { Watch }
@@ -49,6 +50,7 @@ pub fn OpenRuns.begin(edit self, name: Str, held: [Text], now: MonotonicTime) ->
       and run.name == name
       and run.arrivals.is_empty()
       and run.broken_bound is none
+      and not run.misses.has_lost_report
       and identical(@runs, old @runs + [run])
   } else {
     identical(@runs, old @runs)
@@ -56,7 +58,7 @@ pub fn OpenRuns.begin(edit self, name: Str, held: [Text], now: MonotonicTime) ->
 
   if @position(name) is not none { return :already_open }
   if @runs.size >= max_runs { return :too_many_runs }
-  @runs.push(Run(name, @bound, Watch(@silence, held, now)))
+  @runs.push(Run(name, @bound, Watch(@silence, held, now), Misses()))
   none
 }
 
@@ -66,11 +68,25 @@ pub fn OpenRuns.record(edit self, report: Report, verdict: Verdict, now: Monoton
     run.name == (old @runs)[at].name
       and run.broken_bound == (old @runs)[at].broken_bound
       and identical(run.arrivals, (old @runs)[at].arrivals + [Arrival { report, verdict }])
+      and identical(run.misses, (old @runs)[at].misses)
   }
 
   if @runs.is_empty() { return }  // A reading takes a pass over the report's buckets.
   reading = Reading(report, verdict)
   for edit run in @runs { run.record(reading, now) }
+}
+
+// A line that may have been a report couldn't be read.
+pub fn OpenRuns.lose_report(edit self) {
+  claim identical(self, OpenRuns { ..old self, runs: @runs }) and @runs.size == old @runs.size
+  claim every at, run in @runs {
+    run.name == (old @runs)[at].name
+      and run.broken_bound == (old @runs)[at].broken_bound
+      and identical(run.arrivals, (old @runs)[at].arrivals)
+      and run.misses.has_lost_report
+  }
+
+  for edit run in @runs { run.lose_report() }
 }
 
 pub fn OpenRuns.forget(edit self, probe: Str) {
@@ -79,6 +95,7 @@ pub fn OpenRuns.forget(edit self, probe: Str) {
     run.name == (old @runs)[at].name
       and run.broken_bound == (old @runs)[at].broken_bound
       and identical(run.arrivals, (old @runs)[at].arrivals)
+      and identical(run.misses, (old @runs)[at].misses)
   }
 
   for edit run in @runs { run.forget(probe) }
@@ -92,6 +109,7 @@ pub fn OpenRuns.set_bound(edit self, bound: Picoseconds) {
     run.name == (old @runs)[at].name
       and run.broken_bound == (old @runs)[at].latest_broken_bound()
       and identical(run.arrivals, (old @runs)[at].arrivals)
+      and identical(run.misses, (old @runs)[at].misses)
       and identical(run.watch, (old @runs)[at].watch)
   }
 

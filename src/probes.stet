@@ -3,7 +3,7 @@ import net
 import semaphore { Semaphore }
 import streams
 import tasks
-import ./board
+import ./board { Runs }
 import ./capacity { Capacity, Occupancy, Places }
 import ./monitor { Report, Verdict }
 import ./protocol { Command }
@@ -36,7 +36,7 @@ fn serve_connection(take connection: net.Conn) {
   while tasks.yield_now() {
     answer = match receive(connection, edit lines) {
       :line => in_turn(() => handle_line(lines.line())) catch _ { return }
-      :long_line => refuse(:too_long)
+      :long_line => lose_report(:too_long, sender: none)
       :blank_line => continue
       :ended => return
     }
@@ -88,6 +88,14 @@ fn refuse(problem: protocol.Malformed) -> Text {
   protocol.refusal(problem.message)
 }
 
+// Refuses a line that may have held a glitch.
+fn lose_report(problem: protocol.Malformed, sender: Str?) -> Text {
+  Runs.lose_report()
+  probe = sender else return refuse(problem)
+  Log.line("a line from probe {probe} was refused: {problem.message}")
+  protocol.refusal(problem.message)
+}
+
 fn handle_line(line: [u8]) -> Text {
   // A command is carried out once, and only by a line that asks for it.
   claim protocol.parse_command.calls.size == 1 and protocol.parse_command(line) called
@@ -107,6 +115,10 @@ fn handle_line(line: [u8]) -> Text {
   claim before board.submit(given) {
     last protocol.parse_report returned parsed and identical(given, parsed)
   }
+
+  // The runs hear of it exactly if it's malformed, and long enough to have had a bucket.
+  claim Runs.lose_report.calls.size
+    == if protocol.parse_report failed _ and line.words().remaining().size >= 4 { 1 } else { 0 }
 
   // The sender is told what really became of it.
   claim every board.submit returned verdict { result == protocol.answer(verdict) }
@@ -130,7 +142,11 @@ fn handle_line(line: [u8]) -> Text {
   parsed_command = protocol.parse_command(line) catch problem { return refuse(problem) }
   if parsed_command is some(command) { return obey(command) }
 
-  report = protocol.parse_report(line) catch problem { return refuse(problem) }
+  report = protocol.parse_report(line) catch problem {
+    if not protocol.may_have_periods(line) { return refuse(problem) }
+    return lose_report(problem, protocol.parse_sender(line))
+  }
+
   verdict = board.submit(report)
   log_verdict(report, verdict)
   protocol.answer(verdict)

@@ -56,6 +56,16 @@ pub fn parse_report(line: [u8]) -> Report {
   Report { probe, sequence, histogram: parse_histogram(width, words[3..]) }
 }
 
+// The probe that a malformed line seems to be from.
+pub fn parse_sender(line: [u8]) -> Str? { parse_name(try line.words().first()) }
+
+// It takes four words to give a bucket.
+pub fn may_have_periods(line: [u8]) -> Bool {
+  claim result == (line.words().remaining().size >= 4)
+
+  line.words().list().size >= 4
+}
+
 pub type Verb = forget | begin | show | end
 pub type Command = named(Verb, name: Text) | bound(Picoseconds)
 
@@ -189,6 +199,10 @@ pub fn describe_outcome(outcome: Outcome) -> Text {
   }
 
   line.add(" bound={outcome.bound}")
+  if not outcome.missed.is_empty() {
+    line.add(" missed={outcome.missed.map(miss => copy miss.name).join(",")}")
+  }
+
   if not outcome.silent.is_empty() { line.add(" silent={outcome.silent.join(",")}") }
   line
 }

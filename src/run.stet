@@ -3,6 +3,7 @@ must not panic
 
 import big { Nat }
 import ./histogram { Count, Extent, Picoseconds, Spread }
+import ./misses { Miss, Misses }
 import ./monitor { Report, Verdict }
 import ./silence { Watch }
 import ./sums { Statistics, Sums, lengths_in, squares_in }
@@ -166,6 +167,7 @@ pub type Run {
   pub readonly broken_bound: Picoseconds? = none,  // the latest earlier one that saw a glitch
   pub readonly arrivals: ProofOnly<List<Arrival>> = proof_only([]),
   pub readonly watch: Watch,
+  pub readonly misses: Misses,
   reports: Nat = Nat.zero(),
   sums: Sums = Sums(),
   extremes: Extremes? = none,
@@ -186,16 +188,17 @@ spec fn Run.has_had_glitch(self) -> Bool {
   @broken_bound is not none or has_glitch(@arrivals, @bound)
 }
 
-pub fn Run.new(name: Str, bound: Picoseconds, take watch: Watch) -> Run {
+pub fn Run.new(name: Str, bound: Picoseconds, take watch: Watch, misses: Misses) -> Run {
   claim result.name == name and result.bound == bound and result.arrivals.is_empty()
-  claim result.broken_bound is none
+  claim result.broken_bound is none and identical(result.misses, misses)
 
-  Run { name, bound, watch }
+  Run { name, bound, watch, misses }
 }
 
 pub fn Run.record(edit self, reading: Reading, now: MonotonicTime) {
   claim @name == old @name and @bound == old @bound and @broken_bound == old @broken_bound
   claim identical(@arrivals, old @arrivals + [reading.arrival])
+  claim identical(@misses, old @misses)
 
   proof widening_keeps_extremes(@extremes, @arrivals, reading)
   @arrivals = proof_only(@arrivals + [reading.arrival])
@@ -206,6 +209,12 @@ pub fn Run.record(edit self, reading: Reading, now: MonotonicTime) {
     @sums.add(sums)
     @watch.hear(reading.source.probe, has_periods: not sums.periods.is_zero(), now)
   }
+}
+
+pub fn Run.lose_report(edit self) {
+  claim identical(self, Run { ..old self, misses: @misses }) and @misses.has_lost_report
+
+  @misses.lose_report()
 }
 
 // The probe's reports stay in the figures.
@@ -246,19 +255,22 @@ pub data Outcome {
   statistics: Statistics?,
   extremes: Extremes?,
   bound: Picoseconds,
+  missed: List<Miss>,
   silent: List<Text>,  // the first few, in byte order
 }
 
 pub spec fn Run.has_outcome(self, outcome: Outcome, now: MonotonicTime) -> Bool {
   is_too_wide = outcome.extremes is some(extremes) and extremes.spread.span() > @bound
   is_failed = is_too_wide or @broken_bound is not none
-  is_complete = outcome.periods.value() > 0 and not @watch.has_silent_probe(now)
+  is_complete =
+    outcome.periods.value() > 0 and not @watch.has_silent_probe(now) and outcome.missed.is_empty()
   outcome.name == @name
     and outcome.bound == (if is_too_wide { @bound } else { @broken_bound else @bound })
     and outcome.reports.value() == @arrivals.count(arrival => arrival.verdict is :accepted)
     and outcome.periods.value() == @arrivals.sum(arrival => arrival.counted_periods())
     and @sums.has_mean(outcome.statistics)
     and are_extremes_of(outcome.extremes, @arrivals)
+    and outcome.missed == @misses.list()
     and (outcome.grade is :failed) == is_failed
     and (outcome.grade is :passed) == (not is_failed and is_complete)
 }
@@ -271,11 +283,12 @@ pub fn Run.outcome(self, now: MonotonicTime) -> Outcome {
   claim (result.grade is :failed)
     == (result.extremes is some(extremes) and extremes.spread.span() > result.bound)
 
+  missed = @misses.list()
   silent = @watch.silent_probes(now)
   is_too_wide = @extremes is some(extremes) and extremes.spread.span() > @bound
   grade: Grade = if is_too_wide or @broken_bound is not none {
     :failed
-  } else if @sums.periods.is_zero() or not silent.is_empty() {
+  } else if @sums.periods.is_zero() or not missed.is_empty() or not silent.is_empty() {
     :incomplete
   } else {
     :passed
@@ -289,6 +302,7 @@ pub fn Run.outcome(self, now: MonotonicTime) -> Outcome {
     statistics: @sums.statistics(),
     extremes: @extremes,
     bound: if is_too_wide { @bound } else { @broken_bound else @bound },
+    missed,
     silent: copy silent.first_items(max_silent_names),
   }
 }

@@ -2,7 +2,11 @@
 // of the code that it checks.
 import ./monitor { Report, Verdict }
 
-pub type Happening = arrival(Report, Verdict) | forgetting(probe: Text) | new_bound(Int)
+pub type Happening =
+  | arrival(Report, Verdict)
+  | forgetting(probe: Text)
+  | new_bound(Int)
+  | lost_report
 
 // Times are in seconds.
 pub data RunModel {
@@ -53,13 +57,19 @@ fn RunModel.is_silent(self, probe: Str, now: Int) -> Bool {
         if report.histogram.total > 0 { times.push(at) }
       }
       :forgetting(forgotten) => if forgotten == probe { times.clear() }
-      :new_bound(_) => {}
+      :new_bound(_) | :lost_report => {}
     }
   }
 
   times.push(now)
   times.size == 2
     or List.filled_by(times.size - 1, n => times[n + 1] - times[n]).any(gap => gap > @silence)
+}
+
+fn RunModel.missed(self) -> List<Text> {
+  var missed = List<Text>()
+  if @history.any(((_, happening)) => happening is :lost_report) { missed.push("malformed") }
+  missed
 }
 
 // `reaches` says whether the value is at least that many halves of a thousandth.
@@ -93,7 +103,9 @@ pub fn RunModel.line(self, held: [Text], now: Int) -> Text {
   counted = buckets.filter(bucket => bucket.is_counted)
   reports = @history.count(((_, happening)) => happening is :arrival(_, :accepted))
   silent = held.filter(probe => @is_silent(probe, now)).sorted()
-  var grade = if counted.is_empty() or not silent.is_empty() { "incomplete" } else { "pass" }
+  missed = @missed()
+  is_complete = not counted.is_empty() and silent.is_empty() and missed.is_empty()
+  var grade = if is_complete { "pass" } else { "incomplete" }
   var figures = "reports={reports} periods={counted.sum(bucket => bucket.count)}"
   if not counted.is_empty() { figures.add(mean_and_rms(counted)) }
   if not buckets.is_empty() {
@@ -109,6 +121,7 @@ pub fn RunModel.line(self, held: [Text], now: Int) -> Text {
     }
   }
 
-  listed = if silent.is_empty() { "" } else { " silent={silent.first_items(10).join(",")}" }
+  var listed = if missed.is_empty() { "" } else { " missed={missed.join(",")}" }
+  if not silent.is_empty() { listed.add(" silent={silent.first_items(10).join(",")}") }
   "RUN {@name} {grade} {figures} bound={shown_bound}{listed}"
 }
