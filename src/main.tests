@@ -470,6 +470,28 @@ test "a probe that dies is silent after 30 seconds, counting from no earlier tha
   })
 }
 
+test "a run that goes too long without a period has missed a gap, whichever probes are held"
+    with scenarios {
+  figures = steady_figures(1)
+  scenarios.run(main, autostart: false, () => {
+    process = start_command("{arguments} --silence 500ms")
+    wait(10ms)
+    expect send("a", "begin r") == "begun"
+    wait(1s)
+    expect send("a", "begin s") == "begun"
+    expect send("a", "a 1 1 1000:5") == "accepted"
+    expect send("a", "end r") == "RUN r incomplete {figures} missed=gap"
+    expect send("a", "show s") == "RUN s pass {figures}"
+    wait(1s)
+    expect send("a", "a 2 1 1000:x").starts_with("refused ")
+    expect send("a", "show s") == "RUN s incomplete {figures} missed=gap,malformed silent=a"
+    expect send("a", "forget a") == "forgotten"
+    expect send("a", "end s") == "RUN s incomplete {figures} missed=gap,malformed"
+    process.signal(:term)
+    expect process.wait_for_exit(1s) == 1
+  })
+}
+
 test "a run's totals are exact past 2^63 - 1" with scenarios {
   (answers, output) = play([
     "begin r",
