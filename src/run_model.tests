@@ -66,8 +66,20 @@ fn RunModel.is_silent(self, probe: Str, now: Int) -> Bool {
     or List.filled_by(times.size - 1, n => times[n + 1] - times[n]).any(gap => gap > @silence)
 }
 
-fn RunModel.missed(self) -> List<Text> {
+// Whether some stretch of the run, longer than the silence, has no period counted inside it.
+fn RunModel.has_gap(self, now: Int) -> Bool {
+  counted_at = @history.filter_map(((at, happening)) => {
+    if happening is :arrival(report, :accepted) and report.histogram.total > 0 { at } else { none }
+  })
+
+  ([@began] + counted_at).any(from => {
+    from + @silence < now and not counted_at.any(at => from < at <= from + @silence)
+  })
+}
+
+fn RunModel.missed(self, now: Int) -> List<Text> {
   var missed = List<Text>()
+  if @has_gap(now) { missed.push("gap") }
   if @history.any(((_, happening)) => happening is :lost_report) { missed.push("malformed") }
   missed
 }
@@ -103,7 +115,7 @@ pub fn RunModel.line(self, held: [Text], now: Int) -> Text {
   counted = buckets.filter(bucket => bucket.is_counted)
   reports = @history.count(((_, happening)) => happening is :arrival(_, :accepted))
   silent = held.filter(probe => @is_silent(probe, now)).sorted()
-  missed = @missed()
+  missed = @missed(now)
   is_complete = not counted.is_empty() and silent.is_empty() and missed.is_empty()
   var grade = if is_complete { "pass" } else { "incomplete" }
   var figures = "reports={reports} periods={counted.sum(bucket => bucket.count)}"
