@@ -51,9 +51,9 @@ None.
 - A probe's time without a period starts at `begin`, or when it's first held if that's later.
 - A resent report that's no longer its probe's latest is late, and not a duplicate. So it can fail a
   run, even if it was first accepted before that run began.
-- Only an accepted report with periods breaks a probe's silence. An empty, duplicated, late or refused
-  one doesn't. A gap of exactly `--silence` isn't too long.
-- Silence is timed by when the monitor handles each line, on a clock that setting the date doesn't move.
+- Only an accepted report with periods breaks a probe's silence, or ends a run's gap. An empty,
+  duplicated, late or refused one doesn't. Exactly `--silence` isn't too long for either.
+- Both are timed by when the monitor handles each line, on a clock that setting the date doesn't move.
 - A probe that's forgotten and reports again is new to the open runs, so it's silent until they count
   another of its periods.
 - A signal ends the runs as soon as the probes are no longer served, even if the output is stalled.

@@ -105,6 +105,8 @@ anything, a probe is silent or no period was counted, and else `pass`. It doesn'
   well formed but refused, takes part in these and in `span`, since it may hold the only glitch. A
   duplicate or a malformed line doesn't. With no populated bucket, all five are left out.
 - `missed=` follows `bound=` if the run has missed anything, which nothing undoes:
+  - `gap`: it went longer than `--silence` without counting any period, whichever probes were held. That
+    includes the time after `begin`, and the time up to `show` or `end`.
   - `malformed`: a line was malformed and had four or more words, or was over 256 KiB with its newline.
     It may have been a report, so every open run has missed it. That includes a report whose own counts
     add up to more than 2^63 - 1. The log names the probe if the first word is a valid name, unless the
@@ -116,7 +118,7 @@ anything, a probe is silent or no period was counted, and else `pass`. It doesn'
   count.
 
 So forget a probe that you've unplugged, or no run will pass. That wipes what runs know about its
-silence, but its reports stay in their figures.
+silence, but not a gap, and its reports stay in their figures.
 
 ## Changing the bound
 To move to another grade or correct `--bound` without a restart, send just these two words, on any

@@ -41,7 +41,7 @@ data Options {
   listen: net.Address,  // where probes connect
   bound: Picoseconds,  // the widest span that doesn't raise the alarm or fail a run, in picoseconds
   interval: Interval = 2s,  // how often to print a summary
-  silence: Interval = 30s,  // how long a probe may go without a period during a run
+  silence: Interval = 30s,  // how long a run, or a probe during one, may go without a period
 }
 
 type Interval = Duration where it > 0s, "has to be more than 0s"

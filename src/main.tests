@@ -466,7 +466,7 @@ test "a probe that dies is silent after 30 seconds, counting from no earlier tha
     wait(0.5s)
     process.signal(:term)
     expect process.wait_for_exit(1s) == 1
-    expect printed(process).last_items(2)[0].ends_with(" bound=10 silent=a")
+    expect printed(process).last_items(2)[0].ends_with(" bound=10 missed=gap silent=a")
   })
 }
 

@@ -50,7 +50,7 @@ pub fn OpenRuns.begin(edit self, name: Str, held: [Text], now: MonotonicTime) ->
       and run.name == name
       and run.arrivals.is_empty()
       and run.broken_bound is none
-      and not run.misses.has_lost_report
+      and identical(run.misses, Misses(@silence, now))
       and identical(@runs, old @runs + [run])
   } else {
     identical(@runs, old @runs)
@@ -58,7 +58,7 @@ pub fn OpenRuns.begin(edit self, name: Str, held: [Text], now: MonotonicTime) ->
 
   if @position(name) is not none { return :already_open }
   if @runs.size >= max_runs { return :too_many_runs }
-  @runs.push(Run(name, @bound, Watch(@silence, held, now), Misses()))
+  @runs.push(Run(name, @bound, Watch(@silence, held, now), Misses(@silence, now)))
   none
 }
 
@@ -68,7 +68,7 @@ pub fn OpenRuns.record(edit self, report: Report, verdict: Verdict, now: Monoton
     run.name == (old @runs)[at].name
       and run.broken_bound == (old @runs)[at].broken_bound
       and identical(run.arrivals, (old @runs)[at].arrivals + [Arrival { report, verdict }])
-      and identical(run.misses, (old @runs)[at].misses)
+      and run.misses.keeps((old @runs)[at].misses)
   }
 
   if @runs.is_empty() { return }  // A reading takes a pass over the report's buckets.
@@ -83,6 +83,7 @@ pub fn OpenRuns.lose_report(edit self) {
     run.name == (old @runs)[at].name
       and run.broken_bound == (old @runs)[at].broken_bound
       and identical(run.arrivals, (old @runs)[at].arrivals)
+      and run.misses.keeps((old @runs)[at].misses)
       and run.misses.has_lost_report
   }
 

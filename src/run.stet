@@ -184,6 +184,8 @@ pub type Run {
     if (old self).has_had_glitch() { @has_had_glitch() }
   }
 
+  claim every method { @misses.keeps(old @misses) }
+
 spec fn Run.has_had_glitch(self) -> Bool {
   @broken_bound is not none or has_glitch(@arrivals, @bound)
 }
@@ -198,7 +200,10 @@ pub fn Run.new(name: Str, bound: Picoseconds, take watch: Watch, misses: Misses)
 pub fn Run.record(edit self, reading: Reading, now: MonotonicTime) {
   claim @name == old @name and @bound == old @bound and @broken_bound == old @broken_bound
   claim identical(@arrivals, old @arrivals + [reading.arrival])
-  claim identical(@misses, old @misses)
+
+  // Only a period that's counted can end a gap.
+  claim @misses.counted_at
+    == if reading.arrival.counted_periods() > 0 { now } else { old @misses.counted_at }
 
   proof widening_keeps_extremes(@extremes, @arrivals, reading)
   @arrivals = proof_only(@arrivals + [reading.arrival])
@@ -207,7 +212,9 @@ pub fn Run.record(edit self, reading: Reading, now: MonotonicTime) {
   if reading.counted is some(sums) {
     @reports = @reports.add(Nat.from_u64(1))
     @sums.add(sums)
-    @watch.hear(reading.source.probe, has_periods: not sums.periods.is_zero(), now)
+    has_periods = not sums.periods.is_zero()
+    @watch.hear(reading.source.probe, has_periods, now)
+    if has_periods { @misses.count_period(now) }
   }
 }
 
@@ -270,7 +277,7 @@ pub spec fn Run.has_outcome(self, outcome: Outcome, now: MonotonicTime) -> Bool 
     and outcome.periods.value() == @arrivals.sum(arrival => arrival.counted_periods())
     and @sums.has_mean(outcome.statistics)
     and are_extremes_of(outcome.extremes, @arrivals)
-    and outcome.missed == @misses.list()
+    and outcome.missed == @misses.list(now)
     and (outcome.grade is :failed) == is_failed
     and (outcome.grade is :passed) == (not is_failed and is_complete)
 }
@@ -283,7 +290,7 @@ pub fn Run.outcome(self, now: MonotonicTime) -> Outcome {
   claim (result.grade is :failed)
     == (result.extremes is some(extremes) and extremes.spread.span() > result.bound)
 
-  missed = @misses.list()
+  missed = @misses.list(now)
   silent = @watch.silent_probes(now)
   is_too_wide = @extremes is some(extremes) and extremes.spread.span() > @bound
   grade: Grade = if is_too_wide or @broken_bound is not none {

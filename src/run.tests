@@ -2,7 +2,9 @@ import ./protocol { describe_outcome, parse_report }
 
 const now = MonotonicTime.distant_past()
 
-fn new_run(held: [Text] = []) -> Run { Run("r", bound: 10, Watch(30s, held, now), Misses()) }
+fn new_run(held: [Text] = []) -> Run {
+  Run("r", bound: 10, Watch(30s, held, now), Misses(30s, now))
+}
 
 fn Run.receive(edit self, line: Str, verdict: Verdict = :accepted) {
   @record(Reading(parse_report(line), verdict), now)
