@@ -584,6 +584,18 @@ test "lost output comes before a run that didn't pass" with scenarios {
   })
 }
 
+test "each result is logged, whether or not the output is lost" with scenarios {
+  (is_lost, exit_code) = each((false, 1), (true, 3))
+  with_monitor(process => {
+    for line in ["begin q", "end q", "begin r", "a 1 1 1000:5", "show r"] { _ = send("a", line) }
+    if is_lost { process.close_output() }
+    process.signal(:int)
+    expect process.wait_for_exit(1s) == exit_code
+    expect process.stderr().lines().filter(line => line.contains("RUN")).map(line => copy line)
+      == ["RUN q incomplete reports=0 periods=0 bound=10", "RUN r pass {steady_figures(1)}"]
+  })
+}
+
 test "a new bound raises or clears the alarm at once, and each is logged" with scenarios {
   with_monitor(process => {
     expect send("a", "a 1 1 1000:1 1015:1") == "accepted"

@@ -4,6 +4,7 @@ import decimal
 import os
 import random
 import re
+import signal
 import subprocess
 import time
 from concurrent.futures import ThreadPoolExecutor
@@ -131,6 +132,19 @@ def test_stalled_output_at_a_signal_is_not_silence():
         assert " RUN r pass " in lines[-2] and monitor.process.returncode == 0, lines[-2:]
 
 
+def test_ctrl_c_under_tee():
+    with Monitor("--every", "1h") as monitor:
+        tee = subprocess.Popen(["tee"], stdin=monitor.process.stdout, stdout=subprocess.DEVNULL)
+        monitor.process.stdout.close()
+        answers = monitor.send(["begin q", "end q", "begin r", "a 1 1 1000:5", "show r"])
+        tee.kill()  # A script may have been started with SIGINT ignored.
+        tee.wait()
+        monitor.process.send_signal(signal.SIGINT)
+        log = monitor.process.stderr.read().splitlines()
+        assert monitor.process.wait(60) == 3, monitor.process.returncode
+        assert [line for line in log if "RUN" in line] == [answers[1], answers[4]], log
+
+
 run_tests(test_mean_and_rms_of_any_size, test_longest_results_and_log_in_one_slow_pipe,
-          test_stalled_output_at_a_signal_is_not_silence, test_largest_input,
+          test_stalled_output_at_a_signal_is_not_silence, test_ctrl_c_under_tee, test_largest_input,
           test_new_bounds_with_the_largest_input)
