@@ -215,7 +215,7 @@ pub fn show_run(name: Str) -> Outcome? uses Runs, Clock {
 }
 
 // Returns none if no such run is open. Ending a run and noting its result are one step.
-pub fn end_run(name: Str) -> Outcome? uses Runs, Notices, Clock {
+pub fn end_run(name: Str) -> Outcome? uses Runs, Notices, Clock, Log {
   claim Runs.end.calls.size == 1
   claim last Runs.end(given, _) returned found and given == name and identical(found, result)
 
@@ -228,6 +228,9 @@ pub fn end_run(name: Str) -> Outcome? uses Runs, Notices, Clock {
       and identical(found, some(noted))
   }
 
+  // The output may be lost, so each result is logged too.
+  claim Log.line.calls.size == if result is none { 0 } else { 1 }
+
   at = Clock.now()
   atomic Runs {
     ended = Runs.end(name, Clock.monotonic())
@@ -236,7 +239,7 @@ pub fn end_run(name: Str) -> Outcome? uses Runs, Notices, Clock {
   }
 }
 
-pub fn end_all_runs() uses Runs, Notices, Clock {
+pub fn end_all_runs() uses Runs, Notices, Clock, Log {
   for name in Runs.names() { _ = end_run(name) }
 }
 

@@ -1,5 +1,6 @@
 import clock { FakeClock }
 import sim
+import system { FakeLog }
 import ./helpers { Draft, Few, expected_counts, expects_alarm, report_of }
 import ./protocol { describe_outcome, outcome_answer }
 import ./run_model { RunModel }
@@ -241,4 +242,26 @@ test "setting the date doesn't make a probe silent" with Clock = FakeClock {} {
   _ = submit(report_of("a", 1, 1, [(5, 1)]))
   Clock.ms += 3_600_000
   expect show_run("r")?.grade == :passed
+}
+
+// The log would quote a name of over 63 bytes, and cut short a text of over 1,000.
+type NameSize = Int where 1 <= it <= 100
+
+test "every run that ends is logged once, just as it's printed, however long its line" (
+  run_names: List<NameSize>,
+  probe_names: List<NameSize>,
+) with Log = FakeLog.new() {
+  for size in probe_names + each([], [91, 92, 93, 94, 95, 96, 97, 98, 99, 100]) {
+    _ = submit(report_of("-".repeat(size), 1, 1, []))
+  }
+
+  for at, size in run_names {
+    name = ".".repeat(size)
+    _ = begin_run(name)
+    _ = submit(report_of(name, at, 1, [(size, 1)]))
+    if at % 2 == 0 { _ = end_run(name) } else { _ = show_run(name) }
+  }
+
+  end_all_runs()
+  expect Log.lines == noted_results()
 }
