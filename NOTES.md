@@ -24,7 +24,8 @@ None.
      of the common width takes about a second at the quotas, so 40 connections that each change it
      keep a probe waiting 30 s.
 7. Every change of the alarm is noted once, in order, with the report, the forgetting or the new bound
-   that caused it. So is the result of every run that ends, in the same order of events.
+   that caused it. So is the result of every run that ends, in the same order of events, and each
+   result is logged once too.
 8. A run fails if two populated buckets in the well-formed reports that arrived during it, duplicates
    aside, have edges more than the bound apart. Nothing that comes later undoes that, not even a looser
    bound.
@@ -72,8 +73,8 @@ None.
 - A probe that stops reading its answers stalls for 30 seconds once they fill the connection. After
   that its reports are taken without answers.
 - Late reports, refused lines, forgotten probes and each new bound, even an equal one, are logged on
-  standard error. An unknown probe or run isn't, and nor is a run that begins, is shown or ends. Log
-  lines that nobody reads may be dropped.
+  standard error. An unknown probe or run isn't, and nor is a run that begins or is shown. Log
+  lines that nobody reads may be dropped, even a result's.
 - If the output and the log share a pipe, a log line never lands inside a line of output. A RUN line
   with long names can pass 512 bytes, so for those it takes a pipe that keeps 4 KiB whole, as Linux's do.
 - While nobody reads standard output, summaries are skipped, and the newest 10,000 changes of the alarm

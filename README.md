@@ -43,6 +43,9 @@ ended without passing, and else with 0, whatever the alarm's state. It saves not
 reach the port can report as any probe, forget it, end a run or change the bound, so listen only on a
 network that you trust.
 
+To keep the output, use `| tee -i FILE`, since Ctrl-C ends a plain `tee` before the last results reach it.
+Each result is also in the log, on standard error, as the same line without its time.
+
 ## What a probe sends
 A report is one line, which ends with a newline and replaces that probe's previous report:
 
@@ -89,7 +92,7 @@ lines, on any connection. A run is named like a probe, and outlives its connecti
 |-|-|
 | `begin RUN` | Opens a run, and answers `begun`. It's refused if that run is already open, or if 16 are. |
 | `show RUN` | Answers with the result so far, or with `unknown` if no such run is open. |
-| `end RUN` | Answers in the same way, prints the result, and frees the name. |
+| `end RUN` | Answers in the same way, prints and logs the result, and frees the name. |
 
     RUN soak fail reports=3 periods=300 mean=1000.200 rms=3.482 min_from=a:1 max_from=a:2 min=999 max=1060 span=61 bound=10
 

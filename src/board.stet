@@ -3,6 +3,7 @@ import tasks
 import ./histogram { Count, Picoseconds }
 import ./monitor { Alarm, Monitor, Report, Verdict }
 import ./open_runs { OpenRuns, Refusal }
+import ./protocol
 import ./run { Outcome }
 
 pub shared port Board = Monitor {
@@ -230,11 +231,18 @@ pub fn end_run(name: Str) -> Outcome? uses Runs, Notices, Clock, Log {
 
   // The output may be lost, so each result is logged too.
   claim Log.line.calls.size == if result is none { 0 } else { 1 }
+  claim before protocol.outcome_log_line(logged) {
+    last Runs.end returned found and identical(found, some(logged))
+  }
 
   at = Clock.now()
   atomic Runs {
     ended = Runs.end(name, Clock.monotonic())
-    if ended is some(outcome) { Notices.push(Notice { at, event: :run_ended(outcome) }) }
+    if ended is some(outcome) {
+      Notices.push(Notice { at, event: :run_ended(outcome) })
+      Log.line(protocol.outcome_log_line(outcome))
+    }
+
     ended
   }
 }

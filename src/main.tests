@@ -557,6 +557,7 @@ test "sixteen runs can be open, and one that didn't pass sets the exit code for 
       `run r17 was refused: "there are too many open runs"`,
       `run r1 was refused: "that run is already open"`,
       "a line was refused: \"{bad_name}\"",
+      "RUN r1 incomplete reports=0 periods=0 bound=10",
     ]
 
     process.signal(:term)

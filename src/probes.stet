@@ -126,14 +126,15 @@ fn handle_line(line: [u8]) -> Text {
   claim every protocol.parse_report failed problem { result == protocol.refusal(problem.message) }
   claim every protocol.parse_command failed problem { result == protocol.refusal(problem.message) }
 
-  // No report is ignored, probe forgotten or bound set in silence, and every refusal is logged.
+  // No report is ignored, probe forgotten, bound set or run ended in silence, and every refusal is
+  // logged.
   claim Log.line.calls.size
     == if board.submit returned :accepted
         or board.submit returned :duplicate
         or board.forget returned false
         or board.begin_run returned none
         or board.show_run called
-        or board.end_run called {
+        or board.end_run returned none {
           0
         } else {
           1

@@ -207,6 +207,22 @@ pub fn describe_outcome(outcome: Outcome) -> Text {
   line
 }
 
+// The same line. The log would quote it, or a name of over 63 bytes, and cut it off at 1,000, so
+// it's added a character at a time. One that no name can have would still be quoted.
+pub fn outcome_log_line(outcome: Outcome) -> LogLine {
+  var line: LogLine = ""
+  for c in describe_outcome(outcome).chars {
+    line.add(match c {
+      ' ' => " "
+      '=' => "="
+      ',' => ","
+      else => any_unquoted_line("{c}")
+    })
+  }
+
+  line
+}
+
 fn describe_source(source: Source) -> Text { "{source.probe}:{source.sequence}" }
 
 fn three_decimals(thousandths: Nat) -> Text {

@@ -108,13 +108,13 @@ def test_longest_results_and_log_in_one_slow_pipe():
     with Monitor("--every", "1h", log=subprocess.STDOUT) as monitor, ThreadPoolExecutor(1) as pool:
         pool.submit(monitor.send, sent)
         output = b""
-        while output.count(b" RUN ") < 500 or not output.endswith(b"\n"):
+        while output.count(b"RUN ") < 2 * 500 or not output.endswith(b"\n"):  # printed and logged
             piece = os.read(monitor.process.stdout.fileno(), 1000)
             assert piece, "the monitor ended"
             output += piece
             time.sleep(0.002)
 
-    result = r"\S+Z RUN 0{100} fail( \w+=[\d:]+){8} silent=(\d{100},){9}\d{100}"
+    result = r"(\S+Z )?RUN 0{100} fail( \w+=[\d:]+){8} silent=(\d{100},){9}\d{100}"
     late = r'report 0 of "0{100}" came after 1'
     torn = [line for line in output.decode().splitlines()
             if not re.fullmatch(f"{result}|{late}", line)]
