@@ -492,6 +492,32 @@ test "a run that goes too long without a period has missed a gap, whichever prob
   })
 }
 
+fn is_closed(connection: Str) -> Bool { write_bytes(connection, "", 10ms).is_closed() }
+
+test "an engineer's connection lasts as long as the run that it began" with scenarios {
+  set_time_limit(120s)
+  scenarios.run(main, autostart: false, () => {
+    process = start_command("{arguments} --every 10m")
+    wait(10ms)
+    expect send("first", "begin r") == "begun"
+    expect send("second", "show r") == "RUN r incomplete reports=0 periods=0 bound=10"
+    for sequence in 1..=720 {
+      expect send("third", "a {sequence} 1 1000:5") == "accepted"
+      wait(4.9s)  // A send takes another 100 ms.
+      if sequence is 118 | 122 { expect is_closed("second") == (sequence == 122) }
+    }
+
+    expect not is_closed("first")
+    expect send("first", "end r") == "RUN r pass {steady_figures(720)}"
+    wait(9m + 55s)
+    expect not is_closed("first")
+    wait(10s)
+    expect is_closed("first")
+    process.signal(:term)
+    expect process.wait_for_exit(1s) == 0
+  })
+}
+
 test "a run's totals are exact past 2^63 - 1" with scenarios {
   (answers, output) = play([
     "begin r",
