@@ -107,6 +107,54 @@ test "the log says when the monitor becomes full, at most once a minute" {
   })
 }
 
+type Engineer = Int where 0 <= it <= 2
+type Minutes = Int where 1 <= it <= 12
+type RunName = r | s
+
+type Move =
+  | begin(Engineer, RunName)
+  | show(Engineer, RunName)
+  | end(Engineer, RunName)
+  | wait(Minutes)
+
+type Moves = List<Move> where it.size <= 12
+
+test "an idle connection is closed exactly when no run that it began is open" (moves: Moves) {
+  with_server(() => {
+    connections = List.filled_by(3, _ => connect())
+    var idle = List.filled(3, 0), is_open = List.filled(3, true), began = Map<Text, Engineer>()
+    for move in moves {
+      match move {
+        :begin(n, run) | :show(n, run) | :end(n, run) => if is_open[n] {
+          verb = if move is :begin(..) {
+            "begin"
+          } else if move is :end(..) {
+            "end"
+          } else {
+            "show"
+          }
+
+          connections[n].add("{verb} {run.name}\n")
+          expect read_until_quiet(connections[n]).ends_with("\n")
+          idle[n] = 0
+          if verb == "begin" and not began.has(run.name) { began[run.name] = n }
+          if verb == "end" { _ = began.swap_remove(run.name) }
+        }
+        :wait(minutes) => {
+          _ = tasks.sleep(1m * minutes)
+          for edit so_far in idle { so_far += minutes }
+        }
+      }
+
+      _ = tasks.sleep(1s)
+      for n, connection in connections {
+        if idle[n] >= 10 and not began.any((_, owner) => owner == n) { is_open[n] = false }
+        expect (Net.peek(connection) is :quiet) == is_open[n]
+      }
+    }
+  })
+}
+
 // A page chooses the path, some of the headers and the body. A path may be too long for a line.
 type Method = post | put | get | options
 data WebRequest { method: Method, has_long_path: Bool, is_lower_case: Bool, host_at: u8 }
