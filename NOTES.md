@@ -63,7 +63,9 @@ None.
 - Numbers are whole and from 0 to 2^63 - 1, and a width is at least 1. A report is refused if its
   counts, or the merged ones, would add up to more.
 - Blank lines get no answer. A line that's cut off by a disconnect isn't counted.
-- A refused line leaves its connection open. A connection with no whole line for 10 minutes is closed.
+- A refused line leaves its connection open.
+- If a run kept its connection open past 10 idle minutes, and another connection ends it, the idle one
+  is closed within a second.
 - A line that begins with `Host:`, in any case, closes its connection, so that a web page can't post
   lines through a browser.
 - The monitor is full once its last connection is taken, whether or not another is waiting. If that

@@ -63,7 +63,8 @@ width among the probes' latest reports that have periods, or to 1 if none has.
 | `late N` | The probe's report N is newer, so this one is ignored. |
 | `refused REASON` | The line is malformed or over a quota, or a different report has its number. |
 
-A probe should read its answers before it closes, or its last reports may be lost.
+A probe should read its answers before it closes, or its last reports may be lost. A connection with no
+whole line for 10 minutes is closed, unless a run that it began is still open.
 
 The quotas are 256 probes, and 256 KiB for a line with its newline. With both full and no bucket
 shared, the monitor takes about 700 MB. Each open connection can hold another 256 KiB.

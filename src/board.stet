@@ -4,7 +4,7 @@ import ./histogram { Count, Picoseconds }
 import ./monitor { Alarm, Monitor, Report, Verdict }
 import ./open_runs { OpenRuns, Refusal }
 import ./protocol
-import ./run { Outcome }
+import ./run { Origin, Outcome }
 
 pub shared port Board = Monitor {
   submit,
@@ -24,6 +24,7 @@ pub shared port Runs = OpenRuns {
   set_bound,
   show,
   end,
+  has_one_from,
   names,
   have_all_passed,
 }
@@ -201,11 +202,13 @@ pub fn set_bound(bound: Picoseconds) -> Picoseconds uses Board, Runs, Notices, C
 }
 
 // Returns none if the run has begun.
-pub fn begin_run(name: Str) -> Refusal? uses Board, Runs, Clock {
+pub fn begin_run(name: Str, origin: Origin) -> Refusal? uses Board, Runs, Clock {
   claim Runs.begin.calls.size == 1
-  claim last Runs.begin(given, _, _) returned refused and given == name and refused == result
+  claim last Runs.begin(given, _, _, _) returned refused and given == name and refused == result
 
-  atomic Board { Runs.begin(name, Board.held_probes(), Clock.monotonic()) }
+  atomic Board {
+    Runs.begin(name, origin, Board.held_probes(), Clock.monotonic())
+  }
 }
 
 // Returns none if no such run is open.

@@ -1,7 +1,7 @@
 import clock { FakeClock }
 import sim
 import system { FakeLog }
-import ./helpers { Draft, Few, expected_counts, expects_alarm, report_of }
+import ./helpers { Draft, Few, any_origin, expected_counts, expects_alarm, report_of }
 import ./protocol { describe_outcome, outcome_answer }
 import ./run_model { RunModel }
 
@@ -81,7 +81,7 @@ test "the rules hold at every step, while probes are forgotten as they report" {
 test "the rules hold at every step, while engineers change the bound as probes report" {
   sent = reports_of("a") + reports_of("b")
   bounds: List<Picoseconds> = [0, 4, 5, 22, 23, 30]
-  expect begin_run("r") is none
+  expect begin_run("r", any_origin) is none
   (_, replaced) = always(
     () => rules_hold() and Runs.runs[0].bound == Board.bound,
     () => simulate(
@@ -113,7 +113,7 @@ fn noted_results() -> List<Text> {
 test "each report is in just the runs that are open, while engineers and probes act at once" {
   probes: List<Text> = ["a", "b", "c"]
   sent = probes.flat_map(probe => reports_of(probe))
-  for name in ["whole", "part"] { expect begin_run(name) is none }
+  for name in ["whole", "part"] { expect begin_run(name, any_origin) is none }
   (counted, _, _) = always(
     rules_hold,
     () => simulate(
@@ -129,7 +129,7 @@ test "each report is in just the runs that are open, while engineers and probes 
         }),
         () => tasks.map_index(3, _ => {
           _ = tasks.sleep(1ms * Sim.below(20))
-          expect end_run("part") is not none and begin_run("part") is none
+          expect end_run("part") is not none and begin_run("part", any_origin) is none
         }),
       ),
     ),
@@ -189,7 +189,7 @@ test "runs match a model, and leave the monitor as it would be without them" (
       :near_bound(next) => set_bound_of_all(next - 1, edit plain, edit models, now)
       :begin(run) => {
         is_open = models.any(model => model.name == run.name)
-        expect begin_run(run.name) == if is_open { :already_open } else { none }
+        expect begin_run(run.name, any_origin) == if is_open { :already_open } else { none }
         if not is_open {
           held_at_first = plain.latest.keys()
           models.push(RunModel {
@@ -238,7 +238,7 @@ fn set_bound_of_all(next: Picoseconds, edit plain: Monitor, edit models: List<Ru
 }
 
 test "setting the date doesn't make a probe silent" with Clock = FakeClock {} {
-  _ = begin_run("r")
+  _ = begin_run("r", any_origin)
   _ = submit(report_of("a", 1, 1, [(5, 1)]))
   Clock.ms += 3_600_000
   expect show_run("r")?.grade == :passed
@@ -257,7 +257,7 @@ test "every run that ends is logged once, just as it's printed, however long its
 
   for at, size in run_names {
     name = ".".repeat(size)
-    _ = begin_run(name)
+    _ = begin_run(name, any_origin)
     _ = submit(report_of(name, at, 1, [(size, 1)]))
     if at % 2 == 0 { _ = end_run(name) } else { _ = show_run(name) }
   }

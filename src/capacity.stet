@@ -17,22 +17,28 @@ pub fn of_process() -> Capacity {
 
 pub shared port Places = Occupancy { enter, leave }
 
-pub type Occupancy { capacity: Capacity, open: Int = 0, logged_at: MonotonicTime? = none }
+pub type Occupancy {
+  capacity: Capacity,
+  open: Int = 0,
+  entered: Int = 0,
+  logged_at: MonotonicTime? = none,
+}
 
 pub fn Occupancy.new(capacity: Capacity) -> Occupancy { Occupancy { capacity } }
 
-// Each connection holds one for as long as it's served.
-pub unique type Place {} cleanup Places.leave()
+// Each connection holds one for as long as it's served. No two have the same number.
+pub unique type Place { pub readonly number: Int } cleanup Places.leave()
 
 fn Occupancy.enter(edit self, now: MonotonicTime) -> Place {
   @open += 1
+  @entered += 1
   is_too_soon = @logged_at is some(earlier) and now - earlier < 1m
   if @open == @capacity and not is_too_soon {
     Log.line("the monitor is full: it's serving all the connections that it can, which is {@open}")
     @logged_at = now
   }
 
-  Place {}
+  Place { number: @entered }
 }
 
 fn Occupancy.leave(edit self) { @open -= 1 }

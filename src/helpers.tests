@@ -1,5 +1,8 @@
 import ./histogram { Count, Histogram, Picoseconds, Width }
 import ./monitor { Report }
+import ./run { Origin }
+
+pub const any_origin = Origin { connection: 1, line: 1 }
 
 pub fn histogram_of(width: Width, buckets: [(Picoseconds, Count)]) -> Histogram {
   var histogram = Histogram(width)

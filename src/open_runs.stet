@@ -4,7 +4,7 @@ must not panic
 import ./histogram { Picoseconds }
 import ./misses { Misses }
 import ./monitor { Report, Verdict }
-import ./run { Arrival, Outcome, Reading, Run }
+import ./run { Arrival, Origin, Outcome, Reading, Run }
 import ./silence { Watch }
 
 const max_runs = 16
@@ -33,7 +33,13 @@ pub fn OpenRuns.new(bound: Picoseconds, silence: Duration) -> OpenRuns {
 fn OpenRuns.position(self, name: Str) -> Size? { @runs.find_where(run => run.name == name) }
 
 // `held` names the probes that the monitor holds. Returns none if the run has begun.
-pub fn OpenRuns.begin(edit self, name: Str, held: [Text], now: MonotonicTime) -> Refusal? {
+pub fn OpenRuns.begin(
+  edit self,
+  name: Str,
+  origin: Origin,
+  held: [Text],
+  now: MonotonicTime,
+) -> Refusal? {
   claim result
     == if old @runs.any(run => run.name == name) {
       some(Refusal.already_open)
@@ -58,7 +64,7 @@ pub fn OpenRuns.begin(edit self, name: Str, held: [Text], now: MonotonicTime) ->
 
   if @position(name) is not none { return :already_open }
   if @runs.size >= max_runs { return :too_many_runs }
-  @runs.push(Run(name, @bound, Watch(@silence, held, now), Misses(@silence, now)))
+  @runs.push(Run(name, origin, @bound, Watch(@silence, held, now), Misses(@silence, now)))
   none
 }
 
@@ -145,6 +151,10 @@ pub fn OpenRuns.end(edit self, name: Str, now: MonotonicTime) -> Outcome? {
   outcome = @runs.remove(try @position(name)).outcome(now)
   if outcome.grade is not :passed { @has_only_passes = false }
   outcome
+}
+
+pub fn OpenRuns.has_one_from(self, connection: Int) -> Bool {
+  @runs.any(run => run.origin.connection == connection)
 }
 
 // The oldest comes first.

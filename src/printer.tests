@@ -2,7 +2,7 @@ import clock { FakeClock }
 import sim
 import ./board { Runs }
 import ./histogram { Count, Picoseconds }
-import ./helpers { report_of }
+import ./helpers { any_origin, report_of }
 import ./monitor { Monitor }
 import ./open_runs { OpenRuns }
 
@@ -38,7 +38,7 @@ test "a run's result waits in order among the changes of the alarm"
       Notices = Backlog(),
       Clock = FakeClock { ms: 0, frozen: true } {
   _ = board.submit(report_of("a", 1, 20, [(0, 1)]))
-  _ = board.begin_run("r")
+  _ = board.begin_run("r", any_origin)
   Clock.ms = 5
   _ = board.end_run("r")
   Clock.ms = 9
@@ -54,7 +54,7 @@ test "a line that's waiting keeps the bound that it had"
     with Board = Monitor(bound: 10),
       Notices = Backlog(),
       Clock = FakeClock { ms: 0, frozen: true } {
-  _ = board.begin_run("r")
+  _ = board.begin_run("r", any_origin)
   _ = board.submit(report_of("a", 1, 20, [(0, 1)]))
   _ = board.end_run("r")
   Clock.ms = 5
@@ -72,13 +72,13 @@ test "a line that's waiting keeps the bound that it had"
 test "results and changes share the backlog's limit, and a dropped result still counts"
     with Board = Monitor(bound: 0), Notices = Backlog() {
   set_time_limit(120s)
-  _ = board.begin_run("first")
+  _ = board.begin_run("first", any_origin)
   _ = board.end_run("first")
   for n in 0..10_001 {
     _ = board.submit(report_of("a", n, 1, [(5, 1), (6, (n + 1) % 2)]))
   }
 
-  _ = board.begin_run("last")
+  _ = board.begin_run("last", any_origin)
   _ = board.submit(report_of("a", 10_001, 1, [(5, 1)]))
   _ = board.end_run("last")
 

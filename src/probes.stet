@@ -1,4 +1,5 @@
 // Serves the probes' connections, each in a task of its own.
+import error
 import net
 import semaphore { Semaphore }
 import streams
@@ -7,6 +8,7 @@ import ./board { Runs }
 import ./capacity { Capacity, Occupancy, Places }
 import ./monitor { Report, Verdict }
 import ./protocol { Command }
+import ./run { Origin }
 
 const max_line_bytes = 256 << 10
 
@@ -29,13 +31,16 @@ fn serve_connection(take connection: net.Conn) {
   // A probe that doesn't read its answers stalls only once, and no answer follows a torn one.
   claim before net.Conn.add { net.Conn.add never failed }
 
-  _place = Places.enter(Clock.monotonic())
+  place = Places.enter(Clock.monotonic())
   var lines = streams.LineReader.new(max_line_bytes), is_listening = true
 
   // Yielding keeps a probe with a backlog from holding up the others.
   while tasks.yield_now() {
-    answer = match receive(connection, edit lines) {
-      :line => in_turn(() => handle_line(lines.line())) catch _ { return }
+    answer = match receive(connection, place.number, edit lines) {
+      :line => {
+        origin = Origin { connection: place.number, line: lines.number }
+        in_turn(() => handle_line(lines.line(), origin)) catch _ { return }
+      }
       :long_line => lose_report(:too_long, sender: none)
       :blank_line => continue
       :ended => return
@@ -63,8 +68,8 @@ type Received = line | long_line | blank_line | ended
 
 // A line that's cut off by the end of its connection is never returned, since its last count may
 // have lost digits.
-fn receive(connection: net.Conn, edit lines: streams.LineReader) -> Received {
-  has_line = tasks.limit_waits(max_silence, () => connection.next_line(edit lines)) catch e {
+fn receive(connection: net.Conn, number: Int, edit lines: streams.LineReader) -> Received {
+  has_line = unless_idle(number, () => connection.next_line(edit lines)) catch e {
     if e.cause is :long_line(..) { return :long_line }
     if not tasks.is_canceled() { Log.line("a probe's connection was dropped: {e}") }
     return :ended
@@ -77,6 +82,19 @@ fn receive(connection: net.Conn, edit lines: streams.LineReader) -> Received {
   }
 
   if lines.line().trim().is_empty() { :blank_line } else { :line }
+}
+
+// An engineer may wait out a long run on the connection that began it. Another can end that run, so
+// once the time is up this looks again every second.
+fn unless_idle(connection: Int, read: fn() -> Bool fails error.Error) -> Bool {
+  var patience = max_silence
+  loop {
+    return tasks.limit_waits(patience, read) catch e {
+      if e.cause is not :timed_out or not Runs.has_one_from(connection) { fail e }
+      patience = 1s
+      continue
+    }
+  }
 }
 
 // Any web page can have a browser post reports, even to a loopback port, but this header always
@@ -96,7 +114,7 @@ fn lose_report(problem: protocol.Malformed, sender: Str?) -> Text {
   protocol.refusal(problem.message)
 }
 
-fn handle_line(line: [u8]) -> Text {
+fn handle_line(line: [u8], origin: Origin) -> Text {
   // A command is carried out once, and only by a line that asks for it.
   claim protocol.parse_command.calls.size == 1 and protocol.parse_command(line) called
   claim obey.calls.size == if protocol.parse_command returned some(_) { 1 } else { 0 }
@@ -141,7 +159,7 @@ fn handle_line(line: [u8]) -> Text {
         }
 
   parsed_command = protocol.parse_command(line) catch problem { return refuse(problem) }
-  if parsed_command is some(command) { return obey(command) }
+  if parsed_command is some(command) { return obey(command, origin) }
 
   report = protocol.parse_report(line) catch problem {
     if not protocol.may_have_periods(line) { return refuse(problem) }
@@ -153,7 +171,7 @@ fn handle_line(line: [u8]) -> Text {
   protocol.answer(verdict)
 }
 
-fn obey(command: Command) -> Text {
+fn obey(command: Command, origin: Origin) -> Text {
   // Only the command that was given is carried out, once and on that name or number.
   claim board.submit never called
   claim board.forget.calls.size == if command is :named(:forget, _) { 1 } else { 0 }
@@ -181,7 +199,7 @@ fn obey(command: Command) -> Text {
       protocol.forget_answer(was_held)
     }
     :named(:begin, name) => {
-      refused = board.begin_run(name)
+      refused = board.begin_run(name, origin)
       if refused is some(reason) { Log.line("run {name} was refused: {reason.message}") }
       protocol.begin_answer(refused)
     }

@@ -161,8 +161,12 @@ spec fn Arrival.counted_squares(self) -> Int {
   if @verdict is :accepted { squares_in(histogram, histogram.counts.entry_list()) } else { 0 }
 }
 
+// The line that began a run, by its connection's number and its own.
+pub data Origin { connection: Int, line: Int }
+
 pub type Run {
   pub readonly name: Text,
+  pub readonly origin: Origin,
   pub readonly bound: Picoseconds,
   pub readonly broken_bound: Picoseconds? = none,  // the latest earlier one that saw a glitch
   pub readonly arrivals: ProofOnly<List<Arrival>> = proof_only([]),
@@ -190,11 +194,17 @@ spec fn Run.has_had_glitch(self) -> Bool {
   @broken_bound is not none or has_glitch(@arrivals, @bound)
 }
 
-pub fn Run.new(name: Str, bound: Picoseconds, take watch: Watch, misses: Misses) -> Run {
+pub fn Run.new(
+  name: Str,
+  origin: Origin,
+  bound: Picoseconds,
+  take watch: Watch,
+  misses: Misses,
+) -> Run {
   claim result.name == name and result.bound == bound and result.arrivals.is_empty()
   claim result.broken_bound is none and identical(result.misses, misses)
 
-  Run { name, bound, watch, misses }
+  Run { name, origin, bound, watch, misses }
 }
 
 pub fn Run.record(edit self, reading: Reading, now: MonotonicTime) {

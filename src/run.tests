@@ -1,9 +1,10 @@
+import ./helpers { any_origin }
 import ./protocol { describe_outcome, parse_report }
 
 const now = MonotonicTime.distant_past()
 
 fn new_run(held: [Text] = []) -> Run {
-  Run("r", bound: 10, Watch(30s, held, now), Misses(30s, now))
+  Run("r", any_origin, bound: 10, Watch(30s, held, now), Misses(30s, now))
 }
 
 fn Run.receive(edit self, line: Str, verdict: Verdict = :accepted) {
