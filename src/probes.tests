@@ -279,3 +279,77 @@ test "other tasks and a stop wait for one line, however many probes are flooding
 
   expect Clock.monotonic() - stopped_at <= 3ms
 }
+
+// What a connection has sent ahead of its reports.
+type Obstacle = nothing | blank_lines | mistyped_commands | unread_answers | own_end
+data Sender { obstacle: Obstacle, reports: Crowd, is_new: Bool, has_left: Bool }
+type Senders = List<Sender> where 1 <= it.size <= 4
+
+// Returns the lines, which end with a glitch, and how many answers they get.
+fn Sender.lines(self, n: Int) -> (Text, Int) {
+  (ahead, answers) = match @obstacle {
+    :nothing => ("", 0)
+    :blank_lines => ("\n".repeat(100), 0)
+    :mistyped_commands => ("shwo r\n".repeat(20), 20)
+    :unread_answers => ("show r\n".repeat(100), 100)
+    :own_end => ("end own{n}\n", 1)
+  }
+
+  sent = List.filled_by(@reports, at => "p{n} {at} 1 1000:1 1060:{Int(at == @reports - 1)}\n")
+  (ahead + sent.join(""), answers + @reports)
+}
+
+fn result_of(run: Str) -> Text {
+  Notices.waiting
+    .filter_map(notice => if notice.event is :run_ended(outcome) and outcome.name == run {
+      protocol.describe_outcome(outcome)
+    } else {
+      none
+    })
+    .join("\n")
+}
+
+test "a run ends with every report that had been delivered, whatever it was waiting behind" (
+  senders: Senders,
+  is_stopped: Bool,
+) with Clock, Log = Slow {} {
+  Network.set_faults(Faults { ..no_faults, buffer_bytes: 4096 })
+  var connections = List<net.Conn>()
+  with_server(() => {
+    for n in 0..senders.size { _ = ask("begin own{n}") }
+    engineer = connect()
+    engineer.add("begin r\na 1 1 1000:1\n")
+    var early = senders.map(_ => connect())
+    _ = read_until_quiet(engineer)
+
+    for n, sender in senders {
+      connection = if sender.is_new { connect() } else { early.remove(0) }
+      connection.add(sender.lines(n).0)
+      if sender.has_left { Net.shutdown(connection) }
+      connections.push(connection)
+    }
+
+    if is_stopped { return }
+    engineer.add("end r\n")
+    _ = tasks.sleep(2.1s)
+    expect read_until_quiet(engineer) == "{result_of("r")}\n"
+
+    // Nobody has lost an answer by it.
+    _ = tasks.sleep(10s)
+    for n, connection in connections {
+      expect read_until_quiet(connection).lines().size == senders[n].lines(n).1
+    }
+  })
+
+  board.end_all_runs()
+  outcome = result_of("r")
+
+  // Two that each have reports behind an `end` can't tell which came first, and so wait it out.
+  may_be_unsure = senders.count(sender => sender.obstacle is :own_end) > 1
+  if may_be_unsure and outcome.contains(" missed=backlog") {
+    expect not outcome.contains(" pass ")
+  } else {
+    expect outcome.starts_with("RUN r fail reports={1 + senders.sum(sender => sender.reports)} ")
+    expect outcome.ends_with(" span=60 bound=10")
+  }
+}
