@@ -219,9 +219,10 @@ pub fn show_run(name: Str) -> Outcome? uses Runs, Clock {
 }
 
 // Returns none if no such run is open. Ending a run and noting its result are one step.
-pub fn end_run(name: Str) -> Outcome? uses Runs, Notices, Clock, Log {
+pub fn end_run(name: Str, has_backlog: Bool) -> Outcome? uses Runs, Notices, Clock, Log {
   claim Runs.end.calls.size == 1
-  claim last Runs.end(given, _) returned found and given == name and identical(found, result)
+  claim last Runs.end(given, _, _) returned found and given == name and identical(found, result)
+  claim before Runs.end(_, given, _) { given == has_backlog }
 
   // The result that's noted is the one that's returned, with the time of this call.
   claim Notices.push.calls.size == if result is none { 0 } else { 1 }
@@ -240,7 +241,7 @@ pub fn end_run(name: Str) -> Outcome? uses Runs, Notices, Clock, Log {
 
   at = Clock.now()
   atomic Runs {
-    ended = Runs.end(name, Clock.monotonic())
+    ended = Runs.end(name, has_backlog, Clock.monotonic())
     if ended is some(outcome) {
       Notices.push(Notice { at, event: :run_ended(outcome) })
       Log.line(protocol.outcome_log_line(outcome))
@@ -250,8 +251,8 @@ pub fn end_run(name: Str) -> Outcome? uses Runs, Notices, Clock, Log {
   }
 }
 
-pub fn end_all_runs() uses Runs, Notices, Clock, Log {
-  for name in Runs.names() { _ = end_run(name) }
+pub fn end_all_runs(has_backlog: Bool) uses Runs, Notices, Clock, Log {
+  for name in Runs.names() { _ = end_run(name, has_backlog) }
 }
 
 fn note_change(at: Moment, take cause: Cause) {

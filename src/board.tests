@@ -129,14 +129,15 @@ test "each report is in just the runs that are open, while engineers and probes 
         }),
         () => tasks.map_index(3, _ => {
           _ = tasks.sleep(1ms * Sim.below(20))
-          expect end_run("part") is not none and begin_run("part", any_origin) is none
+          expect end_run("part", has_backlog: false) is not none
+            and begin_run("part", any_origin) is none
         }),
       ),
     ),
   )
 
   // The parts follow each other with no gap, so they add up to the whole.
-  end_all_runs()
+  end_all_runs(has_backlog: false)
   var periods = Map<Text, Int>()
   for notice in Notices.waiting {
     if notice.event is :run_ended(outcome) {
@@ -159,7 +160,7 @@ type Action =
   | bound(u8)
   | near_bound(Few)  // This is near the span of the steady reports.
   | begin(RunName)
-  | end(RunName)
+  | end(RunName, has_backlog: Bool)
   | wait(seconds: Few)
 
 type Actions = List<Action> where it.size <= 40
@@ -201,11 +202,11 @@ test "runs match a model, and leave the monitor as it would be without them" (
           })
         }
       }
-      :end(run) => if models.find_where(model => model.name == run.name) is some(at) {
-        results.push(models.remove(at).line(plain.latest.keys(), now))
-        expect outcome_answer(end_run(run.name)) == results.last()
+      :end(run, has_backlog) => if models.find_where(model => model.name == run.name) is some(at) {
+        results.push(models.remove(at).line(plain.latest.keys(), now, has_backlog))
+        expect outcome_answer(end_run(run.name, has_backlog)) == results.last()
       } else {
-        expect end_run(run.name) is none and show_run(run.name) is none
+        expect end_run(run.name, has_backlog) is none and show_run(run.name) is none
       }
       :wait(seconds) => {
         now += seconds
@@ -220,7 +221,7 @@ test "runs match a model, and leave the monitor as it would be without them" (
     }
   }
 
-  end_all_runs()
+  end_all_runs(has_backlog: false)
   results.append(models.map(model => model.line(plain.latest.keys(), now)))
   expect noted_results() == results
   expect Runs.have_all_passed() == results.all(line => line.contains(" pass "))
@@ -259,9 +260,9 @@ test "every run that ends is logged once, just as it's printed, however long its
     name = ".".repeat(size)
     _ = begin_run(name, any_origin)
     _ = submit(report_of(name, at, 1, [(size, 1)]))
-    if at % 2 == 0 { _ = end_run(name) } else { _ = show_run(name) }
+    if at % 2 == 0 { _ = end_run(name, has_backlog: false) } else { _ = show_run(name) }
   }
 
-  end_all_runs()
+  end_all_runs(has_backlog: false)
   expect Log.lines == noted_results()
 }

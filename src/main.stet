@@ -72,7 +72,7 @@ fn watch(listener: net.Conn, options: Options) -> u8 {
           probes.serve(listener, max_connections)
 
           // The printer may take seconds to stop, which mustn't count as the probes' silence.
-          board.end_all_runs()
+          board.end_all_runs(has_backlog: false)
         },
       )
       printer.finish()

@@ -3,6 +3,7 @@ must not panic
 
 // A result lists them in this order.
 pub type Miss =
+  | backlog    // When it ended, reports may still have been waiting on their connections.
   | gap        // It went too long without counting a period.
   | malformed  // A line that may have been a report couldn't be read.
 
@@ -29,7 +30,7 @@ pub fn Misses.new(max_gap: Duration, now: MonotonicTime) -> Misses {
   Misses { max_gap, counted_at: now }
 }
 
-fn Misses.has_gap(self, now: MonotonicTime) -> Bool {
+pub fn Misses.has_gap(self, now: MonotonicTime) -> Bool {
   @has_earlier_gap or now - @counted_at > @max_gap
 }
 
@@ -46,10 +47,13 @@ pub fn Misses.lose_report(edit self) {
   @has_lost_report = true
 }
 
-pub fn Misses.list(self, now: MonotonicTime) -> List<Miss> {
+// A backlog is only known as a run ends, so it isn't kept.
+pub fn Misses.list(self, now: MonotonicTime, has_backlog: Bool) -> List<Miss> {
+  claim result.has(:backlog) == has_backlog
   claim result.has(:gap) == @has_gap(now) and result.has(:malformed) == @has_lost_report
 
   var missed = List<Miss>()
+  if has_backlog { missed.push(:backlog) }
   if @has_gap(now) { missed.push(:gap) }
   if @has_lost_report { missed.push(:malformed) }
   missed

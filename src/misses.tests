@@ -9,5 +9,5 @@ test "a gap of exactly the limit isn't too long, at the beginning, in the middle
     now = now + 30s + if stretch == long_one { extra } else { 0s }
   }
 
-  expect misses.list(now).has(:gap) == is_missed
+  expect misses.list(now, has_backlog: false).has(:gap) == is_missed
 }

@@ -137,8 +137,9 @@ pub fn OpenRuns.show(self, name: Str, now: MonotonicTime) -> Outcome? {
 }
 
 // Returns none if no such run is open.
-pub fn OpenRuns.end(edit self, name: Str, now: MonotonicTime) -> Outcome? {
+pub fn OpenRuns.end(edit self, name: Str, has_backlog: Bool, now: MonotonicTime) -> Outcome? {
   claim (old self).has_outcome(name, result, now)
+  claim if result is some(outcome) { outcome.missed.has(:backlog) == has_backlog }
   claim @has_only_passes == (old @has_only_passes and (result is none or result?.grade == :passed))
 
   // Just that run goes, and the others keep their order.
@@ -148,7 +149,7 @@ pub fn OpenRuns.end(edit self, name: Str, now: MonotonicTime) -> Outcome? {
     none => identical(@runs, old @runs)
   }
 
-  outcome = @runs.remove(try @position(name)).outcome(now)
+  outcome = @runs.remove(try @position(name)).outcome(now, has_backlog)
   if outcome.grade is not :passed { @has_only_passes = false }
   outcome
 }

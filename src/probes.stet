@@ -204,7 +204,7 @@ fn obey(command: Command, origin: Origin) -> Text {
       protocol.begin_answer(refused)
     }
     :named(:show, name) => protocol.outcome_answer(board.show_run(name))
-    :named(:end, name) => protocol.outcome_answer(board.end_run(name))
+    :named(:end, name) => protocol.outcome_answer(board.end_run(name, has_backlog: false))
     :bound(bound) => {
       was = board.set_bound(bound)
       Log.line("the bound is now {bound}, and was {was}")

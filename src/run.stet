@@ -287,20 +287,21 @@ pub spec fn Run.has_outcome(self, outcome: Outcome, now: MonotonicTime) -> Bool 
     and outcome.periods.value() == @arrivals.sum(arrival => arrival.counted_periods())
     and @sums.has_mean(outcome.statistics)
     and are_extremes_of(outcome.extremes, @arrivals)
-    and outcome.missed == @misses.list(now)
+    and outcome.missed.has(:gap) == @misses.has_gap(now)
+    and outcome.missed.has(:malformed) == @misses.has_lost_report
     and (outcome.grade is :failed) == is_failed
     and (outcome.grade is :passed) == (not is_failed and is_complete)
 }
 
 // The result so far.
-pub fn Run.outcome(self, now: MonotonicTime) -> Outcome {
-  claim @has_outcome(result, now)
+pub fn Run.outcome(self, now: MonotonicTime, has_backlog: Bool = false) -> Outcome {
+  claim @has_outcome(result, now) and result.missed.has(:backlog) == has_backlog
 
   // An engineer never sees a verdict that the figures beside it contradict.
   claim (result.grade is :failed)
     == (result.extremes is some(extremes) and extremes.spread.span() > result.bound)
 
-  missed = @misses.list(now)
+  missed = @misses.list(now, has_backlog)
   silent = @watch.silent_probes(now)
   is_too_wide = @extremes is some(extremes) and extremes.spread.span() > @bound
   grade: Grade = if is_too_wide or @broken_bound is not none {

@@ -77,8 +77,9 @@ fn RunModel.has_gap(self, now: Int) -> Bool {
   })
 }
 
-fn RunModel.missed(self, now: Int) -> List<Text> {
+fn RunModel.missed(self, now: Int, has_backlog: Bool) -> List<Text> {
   var missed = List<Text>()
+  if has_backlog { missed.push("backlog") }
   if @has_gap(now) { missed.push("gap") }
   if @history.any(((_, happening)) => happening is :lost_report) { missed.push("malformed") }
   missed
@@ -108,14 +109,14 @@ fn mean_and_rms(counted: [Bucket]) -> Text {
   " mean={mean} rms={rms}"
 }
 
-pub fn RunModel.line(self, held: [Text], now: Int) -> Text {
+pub fn RunModel.line(self, held: [Text], now: Int, has_backlog: Bool = false) -> Text {
   buckets = buckets_in(@history)
   (bound, broken) = @bounds()
   var shown_bound = bound
   counted = buckets.filter(bucket => bucket.is_counted)
   reports = @history.count(((_, happening)) => happening is :arrival(_, :accepted))
   silent = held.filter(probe => @is_silent(probe, now)).sorted()
-  missed = @missed(now)
+  missed = @missed(now, has_backlog)
   is_complete = not counted.is_empty() and silent.is_empty() and missed.is_empty()
   var grade = if is_complete { "pass" } else { "incomplete" }
   var figures = "reports={reports} periods={counted.sum(bucket => bucket.count)}"
