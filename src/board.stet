@@ -24,6 +24,7 @@ pub shared port Runs = OpenRuns {
   set_bound,
   show,
   end,
+  origin_of,
   has_one_from,
   names,
   have_all_passed,

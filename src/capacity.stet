@@ -15,7 +15,7 @@ pub fn of_process() -> Capacity {
   max(fitting, 1)
 }
 
-pub shared port Places = Occupancy { enter, leave }
+pub shared port Places = Occupancy { enter, leave, is_full }
 
 pub type Occupancy {
   capacity: Capacity,
@@ -42,3 +42,5 @@ fn Occupancy.enter(edit self, now: MonotonicTime) -> Place {
 }
 
 fn Occupancy.leave(edit self) { @open -= 1 }
+
+fn Occupancy.is_full(self) -> Bool { @open >= @capacity }

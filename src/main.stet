@@ -34,7 +34,8 @@ claim never uses board.submit except [probes.handle_line]
 claim never uses board.forget except [probes.handle_line]
 claim never uses board.set_bound except [probes.handle_line]
 claim never uses board.begin_run except [probes.handle_line]
-claim never uses board.end_run except [probes.handle_line, board.end_all_runs]
+claim never uses board.end_run except [probes.end_when_caught_up, board.end_all_runs]
+claim never uses probes.end_when_caught_up except [probes.respond]
 
 // Merges the period histograms that clock probes report, and raises an alarm on jitter.
 data Options {

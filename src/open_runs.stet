@@ -154,6 +154,9 @@ pub fn OpenRuns.end(edit self, name: Str, has_backlog: Bool, now: MonotonicTime)
   outcome
 }
 
+// This tells a run from a later one with its name. Returns none if no such run is open.
+pub fn OpenRuns.origin_of(self, name: Str) -> Origin? { @runs[try @position(name)].origin }
+
 pub fn OpenRuns.has_one_from(self, connection: Int) -> Bool {
   @runs.any(run => run.origin.connection == connection)
 }

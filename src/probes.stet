@@ -1,19 +1,14 @@
 // Serves the probes' connections, each in a task of its own.
-import error
 import net
 import semaphore { Semaphore }
-import streams
 import tasks
 import ./board { Runs }
 import ./capacity { Capacity, Occupancy, Places }
+import ./intake { Intake, Rounds }
+import ./link { Link }
 import ./monitor { Report, Verdict }
 import ./protocol { Command }
-import ./run { Origin }
-
-const max_line_bytes = 256 << 10
-
-// Probes report every few seconds, so one that's silent for this long has gone without closing.
-const max_silence = 10m
+import ./run { Origin, Outcome }
 
 shared port Turn = Semaphore
 
@@ -22,79 +17,75 @@ pub fn serve(listener: net.Conn, max_connections: Capacity) {
   // Standard output may block, so it's left to the printer.
   claim never uses Stdout
 
-  with Turn = Semaphore.new(1), Places = Occupancy(max_connections) {
-    tasks.workers(max_tasks: max_connections, () => listener.next_client(), serve_connection)
+  with Turn = Semaphore.new(1), Places = Occupancy(max_connections), Intake = Rounds() {
+    tasks.workers(max_tasks: max_connections, () => link.accept(listener), serve_connection)
   }
 }
 
-fn serve_connection(take connection: net.Conn) {
-  // A probe that doesn't read its answers stalls only once, and no answer follows a torn one.
-  claim before net.Conn.add { net.Conn.add never failed }
-
-  place = Places.enter(Clock.monotonic())
-  var lines = streams.LineReader.new(max_line_bytes), is_listening = true
-
+fn serve_connection(take client: Link) {
   // Yielding keeps a probe with a backlog from holding up the others.
   while tasks.yield_now() {
-    answer = match receive(connection, place.number, edit lines) {
-      :line => {
-        origin = Origin { connection: place.number, line: lines.number }
-        in_turn(() => handle_line(lines.line(), origin)) catch _ { return }
+    answer = match client.receive() {
+      :line if is_host_header(client.line()) => {
+        Log.line("a connection was closed, since it sent an HTTP request")
+        break
       }
+      :line if client.line().trim().is_empty() => continue
+      :line => respond(edit client) catch _ { return }
       :long_line => lose_report(:too_long, sender: none)
-      :blank_line => continue
-      :ended => return
+      :nothing => continue
+      :ended => break
     }
 
-    // A probe may send its reports and leave without reading the answers. They still count.
-    if is_listening {
-      connection.add("{answer}\n") catch _ { is_listening = false }
-    }
+    client.add_answer(answer)
+  }
+
+  client.close()
+}
+
+// An `end` is finished outside its line's turn, since it waits for other lines.
+type Reply = answer(Text) | end(run: Text)
+
+// Fails if it's canceled before the line has had its effect.
+fn respond(edit client: Link) -> Text {
+  match in_turn(() => handle_line(client.line(), client.origin())) {
+    :answer(answer) => answer
+    :end(name) => protocol.outcome_answer(end_when_caught_up(name, edit client))
   }
 }
 
 // Probes wait here, and not among the tasks that are ready to run. So however many are busy, the
 // printer and a signal wait for one line at most. Fails without calling `handle` once it's
 // canceled.
-fn in_turn(handle: fn() -> Text) -> Text {
+fn in_turn(handle: fn() -> Reply) -> Reply {
   semaphore.with_permit(Turn, () => {
-    answer = handle()
+    reply = handle()
     _ = tasks.yield_now()
-    answer
+    reply
   })
 }
 
-type Received = line | long_line | blank_line | ended
-
-// A line that's cut off by the end of its connection is never returned, since its last count may
-// have lost digits.
-fn receive(connection: net.Conn, number: Int, edit lines: streams.LineReader) -> Received {
-  has_line = unless_idle(number, () => connection.next_line(edit lines)) catch e {
-    if e.cause is :long_line(..) { return :long_line }
-    if not tasks.is_canceled() { Log.line("a probe's connection was dropped: {e}") }
-    return :ended
+// Returns none if no such run is open, or if another connection ends it first.
+fn end_when_caught_up(name: Str, edit client: Link) -> Outcome? {
+  // Just that run is ended, once, and it has a backlog unless the wait made sure that it hasn't.
+  claim board.end_run.calls.size <= 1
+  claim before board.end_run(given, has_backlog) {
+    given == name and last intake.catch_up returned is_sure and has_backlog == not is_sure
   }
 
-  if not has_line { return :ended }
-  if is_host_header(lines.line()) {
-    Log.line("a connection was closed, since it sent an HTTP request")
-    return :ended
-  }
+  claim every board.end_run returned found { succeeds and identical(result, found) }
+  claim if succeeds { board.end_run called or result is none }
 
-  if lines.line().trim().is_empty() { :blank_line } else { :line }
-}
+  origin = try Runs.origin_of(name)
+  is_sure = intake.catch_up(client.origin().connection, gives_up: () => {
+    client.answer_round_if_no_report()
+    Runs.origin_of(name) != origin
+  })
 
-// An engineer may wait out a long run on the connection that began it. Another can end that run, so
-// once the time is up this looks again every second.
-fn unless_idle(connection: Int, read: fn() -> Bool fails error.Error) -> Bool {
-  var patience = max_silence
-  loop {
-    return tasks.limit_waits(patience, read) catch e {
-      if e.cause is not :timed_out or not Runs.has_one_from(connection) { fail e }
-      patience = 1s
-      continue
-    }
-  }
+  if tasks.cancel_reason() is some(reason) { fail reason }
+  if Runs.origin_of(name) != origin { return none }
+  intake.progress.wake_all()  // Others may be waiting for this run too.
+  board.end_run(name, has_backlog: not is_sure)
 }
 
 // Any web page can have a browser post reports, even to a loopback port, but this header always
@@ -114,7 +105,7 @@ fn lose_report(problem: protocol.Malformed, sender: Str?) -> Text {
   protocol.refusal(problem.message)
 }
 
-fn handle_line(line: [u8], origin: Origin) -> Text {
+fn handle_line(line: [u8], origin: Origin) -> Reply {
   // A command is carried out once, and only by a line that asks for it.
   claim protocol.parse_command.calls.size == 1 and protocol.parse_command(line) called
   claim obey.calls.size == if protocol.parse_command returned some(_) { 1 } else { 0 }
@@ -122,9 +113,8 @@ fn handle_line(line: [u8], origin: Origin) -> Text {
     last protocol.parse_command returned parsed and parsed is some(command) and given == command
   }
 
-  claim obey called
-    or board.forget never called and board.begin_run never called and board.end_run never called
-  claim obey called or board.set_bound never called
+  claim obey called or board.forget never called and board.begin_run never called
+  claim obey called or board.set_bound never called and result is :answer(_)
 
   // Any other line is submitted once, as it was parsed, unless it's malformed.
   claim protocol.parse_report.calls.size == if protocol.parse_command returned none { 1 } else { 0 }
@@ -139,60 +129,63 @@ fn handle_line(line: [u8], origin: Origin) -> Text {
     == if protocol.parse_report failed _ and line.words().remaining().size >= 4 { 1 } else { 0 }
 
   // The sender is told what really became of it.
-  claim every board.submit returned verdict { result == protocol.answer(verdict) }
-  claim every obey returned answer { result == answer }
-  claim every protocol.parse_report failed problem { result == protocol.refusal(problem.message) }
-  claim every protocol.parse_command failed problem { result == protocol.refusal(problem.message) }
+  claim every board.submit returned verdict { result == :answer(protocol.answer(verdict)) }
+  claim every obey returned reply { result == reply }
+  claim every protocol.parse_report failed problem {
+    result == :answer(protocol.refusal(problem.message))
+  }
 
-  // No report is ignored, probe forgotten, bound set or run ended in silence, and every refusal is
-  // logged.
+  claim every protocol.parse_command failed problem {
+    result == :answer(protocol.refusal(problem.message))
+  }
+
+  // No report is ignored, probe forgotten or bound set in silence, and every refusal is logged.
   claim Log.line.calls.size
     == if board.submit returned :accepted
         or board.submit returned :duplicate
         or board.forget returned false
         or board.begin_run returned none
         or board.show_run called
-        or board.end_run returned none {
+        or result is :end(_) {
           0
         } else {
           1
         }
 
-  parsed_command = protocol.parse_command(line) catch problem { return refuse(problem) }
+  parsed_command = protocol.parse_command(line) catch problem { return :answer(refuse(problem)) }
   if parsed_command is some(command) { return obey(command, origin) }
 
   report = protocol.parse_report(line) catch problem {
-    if not protocol.may_have_periods(line) { return refuse(problem) }
-    return lose_report(problem, protocol.parse_sender(line))
+    if not protocol.may_have_periods(line) { return :answer(refuse(problem)) }
+    return :answer(lose_report(problem, protocol.parse_sender(line)))
   }
 
   verdict = board.submit(report)
   log_verdict(report, verdict)
-  protocol.answer(verdict)
+  :answer(protocol.answer(verdict))
 }
 
-fn obey(command: Command, origin: Origin) -> Text {
+fn obey(command: Command, origin: Origin) -> Reply {
   // Only the command that was given is carried out, once and on that name or number.
   claim board.submit never called
   claim board.forget.calls.size == if command is :named(:forget, _) { 1 } else { 0 }
   claim board.begin_run.calls.size == if command is :named(:begin, _) { 1 } else { 0 }
   claim board.show_run.calls.size == if command is :named(:show, _) { 1 } else { 0 }
-  claim board.end_run.calls.size == if command is :named(:end, _) { 1 } else { 0 }
+  claim (result is :end(_)) == (command is :named(:end, _))
   claim board.set_bound.calls.size == if command is :bound(_) { 1 } else { 0 }
   claim before board.forget(given) { command is :named(_, name) and given == name }
   claim before board.begin_run(given) { command is :named(_, name) and given == name }
   claim before board.show_run(given) { command is :named(_, name) and given == name }
-  claim before board.end_run(given) { command is :named(_, name) and given == name }
+  claim if result is :end(given) { command is :named(_, name) and given == name }
   claim before board.set_bound(given) { command == :bound(given) }
 
   // The sender is told what really became of it.
-  claim every board.forget returned was_held { result == protocol.forget_answer(was_held) }
-  claim every board.begin_run returned refused { result == protocol.begin_answer(refused) }
-  claim every board.show_run returned found { result == protocol.outcome_answer(found) }
-  claim every board.end_run returned found { result == protocol.outcome_answer(found) }
-  claim every board.set_bound returned was { result == protocol.bound_answer(was) }
+  claim every board.forget returned was_held { result == :answer(protocol.forget_answer(was_held)) }
+  claim every board.begin_run returned refused { result == :answer(protocol.begin_answer(refused)) }
+  claim every board.show_run returned found { result == :answer(protocol.outcome_answer(found)) }
+  claim every board.set_bound returned was { result == :answer(protocol.bound_answer(was)) }
 
-  match command {
+  answer = match command {
     :named(:forget, name) => {
       was_held = board.forget(name)
       if was_held { Log.line("probe {name} was forgotten") }
@@ -204,13 +197,15 @@ fn obey(command: Command, origin: Origin) -> Text {
       protocol.begin_answer(refused)
     }
     :named(:show, name) => protocol.outcome_answer(board.show_run(name))
-    :named(:end, name) => protocol.outcome_answer(board.end_run(name, has_backlog: false))
+    :named(:end, name) => return :end(name)
     :bound(bound) => {
       was = board.set_bound(bound)
       Log.line("the bound is now {bound}, and was {was}")
       protocol.bound_answer(was)
     }
   }
+
+  :answer(answer)
 }
 
 // A probe that restarts its numbering is late from then on, which its engineer needs to see.

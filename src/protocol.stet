@@ -59,6 +59,8 @@ pub fn parse_report(line: [u8]) -> Report {
 // The probe that a malformed line seems to be from.
 pub fn parse_sender(line: [u8]) -> Str? { parse_name(try line.words().first()) }
 
+pub fn may_be_report(line: [u8]) -> Bool { line.words().count() >= 3 }
+
 // It takes four words to give a bucket.
 pub fn may_have_periods(line: [u8]) -> Bool {
   claim result == (line.words().remaining().size >= 4)

@@ -1,0 +1,99 @@
+// Lets a run's end wait for the reports that have been delivered, and not yet handled.
+//
+// Each such wait begins a round. A connection answers it when it next finds that it has no report
+// left, and the listener when it finds that no connection is waiting to be accepted.
+import tasks
+import ./capacity { Places }
+
+const max_wait = 2s
+
+// This interrupts the waits of the listener and the connections.
+pub const round_began = tasks.Notify.new()
+
+// This has the ends that are waiting look again.
+pub const progress = tasks.Notify.new()
+
+pub shared port Intake = Rounds {
+  begin,
+  join,
+  leave,
+  awaits,
+  answer,
+  awaits_listener,
+  answer_for_listener,
+  is_answered,
+}
+
+pub type Round = Int
+
+// An answer to a round is also one to those before it, so only each one's latest is kept.
+pub type Rounds {
+  latest: Round = 0,
+  deadline: MonotonicTime = MonotonicTime.distant_past(),
+  listener: Round = 0,
+  connections: Map<Int, Round> = Map(),
+}
+
+pub fn Rounds.new() -> Rounds { Rounds {} }
+
+fn Rounds.begin(edit self) -> Round {
+  @latest += 1
+  @deadline = Clock.monotonic() + max_wait
+  round_began.wake_all()
+  progress.wake_all()
+  @latest
+}
+
+// Each connection holds one for as long as it's read.
+pub unique type Member { pub readonly number: Int } cleanup Intake.leave(number)
+
+// It may have been waiting, with its reports, ever since the listener last found nobody.
+fn Rounds.join(edit self, number: Int) -> Member {
+  @connections[number] = @listener
+  Member { number }
+}
+
+fn Rounds.leave(edit self, number: Int) {
+  _ = @connections.swap_remove(number)
+  progress.wake_all()
+}
+
+fn Rounds.is_open_after(self, answered: Round) -> Bool {
+  answered < @latest and Clock.monotonic() < @deadline
+}
+
+fn Rounds.awaits(self, number: Int) -> Bool {
+  @connections.get(number) is some(answered) and @is_open_after(answered)
+}
+
+// The caller mustn't have waited since it found that it had no report left.
+fn Rounds.answer(edit self, number: Int) {
+  @connections[number] = @latest
+  progress.wake_all()
+}
+
+fn Rounds.awaits_listener(self) -> Round? {
+  if @is_open_after(@listener) { @latest } else { none }
+}
+
+fn Rounds.answer_for_listener(edit self, round: Round) {
+  @listener = round
+  progress.wake_all()
+}
+
+// A full monitor accepts nothing. And what follows an `end` on its own connection came after it.
+fn Rounds.is_answered(self, round: Round, is_full: Bool, sender: Int?) -> Bool {
+  (is_full or @listener >= round)
+    and @connections.all((number, answered) => answered >= round or sender == number)
+}
+
+// Waits until the reports that have been delivered by now have been handled, and returns whether
+// they have. `gives_up` is called at each step on the way.
+pub fn catch_up(sender: Int?, gives_up: nonblocking fn() -> Bool) -> Bool {
+  round = Intake.begin()
+  _ = progress.wait_until(max_wait, () => {
+    gives_up() or Intake.is_answered(round, Places.is_full(), sender)
+  })
+
+  Intake.is_answered(round, Places.is_full(), sender)
+}
