@@ -134,4 +134,7 @@ pub fn Link.answer_round_if_no_report(edit self) {
 pub fn Link.close(take self) {
   @member = none
   @outbox.send(@connection, @place.number)
+
+  // After a signal, just dropping it would reset it, and discard answers that are on their way.
+  Net.close(@connection)
 }

@@ -4,7 +4,6 @@ import io
 import net
 import serving
 import sockets
-import tasks
 import ./board { Backlog, Board, Notices, Runs }
 import ./capacity
 import ./histogram { Picoseconds }
@@ -12,6 +11,7 @@ import ./monitor { Monitor }
 import ./open_runs { OpenRuns }
 import ./printer
 import ./probes
+import ./stopping
 
 // No report, forgetting or bound reaches the monitor without its effect on the alarm being noted,
 // no change is made up, and only the printer takes the notices away.
@@ -35,6 +35,7 @@ claim never uses board.forget except [probes.handle_line]
 claim never uses board.set_bound except [probes.handle_line]
 claim never uses board.begin_run except [probes.handle_line]
 claim never uses board.end_run except [probes.end_when_caught_up, board.end_all_runs]
+claim never uses board.end_all_runs except [probes.serve]
 claim never uses probes.end_when_caught_up except [probes.respond]
 
 // Merges the period histograms that clock probes report, and raises an alarm on jitter.
@@ -54,7 +55,7 @@ Options is cli.Cli {
   silence as "--silence DURATION"
 }
 
-// This is longer than the 5 s that the last write may take.
+// This is longer than the 2 s that the runs may wait, and the 5 s that the last write may take.
 const grace = 10s
 
 // Runs until it's canceled, and returns the exit code. If it passed a failure on after a signal,
@@ -67,14 +68,10 @@ fn watch(listener: net.Conn, options: Options) -> u8 {
       Runs = OpenRuns(options.bound, options.silence),
       Notices = Backlog() {
     {
-      tasks.cancel_when(
+      // The runs end first. The printer may take seconds to stop, which mustn't count as silence.
+      stopping.keep_running(
         () => printer.run(options.interval),
-        () => {
-          probes.serve(listener, max_connections)
-
-          // The printer may take seconds to stop, which mustn't count as the probes' silence.
-          board.end_all_runs(has_backlog: false)
-        },
+        () => probes.serve(listener, max_connections),
       )
       printer.finish()
     } catch e {

@@ -9,17 +9,37 @@ import ./link { Link }
 import ./monitor { Report, Verdict }
 import ./protocol { Command }
 import ./run { Origin, Outcome }
+import ./stopping
 
 shared port Turn = Semaphore
 
-// Runs until it's canceled. While `max_connections` are open, new ones wait.
+// Runs until it's canceled, and then ends the open runs. While `max_connections` are open, new ones
+// wait.
 pub fn serve(listener: net.Conn, max_connections: Capacity) {
   // Standard output may block, so it's left to the printer.
   claim never uses Stdout
 
   with Turn = Semaphore.new(1), Places = Occupancy(max_connections), Intake = Rounds() {
-    tasks.workers(max_tasks: max_connections, () => link.accept(listener), serve_connection)
+    is_sure = stopping.keep_running(
+      () => tasks.workers(
+        max_tasks: max_connections,
+        () => link.accept(listener),
+        serve_connection,
+      ),
+      catch_up_when_canceled,
+    )
+
+    board.end_all_runs(has_backlog: not is_sure)
   }
+}
+
+// Returns whether the runs are sure to have the reports that were delivered before the cancel.
+fn catch_up_when_canceled() -> Bool {
+  _ = tasks.sleep(forever)
+  tasks.uncanceled(
+    forever,
+    () => intake.catch_up(sender: none, gives_up: () => Runs.names().is_empty()),
+  )
 }
 
 fn serve_connection(take client: Link) {
@@ -31,7 +51,7 @@ fn serve_connection(take client: Link) {
         break
       }
       :line if client.line().trim().is_empty() => continue
-      :line => respond(edit client) catch _ { return }
+      :line => respond(edit client) catch _ { break }
       :long_line => lose_report(:too_long, sender: none)
       :nothing => continue
       :ended => break

@@ -341,7 +341,6 @@ test "a run ends with every report that had been delivered, whatever it was wait
     }
   })
 
-  board.end_all_runs(has_backlog: false)
   outcome = result_of("r")
 
   // Two that each have reports behind an `end` can't tell which came first, and so wait it out.
