@@ -68,6 +68,17 @@ type Reply = answer(Text) | end(run: Text)
 
 // Fails if it's canceled before the line has had its effect.
 fn respond(edit client: Link) -> Text {
+  // A run is ended just when the line asks for that, and the answer is what became of it.
+  claim before end_when_caught_up(name) { last in_turn returned reply and reply == :end(name) }
+  claim end_when_caught_up.calls.size == if in_turn returned :end(_) { 1 } else { 0 }
+  claim every in_turn returned reply {
+    if reply is :answer(answer) { succeeds and result == answer }
+  }
+
+  claim every end_when_caught_up returned found {
+    succeeds and result == protocol.outcome_answer(found)
+  }
+
   match in_turn(() => handle_line(client.line(), client.origin())) {
     :answer(answer) => answer
     :end(name) => protocol.outcome_answer(end_when_caught_up(name, edit client))
@@ -94,7 +105,13 @@ fn end_when_caught_up(name: Str, edit client: Link) -> Outcome? {
   }
 
   claim every board.end_run returned found { succeeds and identical(result, found) }
-  claim if succeeds { board.end_run called or result is none }
+  claim if succeeds and board.end_run never called {
+    result is none
+      and (Runs.origin_of returned none
+        or any Runs.origin_of returned first {
+          any Runs.origin_of returned later { later != first }
+        })
+  }
 
   origin = try Runs.origin_of(name)
   is_sure = intake.catch_up(client.origin().connection, gives_up: () => {

@@ -352,3 +352,102 @@ test "a run ends with every report that had been delivered, whatever it was wait
     expect outcome.ends_with(" span=60 bound=10")
   }
 }
+
+fn answers_to(lines: Str, connection: net.Conn) -> List<Text> {
+  connection.add(lines)
+  read_until_quiet(connection).lines().map(line => copy line)
+}
+
+fn begin_runs(names: [Str]) {
+  for name in names { expect ask("begin {name}") == "begun" }
+  expect ask("p 1 1 1000:1") == "accepted"
+}
+
+// These take 6 s to handle.
+fn start_flood() -> net.Conn {
+  flooder = connect()
+  flooder.add(reports(6000))
+  _ = tasks.sleep(10ms)
+  flooder
+}
+
+test "a flood delays an end or a stop by 2 s, and the run has missed a backlog"
+    with Clock, Log = Slow {} {
+  var flooders = List<net.Conn>(), began = Clock.monotonic()
+  Network.set_faults(Faults { ..no_faults, buffer_bytes: 1 << 20 })
+  with_server(() => {
+    begin_runs(["r", "s", "t"])
+    flooders.push(start_flood())
+    engineer = connect()
+    engineer.add("end r\n")
+    _ = tasks.sleep(1900ms)
+    expect ask("a 9999 1 1000:1") == "accepted"
+    expect ask("show r").starts_with("RUN r pass ") and result_of("r") == ""
+    _ = tasks.sleep(110ms)
+    expect result_of("r") != "" and read_until_quiet(engineer) == "{result_of("r")}\n"
+    began = Clock.monotonic()
+  })
+
+  expect 2s <= Clock.monotonic() - began < 2010ms
+  for run in ["r", "s", "t"] {
+    expect result_of(run).starts_with("RUN {run} incomplete ")
+    expect result_of(run).ends_with(" bound=10 missed=backlog")
+  }
+}
+
+test "a second end of a run is unknown, and leaves alone the next run of that name"
+    with Clock, Log = Slow {} {
+  Network.set_faults(Faults { ..no_faults, buffer_bytes: 1 << 20 })
+  with_server(() => {
+    begin_runs(["r"])
+    _flooder = start_flood()
+    (first, second) = (connect(), connect())
+    first.add("end r\nbegin r\n")
+    _ = tasks.sleep(1.5s)
+    expect answers_to("end r\n", second) == ["unknown"]
+    expect answers_to("", first) == [result_of("r"), "begun"]
+    expect Runs.names() == ["r"]
+  })
+}
+
+test "ends that are sent at once don't wait for each other, unless both have reports behind them" {
+  behind = each("", "show x\n\nbegin x\n", "x 1 1 1060:")
+  has_left = each(false, true)
+  with_server(() => {
+    begin_runs(["r", "s"])
+    (first, second) = (connect(), connect())
+    first.add("end r\n{behind}")
+    second.add("end s\np 2 1 1060:1\n")
+    if has_left { Net.shutdown(first) }
+    _ = tasks.sleep(10ms)
+
+    // The glitch came after `end s`, but may have come before `end r`.
+    expect result_of("r").starts_with("RUN r fail ") and result_of("s").starts_with("RUN s pass ")
+  })
+}
+
+test "a full monitor ends a run without the connections that it isn't serving" {
+  with_server(max_connections: 1, () => {
+    engineer = connect()
+    expect answers_to("begin r\na 1 1 1000:1\n", engineer) == ["begun", "accepted"]
+    waiting = connect()
+    waiting.add("b 1 1 1060:1\n")
+    expect answers_to("end r\n", engineer)[0].starts_with("RUN r pass ")
+  })
+}
+
+test "ends don't put off the closing of an idle connection, or the end of a stall" {
+  room = "accepted\n".repeat(455)
+  Network.set_faults(Faults { ..no_faults, buffer_bytes: room.size })
+  with_server(() => {
+    (idle, deaf) = (connect(), connect())
+    deaf.add(reports(600))
+    for tens_of_seconds in 1..=61 {
+      _ = tasks.sleep(10s - 50ms)
+      expect ask("begin r") == "begun" and ask("end r").starts_with("RUN r ")
+      expect Board.latest["a"].sequence == 600
+      expect (Net.peek(idle) is :quiet) == (tens_of_seconds < 61)
+      if tens_of_seconds == 4 { expect read_until_quiet(deaf) == room }
+    }
+  })
+}

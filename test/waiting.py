@@ -7,7 +7,7 @@ import threading
 import time
 from concurrent.futures import ThreadPoolExecutor
 
-from harness import Monitor, fields, run_tests
+from harness import MAX_PROBES, Monitor, fields, longest_report, run_tests
 
 
 class Peer:
@@ -134,5 +134,48 @@ def test_busy_and_idle_connections_do_not_hold_up_an_end():
         assert verdict in [("pass", None), ("incomplete", "backlog")] and took < 3, (answer, took)
 
 
+def test_flood_that_reads_no_answers():
+    """Its long answers are only kept up to their quota, so it stalls again, and the runs say so."""
+    with Monitor() as monitor:
+        engineer, flooder = Peer(monitor), Peer(monitor)
+        names = ["r", "s", "x" * 100]
+        assert [engineer.ask(f"begin {name}") for name in names] == ["begun"] * 3
+        assert engineer.ask(f"{names[2]} 1 1 1000:5") == "accepted"
+        flooder.socket.settimeout(2)
+        with ThreadPoolExecutor(1) as pool:
+            pool.submit(flooder.send, *[f"show {names[2]}"] * 300_000)
+            time.sleep(0.5)
+            answer, took = timed(engineer.ask, "end r")
+        assert answer.endswith(" bound=10 missed=backlog") and took < 3, (answer, took)
+        with open(f"/proc/{monitor.process.pid}/status") as status:
+            [peak] = [int(line.split()[1]) for line in status if line.startswith("VmHWM")]
+        assert peak < 60_000, f"it took {peak} kB"
+
+        output, took = timed(monitor.stop, 1)
+        assert sum(line.endswith(" missed=backlog") for line in output) == 3 and took < 5, output
+
+
+def test_largest_input():
+    """Every probe has sent the longest line, with no answer yet, when the run is ended."""
+    reports = [longest_report(n, 1, 1_000_000 + n * 30_000) for n in range(MAX_PROBES)]
+    for by_signal in [False, True]:
+        with Monitor("--every", "1h", bound=10**9) as monitor:
+            engineer, probes = Peer(monitor), [Peer(monitor) for _ in reports]
+            engineer.ask("begin r")
+            for probe, (line, _) in zip(probes, reports):
+                probe.send(line)
+            if by_signal:
+                monitor.process.terminate()
+            else:
+                engineer.ask("end r")
+                assert [probe.read() for probe in probes] == ["accepted"] * MAX_PROBES
+                monitor.process.terminate()
+            [result] = [line for line in monitor.process.stdout if " RUN " in line]
+            is_whole = " pass reports=256 " in result
+            assert is_whole or " incomplete " in result and " missed=backlog" in result, result
+            assert monitor.process.wait(60) == (0 if is_whole else 1), monitor.process.returncode
+
+
 run_tests(test_glitch_behind_a_burst, test_glitch_on_a_connection_that_is_not_yet_accepted,
-          test_busy_and_idle_connections_do_not_hold_up_an_end, test_glitch_behind_a_stall)
+          test_busy_and_idle_connections_do_not_hold_up_an_end, test_flood_that_reads_no_answers,
+          test_largest_input, test_glitch_behind_a_stall)
