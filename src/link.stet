@@ -117,14 +117,18 @@ pub fn Link.add_answer(edit self, answer: Str) { @outbox.add(answer) }
 // This is for a connection that's waiting at an `end`, and so can't handle what follows it. Unless
 // that has a report, other ends needn't wait for it.
 pub fn Link.answer_round_if_no_report(edit self) {
+  claim before Net.read_some(_, held, more) { held.size + more <= max_lookahead_bytes }
+
   if not Intake.awaits(@place.number) { return }
+  @input.remove_range(0, @taken)
+  @taken = 0
   loop {
-    room = max_lookahead_bytes - (@input.size - @taken)
+    room = max_lookahead_bytes - @input.size
     if room <= 0 { return }
     if Net.read_some(@connection, edit @input, room) is :ok(0) | :closed | :broken { break }
   }
 
-  (whole_lines, unfinished) = @input[@taken..].cut_last('\n')
+  (whole_lines, unfinished) = @input.cut_last('\n')
   if unfinished is none or not whole_lines.split('\n').any(line => protocol.may_be_report(line)) {
     Intake.answer(@place.number)
   }
