@@ -33,6 +33,7 @@ pub fn Outbox.add(edit self, answer: Str) {
 // run's end awaits this connection, they're kept for later, so that its reports can be read.
 pub fn Outbox.send(edit self, connection: net.Conn, number: Int) {
   claim old @is_listening or Net.write_some never called
+  claim before Net.write_some { Net.write_some never returned :closed }
   claim if Net.write_some returned :closed { not @is_listening }
 
   while not @unsent.is_empty() {

@@ -7,6 +7,7 @@ import ./capacity { Capacity, Occupancy, Places }
 import ./intake { Intake, Rounds }
 import ./link { Link }
 import ./monitor { Report, Verdict }
+import ./outbox { Outbox }
 import ./protocol { Command }
 import ./run { Origin, Outcome }
 import ./stopping
@@ -18,6 +19,7 @@ shared port Turn = Semaphore
 pub fn serve(listener: net.Conn, max_connections: Capacity) {
   // Standard output may block, so it's left to the printer.
   claim never uses Stdout
+  claim never uses Net.write except [Outbox.send]
 
   with Turn = Semaphore.new(1), Places = Occupancy(max_connections), Intake = Rounds() {
     is_sure = stopping.keep_running(
