@@ -1,7 +1,9 @@
 # Notes
 
 ## Open questions about the spec
-None.
+- **Should the wait at a run's end count toward a gap, or a probe's silence?** It does here, since the run is
+  still open and `show` may already have said `gap`. So with a `--silence` under 2 s, a long wait can leave
+  a run incomplete for probes that stopped at the `end`.
 
 ## Rules that must always hold
 1. Each merged bucket holds the sum of that bucket over the latest accepted report of every probe
@@ -17,8 +19,8 @@ None.
 4. Rebinning loses no count, and moves each to the bucket that contains its original lower edge.
 5. A percentile is always the lower edge of a populated bucket.
 6. A probe that stalls, floods, disconnects or sends nonsense doesn't hold up the others. However
-   many are busy, they don't hold up the output or a signal. Connections and changes of width aren't
-   rationed, so this has two limits:
+   many are busy, they don't hold up the output, or a signal beyond the 2 s that open runs may wait.
+   Connections and changes of width aren't rationed, so this has two limits:
    - If a probe leaks all the connections that the monitor can serve, new ones wait until one closes.
    - Connections take turns between lines, so a probe waits for one line from each busy one. A change
      of the common width takes about a second at the quotas, so 40 connections that each change it
@@ -37,6 +39,8 @@ None.
     dropped from the output.
 13. Changing the bound never changes the merged histogram, which probes are held, or a report's answer.
 14. Nothing undoes what a run has missed, not even a forgetting.
+15. A run never passes while a report, delivered before its `end` or the signal, waits on a connection
+    that's being served.
 
 ## Other rules
 - The common width is the widest, since a bucket can't be split. It narrows again when that probe
@@ -57,7 +61,13 @@ None.
 - Both are timed by when the monitor handles each line, on a clock that setting the date doesn't move.
 - A probe that's forgotten and reports again is new to the open runs, so it's silent until they count
   another of its periods.
-- A signal ends the runs as soon as the probes are no longer served, even if the output is stalled.
+- A signal ends the runs even if the output is stalled, and so does lost output. Both wait as `end` does,
+  once for all the runs. A second Ctrl-C meanwhile kills the monitor, with no results.
+- An `end` holds up the later lines on its own connection, so several in a row can each wait 2 s. If two
+  connections have each sent a report behind an `end` at the same moment, the monitor can't tell which came
+  first, and a run that ends then can miss a `backlog`.
+- If a run is ended while another `end` of it is waiting, that one is answered `unknown`, even if the name
+  has been used again. An `end` that's still waiting when the monitor stops gets no answer.
 - With no periods at all, the alarm is clear, and the summary has no percentiles, min, max or span.
 - The alarm doesn't latch. It clears as soon as the span is back within the bound.
 - Numbers are whole and from 0 to 2^63 - 1, and a width is at least 1. A report is refused if its
@@ -73,7 +83,8 @@ None.
 - A probe has to read its answers before it closes. If some are unread, TCP resets the connection and
   discards the reports that haven't arrived, and the log says only that a connection was dropped.
 - A probe that stops reading its answers stalls for 30 seconds once they fill the connection. After
-  that its reports are taken without answers.
+  that its reports are taken without answers. While a run's end waits, its reports are read anyway, and up
+  to 8 MiB of answers are kept for it. Past that it stalls again, and the run misses a `backlog`.
 - Late reports, refused lines, forgotten probes and each new bound, even an equal one, are logged on
   standard error. An unknown probe or run isn't, and nor is a run that begins or is shown. Log
   lines that nobody reads may be dropped, even a result's.

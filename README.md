@@ -37,11 +37,11 @@ every probe's width well below the bound.
 edge. With a bound of 10, `a 1 4 1000:5 1008:5` raises it, and `b 1 5 1000:5` then clears it, though a's
 periods may be 11 apart. To avoid that, use widths that all divide the widest. Runs aren't affected.
 
-Ctrl-C, SIGTERM or SIGHUP ends the open runs, oldest first, and prints a last summary. The monitor
-exits with 2 if it can't start, and with 3 if its output is lost. Otherwise it exits with 1 if any run
-ended without passing, and else with 0, whatever the alarm's state. It saves nothing. Anyone who can
-reach the port can report as any probe, forget it, end a run or change the bound, so listen only on a
-network that you trust.
+Ctrl-C, SIGTERM or SIGHUP ends the open runs, oldest first, which can take 2 s. Then it prints a last
+summary. The monitor exits with 2 if it can't start, and with 3 if its output is lost. Otherwise it exits
+with 1 if any run ended without passing, and else with 0, whatever the alarm's state. It saves nothing.
+Anyone who can reach the port can report as any probe, forget it, end a run or change the bound, so
+listen only on a network that you trust.
 
 To keep the output, use `| tee -i FILE`, since Ctrl-C ends a plain `tee` before the last results reach it.
 Each result is also in the log, on standard error, as the same line without its time.
@@ -63,11 +63,16 @@ width among the probes' latest reports that have periods, or to 1 if none has.
 | `late N` | The probe's report N is newer, so this one is ignored. |
 | `refused REASON` | The line is malformed or over a quota, or a different report has its number. |
 
+**Resend only a probe's latest report.** An older one is late, and can fail a run even if it was first
+accepted before that run began. A report that's resent after its probe was forgotten is accepted again,
+so it counts twice in a run.
+
 A probe should read its answers before it closes, or its last reports may be lost. A connection with no
 whole line for 10 minutes is closed, unless a run that it began is still open.
 
 The quotas are 256 probes, and 256 KiB for a line with its newline. With both full and no bucket
-shared, the monitor takes about 700 MB. Each open connection can hold another 256 KiB.
+shared, the monitor takes about 700 MB. Each open connection can hold another 256 KiB, and up to 8 MiB of
+unread answers if a run ended while it was stalled.
 
 The monitor serves half as many connections as its hard limit on open files, or fewer if it's short
 of memory or free files. Any more wait until one closes. When it becomes full, the log says so and
@@ -109,6 +114,7 @@ anything, a probe is silent or no period was counted, and else `pass`. It doesn'
   well formed but refused, takes part in these and in `span`, since it may hold the only glitch. A
   duplicate or a malformed line doesn't. With no populated bucket, all five are left out.
 - `missed=` follows `bound=` if the run has missed anything, which nothing undoes:
+  - `backlog`: when it ended, the monitor couldn't be sure within 2 s that no report was still waiting.
   - `gap`: it went longer than `--silence` without counting any period, whichever probes were held. That
     includes the time after `begin`, and the time up to `show` or `end`.
   - `malformed`: a line was malformed and had four or more words, or was over 256 KiB with its newline.
@@ -123,6 +129,22 @@ anything, a probe is silent or no period was counted, and else `pass`. It doesn'
 
 So forget a probe that you've unplugged, or no run will pass. That wipes what runs know about its
 silence, but not a gap, and its reports stay in their figures.
+
+### Reports that are waiting when a run ends
+At `end` or a signal, a run stays open until the monitor has handled every whole report that had been
+delivered, even on a connection that's stalled on its answers. That usually takes a millisecond. Others
+are answered meanwhile, so a report that comes just afterward may count too. `show` doesn't wait.
+
+After 2 s, and the line that's then being handled, the run ends with `missed=backlog`. That happens if
+there's too much to handle, or if lines or new connections keep coming without a pause.
+
+**A run can still pass without a report that was:**
+- still in the probe or on the network, or without its newline
+- cut off by a disconnect, or discarded because its probe closed with answers unread
+- on a connection that was waiting for a place in a full monitor, or was dropped for lack of memory
+- sent after the `end`, on the same connection
+
+To be sure of a report, wait for its answer before you end the run.
 
 ## Changing the bound
 To move to another grade or correct `--bound` without a restart, send just these two words, on any
@@ -179,8 +201,9 @@ For a run, and the reports that the monitor handles while it's open:
 - Otherwise it fails only if its span exceeds the present bound. So it doesn't fail if all its buckets
   fit within each bound that it has had.
 - Its result says `fail` exactly when the span in it exceeds the bound in it.
-- If it doesn't fail, it passes exactly when it has counted a period and found no probe silent. Finding
-  the silent probes is only tested.
+- If it doesn't fail, it passes exactly when it has counted a period, missed nothing and found no probe
+  silent. Finding the silent probes, timing a gap and finding a backlog are only tested.
+- Only a counted period ends a gap. Nothing undoes a gap or a malformed line that it has missed.
 - `reports` and `periods` are the exact totals of the accepted reports, and `mean` is their exact mean,
   rounded as above. The sums behind `rms` are exact too, but the last step, with its square root, is
   only tested.
@@ -188,7 +211,8 @@ For a run, and the reports that the monitor handles while it's open:
   report to reach it.
 - Each new bound applies to the alarm, to every open run and to those that begin later.
 - `begin` is refused exactly when the name is open or the runs are at their quota. `show` and `end`
-  give the named run's result. `end` removes just that run, and queues its result for printing once.
+  give the named run's result. `end` removes just that run, queues its result for printing once, and
+  makes one log line.
 - `begin`, `show` and `end` never change the merged histogram or the alarm.
 - The monitor never chooses exit code 0 once a run has ended without passing. That a signal ends the
   open runs first is only tested.
@@ -199,10 +223,12 @@ For each line that the monitor handles:
   is, on that name or number.
 - If it's taken for a report, that report has just the name, number, width and buckets that the line
   gave, and is judged once.
+- If it's malformed and has four or more words, every open run has missed it. No run misses a shorter one.
+- If it's an `end`, its run has missed a backlog unless the wait for delivered reports said that it was sure.
 - Its answer comes from what really became of it.
 - A probe's or a run's name is printable ASCII with no space or `=`, so it can't forge a line or a field.
-- A line that's late, malformed or refused makes one log line, and so does one that forgets a probe or
-  sets the bound. No other report or command makes any.
+- A line that's late, malformed or refused makes one log line, and so does one that forgets a probe, sets
+  the bound or ends a run. No other report or command makes any.
 - Nothing but such a line can submit a report, forget a probe or set the bound.
 - Parsing a line, merging a report, forgetting a probe, setting the bound, keeping a run, and working
   out a summary or a result can't overflow or panic.
@@ -212,15 +238,13 @@ For the output:
   It has that cause, its time, and the figures that it left.
 - ALARM and RUN lines wait in order, and only the printer takes them. One is dropped only when the queue
   is full, and then it's the oldest and is counted.
-- The code that serves the probes never writes to standard output. Once a write to a probe has failed,
-  nothing more is written to it.
+- The code that serves the probes never writes to standard output. Once a probe's connection has refused
+  a write, or its answers have been given up, nothing more is written to it.
 
 ### Where the proofs stop
 - They begin when the monitor handles a whole line. Reading lines from a connection, handling each of
-  them once, and refusing and logging an overlong one are only tested.
-- **A report that's still waiting on its connection when a run ends isn't in that run,** so the run can
-  pass without its glitch. The wait can be 30 s for a probe that doesn't read its answers. End a run, or
-  send a signal, only after the probes' reports have been answered.
+  them once, and all that's done about an overlong one are only tested.
+- **That a run's end waits for the reports that have been delivered is only tested.**
 - They end with the values that are put into words. Nothing is proved about the printer, the wording of
   an answer or a log line, or its delivery.
 - That `--bound` and `--silence` are the values in use, and that the chosen exit code is the one
@@ -234,10 +258,14 @@ For the output:
 - That every well-formed line is parsed, and which reason a malformed one gets.
 - That the printed lines show the monitor's state, by comparing the ALARM lines and the last summary
   with a model's on generated reports, forgettings and bounds.
-- Which probes are silent, and the wording of a result, by comparing runs with a model's on generated
+- Which probes are silent, which runs have a gap, and the wording of a result, by comparing runs with a model's on generated
   reports, commands and pauses. `mean` and `rms` are also compared with Python's, for numbers of any size.
 - That an ALARM or RUN line has the time when it happened, however late it's printed, and what the
-  log says.
+  log says. A result is logged whole, with names of any length, even if the output is lost.
+- That `end` and a signal count every delivered report, or else say `backlog` after 2 s, and that no probe
+  loses an answer to an `end`. This is tried on generated connections that are stalled, new, half closed or
+  ending runs themselves, and on real sockets.
+- Which idle connections are closed, on generated commands and pauses.
 - Probes that report and are forgotten at the same time. A simulation reorders them, and checks the
   sums and the alarm at every step. Others begin and end runs among them, or change the bound.
 - That others are answered while a probe floods the monitor, stalls or never reads its answers, on a
@@ -250,7 +278,8 @@ For the output:
 - Reconnects, cut-off and overlong lines, signals, output that nobody reads, and the largest input.
 
 That a run's memory doesn't grow with its length was measured by hand. It keeps four totals, which gain
-a digit for each tenfold, two extremes, its highest edge, two bounds, and one time for each held probe.
+a digit for each tenfold, two extremes, its highest edge, two bounds, what it has missed, and one time for
+each held probe.
 
 ## What's checked at run time
 The options are checked as they're read. In the printer and the rest of the code around the proved
