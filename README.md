@@ -223,7 +223,7 @@ For each line that the monitor handles:
   is, on that name or number.
 - If it's taken for a report, that report has just the name, number, width and buckets that the line
   gave, and is judged once.
-- If it's malformed and has four or more words, every open run has missed it. No run misses a shorter one.
+- If it's malformed and has four or more words, every open run has missed it. None hears of a shorter one.
 - If it's an `end`, its run has missed a backlog unless the wait for delivered reports said that it was sure.
 - Its answer comes from what really became of it.
 - A probe's or a run's name is printable ASCII with no space or `=`, so it can't forge a line or a field.
@@ -258,8 +258,9 @@ For the output:
 - That every well-formed line is parsed, and which reason a malformed one gets.
 - That the printed lines show the monitor's state, by comparing the ALARM lines and the last summary
   with a model's on generated reports, forgettings and bounds.
-- Which probes are silent, which runs have a gap, and the wording of a result, by comparing runs with a model's on generated
-  reports, commands and pauses. `mean` and `rms` are also compared with Python's, for numbers of any size.
+- Which probes are silent, which runs have a gap, and the wording of a result, by comparing runs with a
+  model's on generated reports, commands and pauses. `mean` and `rms` are also compared with Python's, for
+  numbers of any size.
 - That an ALARM or RUN line has the time when it happened, however late it's printed, and what the
   log says. A result is logged whole, with names of any length, even if the output is lost.
 - That `end` and a signal count every delivered report, or else say `backlog` after 2 s, and that no probe

@@ -1,4 +1,5 @@
-// Rule 6 of NOTES.md, on a simulated network: a probe that misbehaves doesn't hold up the others.
+// Connections on a simulated network. A probe that misbehaves doesn't hold up the others (rule 6 of
+// NOTES.md), and no run passes on a report that's lost or waiting (rules 2 and 15).
 import fake_net { FakeNet, Faults, Network, new_fake_network, no_faults }
 import sim
 import system { FakeLog }
