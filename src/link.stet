@@ -61,6 +61,7 @@ pub fn Link.receive(edit self) -> Received {
   var patience = max_silence
   loop {
     return tasks.limit_waits(patience, () => @read_line()) catch e {
+      if e.cause is :long_line(..) { return :long_line }
       if tasks.is_canceled() { return :ended }
 
       // An engineer may wait out a long run on the connection that began it. Another can end that

@@ -223,6 +223,17 @@ test "no run passes after a line that could have held a glitch, however it was s
   })
 }
 
+test "an overlong line is refused and missed, even if a disconnect cuts it off" {
+  with_server(() => {
+    expect ask("begin r") == "begun"
+    probe = connect()
+    probe.add("x".repeat(300_000))
+    Net.shutdown(probe)
+    expect read_until_quiet(probe) == "refused the line is too long\n"
+    expect ask("end r").ends_with(" missed=malformed")
+  })
+}
+
 // Simulated work takes no time. This keeps the core for 1 ms whenever a report is given its time,
 // or a line is logged.
 data Slow {}
