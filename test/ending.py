@@ -1,0 +1,41 @@
+#!/usr/bin/env python3
+"""Commands that come after an `end` leave its run alone, on real sockets."""
+import subprocess
+import time
+
+from harness import Monitor, run_tests
+
+STEADY = "reports=1 periods=5 mean=1000.000 rms=0.000 min_from=a:1 max_from=a:1 min=1000 max=1000"
+
+
+def fire(monitor, *lines):
+    """Sends each on a connection of its own, as a test script would, and reads no answer."""
+    script = "\n".join(f"echo '{line}' > /dev/tcp/127.0.0.1/{monitor.port}" for line in lines)
+    subprocess.run(["bash", "-ec", script], check=True)
+    time.sleep(0.1)
+
+
+def stop(monitor, exit_code):
+    """Returns what was printed, without the times. Each result has to be logged too."""
+    printed = [line.split(" ", 1)[1] for line in monitor.stop(exit_code)]
+    assert results(monitor.log.splitlines()) == results(printed), (monitor.log, printed)
+    return printed
+
+
+def results(lines):
+    return [line for line in lines if line.startswith("RUN ")]
+
+
+def test_clearing_up_after_a_dead_probe():
+    for fired, expected, exit_code in [
+        (["end r", "forget b"], f"RUN r incomplete {STEADY} span=0 bound=10 silent=b", 1),
+        (["forget b", "end r"], f"RUN r pass {STEADY} span=0 bound=10", 0),
+    ]:
+        with Monitor() as monitor:
+            monitor.send(["b 1 1 1000:5", "begin r", "a 1 1 1000:5"])
+            fire(monitor, *fired)
+            printed = stop(monitor, exit_code)
+        assert results(printed) == [expected] and printed[-1].startswith("probes=1 "), printed
+
+
+run_tests(test_clearing_up_after_a_dead_probe)
