@@ -30,8 +30,12 @@ fn ask(line: Str) -> Text {
   tasks.limit_waits(50ms, () => {
     connection = connect()
     connection.add("{line}\n")
-    copy (connection.next() else []).utf8_lossy().trim()
+    next_answer(connection)
   })
+}
+
+fn next_answer(connection: net.Conn) -> Text {
+  copy (connection.next() else []).utf8_lossy().trim()
 }
 
 fn read_until_quiet(connection: net.Conn) -> Text {
@@ -378,7 +382,7 @@ fn begin_runs(names: [Str]) {
 // These take 6 s to handle.
 fn start_flood() -> net.Conn {
   flooder = connect()
-  flooder.add(reports(6000))
+  flooder.add(List.filled_by(6000, n => "a {n + 1} 1 1000:5\n").join(""))
   _ = tasks.sleep(10ms)
   flooder
 }
@@ -461,5 +465,23 @@ test "ends don't put off the closing of an idle connection, or the end of a stal
       expect (Net.peek(idle) is :quiet) == (tens_of_seconds < 61)
       if tens_of_seconds == 4 { expect read_until_quiet(deaf) == room }
     }
+  })
+}
+
+test "a run that's ending counts toward the sixteen until it has its result"
+    with Clock, Log = Slow {} {
+  Network.set_faults(Faults { ..no_faults, buffer_bytes: 1 << 20 })
+  with_server(() => {
+    for n in 1..=16 { expect ask("begin r{n}") == "begun" }
+    _flooder = start_flood()
+    engineer = connect()
+    engineer.add("end r1\n")
+    _ = tasks.sleep(1s)
+    for name in ["r1", "x"] {
+      expect ask("begin {name}") == "refused there are too many open runs"
+    }
+
+    expect next_answer(engineer).starts_with("RUN r1 ")
+    expect ask("begin r1") == "begun"
   })
 }

@@ -38,4 +38,18 @@ def test_clearing_up_after_a_dead_probe():
         assert results(printed) == [expected] and printed[-1].startswith("probes=1 "), printed
 
 
-run_tests(test_clearing_up_after_a_dead_probe)
+def test_next_run_with_the_same_name():
+    with Monitor() as monitor:
+        monitor.send(["begin r", "a 1 1 1000:5"])
+        fire(monitor, "end r", "begin r")
+        monitor.send(["a 2 1 1000:5 1060:1", "end r"])
+        printed = stop(monitor, exit_code=1)
+    assert "refused" not in monitor.log, monitor.log
+    assert results(printed) == [
+        f"RUN r pass {STEADY} span=0 bound=10",
+        "RUN r fail reports=1 periods=6 mean=1010.000 rms=22.361 min_from=a:2 max_from=a:2 "
+        "min=1000 max=1060 span=60 bound=10",
+    ], printed
+
+
+run_tests(test_clearing_up_after_a_dead_probe, test_next_run_with_the_same_name)
