@@ -485,3 +485,50 @@ test "a run that's ending counts toward the sixteen until it has its result"
     expect ask("begin r1") == "begun"
   })
 }
+
+// Ends r during a flood, and moves on to the next grade a second later. Returns the connections of
+// the `end` and of the flood.
+fn move_on_while_ending() -> (net.Conn, net.Conn) {
+  expect ask("begin r") == "begun"
+  flooder = start_flood()
+  engineer = connect()
+  engineer.add("end r\n")
+  _ = tasks.sleep(1s)
+  expect ask("show r") == "unknown"
+  expect ask("end r") == "unknown"
+  expect ask("bound 100") == "was 10"
+  expect ask("begin r") == "begun"
+  expect ask("b 1 1 1060:1") == "accepted"
+  (engineer, flooder)
+}
+
+test "a run that's ending keeps its bound and gives up its name, but still takes reports"
+    with Clock = Slow {} {
+  Network.set_faults(Faults { ..no_faults, buffer_bytes: 1 << 20 })
+  with_server(() => {
+    (engineer, _flooder) = move_on_while_ending()
+    ended = next_answer(engineer)
+    expect ended.starts_with("RUN r fail ")
+    expect ended.ends_with(" max_from=b:1 min=1000 max=1060 span=60 bound=10 missed=backlog")
+    next = ask("show r")
+    expect next.starts_with("RUN r pass ")
+    expect next.ends_with(" max_from=b:1 min=1000 max=1060 span=60 bound=100")
+  })
+}
+
+fn logged_results() -> List<Text> { Log.lines.filter(line => line.starts_with("RUN ")) }
+
+test "a stop gives one result for a run that's ending, and one for the next of its name"
+    with Clock = Slow {} {
+  var connections = List<(net.Conn, net.Conn)>()
+  Network.set_faults(Faults { ..no_faults, buffer_bytes: 1 << 20 })
+  with_server(() => connections.push(move_on_while_ending()))
+
+  logged = logged_results()
+  expect logged.size == 2 and logged.join("\n") == result_of("r")
+  expect logged[0].starts_with("RUN r fail ")
+  expect logged[0].ends_with(" span=60 bound=10 missed=backlog")
+  expect logged[1].starts_with("RUN r incomplete ")
+  expect logged[1].ends_with(" span=60 bound=100 missed=backlog")
+  expect not Runs.have_all_passed()
+}

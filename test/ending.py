@@ -52,4 +52,32 @@ def test_next_run_with_the_same_name():
     ], printed
 
 
-run_tests(test_clearing_up_after_a_dead_probe, test_next_run_with_the_same_name)
+def test_looser_bound_for_the_next_grade():
+    with Monitor() as monitor:
+        monitor.send(["begin r", "begin s", "a 1 4 1000:5 1008:5"])
+        fire(monitor, "end r", "bound 20")
+        monitor.send(["end s"])
+        printed = stop(monitor, exit_code=1)
+    figures = ("reports=1 periods=10 mean=1005.500 rms=4.000 min_from=a:1 max_from=a:1 "
+               "min=1000 max=1011 span=11")
+    expected = [f"RUN r fail {figures} bound=10", f"RUN s pass {figures} bound=20"]
+    assert results(printed) == expected, printed
+
+
+def test_tighter_bound_for_the_next_grade():
+    figures = ("reports=1 periods=10 mean=1004.000 rms=4.000 min_from=a:1 max_from=a:1 "
+               "min=1000 max=1008 span=8")
+    alarm = "ALARM raised was=10 min=1000 max=1008 span=8 bound=5"
+    for fired, expected, exit_code in [
+        (["end r", "bound 5"], f"RUN r pass {figures} bound=10", 0),
+        (["bound 5", "end r"], f"RUN r fail {figures} bound=5", 1),
+    ]:
+        with Monitor("--every", "1h") as monitor:
+            monitor.send(["begin r", "a 1 1 1000:5 1008:5"])
+            fire(monitor, *fired)
+            printed = stop(monitor, exit_code)
+        assert sorted(printed[:-1]) == [alarm, expected], printed
+
+
+run_tests(test_clearing_up_after_a_dead_probe, test_next_run_with_the_same_name,
+          test_looser_bound_for_the_next_grade, test_tighter_bound_for_the_next_grade)
