@@ -7,6 +7,7 @@ pub type Happening =
   | forgetting(probe: Text)
   | new_bound(Int)
   | lost_report
+  | end
 
 // Times are in seconds.
 pub data RunModel {
@@ -16,6 +17,15 @@ pub data RunModel {
   began: Int,
   held_at_first: List<Text>,
   history: List<(Int, Happening)> = [],
+}
+
+// Whether its `end` has been handled.
+pub fn RunModel.is_ending(self) -> Bool { @history.any(((_, happening)) => happening is :end) }
+
+// After its `end`, only reports and malformed lines reach it.
+pub fn RunModel.note(edit self, at: Int, happening: Happening) {
+  if @is_ending() and happening is :forgetting(_) | :new_bound(_) { return }
+  @history.push((at, happening))
 }
 
 data Bucket { source: Text, edge: Int, top: Int, count: Int, is_counted: Bool }
@@ -57,7 +67,7 @@ fn RunModel.is_silent(self, probe: Str, now: Int) -> Bool {
         if report.histogram.total > 0 { times.push(at) }
       }
       :forgetting(forgotten) => if forgotten == probe { times.clear() }
-      :new_bound(_) | :lost_report => {}
+      :new_bound(_) | :lost_report | :end => {}
     }
   }
 
@@ -109,13 +119,14 @@ fn mean_and_rms(counted: [Bucket]) -> Text {
   " mean={mean} rms={rms}"
 }
 
-pub fn RunModel.line(self, held: [Text], now: Int, has_backlog: Bool = false) -> Text {
+// `probes` has every name that may have been held. One that isn't held is never silent.
+pub fn RunModel.line(self, probes: [Text], now: Int, has_backlog: Bool = false) -> Text {
   buckets = buckets_in(@history)
   (bound, broken) = @bounds()
   var shown_bound = bound
   counted = buckets.filter(bucket => bucket.is_counted)
   reports = @history.count(((_, happening)) => happening is :arrival(_, :accepted))
-  silent = held.filter(probe => @is_silent(probe, now)).sorted()
+  silent = probes.filter(probe => @is_silent(probe, now)).sorted()
   missed = @missed(now, has_backlog)
   is_complete = not counted.is_empty() and silent.is_empty() and missed.is_empty()
   var grade = if is_complete { "pass" } else { "incomplete" }
