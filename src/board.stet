@@ -2,7 +2,7 @@
 import tasks
 import ./histogram { Count, Picoseconds }
 import ./monitor { Alarm, Monitor, Report, Verdict }
-import ./open_runs { OpenRuns, Refusal }
+import ./open_runs { Ender, OpenRuns, Refusal }
 import ./protocol
 import ./run { Origin, Outcome }
 
@@ -24,9 +24,11 @@ pub shared port Runs = OpenRuns {
   set_bound,
   show,
   end,
-  origin_of,
+  finish,
+  is_empty,
   has_one_from,
   names,
+  enders,
   have_all_passed,
 }
 
@@ -219,17 +221,28 @@ pub fn show_run(name: Str) -> Outcome? uses Runs, Clock {
   Runs.show(name, Clock.monotonic())
 }
 
-// Returns none if no such run is open. Ending a run and noting its result are one step.
-pub fn end_run(name: Str, has_backlog: Bool) -> Outcome? uses Runs, Notices, Clock, Log {
+// Returns whether the run was open. If so, it's ending until `finish_run` gives its result.
+pub fn end_run(name: Str, ender: Ender) -> Bool uses Runs {
   claim Runs.end.calls.size == 1
-  claim last Runs.end(given, _, _) returned found and given == name and identical(found, result)
-  claim before Runs.end(_, given, _) { given == has_backlog }
+  claim last Runs.end(given, by) returned was_open
+    and given == name
+    and by == ender
+    and was_open == result
+
+  Runs.end(name, ender)
+}
+
+// Returns none if this ender has no run that's ending. Taking a result and noting it are one step.
+pub fn finish_run(ender: Ender, has_backlog: Bool) -> Outcome? uses Runs, Notices, Clock, Log {
+  claim Runs.finish.calls.size == 1
+  claim last Runs.finish(given, _, _) returned found and given == ender and identical(found, result)
+  claim before Runs.finish(_, given, _) { given == has_backlog }
 
   // The result that's noted is the one that's returned, with the time of this call.
   claim Notices.push.calls.size == if result is none { 0 } else { 1 }
   claim before Notices.push(notice) { last Clock.now returned now and notice.at == now }
   claim before Notices.push(notice) {
-    last Runs.end returned found
+    last Runs.finish returned found
       and notice.event is :run_ended(noted)
       and identical(found, some(noted))
   }
@@ -237,12 +250,12 @@ pub fn end_run(name: Str, has_backlog: Bool) -> Outcome? uses Runs, Notices, Clo
   // The output may be lost, so each result is logged too.
   claim Log.line.calls.size == if result is none { 0 } else { 1 }
   claim before protocol.outcome_log_line(logged) {
-    last Runs.end returned found and identical(found, some(logged))
+    last Runs.finish returned found and identical(found, some(logged))
   }
 
   at = Clock.now()
   atomic Runs {
-    ended = Runs.end(name, has_backlog, Clock.monotonic())
+    ended = Runs.finish(ender, has_backlog, Clock.monotonic())
     if ended is some(outcome) {
       Notices.push(Notice { at, event: :run_ended(outcome) })
       Log.line(protocol.outcome_log_line(outcome))
@@ -253,7 +266,8 @@ pub fn end_run(name: Str, has_backlog: Bool) -> Outcome? uses Runs, Notices, Clo
 }
 
 pub fn end_all_runs(has_backlog: Bool) uses Runs, Notices, Clock, Log {
-  for name in Runs.names() { _ = end_run(name, has_backlog) }
+  for name in Runs.names() { _ = end_run(name, ender: none) }
+  for ender in Runs.enders() { _ = finish_run(ender, has_backlog) }
 }
 
 fn note_change(at: Moment, take cause: Cause) {

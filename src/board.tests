@@ -1,7 +1,7 @@
 import clock { FakeClock }
 import sim
 import system { FakeLog }
-import ./helpers { Draft, Few, any_origin, expected_counts, expects_alarm, report_of }
+import ./helpers { Draft, Few, any_origin, end_at_once, expected_counts, expects_alarm, report_of }
 import ./protocol { describe_outcome, outcome_answer }
 import ./run_model { RunModel }
 
@@ -129,8 +129,7 @@ test "each report is in just the runs that are open, while engineers and probes 
         }),
         () => tasks.map_index(3, _ => {
           _ = tasks.sleep(1ms * Sim.below(20))
-          expect end_run("part", has_backlog: false) is not none
-            and begin_run("part", any_origin) is none
+          expect end_at_once("part") is not none and begin_run("part", any_origin) is none
         }),
       ),
     ),
@@ -161,9 +160,17 @@ type Action =
   | near_bound(Few)  // This is near the span of the steady reports.
   | begin(RunName)
   | end(RunName, has_backlog: Bool)
+  | slow_end(RunName)  // This leaves it ending.
+  | finish(Few, has_backlog: Bool)
   | wait(seconds: Few)
 
 type Actions = List<Action> where it.size <= 40
+
+const all_probes: List<Text> = ["p1", "p2", "p3", "p4", "p5"]
+
+fn find_open(models: [RunModel], run: RunName) -> Size? {
+  models.find_where(model => model.name == run.name and not model.is_ending())
+}
 
 test "runs match a model, and leave the monitor as it would be without them" (
   span: u8,
@@ -171,7 +178,8 @@ test "runs match a model, and leave the monitor as it would be without them" (
 ) with Board = Monitor(span), Runs = OpenRuns(span, silence: 4s) {
   sim.set_max_delay(0s)
   var plain = Monitor(span), models = List<RunModel>(), results = List<Text>(), now = 0
-  for action in [Action.begin(:first)] + actions {
+  var enders = List<Int>()  // These are of the runs that are ending, which come first in `models`.
+  for step, action in [Action.begin(:first)] + actions {
     match action {
       :report(draft) => submit_to_all(draft.report(), edit plain, edit models, now)
       :steady(n) => {
@@ -180,18 +188,20 @@ test "runs match a model, and leave the monitor as it would be without them" (
       }
       :lose_report => {
         Runs.lose_report()
-        for edit model in models { model.history.push((now, :lost_report)) }
+        for edit model in models { model.note(now, :lost_report) }
       }
       :forget(n) => {
         expect forget("p{n}") == plain.forget("p{n}")
-        for edit model in models { model.history.push((now, :forgetting("p{n}"))) }
+        for edit model in models { model.note(now, :forgetting("p{n}")) }
       }
       :bound(next) => set_bound_of_all(next, edit plain, edit models, now)
       :near_bound(next) => set_bound_of_all(next - 1, edit plain, edit models, now)
       :begin(run) => {
-        is_open = models.any(model => model.name == run.name)
-        expect begin_run(run.name, any_origin) == if is_open { :already_open } else { none }
-        if not is_open {
+        is_open = find_open(models, run) is not none
+        refused = begin_run(run.name, any_origin)
+        expect refused
+          == if is_open { :already_open } else if models.size == 16 { :too_many_runs } else { none }
+        if refused is none {
           held_at_first = plain.latest.keys()
           models.push(RunModel {
             name: run.name,
@@ -202,11 +212,24 @@ test "runs match a model, and leave the monitor as it would be without them" (
           })
         }
       }
-      :end(run, has_backlog) => if models.find_where(model => model.name == run.name) is some(at) {
-        results.push(models.remove(at).line(plain.latest.keys(), now, has_backlog))
-        expect outcome_answer(end_run(run.name, has_backlog)) == results.last()
+      :end(run, has_backlog) => if find_open(models, run) is some(at) {
+        results.push(models.remove(at).line(all_probes, now, has_backlog))
+        expect end_run(run.name, step)
+        expect outcome_answer(finish_run(step, has_backlog)) == results.last()
       } else {
-        expect end_run(run.name, has_backlog) is none and show_run(run.name) is none
+        expect not end_run(run.name, step) and finish_run(step, has_backlog) is none
+      }
+      :slow_end(run) => if find_open(models, run) is some(at) {
+        expect end_run(run.name, step)
+        var model = models.remove(at)
+        model.note(now, :end)
+        models.insert(enders.size, model)
+        enders.push(step)
+      }
+      :finish(n, has_backlog) => if not enders.is_empty() {
+        at = n % enders.size
+        results.push(models.remove(at).line(all_probes, now, has_backlog))
+        expect outcome_answer(finish_run(enders.remove(at), has_backlog)) == results.last()
       }
       :wait(seconds) => {
         now += seconds
@@ -216,13 +239,14 @@ test "runs match a model, and leave the monitor as it would be without them" (
 
     expect Board.latest == plain.latest and Board.merged == plain.merged
     expect Board.alarm() == plain.alarm() and every_change_is_noted()
-    for model in models {
-      expect outcome_answer(show_run(model.name)) == model.line(plain.latest.keys(), now)
+    for run in RunName.all {
+      expected = find_open(models, run).map(at => models[at].line(all_probes, now))
+      expect outcome_answer(show_run(run.name)) == (expected else "unknown")
     }
   }
 
   end_all_runs(has_backlog: false)
-  results.append(models.map(model => model.line(plain.latest.keys(), now)))
+  results.append(models.map(model => model.line(all_probes, now)))
   expect noted_results() == results
   expect Runs.have_all_passed() == results.all(line => line.contains(" pass "))
 }
@@ -230,12 +254,12 @@ test "runs match a model, and leave the monitor as it would be without them" (
 fn submit_to_all(report: Report, edit plain: Monitor, edit models: List<RunModel>, now: Int) {
   verdict = plain.submit(report)
   expect submit(report) == verdict
-  for edit model in models { model.history.push((now, :arrival(report, verdict))) }
+  for edit model in models { model.note(now, :arrival(report, verdict)) }
 }
 
 fn set_bound_of_all(next: Picoseconds, edit plain: Monitor, edit models: List<RunModel>, now: Int) {
   expect set_bound(next) == plain.set_bound(next)
-  for edit model in models { model.history.push((now, :new_bound(next))) }
+  for edit model in models { model.note(now, :new_bound(next)) }
 }
 
 test "setting the date doesn't make a probe silent" with Clock = FakeClock {} {
@@ -260,7 +284,7 @@ test "every run that ends is logged once, just as it's printed, however long its
     name = ".".repeat(size)
     _ = begin_run(name, any_origin)
     _ = submit(report_of(name, at, 1, [(size, 1)]))
-    if at % 2 == 0 { _ = end_run(name, has_backlog: false) } else { _ = show_run(name) }
+    if at % 2 == 0 { _ = end_at_once(name) } else { _ = show_run(name) }
   }
 
   end_all_runs(has_backlog: false)

@@ -1,8 +1,14 @@
+import ./board
 import ./histogram { Count, Histogram, Picoseconds, Width }
 import ./monitor { Report }
-import ./run { Origin }
+import ./run { Origin, Outcome }
 
 pub const any_origin = Origin { connection: 1, line: 1 }
+
+// Ends a run with no wait. Returns none if no such run is open.
+pub fn end_at_once(name: Str) -> Outcome? {
+  if board.end_run(name, ender: 0) { board.finish_run(0, has_backlog: false) } else { none }
+}
 
 pub fn histogram_of(width: Width, buckets: [(Picoseconds, Count)]) -> Histogram {
   var histogram = Histogram(width)

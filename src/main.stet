@@ -18,7 +18,7 @@ import ./stopping
 claim never uses Board.submit except [board.submit]
 claim never uses Board.forget except [board.forget]
 claim never uses Board.set_bound except [board.set_bound]
-claim never uses Notices.push except [board.submit, board.forget, board.set_bound, board.end_run]
+claim never uses Notices.push except [board.submit, board.forget, board.set_bound, board.finish_run]
 claim never uses Notices.take_all except [printer.run, printer.finish]
 
 // The runs hear of just what the monitor does, and none ends without its result being noted.
@@ -28,15 +28,17 @@ claim never uses Runs.forget except [board.forget]
 claim never uses Runs.set_bound except [board.set_bound]
 claim never uses Runs.begin except [board.begin_run]
 claim never uses Runs.end except [board.end_run]
+claim never uses Runs.finish except [board.finish_run]
 
 // Every report, forgetting, new bound and run comes from a line that was sent.
 claim never uses board.submit except [probes.handle_line]
 claim never uses board.forget except [probes.handle_line]
 claim never uses board.set_bound except [probes.handle_line]
 claim never uses board.begin_run except [probes.handle_line]
-claim never uses board.end_run except [probes.end_when_caught_up, board.end_all_runs]
+claim never uses board.end_run except [probes.handle_line, board.end_all_runs]
+claim never uses board.finish_run except [probes.finish_when_caught_up, board.end_all_runs]
 claim never uses board.end_all_runs except [probes.serve]
-claim never uses probes.end_when_caught_up except [probes.respond]
+claim never uses probes.finish_when_caught_up except [probes.respond]
 
 // Merges the period histograms that clock probes report, and raises an alarm on jitter.
 data Options {

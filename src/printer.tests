@@ -2,7 +2,7 @@ import clock { FakeClock }
 import sim
 import ./board { Runs }
 import ./histogram { Count, Picoseconds }
-import ./helpers { any_origin, report_of }
+import ./helpers { any_origin, end_at_once, report_of }
 import ./monitor { Monitor }
 import ./open_runs { OpenRuns }
 
@@ -40,7 +40,7 @@ test "a run's result waits in order among the changes of the alarm"
   _ = board.submit(report_of("a", 1, 20, [(0, 1)]))
   _ = board.begin_run("r", any_origin)
   Clock.ms = 5
-  _ = board.end_run("r", has_backlog: false)
+  _ = end_at_once("r")
   Clock.ms = 9
   _ = board.forget("a")
   expect describe_backlog(Notices.take_all()).lines() == [
@@ -56,7 +56,7 @@ test "a line that's waiting keeps the bound that it had"
       Clock = FakeClock { ms: 0, frozen: true } {
   _ = board.begin_run("r", any_origin)
   _ = board.submit(report_of("a", 1, 20, [(0, 1)]))
-  _ = board.end_run("r", has_backlog: false)
+  _ = end_at_once("r")
   Clock.ms = 5
   expect board.set_bound(19) == 10
   Clock.ms = 9
@@ -73,14 +73,14 @@ test "results and changes share the backlog's limit, and a dropped result still 
     with Board = Monitor(bound: 0), Notices = Backlog() {
   set_time_limit(120s)
   _ = board.begin_run("first", any_origin)
-  _ = board.end_run("first", has_backlog: false)
+  _ = end_at_once("first")
   for n in 0..10_001 {
     _ = board.submit(report_of("a", n, 1, [(5, 1), (6, (n + 1) % 2)]))
   }
 
   _ = board.begin_run("last", any_origin)
   _ = board.submit(report_of("a", 10_001, 1, [(5, 1)]))
-  _ = board.end_run("last", has_backlog: false)
+  _ = end_at_once("last")
 
   text = describe_backlog(Notices.take_all())
   lines = text.lines()

@@ -38,10 +38,7 @@ pub fn serve(listener: net.Conn, max_connections: Capacity) {
 // Returns whether the runs are sure to have the reports that were delivered before the cancel.
 fn catch_up_when_canceled() -> Bool {
   _ = tasks.sleep(forever)
-  tasks.uncanceled(
-    forever,
-    () => intake.catch_up(sender: none, gives_up: () => Runs.names().is_empty()),
-  )
+  tasks.uncanceled(forever, () => intake.catch_up(sender: none, gives_up: () => Runs.is_empty()))
 }
 
 fn serve_connection(take client: Link) {
@@ -65,25 +62,25 @@ fn serve_connection(take client: Link) {
   client.close()
 }
 
-// An `end` is finished outside its line's turn, since it waits for other lines.
-type Reply = answer(Text) | end(run: Text)
+// An `end` takes effect in its line's turn. Its result comes later, since it waits for other lines.
+type Reply = answer(Text) | ending
 
 // Fails if it's canceled before the line has had its effect.
 fn respond(edit client: Link) -> Text {
-  // A run is ended just when the line asks for that, and the answer is what became of it.
-  claim before end_when_caught_up(name) { last in_turn returned reply and reply == :end(name) }
-  claim end_when_caught_up.calls.size == if in_turn returned :end(_) { 1 } else { 0 }
+  // A run is finished just when the line ended it, and the answer is what became of it.
+  claim before finish_when_caught_up { last in_turn returned :ending }
+  claim finish_when_caught_up.calls.size == if in_turn returned :ending { 1 } else { 0 }
   claim every in_turn returned reply {
     if reply is :answer(answer) { succeeds and result == answer }
   }
 
-  claim every end_when_caught_up returned found {
+  claim every finish_when_caught_up returned found {
     succeeds and result == protocol.outcome_answer(found)
   }
 
   match in_turn(() => handle_line(client.line(), client.origin())) {
     :answer(answer) => answer
-    :end(name) => protocol.outcome_answer(end_when_caught_up(name, edit client))
+    :ending => protocol.outcome_answer(finish_when_caught_up(edit client))
   }
 }
 
@@ -98,33 +95,28 @@ fn in_turn(handle: fn() -> Reply) -> Reply {
   })
 }
 
-// Returns none if no such run is open, or if another connection ends it first.
-fn end_when_caught_up(name: Str, edit client: Link) -> Outcome? {
-  // Just that run is ended, once, and it has a backlog unless the wait made sure that it hasn't.
-  claim board.end_run.calls.size <= 1
-  claim before board.end_run(given, has_backlog) {
-    given == name and last intake.catch_up returned is_sure and has_backlog == not is_sure
+// Gives the result of the run that this connection has ended. If it's canceled first, it fails, and
+// leaves that to `serve`.
+fn finish_when_caught_up(edit client: Link) -> Outcome? {
+  // Just that run is finished, once, and it has a backlog unless the wait made sure that it hasn't.
+  claim board.finish_run.calls.size == if succeeds { 1 } else { 0 }
+  claim before board.finish_run(ender, has_backlog) {
+    ender == (old client).origin().connection
+      and last intake.catch_up returned is_sure
+      and has_backlog == not is_sure
   }
 
-  claim every board.end_run returned found { succeeds and identical(result, found) }
-  claim if succeeds and board.end_run never called {
-    result is none
-      and (Runs.origin_of returned none
-        or any Runs.origin_of returned first {
-          any Runs.origin_of returned later { later != first }
-        })
-  }
+  claim every board.finish_run returned found { succeeds and identical(result, found) }
 
-  origin = try Runs.origin_of(name)
-  is_sure = intake.catch_up(client.origin().connection, gives_up: () => {
+  ender = client.origin().connection
+  is_sure = intake.catch_up(ender, gives_up: () => {
     client.answer_round_if_no_report()
-    Runs.origin_of(name) != origin
+    false
   })
 
   if tasks.cancel_reason() is some(reason) { fail reason }
-  if Runs.origin_of(name) != origin { return none }
-  intake.progress.wake_all()  // Others may be waiting for this run too.
-  board.end_run(name, has_backlog: not is_sure)
+  intake.progress.wake_all()  // A signal may be waiting for this run too.
+  board.finish_run(ender, has_backlog: not is_sure)
 }
 
 // Any web page can have a browser post reports, even to a loopback port, but this header always
@@ -153,7 +145,8 @@ fn handle_line(line: [u8], origin: Origin) -> Reply {
   }
 
   claim obey called or board.forget never called and board.begin_run never called
-  claim obey called or board.set_bound never called and result is :answer(_)
+  claim obey called or board.set_bound never called and board.end_run never called
+  claim obey called or result is :answer(_)
 
   // Any other line is submitted once, as it was parsed, unless it's malformed.
   claim protocol.parse_report.calls.size == if protocol.parse_command returned none { 1 } else { 0 }
@@ -185,7 +178,7 @@ fn handle_line(line: [u8], origin: Origin) -> Reply {
         or board.forget returned false
         or board.begin_run returned none
         or board.show_run called
-        or result is :end(_) {
+        or board.end_run called {
           0
         } else {
           1
@@ -210,12 +203,15 @@ fn obey(command: Command, origin: Origin) -> Reply {
   claim board.forget.calls.size == if command is :named(:forget, _) { 1 } else { 0 }
   claim board.begin_run.calls.size == if command is :named(:begin, _) { 1 } else { 0 }
   claim board.show_run.calls.size == if command is :named(:show, _) { 1 } else { 0 }
-  claim (result is :end(_)) == (command is :named(:end, _))
+  claim board.end_run.calls.size == if command is :named(:end, _) { 1 } else { 0 }
   claim board.set_bound.calls.size == if command is :bound(_) { 1 } else { 0 }
   claim before board.forget(given) { command is :named(_, name) and given == name }
   claim before board.begin_run(given) { command is :named(_, name) and given == name }
   claim before board.show_run(given) { command is :named(_, name) and given == name }
-  claim if result is :end(given) { command is :named(_, name) and given == name }
+  claim before board.end_run(given, ender) {
+    command is :named(_, name) and given == name and ender == origin.connection
+  }
+
   claim before board.set_bound(given) { command == :bound(given) }
 
   // The sender is told what really became of it.
@@ -223,6 +219,9 @@ fn obey(command: Command, origin: Origin) -> Reply {
   claim every board.begin_run returned refused { result == :answer(protocol.begin_answer(refused)) }
   claim every board.show_run returned found { result == :answer(protocol.outcome_answer(found)) }
   claim every board.set_bound returned was { result == :answer(protocol.bound_answer(was)) }
+  claim every board.end_run returned was_open {
+    result == if was_open { Reply.ending } else { :answer(protocol.outcome_answer(none)) }
+  }
 
   answer = match command {
     :named(:forget, name) => {
@@ -236,7 +235,10 @@ fn obey(command: Command, origin: Origin) -> Reply {
       protocol.begin_answer(refused)
     }
     :named(:show, name) => protocol.outcome_answer(board.show_run(name))
-    :named(:end, name) => return :end(name)
+    :named(:end, name) => {
+      if board.end_run(name, origin.connection) { return :ending }
+      protocol.outcome_answer(none)
+    }
     :bound(bound) => {
       was = board.set_bound(bound)
       Log.line("the bound is now {bound}, and was {was}")

@@ -406,7 +406,8 @@ test "a flood delays an end or a stop by 2 s, and the run has missed a backlog"
     engineer.add("end r\n")
     _ = tasks.sleep(1900ms)
     expect ask("a 9999 1 1000:1") == "accepted"
-    expect ask("show r").starts_with("RUN r pass ") and result_of("r") == ""
+    expect ask("show s").starts_with("RUN s pass ")
+    expect ask("show r") == "unknown" and result_of("r") == ""
     _ = tasks.sleep(110ms)
     expect result_of("r") != "" and read_until_quiet(engineer) == "{result_of("r")}\n"
     began = Clock.monotonic()
