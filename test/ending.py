@@ -1,9 +1,10 @@
 #!/usr/bin/env python3
 """Commands that come after an `end` leave its run alone, on real sockets."""
+import signal
 import subprocess
 import time
 
-from harness import Monitor, run_tests
+from harness import Monitor, fields, run_tests
 
 STEADY = "reports=1 periods=5 mean=1000.000 rms=0.000 min_from=a:1 max_from=a:1 min=1000 max=1000"
 
@@ -79,5 +80,20 @@ def test_tighter_bound_for_the_next_grade():
         assert sorted(printed[:-1]) == [alarm, expected], printed
 
 
+def test_commands_that_are_fired_at_a_monitor_with_no_core():
+    """On a busy machine, the monitor only wakes once both connections are waiting."""
+    with Monitor("--every", "1h") as monitor:
+        for n in range(30):
+            monitor.send(["bound 10", "begin r", f"a {n} 1 1000:5"])
+            time.sleep(0.02)
+            monitor.process.send_signal(signal.SIGSTOP)
+            fire(monitor, "end r", "bound 20")
+            monitor.process.send_signal(signal.SIGCONT)
+            time.sleep(0.1)
+        bounds = [fields(line)["bound"] for line in results(stop(monitor, exit_code=0))]
+    assert bounds == ["10"] * 30, bounds
+
+
 run_tests(test_clearing_up_after_a_dead_probe, test_next_run_with_the_same_name,
-          test_looser_bound_for_the_next_grade, test_tighter_bound_for_the_next_grade)
+          test_looser_bound_for_the_next_grade, test_tighter_bound_for_the_next_grade,
+          test_commands_that_are_fired_at_a_monitor_with_no_core)
