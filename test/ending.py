@@ -1,5 +1,8 @@
 #!/usr/bin/env python3
 """Commands that come after an `end` leave its run alone, on real sockets."""
+import contextlib
+import os
+import random
 import signal
 import subprocess
 import time
@@ -94,6 +97,28 @@ def test_commands_that_are_fired_at_a_monitor_with_no_core():
     assert bounds == ["10"] * 30, bounds
 
 
+def test_order_of_new_connections():
+    """Each answer to `bound` gives the one before, so together they show the order of the lines."""
+    draw = random.Random(1)
+    with Monitor("--every", "1h") as monitor:
+        for _ in range(100):
+            crowd = draw.choice([2, 3, 10, 50])
+            monitor.send(["bound 0"])
+            time.sleep(draw.choice([0, 0.002, 0.02]))
+            with contextlib.ExitStack() as stack:
+                monitor.process.send_signal(signal.SIGSTOP)
+                os.waitpid(monitor.process.pid, os.WUNTRACED)
+                readers = []
+                for n in range(crowd):
+                    connection = stack.enter_context(monitor.connect())
+                    behind = "show x\n" * draw.choice([0, 0, 1, 100])
+                    connection.sendall(f"bound {n + 1}\n{behind}".encode())
+                    readers.append(stack.enter_context(connection.makefile()))
+                monitor.process.send_signal(signal.SIGCONT)
+                answers = [reader.readline().strip() for reader in readers]
+            assert answers == [f"was {n}" for n in range(crowd)], answers
+
+
 run_tests(test_clearing_up_after_a_dead_probe, test_next_run_with_the_same_name,
           test_looser_bound_for_the_next_grade, test_tighter_bound_for_the_next_grade,
-          test_commands_that_are_fired_at_a_monitor_with_no_core)
+          test_commands_that_are_fired_at_a_monitor_with_no_core, test_order_of_new_connections)
