@@ -42,21 +42,25 @@ fn catch_up_when_canceled() -> Bool {
 }
 
 fn serve_connection(take client: Link) {
-  // Yielding keeps a probe with a backlog from holding up the others.
-  while tasks.yield_now() {
-    answer = match client.receive() {
+  loop {
+    match client.receive() {
       :line if is_host_header(client.line()) => {
         Log.line("a connection was closed, since it sent an HTTP request")
         break
       }
-      :line if client.line().trim().is_empty() => continue
-      :line => respond(edit client) catch _ { break }
-      :long_line => lose_report(:too_long, sender: none)
-      :nothing => continue
+      :line if client.line().trim().is_empty() => {}
+      :line => {
+        answer = respond(edit client) catch _ { break }
+        client.add_answer(answer)
+      }
+      :long_line => client.add_answer(lose_report(:too_long, sender: none))
+      :nothing => {}
       :ended => break
     }
 
-    client.add_answer(answer)
+    // Yielding keeps a probe with a backlog from holding up the others. Before a connection's first
+    // line, it would let later connections overtake this one.
+    if not tasks.yield_now() { break }
   }
 
   client.close()
