@@ -8,8 +8,9 @@ pub type Capacity = Int where it >= 1
 pub fn of_process() -> Capacity {
   max_files = runtime.read(:handles) else panic("a native program has a limit on open files")
 
-  // The parent may have left many open, and standard output takes another at its first write.
-  free_files = max_files - (runtime.read(:handles_open) else 0) - 1
+  // The parent may have left many open, and standard output takes another at its first write. A
+  // thread of the runtime's takes two more, which it may not have opened yet.
+  free_files = max_files - (runtime.read(:handles_open) else 0) - 1 - 2
   var fitting = min(max_files / 2, free_files)
   if runtime.read(:memory_limit) is some(bytes) { fitting = min(fitting, bytes / 2 / (64 << 10)) }
   max(fitting, 1)
