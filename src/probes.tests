@@ -661,3 +661,37 @@ test "whatever is sent while ends wait, each run has one result, which no later 
 
   expect Runs.have_all_passed() == expected.all(line => line.contains(" pass "))
 }
+
+test "an end that comes after a signal waits for its own reports, until the signal's 2 s are up"
+    with Clock = Slow {} {
+  (ahead, grade, ending) =
+    each((1000, "fail", "span=60 bound=10"), (6000, "incomplete", "span=0 bound=10 missed=backlog"))
+  Network.set_faults(Faults { ..no_faults, buffer_bytes: 1 << 20 })
+  with_server(() => {
+    begin_runs(["r", "s"])
+    (busy, probe, engineer) = (connect(), connect(), connect())
+    busy.add(busywork(300))
+    signal.wake_all()
+    _ = tasks.sleep(100ms)
+    probe.add(busywork(ahead) + "p 2 1 1060:1\n")
+    engineer.add("end r\n")
+    _ = tasks.sleep(1910ms)
+    expect result_of("r").starts_with("RUN r {grade} ") and result_of("r").ends_with(ending)
+
+    // This one has all that was delivered before the signal.
+    expect result_of("s").ends_with(" bound=10")
+  })
+}
+
+test "a signal doesn't spoil the results of ends that follow each other" {
+  pause = 500us * each(0..8)
+  with_server(() => {
+    begin_runs(["r", "s", "t"])
+    engineer = connect()
+    engineer.add("end r\nend s\nend t\n")
+    _ = tasks.sleep(pause)
+    signal.wake_all()
+    _ = tasks.sleep(100ms)
+    expect logged_results().size == 3 and Runs.have_all_passed()
+  })
+}
