@@ -333,9 +333,11 @@ fn result_of(run: Str) -> Text {
     .join("\n")
 }
 
+type Ending = end | stop | end_then_stop | stop_then_end
+
 test "a run ends with every report that had been delivered, whatever it was waiting behind" (
   senders: Senders,
-  is_stopped: Bool,
+  ending: Ending,
 ) with Clock, Log = Slow {} {
   Network.set_faults(Faults { ..no_faults, buffer_bytes: 4096 })
   var connections = List<net.Conn>()
@@ -346,6 +348,14 @@ test "a run ends with every report that had been delivered, whatever it was wait
     var early = senders.map(_ => connect())
     _ = read_until_quiet(engineer)
 
+    // The signal's wait is for this alone, so it may be over before the senders' lines are handled.
+    if ending is :stop_then_end {
+      connections.push(connect())
+      connections[0].add(busywork(10))
+      signal.wake_all()
+      _ = tasks.sleep(5ms)
+    }
+
     for n, sender in senders {
       connection = if sender.is_new { connect() } else { early.remove(0) }
       connection.add(sender.lines(n).0)
@@ -353,9 +363,10 @@ test "a run ends with every report that had been delivered, whatever it was wait
       connections.push(connection)
     }
 
-    if is_stopped { return }
+    if ending is :stop { return }
     engineer.add("end r\n")
-    _ = tasks.sleep(2.1s)
+    _ = tasks.sleep(if ending is :end_then_stop { 10ms } else { 2.1s })
+    if ending is not :end { return }
     expect read_until_quiet(engineer) == "{result_of("r")}\n"
 
     // Nobody has lost an answer by it.
