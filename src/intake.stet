@@ -5,7 +5,7 @@
 import tasks
 import ./capacity { Places }
 
-const max_wait = 2s
+pub const max_wait = 2s
 
 // This interrupts the waits of the listener and the connections.
 pub const round_began = tasks.Notify.new()

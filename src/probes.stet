@@ -22,7 +22,7 @@ pub fn serve(listener: net.Conn, max_connections: Capacity) {
   claim never uses Net.write except [Outbox.send]
 
   with Turn = Semaphore.new(1), Places = Occupancy(max_connections), Intake = Rounds() {
-    is_sure = stopping.keep_running(
+    (is_sure, are_ends_over) = stopping.keep_running(
       () => tasks.workers(
         max_tasks: max_connections,
         () => link.accept(listener),
@@ -31,14 +31,23 @@ pub fn serve(listener: net.Conn, max_connections: Capacity) {
       catch_up_when_canceled,
     )
 
+    if not are_ends_over { board.finish_ending_runs(has_backlog: true) }
     board.end_all_runs(has_backlog: not is_sure)
   }
 }
 
-// Returns whether the runs are sure to have the reports that were delivered before the cancel.
-fn catch_up_when_canceled() -> Bool {
+// Returns whether the runs are sure to have the reports that were delivered before the cancel, and
+// whether every `end` has had its result. One that came after the cancel waits for later reports
+// too, but only for what's left of the same 2 s.
+fn catch_up_when_canceled() -> (Bool, Bool) {
   _ = tasks.sleep(forever)
-  tasks.uncanceled(forever, () => intake.catch_up(sender: none, gives_up: () => Runs.is_empty()))
+  deadline = Clock.monotonic() + intake.max_wait
+  tasks.uncanceled(forever, () => {
+    is_sure = intake.catch_up(sender: none, gives_up: () => Runs.is_empty())
+    are_ends_over =
+      intake.progress.wait_until(deadline - Clock.monotonic(), () => Runs.enders().is_empty())
+    (is_sure, are_ends_over)
+  })
 }
 
 fn serve_connection(take client: Link) {

@@ -659,7 +659,6 @@ test "whatever is sent while ends wait, each run has one result, which no later 
     expect logged_results().is_empty()
 
     _ = tasks.sleep(1s)
-    if orders.has(:signal) { return }
     for (connection, at) in script.ends { expect next_answer(connection) == script.result(at) }
   })
 
