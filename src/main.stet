@@ -36,7 +36,13 @@ claim never uses board.forget except [probes.handle_line]
 claim never uses board.set_bound except [probes.handle_line]
 claim never uses board.begin_run except [probes.handle_line]
 claim never uses board.end_run except [probes.handle_line, board.end_all_runs]
-claim never uses board.finish_run except [probes.finish_when_caught_up, board.finish_ending_runs]
+
+claim never uses board.finish_run except [
+  probes.finish_when_caught_up,
+  probes.finish_without_waiting,
+  board.finish_ending_runs,
+]
+
 claim never uses board.finish_ending_runs except [probes.serve]
 claim never uses board.end_all_runs except [probes.serve]
 claim never uses probes.finish_when_caught_up except [probes.respond]

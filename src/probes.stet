@@ -50,7 +50,19 @@ fn catch_up_when_canceled() -> (Bool, Bool) {
   })
 }
 
+// A connection's task can be stopped at any wait, such as for lack of memory. If it has ended a
+// run, that would otherwise keep its place and have no result.
+unique type Safeguard { ender: Int } cleanup finish_without_waiting(ender)
+
+fn finish_without_waiting(ender: Int) {
+  // No run can pass this way.
+  claim before board.finish_run(_, has_backlog) { has_backlog }
+
+  _ = board.finish_run(ender, has_backlog: true)
+}
+
 fn serve_connection(take client: Link) {
+  safeguard = Safeguard { ender: client.origin().connection }
   loop {
     match client.receive() {
       :line if is_host_header(client.line()) => {
@@ -72,6 +84,7 @@ fn serve_connection(take client: Link) {
     if not tasks.yield_now() { break }
   }
 
+  safeguard.cancel_cleanup()  // Only a cancel leaves a run ending here, and `serve` finishes those.
   client.close()
 }
 

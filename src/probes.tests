@@ -705,3 +705,19 @@ test "a signal doesn't spoil the results of ends that follow each other" {
     expect logged_results().size == 3 and Runs.have_all_passed()
   })
 }
+
+test "a run has its result even if the connection that ended it is stopped" {
+  sim.allow_panics(1)
+  with_server(() => {
+    begin_runs(["r", "s"])
+
+    // A connection reads this way while it waits at an `end`. The impossible count makes its task
+    // panic, which stands for whatever may stop it, such as a lack of memory.
+    Net.read_some.answer_next(:ok(-1))
+    expect answers_to("end r\n", connect()).is_empty()
+    expect logged_results() == [result_of("r")] and Runs.enders().is_empty()
+    expect result_of("r").starts_with("RUN r incomplete ")
+    expect result_of("r").ends_with(" bound=10 missed=backlog")
+    expect ask("show s").starts_with("RUN s pass ")
+  })
+}
