@@ -7,7 +7,7 @@ import signal
 import subprocess
 import time
 
-from harness import Monitor, fields, run_tests
+from harness import MAX_PROBES, Monitor, fields, longest_report, run_tests
 
 STEADY = "reports=1 periods=5 mean=1000.000 rms=0.000 min_from=a:1 max_from=a:1 min=1000 max=1000"
 
@@ -119,6 +119,28 @@ def test_order_of_new_connections():
             assert answers == [f"was {n}" for n in range(crowd)], answers
 
 
+def test_largest_input():
+    """Every run is ended behind every probe's longest line. A new bound and a signal follow."""
+    reports = [longest_report(n, 1, 1_000_000 + n * 30_000) for n in range(MAX_PROBES)]
+    names = [f"r{n}" for n in range(16)]
+    with Monitor("--every", "1h", "--silence", "1h") as monitor, contextlib.ExitStack() as stack:
+        monitor.send([f"begin {name}" for name in names] + ["p0 0 1 0:1 11:1"])
+        connections = [stack.enter_context(monitor.connect()) for _ in reports + names]
+        lines = [line for line, _ in reports] + [f"end {name}" for name in names]
+        for connection, line in zip(connections, lines):
+            connection.sendall(f"{line}\n".encode())
+        while monitor.send([f"show {name}" for name in names]) != ["unknown"] * len(names):
+            pass
+        assert monitor.send(["bound 5"]) == ["was 10"]
+        printed = results(stop(monitor, exit_code=1))
+    assert sorted(line.split()[1] for line in printed) == sorted(names), printed
+    for line in printed:
+        result = fields(line)
+        assert " fail " in line and result["bound"] == "10", line
+        assert result["reports"] == "257" or result["missed"] == "backlog", line
+
+
 run_tests(test_clearing_up_after_a_dead_probe, test_next_run_with_the_same_name,
           test_looser_bound_for_the_next_grade, test_tighter_bound_for_the_next_grade,
-          test_commands_that_are_fired_at_a_monitor_with_no_core, test_order_of_new_connections)
+          test_commands_that_are_fired_at_a_monitor_with_no_core, test_largest_input,
+          test_order_of_new_connections)
