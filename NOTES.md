@@ -1,17 +1,16 @@
 # Notes
 
 ## Open questions about the spec
-- **Should the wait at a run's end count toward a gap, or a probe's silence?** It does here, since the run is
-  still open and `show` may already have said `gap`. So with a `--silence` under 2 s, a long wait can leave
-  a run incomplete for probes that stopped at the `end`.
+None.
 
 ## Rules that must always hold
 1. Each merged bucket holds the sum of that bucket over the latest accepted report of every probe
    that hasn't been forgotten since.
 2. A duplicated report or a malformed line changes nothing, and nor does an unknown or refused
    `forget`, `begin`, `end` or `bound`. A report that's late, or well formed but refused, changes only
-   the open runs' `min`, `max` and `span`, and where those came from. The one exception is a malformed
-   line that's overlong or has four or more words, which every open run has then missed.
+   the `min`, `max` and `span` of the runs that are open or ending, and where those came from. The one
+   exception is a malformed line that's overlong or has four or more words, which each of those runs has
+   then missed.
 3. The alarm is raised exactly when the merged span, up to the top of the highest bucket, exceeds the
    bound. So it's raised if two populated buckets in the probes' latest reports have edges more than
    the bound apart, whatever widths any probes use. It's clear if the reported edges spread over no
@@ -19,7 +18,7 @@
 4. Rebinning loses no count, and moves each to the bucket that contains its original lower edge.
 5. A percentile is always the lower edge of a populated bucket.
 6. A probe that stalls, floods, disconnects or sends nonsense doesn't hold up the others. However
-   many are busy, they don't hold up the output, or a signal beyond the 2 s that open runs may wait.
+   many are busy, they don't hold up the output, or a signal beyond the 2 s that runs may wait.
    Connections and changes of width aren't rationed, so this has two limits:
    - If a probe leaks all the connections that the monitor can serve, new ones wait until one closes.
    - Connections take turns between lines, so a probe waits for one line from each busy one. A change
@@ -31,16 +30,20 @@
 8. A run fails if two populated buckets in the well-formed reports that arrived during it, duplicates
    aside, have edges more than the bound apart. Nothing that comes later undoes that, not even a looser
    bound.
-9. A run's periods are the sum over just the reports accepted while it was open, each counted once.
+9. A run's periods are the sum over just the reports accepted while it was open or ending, each counted
+   once.
 10. Runs never change the merged histogram, the alarm or a report's answer, and a run's memory doesn't
     grow with its length.
-11. A run passes only if it has counted a period, has missed nothing, and no probe that's held is silent.
+11. A run passes only if it has counted a period, has missed nothing, and no probe is silent. Those are
+    the probes that are held, and any that were forgotten after its `end`.
 12. The monitor never exits with 0 once a run has ended without passing, even if that result was
     dropped from the output.
 13. Changing the bound never changes the merged histogram, which probes are held, or a report's answer.
 14. Nothing undoes what a run has missed, not even a forgetting.
 15. A run never passes while a report, delivered before its `end` or the signal, waits on a connection
     that's being served.
+16. No `bound`, `forget`, `begin` or `end` that's handled after a run's `end` changes that run's bound,
+    wipes its silence or takes its result away.
 
 ## Other rules
 - The common width is the widest, since a bucket can't be split. It narrows again when that probe
@@ -61,13 +64,19 @@
 - Both are timed by when the monitor handles each line, on a clock that setting the date doesn't move.
 - A probe that's forgotten and reports again is new to the open runs, so it's silent until they count
   another of its periods.
+- A run that's ending ignores a forgetting altogether. So the forgotten probe can still become silent in it
+  during the wait, and a report from it that's then accepted counts as any other does.
 - A signal ends the runs even if the output is stalled, and so does lost output. Both wait as `end` does,
   once for all the runs. A second Ctrl-C meanwhile kills the monitor, with no results.
 - An `end` holds up the later lines on its own connection, so several in a row can each wait 2 s. If two
   connections have each sent a report behind an `end` at the same moment, the monitor can't tell which came
   first, and a run that ends then can miss a `backlog`.
-- If a run is ended while another `end` of it is waiting, that one is answered `unknown`, even if the name
-  has been used again. An `end` that's still waiting when the monitor stops gets no answer.
+- An `end` that's handled after a signal waits for the reports delivered before it, but only for what's left
+  of the signal's 2 s. The open runs stay open meanwhile. If that time runs out, its run misses a `backlog`.
+- An `end` that's still waiting when the monitor stops gets no answer. Its result comes before those of the
+  open runs.
+- If the connection that sent an `end` is dropped for lack of memory while it waits, the run has its result
+  at once, and misses a `backlog`.
 - With no periods at all, the alarm is clear, and the summary has no percentiles, min, max or span.
 - The alarm doesn't latch. It clears as soon as the span is back within the bound.
 - Numbers are whole and from 0 to 2^63 - 1, and a width is at least 1. A report is refused if its

@@ -37,8 +37,10 @@ every probe's width well below the bound.
 edge. With a bound of 10, `a 1 4 1000:5 1008:5` raises it, and `b 1 5 1000:5` then clears it, though a's
 periods may be 11 apart. To avoid that, use widths that all divide the widest. Runs aren't affected.
 
-Ctrl-C, SIGTERM or SIGHUP ends the open runs, oldest first, which can take 2 s. Then it prints a last
-summary. The monitor exits with 2 if it can't start, and with 3 if its output is lost. Otherwise it exits
+Ctrl-C, SIGTERM or SIGHUP ends the open runs, oldest first, which can take 2 s. A run that's already
+ending still gets its result. Then the monitor prints a last summary.
+
+The monitor exits with 2 if it can't start, and with 3 if its output is lost. Otherwise it exits
 with 1 if any run ended without passing, and else with 0, whatever the alarm's state. It saves nothing.
 Anyone who can reach the port can report as any probe, forget it, end a run or change the bound, so
 listen only on a network that you trust.
@@ -72,7 +74,8 @@ whole line for 10 minutes is closed, unless a run that it began is still open.
 
 The quotas are 256 probes, and 256 KiB for a line with its newline. With both full and no bucket
 shared, the monitor takes about 700 MB. Each open connection can hold another 256 KiB, and up to 8 MiB of
-unread answers if a run ended while it was stalled.
+unread answers if a run ended while it was stalled. A run that's ending remembers the probes that are
+forgotten meanwhile, so a flood of new names that are each forgotten can add about 40 MB to it for those 2 s.
 
 The monitor serves half as many connections as its hard limit on open files, or fewer if it's short
 of memory or free files. Any more wait until one closes. When it becomes full, the log says so and
@@ -96,16 +99,16 @@ lines, on any connection. A run is named like a probe, and outlives its connecti
 
 | The line | What it does |
 |-|-|
-| `begin RUN` | Opens a run, and answers `begun`. It's refused if that run is already open, or if 16 are. |
+| `begin RUN` | Opens a run, and answers `begun`. It's refused if that run is already open, or if 16 are open or ending. |
 | `show RUN` | Answers with the result so far, or with `unknown` if no such run is open. |
-| `end RUN` | Answers in the same way, prints and logs the result, and frees the name. |
+| `end RUN` | Frees the name, and waits for delivered reports. Then it answers in the same way, and prints and logs the result. |
 
     RUN soak fail reports=3 periods=300 mean=1000.200 rms=3.482 min_from=a:1 max_from=a:2 min=999 max=1060 span=61 bound=10
 
 The verdict is `fail` if `span` exceeds `bound`. Otherwise it's `incomplete` if the run has missed
 anything, a probe is silent or no period was counted, and else `pass`. It doesn't depend on the alarm.
 
-- `reports` and `periods` count every report that's accepted while the run is open, with no limit.
+- `reports` and `periods` count every report that's accepted while the run is open or ending, with no limit.
 - Nothing is rebinned. `mean` and `rms`, the standard deviation, put each period halfway between its
   bucket's edge and its top. They have three decimals, with halves rounded up, and are left out if
   there are no periods.
@@ -118,22 +121,23 @@ anything, a probe is silent or no period was counted, and else `pass`. It doesn'
   - `gap`: it went longer than `--silence` without counting any period, whichever probes were held. That
     includes the time after `begin`, and the time up to `show` or `end`.
   - `malformed`: a line was malformed and had four or more words, or was over 256 KiB with its newline.
-    It may have been a report, so every open run has missed it. That includes a report whose own counts
-    add up to more than 2^63 - 1. The log names the probe if the first word is a valid name, unless the
-    line is overlong. **A malformed line of up to three words changes nothing,** so a mistyped command
-    is harmless unless it's longer.
+    It may have been a report, so every run that's open or ending has missed it. That includes a report
+    whose own counts add up to more than 2^63 - 1. The log names the probe if the first word is a valid
+    name, unless the line is overlong. **A malformed line of up to three words changes nothing,** so a
+    mistyped command is harmless unless it's longer.
 - `silent=` ends the line if any probes are silent, with the first ten in byte order. A held probe is
   silent if the run has counted none of its periods. It's also silent if it has ever gone longer than
   `--silence` without one during the run, which is 30s by default. Silence from before `begin` doesn't
   count.
 
-So forget a probe that you've unplugged, or no run will pass. That wipes what runs know about its
+So forget a probe that you've unplugged, or no run will pass. That wipes what open runs know about its
 silence, but not a gap, and its reports stay in their figures.
 
 ### Reports that are waiting when a run ends
-At `end` or a signal, a run stays open until the monitor has handled every whole report that had been
+At `end` or a signal, a run has no result until the monitor has handled every whole report that had been
 delivered, even on a connection that's stalled on its answers. That usually takes a millisecond. Others
-are answered meanwhile, so a report that comes just afterward may count too. `show` doesn't wait.
+are answered meanwhile, so a report that comes just afterward may count too. `show` doesn't wait. The wait
+counts toward a gap and toward silence, which matters mostly with a `--silence` under 2 s.
 
 After 2 s, and the line that's then being handled, the run ends with `missed=backlog`. That happens if
 there's too much to handle, or if lines or new connections keep coming without a pause.
@@ -145,6 +149,22 @@ there's too much to handle, or if lines or new connections keep coming without a
 - sent after the `end`, on the same connection
 
 To be sure of a report, wait for its answer before you end the run.
+
+### Commands that come after `end`
+From when the monitor handles `end RUN` until it gives the result, that run is *ending*.
+- It keeps the bound that it had at its `end`, and forgetting a probe doesn't wipe its silence there. `bound`
+  and `forget` don't wait for it, and apply at once to the alarm and to the open runs.
+- Its name is free. `begin` opens a new run of that name, and `show` and `end` mean the new one. With no new
+  one, they're answered `unknown` at once.
+- It still takes in each report and malformed line, as any new run does too. So **wait for the answer to
+  `end` before the next oscillator reports.**
+- It counts toward the 16 runs.
+
+Runs that are open at a signal stay open while they wait, and so take the commands that are handled meanwhile.
+
+**Lines on different connections count in the order that the monitor handles them,** which may not be the
+order in which they were sent. A line waits behind those on its own connection, so another can overtake it.
+To be sure of the order, send the commands on one connection, or wait for each answer.
 
 ## Changing the bound
 To move to another grade or correct `--bound` without a restart, send just these two words, on any
@@ -193,7 +213,7 @@ For any series of reports, forgettings and new bounds:
 - The figures for a summary or an ALARM line are those of the merged histogram. Their span and bound
   always agree with the alarm's state, and the percentiles are in order between the min and the max.
 
-For a run, and the reports that the monitor handles while it's open:
+For a run, and the reports that the monitor handles while it's open or ending:
 - It begins with no reports, and gets each of those once. Forgetting a probe takes none away, and nor
   does a new bound.
 - It fails if two populated buckets in those reports, duplicates aside, have lower edges more than the
@@ -210,9 +230,12 @@ For a run, and the reports that the monitor handles while it's open:
 - `min` and `max` are the extremes of the populated buckets, duplicates aside, and each names the first
   report to reach it.
 - Each new bound applies to the alarm, to every open run and to those that begin later.
-- `begin` is refused exactly when the name is open or the runs are at their quota. `show` and `end`
-  give the named run's result. `end` removes just that run, queues its result for printing once, and
-  makes one log line.
+- `begin` is refused exactly when the name is open, or the runs that are open or ending are at their quota.
+  `show` gives the result of the open run with that name.
+- `end` makes just the open run with that name an ending one, as it stands. After that, a forgetting, a new
+  bound, a `begin` or another `end` changes nothing in it, and a report or a malformed line leaves its bound.
+- Taking an ending run's result removes just that run, queues the result for printing once, and makes one
+  log line. That each one's result is taken, even after a signal or a dropped connection, is only tested.
 - `begin`, `show` and `end` never change the merged histogram or the alarm.
 - The monitor never chooses exit code 0 once a run has ended without passing. That a signal ends the
   open runs first is only tested.
@@ -223,12 +246,14 @@ For each line that the monitor handles:
   is, on that name or number.
 - If it's taken for a report, that report has just the name, number, width and buckets that the line
   gave, and is judged once.
-- If it's malformed and has four or more words, every open run has missed it. None hears of a shorter one.
-- If it's an `end`, its run has missed a backlog unless the wait for delivered reports said that it was sure.
+- If it's malformed and has four or more words, every run that's open or ending has missed it. None hears
+  of a shorter one.
+- If it's an `end`, it makes its run an ending one before it waits. When it then takes the result, the run has
+  missed a backlog unless the wait for delivered reports said that it was sure.
 - Its answer comes from what really became of it.
 - A probe's or a run's name is printable ASCII with no space or `=`, so it can't forge a line or a field.
-- A line that's late, malformed or refused makes one log line, and so does one that forgets a probe, sets
-  the bound or ends a run. No other report or command makes any.
+- A line that's late, malformed or refused makes one log line, and so does one that forgets a probe or
+  sets the bound. No other report or command makes any, apart from the result of a run that it ends.
 - Nothing but such a line can submit a report, forget a probe or set the bound.
 - Parsing a line, merging a report, forgetting a probe, setting the bound, keeping a run, and working
   out a summary or a result can't overflow or panic.
@@ -266,6 +291,9 @@ For the output:
 - That `end` and a signal count every delivered report, or else say `backlog` after 2 s, and that no probe
   loses an answer to an `end`. This is tried on generated connections that are stalled, new, half closed or
   ending runs themselves, and on real sockets.
+- That no later command changes a run that's ending, from the lines that are sent to the results that are
+  logged. This is compared with the model on generated commands and signals, and tried from bash.
+- That the first lines of new connections which are all waiting at once are handled in order.
 - Which idle connections are closed, on generated commands and pauses.
 - Probes that report and are forgotten at the same time. A simulation reorders them, and checks the
   sums and the alarm at every step. Others begin and end runs among them, or change the bound.
@@ -280,7 +308,7 @@ For the output:
 
 That a run's memory doesn't grow with its length was measured by hand. It keeps four totals, which gain
 a digit for each tenfold, two extremes, its highest edge, two bounds, what it has missed, and one time for
-each held probe.
+each held probe, or one that was forgotten after its `end`.
 
 ## What's checked at run time
 The options are checked as they're read. In the printer and the rest of the code around the proved

@@ -14,8 +14,8 @@ import ./stopping
 
 shared port Turn = Semaphore
 
-// Runs until it's canceled, and then ends the open runs. While `max_connections` are open, new ones
-// wait.
+// Runs until it's canceled, and then gives every run its result. While `max_connections` are open,
+// new ones wait.
 pub fn serve(listener: net.Conn, max_connections: Capacity) {
   // Standard output may block, so it's left to the printer.
   claim never uses Stdout

@@ -1,4 +1,4 @@
-// A run, which gives one verdict on all the reports that arrive while it's open.
+// A run, which gives one verdict on all the reports that arrive while it's open or ending.
 must not panic
 
 import big { Nat }
