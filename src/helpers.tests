@@ -3,7 +3,7 @@ import ./histogram { Count, Histogram, Picoseconds, Width }
 import ./monitor { Report }
 import ./run { Origin, Outcome }
 
-pub const any_origin = Origin { connection: 1, line: 1 }
+pub const any_origin = Origin { connection: 1 }
 
 // Ends a run with no wait. Returns none if no such run is open.
 pub fn end_at_once(name: Str) -> Outcome? {

@@ -111,7 +111,7 @@ fn Link.take_line(edit self) -> Bool {
 
 pub fn Link.line(self) -> [u8] { @lines.line() }
 
-pub fn Link.origin(self) -> Origin { Origin { connection: @place.number, line: @lines.number } }
+pub fn Link.origin(self) -> Origin { Origin { connection: @place.number } }
 
 pub fn Link.add_answer(edit self, answer: Str) { @outbox.add(answer) }
 

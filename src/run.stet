@@ -161,8 +161,8 @@ spec fn Arrival.counted_squares(self) -> Int {
   if @verdict is :accepted { squares_in(histogram, histogram.counts.entry_list()) } else { 0 }
 }
 
-// The line that began a run, by its connection's number and its own.
-pub data Origin { connection: Int, line: Int }
+// Where a line came from, such as the one that began a run.
+pub data Origin { connection: Int }
 
 pub type Run {
   pub readonly name: Text,
