@@ -31,18 +31,17 @@ None.
    aside, have edges more than the bound apart. Nothing that comes later undoes that, not even a looser
    bound.
 9. A run's periods are the sum over just the reports accepted while it was open or ending, each counted
-   once.
-10. Runs never change the merged histogram, the alarm or a report's answer, and a run's memory doesn't
-    grow with its length.
+   once. Its memory doesn't grow with its length.
+10. Neither a run nor a new bound ever changes the merged histogram, which probes are held, or a report's
+    answer. A run never changes the alarm either.
 11. A run passes only if it has counted a period, has missed nothing, and no probe is silent. Those are
-    the probes that are held, and any that were forgotten after its `end`.
+    the probes that are held, and any that were forgotten after its `end`. Nothing undoes what a run has
+    missed, not even a forgetting.
 12. The monitor never exits with 0 once a run has ended without passing, even if that result was
     dropped from the output.
-13. Changing the bound never changes the merged histogram, which probes are held, or a report's answer.
-14. Nothing undoes what a run has missed, not even a forgetting.
-15. A run never passes while a report, delivered before its `end` or the signal, waits on a connection
+13. A run never passes while a report, delivered before its `end` or the signal, waits on a connection
     that's being served.
-16. No `bound`, `forget`, `begin` or `end` that's handled after a run's `end` changes that run's bound,
+14. No `bound`, `forget`, `begin` or `end` that's handled after a run's `end` changes that run's bound,
     wipes its silence or takes its result away.
 
 ## Other rules

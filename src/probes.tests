@@ -1,6 +1,6 @@
 // Connections on a simulated network. A probe that misbehaves doesn't hold up the others (rule 6 of
-// NOTES.md), no run passes on a report that's lost or waiting (rules 2 and 15), and no command
-// changes a run that's ending (rule 16).
+// NOTES.md), no run passes on a report that's lost or waiting (rules 2 and 13), and no command
+// changes a run that's ending (rule 14).
 import fake_net { FakeNet, Faults, Network, new_fake_network, no_faults }
 import sim
 import system { FakeLog }
