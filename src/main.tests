@@ -1,27 +1,10 @@
 // These tests run the real main on a simulated machine.
 import tasks
 import unix
-import server/scenarios {
-  HostProcess, close, run_command, start_command, wait, write_bytes, write_bytes_until,
-}
+import server/scenarios { close, run_command, wait, write_bytes }
+import ./end_to_end/harness { is_closed, play, printed, send, steady_figures, stop, with_monitor }
 import ./helpers { Step, expected_counts, expected_min_and_max, expected_width, expects_alarm }
 import ./monitor { Report }
-
-const arguments = "--listen 127.0.0.1:8090 --bound 10"
-
-fn with_monitor(scene: fn(HostProcess)) {
-  scenarios.run(main, autostart: false, () => {
-    process = start_command(arguments)
-    wait(10ms)
-    scene(process)
-  })
-}
-
-// Sends a line on the connection with this name, and returns the answer.
-fn send(connection: Str, line: Str) -> Text {
-  reply = write_bytes_until(connection, "{line}\n", 1s, so_far => so_far.bytes().ends_with("\n"))
-  copy reply.bytes().utf8_lossy().trim_suffix("\n")
-}
 
 test "a probe is known by its name, on any connection" with scenarios {
   with_monitor(_ => {
@@ -108,7 +91,7 @@ test "a line that trickles in doesn't keep its connection open" with scenarios {
     }
 
     wait(2m)
-    expect write_bytes("a", "", 10ms).is_closed()
+    expect is_closed("a")
   })
 }
 
@@ -116,15 +99,10 @@ test "a connection that's silent for ten minutes is closed" with scenarios {
   with_monitor(_ => {
     expect send("a", "a 1 1") == "accepted"
     wait(9m)
-    expect not write_bytes("a", "", 10ms).is_closed()
+    expect not is_closed("a")
     wait(2m)
-    expect write_bytes("a", "", 10ms).is_closed()
+    expect is_closed("a")
   })
-}
-
-// Returns what has been printed, without the time that begins each line.
-fn printed(process: HostProcess) -> List<Text> {
-  process.stdout().lines().map(line => copy (line.cut(' ').1 else panic("a line has a time")))
 }
 
 test "a summary is printed every two seconds, and a probe that has left still counts"
@@ -154,21 +132,6 @@ test "each change of the alarm is printed at once, however briefly it lasts" wit
       "ALARM clear probe=b sequence=3 min=100 max=110 span=10 bound=10",
     ]
   })
-}
-
-// Sends the lines to a fresh monitor, and stops it. Returns their answers, and all that it printed.
-fn play(lines: [Str], bound: Int = 10, exit_code: Int = 0) -> (List<Text>, List<Text>) {
-  var answers = List<Text>(), output = List<Text>()
-  scenarios.run(main, autostart: false, () => {
-    process = start_command("--listen 127.0.0.1:8090 --bound {bound} --every 1h")
-    wait(10ms)
-    answers = lines.map(line => send("a", line))
-    process.signal(:term)
-    expect process.wait_for_exit(1s) == exit_code
-    output = printed(process)
-  })
-
-  (answers, output)
 }
 
 fn output_after(reports: [Str], bound: Int = 10) -> List<Text> {
@@ -351,12 +314,6 @@ test "late and refused reports widen a run's span, and a malformed line doesn't"
   expect output[..output.size - 1] == [outcome]
 }
 
-// The figures of a run that has counted only a's reports 1 to `reports`, each of 1000:5.
-fn steady_figures(reports: Int) -> Text {
-  "reports={reports} periods={5 * reports} mean=1000.000 rms=0.000 min_from=a:1 max_from=a:1 "
-    + "min=1000 max=1000 span=0 bound=10"
-}
-
 test "a malformed report leaves the open runs incomplete, and the log names its probe"
     with scenarios {
   misaligned = "an edge isn't a multiple of the width"
@@ -379,8 +336,7 @@ test "a malformed report leaves the open runs incomplete, and the log names its 
       == "RUN r fail reports=3 periods=15 mean=1003.667 rms=5.185 min_from=a:1 max_from=a:3 "
         + "min=1000 max=1011 span=11 bound=10 missed=malformed"
     expect process.stderr().lines()[1] == "a line from probe b was refused: \"{misaligned}\""
-    process.signal(:term)
-    expect process.wait_for_exit(1s) == 1
+    expect stop(process) == 1
   })
 }
 
@@ -433,10 +389,8 @@ test "a held probe with no periods leaves a run incomplete until it's forgotten"
 
 test "a probe that pauses for longer than --silence leaves a run incomplete" with scenarios {
   (option, grade, silent, exit_code) =
-    each((" --silence 1s", "incomplete", " silent=b", 1), ("", "pass", "", 0))
-  scenarios.run(main, autostart: false, () => {
-    process = start_command("{arguments}{option}")
-    wait(10ms)
+    each(("--silence 1s", "incomplete", " silent=b", 1), ("", "pass", "", 0))
+  with_monitor(option, process => {
     expect send("a", "begin r") == "begun"
     for probe in ["a", "b"] { expect send("a", "{probe} 1 1 1000:1") == "accepted" }
     for sequence in 2..=7 {
@@ -448,8 +402,7 @@ test "a probe that pauses for longer than --silence leaves a run incomplete" wit
     expect send("a", "end r")
       == "RUN r {grade} reports=10 periods=10 mean=1000.000 rms=0.000 min_from=a:1 max_from=a:1 "
         + "min=1000 max=1000 span=0 bound=10{silent}"
-    process.signal(:term)
-    expect process.wait_for_exit(1s) == exit_code
+    expect stop(process) == exit_code
   })
 }
 
@@ -464,8 +417,7 @@ test "a probe that dies is silent after 30 seconds, counting from no earlier tha
     wait(29.5s)
     expect send("a", "show r").starts_with("RUN r pass ")
     wait(0.5s)
-    process.signal(:term)
-    expect process.wait_for_exit(1s) == 1
+    expect stop(process) == 1
     expect printed(process).last_items(2)[0].ends_with(" bound=10 missed=gap silent=a")
   })
 }
@@ -473,9 +425,7 @@ test "a probe that dies is silent after 30 seconds, counting from no earlier tha
 test "a run that goes too long without a period has missed a gap, whichever probes are held"
     with scenarios {
   figures = steady_figures(1)
-  scenarios.run(main, autostart: false, () => {
-    process = start_command("{arguments} --silence 500ms")
-    wait(10ms)
+  with_monitor("--silence 500ms", process => {
     expect send("a", "begin r") == "begun"
     wait(1s)
     expect send("a", "begin s") == "begun"
@@ -487,18 +437,13 @@ test "a run that goes too long without a period has missed a gap, whichever prob
     expect send("a", "show s") == "RUN s incomplete {figures} missed=gap,malformed silent=a"
     expect send("a", "forget a") == "forgotten"
     expect send("a", "end s") == "RUN s incomplete {figures} missed=gap,malformed"
-    process.signal(:term)
-    expect process.wait_for_exit(1s) == 1
+    expect stop(process) == 1
   })
 }
 
-fn is_closed(connection: Str) -> Bool { write_bytes(connection, "", 10ms).is_closed() }
-
 test "an engineer's connection lasts as long as the run that it began" with scenarios {
   set_time_limit(120s)
-  scenarios.run(main, autostart: false, () => {
-    process = start_command("{arguments} --every 10m")
-    wait(10ms)
+  with_monitor("--every 10m", process => {
     expect send("first", "begin r") == "begun"
     expect send("second", "show r") == "RUN r incomplete reports=0 periods=0 bound=10"
     for sequence in 1..=720 {
@@ -513,8 +458,7 @@ test "an engineer's connection lasts as long as the run that it began" with scen
     expect not is_closed("first")
     wait(10s)
     expect is_closed("first")
-    process.signal(:term)
-    expect process.wait_for_exit(1s) == 0
+    expect stop(process) == 0
   })
 }
 
@@ -586,8 +530,7 @@ test "sixteen runs can be open, and one that didn't pass sets the exit code for 
       "RUN r1 incomplete reports=0 periods=0 bound=10",
     ]
 
-    process.signal(:term)
-    expect process.wait_for_exit(1s) == 1
+    expect stop(process) == 1
     expect printed(process).filter(line => not line.starts_with("probes="))
       == ["RUN r1 incomplete reports=0 periods=0 bound=10"]
         + List.filled_by(15, n => "RUN r{n + 2} {passed}")
@@ -636,8 +579,7 @@ test "a new bound raises or clears the alarm at once, and each is logged" with s
       "the bound is now 14, and was 14",
     ]
 
-    process.signal(:term)
-    expect process.wait_for_exit(1s) == 0
+    expect stop(process) == 0
     expect printed(process) == [
       "ALARM raised probe=a sequence=1 min=1000 max=1015 span=15 bound=10",
       "ALARM clear was=10 min=1000 max=1015 span=15 bound=15",
@@ -718,8 +660,7 @@ test "a bad bound is refused and logged, and a probe may be called bound" with s
       == List.filled(5, "a line was refused: \"{bad_bound}\"")
         + List.filled(2, "a line was refused: \"{incomplete}\"")
 
-    process.signal(:term)
-    expect process.wait_for_exit(1s) == 0
+    expect stop(process) == 0
     expect printed(process) == [
       "probes=1 periods=1 width=1 p0.1=1000 p1=1000 p50=1000 p99=1000 p99.9=1000 "
         + "min=1000 max=1000 span=0 bound=10 alarm=clear",
@@ -746,8 +687,7 @@ test "a new bound outlives its connection, and changes no report's answer" with 
     expect send("a", "a 2 2 998:1 1002:3") == "duplicate"
     expect send("a", "a 1 1 1000:1") == "late 2"
     expect send("a", "a 3 2 1000:1 1002:3") == "accepted"
-    process.signal(:term)
-    expect process.wait_for_exit(1s) == 0
+    expect stop(process) == 0
     expect printed(process) == [
       "ALARM raised was=10 min=998 max=1003 span=5 bound=4",
       "ALARM clear probe=a sequence=3 min=1000 max=1003 span=3 bound=4",
@@ -769,8 +709,7 @@ test "a flickering alarm doesn't put off the summary" with scenarios {
 }
 
 test "--every sets the time between summaries" with scenarios {
-  scenarios.run(main, autostart: false, () => {
-    process = start_command("{arguments} --every 10s")
+  with_monitor("--every 10s", process => {
     wait(35s)
     expect printed(process).size == 3
   })
@@ -826,7 +765,7 @@ test "a bad option or a port that's taken exits with 2" with scenarios {
     expect run_command("--listen 127.0.0.1:8091 --bound=-1").exit_code == 2
     expect run_command("--listen 127.0.0.1:8091 --bound 1 --every 0s").exit_code == 2
     expect run_command("--listen 127.0.0.1:8091 --bound 1 --silence 0s").exit_code == 2
-    expect run_command(arguments).exit_code == 2
+    expect run_command("--listen 127.0.0.1:8090 --bound 10").exit_code == 2
   })
 }
 
@@ -889,9 +828,7 @@ fn Model.follow(edit self, step: Step) -> Text {
 type Steps = List<Step> where it.size <= 24
 
 test "all that's printed matches a model, for any bound" (bound: u8, steps: Steps) with scenarios {
-  scenarios.run(main, autostart: false, () => {
-    process = start_command("--listen 127.0.0.1:8090 --bound {bound} --every 1h")
-    wait(10ms)
+  with_monitor("--every 1h", bound, process => {
     var model = Model { bound }, expected = List<Text>()
     for step in steps {
       state_before = copy model.state()
@@ -901,8 +838,7 @@ test "all that's printed matches a model, for any bound" (bound: u8, steps: Step
       }
     }
 
-    process.signal(:term)
-    expect process.wait_for_exit(1s) == 0
+    expect stop(process) == 0
     expect printed(process) == expected + [model.summary()]
   })
 }
