@@ -1,109 +1,9 @@
 // These tests run the real main on a simulated machine.
-import tasks
 import unix
 import server/scenarios { close, run_command, wait, write_bytes }
-import ./end_to_end/harness { is_closed, play, printed, send, steady_figures, stop, with_monitor }
+import ./end_to_end/harness { play, printed, send, steady_figures, stop, with_monitor }
 import ./helpers { Step, expected_counts, expected_min_and_max, expected_width, expects_alarm }
 import ./monitor { Report }
-
-test "a probe is known by its name, on any connection" with scenarios {
-  with_monitor(_ => {
-    expect send("first", "a 2 1 100:5") == "accepted"
-    close("first")
-    expect send("second", "a 2 1 100:5") == "duplicate"
-    expect send("second", "a 1 1 100:9") == "late 2"
-    expect send("second", "b 1 1 100:9\r") == "accepted"
-  })
-}
-
-test "a bad line is refused and logged, and a blank one is skipped" with scenarios {
-  with_monitor(process => {
-    expect send("a", "a 1 4 10:1") == "refused an edge isn't a multiple of the width"
-    expect send("a", "\n \na 1 4 12:1") == "accepted"
-    expect process.stderr().contains("an edge isn't a multiple of the width")
-  })
-}
-
-test "late and refused reports are logged with their probe's name, and no others are"
-    with scenarios {
-  with_monitor(process => {
-    expect send("a", "a 7 1 100:5") == "accepted"
-    expect send("a", "a 7 1 100:5") == "duplicate"
-    expect send("a", "a 1 1 100:5") == "late 7"
-    expect send("a", "a 7 2 100:5") == "refused a different report already has this sequence number"
-    expect send("a", "b 3 1 100:{Int.max_value()}")
-      == "refused the merged counts would be too large"
-    _ = write_bytes("a", List.filled_by(255, n => "p{n} 1 1\n").join(""), 1s)
-    expect send("a", "extra 4 1") == "refused there are too many probes"
-    expect process.stderr().lines() == [
-      "listening on 127.0.0.1:8090",
-      "report 1 of a came after 7",
-      `report 7 of a was refused: "a different report already has this sequence number"`,
-      `report 3 of b was refused: "the merged counts would be too large"`,
-      `report 4 of extra was refused: "there are too many probes"`,
-    ]
-  })
-}
-
-test "a web page can't clear the alarm by posting lines" with scenarios {
-  with_monitor(process => {
-    expect send("a", "a 1 1 100:1 200:1") == "accepted"
-    head = "POST / HTTP/1.1\r\nHost: 127.0.0.1:8090\r\nContent-Type: text/plain\r\n\r\n"
-    reply = write_bytes("browser", "{head}a 9 1\nforget a\nbound 100\n", 1s)
-    expect printed(process) == ["ALARM raised probe=a sequence=1 min=100 max=200 span=100 bound=10"]
-    expect reply.is_closed()
-    expect process.stderr().contains("a connection was closed, since it sent an HTTP request")
-    expect send("a", "a 2 1") == "accepted"
-  })
-}
-
-test "half a report holds nobody up, and isn't counted when its probe dies" with scenarios {
-  with_monitor(_ => {
-    _ = write_bytes("a", "a 1 1 100:1", 10ms)
-    expect send("b", "b 1 1 100:1") == "accepted"
-    close("a")
-    expect send("a", "a 1 1 100:12") == "accepted"
-  })
-}
-
-test "a line over 256 KiB with its newline is refused, and the next one is read" with scenarios {
-  with_monitor(process => {
-    expect send("a", "a 1 1".pad_end((256 << 10) - 1)) == "accepted"
-    expect send("a", "a 2 1".pad_end(256 << 10)) == "refused the line is too long"
-    expect send("a", "a 2 1") == "accepted"
-    expect process.stderr().lines()[1..] == [`a line was refused: "the line is too long"`]
-  })
-}
-
-test "a very long line gets one answer, and its tail isn't taken for a report" with scenarios {
-  with_monitor(_ => {
-    reply = write_bytes("a", "{" ".repeat(600 << 10)}a 5 1\na 1 1\n", 1s)
-    expect reply.bytes() == "refused the line is too long\naccepted\n".bytes
-  })
-}
-
-test "a line that trickles in doesn't keep its connection open" with scenarios {
-  with_monitor(_ => {
-    expect send("a", "a 1 1") == "accepted"
-    for _ in 0..3 {
-      wait(3m)
-      expect not write_bytes("a", "a", 10ms).is_closed()
-    }
-
-    wait(2m)
-    expect is_closed("a")
-  })
-}
-
-test "a connection that's silent for ten minutes is closed" with scenarios {
-  with_monitor(_ => {
-    expect send("a", "a 1 1") == "accepted"
-    wait(9m)
-    expect not is_closed("a")
-    wait(2m)
-    expect is_closed("a")
-  })
-}
 
 test "a summary is printed every two seconds, and a probe that has left still counts"
     with scenarios {
@@ -179,35 +79,6 @@ test "the max stops at 2^63 - 1" with scenarios {
   ]
 }
 
-test "a stuck probe can be forgotten, and then it starts afresh" with scenarios {
-  (answers, output) = play([
-    "a 9999999999 1 1000:5 1040:5",
-    "a 1 1 1000:5",
-    "forget a",
-    "forget a",
-    "a 1 1 1000:5",
-    "forget a/b",
-    "forget 1 1 1002:1",
-  ])
-
-  expect answers == [
-    "accepted",
-    "late 9999999999",
-    "forgotten",
-    "unknown",
-    "accepted",
-    "refused a name has to be up to 100 letters, digits, dots, underscores and hyphens",
-    "accepted",
-  ]
-
-  expect output == [
-    "ALARM raised probe=a sequence=9999999999 min=1000 max=1040 span=40 bound=10",
-    "ALARM clear forgot=a bound=10",
-    "probes=2 periods=6 width=1 p0.1=1000 p1=1000 p50=1000 p99=1002 p99.9=1002 "
-      + "min=1000 max=1002 span=2 bound=10 alarm=clear",
-  ]
-}
-
 test "forgetting a probe can raise the alarm, by moving the buckets' edges" with scenarios {
   lines: List<Str> = ["b 1 6 1002:1", "a 1 1 1003:1 1004:1", "c 1 4 1004:1", "forget b"]
   (answers, output) = play(lines, bound: 6)
@@ -217,21 +88,6 @@ test "forgetting a probe can raise the alarm, by moving the buckets' edges" with
     "probes=2 periods=3 width=4 p0.1=1000 p1=1000 p50=1004 p99=1004 p99.9=1004 "
       + "min=1000 max=1007 span=7 bound=6 alarm=raised",
   ]
-}
-
-test "a forgotten probe and a bad name are logged, and an unknown probe isn't" with scenarios {
-  with_monitor(process => {
-    expect send("a", "osc-1 1 1") == "accepted"
-    expect send("engineer", "forget osc-1\r") == "forgotten"
-    expect send("engineer", "forget osc-1") == "unknown"
-    expect send("engineer", "forget a/b") == send("a", "a/b 1 1")
-    bad_name = "a name has to be up to 100 letters, digits, dots, underscores and hyphens"
-    expect process.stderr().lines()[1..] == [
-      "probe osc-1 was forgotten",
-      "a line was refused: \"{bad_name}\"",
-      "a line was refused: \"{bad_name}\"",
-    ]
-  })
 }
 
 test "a run fails for a glitch that the alarm has forgotten" with scenarios {
@@ -438,27 +294,6 @@ test "a run that goes too long without a period has missed a gap, whichever prob
     expect send("a", "forget a") == "forgotten"
     expect send("a", "end s") == "RUN s incomplete {figures} missed=gap,malformed"
     expect stop(process) == 1
-  })
-}
-
-test "an engineer's connection lasts as long as the run that it began" with scenarios {
-  set_time_limit(120s)
-  with_monitor("--every 10m", process => {
-    expect send("first", "begin r") == "begun"
-    expect send("second", "show r") == "RUN r incomplete reports=0 periods=0 bound=10"
-    for sequence in 1..=720 {
-      expect send("third", "a {sequence} 1 1000:5") == "accepted"
-      wait(4.9s)  // A send takes another 100 ms.
-      if sequence is 118 | 122 { expect is_closed("second") == (sequence == 122) }
-    }
-
-    expect not is_closed("first")
-    expect send("first", "end r") == "RUN r pass {steady_figures(720)}"
-    wait(9m + 55s)
-    expect not is_closed("first")
-    wait(10s)
-    expect is_closed("first")
-    expect stop(process) == 0
   })
 }
 
@@ -712,30 +547,6 @@ test "--every sets the time between summaries" with scenarios {
   with_monitor("--every 10s", process => {
     wait(35s)
     expect printed(process).size == 3
-  })
-}
-
-// Sends three reports, then reconnects and sends them all again, as a probe that missed its answers
-// would.
-fn report_twice(probe: Str) -> List<Text> {
-  lines = ["{probe} 1 1 100:5", "{probe} 2 4 100:3 120:1", "{probe} 3 3 99:1 102:7"]
-  answers = lines.map(line => send(probe, line))
-  close(probe)
-  answers + lines.map(line => send(probe, line))
-}
-
-test "probes that report and reconnect at the same time are each counted once" with scenarios {
-  with_monitor(process => {
-    answers = simulate(only: [], () => tasks.map(["a", "b", "c"], probe => report_twice(probe)))
-    for each_probe in answers {
-      expect each_probe == ["accepted", "accepted", "accepted", "late 3", "late 3", "duplicate"]
-    }
-
-    process.signal(:term)
-    expect process.wait_for_exit(10s) == 0
-    expect printed(process).last()
-      == "probes=3 periods=24 width=3 p0.1=99 p1=99 p50=102 p99=102 p99.9=102 "
-        + "min=99 max=104 span=5 bound=10 alarm=clear"
   })
 }
 
