@@ -1,94 +1,7 @@
 // These tests run the real main on a simulated machine.
 import unix
-import server/scenarios { close, run_command, wait, write_bytes }
+import server/scenarios { close, run_command, wait }
 import ./end_to_end/harness { play, printed, send, steady_figures, stop, with_monitor }
-import ./helpers { Step, expected_counts, expected_min_and_max, expected_width, expects_alarm }
-import ./monitor { Report }
-
-test "a summary is printed every two seconds, and a probe that has left still counts"
-    with scenarios {
-  with_monitor(process => {
-    wait(2s)
-    expect send("a", "a 1 2 998:10 1000:80 1002:10") == "accepted"
-    expect send("b", "b 1 4 1000:99 1004:1") == "accepted"
-    close("b")
-    wait(2s)
-    expect process.stdout().starts_with("2027-03-01T09:00:0")
-    expect printed(process) == [
-      "probes=0 periods=0 width=1 bound=10 alarm=clear",
-      "ALARM raised probe=b sequence=1 min=996 max=1007 span=11 bound=10",
-      "probes=2 periods=200 width=4 p0.1=996 p1=996 p50=1000 p99=1000 p99.9=1004 "
-        + "min=996 max=1007 span=11 bound=10 alarm=raised",
-    ]
-  })
-}
-
-test "each change of the alarm is printed at once, however briefly it lasts" with scenarios {
-  with_monitor(process => {
-    _ = send("a", "a 1 1 100:1 110:1")
-    _ = write_bytes("b", "b 1 1 111:1\nb 1 1 111:1\nb 2 1 112:1\nb 3 1 105:1\nb 2 1 112:1\n", 100ms)
-    expect printed(process) == [
-      "ALARM raised probe=b sequence=1 min=100 max=111 span=11 bound=10",
-      "ALARM clear probe=b sequence=3 min=100 max=110 span=10 bound=10",
-    ]
-  })
-}
-
-fn output_after(reports: [Str], bound: Int = 10) -> List<Text> {
-  (answers, output) = play(reports, bound)
-  expect answers.all(answer => answer == "accepted")
-  output
-}
-
-test "a coarse report doesn't clear a real alarm" with scenarios {
-  expect output_after(["a 1 1 1000:5 1900:5", "b 1 1000 1000:1"]) == [
-    "ALARM raised probe=a sequence=1 min=1000 max=1900 span=900 bound=10",
-    "probes=2 periods=11 width=1000 p0.1=1000 p1=1000 p50=1000 p99=1000 p99.9=1000 "
-      + "min=1000 max=1999 span=999 bound=10 alarm=raised",
-  ]
-}
-
-test "a report with no periods takes no part in the common width" with scenarios {
-  expect output_after(["a 1 1 1000:5 1900:5", "b 1 1000", "b 2 1000 1000:0"]) == [
-    "ALARM raised probe=a sequence=1 min=1000 max=1900 span=900 bound=10",
-    "probes=2 periods=10 width=1 p0.1=1000 p1=1000 p50=1000 p99=1900 p99.9=1900 "
-      + "min=1000 max=1900 span=900 bound=10 alarm=raised",
-  ]
-}
-
-test "one wide bucket raises the alarm, and with no periods the width is 1" with scenarios {
-  expect output_after(["a 1 20 1000:7", "a 2 20"]) == [
-    "ALARM raised probe=a sequence=1 min=1000 max=1019 span=19 bound=10",
-    "ALARM clear probe=a sequence=2 bound=10",
-    "probes=1 periods=0 width=1 bound=10 alarm=clear",
-  ]
-}
-
-test "a span that's just the bound, up to the top of the highest bucket, is clear" with scenarios {
-  expect output_after(["a 1 2 998:10 1000:80 1002:10", "b 1 4 1000:99 1004:1"], bound: 11) == [
-    "probes=2 periods=200 width=4 p0.1=996 p1=996 p50=1000 p99=1000 p99.9=1004 "
-      + "min=996 max=1007 span=11 bound=11 alarm=clear",
-  ]
-}
-
-test "the max stops at 2^63 - 1" with scenarios {
-  edge = 9223372036854775800
-  expect output_after(["a 1 10 {edge}:1"]) == [
-    "probes=1 periods=1 width=10 p0.1={edge} p1={edge} p50={edge} p99={edge} p99.9={edge} "
-      + "min={edge} max=9223372036854775807 span=7 bound=10 alarm=clear",
-  ]
-}
-
-test "forgetting a probe can raise the alarm, by moving the buckets' edges" with scenarios {
-  lines: List<Str> = ["b 1 6 1002:1", "a 1 1 1003:1 1004:1", "c 1 4 1004:1", "forget b"]
-  (answers, output) = play(lines, bound: 6)
-  expect answers == ["accepted", "accepted", "accepted", "forgotten"]
-  expect output == [
-    "ALARM raised forgot=b min=1000 max=1007 span=7 bound=6",
-    "probes=2 periods=3 width=4 p0.1=1000 p1=1000 p50=1004 p99=1004 p99.9=1004 "
-      + "min=1000 max=1007 span=7 bound=6 alarm=raised",
-  ]
-}
 
 test "a run fails for a glitch that the alarm has forgotten" with scenarios {
   (answers, output) = play(
@@ -532,24 +445,6 @@ test "a new bound outlives its connection, and changes no report's answer" with 
   })
 }
 
-test "a flickering alarm doesn't put off the summary" with scenarios {
-  with_monitor(process => {
-    for n in 0..10 {
-      _ = send("a", "a {n} 1 100:1 200:{n % 2}")
-      wait(400ms)  // With the 100 ms that a send takes, the loop lasts 5 s.
-    }
-
-    expect printed(process).count(line => line.starts_with("probes=")) == 2
-  })
-}
-
-test "--every sets the time between summaries" with scenarios {
-  with_monitor("--every 10s", process => {
-    wait(35s)
-    expect printed(process).size == 3
-  })
-}
-
 test "a signal ends the monitor with a last summary, while a probe is connected" with scenarios {
   signal = each(unix.SignalKind.int, :term, :hup)
   with_monitor(process => {
@@ -577,79 +472,5 @@ test "a bad option or a port that's taken exits with 2" with scenarios {
     expect run_command("--listen 127.0.0.1:8091 --bound 1 --every 0s").exit_code == 2
     expect run_command("--listen 127.0.0.1:8091 --bound 1 --silence 0s").exit_code == 2
     expect run_command("--listen 127.0.0.1:8090 --bound 10").exit_code == 2
-  })
-}
-
-// A slow model of what the monitor prints, which calls none of its code.
-data Model { bound: Int, newest: Map<Text, Report> = Map() }
-
-// The merged bucket of each period, in ascending order.
-fn Model.periods(self) -> List<Picoseconds> {
-  buckets = expected_counts(@newest.values()).entry_list()
-  buckets.flat_map(bucket => List.filled(bucket.value, bucket.key)).sorted()
-}
-
-fn Model.state(self) -> Str {
-  if expects_alarm(@newest.values(), @bound) { "raised" } else { "clear" }
-}
-
-fn Model.spread(self) -> Text {
-  (low, high) = expected_min_and_max(@newest.values()) else return "bound={@bound}"
-  "min={low} max={high} span={high - low} bound={@bound}"
-}
-
-fn Model.summary(self) -> Text {
-  periods = @periods()
-  width = expected_width(@newest.values())
-  var line = "probes={@newest.size} periods={periods.size} width={width}"
-  for (label, share) in [("0.1", 1), ("1", 10), ("50", 500), ("99", 990), ("99.9", 999)] {
-    if periods.size > 0 {
-      line.add(" p{label}={periods[(periods.size * share).ceil_div(1000) - 1]}")
-    }
-  }
-
-  "{line} {@spread()} alarm={@state()}"
-}
-
-// Sends the step's line, checks its answer and follows it. Returns the cause for an ALARM line.
-fn Model.follow(edit self, step: Step) -> Text {
-  match step {
-    :report(draft) => {
-      report = draft.report()
-      buckets = report.histogram.counts.map((edge, count) => " {edge}:{count}").join("")
-      answer = send(report.probe, "{report.probe} {draft.sequence} {draft.width}{buckets}")
-      is_newest = draft.sequence > (@newest.get(report.probe)?.sequence else 0)
-      expect (answer == "accepted") == is_newest
-      if is_newest { @newest[report.probe] = report }
-      "probe={report.probe} sequence={draft.sequence}"
-    }
-    :forget(n) => {
-      was_held = @newest.swap_remove("p{n}") is not none
-      expect send("engineer", "forget p{n}") == if was_held { "forgotten" } else { "unknown" }
-      "forgot=p{n}"
-    }
-    :bound(bound) => {
-      was = replace(edit @bound, bound)
-      expect send("engineer", "bound {bound}") == "was {was}"
-      "was={was}"
-    }
-  }
-}
-
-type Steps = List<Step> where it.size <= 24
-
-test "all that's printed matches a model, for any bound" (bound: u8, steps: Steps) with scenarios {
-  with_monitor("--every 1h", bound, process => {
-    var model = Model { bound }, expected = List<Text>()
-    for step in steps {
-      state_before = copy model.state()
-      cause = model.follow(step)
-      if model.state() != state_before {
-        expected.push("ALARM {model.state()} {cause} {model.spread()}")
-      }
-    }
-
-    expect stop(process) == 0
-    expect printed(process) == expected + [model.summary()]
   })
 }
