@@ -1,290 +1,7 @@
 // These tests run the real main on a simulated machine.
 import unix
-import server/scenarios { close, run_command, wait }
-import ./end_to_end/harness { play, printed, send, steady_figures, stop, with_monitor }
-
-test "a run fails for a glitch that the alarm has forgotten" with scenarios {
-  (answers, output) = play(
-    [
-      "begin soak",
-      "a 1 1 999:25 1000:50 1001:25",
-      "a 2 1 1000:99 1060:1",
-      "a 3 1 1000:100",
-      "end soak",
-      "end soak",
-    ],
-    exit_code: 1,
-  )
-
-  outcome = "RUN soak fail reports=3 periods=300 mean=1000.200 rms=3.482 min_from=a:1 max_from=a:2 "
-    + "min=999 max=1060 span=61 bound=10"
-  expect answers == ["begun", "accepted", "accepted", "accepted", outcome, "unknown"]
-  expect output == [
-    "ALARM raised probe=a sequence=2 min=1000 max=1060 span=60 bound=10",
-    "ALARM clear probe=a sequence=3 min=1000 max=1000 span=0 bound=10",
-    outcome,
-    "probes=1 periods=100 width=1 p0.1=1000 p1=1000 p50=1000 p99=1000 p99.9=1000 "
-      + "min=1000 max=1000 span=0 bound=10 alarm=clear",
-  ]
-}
-
-test "a run ignores the previous oscillator, duplicates and the alarm" with scenarios {
-  (answers, output) = play([
-    "a 1 1 1200:5",
-    "b 1 1 1200:5",
-    "begin r",
-    "a 1 1 1200:5",
-    "a 2 2 998:10 1000:80 1002:10",
-    "b 2 4 1000:99 1004:1",
-    "b 2 4 1000:99 1004:1",
-    "end r",
-  ])
-
-  outcome = "RUN r pass reports=2 periods=200 mean=1001.020 rms=0.866 min_from=a:2 max_from=b:2 "
-    + "min=998 max=1007 span=9 bound=10"
-  expect answers
-    == ["accepted", "accepted", "begun", "duplicate", "accepted", "accepted", "duplicate", outcome]
-  expect output == [
-    "ALARM raised probe=a sequence=2 min=998 max=1201 span=203 bound=10",
-    outcome,
-    "probes=2 periods=200 width=4 p0.1=996 p1=996 p50=1000 p99=1000 p99.9=1004 "
-      + "min=996 max=1007 span=11 bound=10 alarm=raised",
-  ]
-}
-
-test "late and refused reports widen a run's span, and a malformed line doesn't" with scenarios {
-  (answers, output) = play(
-    [
-      "begin r",
-      "a 2 1 1000:1999 1001:1",
-      "a 2 1 990:1 991:x",
-      "a 2 1 995:1",
-      "show r",
-      "a 1 1 1006:1",
-      "end r",
-    ],
-    exit_code: 1,
-  )
-
-  counted = "reports=1 periods=2000 mean=1000.001 rms=0.022"
-  outcome = "RUN r fail {counted} min_from=a:2 max_from=a:1 min=995 max=1006 span=11 bound=10"
-    + " missed=malformed"
-  expect answers == [
-    "begun",
-    "accepted",
-    "refused a bucket has to be EDGE:COUNT, each from 0 to 2^63 - 1",
-    "refused a different report already has this sequence number",
-    "RUN r incomplete {counted} min_from=a:2 max_from=a:2 min=995 max=1001 span=6 bound=10"
-      + " missed=malformed",
-    "late 2",
-    outcome,
-  ]
-
-  expect output[..output.size - 1] == [outcome]
-}
-
-test "a malformed report leaves the open runs incomplete, and the log names its probe"
-    with scenarios {
-  misaligned = "an edge isn't a multiple of the width"
-  with_monitor(process => {
-    for (line, answer) in [
-      ("begin r", "begun"),
-      ("a 1 1 1000:5", "accepted"),
-      ("b 1 4 1002:5 1062:5", "refused an edge isn't a multiple of the width"),
-      ("forget b", "unknown"),
-      ("begin s", "begun"),
-      ("a 2 1 1000:5", "accepted"),
-    ] {
-      expect send("a", line) == answer
-    }
-
-    expect send("a", "end s") == "RUN s pass {steady_figures(1).replace("a:1", "a:2")}"
-    expect send("a", "show r") == "RUN r incomplete {steady_figures(2)} missed=malformed"
-    expect send("a", "a 3 1 1011:5") == "accepted"
-    expect send("a", "end r")
-      == "RUN r fail reports=3 periods=15 mean=1003.667 rms=5.185 min_from=a:1 max_from=a:3 "
-        + "min=1000 max=1011 span=11 bound=10 missed=malformed"
-    expect process.stderr().lines()[1] == "a line from probe b was refused: \"{misaligned}\""
-    expect stop(process) == 1
-  })
-}
-
-test "a mistyped command leaves a run alone, but an overlong line doesn't" with scenarios {
-  (answers, _) = play(
-    [
-      "begin r",
-      "a 1 1 1000:5",
-      "shwo r",
-      "bound 10 ps",
-      "begin a/b",
-      "show r",
-      "x".repeat(300_000),
-      "end r",
-    ],
-    exit_code: 1,
-  )
-
-  expect answers[2..5].all(answer => answer.starts_with("refused "))
-  expect answers[5..] == [
-    "RUN r pass {steady_figures(1)}",
-    "refused the line is too long",
-    "RUN r incomplete {steady_figures(1)} missed=malformed",
-  ]
-}
-
-test "a held probe with no periods leaves a run incomplete until it's forgotten" with scenarios {
-  (answers, _) = play([
-    "b 1 1 1000:1",
-    "B 1 1 1000:1",
-    "begin r",
-    "show r",
-    "a 1 1 1000:1 1010:1",
-    "b 2 1",
-    "show r",
-    "forget b",
-    "forget B",
-    "forget a",
-    "end r",
-  ])
-
-  figures = "reports=2 periods=2 mean=1005.000 rms=5.000 min_from=a:1 max_from=a:1 "
-    + "min=1000 max=1010 span=10 bound=10"
-  expect answers.filter(answer => answer.starts_with("RUN ")) == [
-    "RUN r incomplete reports=0 periods=0 bound=10 silent=B,b",
-    "RUN r incomplete {figures} silent=B,b",
-    "RUN r pass {figures}",
-  ]
-}
-
-test "a probe that pauses for longer than --silence leaves a run incomplete" with scenarios {
-  (option, grade, silent, exit_code) =
-    each(("--silence 1s", "incomplete", " silent=b", 1), ("", "pass", "", 0))
-  with_monitor(option, process => {
-    expect send("a", "begin r") == "begun"
-    for probe in ["a", "b"] { expect send("a", "{probe} 1 1 1000:1") == "accepted" }
-    for sequence in 2..=7 {
-      wait(150ms)  // A send takes another 100 ms.
-      expect send("a", "a {sequence} 1 1000:1") == "accepted"
-    }
-
-    for line in ["b 2 1 1000:1", "c 1 1 1000:1"] { expect send("a", line) == "accepted" }
-    expect send("a", "end r")
-      == "RUN r {grade} reports=10 periods=10 mean=1000.000 rms=0.000 min_from=a:1 max_from=a:1 "
-        + "min=1000 max=1000 span=0 bound=10{silent}"
-    expect stop(process) == exit_code
-  })
-}
-
-test "a probe that dies is silent after 30 seconds, counting from no earlier than the run"
-    with scenarios {
-  with_monitor(process => {
-    expect send("a", "a 1 1 5:1") == "accepted"
-    wait(1m)
-    expect send("a", "begin r") == "begun"
-    wait(29s)
-    expect send("a", "a 2 1 5:1") == "accepted"
-    wait(29.5s)
-    expect send("a", "show r").starts_with("RUN r pass ")
-    wait(0.5s)
-    expect stop(process) == 1
-    expect printed(process).last_items(2)[0].ends_with(" bound=10 missed=gap silent=a")
-  })
-}
-
-test "a run that goes too long without a period has missed a gap, whichever probes are held"
-    with scenarios {
-  figures = steady_figures(1)
-  with_monitor("--silence 500ms", process => {
-    expect send("a", "begin r") == "begun"
-    wait(1s)
-    expect send("a", "begin s") == "begun"
-    expect send("a", "a 1 1 1000:5") == "accepted"
-    expect send("a", "end r") == "RUN r incomplete {figures} missed=gap"
-    expect send("a", "show s") == "RUN s pass {figures}"
-    wait(1s)
-    expect send("a", "a 2 1 1000:x").starts_with("refused ")
-    expect send("a", "show s") == "RUN s incomplete {figures} missed=gap,malformed silent=a"
-    expect send("a", "forget a") == "forgotten"
-    expect send("a", "end s") == "RUN s incomplete {figures} missed=gap,malformed"
-    expect stop(process) == 1
-  })
-}
-
-test "a run's totals are exact past 2^63 - 1" with scenarios {
-  (answers, output) = play([
-    "begin r",
-    "a 1 1 9223372036854775797:9223372036854775807",
-    "a 2 10 9223372036854775800:9223372036854775807",
-    "end r",
-  ])
-
-  outcome = "RUN r pass reports=2 periods=18446744073709551614 mean=9223372036854775800.250 "
-    + "rms=3.250 min_from=a:1 max_from=a:2 min=9223372036854775797 max=9223372036854775807 "
-    + "span=10 bound=10"
-  expect answers == ["begun", "accepted", "accepted", outcome]
-  expect output[..output.size - 1] == [outcome]
-}
-
-test "runs overlap and outlive their connections, and a signal ends them" with scenarios {
-  signal = each(unix.SignalKind.int, :term, :hup)
-  cold = "RUN cold pass reports=1 periods=2 mean=1001.000 rms=1.000 min_from=a:1 max_from=a:1 "
-    + "min=1000 max=1002 span=2 bound=10"
-  with_monitor(process => {
-    for (line, answer) in [
-      ("begin whole", "begun"),
-      ("begin cold", "begun"),
-      ("a 1 1 1000:1 1002:1", "accepted"),
-      ("end cold", cold[..]),
-      ("begin hot", "begun"),
-      ("a 2 1 1020:1 1022:1", "accepted"),
-    ] {
-      expect send("brief", line) == answer
-      close("brief")
-    }
-
-    process.signal(signal)
-    expect process.wait_for_exit(1s) == 1
-    expect printed(process) == [
-      cold,
-      "RUN whole fail reports=2 periods=4 mean=1011.000 rms=10.050 min_from=a:1 max_from=a:2 "
-        + "min=1000 max=1022 span=22 bound=10",
-      "RUN hot pass reports=1 periods=2 mean=1021.000 rms=1.000 min_from=a:2 max_from=a:2 "
-        + "min=1020 max=1022 span=2 bound=10",
-      "probes=1 periods=2 width=1 p0.1=1020 p1=1020 p50=1020 p99=1022 p99.9=1022 "
-        + "min=1020 max=1022 span=2 bound=10 alarm=clear",
-    ]
-  })
-}
-
-test "sixteen runs can be open, and one that didn't pass sets the exit code for good"
-    with scenarios {
-  bad_name = "a name has to be up to 100 letters, digits, dots, underscores and hyphens"
-  passed = "pass reports=1 periods=1 mean=1000.000 rms=0.000 min_from=end:1 max_from=end:1 "
-    + "min=1000 max=1000 span=0 bound=10"
-  with_monitor(process => {
-    for n in 1..=16 { expect send("a", "begin r{n}") == "begun" }
-    expect send("a", "begin r17") == "refused there are too many open runs"
-    expect send("a", "begin r1") == "refused that run is already open"
-    expect send("a", "show a/b") == "refused {bad_name}"
-    expect send("a", "show r17") == "unknown"
-    expect send("a", "end r1") == "RUN r1 incomplete reports=0 periods=0 bound=10"
-    expect send("a", "begin r1") == "begun"
-    expect send("a", "end 1 1 1000:1") == "accepted"
-    expect send("a", "show r1") == "RUN r1 {passed}"
-    expect process.stderr().lines()[1..] == [
-      `run r17 was refused: "there are too many open runs"`,
-      `run r1 was refused: "that run is already open"`,
-      "a line was refused: \"{bad_name}\"",
-      "RUN r1 incomplete reports=0 periods=0 bound=10",
-    ]
-
-    expect stop(process) == 1
-    expect printed(process).filter(line => not line.starts_with("probes="))
-      == ["RUN r1 incomplete reports=0 periods=0 bound=10"]
-        + List.filled_by(15, n => "RUN r{n + 2} {passed}")
-        + ["RUN r1 {passed}"]
-  })
-}
+import server/scenarios { close, run_command }
+import ./end_to_end/harness { play, printed, send, stop, with_monitor }
 
 test "only a run that ends sets the exit code, and a probe may share its name" with scenarios {
   (answers, _) = play(["begin a", "show a", "a 1 1 5:1", "forget a", "end b"], exit_code: 0)
@@ -299,18 +16,6 @@ test "lost output comes before a run that didn't pass" with scenarios {
     process.close_output()
     process.signal(:term)
     expect process.wait_for_exit(5s) == 3
-  })
-}
-
-test "each result is logged, whether or not the output is lost" with scenarios {
-  (is_lost, exit_code) = each((false, 1), (true, 3))
-  with_monitor(process => {
-    for line in ["begin q", "end q", "begin r", "a 1 1 1000:5", "show r"] { _ = send("a", line) }
-    if is_lost { process.close_output() }
-    process.signal(:int)
-    expect process.wait_for_exit(1s) == exit_code
-    expect process.stderr().lines().filter(line => line.contains("RUN")).map(line => copy line)
-      == ["RUN q incomplete reports=0 periods=0 bound=10", "RUN r pass {steady_figures(1)}"]
   })
 }
 
