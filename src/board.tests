@@ -1,8 +1,10 @@
 import clock { FakeClock }
 import sim
 import system { FakeLog }
-import ./helpers { Draft, Few, any_origin, end_at_once, expected_counts, expects_alarm, report_of }
-import ./protocol { describe_outcome, outcome_answer }
+import ./helpers {
+  Draft, Few, any_origin, end_at_once, expected_counts, expects_alarm, noted_results, report_of,
+}
+import ./protocol { outcome_answer }
 import ./run_model { RunModel }
 
 const bound = 10
@@ -102,12 +104,6 @@ test "the rules hold at every step, while engineers change the bound as probes r
   // Each bound but the last was replaced once.
   expect (replaced + [Board.bound]).sorted() == (bounds + [bound]).sorted()
   expect Board.merged.counts == Map.of_pairs([(99, 2), (102, 14)])
-}
-
-fn noted_results() -> List<Text> {
-  Notices.waiting.filter_map(notice => {
-    if notice.event is :run_ended(outcome) { describe_outcome(outcome) } else { none }
-  })
 }
 
 test "each report is in just the runs that are open, while engineers and probes act at once" {

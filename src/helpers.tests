@@ -1,13 +1,24 @@
-import ./board
+// Helpers for tests of several modules.
+import ./board { Backlog, Notices }
 import ./histogram { Count, Histogram, Picoseconds, Width }
 import ./monitor { Report }
+import ./protocol { describe_outcome }
 import ./run { Origin, Outcome }
+
+with Notices = Backlog()
 
 pub const any_origin = Origin { connection: 1 }
 
 // Ends a run with no wait. Returns none if no such run is open.
 pub fn end_at_once(name: Str) -> Outcome? {
   if board.end_run(name, ender: 0) { board.finish_run(0, has_backlog: false) } else { none }
+}
+
+// The results that are waiting to be printed, oldest first.
+pub fn noted_results() -> List<Text> {
+  Notices.waiting.filter_map(notice => {
+    if notice.event is :run_ended(outcome) { describe_outcome(outcome) } else { none }
+  })
 }
 
 pub fn histogram_of(width: Width, buckets: [(Picoseconds, Count)]) -> Histogram {

@@ -1,66 +1,17 @@
 // Connections on a simulated network. A probe that misbehaves doesn't hold up the others (rule 6 of
 // NOTES.md), no run passes on a report that's lost or waiting (rules 2 and 13), and no command
 // changes a run that's ending (rule 14).
-import fake_net { FakeNet, Faults, Network, new_fake_network, no_faults }
 import sim
-import system { FakeLog }
-import ./board { Backlog, Board, Notices, Runs }
+import ./board { Board, Runs }
 import ./helpers { Draft, Few, report_of }
-import ./monitor { Monitor }
-import ./open_runs { OpenRuns }
 import ./run_model { Happening, RunModel }
 
-const port = 7400
-
-with Network = new_fake_network(no_faults), Net = FakeNet {}
-
-with Board = Monitor(bound: 10),
-  Runs = OpenRuns(bound: 10, silence: 30s),
-  Notices = Backlog(),
-  Log = FakeLog.new()
-
-const signal = tasks.Notify.new()
-
-// The server is stopped when the scene ends, or earlier if that wakes `signal`.
-fn with_server(max_connections: Capacity = 512, scene: fn()) {
-  sim.set_max_delay(0s)
-  listener = net.listen("127.0.0.1", port)
-  tasks.cancel_when(scene, () => {
-    tasks.cancel_on_wake(signal, () => serve(listener, max_connections))
-    _ = tasks.sleep(forever)
-  })
-}
-
-fn connect() -> net.Conn { net.connect("127.0.0.1", port) }
-
-// Sends a line on a new connection, and returns the answer unless it takes over 50 ms.
-fn ask(line: Str) -> Text {
-  tasks.limit_waits(50ms, () => {
-    connection = connect()
-    connection.add("{line}\n")
-    next_answer(connection)
-  })
-}
-
-fn next_answer(connection: net.Conn) -> Text {
-  copy (connection.next() else []).utf8_lossy().trim()
-}
-
-fn read_until_quiet(connection: net.Conn) -> Text {
-  var text = ""
-  loop {
-    chunk = tasks.limit_waits(1s, () => connection.next()) catch _ { return text }
-    text.add((chunk else return text).utf8_lossy())
-  }
-}
-
-fn reports(sequences: Int) -> Text { List.filled_by(sequences, n => "a {n + 1} 1\n").join("") }
+with probes
 
 test "a probe that never reads its answers stalls once, alone, and all its reports count" {
   // The connection has room for 455 answers exactly, or for a piece of the next as well.
   room = "accepted\n".repeat(455) + each("", "acc")
-  Network.set_faults(Faults { ..no_faults, buffer_bytes: room.size })
-  with_server(() => {
+  with_server(buffer_bytes: room.size, () => {
     deaf = connect()
     deaf.add(reports(600))
     _ = tasks.sleep(29s)
@@ -246,25 +197,6 @@ test "an overlong line is refused and missed, even if a disconnect cuts it off" 
   })
 }
 
-// Simulated work takes no time. This keeps the core for 1 ms whenever a report is given its time,
-// or a line is logged.
-data Slow {}
-
-Slow is Clock {
-  forward monotonic, monotonic_micros
-
-  fn now(self) -> Moment {
-    Sim.delay(1)
-    Clock.now()
-  }
-}
-
-Slow is Log {
-  forward record, is_enabled
-
-  fn line(self, _text: LogLine) { Sim.delay(1) }
-}
-
 test "a flood of reports or of nonsense doesn't hold up another probe" with Clock, Log = Slow {} {
   flood = each(reports(400), "nonsense\n".repeat(400))
   with_server(() => {
@@ -323,25 +255,14 @@ fn Sender.lines(self, n: Int) -> (Text, Int) {
   (ahead + sent.join(""), answers + @reports)
 }
 
-fn result_of(run: Str) -> Text {
-  Notices.waiting
-    .filter_map(notice => if notice.event is :run_ended(outcome) and outcome.name == run {
-      protocol.describe_outcome(outcome)
-    } else {
-      none
-    })
-    .join("\n")
-}
-
 type Ending = end | stop | end_then_stop | stop_then_end
 
 test "a run ends with every report that had been delivered, whatever it was waiting behind" (
   senders: Senders,
   ending: Ending,
 ) with Clock, Log = Slow {} {
-  Network.set_faults(Faults { ..no_faults, buffer_bytes: 4096 })
   var connections = List<net.Conn>()
-  with_server(() => {
+  with_server(buffer_bytes: 4096, () => {
     for n in 0..senders.size { _ = ask("begin own{n}") }
     engineer = connect()
     engineer.add("begin r\na 1 1 1000:1\n")
@@ -388,29 +309,10 @@ test "a run ends with every report that had been delivered, whatever it was wait
   }
 }
 
-fn answers_to(lines: Str, connection: net.Conn) -> List<Text> {
-  connection.add(lines)
-  read_until_quiet(connection).lines().map(line => copy line)
-}
-
-fn begin_runs(names: [Str]) {
-  for name in names { expect ask("begin {name}") == "begun" }
-  expect ask("p 1 1 1000:1") == "accepted"
-}
-
-// These take 6 s to handle.
-fn start_flood() -> net.Conn {
-  flooder = connect()
-  flooder.add(List.filled_by(6000, n => "a {n + 1} 1 1000:5\n").join(""))
-  _ = tasks.sleep(10ms)
-  flooder
-}
-
 test "a flood delays an end or a stop by 2 s, and the run has missed a backlog"
     with Clock, Log = Slow {} {
   var flooders = List<net.Conn>(), began = Clock.monotonic()
-  Network.set_faults(Faults { ..no_faults, buffer_bytes: 1 << 20 })
-  with_server(() => {
+  with_server(buffer_bytes: room_for_a_flood, () => {
     begin_runs(["r", "s", "t"])
     flooders.push(start_flood())
     engineer = connect()
@@ -433,8 +335,7 @@ test "a flood delays an end or a stop by 2 s, and the run has missed a backlog"
 
 test "a second end of a run is unknown, and leaves alone the next run of that name"
     with Clock, Log = Slow {} {
-  Network.set_faults(Faults { ..no_faults, buffer_bytes: 1 << 20 })
-  with_server(() => {
+  with_server(buffer_bytes: room_for_a_flood, () => {
     begin_runs(["r"])
     _flooder = start_flood()
     (first, second) = (connect(), connect())
@@ -474,8 +375,7 @@ test "a full monitor ends a run without the connections that it isn't serving" {
 
 test "ends don't put off the closing of an idle connection, or the end of a stall" {
   room = "accepted\n".repeat(455)
-  Network.set_faults(Faults { ..no_faults, buffer_bytes: room.size })
-  with_server(() => {
+  with_server(buffer_bytes: room.size, () => {
     (idle, deaf) = (connect(), connect())
     deaf.add(reports(600))
     for tens_of_seconds in 1..=61 {
@@ -490,8 +390,7 @@ test "ends don't put off the closing of an idle connection, or the end of a stal
 
 test "a run that's ending counts toward the sixteen until it has its result"
     with Clock, Log = Slow {} {
-  Network.set_faults(Faults { ..no_faults, buffer_bytes: 1 << 20 })
-  with_server(() => {
+  with_server(buffer_bytes: room_for_a_flood, () => {
     for n in 1..=16 { expect ask("begin r{n}") == "begun" }
     _flooder = start_flood()
     engineer = connect()
@@ -524,8 +423,7 @@ fn move_on_while_ending() -> (net.Conn, net.Conn) {
 
 test "a run that's ending keeps its bound and gives up its name, but still takes reports"
     with Clock = Slow {} {
-  Network.set_faults(Faults { ..no_faults, buffer_bytes: 1 << 20 })
-  with_server(() => {
+  with_server(buffer_bytes: room_for_a_flood, () => {
     (engineer, _flooder) = move_on_while_ending()
     ended = next_answer(engineer)
     expect ended.starts_with("RUN r fail ")
@@ -536,13 +434,10 @@ test "a run that's ending keeps its bound and gives up its name, but still takes
   })
 }
 
-fn logged_results() -> List<Text> { Log.lines.filter(line => line.starts_with("RUN ")) }
-
 test "a stop gives one result for a run that's ending, and one for the next of its name"
     with Clock = Slow {} {
   var connections = List<(net.Conn, net.Conn)>()
-  Network.set_faults(Faults { ..no_faults, buffer_bytes: 1 << 20 })
-  with_server(() => connections.push(move_on_while_ending()))
+  with_server(buffer_bytes: room_for_a_flood, () => connections.push(move_on_while_ending()))
 
   logged = logged_results()
   expect logged.size == 2 and logged.join("\n") == result_of("r")
@@ -552,9 +447,6 @@ test "a stop gives one result for a run that's ending, and one for the next of i
   expect logged[1].ends_with(" span=60 bound=100 missed=backlog")
   expect not Runs.have_all_passed()
 }
-
-// These take `ms` to handle on a slow clock, and change nothing.
-fn busywork(ms: Size) -> Text { "forget nobody\n".repeat(ms) }
 
 type ProbeName = a | b
 
@@ -676,8 +568,7 @@ test "an end that comes after a signal waits for its own reports, until the sign
     with Clock = Slow {} {
   (ahead, grade, ending) =
     each((1000, "fail", "span=60 bound=10"), (6000, "incomplete", "span=0 bound=10 missed=backlog"))
-  Network.set_faults(Faults { ..no_faults, buffer_bytes: 1 << 20 })
-  with_server(() => {
+  with_server(buffer_bytes: room_for_a_flood, () => {
     begin_runs(["r", "s"])
     (busy, probe, engineer) = (connect(), connect(), connect())
     busy.add(busywork(300))
