@@ -2,7 +2,8 @@ import clock { FakeClock }
 import sim
 import system { FakeLog }
 import ./helpers {
-  Draft, Few, any_origin, end_at_once, expected_counts, expects_alarm, noted_results, report_of,
+  Draft, Few, RunName, any_origin, end_at_once, expected_counts, expects_alarm, noted_results,
+  report_of,
 }
 import ./protocol { outcome_answer }
 import ./run_model { RunModel }
@@ -145,8 +146,6 @@ test "each report is in just the runs that are open, while engineers and probes 
   expect periods == Map.of_pairs([("whole", counted.sum()), ("part", counted.sum())])
 }
 
-type RunName = first | second
-
 type Action =
   | report(Draft)
   | steady(probe: Few)
@@ -175,7 +174,7 @@ test "runs match a model, and leave the monitor as it would be without them" (
   sim.set_max_delay(0s)
   var plain = Monitor(span), models = List<RunModel>(), results = List<Text>(), now = 0
   var enders = List<Int>()  // These are of the runs that are ending, which come first in `models`.
-  for step, action in [Action.begin(:first)] + actions {
+  for step, action in [Action.begin(:r)] + actions {
     match action {
       :report(draft) => submit_to_all(draft.report(), edit plain, edit models, now)
       :steady(n) => {

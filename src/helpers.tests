@@ -39,6 +39,7 @@ pub fn report_of(
 // There are few probes, sequence numbers and widths, so that reports often meet.
 pub type Few = Int where 1 <= it <= 5
 pub data Draft { probe: Few, sequence: Few, width: Few, buckets: List<(u8, u8)> }
+pub type RunName = r | s
 pub type Step = report(Draft) | forget(probe: Few) | bound(u8)
 
 pub fn Draft.report(self) -> Report {

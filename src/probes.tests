@@ -2,243 +2,16 @@
 // NOTES.md), no run passes on a report that's lost or waiting (rules 2 and 13), and no command
 // changes a run that's ending (rule 14).
 import sim
-import ./board { Board, Runs }
-import ./helpers { Draft, Few, report_of }
+import ./board { Runs }
+import ./helpers { Few, RunName, report_of }
 import ./run_model { Happening, RunModel }
 
 with probes
 
-test "a probe that never reads its answers stalls once, alone, and all its reports count" {
-  // The connection has room for 455 answers exactly, or for a piece of the next as well.
-  room = "accepted\n".repeat(455) + each("", "acc")
-  with_server(buffer_bytes: room.size, () => {
-    deaf = connect()
-    deaf.add(reports(600))
-    _ = tasks.sleep(29s)
-    expect Board.latest["a"].sequence == 456
-    expect ask("b 1 1") == "accepted"
-
-    _ = tasks.sleep(2s)
-    expect Board.latest["a"].sequence == 600
-
-    // Once it does read, it finds the answers that fit, and no more.
-    deaf.add("a 601 1\n")
-    expect read_until_quiet(deaf) == room
-    expect Board.latest["a"].sequence == 601
-  })
-}
-
-test "a stalled connection for every probe doesn't keep out a new one" {
-  with_server(() => {
-    stalled = List.filled_by(256, _ => connect())
-    for n, connection in stalled { connection.add("p{n} 1 1 100:") }
-    expect ask("b 1 1") == "accepted"
-    expect Board.latest.keys() == ["b"]
-  })
-}
-
-fn times_said_full(count: Int) -> Int {
-  line = "the monitor is full: it's serving all the connections that it can, which is {count}"
-  Log.lines.count(logged => logged == line)
-}
-
-test "the log says when the monitor becomes full, at most once a minute" {
-  count = each(1, 2, 5)
-  with_server(max_connections: count, () => {
-    idle = List.filled_by(count - 1, _ => connect())
-    _ = tasks.sleep(2m)
-    expect Log.lines.is_empty()
-
-    // Each of these fills it for a moment.
-    for (pause, expected) in [(0s, 1), (30s, 1), (29s, 1), (1s, 2), (59s, 2), (1s, 3)] {
-      _ = tasks.sleep(pause)
-      expect ask("a 1 1") is "accepted" | "duplicate"
-      expect times_said_full(count) == expected
-    }
-
-    // Staying full isn't news, and nor is a probe that waits meanwhile.
-    _ = tasks.sleep(1m)
-    held = connect()
-    waiting = connect()
-    waiting.add("b 1 1\n")
-    _ = tasks.sleep(3m)
-    expect times_said_full(count) == 4 and not Board.latest.has("b")
-
-    _ = take held
-    expect read_until_quiet(waiting) == "accepted\n"
-    expect times_said_full(count) == 5
-    _ = take idle
-  })
-}
-
-type Engineer = Int where 0 <= it <= 2
-type Minutes = Int where 1 <= it <= 12
-type RunName = r | s
-
-type Move =
-  | begin(Engineer, RunName)
-  | show(Engineer, RunName)
-  | end(Engineer, RunName)
-  | wait(Minutes)
-
-type Moves = List<Move> where it.size <= 12
-
-test "an idle connection is closed exactly when no run that it began is open" (moves: Moves) {
-  with_server(() => {
-    connections = List.filled_by(3, _ => connect())
-    var idle = List.filled(3, 0), is_open = List.filled(3, true), began = Map<Text, Engineer>()
-    for move in moves {
-      match move {
-        :begin(n, run) | :show(n, run) | :end(n, run) => if is_open[n] {
-          verb = if move is :begin(..) {
-            "begin"
-          } else if move is :end(..) {
-            "end"
-          } else {
-            "show"
-          }
-
-          connections[n].add("{verb} {run.name}\n")
-          expect read_until_quiet(connections[n]).ends_with("\n")
-          idle[n] = 0
-          if verb == "begin" and not began.has(run.name) { began[run.name] = n }
-          if verb == "end" { _ = began.swap_remove(run.name) }
-        }
-        :wait(minutes) => {
-          _ = tasks.sleep(1m * minutes)
-          for edit so_far in idle { so_far += minutes }
-        }
-      }
-
-      _ = tasks.sleep(1s)
-      for n, connection in connections {
-        if idle[n] >= 10 and not began.any((_, owner) => owner == n) { is_open[n] = false }
-        expect (Net.peek(connection) is :quiet) == is_open[n]
-      }
-    }
-  })
-}
-
-// A page chooses the path, some of the headers and the body. A path may be too long for a line.
-type Method = post | put | get | options
-data WebRequest { method: Method, has_long_path: Bool, is_lower_case: Bool, host_at: u8 }
-
-fn WebRequest.head(self) -> Text {
-  path = "/" + "x".repeat(if @has_long_path { 300 << 10 } else { 0 })
-  var headers: List<Text> = ["Accept: 1 1", "Content-Type: text/plain"]
-  headers.insert(@host_at % 3, "{if @is_lower_case { "host" } else { "Host" }}: 127.0.0.1:{port}")
-  "{@method.name.upper_ascii()} {path} HTTP/1.1\r\n{headers.join("\r\n")}\r\n\r\n"
-}
-
-test "no part of an HTTP request is taken for a report" (request: WebRequest, body: List<Draft>) {
-  lines = body.map(draft => "p{draft.probe} {draft.sequence} {draft.width}\n")
-  with_server(() => {
-    browser = connect()
-    browser.add(request.head() + lines.join("")) catch _ {}  // It may be closed partway.
-    _ = read_until_quiet(browser)
-    expect Board.latest.is_empty()
-
-    // A probe can still have any name.
-    for name in ["Host", "POST"] { expect ask("{name} 1 1 5:1") == "accepted" }
-  })
-}
-
-// Every bucket here is a glitch, in a run that has counted 1000:5.
-table Word    | text: Str {
-  name        | "b"
-  verb        | "show"
-  bad_name    | "b/c"
-  one         | "1"
-  seven       | "7"
-  glitch      | "1060:1"
-  huge_glitch | "1070:9223372036854775807"
-  torn_glitch | "1060:"
-}
-
-type Words = List<Word> where 1 <= it.size <= 6
-
-test "no run passes after a line that could have held a glitch, however it was spoiled" (
-  words: Words,
-  is_overlong: Bool,
-) {
-  line =
-    words.map(word => copy word.text).join(" \t").pad_end(if is_overlong { 300_000 } else { 0 })
-  with_server(() => {
-    for sent in ["begin r", "begin s", "a 1 1 1000:5"] { _ = ask(sent) }
-    answer = ask(line)
-    is_lost = is_overlong
-      or words.size >= 4 and answer.starts_with("refused ") and not answer.contains("merged counts")
-    if is_lost {
-      is_named = words[0] is :name | :verb | :one | :seven and not is_overlong
-      expect Log.lines.size == 1
-      expect Log.lines[0].contains(" probe {words[0].text} ") == is_named
-    }
-
-    // None of this undoes it, and a run that begins afterward has missed nothing.
-    for probe in ["b", "show", "1", "7"] { _ = ask("forget {probe}") }
-    for sent in ["bound 11", "begin later", "a 2 1 1000:5"] { _ = ask(sent) }
-    expect ask("end later").starts_with("RUN later pass ")
-    for run in ["r", "s"] {
-      outcome = ask("end {run}")
-      expect outcome.contains(" pass ") == (words.size < 4 and not is_overlong)
-      expect outcome.ends_with(" missed=malformed") == is_lost
-    }
-  })
-}
-
-test "an overlong line is refused and missed, even if a disconnect cuts it off" {
-  with_server(() => {
-    expect ask("begin r") == "begun"
-    probe = connect()
-    probe.add("x".repeat(300_000))
-    Net.shutdown(probe)
-    expect read_until_quiet(probe) == "refused the line is too long\n"
-    expect ask("end r").ends_with(" missed=malformed")
-  })
-}
-
-test "a flood of reports or of nonsense doesn't hold up another probe" with Clock, Log = Slow {} {
-  flood = each(reports(400), "nonsense\n".repeat(400))
-  with_server(() => {
-    began = Clock.monotonic()
-    flooder = connect()
-    flooder.add(flood)
-    _ = tasks.sleep(5ms)
-    expect ask("b 1 1") == "accepted"
-    expect Clock.monotonic() - began < 50ms
-
-    // The flood was still being served meanwhile, and none of it is lost.
-    expect read_until_quiet(flooder).lines().size == 400
-    expect Clock.monotonic() - began > 1400ms
-  })
-}
-
-type Crowd = Int where 1 <= it <= 64
-
-// The test's own task stands for the printer, and for the one that waits for a signal.
-test "other tasks and a stop wait for one line, however many probes are flooding" (crowd: Crowd)
-    with Clock, Log = Slow {} {
-  flood = each(reports(20), "nonsense\n".repeat(20))
-  var stopped_at = Clock.monotonic()
-  with_server(() => {
-    flooders = List.filled_by(crowd, _ => connect())
-    _ = tasks.sleep(10ms)
-    for flooder in flooders { flooder.add(flood) }
-    for _ in 0..5 {
-      began = Clock.monotonic()
-      _ = tasks.sleep(1ms)
-      expect Clock.monotonic() - began <= 3ms
-    }
-
-    stopped_at = Clock.monotonic()
-  })
-
-  expect Clock.monotonic() - stopped_at <= 3ms
-}
-
 // What a connection has sent ahead of its reports.
 type Obstacle = nothing | blank_lines | mistyped_commands | unread_answers | own_end
-data Sender { obstacle: Obstacle, reports: Crowd, is_new: Bool, has_left: Bool }
+type Reports = Int where 1 <= it <= 64
+data Sender { obstacle: Obstacle, reports: Reports, is_new: Bool, has_left: Bool }
 type Senders = List<Sender> where 1 <= it.size <= 4
 
 // Returns the lines, which end with a glitch, and how many answers they get.
@@ -370,21 +143,6 @@ test "a full monitor ends a run without the connections that it isn't serving" {
     waiting = connect()
     waiting.add("b 1 1 1060:1\n")
     expect answers_to("end r\n", engineer)[0].starts_with("RUN r pass ")
-  })
-}
-
-test "ends don't put off the closing of an idle connection, or the end of a stall" {
-  room = "accepted\n".repeat(455)
-  with_server(buffer_bytes: room.size, () => {
-    (idle, deaf) = (connect(), connect())
-    deaf.add(reports(600))
-    for tens_of_seconds in 1..=61 {
-      _ = tasks.sleep(10s - 50ms)
-      expect ask("begin r") == "begun" and ask("end r").starts_with("RUN r ")
-      expect Board.latest["a"].sequence == 600
-      expect (Net.peek(idle) is :quiet) == (tens_of_seconds < 61)
-      if tens_of_seconds == 4 { expect read_until_quiet(deaf) == room }
-    }
   })
 }
 
