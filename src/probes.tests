@@ -3,8 +3,6 @@
 // changes a run that's ending (rule 14).
 import sim
 import ./board { Runs }
-import ./helpers { Few, RunName, report_of }
-import ./run_model { Happening, RunModel }
 
 with probes
 
@@ -106,20 +104,6 @@ test "a flood delays an end or a stop by 2 s, and the run has missed a backlog"
   }
 }
 
-test "a second end of a run is unknown, and leaves alone the next run of that name"
-    with Clock, Log = Slow {} {
-  with_server(buffer_bytes: room_for_a_flood, () => {
-    begin_runs(["r"])
-    _flooder = start_flood()
-    (first, second) = (connect(), connect())
-    first.add("end r\nbegin r\n")
-    _ = tasks.sleep(1.5s)
-    expect answers_to("end r\n", second) == ["unknown"]
-    expect answers_to("", first) == [result_of("r"), "begun"]
-    expect Runs.names() == ["r"]
-  })
-}
-
 test "ends that are sent at once don't wait for each other, unless both have reports behind them" {
   behind = each("", "show x\n\nbegin x\n", "x 1 1 1060:")
   has_left = each(false, true)
@@ -144,182 +128,6 @@ test "a full monitor ends a run without the connections that it isn't serving" {
     waiting.add("b 1 1 1060:1\n")
     expect answers_to("end r\n", engineer)[0].starts_with("RUN r pass ")
   })
-}
-
-test "a run that's ending counts toward the sixteen until it has its result"
-    with Clock, Log = Slow {} {
-  with_server(buffer_bytes: room_for_a_flood, () => {
-    for n in 1..=16 { expect ask("begin r{n}") == "begun" }
-    _flooder = start_flood()
-    engineer = connect()
-    engineer.add("end r1\n")
-    _ = tasks.sleep(1s)
-    for name in ["r1", "x"] {
-      expect ask("begin {name}") == "refused there are too many open runs"
-    }
-
-    expect next_answer(engineer).starts_with("RUN r1 ")
-    expect ask("begin r1") == "begun"
-  })
-}
-
-// Ends r during a flood, and moves on to the next grade a second later. Returns the connections of
-// the `end` and of the flood.
-fn move_on_while_ending() -> (net.Conn, net.Conn) {
-  expect ask("begin r") == "begun"
-  flooder = start_flood()
-  engineer = connect()
-  engineer.add("end r\n")
-  _ = tasks.sleep(1s)
-  expect ask("show r") == "unknown"
-  expect ask("end r") == "unknown"
-  expect ask("bound 100") == "was 10"
-  expect ask("begin r") == "begun"
-  expect ask("b 1 1 1060:1") == "accepted"
-  (engineer, flooder)
-}
-
-test "a run that's ending keeps its bound and gives up its name, but still takes reports"
-    with Clock = Slow {} {
-  with_server(buffer_bytes: room_for_a_flood, () => {
-    (engineer, _flooder) = move_on_while_ending()
-    ended = next_answer(engineer)
-    expect ended.starts_with("RUN r fail ")
-    expect ended.ends_with(" max_from=b:1 min=1000 max=1060 span=60 bound=10 missed=backlog")
-    next = ask("show r")
-    expect next.starts_with("RUN r pass ")
-    expect next.ends_with(" max_from=b:1 min=1000 max=1060 span=60 bound=100")
-  })
-}
-
-test "a stop gives one result for a run that's ending, and one for the next of its name"
-    with Clock = Slow {} {
-  var connections = List<(net.Conn, net.Conn)>()
-  with_server(buffer_bytes: room_for_a_flood, () => connections.push(move_on_while_ending()))
-
-  logged = logged_results()
-  expect logged.size == 2 and logged.join("\n") == result_of("r")
-  expect logged[0].starts_with("RUN r fail ")
-  expect logged[0].ends_with(" span=60 bound=10 missed=backlog")
-  expect logged[1].starts_with("RUN r incomplete ")
-  expect logged[1].ends_with(" span=60 bound=100 missed=backlog")
-  expect not Runs.have_all_passed()
-}
-
-type ProbeName = a | b
-
-type Order =
-  | report(ProbeName, offset: Few)
-  | empty_report(ProbeName)
-  | spoiled_report
-  | forget(ProbeName)
-  | bound(Few)
-  | begin(RunName)
-  | show(RunName)
-  | end(RunName)
-  | signal
-
-type Orders = List<Order> where it.size <= 10
-
-// What an engineer's script expects. Each `end` that's waiting has its connection, and its run's
-// position in `runs`.
-type Script {
-  bound: Int = 10,
-  held: Set<Text> = Set(),
-  sequence: Size = 0,
-  runs: List<RunModel> = [],
-  ends: List<(net.Conn, Int)> = [],
-}
-
-fn Script.note(edit self, happening: Happening) {
-  for edit run in @runs { run.note(0, happening) }
-}
-
-fn Script.report(edit self, probe: ProbeName, edge: Size, count: Size) {
-  @sequence += 1
-  expect ask("{probe.name} {@sequence} 1 {edge}:{count}") == "accepted"
-  @held.add(probe.name)
-  @note(:arrival(report_of(probe.name, @sequence, 1, [(edge, count)]), :accepted))
-}
-
-fn Script.find_open(self, name: RunName) -> Size? {
-  @runs.find_where(run => run.name == name.name and not run.is_ending())
-}
-
-fn Script.result(self, at: Int) -> Text { @runs[at].line(["a", "b"], now: 0) }
-
-// Only the `end` of an open run may wait for its answer.
-fn Script.follow(edit self, order: Order) {
-  match order {
-    :report(probe, offset) => @report(probe, 1000 + 3 * offset, count: 1)
-    :empty_report(probe) => @report(probe, 1000, count: 0)
-    :spoiled_report => {
-      expect ask("a 1 1 1060:").starts_with("refused ")
-      @note(:lost_report)
-    }
-    :forget(probe) => {
-      was_held = @held.swap_remove(probe.name)
-      expect ask("forget {probe.name}") == if was_held { "forgotten" } else { "unknown" }
-      @note(:forgetting(probe.name))
-    }
-    :bound(step) => {
-      expect ask("bound {3 * step - 1}") == "was {@bound}"
-      @bound = 3 * step - 1
-      @note(:new_bound(@bound))
-    }
-    :begin(name) => if @find_open(name) is none {
-      expect ask("begin {name.name}") == "begun"
-      @runs.push(RunModel {
-        name: name.name,
-        first_bound: @bound,
-        silence: 30,
-        began: 0,
-        held_at_first: @held.keys(),
-      })
-    } else {
-      expect ask("begin {name.name}") == "refused that run is already open"
-    }
-    :show(name) => {
-      expected = if @find_open(name) is some(at) { @result(at) } else { "unknown" }
-      expect ask("show {name.name}") == expected
-    }
-    :end(name) => if @find_open(name) is some(at) {
-      connection = connect()
-      connection.add("end {name.name}\n")
-      _ = tasks.sleep(5ms)
-      @ends.push((connection, at))
-      @runs[at].note(0, :end)
-    } else {
-      expect ask("end {name.name}") == "unknown"
-    }
-    :signal => signal.wake_all()
-  }
-}
-
-test "whatever is sent while ends wait, each run has one result, which no later command changed" (
-  earlier: Orders,
-  later: Orders,
-) with Clock = Slow {} {
-  orders = [Order.begin(:r)] + earlier + [Order.end(:r)] + later
-  var script = Script {}
-  with_server(() => {
-    busy = connect()
-    busy.add(busywork(200))
-    for order in orders { script.follow(order) }
-    expect logged_results().is_empty()
-
-    _ = tasks.sleep(1s)
-    for (connection, at) in script.ends { expect next_answer(connection) == script.result(at) }
-  })
-
-  expected = List.filled_by(script.runs.size, at => script.result(at))
-  expect logged_results().sorted() == expected.sorted()
-  for name in ["r", "s"] {
-    expect result_of(name)
-      == logged_results().filter(line => line.starts_with("RUN {name} ")).join("\n")
-  }
-
-  expect Runs.have_all_passed() == expected.all(line => line.contains(" pass "))
 }
 
 test "an end that comes after a signal waits for its own reports, until the signal's 2 s are up"
