@@ -167,6 +167,17 @@ fn find_open(models: [RunModel], run: RunName) -> Size? {
   models.find_where(model => model.name == run.name and not model.is_ending())
 }
 
+fn submit_to_all(report: Report, edit plain: Monitor, edit models: List<RunModel>, now: Int) {
+  verdict = plain.submit(report)
+  expect submit(report) == verdict
+  for edit model in models { model.note(now, :arrival(report, verdict)) }
+}
+
+fn set_bound_of_all(next: Picoseconds, edit plain: Monitor, edit models: List<RunModel>, now: Int) {
+  expect set_bound(next) == plain.set_bound(next)
+  for edit model in models { model.note(now, :new_bound(next)) }
+}
+
 test "runs match a model, and leave the monitor as it would be without them" (
   span: u8,
   actions: Actions,
@@ -244,17 +255,6 @@ test "runs match a model, and leave the monitor as it would be without them" (
   results.append(models.map(model => model.line(all_probes, now)))
   expect noted_results() == results
   expect Runs.have_all_passed() == results.all(line => line.contains(" pass "))
-}
-
-fn submit_to_all(report: Report, edit plain: Monitor, edit models: List<RunModel>, now: Int) {
-  verdict = plain.submit(report)
-  expect submit(report) == verdict
-  for edit model in models { model.note(now, :arrival(report, verdict)) }
-}
-
-fn set_bound_of_all(next: Picoseconds, edit plain: Monitor, edit models: List<RunModel>, now: Int) {
-  expect set_bound(next) == plain.set_bound(next)
-  for edit model in models { model.note(now, :new_bound(next)) }
 }
 
 test "setting the date doesn't make a probe silent" with Clock = FakeClock {} {

@@ -1,5 +1,5 @@
-// Providers and helpers for tests that serve connections on a simulated network, and look at the
-// monitor's state from inside.
+// Providers and helpers for the tests in network/, which serve connections on a simulated network,
+// and look at the monitor's state from inside.
 import fake_net { FakeNet, Faults, Network, new_fake_network, no_faults }
 import net
 import sim

@@ -1,5 +1,5 @@
-// A slow model of a run, from the ticket's words. It keeps the run's whole history, and calls none
-// of the code that it checks.
+// A slow model of a run, from the rules in README.md and NOTES.md. It keeps the run's whole
+// history, and calls none of the code that it checks.
 import ./monitor { Report, Verdict }
 
 pub type Happening =

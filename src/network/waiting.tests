@@ -1,84 +1,15 @@
-// Connections on a simulated network. A probe that misbehaves doesn't hold up the others (rule 6 of
-// NOTES.md), no run passes on a report that's lost or waiting (rules 2 and 13), and no command
-// changes a run that's ending (rule 14).
+// A run's end waits for the reports that have been delivered, and no run passes while one is still
+// waiting (rule 13 of NOTES.md).
+import net
 import sim
-import ./board { Runs }
+import tasks
+import ../board { Runs }
+import ../probes {
+  Slow, answers_to, ask, begin_runs, busywork, connect, logged_results, read_until_quiet, reports,
+  result_of, room_for_a_flood, signal, start_flood, with_server,
+}
 
 with probes
-
-// What a connection has sent ahead of its reports.
-type Obstacle = nothing | blank_lines | mistyped_commands | unread_answers | own_end
-type Reports = Int where 1 <= it <= 64
-data Sender { obstacle: Obstacle, reports: Reports, is_new: Bool, has_left: Bool }
-type Senders = List<Sender> where 1 <= it.size <= 4
-
-// Returns the lines, which end with a glitch, and how many answers they get.
-fn Sender.lines(self, n: Int) -> (Text, Int) {
-  (ahead, answers) = match @obstacle {
-    :nothing => ("", 0)
-    :blank_lines => ("\n".repeat(100), 0)
-    :mistyped_commands => ("shwo r\n".repeat(20), 20)
-    :unread_answers => ("show r\n".repeat(100), 100)
-    :own_end => ("end own{n}\n", 1)
-  }
-
-  sent = List.filled_by(@reports, at => "p{n} {at} 1 1000:1 1060:{Int(at == @reports - 1)}\n")
-  (ahead + sent.join(""), answers + @reports)
-}
-
-type Ending = end | stop | end_then_stop | stop_then_end
-
-test "a run ends with every report that had been delivered, whatever it was waiting behind" (
-  senders: Senders,
-  ending: Ending,
-) with Clock, Log = Slow {} {
-  var connections = List<net.Conn>()
-  with_server(buffer_bytes: 4096, () => {
-    for n in 0..senders.size { _ = ask("begin own{n}") }
-    engineer = connect()
-    engineer.add("begin r\na 1 1 1000:1\n")
-    var early = senders.map(_ => connect())
-    _ = read_until_quiet(engineer)
-
-    // The signal's wait is for this alone, so it may be over before the senders' lines are handled.
-    if ending is :stop_then_end {
-      connections.push(connect())
-      connections[0].add(busywork(10))
-      signal.wake_all()
-      _ = tasks.sleep(5ms)
-    }
-
-    for n, sender in senders {
-      connection = if sender.is_new { connect() } else { early.remove(0) }
-      connection.add(sender.lines(n).0)
-      if sender.has_left { Net.shutdown(connection) }
-      connections.push(connection)
-    }
-
-    if ending is :stop { return }
-    engineer.add("end r\n")
-    _ = tasks.sleep(if ending is :end_then_stop { 10ms } else { 2.1s })
-    if ending is not :end { return }
-    expect read_until_quiet(engineer) == "{result_of("r")}\n"
-
-    // Nobody has lost an answer by it.
-    _ = tasks.sleep(10s)
-    for n, connection in connections {
-      expect read_until_quiet(connection).lines().size == senders[n].lines(n).1
-    }
-  })
-
-  outcome = result_of("r")
-
-  // Two that each have reports behind an `end` can't tell which came first, and so wait it out.
-  may_be_unsure = senders.count(sender => sender.obstacle is :own_end) > 1
-  if may_be_unsure and outcome.contains(" missed=backlog") {
-    expect not outcome.contains(" pass ")
-  } else {
-    expect outcome.starts_with("RUN r fail reports={1 + senders.sum(sender => sender.reports)} ")
-    expect outcome.ends_with(" span=60 bound=10")
-  }
-}
 
 test "a flood delays an end or a stop by 2 s, and the run has missed a backlog"
     with Clock, Log = Slow {} {
@@ -177,4 +108,78 @@ test "a run has its result even if the connection that ended it is stopped" {
     expect result_of("r").ends_with(" bound=10 missed=backlog")
     expect ask("show s").starts_with("RUN s pass ")
   })
+}
+
+// What a connection has sent ahead of its reports.
+type Obstacle = nothing | blank_lines | mistyped_commands | unread_answers | own_end
+type Reports = Int where 1 <= it <= 64
+data Sender { obstacle: Obstacle, reports: Reports, is_new: Bool, has_left: Bool }
+type Senders = List<Sender> where 1 <= it.size <= 4
+
+// Returns the lines, which end with a glitch, and how many answers they get.
+fn Sender.lines(self, n: Int) -> (Text, Int) {
+  (ahead, answers) = match @obstacle {
+    :nothing => ("", 0)
+    :blank_lines => ("\n".repeat(100), 0)
+    :mistyped_commands => ("shwo r\n".repeat(20), 20)
+    :unread_answers => ("show r\n".repeat(100), 100)
+    :own_end => ("end own{n}\n", 1)
+  }
+
+  sent = List.filled_by(@reports, at => "p{n} {at} 1 1000:1 1060:{Int(at == @reports - 1)}\n")
+  (ahead + sent.join(""), answers + @reports)
+}
+
+type Ending = end | stop | end_then_stop | stop_then_end
+
+test "a run ends with every report that had been delivered, whatever it was waiting behind" (
+  senders: Senders,
+  ending: Ending,
+) with Clock, Log = Slow {} {
+  var connections = List<net.Conn>()
+  with_server(buffer_bytes: 4096, () => {
+    for n in 0..senders.size { _ = ask("begin own{n}") }
+    engineer = connect()
+    engineer.add("begin r\na 1 1 1000:1\n")
+    var early = senders.map(_ => connect())
+    _ = read_until_quiet(engineer)
+
+    // The signal's wait is for this alone, so it may be over before the senders' lines are handled.
+    if ending is :stop_then_end {
+      connections.push(connect())
+      connections[0].add(busywork(10))
+      signal.wake_all()
+      _ = tasks.sleep(5ms)
+    }
+
+    for n, sender in senders {
+      connection = if sender.is_new { connect() } else { early.remove(0) }
+      connection.add(sender.lines(n).0)
+      if sender.has_left { Net.shutdown(connection) }
+      connections.push(connection)
+    }
+
+    if ending is :stop { return }
+    engineer.add("end r\n")
+    _ = tasks.sleep(if ending is :end_then_stop { 10ms } else { 2.1s })
+    if ending is not :end { return }
+    expect read_until_quiet(engineer) == "{result_of("r")}\n"
+
+    // Nobody has lost an answer by it.
+    _ = tasks.sleep(10s)
+    for n, connection in connections {
+      expect read_until_quiet(connection).lines().size == senders[n].lines(n).1
+    }
+  })
+
+  outcome = result_of("r")
+
+  // Two that each have reports behind an `end` can't tell which came first, and so wait it out.
+  may_be_unsure = senders.count(sender => sender.obstacle is :own_end) > 1
+  if may_be_unsure and outcome.contains(" missed=backlog") {
+    expect not outcome.contains(" pass ")
+  } else {
+    expect outcome.starts_with("RUN r fail reports={1 + senders.sum(sender => sender.reports)} ")
+    expect outcome.ends_with(" span=60 bound=10")
+  }
 }
