@@ -7,7 +7,7 @@ import signal
 import subprocess
 import time
 
-from harness import MAX_PROBES, Monitor, fields, longest_report, run_tests
+from harness import MAX_PROBES, Monitor, fields, longest_report, results, run_tests
 
 STEADY = "reports=1 periods=5 mean=1000.000 rms=0.000 min_from=a:1 max_from=a:1 min=1000 max=1000"
 
@@ -21,13 +21,9 @@ def fire(monitor, *lines):
 
 def stop(monitor, exit_code):
     """Returns what was printed, without the times. Each result has to be logged too."""
-    printed = [line.split(" ", 1)[1] for line in monitor.stop(exit_code)]
+    printed = monitor.stop(exit_code)
     assert results(monitor.log.splitlines()) == results(printed), (monitor.log, printed)
     return printed
-
-
-def results(lines):
-    return [line for line in lines if line.startswith("RUN ")]
 
 
 def test_clearing_up_after_a_dead_probe():
@@ -36,7 +32,7 @@ def test_clearing_up_after_a_dead_probe():
         (["forget b", "end r"], f"RUN r pass {STEADY} span=0 bound=10", 0),
     ]:
         with Monitor() as monitor:
-            monitor.send(["b 1 1 1000:5", "begin r", "a 1 1 1000:5"])
+            monitor.ask_all(["b 1 1 1000:5", "begin r", "a 1 1 1000:5"])
             fire(monitor, *fired)
             printed = stop(monitor, exit_code)
         assert results(printed) == [expected] and printed[-1].startswith("probes=1 "), printed
@@ -44,9 +40,9 @@ def test_clearing_up_after_a_dead_probe():
 
 def test_next_run_with_the_same_name():
     with Monitor() as monitor:
-        monitor.send(["begin r", "a 1 1 1000:5"])
+        monitor.ask_all(["begin r", "a 1 1 1000:5"])
         fire(monitor, "end r", "begin r")
-        monitor.send(["a 2 1 1000:5 1060:1", "end r"])
+        monitor.ask_all(["a 2 1 1000:5 1060:1", "end r"])
         printed = stop(monitor, exit_code=1)
     assert "refused" not in monitor.log, monitor.log
     assert results(printed) == [
@@ -58,9 +54,9 @@ def test_next_run_with_the_same_name():
 
 def test_looser_bound_for_the_next_grade():
     with Monitor() as monitor:
-        monitor.send(["begin r", "begin s", "a 1 4 1000:5 1008:5"])
+        monitor.ask_all(["begin r", "begin s", "a 1 4 1000:5 1008:5"])
         fire(monitor, "end r", "bound 20")
-        monitor.send(["end s"])
+        monitor.ask_all(["end s"])
         printed = stop(monitor, exit_code=1)
     figures = ("reports=1 periods=10 mean=1005.500 rms=4.000 min_from=a:1 max_from=a:1 "
                "min=1000 max=1011 span=11")
@@ -77,7 +73,7 @@ def test_tighter_bound_for_the_next_grade():
         (["bound 5", "end r"], f"RUN r fail {figures} bound=5", 1),
     ]:
         with Monitor("--every", "1h") as monitor:
-            monitor.send(["begin r", "a 1 1 1000:5 1008:5"])
+            monitor.ask_all(["begin r", "a 1 1 1000:5 1008:5"])
             fire(monitor, *fired)
             printed = stop(monitor, exit_code)
         assert sorted(printed[:-1]) == [alarm, expected], printed
@@ -87,7 +83,7 @@ def test_commands_that_are_fired_at_a_monitor_with_no_core():
     """On a busy machine, the monitor only wakes once both connections are waiting."""
     with Monitor("--every", "1h") as monitor:
         for n in range(30):
-            monitor.send(["bound 10", "begin r", f"a {n} 1 1000:5"])
+            monitor.ask_all(["bound 10", "begin r", f"a {n} 1 1000:5"])
             time.sleep(0.02)
             monitor.process.send_signal(signal.SIGSTOP)
             fire(monitor, "end r", "bound 20")
@@ -103,7 +99,7 @@ def test_order_of_new_connections():
     with Monitor("--every", "1h") as monitor:
         for _ in range(100):
             crowd = draw.choice([2, 3, 10, 50])
-            monitor.send(["bound 0"])
+            monitor.ask_all(["bound 0"])
             time.sleep(draw.choice([0, 0.002, 0.02]))
             with contextlib.ExitStack() as stack:
                 monitor.process.send_signal(signal.SIGSTOP)
@@ -124,14 +120,14 @@ def test_largest_input():
     reports = [longest_report(n, 1, 1_000_000 + n * 30_000) for n in range(MAX_PROBES)]
     names = [f"r{n}" for n in range(16)]
     with Monitor("--every", "1h", "--silence", "1h") as monitor, contextlib.ExitStack() as stack:
-        monitor.send([f"begin {name}" for name in names] + ["p0 0 1 0:1 11:1"])
+        monitor.ask_all([f"begin {name}" for name in names] + ["p0 0 1 0:1 11:1"])
         connections = [stack.enter_context(monitor.connect()) for _ in reports + names]
         lines = [line for line, _ in reports] + [f"end {name}" for name in names]
         for connection, line in zip(connections, lines):
             connection.sendall(f"{line}\n".encode())
-        while monitor.send([f"show {name}" for name in names]) != ["unknown"] * len(names):
+        while monitor.ask_all([f"show {name}" for name in names]) != ["unknown"] * len(names):
             pass
-        assert monitor.send(["bound 5"]) == ["was 10"]
+        assert monitor.ask_all(["bound 5"]) == ["was 10"]
         printed = results(stop(monitor, exit_code=1))
     assert sorted(line.split()[1] for line in printed) == sorted(names), printed
     for line in printed:

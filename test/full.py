@@ -7,8 +7,9 @@ import select
 
 from harness import Monitor, run_tests
 
-# An answer takes a millisecond or so. This leaves room for a busy machine.
-MAX_WAIT = 3
+# A connection with no answer after this many seconds isn't being served. Each full monitor costs a
+# wait this long.
+PATIENCE = 3
 
 
 def fill(monitor, stack):
@@ -18,7 +19,7 @@ def fill(monitor, stack):
         connection = stack.enter_context(monitor.connect())
         connections.append(connection)
         connection.sendall(f"a {len(connections)} 1\n".encode())
-        if not select.select([connection], [], [], MAX_WAIT)[0]:
+        if not select.select([connection], [], [], PATIENCE)[0]:
             return connections
         assert connection.recv(100) == b"accepted\n"
 

@@ -1,4 +1,5 @@
 """What the scripts share, to run the built program, $PROGRAM."""
+import contextlib
 import os
 import resource
 import signal
@@ -35,19 +36,57 @@ class Monitor:
     def connect(self):
         return socket.create_connection(("127.0.0.1", self.port), timeout=120)
 
-    def send(self, lines):
-        answers = []
-        with self.connect() as connection, connection.makefile() as reader:
-            for line in lines:
-                connection.sendall(f"{line}\n".encode())
-                answers.append(reader.readline().strip())
-        return answers
+    def ask_all(self, lines):
+        """Asks each in turn on one new connection, and returns the answers."""
+        with contextlib.closing(Peer(self)) as peer:
+            return [peer.ask(line) for line in lines]
+
+    def read_slowly(self, is_done):
+        """Returns the lines of output, once `is_done` is true of the bytes so far."""
+        output = b""
+        while not is_done(output):
+            piece = os.read(self.process.stdout.fileno(), 1000)
+            assert piece, "the monitor ended"
+            output += piece
+            time.sleep(0.002)
+        return output.decode().splitlines()
 
     def stop(self, exit_code=0):
+        """Returns what was printed, without the times."""
         self.process.send_signal(signal.SIGTERM)
         output, self.log = self.process.communicate(timeout=60)
         assert self.process.returncode == exit_code, (self.process.returncode, self.log[-500:])
-        return output.splitlines()
+        return untimed(output)
+
+
+class Peer:
+    """A connection to the monitor, as a probe or an engineer has."""
+
+    def __init__(self, monitor):
+        self.socket = monitor.connect()
+        self.reader = self.socket.makefile()
+
+    def send(self, *lines):
+        self.socket.sendall("".join(f"{line}\n" for line in lines).encode())
+
+    def read(self):
+        return self.reader.readline().strip()
+
+    def ask(self, line):
+        self.send(line)
+        return self.read()
+
+    def close(self):
+        self.reader.close()
+        self.socket.close()
+
+
+def untimed(output):
+    return [line.split(" ", 1)[1] for line in output.splitlines()]
+
+
+def results(lines):
+    return [line for line in lines if line.startswith("RUN ")]
 
 
 def longest_report(probe, sequence, first_edge):

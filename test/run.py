@@ -1,6 +1,5 @@
 #!/usr/bin/env python3
 """Runs the built program, $PROGRAM, on real sockets and pipes."""
-import os
 import random
 import re
 import subprocess
@@ -21,7 +20,7 @@ def test_probe_that_reads_no_answers():
         with monitor.connect() as connection:
             connection.sendall("".join(f"a {n} 1 100:{n}\n" for n in range(1, 501)).encode())
         deadline = time.monotonic() + 20
-        while monitor.send(["a 0 1"]) != ["late 500"]:
+        while monitor.ask_all(["a 0 1"]) != ["late 500"]:
             assert time.monotonic() < deadline, "the last report was lost"
             time.sleep(0.05)
         assert fields(monitor.stop()[-1])["periods"] == "500"
@@ -30,10 +29,10 @@ def test_probe_that_reads_no_answers():
 def test_unread_output_and_log():
     """Both pipes fill up, but probes are still answered and no change of the alarm is lost."""
     with Monitor("--every", "10ms") as monitor:
-        assert all(answer.startswith("refused") for answer in monitor.send(["nonsense"] * 5000))
+        assert all(answer.startswith("refused") for answer in monitor.ask_all(["nonsense"] * 5000))
         flickers = [f"a {n} 1 100:1 200:{n % 2}" for n in range(1, 5001)]
-        assert monitor.send(flickers) == ["accepted"] * 5000
-        changes = [fields(line)["sequence"] for line in monitor.stop() if " ALARM " in line]
+        assert monitor.ask_all(flickers) == ["accepted"] * 5000
+        changes = [fields(line)["sequence"] for line in monitor.stop() if line.startswith("ALARM ")]
         assert changes == [str(n) for n in range(1, 5001)], len(changes)
 
 
@@ -44,26 +43,19 @@ def test_output_and_log_in_one_slow_pipe():
         sent += [f"a {n} 1 100:1 200:{n % 2}"] + ["a 0 1"] * (n % 10 == 0)
 
     with Monitor("--every", "1h", log=subprocess.STDOUT) as monitor, ThreadPoolExecutor(1) as pool:
-        pool.submit(monitor.send, sent)
-        output, count = b"", 0
-        while count < len(sent):
-            piece = os.read(monitor.process.stdout.fileno(), 1000)
-            assert piece, "the monitor ended"
-            output += piece
-            count += piece.count(b"\n")
-            time.sleep(0.002)
+        pool.submit(monitor.ask_all, sent)
+        lines = monitor.read_slowly(lambda output: output.count(b"\n") >= len(sent))
 
     alarm = r"\S+Z ALARM \w+ probe=a sequence=\d+ min=100 max=\d+ span=\d+ bound=10"
     late = r"report 0 of a came after \d+"
-    torn = [line for line in output.decode().splitlines()
-            if not re.fullmatch(f"{alarm}|{late}", line)]
+    torn = [line for line in lines if not re.fullmatch(f"{alarm}|{late}", line)]
     assert not torn, torn[:4]
 
 
 def test_output_still_unread_at_a_signal():
     with Monitor() as monitor:
         flickers = [f"a {n} 1 100:1 200:{n % 2}" for n in range(1, 5001)]
-        assert monitor.send(flickers) == ["accepted"] * 5000
+        assert monitor.ask_all(flickers) == ["accepted"] * 5000
         monitor.process.terminate()
         assert monitor.process.wait(60) == 3, monitor.process.returncode
         assert "output was lost" in monitor.process.stderr.read()
@@ -81,12 +73,12 @@ def time_short_reports(crowd):
         lines += [line] * draw.choice([1, 1, 2])
 
     with Monitor("--every", "1h", bound=5_000_000) as monitor:
-        assert monitor.send(crowd) == ["accepted"] * len(crowd)
+        assert monitor.ask_all(crowd) == ["accepted"] * len(crowd)
         began = time.monotonic()
-        answers = monitor.send(lines)
+        answers = monitor.ask_all(lines)
         took = time.monotonic() - began
         assert {"accepted", "duplicate", "late"} <= {answer.split()[0] for answer in answers}
-        assert sum(" ALARM " in line for line in monitor.stop()) > 100
+        assert sum(line.startswith("ALARM ") for line in monitor.stop()) > 100
         return took
 
 
@@ -101,21 +93,21 @@ def test_largest_input():
     reports = [longest_report(n, 1, 1_000_000 + n * 30_000) for n in range(MAX_PROBES)]
     with Monitor() as monitor:
         with ThreadPoolExecutor(MAX_PROBES) as pool:
-            answers = list(pool.map(lambda report: monitor.send([report[0]]), reports))
+            answers = list(pool.map(lambda report: monitor.ask_all([report[0]]), reports))
         assert answers == [["accepted"]] * MAX_PROBES
-        assert monitor.send(["extra 1 1"]) == ["refused there are too many probes"]
-        assert monitor.send(["p0 2 7 1050000:1", "p0 3 1"]) == ["accepted"] * 2
+        assert monitor.ask_all(["extra 1 1"]) == ["refused there are too many probes"]
+        assert monitor.ask_all(["p0 2 7 1050000:1", "p0 3 1"]) == ["accepted"] * 2
 
         # Probes report every few seconds, so a round of short reports mustn't take longer.
         began = time.monotonic()
         short_reports = [f"p0 {4 + n} 1 1030000:{n % 2}" for n in range(MAX_PROBES + 1)]
-        assert monitor.send(short_reports) == ["accepted"] * len(short_reports)
+        assert monitor.ask_all(short_reports) == ["accepted"] * len(short_reports)
         took = time.monotonic() - began
         assert took < 5, f"a round took {took:.1f} s"
 
         # Forgetting p0 narrows the width again, and forgetting the last probe keeps it.
         lines = ["p0 999 7 1050000:1", "forget p0", f"forget p{MAX_PROBES - 1}", "extra 1 1"]
-        assert monitor.send(lines) == ["accepted", "forgotten", "forgotten", "accepted"]
+        assert monitor.ask_all(lines) == ["accepted", "forgotten", "forgotten", "accepted"]
         summary = fields(monitor.stop()[-1])
 
     size = reports[0][1]

@@ -7,8 +7,8 @@ import time
 
 from harness import Monitor, fields, run_tests
 
-# An answer takes a millisecond or so. This leaves room for a busy machine.
-MAX_WAIT = 5
+# An answer or a stop that takes more seconds than this was held up, even on a busy machine.
+MAX_DELAY = 5
 
 
 @contextlib.contextmanager
@@ -33,9 +33,9 @@ def sending(monitor, chunks):
 def latest_sequence(monitor, probe):
     """Asks on a new connection, as another probe would, and checks that it isn't kept waiting."""
     began = time.monotonic()
-    [answer] = monitor.send([f"{probe} 0 1"])
+    [answer] = monitor.ask_all([f"{probe} 0 1"])
     waited = time.monotonic() - began
-    assert waited < MAX_WAIT, f"an answer took {waited:.1f} s"
+    assert waited < MAX_DELAY, f"an answer took {waited:.1f} s"
     assert answer.startswith("late "), answer
     return int(answer.split()[1])
 
@@ -45,8 +45,8 @@ def test_flood_of_costly_reports():
     leaves at once, since writing its answers would give the others a turn anyway."""
     buckets = " ".join(f"{edge}:1" for edge in range(25_000))
     with Monitor() as monitor:
-        assert monitor.send([f"p{n} 1 1 {buckets}" for n in range(64)]) == ["accepted"] * 64
-        assert monitor.send(["a 1 1"]) == ["accepted"]
+        assert monitor.ask_all([f"p{n} 1 1 {buckets}" for n in range(64)]) == ["accepted"] * 64
+        assert monitor.ask_all(["a 1 1"]) == ["accepted"]
         with monitor.connect() as connection:
             lines = [f"a {n} {1 + n % 2} 0:1\n" for n in range(2, 5000)]
             connection.sendall("".join(lines).encode())
@@ -63,7 +63,7 @@ def test_signal_during_a_flood_on_many_connections():
     reports = [f"p{n} 1 1" + "".join(f" {edge}:1" for edge in range(n, 1_280_000, 64))
                for n in range(64)]
     with Monitor() as monitor, contextlib.ExitStack() as stack:
-        assert monitor.send(reports) == ["accepted"] * 64
+        assert monitor.ask_all(reports) == ["accepted"] * 64
         connections = [stack.enter_context(monitor.connect()) for _ in range(190)]
         for connection in connections:
             connection.sendall(b"p0 0 1\n")
@@ -75,14 +75,14 @@ def test_signal_during_a_flood_on_many_connections():
         began = time.monotonic()
         assert fields(monitor.stop()[-1])["periods"] == "1280001"
         waited = time.monotonic() - began
-        assert waited < MAX_WAIT, f"stopping took {waited:.1f} s"
+        assert waited < MAX_DELAY, f"stopping took {waited:.1f} s"
 
 
 def test_flood_that_gets_no_answers():
     """Blank lines, or one line that never ends, can be sent for ever without reading anything."""
     for byte in [b"\n", b"x"]:
         with Monitor() as monitor, sending(monitor, iter(lambda: byte * 65_536, None)):
-            assert monitor.send(["b 1 1"]) == ["accepted"]
+            assert monitor.ask_all(["b 1 1"]) == ["accepted"]
             for _ in range(20):
                 assert latest_sequence(monitor, "b") == 1
                 time.sleep(0.02)
@@ -92,7 +92,7 @@ def test_flood_that_gets_no_answers():
 def test_probe_that_stays_and_never_reads():
     """Its 30 MB of refusals fill the connection. It stalls for 30 s, once, and then it counts."""
     with Monitor() as monitor:
-        assert monitor.send(["a 1 1"]) == ["accepted"]
+        assert monitor.ask_all(["a 1 1"]) == ["accepted"]
         began = time.monotonic()
         with sending(monitor, [b"nonsense\n" * 600_000, b"a 2 1 100:7\n"]):
             while latest_sequence(monitor, "a") == 1:

@@ -1,7 +1,6 @@
 #!/usr/bin/env python3
 """Runs, on the built program: the largest numbers and inputs, and real pipes and signals."""
 import decimal
-import os
 import random
 import re
 import signal
@@ -10,7 +9,8 @@ import time
 from concurrent.futures import ThreadPoolExecutor
 from fractions import Fraction
 
-from harness import MAX_LINE_BYTES, MAX_PROBES, Monitor, fields, longest_report, run_tests
+from harness import (MAX_LINE_BYTES, MAX_PROBES, Monitor, fields, longest_report, results,
+                     run_tests, untimed)
 
 MAX_RUNS = 16
 MAX_NUMBER = 2**63 - 1
@@ -41,7 +41,7 @@ def test_mean_and_rms_of_any_size():
                 buckets += [(Fraction(edge + min(edge + width - 1, MAX_NUMBER), 2), count)
                             for edge, count in counts.items()]
 
-            result = fields(monitor.send(lines + ["forget a", "end r"])[-1])
+            result = fields(monitor.ask_all(lines + ["forget a", "end r"])[-1])
             periods = sum(count for _, count in buckets)
             mean = sum(middle * count for middle, count in buckets) / periods
             variance = sum((middle - mean)**2 * count for middle, count in buckets) / periods
@@ -54,45 +54,46 @@ def test_largest_input():
     """Every run is open while every probe sends the longest line."""
     reports = [longest_report(n, 1, 1_000_000 + n * 30_000) for n in range(MAX_PROBES)]
     with Monitor("--every", "1h", "--silence", "1h") as monitor:
-        assert monitor.send([f"begin r{n}" for n in range(MAX_RUNS)]) == ["begun"] * MAX_RUNS
-        assert monitor.send([line for line, _ in reports]) == ["accepted"] * MAX_PROBES
+        assert monitor.ask_all([f"begin r{n}" for n in range(MAX_RUNS)]) == ["begun"] * MAX_RUNS
+        assert monitor.ask_all([line for line, _ in reports]) == ["accepted"] * MAX_PROBES
 
         # None of these lines may take longer for all the buckets that the monitor holds.
         began = time.monotonic()
         for n in range(MAX_PROBES):
-            answers = monitor.send(["end r0", "begin r0", f"p0 {2 + n} 1 1030000:1", "show r1"])
+            answers = monitor.ask_all(["end r0", "begin r0", f"p0 {2 + n} 1 1030000:1", "show r1"])
             assert answers[1:3] == ["begun", "accepted"], answers
         took = time.monotonic() - began
         assert took < 5, f"a round took {took:.1f} s"
-        results = [fields(line) for line in monitor.stop(exit_code=1)[-1 - MAX_RUNS:-1]]
+        *whole, last = map(fields, results(monitor.stop(exit_code=1))[-MAX_RUNS:])
 
     size = reports[0][1]
-    for result in results[:-1]:
+    for result in whole:
         assert result["periods"] == str((size + 1) * MAX_PROBES), result
         assert (result["min_from"], result["max_from"]) == ("p0:1", "p255:1"), result
         assert "silent" not in result, result
-    assert results[-1]["silent"] == "p1,p10,p100,p101,p102,p103,p104,p105,p106,p107", results[-1]
+    assert last["silent"] == "p1,p10,p100,p101,p102,p103,p104,p105,p106,p107", last
 
 
 def test_new_bounds_with_the_largest_input():
     """A new bound takes no longer for all the buckets that the monitor and its runs have seen."""
     reports = [longest_report(n, 1, 1_000_000 + n * 30_000) for n in range(MAX_PROBES)]
     with Monitor("--every", "1h", "--silence", "1h") as monitor:
-        assert monitor.send([f"begin r{n}" for n in range(MAX_RUNS)]) == ["begun"] * MAX_RUNS
-        assert monitor.send([line for line, _ in reports]) == ["accepted"] * MAX_PROBES
+        assert monitor.ask_all([f"begin r{n}" for n in range(MAX_RUNS)]) == ["begun"] * MAX_RUNS
+        assert monitor.ask_all([line for line, _ in reports]) == ["accepted"] * MAX_PROBES
 
         began = time.monotonic()
-        answers = monitor.send([f"bound {MAX_NUMBER}", "bound 10"] * 500)
+        answers = monitor.ask_all([f"bound {MAX_NUMBER}", "bound 10"] * 500)
         took = time.monotonic() - began
         assert answers == ["was 10", f"was {MAX_NUMBER}"] * 500, answers[:4]
         assert took < 5, f"a round took {took:.1f} s"
 
         longest = "bound " + str(MAX_NUMBER).zfill(MAX_LINE_BYTES - len("bound \n"))
-        assert monitor.send([longest]) == ["was 10"]
+        assert monitor.ask_all([longest]) == ["was 10"]
         output = monitor.stop(exit_code=1)
 
     assert sum(" was=" in line for line in output) == 1001
-    for line in output[-1 - MAX_RUNS:-1]:
+    assert len(results(output)) == MAX_RUNS, output[-1 - MAX_RUNS:]
+    for line in results(output):
         assert " fail " in line and line.endswith(" bound=10"), line
     assert output[-1].endswith(f" bound={MAX_NUMBER} alarm=clear"), output[-1]
     assert fields(output[-1])["periods"] == str(reports[0][1] * MAX_PROBES), output[-1]
@@ -106,43 +107,38 @@ def test_longest_results_and_log_in_one_slow_pipe():
         sent += [f"begin {names[0]}", f"{names[0]} 0 1 0:1 {MAX_NUMBER}:1", f"end {names[0]}"]
 
     with Monitor("--every", "1h", log=subprocess.STDOUT) as monitor, ThreadPoolExecutor(1) as pool:
-        pool.submit(monitor.send, sent)
-        output = b""
-        while output.count(b"RUN ") < 2 * 500 or not output.endswith(b"\n"):  # printed and logged
-            piece = os.read(monitor.process.stdout.fileno(), 1000)
-            assert piece, "the monitor ended"
-            output += piece
-            time.sleep(0.002)
+        pool.submit(monitor.ask_all, sent)
+        lines = monitor.read_slowly(  # Each result is both printed and logged.
+            lambda output: output.count(b"RUN ") >= 2 * 500 and output.endswith(b"\n"))
 
     result = r"(\S+Z )?RUN 0{100} fail( \w+=[\d:]+){8} silent=(\d{100},){9}\d{100}"
     late = r'report 0 of "0{100}" came after 1'
-    torn = [line for line in output.decode().splitlines()
-            if not re.fullmatch(f"{result}|{late}", line)]
+    torn = [line for line in lines if not re.fullmatch(f"{result}|{late}", line)]
     assert not torn, torn[:2]
 
 
 def test_stalled_output_at_a_signal_is_not_silence():
     with Monitor("--silence", "2s") as monitor:
         flickers = [f"a {n} 1 100:1 200:{n % 2}" for n in range(1, 5001)]
-        assert monitor.send(flickers) == ["accepted"] * 5000
-        assert monitor.send(["begin r", "a 5001 1 100:1"]) == ["begun", "accepted"]
+        assert monitor.ask_all(flickers) == ["accepted"] * 5000
+        assert monitor.ask_all(["begin r", "a 5001 1 100:1"]) == ["begun", "accepted"]
         monitor.process.terminate()
         time.sleep(2.5)
-        lines = monitor.process.communicate(timeout=60)[0].splitlines()
-        assert " RUN r pass " in lines[-2] and monitor.process.returncode == 0, lines[-2:]
+        lines = untimed(monitor.process.communicate(timeout=60)[0])
+        assert lines[-2].startswith("RUN r pass ") and monitor.process.returncode == 0, lines[-2:]
 
 
 def test_ctrl_c_under_tee():
     with Monitor("--every", "1h") as monitor:
         tee = subprocess.Popen(["tee"], stdin=monitor.process.stdout, stdout=subprocess.DEVNULL)
         monitor.process.stdout.close()
-        answers = monitor.send(["begin q", "end q", "begin r", "a 1 1 1000:5", "show r"])
+        answers = monitor.ask_all(["begin q", "end q", "begin r", "a 1 1 1000:5", "show r"])
         tee.kill()  # A script may have been started with SIGINT ignored.
         tee.wait()
         monitor.process.send_signal(signal.SIGINT)
         log = monitor.process.stderr.read().splitlines()
         assert monitor.process.wait(60) == 3, monitor.process.returncode
-        assert [line for line in log if "RUN" in line] == [answers[1], answers[4]], log
+        assert results(log) == [answers[1], answers[4]], log
 
 
 run_tests(test_mean_and_rms_of_any_size, test_longest_results_and_log_in_one_slow_pipe,

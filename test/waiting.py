@@ -7,29 +7,13 @@ import threading
 import time
 from concurrent.futures import ThreadPoolExecutor
 
-from harness import MAX_PROBES, Monitor, fields, longest_report, run_tests
-
-
-class Peer:
-    def __init__(self, monitor):
-        self.socket = monitor.connect()
-        self.reader = self.socket.makefile()
-
-    def send(self, *lines):
-        self.socket.sendall("".join(f"{line}\n" for line in lines).encode())
-
-    def read(self):
-        return self.reader.readline().strip()
-
-    def ask(self, line):
-        self.send(line)
-        return self.read()
+from harness import MAX_PROBES, Monitor, Peer, fields, longest_report, results, run_tests, untimed
 
 
 def finish(monitor, engineer, by_signal):
     """Ends run r, which mustn't pass, and returns its result."""
     answer = None if by_signal else engineer.ask("end r")
-    [printed] = [line.split(" ", 1)[1] for line in monitor.stop(exit_code=1) if " RUN " in line]
+    [printed] = results(monitor.stop(exit_code=1))
     assert by_signal or answer == printed, (answer, printed)
     return printed
 
@@ -93,7 +77,8 @@ def test_glitch_on_a_connection_that_is_not_yet_accepted():
                 engineer.send("end r")
             monitor.process.send_signal(signal.SIGCONT)
             assert by_signal or engineer.read().startswith("RUN r fail ")
-            assert " RUN r fail " in "".join(monitor.stop(exit_code=1))
+            [result] = results(monitor.stop(exit_code=1))
+            assert result.startswith("RUN r fail "), result
 
 
 def timed(ask, line):
@@ -170,7 +155,7 @@ def test_largest_input():
                 engineer.ask("end r")
                 assert [probe.read() for probe in probes] == ["accepted"] * MAX_PROBES
                 monitor.process.terminate()
-            [result] = [line for line in monitor.process.stdout if " RUN " in line]
+            [result] = results(untimed(monitor.process.stdout.read()))
             is_whole = " pass reports=256 " in result
             assert is_whole or " incomplete " in result and " missed=backlog" in result, result
             assert monitor.process.wait(60) == (0 if is_whole else 1), monitor.process.returncode
