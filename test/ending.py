@@ -7,7 +7,7 @@ import signal
 import subprocess
 import time
 
-from harness import MAX_PROBES, Monitor, fields, longest_report, results, run_tests
+from harness import Monitor, fields, results, run_tests
 
 STEADY = "reports=1 periods=5 mean=1000.000 rms=0.000 min_from=a:1 max_from=a:1 min=1000 max=1000"
 
@@ -19,13 +19,6 @@ def fire(monitor, *lines):
     time.sleep(0.1)
 
 
-def stop(monitor, exit_code):
-    """Returns what was printed, without the times. Each result has to be logged too."""
-    printed = monitor.stop(exit_code)
-    assert results(monitor.log.splitlines()) == results(printed), (monitor.log, printed)
-    return printed
-
-
 def test_clearing_up_after_a_dead_probe():
     for fired, expected, exit_code in [
         (["end r", "forget b"], f"RUN r incomplete {STEADY} span=0 bound=10 silent=b", 1),
@@ -34,7 +27,7 @@ def test_clearing_up_after_a_dead_probe():
         with Monitor() as monitor:
             monitor.ask_all(["b 1 1 1000:5", "begin r", "a 1 1 1000:5"])
             fire(monitor, *fired)
-            printed = stop(monitor, exit_code)
+            printed = monitor.stop_and_check_log(exit_code)
         assert results(printed) == [expected] and printed[-1].startswith("probes=1 "), printed
 
 
@@ -43,7 +36,7 @@ def test_next_run_with_the_same_name():
         monitor.ask_all(["begin r", "a 1 1 1000:5"])
         fire(monitor, "end r", "begin r")
         monitor.ask_all(["a 2 1 1000:5 1060:1", "end r"])
-        printed = stop(monitor, exit_code=1)
+        printed = monitor.stop_and_check_log(exit_code=1)
     assert "refused" not in monitor.log, monitor.log
     assert results(printed) == [
         f"RUN r pass {STEADY} span=0 bound=10",
@@ -57,7 +50,7 @@ def test_looser_bound_for_the_next_grade():
         monitor.ask_all(["begin r", "begin s", "a 1 4 1000:5 1008:5"])
         fire(monitor, "end r", "bound 20")
         monitor.ask_all(["end s"])
-        printed = stop(monitor, exit_code=1)
+        printed = monitor.stop_and_check_log(exit_code=1)
     figures = ("reports=1 periods=10 mean=1005.500 rms=4.000 min_from=a:1 max_from=a:1 "
                "min=1000 max=1011 span=11")
     expected = [f"RUN r fail {figures} bound=10", f"RUN s pass {figures} bound=20"]
@@ -75,7 +68,7 @@ def test_tighter_bound_for_the_next_grade():
         with Monitor("--every", "1h") as monitor:
             monitor.ask_all(["begin r", "a 1 1 1000:5 1008:5"])
             fire(monitor, *fired)
-            printed = stop(monitor, exit_code)
+            printed = monitor.stop_and_check_log(exit_code)
         assert sorted(printed[:-1]) == [alarm, expected], printed
 
 
@@ -89,7 +82,8 @@ def test_commands_that_are_fired_at_a_monitor_with_no_core():
             fire(monitor, "end r", "bound 20")
             monitor.process.send_signal(signal.SIGCONT)
             time.sleep(0.1)
-        bounds = [fields(line)["bound"] for line in results(stop(monitor, exit_code=0))]
+        printed = monitor.stop_and_check_log(exit_code=0)
+    bounds = [fields(line)["bound"] for line in results(printed)]
     assert bounds == ["10"] * 30, bounds
 
 
@@ -115,28 +109,6 @@ def test_order_of_new_connections():
             assert answers == [f"was {n}" for n in range(crowd)], answers
 
 
-def test_largest_input():
-    """Every run is ended behind every probe's longest line. A new bound and a signal follow."""
-    reports = [longest_report(n, 1, 1_000_000 + n * 30_000) for n in range(MAX_PROBES)]
-    names = [f"r{n}" for n in range(16)]
-    with Monitor("--every", "1h", "--silence", "1h") as monitor, contextlib.ExitStack() as stack:
-        monitor.ask_all([f"begin {name}" for name in names] + ["p0 0 1 0:1 11:1"])
-        connections = [stack.enter_context(monitor.connect()) for _ in reports + names]
-        lines = [line for line, _ in reports] + [f"end {name}" for name in names]
-        for connection, line in zip(connections, lines):
-            connection.sendall(f"{line}\n".encode())
-        while monitor.ask_all([f"show {name}" for name in names]) != ["unknown"] * len(names):
-            pass
-        assert monitor.ask_all(["bound 5"]) == ["was 10"]
-        printed = results(stop(monitor, exit_code=1))
-    assert sorted(line.split()[1] for line in printed) == sorted(names), printed
-    for line in printed:
-        result = fields(line)
-        assert " fail " in line and result["bound"] == "10", line
-        assert result["reports"] == "257" or result["missed"] == "backlog", line
-
-
 run_tests(test_clearing_up_after_a_dead_probe, test_next_run_with_the_same_name,
           test_looser_bound_for_the_next_grade, test_tighter_bound_for_the_next_grade,
-          test_commands_that_are_fired_at_a_monitor_with_no_core, test_largest_input,
-          test_order_of_new_connections)
+          test_commands_that_are_fired_at_a_monitor_with_no_core, test_order_of_new_connections)

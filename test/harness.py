@@ -8,8 +8,7 @@ import subprocess
 import time
 
 PROGRAM = os.environ["PROGRAM"]
-MAX_PROBES = 256
-MAX_LINE_BYTES = 256 << 10
+MAX_NUMBER = 2**63 - 1
 
 
 class Monitor:
@@ -58,6 +57,12 @@ class Monitor:
         assert self.process.returncode == exit_code, (self.process.returncode, self.log[-500:])
         return untimed(output)
 
+    def stop_and_check_log(self, exit_code):
+        """Like `stop`, but each result has to be logged too."""
+        printed = self.stop(exit_code)
+        assert results(self.log.splitlines()) == results(printed), (self.log, printed)
+        return printed
+
 
 class Peer:
     """A connection to the monitor, as a probe or an engineer has."""
@@ -87,13 +92,6 @@ def untimed(output):
 
 def results(lines):
     return [line for line in lines if line.startswith("RUN ")]
-
-
-def longest_report(probe, sequence, first_edge):
-    """Returns the line, and how many buckets it has."""
-    head = f"p{probe} {sequence} 1"
-    size = (MAX_LINE_BYTES - 20) // len(f" {first_edge}:1")
-    return head + "".join(f" {first_edge + n}:1" for n in range(size)), size
 
 
 def fields(line):

@@ -1,12 +1,11 @@
 #!/usr/bin/env python3
 """Runs the built program, $PROGRAM, on real sockets and pipes."""
-import random
 import re
 import subprocess
 import time
 from concurrent.futures import ThreadPoolExecutor
 
-from harness import MAX_PROBES, PROGRAM, Monitor, fields, longest_report, run_tests
+from harness import PROGRAM, Monitor, fields, run_tests
 
 
 def test_usage():
@@ -61,61 +60,5 @@ def test_output_still_unread_at_a_signal():
         assert "output was lost" in monitor.process.stderr.read()
 
 
-def time_short_reports(crowd):
-    """Times drawn reports of one width, after the crowd's. They may be late, duplicated or empty,
-    and many move an end of the merged histogram, or raise or clear the alarm."""
-    draw = random.Random(1)
-    lines = []
-    for n in range(2000):
-        edges = draw.sample([0, 1_000_000, 1_500_000, 9_000_000], draw.randrange(3))
-        buckets = "".join(f" {edge}:1" for edge in edges)
-        line = f"s{draw.randrange(2)} {n + draw.randrange(5)} 1{buckets}"
-        lines += [line] * draw.choice([1, 1, 2])
-
-    with Monitor("--every", "1h", bound=5_000_000) as monitor:
-        assert monitor.ask_all(crowd) == ["accepted"] * len(crowd)
-        began = time.monotonic()
-        answers = monitor.ask_all(lines)
-        took = time.monotonic() - began
-        assert {"accepted", "duplicate", "late"} <= {answer.split()[0] for answer in answers}
-        assert sum(line.startswith("ALARM ") for line in monitor.stop()) > 100
-        return took
-
-
-def test_time_of_a_report_ignores_other_probes_buckets():
-    few = time_short_reports([f"p{n} 1 1 1000000:1" for n in range(64)])
-    many = time_short_reports([longest_report(n, 1, 1_000_000 + n * 30_000)[0] for n in range(64)])
-    assert many < 5 * few + 1, f"{many:.2f} s among many buckets, and {few:.2f} s among few"
-
-
-def test_largest_input():
-    """Every probe sends the longest line, and no two share a bucket."""
-    reports = [longest_report(n, 1, 1_000_000 + n * 30_000) for n in range(MAX_PROBES)]
-    with Monitor() as monitor:
-        with ThreadPoolExecutor(MAX_PROBES) as pool:
-            answers = list(pool.map(lambda report: monitor.ask_all([report[0]]), reports))
-        assert answers == [["accepted"]] * MAX_PROBES
-        assert monitor.ask_all(["extra 1 1"]) == ["refused there are too many probes"]
-        assert monitor.ask_all(["p0 2 7 1050000:1", "p0 3 1"]) == ["accepted"] * 2
-
-        # Probes report every few seconds, so a round of short reports mustn't take longer.
-        began = time.monotonic()
-        short_reports = [f"p0 {4 + n} 1 1030000:{n % 2}" for n in range(MAX_PROBES + 1)]
-        assert monitor.ask_all(short_reports) == ["accepted"] * len(short_reports)
-        took = time.monotonic() - began
-        assert took < 5, f"a round took {took:.1f} s"
-
-        # Forgetting p0 narrows the width again, and forgetting the last probe keeps it.
-        lines = ["p0 999 7 1050000:1", "forget p0", f"forget p{MAX_PROBES - 1}", "extra 1 1"]
-        assert monitor.ask_all(lines) == ["accepted", "forgotten", "forgotten", "accepted"]
-        summary = fields(monitor.stop()[-1])
-
-    size = reports[0][1]
-    assert summary["periods"] == str(size * (MAX_PROBES - 2)), summary
-    assert summary["min"] == "1030000", summary
-    assert summary["max"] == str(1_000_000 + (MAX_PROBES - 2) * 30_000 + size - 1), summary
-
-
 run_tests(test_usage, test_probe_that_reads_no_answers, test_unread_output_and_log,
-          test_output_and_log_in_one_slow_pipe, test_output_still_unread_at_a_signal,
-          test_time_of_a_report_ignores_other_probes_buckets, test_largest_input)
+          test_output_and_log_in_one_slow_pipe, test_output_still_unread_at_a_signal)

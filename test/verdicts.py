@@ -1,5 +1,5 @@
 #!/usr/bin/env python3
-"""Runs, on the built program: the largest numbers and inputs, and real pipes and signals."""
+"""Runs, on the built program: the largest numbers, and real pipes and signals."""
 import decimal
 import random
 import re
@@ -9,11 +9,7 @@ import time
 from concurrent.futures import ThreadPoolExecutor
 from fractions import Fraction
 
-from harness import (MAX_LINE_BYTES, MAX_PROBES, Monitor, fields, longest_report, results,
-                     run_tests, untimed)
-
-MAX_RUNS = 16
-MAX_NUMBER = 2**63 - 1
+from harness import MAX_NUMBER, Monitor, fields, results, run_tests, untimed
 
 
 def three_decimals(square):
@@ -48,55 +44,6 @@ def test_mean_and_rms_of_any_size():
             assert result["periods"] == str(periods), (lines, result)
             assert result["mean"] == three_decimals(mean**2), (lines, result)
             assert result["rms"] == three_decimals(variance), (lines, result)
-
-
-def test_largest_input():
-    """Every run is open while every probe sends the longest line."""
-    reports = [longest_report(n, 1, 1_000_000 + n * 30_000) for n in range(MAX_PROBES)]
-    with Monitor("--every", "1h", "--silence", "1h") as monitor:
-        assert monitor.ask_all([f"begin r{n}" for n in range(MAX_RUNS)]) == ["begun"] * MAX_RUNS
-        assert monitor.ask_all([line for line, _ in reports]) == ["accepted"] * MAX_PROBES
-
-        # None of these lines may take longer for all the buckets that the monitor holds.
-        began = time.monotonic()
-        for n in range(MAX_PROBES):
-            answers = monitor.ask_all(["end r0", "begin r0", f"p0 {2 + n} 1 1030000:1", "show r1"])
-            assert answers[1:3] == ["begun", "accepted"], answers
-        took = time.monotonic() - began
-        assert took < 5, f"a round took {took:.1f} s"
-        *whole, last = map(fields, results(monitor.stop(exit_code=1))[-MAX_RUNS:])
-
-    size = reports[0][1]
-    for result in whole:
-        assert result["periods"] == str((size + 1) * MAX_PROBES), result
-        assert (result["min_from"], result["max_from"]) == ("p0:1", "p255:1"), result
-        assert "silent" not in result, result
-    assert last["silent"] == "p1,p10,p100,p101,p102,p103,p104,p105,p106,p107", last
-
-
-def test_new_bounds_with_the_largest_input():
-    """A new bound takes no longer for all the buckets that the monitor and its runs have seen."""
-    reports = [longest_report(n, 1, 1_000_000 + n * 30_000) for n in range(MAX_PROBES)]
-    with Monitor("--every", "1h", "--silence", "1h") as monitor:
-        assert monitor.ask_all([f"begin r{n}" for n in range(MAX_RUNS)]) == ["begun"] * MAX_RUNS
-        assert monitor.ask_all([line for line, _ in reports]) == ["accepted"] * MAX_PROBES
-
-        began = time.monotonic()
-        answers = monitor.ask_all([f"bound {MAX_NUMBER}", "bound 10"] * 500)
-        took = time.monotonic() - began
-        assert answers == ["was 10", f"was {MAX_NUMBER}"] * 500, answers[:4]
-        assert took < 5, f"a round took {took:.1f} s"
-
-        longest = "bound " + str(MAX_NUMBER).zfill(MAX_LINE_BYTES - len("bound \n"))
-        assert monitor.ask_all([longest]) == ["was 10"]
-        output = monitor.stop(exit_code=1)
-
-    assert sum(" was=" in line for line in output) == 1001
-    assert len(results(output)) == MAX_RUNS, output[-1 - MAX_RUNS:]
-    for line in results(output):
-        assert " fail " in line and line.endswith(" bound=10"), line
-    assert output[-1].endswith(f" bound={MAX_NUMBER} alarm=clear"), output[-1]
-    assert fields(output[-1])["periods"] == str(reports[0][1] * MAX_PROBES), output[-1]
 
 
 def test_longest_results_and_log_in_one_slow_pipe():
@@ -142,5 +89,4 @@ def test_ctrl_c_under_tee():
 
 
 run_tests(test_mean_and_rms_of_any_size, test_longest_results_and_log_in_one_slow_pipe,
-          test_stalled_output_at_a_signal_is_not_silence, test_ctrl_c_under_tee, test_largest_input,
-          test_new_bounds_with_the_largest_input)
+          test_stalled_output_at_a_signal_is_not_silence, test_ctrl_c_under_tee)

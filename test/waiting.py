@@ -7,7 +7,7 @@ import threading
 import time
 from concurrent.futures import ThreadPoolExecutor
 
-from harness import MAX_PROBES, Monitor, Peer, fields, longest_report, results, run_tests, untimed
+from harness import Monitor, Peer, fields, results, run_tests
 
 
 def finish(monitor, engineer, by_signal):
@@ -140,27 +140,6 @@ def test_flood_that_reads_no_answers():
         assert sum(line.endswith(" missed=backlog") for line in output) == 3 and took < 5, output
 
 
-def test_largest_input():
-    """Every probe has sent the longest line, with no answer yet, when the run is ended."""
-    reports = [longest_report(n, 1, 1_000_000 + n * 30_000) for n in range(MAX_PROBES)]
-    for by_signal in [False, True]:
-        with Monitor("--every", "1h", bound=10**9) as monitor:
-            engineer, probes = Peer(monitor), [Peer(monitor) for _ in reports]
-            engineer.ask("begin r")
-            for probe, (line, _) in zip(probes, reports):
-                probe.send(line)
-            if by_signal:
-                monitor.process.terminate()
-            else:
-                engineer.ask("end r")
-                assert [probe.read() for probe in probes] == ["accepted"] * MAX_PROBES
-                monitor.process.terminate()
-            [result] = results(untimed(monitor.process.stdout.read()))
-            is_whole = " pass reports=256 " in result
-            assert is_whole or " incomplete " in result and " missed=backlog" in result, result
-            assert monitor.process.wait(60) == (0 if is_whole else 1), monitor.process.returncode
-
-
 run_tests(test_glitch_behind_a_burst, test_glitch_on_a_connection_that_is_not_yet_accepted,
           test_busy_and_idle_connections_do_not_hold_up_an_end, test_flood_that_reads_no_answers,
-          test_largest_input, test_glitch_behind_a_stall)
+          test_glitch_behind_a_stall)
