@@ -89,6 +89,17 @@ def test_flood_that_gets_no_answers():
             assert fields(monitor.stop()[-1])["probes"] == "1"
 
 
+def test_probe_that_leaves_and_never_reads():
+    with Monitor() as monitor:
+        with monitor.connect() as connection:
+            connection.sendall("".join(f"a {n} 1 100:{n}\n" for n in range(1, 501)).encode())
+        deadline = time.monotonic() + 20
+        while monitor.ask_all(["a 0 1"]) != ["late 500"]:
+            assert time.monotonic() < deadline, "the last report was lost"
+            time.sleep(0.05)
+        assert fields(monitor.stop()[-1])["periods"] == "500"
+
+
 def test_probe_that_stays_and_never_reads():
     """Its 30 MB of refusals fill the connection. It stalls for 30 s, once, and then it counts."""
     with Monitor() as monitor:
@@ -103,4 +114,5 @@ def test_probe_that_stays_and_never_reads():
 
 
 run_tests(test_flood_of_costly_reports, test_signal_during_a_flood_on_many_connections,
-          test_flood_that_gets_no_answers, test_probe_that_stays_and_never_reads)
+          test_flood_that_gets_no_answers, test_probe_that_leaves_and_never_reads,
+          test_probe_that_stays_and_never_reads)

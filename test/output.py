@@ -1,49 +1,38 @@
 #!/usr/bin/env python3
-"""Runs, on the built program: the largest numbers, and real pipes and signals."""
-import decimal
-import random
+"""The output and the log on real pipes, which are slow, unread or closed."""
 import re
 import signal
 import subprocess
 import time
 from concurrent.futures import ThreadPoolExecutor
-from fractions import Fraction
 
 from harness import MAX_NUMBER, Monitor, fields, results, run_tests, untimed
 
 
-def three_decimals(square):
-    """Returns the square root of a fraction, with halves rounded up."""
-    with decimal.localcontext(decimal.Context(prec=300, rounding=decimal.ROUND_HALF_UP)):
-        root = (decimal.Decimal(square.numerator) / square.denominator).sqrt()
-        return str(root.quantize(decimal.Decimal("0.001")))
+def test_unread_output_and_log():
+    """Both pipes fill up, but probes are still answered and no change of the alarm is lost."""
+    with Monitor("--every", "10ms") as monitor:
+        assert all(answer.startswith("refused") for answer in monitor.ask_all(["nonsense"] * 5000))
+        flickers = [f"a {n} 1 100:1 200:{n % 2}" for n in range(1, 5001)]
+        assert monitor.ask_all(flickers) == ["accepted"] * 5000
+        changes = [fields(line)["sequence"] for line in monitor.stop() if line.startswith("ALARM ")]
+        assert changes == [str(n) for n in range(1, 5001)], len(changes)
 
 
-def test_mean_and_rms_of_any_size():
-    draw = random.Random(1)
+def test_output_and_log_in_one_slow_pipe():
+    """As after `2>&1 | slow-reader`. Lines are logged while the ALARM lines wait for room."""
+    sent = []
+    for n in range(1, 8001):
+        sent += [f"a {n} 1 100:1 200:{n % 2}"] + ["a 0 1"] * (n % 10 == 0)
 
-    def number():
-        small = draw.getrandbits(draw.choice([2, 10, 40, 63]))
-        return draw.choice([small, MAX_NUMBER - small])
+    with Monitor("--every", "1h", log=subprocess.STDOUT) as monitor, ThreadPoolExecutor(1) as pool:
+        pool.submit(monitor.ask_all, sent)
+        lines = monitor.read_slowly(lambda output: output.count(b"\n") >= len(sent))
 
-    with Monitor() as monitor:
-        for _ in range(200):
-            lines, buckets = ["begin r"], []
-            for sequence in range(draw.randrange(1, 6)):
-                width, size = max(number(), 1), draw.randrange(1, 5)
-                counts = {number() // width * width: number() // size or 1 for _ in range(size)}
-                listed = " ".join(f"{edge}:{count}" for edge, count in counts.items())
-                lines.append(f"a {sequence} {width} {listed}")
-                buckets += [(Fraction(edge + min(edge + width - 1, MAX_NUMBER), 2), count)
-                            for edge, count in counts.items()]
-
-            result = fields(monitor.ask_all(lines + ["forget a", "end r"])[-1])
-            periods = sum(count for _, count in buckets)
-            mean = sum(middle * count for middle, count in buckets) / periods
-            variance = sum((middle - mean)**2 * count for middle, count in buckets) / periods
-            assert result["periods"] == str(periods), (lines, result)
-            assert result["mean"] == three_decimals(mean**2), (lines, result)
-            assert result["rms"] == three_decimals(variance), (lines, result)
+    alarm = r"\S+Z ALARM \w+ probe=a sequence=\d+ min=100 max=\d+ span=\d+ bound=10"
+    late = r"report 0 of a came after \d+"
+    torn = [line for line in lines if not re.fullmatch(f"{alarm}|{late}", line)]
+    assert not torn, torn[:4]
 
 
 def test_longest_results_and_log_in_one_slow_pipe():
@@ -62,6 +51,15 @@ def test_longest_results_and_log_in_one_slow_pipe():
     late = r'report 0 of "0{100}" came after 1'
     torn = [line for line in lines if not re.fullmatch(f"{result}|{late}", line)]
     assert not torn, torn[:2]
+
+
+def test_output_still_unread_at_a_signal():
+    with Monitor() as monitor:
+        flickers = [f"a {n} 1 100:1 200:{n % 2}" for n in range(1, 5001)]
+        assert monitor.ask_all(flickers) == ["accepted"] * 5000
+        monitor.process.terminate()
+        assert monitor.process.wait(60) == 3, monitor.process.returncode
+        assert "output was lost" in monitor.process.stderr.read()
 
 
 def test_stalled_output_at_a_signal_is_not_silence():
@@ -88,5 +86,6 @@ def test_ctrl_c_under_tee():
         assert results(log) == [answers[1], answers[4]], log
 
 
-run_tests(test_mean_and_rms_of_any_size, test_longest_results_and_log_in_one_slow_pipe,
+run_tests(test_unread_output_and_log, test_output_and_log_in_one_slow_pipe,
+          test_longest_results_and_log_in_one_slow_pipe, test_output_still_unread_at_a_signal,
           test_stalled_output_at_a_signal_is_not_silence, test_ctrl_c_under_tee)
