@@ -2,7 +2,7 @@
 // in end_to_end/.
 import unix
 import server/scenarios { run_command }
-import ./end_to_end/harness { play, printed, send, with_monitor }
+import ./end_to_end/harness { play, printed, send, steady_figures, with_monitor }
 
 test "a bad option or a port that's taken exits with 2" with scenarios {
   with_monitor(_ => {
@@ -37,6 +37,18 @@ test "the monitor exits with 3 when its output is closed" with scenarios {
   with_monitor(process => {
     process.close_output()
     expect process.wait_for_exit(5s) == 3
+  })
+}
+
+test "lost output ends the open runs, with no signal" with scenarios {
+  with_monitor("--every 2s", process => {
+    expect send("a", "begin r") == "begun"
+    expect send("a", "a 1 1 1000:5") == "accepted"
+    process.close_output()
+    expect process.wait_for_exit(2s) == 3
+    log = process.stderr()
+    expect log.lines().last_items(2)[0] == "RUN r pass {steady_figures(1)}"
+    expect log.lines().last_items(2)[1].starts_with("jitter: output was lost: ")
   })
 }
 

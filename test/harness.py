@@ -6,6 +6,7 @@ import signal
 import socket
 import subprocess
 import time
+from concurrent.futures import ThreadPoolExecutor
 
 PROGRAM = os.environ["PROGRAM"]
 MAX_NUMBER = 2**63 - 1
@@ -84,6 +85,25 @@ class Peer:
     def close(self):
         self.reader.close()
         self.socket.close()
+
+
+@contextlib.contextmanager
+def busy_connection(monitor):
+    """Sends `forget x` without a pause, and reads the answers, until the block ends."""
+    def flood():
+        with contextlib.suppress(OSError):
+            while True:
+                peer.socket.sendall(b"forget x\n" * 100_000)
+
+    with contextlib.closing(Peer(monitor)) as peer, ThreadPoolExecutor(2) as pool:
+        try:
+            pool.submit(flood)
+            assert peer.read() == "unknown"
+            pool.submit(all, peer.reader)
+            yield
+        finally:
+            with contextlib.suppress(OSError):  # A monitor that has stopped has reset it already.
+                peer.socket.shutdown(socket.SHUT_RDWR)
 
 
 def untimed(output):

@@ -7,7 +7,7 @@ import signal
 import subprocess
 import time
 
-from harness import Monitor, fields, results, run_tests
+from harness import Monitor, busy_connection, fields, results, run_tests
 
 STEADY = "reports=1 periods=5 mean=1000.000 rms=0.000 min_from=a:1 max_from=a:1 min=1000 max=1000"
 
@@ -72,6 +72,18 @@ def test_tighter_bound_for_the_next_grade():
         assert sorted(printed[:-1]) == [alarm, expected], printed
 
 
+def test_forgotten_probe_becomes_silent_during_the_wait():
+    with Monitor("--every", "1h", "--silence", "1s") as monitor:
+        monitor.ask_all(["begin r", "begin s", "a 1 1 1000:5", "a 2 1 1000:x"])
+        with busy_connection(monitor):
+            time.sleep(0.1)
+            fire(monitor, "end s")
+            assert monitor.ask_all(["show s", "forget a"]) == ["unknown", "forgotten"]
+            printed = monitor.stop_and_check_log(exit_code=1)
+    incomplete = f"incomplete {STEADY} span=0 bound=10 missed=backlog,gap,malformed"
+    assert results(printed) == [f"RUN s {incomplete} silent=a", f"RUN r {incomplete}"], printed
+
+
 def test_commands_that_are_fired_at_a_monitor_with_no_core():
     """On a busy machine, the monitor only wakes once both connections are waiting."""
     with Monitor("--every", "1h") as monitor:
@@ -111,4 +123,5 @@ def test_order_of_new_connections():
 
 run_tests(test_clearing_up_after_a_dead_probe, test_next_run_with_the_same_name,
           test_looser_bound_for_the_next_grade, test_tighter_bound_for_the_next_grade,
+          test_forgotten_probe_becomes_silent_during_the_wait,
           test_commands_that_are_fired_at_a_monitor_with_no_core, test_order_of_new_connections)

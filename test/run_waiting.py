@@ -7,7 +7,7 @@ import threading
 import time
 from concurrent.futures import ThreadPoolExecutor
 
-from harness import Monitor, Peer, fields, results, run_tests
+from harness import Monitor, Peer, busy_connection, fields, results, run_tests
 
 
 def finish(monitor, engineer, by_signal):
@@ -140,6 +140,21 @@ def test_flood_that_reads_no_answers():
         assert sum(line.endswith(" missed=backlog") for line in output) == 3 and took < 5, output
 
 
+def test_second_ctrl_c_during_the_wait():
+    # A script may have been started with SIGINT ignored, which the monitor would inherit.
+    signal.signal(signal.SIGINT, signal.default_int_handler)
+    with Monitor("--every", "1h") as monitor:
+        assert monitor.ask_all(["begin r"]) == ["begun"]
+        with busy_connection(monitor):
+            monitor.process.send_signal(signal.SIGINT)
+            time.sleep(0.5)
+            assert monitor.process.poll() is None, "the run didn't wait"
+            monitor.process.send_signal(signal.SIGINT)
+            assert monitor.process.wait(1) == -signal.SIGINT, monitor.process.returncode
+        output, log = monitor.process.communicate()
+    assert output == "" and results(log.splitlines()) == [], (output, log)
+
+
 run_tests(test_glitch_behind_a_burst, test_glitch_on_a_connection_that_is_not_yet_accepted,
           test_busy_and_idle_connections_do_not_hold_up_an_end, test_flood_that_reads_no_answers,
-          test_glitch_behind_a_stall)
+          test_second_ctrl_c_during_the_wait, test_glitch_behind_a_stall)

@@ -11,6 +11,20 @@ test "half a report holds nobody up, and isn't counted when its probe dies" with
   })
 }
 
+test "a line that's cut off is logged, and no run misses it" with scenarios {
+  with_monitor("--every 1h", process => {
+    expect send("a", "begin r") == "begun"
+    expect send("a", "a 1 1 1000:5") == "accepted"
+    _ = write_bytes("other", "a 2 1 1060:1", 10ms)
+    close("other")
+    wait(10ms)
+    expect stop(process) == 0
+    expect printed(process)[0] == "RUN r pass {steady_figures(1)}"
+    log = process.stderr()
+    expect log.lines().count(line => line.starts_with("a probe's connection was dropped: ")) == 1
+  })
+}
+
 test "a line over 256 KiB with its newline is refused, and the next one is read" with scenarios {
   with_monitor(process => {
     expect send("a", "a 1 1".pad_end((256 << 10) - 1)) == "accepted"

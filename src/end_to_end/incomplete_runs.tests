@@ -51,6 +51,29 @@ test "a mistyped command leaves a run alone, but an overlong line doesn't" with 
   ]
 }
 
+test "a run misses a report with too many periods of its own, but not one with too many to merge"
+    with scenarios {
+  figures = "reports=1 periods=5 mean=1000.000 rms=0.000 min_from=a:1 max_from=b:1 "
+    + "min=1000 max=1004 span=4 bound=10"
+  outcome = "RUN r incomplete {figures} missed=malformed"
+  with_monitor("--every 1h", process => {
+    expect send("a", "begin r") == "begun"
+    expect send("a", "a 1 1 1000:5") == "accepted"
+    expect send("a", "b 1 1 1004:9223372036854775807")
+      == "refused the merged counts would be too large"
+    expect send("a", "show r") == "RUN r pass {figures}"
+    expect send("a", "b 1 1 1060:9223372036854775807 1061:1")
+      == "refused the counts add up to more than 2^63 - 1"
+    expect send("a", "end r") == outcome
+    expect stop(process) == 1
+    expect process.stderr().lines()[1..] == [
+      `report 1 of b was refused: "the merged counts would be too large"`,
+      `a line from probe b was refused: "the counts add up to more than 2^63 - 1"`,
+      outcome,
+    ]
+  })
+}
+
 test "a held probe with no periods leaves a run incomplete until it's forgotten" with scenarios {
   (answers, _) = play([
     "b 1 1 1000:1",

@@ -28,6 +28,18 @@ test "a run fails for a glitch that the alarm has forgotten" with scenarios {
   ]
 }
 
+test "mixed widths hide jitter from the alarm, and not from a run" with scenarios {
+  (_, output) = play(["begin r", "a 1 4 1000:5 1008:5", "b 1 5 1000:5", "end r"], exit_code: 1)
+  expect output == [
+    "ALARM raised probe=a sequence=1 min=1000 max=1011 span=11 bound=10",
+    "ALARM clear probe=b sequence=1 min=1000 max=1009 span=9 bound=10",
+    "RUN r fail reports=2 periods=15 mean=1004.333 rms=3.659 min_from=a:1 max_from=a:1 "
+      + "min=1000 max=1011 span=11 bound=10",
+    "probes=2 periods=15 width=5 p0.1=1000 p1=1000 p50=1000 p99=1005 p99.9=1005 "
+      + "min=1000 max=1009 span=9 bound=10 alarm=clear",
+  ]
+}
+
 test "a run ignores the previous oscillator, duplicates and the alarm" with scenarios {
   (answers, output) = play([
     "a 1 1 1200:5",
@@ -49,6 +61,20 @@ test "a run ignores the previous oscillator, duplicates and the alarm" with scen
     outcome,
     "probes=2 periods=200 width=4 p0.1=996 p1=996 p50=1000 p99=1000 p99.9=1004 "
       + "min=996 max=1007 span=11 bound=10 alarm=raised",
+  ]
+}
+
+test "a report that's resent after a forgetting counts twice in a run, and once in the summary"
+    with scenarios {
+  report = "a 1 1 1000:3 1004:1"
+  (answers, output) = play(["begin r", report, report, "forget a", report, "end r"])
+  outcome = "RUN r pass reports=2 periods=8 mean=1001.000 rms=1.732 min_from=a:1 max_from=a:1 "
+    + "min=1000 max=1004 span=4 bound=10"
+  expect answers == ["begun", "accepted", "duplicate", "forgotten", "accepted", outcome]
+  expect output == [
+    outcome,
+    "probes=1 periods=4 width=1 p0.1=1000 p1=1000 p50=1000 p99=1004 p99.9=1004 "
+      + "min=1000 max=1004 span=4 bound=10 alarm=clear",
   ]
 }
 
@@ -127,6 +153,30 @@ test "runs overlap and outlive their connections, and a signal ends them" with s
         + "min=1020 max=1022 span=2 bound=10 alarm=clear",
     ]
   })
+}
+
+test "runs may have the commands' names" with scenarios {
+  (answers, _) = play([
+    "begin end",
+    "begin bound",
+    "bound 1 1 1000:5",
+    "bound 4",
+    "end end",
+    "forget bound",
+    "end bound",
+  ])
+
+  passed = "pass reports=1 periods=5 mean=1000.000 rms=0.000 min_from=bound:1 max_from=bound:1 "
+    + "min=1000 max=1000 span=0 bound=4"
+  expect answers == [
+    "begun",
+    "begun",
+    "accepted",
+    "was 10",
+    "RUN end {passed}",
+    "forgotten",
+    "RUN bound {passed}",
+  ]
 }
 
 test "sixteen runs can be open, and one that didn't pass sets the exit code for good"

@@ -2,8 +2,10 @@
 import net
 import tasks
 import ../board { Runs }
+import ../helpers { noted_results }
+import ../open_runs { OpenRuns }
 import ../probes {
-  Slow, answers_to, ask, begin_runs, connect, logged_results, next_answer, result_of,
+  Slow, answers_to, ask, begin_runs, busywork, connect, logged_results, next_answer, result_of,
   room_for_a_flood, start_flood, with_server,
 }
 
@@ -81,4 +83,23 @@ test "a stop gives one result for a run that's ending, and one for the next of i
   expect logged[1].starts_with("RUN r incomplete ")
   expect logged[1].ends_with(" span=60 bound=100 missed=backlog")
   expect not Runs.have_all_passed()
+}
+
+test "a forgotten probe becomes silent in a run that's ending, whose result comes first at a stop"
+    with Clock = Slow {}, Runs = OpenRuns(bound: 10, silence: 1s) {
+  var connections = List<net.Conn>()
+  with_server(buffer_bytes: room_for_a_flood, () => {
+    for line in ["begin r", "begin s", "a 1 1 1000:5", "a 2 1 1000:x"] { _ = ask(line) }
+    connections = [connect(), connect()]
+    connections[0].add(busywork(6000))
+    _ = tasks.sleep(100ms)
+    connections[1].add("end s\n")
+    _ = tasks.sleep(200ms)
+    expect ask("forget a") == "forgotten"
+  })
+
+  incomplete = "incomplete reports=1 periods=5 mean=1000.000 rms=0.000 min_from=a:1 max_from=a:1 "
+    + "min=1000 max=1000 span=0 bound=10 missed=backlog,gap,malformed"
+  expect logged_results() == ["RUN s {incomplete} silent=a", "RUN r {incomplete}"]
+  expect noted_results() == logged_results() and not Runs.have_all_passed()
 }
