@@ -1,7 +1,7 @@
 // The state that the probes' tasks and the printer share.
-import tasks
-import ./histogram { Count, Picoseconds }
-import ./monitor { Alarm, Monitor, Report, Verdict }
+import ./histogram { Picoseconds }
+import ./monitor { Monitor, Report, Verdict }
+import ./notices { Cause, Notice, Notices }
 import ./open_runs { Ender, OpenRuns, Refusal }
 import ./protocol
 import ./run { Origin, Outcome }
@@ -30,62 +30,6 @@ pub shared port Runs = OpenRuns {
   names,
   enders,
   have_all_passed,
-}
-
-pub shared port Notices = Backlog { push, is_empty, take_all }
-
-pub const notice_added = tasks.Notify.new()
-
-// This is a quota on memory, for when nobody is reading the output.
-const max_backlog = 10_000
-
-// Something to print, and when it happened.
-pub data Notice { at: Moment, event: Event }
-
-pub type Event = alarm_changed(Cause, Alarm) | run_ended(Outcome)
-
-pub type Cause =
-  | report(probe: Text, sequence: Count)
-  | forgetting(probe: Text)
-  | new_bound(was: Picoseconds)
-
-// The notices that haven't been printed, oldest first, and how many older ones were dropped.
-pub type Backlog { pub readonly waiting: Deque<Notice> = Deque(), pub readonly dropped: Int = 0 }
-  claim @waiting.size <= max_backlog
-  claim @dropped == 0 or @dropped > 0 and @waiting.size == max_backlog
-
-pub fn Backlog.new() -> Backlog {
-  claim result.waiting.is_empty()
-
-  Backlog {}
-}
-
-fn Backlog.push(edit self, take notice: Notice) {
-  claim @waiting.items()
-    == if old @waiting.size < max_backlog {
-      (old @waiting).items() + [notice]
-    } else {
-      (old @waiting).items()[1..] + [notice]
-    }
-
-  // No notice goes missing without being counted.
-  claim @dropped + @waiting.size == old @dropped + old @waiting.size + 1
-
-  if @waiting.size >= max_backlog {
-    _ = @waiting.pop_front()
-    @dropped += 1
-  }
-
-  @waiting.push_back(notice)
-  notice_added.wake_all()
-}
-
-fn Backlog.is_empty(self) -> Bool { @waiting.is_empty() }
-
-fn Backlog.take_all(edit self) -> Backlog {
-  claim identical(result, old self) and @waiting.is_empty() and @dropped == 0
-
-  replace(edit self, Backlog {})
 }
 
 // Replacing the report, merging it and noting what it did to the alarm are one step, so each change

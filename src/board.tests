@@ -1,16 +1,18 @@
 import clock { FakeClock }
 import sim
 import system { FakeLog }
+import tasks
 import ./helpers {
   Draft, Few, RunName, any_origin, end_at_once, expected_counts, expects_alarm, noted_results,
   report_of,
 }
+import ./notices { NoticeQueue, Notices }
 import ./protocol { outcome_answer }
 import ./run_model { RunModel }
 
 const bound = 10
 
-with Board = Monitor(bound), Runs = OpenRuns(bound, silence: 30s), Notices = Backlog()
+with Board = Monitor(bound), Runs = OpenRuns(bound, silence: 30s), Notices = NoticeQueue()
 
 fn merged_is_sum_of_probes() -> Bool {
   Board.merged.counts == expected_counts(Board.latest.values())

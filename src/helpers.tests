@@ -1,11 +1,12 @@
 // Helpers for tests of several modules.
-import ./board { Backlog, Notices }
+import ./board
 import ./histogram { Count, Histogram, Picoseconds, Width }
 import ./monitor { Report }
+import ./notices { NoticeQueue, Notices }
 import ./protocol { describe_outcome }
 import ./run { Origin, Outcome }
 
-with Notices = Backlog()
+with Notices = NoticeQueue()
 
 pub const any_origin = Origin { connection: 1 }
 

@@ -4,10 +4,11 @@ import io
 import net
 import serving
 import sockets
-import ./board { Backlog, Board, Notices, Runs }
+import ./board { Board, Runs }
 import ./capacity
 import ./histogram { Picoseconds }
 import ./monitor { Monitor }
+import ./notices { NoticeQueue, Notices }
 import ./open_runs { OpenRuns }
 import ./printer
 import ./probes
@@ -18,7 +19,9 @@ import ./stopping
 claim never uses Board.submit except [board.submit]
 claim never uses Board.forget except [board.forget]
 claim never uses Board.set_bound except [board.set_bound]
+
 claim never uses Notices.push except [board.submit, board.forget, board.set_bound, board.finish_run]
+
 claim never uses Notices.take_all except [printer.run, printer.finish]
 
 // The runs hear of just what the monitor does, and none ends without its result being noted.
@@ -75,7 +78,7 @@ fn watch(listener: net.Conn, options: Options) -> u8 {
   max_connections = capacity.of_process()
   with Board = Monitor(options.bound),
       Runs = OpenRuns(options.bound, options.silence),
-      Notices = Backlog() {
+      Notices = NoticeQueue() {
     {
       // The runs end first. The printer may take seconds to stop, which mustn't count as silence.
       stopping.keep_running(

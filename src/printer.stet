@@ -2,8 +2,9 @@
 import io
 import tasks
 import time
-import ./board { Backlog, Board, Cause, Event, Notices, notice_added }
+import ./board { Board }
 import ./monitor { Alarm, Summary }
+import ./notices { Cause, Event, NoticeQueue, Notices, notice_added }
 import ./percentiles { Permille }
 import ./protocol
 
@@ -18,7 +19,7 @@ pub fn run(interval: Duration) {
     if tasks.is_canceled() { return }
 
     // Nothing waits between taking the notices and the summary, so the two agree.
-    var output = describe_backlog(Notices.take_all())
+    var output = describe_notices(Notices.take_all())
     if Clock.monotonic() >= summary_due {
       output.add(current_summary())
       summary_due = Clock.monotonic() + interval
@@ -30,10 +31,10 @@ pub fn run(interval: Duration) {
 
 // Prints what's left once the probes' tasks have ended.
 pub fn finish() {
-  write(describe_backlog(Notices.take_all()) + current_summary())
+  write(describe_notices(Notices.take_all()) + current_summary())
 }
 
-// A signal mustn't cancel this, since the notices in it have already left the backlog.
+// A signal mustn't cancel this, since the notices in it have already left the queue.
 fn write(output: Str) {
   as_cleanup(() => {
     // The log may share this pipe, which only keeps short writes whole.
@@ -48,13 +49,13 @@ fn current_summary() -> Text {
 fn stamped(at: Moment, line: Str) -> Text { "{time.format_ms(at)} {line}\n" }
 
 // A notice may be printed long after it happened, so this mustn't read the clock.
-fn describe_backlog(backlog: Backlog) -> Text uses nothing {
+fn describe_notices(queue: NoticeQueue) -> Text uses nothing {
   var lines = ""
-  if backlog.dropped > 0 {
-    lines.add(stamped(backlog.waiting[0].at, "ALARM changes dropped={backlog.dropped}"))
+  if queue.dropped > 0 {
+    lines.add(stamped(queue.waiting[0].at, "ALARM changes dropped={queue.dropped}"))
   }
 
-  for notice in backlog.waiting { lines.add(stamped(notice.at, describe_event(notice.event))) }
+  for notice in queue.waiting { lines.add(stamped(notice.at, describe_event(notice.event))) }
   lines
 }
 

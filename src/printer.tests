@@ -1,9 +1,10 @@
 import clock { FakeClock }
 import sim
 import ./board { Runs }
-import ./histogram { Count, Picoseconds }
 import ./helpers { any_origin, end_at_once, report_of }
+import ./histogram { Count, Picoseconds }
 import ./monitor { Monitor }
+import ./notices { NoticeQueue, Notices }
 import ./open_runs { OpenRuns }
 
 with Runs = OpenRuns(bound: 10, silence: 30s)
@@ -16,26 +17,26 @@ test "each percentile has its own label" {
       + "min=1 max=10000 span=9999 bound=10 alarm=raised"
 }
 
-test "an unread backlog keeps the newest changes, and says how many it dropped"
-    with Board = Monitor(bound: 0), Notices = Backlog(), Clock = FakeClock { frozen: true } {
+test "an unread queue keeps the newest changes, and says how many it dropped"
+    with Board = Monitor(bound: 0), Notices = NoticeQueue(), Clock = FakeClock { frozen: true } {
   set_time_limit(120s)
   for n in 0..10_003 {
     Clock.ms = 1000 * n
     _ = board.submit(report_of("a", n, 1, [(5, 1), (6, (n + 1) % 2)]))
   }
 
-  lines = describe_backlog(Notices.take_all())
+  lines = describe_notices(Notices.take_all())
   expect lines.lines().size == 10_001
   expect lines.lines()[0] == "1970-01-01T00:00:03.000Z ALARM changes dropped=3"
   expect lines.lines()[1].starts_with("1970-01-01T00:00:03.000Z ALARM clear probe=a sequence=3 ")
   expect lines.lines()[10_000]
     .starts_with("1970-01-01T02:46:42.000Z ALARM raised probe=a sequence=10002 ")
-  expect describe_backlog(Notices.take_all()) == ""
+  expect describe_notices(Notices.take_all()) == ""
 }
 
 test "a run's result waits in order among the changes of the alarm"
     with Board = Monitor(bound: 10),
-      Notices = Backlog(),
+      Notices = NoticeQueue(),
       Clock = FakeClock { ms: 0, frozen: true } {
   _ = board.submit(report_of("a", 1, 20, [(0, 1)]))
   _ = board.begin_run("r", any_origin)
@@ -43,7 +44,7 @@ test "a run's result waits in order among the changes of the alarm"
   _ = end_at_once("r")
   Clock.ms = 9
   _ = board.forget("a")
-  expect describe_backlog(Notices.take_all()).lines() == [
+  expect describe_notices(Notices.take_all()).lines() == [
     "1970-01-01T00:00:00.000Z ALARM raised probe=a sequence=1 min=0 max=19 span=19 bound=10",
     "1970-01-01T00:00:00.005Z RUN r incomplete reports=0 periods=0 bound=10 silent=a",
     "1970-01-01T00:00:00.009Z ALARM clear forgot=a bound=10",
@@ -52,7 +53,7 @@ test "a run's result waits in order among the changes of the alarm"
 
 test "a line that's waiting keeps the bound that it had"
     with Board = Monitor(bound: 10),
-      Notices = Backlog(),
+      Notices = NoticeQueue(),
       Clock = FakeClock { ms: 0, frozen: true } {
   _ = board.begin_run("r", any_origin)
   _ = board.submit(report_of("a", 1, 20, [(0, 1)]))
@@ -61,7 +62,7 @@ test "a line that's waiting keeps the bound that it had"
   expect board.set_bound(19) == 10
   Clock.ms = 9
   expect board.set_bound(30) == 19
-  expect describe_backlog(Notices.take_all()).lines() == [
+  expect describe_notices(Notices.take_all()).lines() == [
     "1970-01-01T00:00:00.000Z ALARM raised probe=a sequence=1 min=0 max=19 span=19 bound=10",
     "1970-01-01T00:00:00.000Z RUN r fail reports=1 periods=1 mean=9.500 rms=0.000 "
       + "min_from=a:1 max_from=a:1 min=0 max=19 span=19 bound=10",
@@ -69,8 +70,8 @@ test "a line that's waiting keeps the bound that it had"
   ]
 }
 
-test "results and changes share the backlog's limit, and a dropped result still counts"
-    with Board = Monitor(bound: 0), Notices = Backlog() {
+test "results and changes share the queue's limit, and a dropped result still counts"
+    with Board = Monitor(bound: 0), Notices = NoticeQueue() {
   set_time_limit(120s)
   _ = board.begin_run("first", any_origin)
   _ = end_at_once("first")
@@ -82,7 +83,7 @@ test "results and changes share the backlog's limit, and a dropped result still 
   _ = board.submit(report_of("a", 10_001, 1, [(5, 1)]))
   _ = end_at_once("last")
 
-  text = describe_backlog(Notices.take_all())
+  text = describe_notices(Notices.take_all())
   lines = text.lines()
   expect lines.size == 10_001 and lines[0].ends_with(" ALARM changes dropped=4")
   expect lines[9999].contains(" ALARM clear probe=a sequence=10001 ")
@@ -111,7 +112,7 @@ fn submit_at(ms: Int, sequence: Count, highest: Picoseconds) {
 
 test "a change that's printed late shows when it happened, and the missed summaries are skipped"
     with Board = Monitor(bound: 10),
-      Notices = Backlog(),
+      Notices = NoticeQueue(),
       Clock = FakeClock { ms: 0 },
       Stdout = SlowStdout { stalled_until: 60_000 } {
   sim.set_max_delay(0s)
@@ -136,7 +137,7 @@ test "a change that's printed late shows when it happened, and the missed summar
 
 test "stopping while the reader is slow loses no change"
     with Board = Monitor(bound: 10),
-      Notices = Backlog(),
+      Notices = NoticeQueue(),
       Clock = FakeClock { ms: 0 },
       Stdout = SlowStdout { stalled_until: 5000 } {
   sim.set_max_delay(0s)
@@ -174,7 +175,7 @@ SeparateWrites is Stdout {
 const max_atomic_write = 512
 
 test "every write is whole lines that a pipe won't split" (early: u8, late: u8)
-    with Board = Monitor(bound: 1 << 61), Notices = Backlog(), Stdout = SeparateWrites {} {
+    with Board = Monitor(bound: 1 << 61), Notices = NoticeQueue(), Stdout = SeparateWrites {} {
   // The name and all the numbers are as long as they can be.
   huge = 1 << 60
   flicker = List.filled_by(Int(early) + late, n => {

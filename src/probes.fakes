@@ -5,17 +5,18 @@ import net
 import sim
 import system { FakeLog }
 import tasks
-import ./board { Backlog, Board, Notices, Runs }
+import ./board { Board, Runs }
 import ./capacity { Capacity }
 import ./helpers { noted_results }
 import ./monitor { Monitor }
+import ./notices { NoticeQueue, Notices }
 import ./open_runs { OpenRuns }
 
 with Network = new_fake_network(no_faults), Net = FakeNet {}
 
 with Board = Monitor(bound: 10),
   Runs = replaceable(OpenRuns(bound: 10, silence: 30s)),
-  Notices = Backlog(),
+  Notices = NoticeQueue(),
   Log = replaceable(FakeLog.new())
 
 // Simulated work takes no time. This keeps the core for 1 ms whenever a report is given its time,

@@ -8,7 +8,7 @@ import ./intake { Intake, Rounds }
 import ./link { Link }
 import ./monitor { Report, Verdict }
 import ./outbox { Outbox }
-import ./protocol { Command }
+import ./protocol { Command, Malformed }
 import ./run { Origin, Outcome }
 import ./stopping
 
@@ -149,13 +149,13 @@ fn finish_when_caught_up(edit client: Link) -> Outcome? {
 // comes before them. No report begins this way, since a name has no colon.
 fn is_host_header(line: [u8]) -> Bool { line.first_items(5).equals_no_case_ascii("host:") }
 
-fn refuse(problem: protocol.Malformed) -> Text {
+fn refuse(problem: Malformed) -> Text {
   Log.line("a line was refused: {problem.message}")
   protocol.refusal(problem.message)
 }
 
 // Refuses a line that may have held a glitch.
-fn lose_report(problem: protocol.Malformed, sender: Str?) -> Text {
+fn lose_report(problem: Malformed, sender: Str?) -> Text {
   Runs.lose_report()
   probe = sender else return refuse(problem)
   Log.line("a line from probe {probe} was refused: {problem.message}")
