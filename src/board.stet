@@ -2,7 +2,7 @@
 import ./histogram { Picoseconds }
 import ./monitor { Monitor, Report, Verdict }
 import ./notices { Cause, Notice, Notices }
-import ./open_runs { Ender, OpenRuns, Refusal }
+import ./open_runs { BeginRefusal, Ender, OpenRuns }
 import ./protocol
 import ./run { Origin, Outcome }
 
@@ -149,7 +149,7 @@ pub fn set_bound(bound: Picoseconds) -> Picoseconds uses Board, Runs, Notices, C
 }
 
 // Returns none if the run has begun.
-pub fn begin_run(name: Str, origin: Origin) -> Refusal? uses Board, Runs, Clock {
+pub fn begin_run(name: Str, origin: Origin) -> BeginRefusal? uses Board, Runs, Clock {
   claim Runs.begin.calls.size == 1
   claim last Runs.begin(given, _, _, _) returned refused and given == name and refused == result
 

@@ -12,8 +12,8 @@ import ./run { Origin }
 
 const max_line_bytes = 256 << 10
 
-// Probes report every few seconds, so one that's silent for this long has gone without closing.
-const max_silence = 10m
+// Probes report every few seconds, so one that's idle for this long has gone without closing.
+const max_idle = 10m
 
 // How far to look for a report behind an `end`.
 const max_lookahead_bytes = 64 << 10
@@ -58,7 +58,7 @@ pub type Received = line | long_line | nothing | ended
 // Sends the answers so far, and waits for the next line. The one before must have been handled.
 pub fn Link.receive(edit self) -> Received {
   @outbox.send(@connection, @place.number)
-  var patience = max_silence
+  var patience = max_idle
   loop {
     return tasks.limit_waits(patience, () => @read_line()) catch e {
       if e.cause is :long_line(..) { return :long_line }

@@ -10,12 +10,12 @@ pub const max_probes = 256  // This is a quota on memory, since a probe that has
 // Of two reports from one probe, the one with the higher sequence number is the later.
 pub data Report { probe: Text, sequence: Count, histogram: Histogram }
 
-pub type Verdict = accepted | duplicate | late(latest: Count) | refused(Refusal)
+pub type Verdict = accepted | duplicate | late(latest: Count) | refused(ReportRefusal)
 
-pub table Refusal  | message: Str {
-  sequence_reused  | "a different report already has this sequence number"
-  too_many_probes  | "there are too many probes"
-  too_many_periods | "the merged counts would be too large"
+pub table ReportRefusal | message: Str {
+  sequence_reused       | "a different report already has this sequence number"
+  too_many_probes       | "there are too many probes"
+  too_many_periods      | "the merged counts would be too large"
 }
 
 type Reports = Map<Text, Report>

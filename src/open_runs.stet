@@ -5,13 +5,13 @@ import ./histogram { Picoseconds }
 import ./misses { Misses }
 import ./monitor { Report, Verdict }
 import ./run { Arrival, Origin, Outcome, Reading, Run }
-import ./silence { Watch }
+import ./silence { Silences }
 
 const max_runs = 16
 
-pub table Refusal | message: Str {
-  already_open    | "that run is already open"
-  too_many_runs   | "there are too many open runs"
+pub table BeginRefusal | message: Str {
+  already_open         | "that run is already open"
+  too_many_runs        | "there are too many open runs"
 }
 
 // The number of the connection that ended a run, or none if the monitor's stop did. A connection
@@ -47,12 +47,12 @@ pub fn OpenRuns.begin(
   origin: Origin,
   held: [Text],
   now: MonotonicTime,
-) -> Refusal? {
+) -> BeginRefusal? {
   claim result
     == if old @runs.any(run => run.name == name) {
-      some(Refusal.already_open)
+      some(BeginRefusal.already_open)
     } else if old @runs.size + old @ending.size == max_runs {
-      some(Refusal.too_many_runs)
+      some(BeginRefusal.too_many_runs)
     } else {
       none
     }
@@ -72,7 +72,7 @@ pub fn OpenRuns.begin(
 
   if @position(name) is not none { return :already_open }
   if @runs.size + @ending.size >= max_runs { return :too_many_runs }
-  @runs.push(Run(name, origin, @bound, Watch(@silence, held, now), Misses(@silence, now)))
+  @runs.push(Run(name, origin, @bound, Silences(@silence, held, now), Misses(@silence, now)))
   none
 }
 
@@ -137,7 +137,7 @@ pub fn OpenRuns.set_bound(edit self, bound: Picoseconds) {
       and run.broken_bound == (old @runs)[at].latest_broken_bound()
       and identical(run.arrivals, (old @runs)[at].arrivals)
       and identical(run.misses, (old @runs)[at].misses)
-      and identical(run.watch, (old @runs)[at].watch)
+      and identical(run.silences, (old @runs)[at].silences)
   }
 
   for edit run in @runs { run.set_bound(bound) }

@@ -214,7 +214,7 @@ fn handle_line(line: [u8], origin: Origin) -> Reply {
   if parsed_command is some(command) { return obey(command, origin) }
 
   report = protocol.parse_report(line) catch problem {
-    if not protocol.may_have_periods(line) { return :answer(refuse(problem)) }
+    if not protocol.could_hide_glitch(line) { return :answer(refuse(problem)) }
     return :answer(lose_report(problem, protocol.parse_sender(line)))
   }
 

@@ -14,7 +14,7 @@ must not panic
 import big { Nat }
 import ./histogram { Count, Histogram, Picoseconds, Width }
 import ./monitor { Report, Verdict }
-import ./open_runs { Refusal }
+import ./open_runs { BeginRefusal }
 import ./run { Outcome, Source }
 
 // This is a quota on memory, since every unprinted change of the alarm holds a name.
@@ -59,10 +59,12 @@ pub fn parse_report(line: [u8]) -> Report {
 // The probe that a malformed line seems to be from.
 pub fn parse_sender(line: [u8]) -> Str? { parse_name(try line.words().first()) }
 
+// Whether a run's end has to wait for this line. Three words make a report with no periods, which
+// still counts in a run, and can leave its probe silent there.
 pub fn may_be_report(line: [u8]) -> Bool { line.words().count() >= 3 }
 
-// It takes four words to give a bucket.
-pub fn may_have_periods(line: [u8]) -> Bool {
+// Whether the runs have missed this line if it's malformed. It takes four words to give a bucket.
+pub fn could_hide_glitch(line: [u8]) -> Bool {
   claim result == (line.words().remaining().size >= 4)
 
   line.words().list().size >= 4
@@ -173,7 +175,7 @@ pub fn forget_answer(was_held: Bool) -> Text {
   if was_held { "forgotten" } else { "unknown" }
 }
 
-pub fn begin_answer(refused: Refusal?) -> Text {
+pub fn begin_answer(refused: BeginRefusal?) -> Text {
   if refused is some(reason) { refusal(reason.message) } else { "begun" }
 }
 

@@ -5,7 +5,7 @@ import big { Nat }
 import ./histogram { Count, Extent, Picoseconds, Spread }
 import ./misses { Miss, Misses }
 import ./monitor { Report, Verdict }
-import ./silence { Watch }
+import ./silence { Silences }
 import ./sums { Statistics, Sums, lengths_in, squares_in }
 
 const max_silent_names = 10
@@ -170,7 +170,7 @@ pub type Run {
   pub readonly bound: Picoseconds,
   pub readonly broken_bound: Picoseconds? = none,  // the latest earlier one that saw a glitch
   pub readonly arrivals: ProofOnly<List<Arrival>> = proof_only([]),
-  pub readonly watch: Watch,
+  pub readonly silences: Silences,
   pub readonly misses: Misses,
   reports: Nat = Nat.zero(),
   sums: Sums = Sums(),
@@ -198,13 +198,13 @@ pub fn Run.new(
   name: Str,
   origin: Origin,
   bound: Picoseconds,
-  take watch: Watch,
+  take silences: Silences,
   misses: Misses,
 ) -> Run {
   claim result.name == name and result.bound == bound and result.arrivals.is_empty()
   claim result.broken_bound is none and identical(result.misses, misses)
 
-  Run { name, origin, bound, watch, misses }
+  Run { name, origin, bound, silences, misses }
 }
 
 pub fn Run.record(edit self, reading: Reading, now: MonotonicTime) {
@@ -223,7 +223,7 @@ pub fn Run.record(edit self, reading: Reading, now: MonotonicTime) {
     @reports = @reports.add(Nat.from_u64(1))
     @sums.add(sums)
     has_periods = not sums.periods.is_zero()
-    @watch.hear(reading.source.probe, has_periods, now)
+    @silences.hear(reading.source.probe, has_periods, now)
     if has_periods { @misses.count_period(now) }
   }
 }
@@ -236,9 +236,9 @@ pub fn Run.lose_report(edit self) {
 
 // The probe's reports stay in the figures.
 pub fn Run.forget(edit self, probe: Str) {
-  claim identical(self, Run { ..old self, watch: @watch })
+  claim identical(self, Run { ..old self, silences: @silences })
 
-  @watch.forget(probe)
+  @silences.forget(probe)
 }
 
 // The new bound judges all that the run has seen, but can't undo a glitch under the old one.
@@ -279,8 +279,9 @@ pub data Outcome {
 pub spec fn Run.has_outcome(self, outcome: Outcome, now: MonotonicTime) -> Bool {
   is_too_wide = outcome.extremes is some(extremes) and extremes.spread.span() > @bound
   is_failed = is_too_wide or @broken_bound is not none
-  is_complete =
-    outcome.periods.value() > 0 and not @watch.has_silent_probe(now) and outcome.missed.is_empty()
+  is_complete = outcome.periods.value() > 0
+    and not @silences.has_silent_probe(now)
+    and outcome.missed.is_empty()
   outcome.name == @name
     and outcome.bound == (if is_too_wide { @bound } else { @broken_bound else @bound })
     and outcome.reports.value() == @arrivals.count(arrival => arrival.verdict is :accepted)
@@ -302,7 +303,7 @@ pub fn Run.outcome(self, now: MonotonicTime, has_backlog: Bool = false) -> Outco
     == (result.extremes is some(extremes) and extremes.spread.span() > result.bound)
 
   missed = @misses.list(now, has_backlog)
-  silent = @watch.silent_probes(now)
+  silent = @silences.silent_probes(now)
   is_too_wide = @extremes is some(extremes) and extremes.spread.span() > @bound
   grade: Grade = if is_too_wide or @broken_bound is not none {
     :failed

@@ -4,7 +4,7 @@ import ./protocol { describe_outcome, parse_report }
 const now = MonotonicTime.distant_past()
 
 fn new_run(held: [Text] = []) -> Run {
-  Run("r", any_origin, bound: 10, Watch(30s, held, now), Misses(30s, now))
+  Run("r", any_origin, bound: 10, Silences(30s, held, now), Misses(30s, now))
 }
 
 fn Run.receive(edit self, line: Str, verdict: Verdict = :accepted) {
@@ -93,7 +93,7 @@ test "each bucket keeps its own width, and an extreme belongs to the first repor
 }
 
 test "a late or refused report can fail a run, but isn't counted" {
-  verdict: Verdict = each(:late(9), :refused(each(monitor.Refusal.all)))
+  verdict: Verdict = each(:late(9), :refused(each(monitor.ReportRefusal.all)))
   var run = new_run()
   run.receive("a 1 1 100:1", verdict)
   expect run.shown()

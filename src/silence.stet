@@ -6,16 +6,16 @@ type Standing =
   | heard(at: MonotonicTime)       // This is when the latest was counted.
   | lapsed                         // It went too long without one, which no report can undo.
 
-pub type Watch { limit: Duration, probes: Map<Text, Standing> }
+pub type Silences { limit: Duration, probes: Map<Text, Standing> }
 
-pub fn Watch.new(limit: Duration, held: [Text], now: MonotonicTime) -> Watch {
+pub fn Silences.new(limit: Duration, held: [Text], now: MonotonicTime) -> Silences {
   var probes = Map<Text, Standing>()
   for probe in held { probes[probe] = :awaited(now) }
-  Watch { limit, probes }
+  Silences { limit, probes }
 }
 
 // A report of this probe's was accepted, so it's held from now on if it wasn't before.
-pub fn Watch.hear(edit self, probe: Str, has_periods: Bool, now: MonotonicTime) {
+pub fn Silences.hear(edit self, probe: Str, has_periods: Bool, now: MonotonicTime) {
   edit standing = @probes.get_or_insert(probe, :awaited(now))
   if not has_periods { return }
   standing = match standing {
@@ -24,14 +24,14 @@ pub fn Watch.hear(edit self, probe: Str, has_periods: Bool, now: MonotonicTime) 
   }
 }
 
-pub fn Watch.forget(edit self, probe: Str) { _ = @probes.swap_remove(probe) }
+pub fn Silences.forget(edit self, probe: Str) { _ = @probes.swap_remove(probe) }
 
-pub spec fn Watch.has_silent_probe(self, now: MonotonicTime) -> Bool {
+pub spec fn Silences.has_silent_probe(self, now: MonotonicTime) -> Bool {
   any _, standing in @probes { not (standing is :heard(at) and now - at <= @limit) }
 }
 
 // Returns their names in byte order.
-pub fn Watch.silent_probes(self, now: MonotonicTime) -> List<Text> {
+pub fn Silences.silent_probes(self, now: MonotonicTime) -> List<Text> {
   claim result.is_empty() == not @has_silent_probe(now)
 
   var silent = List<Text>()

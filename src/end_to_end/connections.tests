@@ -53,7 +53,7 @@ test "a web page can't clear the alarm by posting lines" with scenarios {
   })
 }
 
-test "a connection that's silent for ten minutes is closed" with scenarios {
+test "a connection that's idle for ten minutes is closed" with scenarios {
   with_monitor(_ => {
     expect send("a", "a 1 1") == "accepted"
     wait(9m)
