@@ -1,6 +1,6 @@
 // The state that the probes' tasks and the printer share.
 import ./histogram { Picoseconds }
-import ./monitor { Monitor, Report, Verdict }
+import ./monitor { Monitor, Receipt, Report }
 import ./notices { Cause, Notice, Notices }
 import ./open_runs { BeginRefusal, Ender, OpenRuns }
 import ./protocol
@@ -35,10 +35,10 @@ pub shared port Runs = OpenRuns {
 // Replacing the report, merging it and noting what it did to the alarm are one step, so each change
 // is noted once, in order, and against the report that caused it. The claims are about this call
 // alone, so they rely on nothing in its `uses` list being able to wait.
-pub fn submit(report: Report) -> Verdict uses Board, Runs, Notices, Clock {
-  // The monitor gets this report once, and its verdict is the result.
+pub fn submit(report: Report) -> Receipt uses Board, Runs, Notices, Clock {
+  // The monitor gets this report once, and its receipt is the result.
   claim Board.submit.calls.size == 1
-  claim last Board.submit(given) returned verdict and identical(given, report) and verdict == result
+  claim last Board.submit(given) returned receipt and identical(given, report) and receipt == result
 
   // A change is noted exactly when the alarm is different before and after that.
   claim Board.is_raised.calls.size == 2
@@ -58,19 +58,19 @@ pub fn submit(report: Report) -> Verdict uses Board, Runs, Notices, Clock {
 
   claim before Board.alarm { Board.submit returned _ }
 
-  // The runs get it once too, with that verdict.
+  // The runs get it once too, with that receipt.
   claim Runs.record.calls.size == 1
-  claim before Runs.record(given, given_verdict, _) {
-    identical(given, report) and last Board.submit returned verdict and given_verdict == verdict
+  claim before Runs.record(given, given_receipt, _) {
+    identical(given, report) and last Board.submit returned receipt and given_receipt == receipt
   }
 
   at = Clock.now()
   atomic Board {
     was_raised = Board.is_raised()
-    verdict = Board.submit(report)
+    receipt = Board.submit(report)
     if Board.is_raised() != was_raised { note_change(at, :report(report.probe, report.sequence)) }
-    Runs.record(report, verdict, Clock.monotonic())
-    verdict
+    Runs.record(report, receipt, Clock.monotonic())
+    receipt
   }
 }
 

@@ -47,7 +47,7 @@ fn reports_of(probe: Str) -> List<Report> {
 
 test "the rules hold at every step, while probes send late and duplicated reports at once" {
   sent = reports_of("a") + reports_of("b") + reports_of("c")
-  verdicts = always(rules_hold, () => simulate(only: [], () => {
+  receipts = always(rules_hold, () => simulate(only: [], () => {
     tasks.map(sent + sent, report => {
       _ = tasks.sleep(1ms * Sim.below(20))
       (copy report.probe, report.sequence, submit(report))
@@ -55,7 +55,7 @@ test "the rules hold at every step, while probes send late and duplicated report
   }))
 
   for report in sent {
-    accepted = verdicts.count(verdict => verdict == (report.probe, report.sequence, :accepted))
+    accepted = receipts.count(receipt => receipt == (report.probe, report.sequence, :accepted))
     expect if report.sequence == 3 { accepted == 1 } else { accepted <= 1 }
   }
 
@@ -170,9 +170,9 @@ fn find_open(models: [RunModel], run: RunName) -> Size? {
 }
 
 fn submit_to_all(report: Report, edit plain: Monitor, edit models: List<RunModel>, now: Int) {
-  verdict = plain.submit(report)
-  expect submit(report) == verdict
-  for edit model in models { model.note(now, :arrival(report, verdict)) }
+  receipt = plain.submit(report)
+  expect submit(report) == receipt
+  for edit model in models { model.note(now, :arrival(report, receipt)) }
 }
 
 fn set_bound_of_all(next: Picoseconds, edit plain: Monitor, edit models: List<RunModel>, now: Int) {
@@ -263,7 +263,7 @@ test "setting the date doesn't make a probe silent" with Clock = FakeClock {} {
   _ = begin_run("r", any_origin)
   _ = submit(report_of("a", 1, 1, [(5, 1)]))
   Clock.ms += 3_600_000
-  expect show_run("r")?.grade == :passed
+  expect show_run("r")?.verdict == :passed
 }
 
 // The log would quote a name of over 63 bytes, and cut short a text of over 1,000.

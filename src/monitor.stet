@@ -10,7 +10,8 @@ pub const max_probes = 256  // This is a quota on memory, since a probe that has
 // Of two reports from one probe, the one with the higher sequence number is the later.
 pub data Report { probe: Text, sequence: Count, histogram: Histogram }
 
-pub type Verdict = accepted | duplicate | late(latest: Count) | refused(ReportRefusal)
+// What became of a report, which its answer puts into words.
+pub type Receipt = accepted | duplicate | late(latest: Count) | refused(ReportRefusal)
 
 pub table ReportRefusal | message: Str {
   sequence_reused       | "a different report already has this sequence number"
@@ -72,7 +73,7 @@ pub fn Monitor.new(bound: Picoseconds) -> Monitor {
   Monitor { bound }
 }
 
-fn Monitor.judge(self, report: Report) -> Verdict {
+fn Monitor.judge(self, report: Report) -> Receipt {
   var other_periods = @merged.total
   if @latest.get(report.probe) is some(previous) {
     if report.sequence < previous.sequence { return :late(previous.sequence) }
@@ -93,10 +94,10 @@ fn Monitor.judge(self, report: Report) -> Verdict {
   :accepted
 }
 
-// What each answer tells the probe. Of those that turn a report down, at most one is true of it.
-spec fn is_true_answer(monitor: Monitor, report: Report, answer: Verdict) -> Bool {
+// What each receipt tells the probe. Of those that turn a report down, at most one is true of it.
+spec fn is_true_receipt(monitor: Monitor, report: Report, receipt: Receipt) -> Bool {
   previous = monitor.latest.get(report.probe)
-  match answer {
+  match receipt {
     :accepted => if previous is some(held) { held.sequence < report.sequence }
     :duplicate => previous is some(held)
       and held.sequence == report.sequence
@@ -114,7 +115,7 @@ spec fn is_true_answer(monitor: Monitor, report: Report, answer: Verdict) -> Boo
 }
 
 // An accepted report takes the place of its probe's previous one.
-pub fn Monitor.submit(edit self, report: Report) -> Verdict {
+pub fn Monitor.submit(edit self, report: Report) -> Receipt {
   // A report is accepted exactly when it's its probe's newest, and there's room for it.
   claim (result is :accepted) == match (old @latest).get(report.probe) {
     some(previous) => report.sequence > previous.sequence
@@ -123,7 +124,7 @@ pub fn Monitor.submit(edit self, report: Report) -> Verdict {
       and old @merged.total + report.histogram.total <= Int.max_value()
   }
 
-  claim is_true_answer(old self, report, result)
+  claim is_true_receipt(old self, report, result)
 
   // A probe that's told "accepted" or "duplicate" can forget its report, so it has to be counted.
   claim if result is :accepted | :duplicate { @latest.get(report.probe) == some(report) }
@@ -139,8 +140,8 @@ pub fn Monitor.submit(edit self, report: Report) -> Verdict {
     probe == report.probe or identical(@latest.get(probe), (old @latest).get(probe))
   }
 
-  verdict = @judge(report)
-  if verdict is not :accepted { return verdict }
+  receipt = @judge(report)
+  if receipt is not :accepted { return receipt }
 
   if @latest.get(report.probe) is some(previous) {
     @merged.subtract(previous.histogram.rebinned(@merged.width))

@@ -99,15 +99,15 @@ test "the answer, the merged counts and the alarm match a model" (drafts: List<D
   var monitor = Monitor(bound: 10), newest = Map<Int, Report>()
   for draft in drafts {
     report = draft.report()
-    verdict = monitor.submit(report)
+    receipt = monitor.submit(report)
     newest_sequence = newest.get(draft.probe)?.sequence else 0
     if draft.sequence > newest_sequence {
-      expect verdict is :accepted
+      expect receipt is :accepted
       newest[draft.probe] = report
     } else if draft.sequence < newest_sequence {
-      expect verdict == :late(newest_sequence)
+      expect receipt == :late(newest_sequence)
     } else {
-      expect verdict
+      expect receipt
         == if newest[draft.probe] == report { :duplicate } else { :refused(:sequence_reused) }
     }
 

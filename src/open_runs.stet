@@ -3,7 +3,7 @@ must not panic
 
 import ./histogram { Picoseconds }
 import ./misses { Misses }
-import ./monitor { Report, Verdict }
+import ./monitor { Receipt, Report }
 import ./run { Arrival, Origin, Outcome, Reading, Run }
 import ./silence { Silences }
 
@@ -97,11 +97,11 @@ spec fn OpenRuns.have_all_gained(self, earlier: OpenRuns, arrivals: [Arrival]) -
     }
 }
 
-pub fn OpenRuns.record(edit self, report: Report, verdict: Verdict, now: MonotonicTime) {
-  claim @have_all_gained(old self, [Arrival { report, verdict }])
+pub fn OpenRuns.record(edit self, report: Report, receipt: Receipt, now: MonotonicTime) {
+  claim @have_all_gained(old self, [Arrival { report, receipt }])
 
   if @is_empty() { return }  // A reading takes a pass over the report's buckets.
-  reading = Reading(report, verdict)
+  reading = Reading(report, receipt)
   for edit run in @runs { run.record(reading, now) }
   for edit ending in @ending { ending.run.record(reading, now) }
 }
@@ -180,7 +180,8 @@ fn OpenRuns.ending_position(self, ender: Ender) -> Size? {
 // Takes the result of a run that's ending. Returns none if this ender has no such run.
 pub fn OpenRuns.finish(edit self, ender: Ender, has_backlog: Bool, now: MonotonicTime) -> Outcome? {
   claim if result is some(outcome) { outcome.missed.has(:backlog) == has_backlog }
-  claim @has_only_passes == (old @has_only_passes and (result is none or result?.grade == :passed))
+  claim @has_only_passes
+    == (old @has_only_passes and (result is none or result?.verdict == :passed))
 
   // It's that run's result. Just that run goes, and the others keep their order.
   claim @bound == old @bound and @silence == old @silence and identical(@runs, old @runs)
@@ -192,7 +193,7 @@ pub fn OpenRuns.finish(edit self, ender: Ender, has_backlog: Bool, now: Monotoni
   }
 
   outcome = @ending.remove(try @ending_position(ender)).run.outcome(now, has_backlog)
-  if outcome.grade is not :passed { @has_only_passes = false }
+  if outcome.verdict is not :passed { @has_only_passes = false }
   outcome
 }
 

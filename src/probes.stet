@@ -6,7 +6,7 @@ import ./board { Runs }
 import ./capacity { Capacity, Occupancy, Places }
 import ./intake { Intake, Rounds }
 import ./link { Link }
-import ./monitor { Report, Verdict }
+import ./monitor { Receipt, Report }
 import ./outbox { Outbox }
 import ./protocol { Command, Malformed }
 import ./run { Origin, Outcome }
@@ -187,7 +187,7 @@ fn handle_line(line: [u8], origin: Origin) -> Reply {
     == if protocol.parse_report failed _ and line.words().remaining().size >= 4 { 1 } else { 0 }
 
   // The sender is told what really became of it.
-  claim every board.submit returned verdict { result == :answer(protocol.answer(verdict)) }
+  claim every board.submit returned receipt { result == :answer(protocol.answer(receipt)) }
   claim every obey returned reply { result == reply }
   claim every protocol.parse_report failed problem {
     result == :answer(protocol.refusal(problem.message))
@@ -218,9 +218,9 @@ fn handle_line(line: [u8], origin: Origin) -> Reply {
     return :answer(lose_report(problem, protocol.parse_sender(line)))
   }
 
-  verdict = board.submit(report)
-  log_verdict(report, verdict)
-  :answer(protocol.answer(verdict))
+  receipt = board.submit(report)
+  log_receipt(report, receipt)
+  :answer(protocol.answer(receipt))
 }
 
 fn obey(command: Command, origin: Origin) -> Reply {
@@ -276,8 +276,8 @@ fn obey(command: Command, origin: Origin) -> Reply {
 }
 
 // A probe that restarts its numbering is late from then on, which its engineer needs to see.
-fn log_verdict(report: Report, verdict: Verdict) {
-  match verdict {
+fn log_receipt(report: Report, receipt: Receipt) {
+  match receipt {
     :accepted | :duplicate => {}
     :late(latest) => Log.line("report {report.sequence} of {report.probe} came after {latest}")
     :refused(reason) =>

@@ -13,7 +13,7 @@ must not panic
 
 import big { Nat }
 import ./histogram { Count, Histogram, Picoseconds, Width }
-import ./monitor { Report, Verdict }
+import ./monitor { Receipt, Report }
 import ./open_runs { BeginRefusal }
 import ./run { Outcome, Source }
 
@@ -162,8 +162,8 @@ fn parse_bucket(word: [u8]) -> (Picoseconds, Count)? {
   (try parse_number(edge), try parse_number(try count))
 }
 
-pub fn answer(verdict: Verdict) -> Text {
-  match verdict {
+pub fn answer(receipt: Receipt) -> Text {
+  match receipt {
     :accepted => "accepted"
     :duplicate => "duplicate"
     :late(latest) => "late {latest}"
@@ -189,7 +189,7 @@ pub fn refusal(reason: Str) -> Text { "refused {reason}" }
 
 // This is both the answer to `show` or `end`, and the line that's printed for a run.
 pub fn describe_outcome(outcome: Outcome) -> Text {
-  var line = "RUN {outcome.name} {outcome.grade.word}"
+  var line = "RUN {outcome.name} {outcome.verdict.word}"
   line.add(" reports={outcome.reports} periods={outcome.periods}")
   if outcome.statistics is some(statistics) {
     line.add(" mean={three_decimals(statistics.mean)} rms={three_decimals(statistics.rms)}")

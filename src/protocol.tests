@@ -58,7 +58,7 @@ test "a report reads back as it was written" (sequence: Count, histogram: Histog
     == Report { probe: "a", sequence, histogram }
 }
 
-test "each verdict has its answer" {
+test "each receipt has its answer" {
   expect answer(:accepted) == "accepted"
   expect answer(:duplicate) == "duplicate"
   expect answer(:late(12)) == "late 12"

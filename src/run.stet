@@ -4,7 +4,7 @@ must not panic
 import big { Nat }
 import ./histogram { Count, Extent, Picoseconds, Spread }
 import ./misses { Miss, Misses }
-import ./monitor { Report, Verdict }
+import ./monitor { Receipt, Report }
 import ./silence { Silences }
 import ./sums { Statistics, Sums, lengths_in, squares_in }
 
@@ -13,7 +13,7 @@ const max_silent_names = 10
 pub data Source { probe: Text, sequence: Count }
 
 // A well-formed report, and what the monitor made of it. Only the proofs keep these.
-pub data Arrival { report: Report, verdict: Verdict }
+pub data Arrival { report: Report, receipt: Receipt }
 
 spec fn Arrival.is_from(self, source: Source) -> Bool {
   source.probe == @report.probe and source.sequence == @report.sequence
@@ -21,7 +21,7 @@ spec fn Arrival.is_from(self, source: Source) -> Bool {
 
 // Whether it has a populated bucket here that takes part in a run's extremes.
 spec fn Arrival.shows(self, edge: Picoseconds) -> Bool {
-  @verdict is not :duplicate and @report.histogram.counts.has(edge)
+  @receipt is not :duplicate and @report.histogram.counts.has(edge)
 }
 
 // What a report gives to a run. It's worked out once, however many are open.
@@ -33,26 +33,26 @@ pub type Reading {
   counted: Sums?,
 }
   claim @arrival.is_from(@source)
-  claim if @arrival.verdict is :duplicate {
+  claim if @arrival.receipt is :duplicate {
     @extent is none and @spread is none
   } else {
     @arrival.report.histogram.has_extent(@extent) and @arrival.report.histogram.has_spread(@spread)
   }
-  claim (@counted is not none) == (@arrival.verdict is :accepted)
+  claim (@counted is not none) == (@arrival.receipt is :accepted)
   claim if @counted is some(sums) { sums.are_of(@arrival.report.histogram) }
 
 // A report that's late or refused isn't counted, but it may hold the only glitch.
-pub fn Reading.new(report: Report, verdict: Verdict) -> Reading {
-  claim identical(result.arrival, Arrival { report, verdict })
+pub fn Reading.new(report: Report, receipt: Receipt) -> Reading {
+  claim identical(result.arrival, Arrival { report, receipt })
 
   histogram = report.histogram
-  extent = if verdict is :duplicate { none } else { histogram.extent() }
+  extent = if receipt is :duplicate { none } else { histogram.extent() }
   Reading {
-    arrival: proof_only(Arrival { report, verdict }),
+    arrival: proof_only(Arrival { report, receipt }),
     source: Source { probe: report.probe, sequence: report.sequence },
     extent,
     spread: extent?.spread(histogram.width),
-    counted: if verdict is :accepted { Sums.of(histogram) } else { none },
+    counted: if receipt is :accepted { Sums.of(histogram) } else { none },
   }
 }
 
@@ -114,12 +114,12 @@ spec fn is_max_of(high: Picoseconds, source: Source, arrivals: [Arrival]) -> Boo
 }
 
 spec fn Arrival.is_above(self, limit: Int) -> Bool {
-  @verdict is :duplicate or every edge, _ in @report.histogram.counts { edge > limit }
+  @receipt is :duplicate or every edge, _ in @report.histogram.counts { edge > limit }
 }
 
 spec fn Arrival.is_below(self, limit: Int) -> Bool {
   histogram = @report.histogram
-  @verdict is :duplicate or every edge, _ in histogram.counts { histogram.top_of(edge) < limit }
+  @receipt is :duplicate or every edge, _ in histogram.counts { histogram.top_of(edge) < limit }
 }
 
 // It's 0 until there's a populated bucket.
@@ -148,17 +148,17 @@ spec fn are_sums_of(sums: Sums, arrivals: [Arrival]) -> Bool {
 }
 
 spec fn Arrival.counted_periods(self) -> Int {
-  if @verdict is :accepted { @report.histogram.total } else { 0 }
+  if @receipt is :accepted { @report.histogram.total } else { 0 }
 }
 
 spec fn Arrival.counted_lengths(self) -> Int {
   histogram = @report.histogram
-  if @verdict is :accepted { lengths_in(histogram, histogram.counts.entry_list()) } else { 0 }
+  if @receipt is :accepted { lengths_in(histogram, histogram.counts.entry_list()) } else { 0 }
 }
 
 spec fn Arrival.counted_squares(self) -> Int {
   histogram = @report.histogram
-  if @verdict is :accepted { squares_in(histogram, histogram.counts.entry_list()) } else { 0 }
+  if @receipt is :accepted { squares_in(histogram, histogram.counts.entry_list()) } else { 0 }
 }
 
 // Where a line came from, such as the one that began a run.
@@ -177,7 +177,7 @@ pub type Run {
   extremes: Extremes? = none,
   highest_edge: Picoseconds = 0,
 }
-  claim @reports.value() == @arrivals.count(arrival => arrival.verdict is :accepted)
+  claim @reports.value() == @arrivals.count(arrival => arrival.receipt is :accepted)
   claim are_sums_of(@sums, @arrivals)
   claim are_extremes_of(@extremes, @arrivals)
   claim is_highest_edge_of(@highest_edge, @arrivals)
@@ -257,16 +257,15 @@ pub spec fn Run.latest_broken_bound(self) -> Picoseconds? {
   if has_glitch(@arrivals, @bound) { @bound } else { @broken_bound }
 }
 
-// A run's verdict. A report's is a `Verdict`.
-pub table Grade | word: Str {
-  passed        | "pass"
-  failed        | "fail"
-  incomplete    | "incomplete"
+pub table Verdict | word: Str {
+  passed          | "pass"
+  failed          | "fail"
+  incomplete      | "incomplete"
 }
 
 pub data Outcome {
   name: Text,
-  grade: Grade,
+  verdict: Verdict,
   reports: Nat,
   periods: Nat,
   statistics: Statistics?,
@@ -284,14 +283,14 @@ pub spec fn Run.has_outcome(self, outcome: Outcome, now: MonotonicTime) -> Bool 
     and outcome.missed.is_empty()
   outcome.name == @name
     and outcome.bound == (if is_too_wide { @bound } else { @broken_bound else @bound })
-    and outcome.reports.value() == @arrivals.count(arrival => arrival.verdict is :accepted)
+    and outcome.reports.value() == @arrivals.count(arrival => arrival.receipt is :accepted)
     and outcome.periods.value() == @arrivals.sum(arrival => arrival.counted_periods())
     and @sums.has_mean(outcome.statistics)
     and are_extremes_of(outcome.extremes, @arrivals)
     and outcome.missed.has(:gap) == @misses.has_gap(now)
     and outcome.missed.has(:malformed) == @misses.has_lost_report
-    and (outcome.grade is :failed) == is_failed
-    and (outcome.grade is :passed) == (not is_failed and is_complete)
+    and (outcome.verdict is :failed) == is_failed
+    and (outcome.verdict is :passed) == (not is_failed and is_complete)
 }
 
 // The result so far.
@@ -299,13 +298,13 @@ pub fn Run.outcome(self, now: MonotonicTime, has_backlog: Bool = false) -> Outco
   claim @has_outcome(result, now) and result.missed.has(:backlog) == has_backlog
 
   // An engineer never sees a verdict that the figures beside it contradict.
-  claim (result.grade is :failed)
+  claim (result.verdict is :failed)
     == (result.extremes is some(extremes) and extremes.spread.span() > result.bound)
 
   missed = @misses.list(now, has_backlog)
   silent = @silences.silent_probes(now)
   is_too_wide = @extremes is some(extremes) and extremes.spread.span() > @bound
-  grade: Grade = if is_too_wide or @broken_bound is not none {
+  verdict: Verdict = if is_too_wide or @broken_bound is not none {
     :failed
   } else if @sums.periods.is_zero() or not missed.is_empty() or not silent.is_empty() {
     :incomplete
@@ -315,7 +314,7 @@ pub fn Run.outcome(self, now: MonotonicTime, has_backlog: Bool = false) -> Outco
 
   Outcome {
     name: @name,
-    grade,
+    verdict,
     reports: @reports,
     periods: @sums.periods,
     statistics: @sums.statistics(),
@@ -332,12 +331,12 @@ pub proof fn glitch_fails_the_run(run: Run, outcome: Outcome, now: MonotonicTime
   claim every first in run.arrivals, second in run.arrivals {
     every low: Picoseconds, high: Picoseconds {
       if first.shows(low) and second.shows(high) and high - low > run.bound {
-        outcome.grade is :failed
+        outcome.verdict is :failed
       }
     }
   }
 
-  claim if run.has_had_glitch() { outcome.grade is :failed }
+  claim if run.has_had_glitch() { outcome.verdict is :failed }
 }
 
 // A good oscillator isn't failed, if all its buckets fit within each bound that the run has had.
@@ -354,5 +353,5 @@ pub proof fn failure_is_not_false(
     arrival.is_above(low - 1) and arrival.is_below(low + tightest + 1)
   }
 
-  claim outcome.grade is not :failed
+  claim outcome.verdict is not :failed
 }

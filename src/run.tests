@@ -7,8 +7,8 @@ fn new_run(held: [Text] = []) -> Run {
   Run("r", any_origin, bound: 10, Silences(30s, held, now), Misses(30s, now))
 }
 
-fn Run.receive(edit self, line: Str, verdict: Verdict = :accepted) {
-  @record(Reading(parse_report(line), verdict), now)
+fn Run.receive(edit self, line: Str, receipt: Receipt = :accepted) {
+  @record(Reading(parse_report(line), receipt), now)
 }
 
 fn Run.shown(self) -> Text { describe_outcome(@outcome(now)) }
@@ -23,21 +23,21 @@ test "a run with no periods is incomplete, though it counts empty reports" {
 
 test "a run fails just past the bound, and a later report doesn't undo that" {
   var run = new_run()
-  for (line, grade) in [
-    ("a 1 1 100:1", Grade.passed),
+  for (line, verdict) in [
+    ("a 1 1 100:1", Verdict.passed),
     ("a 2 1 110:1", :passed),
     ("a 3 1 111:1", :failed),
     ("a 4 1 105:1", :failed),
     ("a 5 1", :failed),
   ] {
     run.receive(line)
-    expect run.outcome(now).grade == grade
+    expect run.outcome(now).verdict == verdict
   }
 }
 
-fn Run.judged(self) -> (Grade, Picoseconds) {
+fn Run.judged(self) -> (Verdict, Picoseconds) {
   outcome = @outcome(now)
-  (outcome.grade, outcome.bound)
+  (outcome.verdict, outcome.bound)
 }
 
 test "a looser bound covers the reports that come after it" {
@@ -53,17 +53,17 @@ test "a looser bound covers the reports that come after it" {
 test "a tighter bound fails a run for its earlier reports, for good" {
   var run = new_run()
   run.receive("a 1 1 100:1 108:1")
-  for (bound, grade, shown) in [(8, Grade.passed, 8), (7, :failed, 7), (10, :failed, 7)] {
+  for (bound, verdict, shown) in [(8, Verdict.passed, 8), (7, :failed, 7), (10, :failed, 7)] {
     run.set_bound(bound)
-    expect run.judged() == (grade, shown)
+    expect run.judged() == (verdict, shown)
   }
 }
 
 test "no looser bound undoes a glitch, and the result shows a bound that the span exceeds" {
-  verdict: Verdict = each(:accepted, :late(9), :refused(:sequence_reused))
+  receipt: Receipt = each(:accepted, :late(9), :refused(:sequence_reused))
   var run = new_run()
   run.receive("a 1 1 100:1")
-  run.receive("a 2 5 115:1", verdict)
+  run.receive("a 2 5 115:1", receipt)
 
   // The edges are 15 apart, and the span is 19.
   for (bound, shown) in [(19, 10), (14, 14), (15, 15), (18, 18), (Int.max_value(), 14), (20, 14)] {
@@ -93,15 +93,15 @@ test "each bucket keeps its own width, and an extreme belongs to the first repor
 }
 
 test "a late or refused report can fail a run, but isn't counted" {
-  verdict: Verdict = each(:late(9), :refused(each(monitor.ReportRefusal.all)))
+  receipt: Receipt = each(:late(9), :refused(each(monitor.ReportRefusal.all)))
   var run = new_run()
-  run.receive("a 1 1 100:1", verdict)
+  run.receive("a 1 1 100:1", receipt)
   expect run.shown()
     == "RUN r incomplete reports=0 periods=0 min_from=a:1 max_from=a:1 "
       + "min=100 max=100 span=0 bound=10"
 
-  run.receive("a 2 1 111:1", verdict)
-  expect run.outcome(now).grade is :failed
+  run.receive("a 2 1 111:1", receipt)
+  expect run.outcome(now).verdict is :failed
 }
 
 test "a duplicate takes no part" {
@@ -113,11 +113,11 @@ test "a duplicate takes no part" {
 test "the first ten silent probes are listed, and a failure comes before silence" {
   var run = new_run(held: List.filled_by(12, n => "p{n}"))
   run.receive("p0 1 1 100:1")
-  expect run.outcome(now).grade is :incomplete
+  expect run.outcome(now).verdict is :incomplete
   expect run.shown().ends_with(" silent=p1,p10,p11,p2,p3,p4,p5,p6,p7,p8")
 
   // A late report doesn't break its probe's silence.
   run.receive("p1 1 1 111:1", :late(2))
-  expect run.outcome(now).grade is :failed
+  expect run.outcome(now).verdict is :failed
   expect run.outcome(now).silent.first() == "p1"
 }

@@ -1,9 +1,9 @@
 // A slow model of a run, from the rules in README.md and NOTES.md. It keeps the run's whole
 // history, and calls none of the code that it checks.
-import ./monitor { Report, Verdict }
+import ./monitor { Receipt, Report }
 
 pub type Happening =
-  | arrival(Report, Verdict)
+  | arrival(Report, Receipt)
   | forgetting(probe: Text)
   | new_bound(Int)
   | lost_report
@@ -33,11 +33,11 @@ data Bucket { source: Text, edge: Int, top: Int, count: Int, is_counted: Bool }
 fn buckets_in(history: [(Int, Happening)]) -> List<Bucket> {
   var buckets = List<Bucket>()
   for (_, happening) in history {
-    if happening is :arrival(report, verdict) and verdict is not :duplicate {
+    if happening is :arrival(report, receipt) and receipt is not :duplicate {
       source = "{report.probe}:{report.sequence}"
       for edge, count in report.histogram.counts {
         top = edge + report.histogram.width - 1
-        buckets.push(Bucket { source, edge, top, count, is_counted: verdict is :accepted })
+        buckets.push(Bucket { source, edge, top, count, is_counted: receipt is :accepted })
       }
     }
   }
@@ -62,7 +62,7 @@ fn RunModel.is_silent(self, probe: Str, now: Int) -> Bool {
   var times: List<Int> = if @held_at_first.any(held => held == probe) { [@began] } else { [] }
   for (at, happening) in @history {
     match happening {
-      :arrival(report, verdict) => if report.probe == probe and verdict is :accepted {
+      :arrival(report, receipt) => if report.probe == probe and receipt is :accepted {
         if times.is_empty() { times.push(at) }
         if report.histogram.total > 0 { times.push(at) }
       }
@@ -129,7 +129,7 @@ pub fn RunModel.line(self, probes: [Text], now: Int, has_backlog: Bool = false) 
   silent = probes.filter(probe => @is_silent(probe, now)).sorted()
   missed = @missed(now, has_backlog)
   is_complete = not counted.is_empty() and silent.is_empty() and missed.is_empty()
-  var grade = if is_complete { "pass" } else { "incomplete" }
+  var verdict = if is_complete { "pass" } else { "incomplete" }
   var figures = "reports={reports} periods={counted.sum(bucket => bucket.count)}"
   if not counted.is_empty() { figures.add(mean_and_rms(counted)) }
   if not buckets.is_empty() {
@@ -138,14 +138,14 @@ pub fn RunModel.line(self, probes: [Text], now: Int, has_backlog: Bool = false) 
     figures.add(" min_from={low.source} max_from={high.source}")
     figures.add(" min={low.edge} max={high.top} span={high.top - low.edge}")
     if high.top - low.edge > bound {
-      grade = "fail"
+      verdict = "fail"
     } else if broken.last() is some(earlier) {
-      grade = "fail"
+      verdict = "fail"
       shown_bound = earlier
     }
   }
 
   var listed = if missed.is_empty() { "" } else { " missed={missed.join(",")}" }
   if not silent.is_empty() { listed.add(" silent={silent.first_items(10).join(",")}") }
-  "RUN {@name} {grade} {figures} bound={shown_bound}{listed}"
+  "RUN {@name} {verdict} {figures} bound={shown_bound}{listed}"
 }

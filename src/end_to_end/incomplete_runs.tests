@@ -99,7 +99,7 @@ test "a held probe with no periods leaves a run incomplete until it's forgotten"
 }
 
 test "a probe that pauses for longer than --silence leaves a run incomplete" with scenarios {
-  (option, grade, silent, exit_code) =
+  (option, verdict, silent, exit_code) =
     each(("--silence 1s", "incomplete", " silent=b", 1), ("", "pass", "", 0))
   with_monitor(option, process => {
     expect send("a", "begin r") == "begun"
@@ -111,7 +111,7 @@ test "a probe that pauses for longer than --silence leaves a run incomplete" wit
 
     for line in ["b 2 1 1000:1", "c 1 1 1000:1"] { expect send("a", line) == "accepted" }
     expect send("a", "end r")
-      == "RUN r {grade} reports=10 periods=10 mean=1000.000 rms=0.000 min_from=a:1 max_from=a:1 "
+      == "RUN r {verdict} reports=10 periods=10 mean=1000.000 rms=0.000 min_from=a:1 max_from=a:1 "
         + "min=1000 max=1000 span=0 bound=10{silent}"
     expect stop(process) == exit_code
   })

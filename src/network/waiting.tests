@@ -63,7 +63,7 @@ test "a full monitor ends a run without the connections that it isn't serving" {
 
 test "an end that comes after a signal waits for its own reports, until the signal's 2 s are up"
     with Clock = Slow {} {
-  (ahead, grade, ending) =
+  (ahead, verdict, ending) =
     each((1000, "fail", "span=60 bound=10"), (6000, "incomplete", "span=0 bound=10 missed=backlog"))
   with_server(buffer_bytes: room_for_a_flood, () => {
     begin_runs(["r", "s"])
@@ -74,7 +74,7 @@ test "an end that comes after a signal waits for its own reports, until the sign
     probe.add(busywork(ahead) + "p 2 1 1060:1\n")
     engineer.add("end r\n")
     _ = tasks.sleep(1910ms)
-    expect result_of("r").starts_with("RUN r {grade} ") and result_of("r").ends_with(ending)
+    expect result_of("r").starts_with("RUN r {verdict} ") and result_of("r").ends_with(ending)
 
     // This one has all that was delivered before the signal.
     expect result_of("s").ends_with(" bound=10")
