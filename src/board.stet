@@ -2,9 +2,9 @@
 import ./histogram { Picoseconds }
 import ./monitor { Monitor, Receipt, Report }
 import ./notices { Cause, Notice, Notices }
-import ./open_runs { BeginRefusal, Ender, OpenRuns }
 import ./protocol
 import ./run { Origin, Outcome }
+import ./run_table { BeginRefusal, Ender, RunTable }
 
 pub shared port Board = Monitor {
   submit,
@@ -16,7 +16,7 @@ pub shared port Board = Monitor {
   summary,
 }
 
-pub shared port Runs = OpenRuns {
+pub shared port Runs = RunTable {
   begin,
   record,
   lose_report,

@@ -12,7 +12,7 @@ import ./run_model { RunModel }
 
 const bound = 10
 
-with Board = Monitor(bound), Runs = OpenRuns(bound, silence: 30s), Notices = NoticeQueue()
+with Board = Monitor(bound), Runs = RunTable(bound, silence: 30s), Notices = NoticeQueue()
 
 fn merged_is_sum_of_probes() -> Bool {
   Board.merged.counts == expected_counts(Board.latest.values())
@@ -88,7 +88,7 @@ test "the rules hold at every step, while engineers change the bound as probes r
   bounds: List<Picoseconds> = [0, 4, 5, 22, 23, 30]
   expect begin_run("r", any_origin) is none
   (_, replaced) = always(
-    () => rules_hold() and Runs.runs[0].bound == Board.bound,
+    () => rules_hold() and Runs.open[0].bound == Board.bound,
     () => simulate(
       only: [],
       () => tasks.all(
@@ -183,7 +183,7 @@ fn set_bound_of_all(next: Picoseconds, edit plain: Monitor, edit models: List<Ru
 test "runs match a model, and leave the monitor as it would be without them" (
   span: u8,
   actions: Actions,
-) with Board = Monitor(span), Runs = OpenRuns(span, silence: 4s) {
+) with Board = Monitor(span), Runs = RunTable(span, silence: 4s) {
   sim.set_max_delay(0s)
   var plain = Monitor(span), models = List<RunModel>(), results = List<Text>(), now = 0
   var enders = List<Int>()  // These are of the runs that are ending, which come first in `models`.

@@ -9,9 +9,9 @@ import ./capacity
 import ./histogram { Picoseconds }
 import ./monitor { Monitor }
 import ./notices { NoticeQueue, Notices }
-import ./open_runs { OpenRuns }
 import ./printer
 import ./probes
+import ./run_table { RunTable }
 import ./stopping
 
 // No report, forgetting or bound reaches the monitor without its effect on the alarm being noted,
@@ -73,11 +73,11 @@ const grace = 10s
 // Runs until it's canceled, and returns the exit code. If it passed a failure on after a signal,
 // the program would end by that signal instead.
 fn watch(listener: net.Conn, options: Options) -> u8 {
-  claim (result == 0) == (OpenRuns.have_all_passed returned true)
+  claim (result == 0) == (RunTable.have_all_passed returned true)
 
   max_connections = capacity.of_process()
   with Board = Monitor(options.bound),
-      Runs = OpenRuns(options.bound, options.silence),
+      Runs = RunTable(options.bound, options.silence),
       Notices = NoticeQueue() {
     {
       // The runs end first. The printer may take seconds to stop, which mustn't count as silence.

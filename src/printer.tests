@@ -5,9 +5,9 @@ import ./helpers { any_origin, end_at_once, report_of }
 import ./histogram { Count, Picoseconds }
 import ./monitor { Monitor }
 import ./notices { NoticeQueue, Notices }
-import ./open_runs { OpenRuns }
+import ./run_table { RunTable }
 
-with Runs = OpenRuns(bound: 10, silence: 30s)
+with Runs = RunTable(bound: 10, silence: 30s)
 
 test "each percentile has its own label" {
   var monitor = Monitor(bound: 10)

@@ -10,12 +10,12 @@ import ./capacity { Capacity }
 import ./helpers { noted_results }
 import ./monitor { Monitor }
 import ./notices { NoticeQueue, Notices }
-import ./open_runs { OpenRuns }
+import ./run_table { RunTable }
 
 with Network = new_fake_network(no_faults), Net = FakeNet {}
 
 with Board = Monitor(bound: 10),
-  Runs = replaceable(OpenRuns(bound: 10, silence: 30s)),
+  Runs = replaceable(RunTable(bound: 10, silence: 30s)),
   Notices = NoticeQueue(),
   Log = replaceable(FakeLog.new())
 

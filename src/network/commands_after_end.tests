@@ -3,11 +3,11 @@ import net
 import tasks
 import ../board { Runs }
 import ../helpers { noted_results }
-import ../open_runs { OpenRuns }
 import ../probes {
   Slow, answers_to, ask, begin_runs, busywork, connect, logged_results, next_answer, result_of,
   room_for_a_flood, start_flood, with_server,
 }
+import ../run_table { RunTable }
 
 with probes
 
@@ -86,7 +86,7 @@ test "a stop gives one result for a run that's ending, and one for the next of i
 }
 
 test "a forgotten probe becomes silent in a run that's ending, whose result comes first at a stop"
-    with Clock = Slow {}, Runs = OpenRuns(bound: 10, silence: 1s) {
+    with Clock = Slow {}, Runs = RunTable(bound: 10, silence: 1s) {
   var connections = List<net.Conn>()
   with_server(buffer_bytes: room_for_a_flood, () => {
     for line in ["begin r", "begin s", "a 1 1 1000:5", "a 2 1 1000:x"] { _ = ask(line) }
