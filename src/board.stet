@@ -1,9 +1,10 @@
 // The state that the probes' tasks and the printer share.
+import ./connection_id { ConnectionId }
 import ./histogram { Picoseconds }
 import ./monitor { Monitor, Receipt, Report }
 import ./notices { Cause, Notice, Notices }
 import ./protocol
-import ./run { Origin, Outcome }
+import ./run { Outcome }
 import ./run_table { BeginRefusal, Ender, RunTable }
 
 pub shared port Board = Monitor {
@@ -26,7 +27,7 @@ pub shared port Runs = RunTable {
   end,
   finish,
   is_empty,
-  has_one_from,
+  has_one_begun_by,
   names,
   enders,
   have_all_passed,
@@ -149,12 +150,12 @@ pub fn set_bound(bound: Picoseconds) -> Picoseconds uses Board, Runs, Notices, C
 }
 
 // Returns none if the run has begun.
-pub fn begin_run(name: Str, origin: Origin) -> BeginRefusal? uses Board, Runs, Clock {
+pub fn begin_run(name: Str, begun_by: ConnectionId) -> BeginRefusal? uses Board, Runs, Clock {
   claim Runs.begin.calls.size == 1
   claim last Runs.begin(given, _, _, _) returned refused and given == name and refused == result
 
   atomic Board {
-    Runs.begin(name, origin, Board.held_probes(), Clock.monotonic())
+    Runs.begin(name, begun_by, Board.held_probes(), Clock.monotonic())
   }
 }
 

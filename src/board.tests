@@ -2,8 +2,9 @@ import clock { FakeClock }
 import sim
 import system { FakeLog }
 import tasks
+import ./connection_id { ConnectionId }
 import ./helpers {
-  Draft, Few, RunName, any_origin, end_at_once, expected_counts, expects_alarm, noted_results,
+  Draft, Few, RunName, any_connection, end_at_once, expected_counts, expects_alarm, noted_results,
   report_of,
 }
 import ./notices { NoticeQueue, Notices }
@@ -86,7 +87,7 @@ test "the rules hold at every step, while probes are forgotten as they report" {
 test "the rules hold at every step, while engineers change the bound as probes report" {
   sent = reports_of("a") + reports_of("b")
   bounds: List<Picoseconds> = [0, 4, 5, 22, 23, 30]
-  expect begin_run("r", any_origin) is none
+  expect begin_run("r", any_connection) is none
   (_, replaced) = always(
     () => rules_hold() and Runs.open[0].bound == Board.bound,
     () => simulate(
@@ -112,7 +113,7 @@ test "the rules hold at every step, while engineers change the bound as probes r
 test "each report is in just the runs that are open, while engineers and probes act at once" {
   probes: List<Text> = ["a", "b", "c"]
   sent = probes.flat_map(probe => reports_of(probe))
-  for name in ["whole", "part"] { expect begin_run(name, any_origin) is none }
+  for name in ["whole", "part"] { expect begin_run(name, any_connection) is none }
   (counted, _, _) = always(
     rules_hold,
     () => simulate(
@@ -128,7 +129,7 @@ test "each report is in just the runs that are open, while engineers and probes 
         }),
         () => tasks.map_index(3, _ => {
           _ = tasks.sleep(1ms * Sim.below(20))
-          expect end_at_once("part") is not none and begin_run("part", any_origin) is none
+          expect end_at_once("part") is not none and begin_run("part", any_connection) is none
         }),
       ),
     ),
@@ -186,8 +187,11 @@ test "runs match a model, and leave the monitor as it would be without them" (
 ) with Board = Monitor(span), Runs = RunTable(span, silence: 4s) {
   sim.set_max_delay(0s)
   var plain = Monitor(span), models = List<RunModel>(), results = List<Text>(), now = 0
-  var enders = List<Int>()  // These are of the runs that are ending, which come first in `models`.
+
+  // These are of the runs that are ending, which come first in `models`.
+  var enders = List<ConnectionId>()
   for step, action in [Action.begin(:r)] + actions {
+    ender = ConnectionId(step)
     match action {
       :report(draft) => submit_to_all(draft.report(), edit plain, edit models, now)
       :steady(n) => {
@@ -206,7 +210,7 @@ test "runs match a model, and leave the monitor as it would be without them" (
       :near_bound(next) => set_bound_of_all(next - 1, edit plain, edit models, now)
       :begin(run) => {
         is_open = find_open(models, run) is not none
-        refused = begin_run(run.name, any_origin)
+        refused = begin_run(run.name, any_connection)
         expect refused
           == if is_open { :already_open } else if models.size == 16 { :too_many_runs } else { none }
         if refused is none {
@@ -222,17 +226,17 @@ test "runs match a model, and leave the monitor as it would be without them" (
       }
       :end(run, has_backlog) => if find_open(models, run) is some(at) {
         results.push(models.remove(at).line(all_probes, now, has_backlog))
-        expect end_run(run.name, step)
-        expect outcome_answer(finish_run(step, has_backlog)) == results.last()
+        expect end_run(run.name, ender)
+        expect outcome_answer(finish_run(ender, has_backlog)) == results.last()
       } else {
-        expect not end_run(run.name, step) and finish_run(step, has_backlog) is none
+        expect not end_run(run.name, ender) and finish_run(ender, has_backlog) is none
       }
       :slow_end(run) => if find_open(models, run) is some(at) {
-        expect end_run(run.name, step)
+        expect end_run(run.name, ender)
         var model = models.remove(at)
         model.note(now, :end)
         models.insert(enders.size, model)
-        enders.push(step)
+        enders.push(ender)
       }
       :finish(n, has_backlog) => if not enders.is_empty() {
         at = n % enders.size
@@ -260,7 +264,7 @@ test "runs match a model, and leave the monitor as it would be without them" (
 }
 
 test "setting the date doesn't make a probe silent" with Clock = FakeClock {} {
-  _ = begin_run("r", any_origin)
+  _ = begin_run("r", any_connection)
   _ = submit(report_of("a", 1, 1, [(5, 1)]))
   Clock.ms += 3_600_000
   expect show_run("r")?.verdict == :passed
@@ -279,7 +283,7 @@ test "every run that ends is logged once, just as it's printed, however long its
 
   for at, size in run_names {
     name = ".".repeat(size)
-    _ = begin_run(name, any_origin)
+    _ = begin_run(name, any_connection)
     _ = submit(report_of(name, at, 1, [(size, 1)]))
     if at % 2 == 0 { _ = end_at_once(name) } else { _ = show_run(name) }
   }

@@ -1,5 +1,6 @@
 // How many connections the monitor can serve, and the log line for when they're all open.
 import runtime
+import ./connection_id { ConnectionId }
 
 pub type Capacity = Int where it >= 1
 
@@ -27,8 +28,8 @@ pub type Occupancy {
 
 pub fn Occupancy.new(capacity: Capacity) -> Occupancy { Occupancy { capacity } }
 
-// Each connection holds one for as long as it's served. No two have the same number.
-pub unique type Place { pub readonly number: Int } cleanup Places.leave()
+// Each connection holds one for as long as it's served.
+pub unique type Place { pub readonly id: ConnectionId } cleanup Places.leave()
 
 fn Occupancy.enter(edit self, now: MonotonicTime) -> Place {
   @open += 1
@@ -39,7 +40,7 @@ fn Occupancy.enter(edit self, now: MonotonicTime) -> Place {
     @logged_at = now
   }
 
-  Place { number: @entered }
+  Place { id: ConnectionId(@entered) }
 }
 
 fn Occupancy.leave(edit self) { @open -= 1 }

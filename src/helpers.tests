@@ -1,18 +1,23 @@
 // Helpers for tests of several modules.
 import ./board
+import ./connection_id { ConnectionId }
 import ./histogram { Count, Histogram, Picoseconds, Width }
 import ./monitor { Report }
 import ./notices { NoticeQueue, Notices }
 import ./protocol { describe_outcome }
-import ./run { Origin, Outcome }
+import ./run { Outcome }
 
 with Notices = NoticeQueue()
 
-pub const any_origin = Origin { connection: 1 }
+pub const any_connection = ConnectionId(1)
 
 // Ends a run with no wait. Returns none if no such run is open.
 pub fn end_at_once(name: Str) -> Outcome? {
-  if board.end_run(name, ender: 0) { board.finish_run(0, has_backlog: false) } else { none }
+  if board.end_run(name, any_connection) {
+    board.finish_run(any_connection, has_backlog: false)
+  } else {
+    none
+  }
 }
 
 // The results that are waiting to be printed, oldest first.

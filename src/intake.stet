@@ -4,6 +4,7 @@
 // left, and the listener when it finds that no connection is waiting to be accepted.
 import tasks
 import ./capacity { Places }
+import ./connection_id { ConnectionId }
 
 pub const max_wait = 2s
 
@@ -31,7 +32,7 @@ pub type Rounds {
   latest: Round = 0,
   deadline: MonotonicTime = MonotonicTime.distant_past(),
   listener: Round = 0,
-  connections: Map<Int, Round> = Map(),
+  connections: Map<ConnectionId, Round> = Map(),
 }
 
 pub fn Rounds.new() -> Rounds { Rounds {} }
@@ -45,16 +46,16 @@ fn Rounds.begin(edit self) -> Round {
 }
 
 // Each connection holds one for as long as it's read.
-pub unique type Member { pub readonly number: Int } cleanup Intake.leave(number)
+pub unique type Member { pub readonly id: ConnectionId } cleanup Intake.leave(id)
 
 // It may have been waiting, with its reports, ever since the listener last found nobody.
-fn Rounds.join(edit self, number: Int) -> Member {
-  @connections[number] = @listener
-  Member { number }
+fn Rounds.join(edit self, id: ConnectionId) -> Member {
+  @connections[id] = @listener
+  Member { id }
 }
 
-fn Rounds.leave(edit self, number: Int) {
-  _ = @connections.swap_remove(number)
+fn Rounds.leave(edit self, id: ConnectionId) {
+  _ = @connections.swap_remove(id)
   progress.wake_all()
 }
 
@@ -62,13 +63,13 @@ fn Rounds.is_open_after(self, answered: Round) -> Bool {
   answered < @latest and Clock.monotonic() < @deadline
 }
 
-fn Rounds.awaits(self, number: Int) -> Bool {
-  @connections.get(number) is some(answered) and @is_open_after(answered)
+fn Rounds.awaits(self, id: ConnectionId) -> Bool {
+  @connections.get(id) is some(answered) and @is_open_after(answered)
 }
 
 // The caller mustn't have waited since it found that it had no report left.
-fn Rounds.answer(edit self, number: Int) {
-  @connections[number] = @latest
+fn Rounds.answer(edit self, id: ConnectionId) {
+  @connections[id] = @latest
   progress.wake_all()
 }
 
@@ -82,18 +83,18 @@ fn Rounds.answer_for_listener(edit self, round: Round) {
 }
 
 // A full monitor accepts nothing. And what follows an `end` on its own connection came after it.
-fn Rounds.is_answered(self, round: Round, is_full: Bool, sender: Int?) -> Bool {
+fn Rounds.is_answered(self, round: Round, is_full: Bool, ender: ConnectionId?) -> Bool {
   (is_full or @listener >= round)
-    and @connections.all((number, answered) => answered >= round or sender == number)
+    and @connections.all((id, answered) => answered >= round or ender == id)
 }
 
 // Waits until the reports that have been delivered by now have been handled, and returns whether
 // they have. `gives_up` is called at each step on the way.
-pub fn catch_up(sender: Int?, gives_up: nonblocking fn() -> Bool) -> Bool {
+pub fn catch_up(ender: ConnectionId?, gives_up: nonblocking fn() -> Bool) -> Bool {
   round = Intake.begin()
   _ = progress.wait_until(max_wait, () => {
-    gives_up() or Intake.is_answered(round, Places.is_full(), sender)
+    gives_up() or Intake.is_answered(round, Places.is_full(), ender)
   })
 
-  Intake.is_answered(round, Places.is_full(), sender)
+  Intake.is_answered(round, Places.is_full(), ender)
 }

@@ -5,10 +5,10 @@ import streams
 import tasks
 import ./board { Runs }
 import ./capacity { Place, Places }
+import ./connection_id { ConnectionId }
 import ./intake { Intake, Member, round_began }
 import ./outbox { Outbox }
 import ./protocol
-import ./run { Origin }
 
 const max_line_bytes = 256 << 10
 
@@ -41,7 +41,7 @@ pub fn accept(listener: net.Conn) -> tasks.Next<Link> {
     match take accepted {
       :ok(connection) => {
         place = Places.enter(Clock.monotonic())
-        member = Intake.join(place.number)
+        member = Intake.join(place.id)
         return :ok(Link { connection, place, member })
       }
       :timed_out => if awaited is some(round) { Intake.answer_for_listener(round) }
@@ -57,7 +57,7 @@ pub type Received = line | long_line | nothing | ended
 
 // Sends the answers so far, and waits for the next line. The one before must have been handled.
 pub fn Link.receive(edit self) -> Received {
-  @outbox.send(@connection, @place.number)
+  @outbox.send(@connection, @place.id)
   var patience = max_idle
   loop {
     return tasks.limit_waits(patience, () => @read_line()) catch e {
@@ -66,7 +66,7 @@ pub fn Link.receive(edit self) -> Received {
 
       // An engineer may wait out a long run on the connection that began it. Another can end that
       // run, so once the time is up this looks again every second.
-      if e.cause is :timed_out | :stopped and Runs.has_one_from(@place.number) {
+      if e.cause is :timed_out | :stopped and Runs.has_one_begun_by(@place.id) {
         patience = 1s
         continue
       }
@@ -78,14 +78,14 @@ pub fn Link.receive(edit self) -> Received {
 }
 
 fn Link.read_line(edit self) -> Received fails error.Error {
-  number = @place.number
+  id = @place.id
   loop {
     has_line = @take_line() catch _ { return :long_line }
     if has_line { return :line }
-    if Intake.awaits(number) and Net.peek(@connection) is :quiet { Intake.answer(number) }
+    if Intake.awaits(id) and Net.peek(@connection) is :quiet { Intake.answer(id) }
 
     // The answers that were kept for a run's sake come next, once it no longer waits.
-    if not @outbox.is_empty() and not Intake.awaits(number) { return :nothing }
+    if not @outbox.is_empty() and not Intake.awaits(id) { return :nothing }
     chunk = tasks.cancel_on_wake(round_began, () => @connection.next()) catch e {
       if e.cause is :stopped and not tasks.is_canceled() { continue }
       fail e
@@ -111,7 +111,7 @@ fn Link.take_line(edit self) -> Bool {
 
 pub fn Link.line(self) -> [u8] { @lines.line() }
 
-pub fn Link.origin(self) -> Origin { Origin { connection: @place.number } }
+pub fn Link.id(self) -> ConnectionId { @place.id }
 
 pub fn Link.add_answer(edit self, answer: Str) { @outbox.add(answer) }
 
@@ -120,7 +120,7 @@ pub fn Link.add_answer(edit self, answer: Str) { @outbox.add(answer) }
 pub fn Link.answer_round_if_no_report(edit self) {
   claim before Net.read_some(_, held, more) { held.size + more <= max_lookahead_bytes }
 
-  if not Intake.awaits(@place.number) { return }
+  if not Intake.awaits(@place.id) { return }
   @input.remove_range(0, @taken)
   @taken = 0
   loop {
@@ -131,14 +131,14 @@ pub fn Link.answer_round_if_no_report(edit self) {
 
   (whole_lines, unfinished) = @input.cut_last('\n')
   if unfinished is none or not whole_lines.split('\n').any(line => protocol.may_be_report(line)) {
-    Intake.answer(@place.number)
+    Intake.answer(@place.id)
   }
 }
 
 // Sends the last answers, which no run's end waits for.
 pub fn Link.close(take self) {
   @member = none
-  @outbox.send(@connection, @place.number)
+  @outbox.send(@connection, @place.id)
 
   // After a signal, just dropping it would reset it, and discard answers that are on their way.
   Net.close(@connection)

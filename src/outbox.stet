@@ -1,6 +1,7 @@
 // The answers that one connection hasn't had room for yet.
 import net
 import tasks
+import ./connection_id { ConnectionId }
 import ./intake { Intake, round_began }
 
 const max_stall = 30s
@@ -31,7 +32,7 @@ pub fn Outbox.add(edit self, answer: Str) {
 
 // Waits until the answers have been sent, or the probe has taken none for too long. But while a
 // run's end awaits this connection, they're kept for later, so that its reports can be read.
-pub fn Outbox.send(edit self, connection: net.Conn, number: Int) {
+pub fn Outbox.send(edit self, connection: net.Conn, id: ConnectionId) {
   claim old @is_listening or Net.write_some never called
   claim before Net.write_some { Net.write_some never returned :closed }
   claim if Net.write_some returned :closed { not @is_listening }
@@ -45,7 +46,7 @@ pub fn Outbox.send(edit self, connection: net.Conn, number: Int) {
 
     @unsent.remove_range(0, size)
     if size > 0 { @moved_at = Clock.monotonic() }
-    if Intake.awaits(number) and @unsent.size < max_unsent_bytes { return }
+    if Intake.awaits(id) and @unsent.size < max_unsent_bytes { return }
 
     patience = @moved_at + max_stall - Clock.monotonic()
     if patience <= 0s { return @give_up() }

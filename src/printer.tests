@@ -1,7 +1,7 @@
 import clock { FakeClock }
 import sim
 import ./board { Runs }
-import ./helpers { any_origin, end_at_once, report_of }
+import ./helpers { any_connection, end_at_once, report_of }
 import ./histogram { Count, Picoseconds }
 import ./monitor { Monitor }
 import ./notices { NoticeQueue, Notices }
@@ -39,7 +39,7 @@ test "a run's result waits in order among the changes of the alarm"
       Notices = NoticeQueue(),
       Clock = FakeClock { ms: 0, frozen: true } {
   _ = board.submit(report_of("a", 1, 20, [(0, 1)]))
-  _ = board.begin_run("r", any_origin)
+  _ = board.begin_run("r", any_connection)
   Clock.ms = 5
   _ = end_at_once("r")
   Clock.ms = 9
@@ -55,7 +55,7 @@ test "a line that's waiting keeps the bound that it had"
     with Board = Monitor(bound: 10),
       Notices = NoticeQueue(),
       Clock = FakeClock { ms: 0, frozen: true } {
-  _ = board.begin_run("r", any_origin)
+  _ = board.begin_run("r", any_connection)
   _ = board.submit(report_of("a", 1, 20, [(0, 1)]))
   _ = end_at_once("r")
   Clock.ms = 5
@@ -73,13 +73,13 @@ test "a line that's waiting keeps the bound that it had"
 test "results and changes share the queue's limit, and a dropped result still counts"
     with Board = Monitor(bound: 0), Notices = NoticeQueue() {
   set_time_limit(120s)
-  _ = board.begin_run("first", any_origin)
+  _ = board.begin_run("first", any_connection)
   _ = end_at_once("first")
   for n in 0..10_001 {
     _ = board.submit(report_of("a", n, 1, [(5, 1), (6, (n + 1) % 2)]))
   }
 
-  _ = board.begin_run("last", any_origin)
+  _ = board.begin_run("last", any_connection)
   _ = board.submit(report_of("a", 10_001, 1, [(5, 1)]))
   _ = end_at_once("last")
 

@@ -4,12 +4,13 @@ import semaphore { Semaphore }
 import tasks
 import ./board { Runs }
 import ./capacity { Capacity, Occupancy, Places }
+import ./connection_id { ConnectionId }
 import ./intake { Intake, Rounds }
 import ./link { Link }
 import ./monitor { Receipt, Report }
 import ./outbox { Outbox }
 import ./protocol { Command, Malformed }
-import ./run { Origin, Outcome }
+import ./run { Outcome }
 import ./stopping
 
 shared port Turn = Semaphore
@@ -43,7 +44,7 @@ fn catch_up_when_canceled() -> (Bool, Bool) {
   _ = tasks.sleep(forever)
   deadline = Clock.monotonic() + intake.max_wait
   tasks.uncanceled(forever, () => {
-    is_sure = intake.catch_up(sender: none, gives_up: () => Runs.is_empty())
+    is_sure = intake.catch_up(ender: none, gives_up: () => Runs.is_empty())
     are_ends_over =
       intake.progress.wait_until(deadline - Clock.monotonic(), () => Runs.enders().is_empty())
     (is_sure, are_ends_over)
@@ -52,9 +53,9 @@ fn catch_up_when_canceled() -> (Bool, Bool) {
 
 // A connection's task can be stopped at any wait, such as for lack of memory. If it has ended a
 // run, that would otherwise keep its place and have no result.
-unique type Safeguard { ender: Int } cleanup finish_without_waiting(ender)
+unique type Safeguard { ender: ConnectionId } cleanup finish_without_waiting(ender)
 
-fn finish_without_waiting(ender: Int) {
+fn finish_without_waiting(ender: ConnectionId) {
   // No run can pass this way.
   claim before board.finish_run(_, has_backlog) { has_backlog }
 
@@ -62,7 +63,7 @@ fn finish_without_waiting(ender: Int) {
 }
 
 fn serve_connection(take client: Link) {
-  safeguard = Safeguard { ender: client.origin().connection }
+  safeguard = Safeguard { ender: client.id() }
   loop {
     match client.receive() {
       :line if is_host_header(client.line()) => {
@@ -104,7 +105,7 @@ fn respond(edit client: Link) -> Text {
     succeeds and result == protocol.outcome_answer(found)
   }
 
-  match in_turn(() => handle_line(client.line(), client.origin())) {
+  match in_turn(() => handle_line(client.line(), client.id())) {
     :answer(answer) => answer
     :ending => protocol.outcome_answer(finish_when_caught_up(edit client))
   }
@@ -127,14 +128,14 @@ fn finish_when_caught_up(edit client: Link) -> Outcome? {
   // Just that run is finished, once, and it has a backlog unless the wait made sure that it hasn't.
   claim board.finish_run.calls.size == if succeeds { 1 } else { 0 }
   claim before board.finish_run(ender, has_backlog) {
-    ender == (old client).origin().connection
+    ender == (old client).id()
       and last intake.catch_up returned is_sure
       and has_backlog == not is_sure
   }
 
   claim every board.finish_run returned found { succeeds and identical(result, found) }
 
-  ender = client.origin().connection
+  ender = client.id()
   is_sure = intake.catch_up(ender, gives_up: () => {
     client.answer_round_if_no_report()
     false
@@ -162,7 +163,7 @@ fn lose_report(problem: Malformed, sender: Str?) -> Text {
   protocol.refusal(problem.message)
 }
 
-fn handle_line(line: [u8], origin: Origin) -> Reply {
+fn handle_line(line: [u8], id: ConnectionId) -> Reply {
   // A command is carried out once, and only by a line that asks for it.
   claim protocol.parse_command.calls.size == 1 and protocol.parse_command(line) called
   claim obey.calls.size == if protocol.parse_command returned some(_) { 1 } else { 0 }
@@ -211,7 +212,7 @@ fn handle_line(line: [u8], origin: Origin) -> Reply {
         }
 
   parsed_command = protocol.parse_command(line) catch problem { return :answer(refuse(problem)) }
-  if parsed_command is some(command) { return obey(command, origin) }
+  if parsed_command is some(command) { return obey(command, id) }
 
   report = protocol.parse_report(line) catch problem {
     if not protocol.could_hide_glitch(line) { return :answer(refuse(problem)) }
@@ -223,7 +224,7 @@ fn handle_line(line: [u8], origin: Origin) -> Reply {
   :answer(protocol.answer(receipt))
 }
 
-fn obey(command: Command, origin: Origin) -> Reply {
+fn obey(command: Command, id: ConnectionId) -> Reply {
   // Only the command that was given is carried out, once and on that name or number.
   claim board.submit never called
   claim board.forget.calls.size == if command is :named(:forget, _) { 1 } else { 0 }
@@ -235,7 +236,7 @@ fn obey(command: Command, origin: Origin) -> Reply {
   claim before board.begin_run(given) { command is :named(_, name) and given == name }
   claim before board.show_run(given) { command is :named(_, name) and given == name }
   claim before board.end_run(given, ender) {
-    command is :named(_, name) and given == name and ender == origin.connection
+    command is :named(_, name) and given == name and ender == id
   }
 
   claim before board.set_bound(given) { command == :bound(given) }
@@ -256,13 +257,13 @@ fn obey(command: Command, origin: Origin) -> Reply {
       protocol.forget_answer(was_held)
     }
     :named(:begin, name) => {
-      refused = board.begin_run(name, origin)
+      refused = board.begin_run(name, id)
       if refused is some(reason) { Log.line("run {name} was refused: {reason.message}") }
       protocol.begin_answer(refused)
     }
     :named(:show, name) => protocol.outcome_answer(board.show_run(name))
     :named(:end, name) => {
-      if board.end_run(name, origin.connection) { return :ending }
+      if board.end_run(name, id) { return :ending }
       protocol.outcome_answer(none)
     }
     :bound(bound) => {

@@ -2,6 +2,7 @@
 must not panic
 
 import big { Nat }
+import ./connection_id { ConnectionId }
 import ./histogram { Count, Extent, Picoseconds, Spread }
 import ./misses { Miss, Misses }
 import ./monitor { Receipt, Report }
@@ -161,12 +162,9 @@ spec fn Arrival.counted_squares(self) -> Int {
   if @receipt is :accepted { squares_in(histogram, histogram.counts.entry_list()) } else { 0 }
 }
 
-// Where a line came from, such as the one that began a run.
-pub data Origin { connection: Int }
-
 pub type Run {
   pub readonly name: Text,
-  pub readonly origin: Origin,
+  pub readonly begun_by: ConnectionId,
   pub readonly bound: Picoseconds,
   pub readonly broken_bound: Picoseconds? = none,  // the latest earlier one that saw a glitch
   pub readonly arrivals: ProofOnly<List<Arrival>> = proof_only([]),
@@ -196,7 +194,7 @@ spec fn Run.has_had_glitch(self) -> Bool {
 
 pub fn Run.new(
   name: Str,
-  origin: Origin,
+  begun_by: ConnectionId,
   bound: Picoseconds,
   take silences: Silences,
   misses: Misses,
@@ -204,7 +202,7 @@ pub fn Run.new(
   claim result.name == name and result.bound == bound and result.arrivals.is_empty()
   claim result.broken_bound is none and identical(result.misses, misses)
 
-  Run { name, origin, bound, silences, misses }
+  Run { name, begun_by, bound, silences, misses }
 }
 
 pub fn Run.record(edit self, reading: Reading, now: MonotonicTime) {

@@ -1,10 +1,10 @@
-import ./helpers { any_origin }
+import ./helpers { any_connection }
 import ./protocol { describe_outcome, parse_report }
 
 const now = MonotonicTime.distant_past()
 
 fn new_run(held: [Text] = []) -> Run {
-  Run("r", any_origin, bound: 10, Silences(30s, held, now), Misses(30s, now))
+  Run("r", any_connection, bound: 10, Silences(30s, held, now), Misses(30s, now))
 }
 
 fn Run.receive(edit self, line: Str, receipt: Receipt = :accepted) {

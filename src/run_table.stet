@@ -1,10 +1,11 @@
 // The runs that are open or ending, and whether all those that have had their results passed.
 must not panic
 
+import ./connection_id { ConnectionId }
 import ./histogram { Picoseconds }
 import ./misses { Misses }
 import ./monitor { Receipt, Report }
-import ./run { Arrival, Origin, Outcome, Reading, Run }
+import ./run { Arrival, Outcome, Reading, Run }
 import ./silence { Silences }
 
 const max_runs = 16
@@ -14,9 +15,9 @@ pub table BeginRefusal | message: Str {
   too_many_runs        | "there are too many open runs"
 }
 
-// The number of the connection that ended a run, or none if the monitor's stop did. A connection
+// The connection that ended a run, or none if the monitor's stop did. A connection
 // ends one run at a time, so this tells that run from others with its name.
-pub type Ender = Int?
+pub type Ender = ConnectionId?
 
 // A run between its `end` and its result. It still takes reports, but no command reaches it.
 data Ending { ender: Ender, run: Run }
@@ -44,7 +45,7 @@ fn RunTable.position(self, name: Str) -> Size? { @open.find_where(run => run.nam
 pub fn RunTable.begin(
   edit self,
   name: Str,
-  origin: Origin,
+  begun_by: ConnectionId,
   held: [Text],
   now: MonotonicTime,
 ) -> BeginRefusal? {
@@ -72,7 +73,7 @@ pub fn RunTable.begin(
 
   if @position(name) is not none { return :already_open }
   if @open.size + @ending.size >= max_runs { return :too_many_runs }
-  @open.push(Run(name, origin, @bound, Silences(@silence, held, now), Misses(@silence, now)))
+  @open.push(Run(name, begun_by, @bound, Silences(@silence, held, now), Misses(@silence, now)))
   none
 }
 
@@ -200,8 +201,8 @@ pub fn RunTable.finish(edit self, ender: Ender, has_backlog: Bool, now: Monotoni
 // Whether no run is open or ending.
 pub fn RunTable.is_empty(self) -> Bool { @open.is_empty() and @ending.is_empty() }
 
-pub fn RunTable.has_one_from(self, connection: Int) -> Bool {
-  @open.any(run => run.origin.connection == connection)
+pub fn RunTable.has_one_begun_by(self, id: ConnectionId) -> Bool {
+  @open.any(run => run.begun_by == id)
 }
 
 // These are of the open runs, oldest first.
