@@ -2,165 +2,16 @@
 must not panic
 
 import big { Nat }
+import ./arrivals { Arrival, are_sums_of, has_glitch, is_highest_edge_of }
 import ./connection_id { ConnectionId }
-import ./histogram { Count, Extent, Picoseconds, Spread }
+import ./extremes { Extremes, are_extremes_of, widened, widening_keeps_extremes }
+import ./histogram { Picoseconds }
 import ./misses { Miss, Misses }
-import ./monitor { Receipt, Report }
+import ./reading { Reading }
 import ./silence { Silences }
-import ./sums { Statistics, Sums, lengths_in, squares_in }
+import ./sums { Statistics, Sums }
 
 const max_silent_names = 10
-
-pub data Source { probe: Text, sequence: Count }
-
-// A well-formed report, and what the monitor made of it. Only the proofs keep these.
-pub data Arrival { report: Report, receipt: Receipt }
-
-spec fn Arrival.is_from(self, source: Source) -> Bool {
-  source.probe == @report.probe and source.sequence == @report.sequence
-}
-
-// Whether it has a populated bucket here that takes part in a run's extremes.
-spec fn Arrival.shows(self, edge: Picoseconds) -> Bool {
-  @receipt is not :duplicate and @report.histogram.counts.has(edge)
-}
-
-// What a report gives to a run. It's worked out once, however many are open.
-pub type Reading {
-  pub readonly arrival: ProofOnly<Arrival>,
-  source: Source,
-  extent: Extent?,
-  spread: Spread?,
-  counted: Sums?,
-}
-  claim @arrival.is_from(@source)
-  claim if @arrival.receipt is :duplicate {
-    @extent is none and @spread is none
-  } else {
-    @arrival.report.histogram.has_extent(@extent) and @arrival.report.histogram.has_spread(@spread)
-  }
-  claim (@counted is not none) == (@arrival.receipt is :accepted)
-  claim if @counted is some(sums) { sums.are_of(@arrival.report.histogram) }
-
-// A report that's late or refused isn't counted, but it may hold the only glitch.
-pub fn Reading.new(report: Report, receipt: Receipt) -> Reading {
-  claim identical(result.arrival, Arrival { report, receipt })
-
-  histogram = report.histogram
-  extent = if receipt is :duplicate { none } else { histogram.extent() }
-  Reading {
-    arrival: proof_only(Arrival { report, receipt }),
-    source: Source { probe: report.probe, sequence: report.sequence },
-    extent,
-    spread: extent?.spread(histogram.width),
-    counted: if receipt is :accepted { Sums.of(histogram) } else { none },
-  }
-}
-
-// The lowest edge and the highest top, and the first report to reach each.
-pub data Extremes { spread: Spread, min_from: Source, max_from: Source }
-
-fn widened(take found: Extremes?, reading: Reading) -> Extremes? {
-  spread = reading.spread else return found
-  var extremes = found
-    else return Extremes { spread, min_from: reading.source, max_from: reading.source }
-  if spread.min < extremes.spread.min {
-    extremes.spread.min = spread.min
-    extremes.min_from = reading.source
-  }
-
-  if spread.max > extremes.spread.max {
-    extremes.spread.max = spread.max
-    extremes.max_from = reading.source
-  }
-
-  extremes
-}
-
-proof fn widening_keeps_extremes(found: Extremes?, arrivals: [Arrival], reading: Reading) {
-  require are_extremes_of(found, arrivals)
-  claim are_extremes_of(widened(found, reading), arrivals + [reading.arrival])
-
-  all = arrivals + [reading.arrival]
-  if widened(found, reading) is some(extremes) {
-    prove is_min_of(extremes.spread.min, extremes.min_from, all)
-    prove is_max_of(extremes.spread.max, extremes.max_from, all)
-  }
-}
-
-spec fn are_extremes_of(found: Extremes?, arrivals: [Arrival]) -> Bool {
-  extremes = found else return every arrival in arrivals {
-    every edge: Picoseconds { not arrival.shows(edge) }
-  }
-
-  is_min_of(extremes.spread.min, extremes.min_from, arrivals)
-    and is_max_of(extremes.spread.max, extremes.max_from, arrivals)
-}
-
-// No edge is lower, the source has this one, and no report before it does.
-spec fn is_min_of(low: Picoseconds, source: Source, arrivals: [Arrival]) -> Bool {
-  (every arrival in arrivals { arrival.is_above(low - 1) }) and any first in 0..arrivals.size {
-    arrivals[first].is_from(source)
-      and not arrivals[first].is_above(low)
-      and every earlier in 0..first { arrivals[earlier].is_above(low) }
-  }
-}
-
-spec fn is_max_of(high: Picoseconds, source: Source, arrivals: [Arrival]) -> Bool {
-  (every arrival in arrivals { arrival.is_below(high + 1) }) and any first in 0..arrivals.size {
-    arrivals[first].is_from(source)
-      and not arrivals[first].is_below(high)
-      and every earlier in 0..first { arrivals[earlier].is_below(high) }
-  }
-}
-
-spec fn Arrival.is_above(self, limit: Int) -> Bool {
-  @receipt is :duplicate or every edge, _ in @report.histogram.counts { edge > limit }
-}
-
-spec fn Arrival.is_below(self, limit: Int) -> Bool {
-  histogram = @report.histogram
-  @receipt is :duplicate or every edge, _ in histogram.counts { histogram.top_of(edge) < limit }
-}
-
-// It's 0 until there's a populated bucket.
-spec fn is_highest_edge_of(highest: Picoseconds, arrivals: [Arrival]) -> Bool {
-  (highest == 0 or any arrival in arrivals { arrival.shows(highest) })
-    and every arrival in arrivals {
-      every edge: Picoseconds {
-        if arrival.shows(edge) { edge <= highest }
-      }
-    }
-}
-
-// A glitch is two populated buckets whose edges are more than the bound apart.
-spec fn has_glitch(arrivals: [Arrival], bound: Picoseconds) -> Bool {
-  any first in arrivals, second in arrivals {
-    any low: Picoseconds, high: Picoseconds {
-      first.shows(low) and second.shows(high) and high - low > bound
-    }
-  }
-}
-
-spec fn are_sums_of(sums: Sums, arrivals: [Arrival]) -> Bool {
-  sums.periods.value() == arrivals.sum(arrival => arrival.counted_periods())
-    and sums.lengths.value() == arrivals.sum(arrival => arrival.counted_lengths())
-    and sums.squares.value() == arrivals.sum(arrival => arrival.counted_squares())
-}
-
-spec fn Arrival.counted_periods(self) -> Int {
-  if @receipt is :accepted { @report.histogram.total } else { 0 }
-}
-
-spec fn Arrival.counted_lengths(self) -> Int {
-  histogram = @report.histogram
-  if @receipt is :accepted { lengths_in(histogram, histogram.counts.entry_list()) } else { 0 }
-}
-
-spec fn Arrival.counted_squares(self) -> Int {
-  histogram = @report.histogram
-  if @receipt is :accepted { squares_in(histogram, histogram.counts.entry_list()) } else { 0 }
-}
 
 pub type Run {
   pub readonly name: Text,

@@ -1,4 +1,5 @@
 import ./helpers { any_connection }
+import ./monitor { Receipt, ReportRefusal }
 import ./protocol { describe_outcome, parse_report }
 
 const now = MonotonicTime.distant_past()
@@ -93,7 +94,7 @@ test "each bucket keeps its own width, and an extreme belongs to the first repor
 }
 
 test "a late or refused report can fail a run, but isn't counted" {
-  receipt: Receipt = each(:late(9), :refused(each(monitor.ReportRefusal.all)))
+  receipt: Receipt = each(:late(9), :refused(each(ReportRefusal.all)))
   var run = new_run()
   run.receive("a 1 1 100:1", receipt)
   expect run.shown()

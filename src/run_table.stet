@@ -1,11 +1,13 @@
 // The runs that are open or ending, and whether all those that have had their results passed.
 must not panic
 
+import ./arrivals { Arrival }
 import ./connection_id { ConnectionId }
 import ./histogram { Picoseconds }
 import ./misses { Misses }
 import ./monitor { Receipt, Report }
-import ./run { Arrival, Outcome, Reading, Run }
+import ./reading { Reading }
+import ./run { Outcome, Run }
 import ./silence { Silences }
 
 const max_runs = 16
