@@ -3,8 +3,8 @@ import ./connection_id { ConnectionId }
 import ./histogram { Picoseconds }
 import ./monitor { Monitor, Receipt, Report }
 import ./notices { Cause, Notice, Notices }
+import ./outcome { Outcome }
 import ./protocol
-import ./run { Outcome }
 import ./run_table { BeginRefusal, Ender, RunTable }
 
 pub shared port Board = Monitor {

@@ -4,8 +4,8 @@ import ./connection_id { ConnectionId }
 import ./histogram { Count, Histogram, Picoseconds, Width }
 import ./monitor { Report }
 import ./notices { NoticeQueue, Notices }
+import ./outcome { Outcome }
 import ./protocol { describe_outcome }
-import ./run { Outcome }
 
 with Notices = NoticeQueue()
 

@@ -2,7 +2,7 @@
 import tasks
 import ./histogram { Count, Picoseconds }
 import ./monitor { Alarm }
-import ./run { Outcome }
+import ./outcome { Outcome }
 
 pub shared port Notices = NoticeQueue { push, is_empty, take_all }
 

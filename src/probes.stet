@@ -9,8 +9,8 @@ import ./intake { Intake, Rounds }
 import ./link { Link }
 import ./monitor { Receipt, Report }
 import ./outbox { Outbox }
+import ./outcome { Outcome }
 import ./protocol { Command, Malformed }
-import ./run { Outcome }
 import ./stopping
 
 shared port Turn = Semaphore

@@ -14,8 +14,8 @@ must not panic
 import big { Nat }
 import ./histogram { Count, Histogram, Picoseconds, Width }
 import ./monitor { Receipt, Report }
+import ./outcome { Outcome }
 import ./reading { Source }
-import ./run { Outcome }
 import ./run_table { BeginRefusal }
 
 // This is a quota on memory, since every unprinted change of the alarm holds a name.

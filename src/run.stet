@@ -1,4 +1,4 @@
-// A run, which gives one verdict on all the reports that arrive while it's open or ending.
+// What a run keeps of all the reports that arrive while it's open or ending.
 must not panic
 
 import big { Nat }
@@ -6,12 +6,10 @@ import ./arrivals { Arrival, are_sums_of, has_glitch, is_highest_edge_of }
 import ./connection_id { ConnectionId }
 import ./extremes { Extremes, are_extremes_of, widened, widening_keeps_extremes }
 import ./histogram { Picoseconds }
-import ./misses { Miss, Misses }
+import ./misses { Misses }
 import ./reading { Reading }
 import ./silence { Silences }
-import ./sums { Statistics, Sums }
-
-const max_silent_names = 10
+import ./sums { Sums }
 
 pub type Run {
   pub readonly name: Text,
@@ -21,9 +19,9 @@ pub type Run {
   pub readonly arrivals: ProofOnly<List<Arrival>> = proof_only([]),
   pub readonly silences: Silences,
   pub readonly misses: Misses,
-  reports: Nat = Nat.zero(),
-  sums: Sums = Sums(),
-  extremes: Extremes? = none,
+  pub readonly reports: Nat = Nat.zero(),
+  pub readonly sums: Sums = Sums(),
+  pub readonly extremes: Extremes? = none,
   highest_edge: Picoseconds = 0,
 }
   claim @reports.value() == @arrivals.count(arrival => arrival.receipt is :accepted)
@@ -39,7 +37,7 @@ pub type Run {
 
   claim every method { @misses.keeps(old @misses) }
 
-spec fn Run.has_had_glitch(self) -> Bool {
+pub spec fn Run.has_had_glitch(self) -> Bool {
   @broken_bound is not none or has_glitch(@arrivals, @bound)
 }
 
@@ -104,103 +102,4 @@ pub fn Run.set_bound(edit self, bound: Picoseconds) {
 
 pub spec fn Run.latest_broken_bound(self) -> Picoseconds? {
   if has_glitch(@arrivals, @bound) { @bound } else { @broken_bound }
-}
-
-pub table Verdict | word: Str {
-  passed          | "pass"
-  failed          | "fail"
-  incomplete      | "incomplete"
-}
-
-pub data Outcome {
-  name: Text,
-  verdict: Verdict,
-  reports: Nat,
-  periods: Nat,
-  statistics: Statistics?,
-  extremes: Extremes?,
-  bound: Picoseconds,
-  missed: List<Miss>,
-  silent: List<Text>,  // the first few, in byte order
-}
-
-pub spec fn Run.has_outcome(self, outcome: Outcome, now: MonotonicTime) -> Bool {
-  is_too_wide = outcome.extremes is some(extremes) and extremes.spread.span() > @bound
-  is_failed = is_too_wide or @broken_bound is not none
-  is_complete = outcome.periods.value() > 0
-    and not @silences.has_silent_probe(now)
-    and outcome.missed.is_empty()
-  outcome.name == @name
-    and outcome.bound == (if is_too_wide { @bound } else { @broken_bound else @bound })
-    and outcome.reports.value() == @arrivals.count(arrival => arrival.receipt is :accepted)
-    and outcome.periods.value() == @arrivals.sum(arrival => arrival.counted_periods())
-    and @sums.has_mean(outcome.statistics)
-    and are_extremes_of(outcome.extremes, @arrivals)
-    and outcome.missed.has(:gap) == @misses.has_gap(now)
-    and outcome.missed.has(:malformed) == @misses.has_lost_report
-    and (outcome.verdict is :failed) == is_failed
-    and (outcome.verdict is :passed) == (not is_failed and is_complete)
-}
-
-// The result so far.
-pub fn Run.outcome(self, now: MonotonicTime, has_backlog: Bool = false) -> Outcome {
-  claim @has_outcome(result, now) and result.missed.has(:backlog) == has_backlog
-
-  // An engineer never sees a verdict that the figures beside it contradict.
-  claim (result.verdict is :failed)
-    == (result.extremes is some(extremes) and extremes.spread.span() > result.bound)
-
-  missed = @misses.list(now, has_backlog)
-  silent = @silences.silent_probes(now)
-  is_too_wide = @extremes is some(extremes) and extremes.spread.span() > @bound
-  verdict: Verdict = if is_too_wide or @broken_bound is not none {
-    :failed
-  } else if @sums.periods.is_zero() or not missed.is_empty() or not silent.is_empty() {
-    :incomplete
-  } else {
-    :passed
-  }
-
-  Outcome {
-    name: @name,
-    verdict,
-    reports: @reports,
-    periods: @sums.periods,
-    statistics: @sums.statistics(),
-    extremes: @extremes,
-    bound: if is_too_wide { @bound } else { @broken_bound else @bound },
-    missed,
-    silent: copy silent.first_items(max_silent_names),
-  }
-}
-
-// No glitch is missed, whichever reports showed it, and whatever came after them.
-pub proof fn glitch_fails_the_run(run: Run, outcome: Outcome, now: MonotonicTime) {
-  require run.has_outcome(outcome, now)
-  claim every first in run.arrivals, second in run.arrivals {
-    every low: Picoseconds, high: Picoseconds {
-      if first.shows(low) and second.shows(high) and high - low > run.bound {
-        outcome.verdict is :failed
-      }
-    }
-  }
-
-  claim if run.has_had_glitch() { outcome.verdict is :failed }
-}
-
-// A good oscillator isn't failed, if all its buckets fit within each bound that the run has had.
-pub proof fn failure_is_not_false(
-  run: Run,
-  outcome: Outcome,
-  now: MonotonicTime,
-  low: Picoseconds,
-  tightest: Picoseconds,
-) {
-  require run.has_outcome(outcome, now)
-  require tightest <= run.bound and if run.broken_bound is some(broken) { tightest <= broken }
-  require every arrival in run.arrivals {
-    arrival.is_above(low - 1) and arrival.is_below(low + tightest + 1)
-  }
-
-  claim outcome.verdict is not :failed
 }

@@ -1,5 +1,6 @@
 import ./helpers { any_connection }
 import ./monitor { Receipt, ReportRefusal }
+import ./outcome { Outcome, Verdict }
 import ./protocol { describe_outcome, parse_report }
 
 const now = MonotonicTime.distant_past()
@@ -12,7 +13,7 @@ fn Run.receive(edit self, line: Str, receipt: Receipt = :accepted) {
   @record(Reading(parse_report(line), receipt), now)
 }
 
-fn Run.shown(self) -> Text { describe_outcome(@outcome(now)) }
+fn Run.shown(self) -> Text { describe_outcome(Outcome(self, now)) }
 
 test "a run with no periods is incomplete, though it counts empty reports" {
   var run = new_run()
@@ -32,12 +33,12 @@ test "a run fails just past the bound, and a later report doesn't undo that" {
     ("a 5 1", :failed),
   ] {
     run.receive(line)
-    expect run.outcome(now).verdict == verdict
+    expect Outcome(run, now).verdict == verdict
   }
 }
 
 fn Run.judged(self) -> (Verdict, Picoseconds) {
-  outcome = @outcome(now)
+  outcome = Outcome(self, now)
   (outcome.verdict, outcome.bound)
 }
 
@@ -102,7 +103,7 @@ test "a late or refused report can fail a run, but isn't counted" {
       + "min=100 max=100 span=0 bound=10"
 
   run.receive("a 2 1 111:1", receipt)
-  expect run.outcome(now).verdict is :failed
+  expect Outcome(run, now).verdict is :failed
 }
 
 test "a duplicate takes no part" {
@@ -114,11 +115,11 @@ test "a duplicate takes no part" {
 test "the first ten silent probes are listed, and a failure comes before silence" {
   var run = new_run(held: List.filled_by(12, n => "p{n}"))
   run.receive("p0 1 1 100:1")
-  expect run.outcome(now).verdict is :incomplete
+  expect Outcome(run, now).verdict is :incomplete
   expect run.shown().ends_with(" silent=p1,p10,p11,p2,p3,p4,p5,p6,p7,p8")
 
   // A late report doesn't break its probe's silence.
   run.receive("p1 1 1 111:1", :late(2))
-  expect run.outcome(now).verdict is :failed
-  expect run.outcome(now).silent.first() == "p1"
+  expect Outcome(run, now).verdict is :failed
+  expect Outcome(run, now).silent.first() == "p1"
 }

@@ -6,8 +6,9 @@ import ./connection_id { ConnectionId }
 import ./histogram { Picoseconds }
 import ./misses { Misses }
 import ./monitor { Receipt, Report }
+import ./outcome { Outcome, is_outcome_of }
 import ./reading { Reading }
-import ./run { Outcome, Run }
+import ./run { Run }
 import ./silence { Silences }
 
 const max_runs = 16
@@ -149,14 +150,14 @@ pub fn RunTable.set_bound(edit self, bound: Picoseconds) {
 
 spec fn RunTable.has_outcome(self, name: Str, found: Outcome?, now: MonotonicTime) -> Bool {
   outcome = found else return every run in @open { run.name != name }
-  any run in @open { run.name == name and run.has_outcome(outcome, now) }
+  any run in @open { run.name == name and is_outcome_of(outcome, run, now) }
 }
 
 // Returns none if no such run is open.
 pub fn RunTable.show(self, name: Str, now: MonotonicTime) -> Outcome? {
   claim @has_outcome(name, result, now)
 
-  @open[try @position(name)].outcome(now)
+  Outcome(@open[try @position(name)], now)
 }
 
 // The run is ending from now on, and its name is free. Returns whether it was open.
@@ -190,12 +191,12 @@ pub fn RunTable.finish(edit self, ender: Ender, has_backlog: Bool, now: Monotoni
   claim @bound == old @bound and @silence == old @silence and identical(@open, old @open)
   claim match (old self).ending_position(ender) {
     some(at) => result is some(outcome)
-      and (old @ending)[at].run.has_outcome(outcome, now)
+      and is_outcome_of(outcome, (old @ending)[at].run, now)
       and identical(@ending, (old @ending)[..at] + (old @ending)[at + 1..])
     none => result is none and identical(@ending, old @ending)
   }
 
-  outcome = @ending.remove(try @ending_position(ender)).run.outcome(now, has_backlog)
+  outcome = Outcome(@ending.remove(try @ending_position(ender)).run, now, has_backlog)
   if outcome.verdict is not :passed { @has_only_passes = false }
   outcome
 }
