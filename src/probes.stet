@@ -227,16 +227,16 @@ fn handle_line(line: [u8], id: ConnectionId) -> Reply {
 fn obey(command: Command, id: ConnectionId) -> Reply {
   // Only the command that was given is carried out, once and on that name or number.
   claim board.submit never called
-  claim board.forget.calls.size == if command is :named(:forget, _) { 1 } else { 0 }
-  claim board.begin_run.calls.size == if command is :named(:begin, _) { 1 } else { 0 }
-  claim board.show_run.calls.size == if command is :named(:show, _) { 1 } else { 0 }
-  claim board.end_run.calls.size == if command is :named(:end, _) { 1 } else { 0 }
+  claim board.forget.calls.size == if command is :forget(_) { 1 } else { 0 }
+  claim board.begin_run.calls.size == if command is :begin(_) { 1 } else { 0 }
+  claim board.show_run.calls.size == if command is :show(_) { 1 } else { 0 }
+  claim board.end_run.calls.size == if command is :end(_) { 1 } else { 0 }
   claim board.set_bound.calls.size == if command is :bound(_) { 1 } else { 0 }
-  claim before board.forget(given) { command is :named(_, name) and given == name }
-  claim before board.begin_run(given) { command is :named(_, name) and given == name }
-  claim before board.show_run(given) { command is :named(_, name) and given == name }
+  claim before board.forget(given) { command is :forget(name) and given == name }
+  claim before board.begin_run(given) { command is :begin(name) and given == name }
+  claim before board.show_run(given) { command is :show(name) and given == name }
   claim before board.end_run(given, ender) {
-    command is :named(_, name) and given == name and ender == id
+    command is :end(name) and given == name and ender == id
   }
 
   claim before board.set_bound(given) { command == :bound(given) }
@@ -251,18 +251,18 @@ fn obey(command: Command, id: ConnectionId) -> Reply {
   }
 
   answer = match command {
-    :named(:forget, name) => {
+    :forget(name) => {
       was_held = board.forget(name)
       if was_held { Log.line("probe {name} was forgotten") }
       protocol.forget_answer(was_held)
     }
-    :named(:begin, name) => {
+    :begin(name) => {
       refused = board.begin_run(name, id)
       if refused is some(reason) { Log.line("run {name} was refused: {reason.message}") }
       protocol.begin_answer(refused)
     }
-    :named(:show, name) => protocol.outcome_answer(board.show_run(name))
-    :named(:end, name) => {
+    :show(name) => protocol.outcome_answer(board.show_run(name))
+    :end(name) => {
       if board.end_run(name, id) { return :ending }
       protocol.outcome_answer(none)
     }

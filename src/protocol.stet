@@ -71,34 +71,43 @@ pub fn could_hide_glitch(line: [u8]) -> Bool {
   line.words().list().size >= 4
 }
 
-pub type Verb = forget | begin | show | end
-pub type Command = named(Verb, name: Text) | bound(Picoseconds)
+pub type Command =
+  | forget(probe: Text)
+  | begin(run: Text)
+  | show(run: Text)
+  | end(run: Text)
+  | bound(Picoseconds)
 
 // Returns none for a line that isn't a command.
 pub fn parse_command(line: [u8]) -> Command? {
   spec listed = line.words().remaining()
-  spec is_bound = listed.size == 2 and listed[0] == "bound".bytes
-  claim (is_bound or listed.size == 2 and any verb: Verb { listed[0] == verb.name.bytes })
-    == (fails or result is not none)
+  claim (listed.size == 2 and is_verb(listed[0])) == (fails or result is not none)
   claim if succeeds {
-    if result is some(:named(verb, name)) {
-      verb.name.bytes == listed[0] and name.bytes == listed[1] and is_safe_to_print(name)
-    }
-  }
-
-  claim if succeeds {
-    if result is some(:bound(bound)) { is_bound and listed[1].parse_digits(10) == some(bound) }
+    if result is some(command) { is_written_as(command, listed[0], listed[1]) }
   }
 
   var words = line.words()
-  (some(first), some(second), none) = (words.next(), words.next(), words.next()) else return none
-  if first == "bound".bytes {
-    return :bound(parse_number(second) else fail Malformed.bad_bound)
+  (some(verb), some(operand), none) = (words.next(), words.next(), words.next()) else return none
+  match verb {
+    "forget" => :forget(parse_name(operand) else fail Malformed.bad_name)
+    "begin" => :begin(parse_name(operand) else fail Malformed.bad_name)
+    "show" => :show(parse_name(operand) else fail Malformed.bad_name)
+    "end" => :end(parse_name(operand) else fail Malformed.bad_name)
+    "bound" => :bound(parse_number(operand) else fail Malformed.bad_bound)
+    else => none
   }
+}
 
-  verb = try Verb.from_name(try first.utf8())
-  name = parse_name(second) else fail Malformed.bad_name
-  :named(verb, name)
+spec fn is_verb(word: [u8]) -> Bool { word is "forget" | "begin" | "show" | "end" | "bound" }
+
+spec fn is_written_as(command: Command, verb: [u8], operand: [u8]) -> Bool {
+  match command {
+    :forget(name) => verb == "forget".bytes and name.bytes == operand and is_safe_to_print(name)
+    :begin(name) => verb == "begin".bytes and name.bytes == operand and is_safe_to_print(name)
+    :show(name) => verb == "show".bytes and name.bytes == operand and is_safe_to_print(name)
+    :end(name) => verb == "end".bytes and name.bytes == operand and is_safe_to_print(name)
+    :bound(bound) => verb == "bound".bytes and operand.parse_digits(10) == some(bound)
+  }
 }
 
 // A name can't forge a line or a field of the output, or send codes to a terminal.

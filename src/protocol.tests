@@ -24,11 +24,11 @@ expect parse_report("a 1 4 10:1") fails :misaligned_edge
 expect parse_report(each("a 1 1 5:1 5:1", "a 1 1 5:0 05:1")) fails :repeated_edge
 expect parse_report("a 1 1 5:9223372036854775807 6:1") fails :too_many_periods
 
-expect parse_command(each("forget a", " forget\ta ")) == :named(:forget, "a")
-expect parse_command("forget forget") == :named(:forget, "forget")
-expect parse_command("begin 1") == :named(:begin, "1")
-expect parse_command("show end") == :named(:show, "end")
-expect parse_command("end R.1") == :named(:end, "R.1")
+expect parse_command(each("forget a", " forget\ta ")) == :forget("a")
+expect parse_command("forget forget") == :forget("forget")
+expect parse_command("begin 1") == :begin("1")
+expect parse_command("show end") == :show("end")
+expect parse_command("end R.1") == :end("R.1")
 expect parse_command(each("", "Forget a", "Begin a", "SHOW a", "eNd a")) is none
 
 test "a command has just two words, and the second has to be a name" {
@@ -43,7 +43,7 @@ test "a command has just two words, and the second has to be a name" {
 }
 
 expect parse_command(each("bound 20", " bound\t020 ", "bound {"0".repeat(200)}20")) == :bound(20)
-expect parse_command("forget bound") == :named(:forget, "bound")
+expect parse_command("forget bound") == :forget("bound")
 expect parse_command(each("bound", "Bound 20", "bounds 20", "20 bound", "bound 1 1")) is none
 expect parse_command("bound {each("-0", "+5", "1.5", "1_0", "1e3", "0x10", "٢")}") fails :bad_bound
 expect parse_command("bound {each("9223372036854775808", "18446744073709551621")}") fails :bad_bound
