@@ -1,10 +1,10 @@
 // The state that the probes' tasks and the printer share.
 import ./connection_id { ConnectionId }
 import ./histogram { Picoseconds }
+import ./logbook
 import ./monitor { Monitor, Receipt, Report }
 import ./notices { Cause, Notice, Notices }
 import ./outcome { Outcome }
-import ./protocol
 import ./run_table { BeginRefusal, Ender, RunTable }
 
 pub shared port Board = Monitor {
@@ -194,7 +194,7 @@ pub fn finish_run(ender: Ender, has_backlog: Bool) -> Outcome? uses Runs, Notice
 
   // The output may be lost, so each result is logged too.
   claim Log.line.calls.size == if result is none { 0 } else { 1 }
-  claim before protocol.outcome_log_line(logged) {
+  claim before logbook.run_ended(logged) {
     last Runs.finish returned found and identical(found, some(logged))
   }
 
@@ -203,7 +203,7 @@ pub fn finish_run(ender: Ender, has_backlog: Bool) -> Outcome? uses Runs, Notice
     ended = Runs.finish(ender, has_backlog, Clock.monotonic())
     if ended is some(outcome) {
       Notices.push(Notice { at, event: :run_ended(outcome) })
-      Log.line(protocol.outcome_log_line(outcome))
+      logbook.run_ended(outcome)
     }
 
     ended

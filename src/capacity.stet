@@ -1,6 +1,7 @@
-// How many connections the monitor can serve, and the log line for when they're all open.
+// How many connections the monitor can serve, and how many are open.
 import runtime
 import ./connection_id { ConnectionId }
+import ./logbook
 
 pub type Capacity = Int where it >= 1
 
@@ -36,7 +37,7 @@ fn Occupancy.enter(edit self, now: MonotonicTime) -> Place {
   @entered += 1
   is_too_soon = @logged_at is some(earlier) and now - earlier < 1m
   if @open == @capacity and not is_too_soon {
-    Log.line("the monitor is full: it's serving all the connections that it can, which is {@open}")
+    logbook.monitor_full(@open)
     @logged_at = now
   }
 

@@ -7,6 +7,7 @@ import ./board { Runs }
 import ./capacity { Place, Places }
 import ./connection_id { ConnectionId }
 import ./intake { Intake, Member, round_began }
+import ./logbook
 import ./outbox { Outbox }
 import ./protocol
 
@@ -71,7 +72,7 @@ pub fn Link.receive(edit self) -> Received {
         continue
       }
 
-      Log.line("a probe's connection was dropped: {e}")
+      logbook.connection_dropped(e)
       :ended
     }
   }

@@ -7,7 +7,7 @@ import ./capacity { Capacity, Occupancy, Places }
 import ./connection_id { ConnectionId }
 import ./intake { Intake, Rounds }
 import ./link { Link }
-import ./monitor { Receipt, Report }
+import ./logbook { Subject }
 import ./outbox { Outbox }
 import ./outcome { Outcome }
 import ./protocol { Command, Malformed }
@@ -67,7 +67,7 @@ fn serve_connection(take client: Link) {
   loop {
     match client.receive() {
       :line if is_host_header(client.line()) => {
-        Log.line("a connection was closed, since it sent an HTTP request")
+        logbook.http_request()
         break
       }
       :line if client.line().trim().is_empty() => {}
@@ -75,7 +75,7 @@ fn serve_connection(take client: Link) {
         answer = respond(edit client) catch _ { break }
         client.add_answer(answer)
       }
-      :long_line => client.add_answer(lose_report(:too_long, sender: none))
+      :long_line => client.add_answer(lose_report(:line, :too_long))
       :nothing => {}
       :ended => break
     }
@@ -150,19 +150,6 @@ fn finish_when_caught_up(edit client: Link) -> Outcome? {
 // comes before them. No report begins this way, since a name has no colon.
 fn is_host_header(line: [u8]) -> Bool { line.first_items(5).equals_no_case_ascii("host:") }
 
-fn refuse(problem: Malformed) -> Text {
-  Log.line("a line was refused: {problem.message}")
-  protocol.refusal(problem.message)
-}
-
-// Refuses a line that may have held a glitch.
-fn lose_report(problem: Malformed, sender: Str?) -> Text {
-  Runs.lose_report()
-  probe = sender else return refuse(problem)
-  Log.line("a line from probe {probe} was refused: {problem.message}")
-  protocol.refusal(problem.message)
-}
-
 fn handle_line(line: [u8], id: ConnectionId) -> Reply {
   // A command is carried out once, and only by a line that asks for it.
   claim protocol.parse_command.calls.size == 1 and protocol.parse_command(line) called
@@ -211,16 +198,25 @@ fn handle_line(line: [u8], id: ConnectionId) -> Reply {
           1
         }
 
-  parsed_command = protocol.parse_command(line) catch problem { return :answer(refuse(problem)) }
+  parsed_command = protocol.parse_command(line) catch problem {
+    return :answer(refuse(:line, problem))
+  }
+
   if parsed_command is some(command) { return obey(command, id) }
 
   report = protocol.parse_report(line) catch problem {
-    if not protocol.could_hide_glitch(line) { return :answer(refuse(problem)) }
-    return :answer(lose_report(problem, protocol.parse_sender(line)))
+    if not protocol.could_hide_glitch(line) { return :answer(refuse(:line, problem)) }
+    subject: Subject = if protocol.parse_probe(line) is some(probe) {
+      :line_from(probe)
+    } else {
+      :line
+    }
+
+    return :answer(lose_report(subject, problem))
   }
 
   receipt = board.submit(report)
-  log_receipt(report, receipt)
+  logbook.judged(report, receipt)
   :answer(protocol.answer(receipt))
 }
 
@@ -253,12 +249,12 @@ fn obey(command: Command, id: ConnectionId) -> Reply {
   answer = match command {
     :forget(name) => {
       was_held = board.forget(name)
-      if was_held { Log.line("probe {name} was forgotten") }
+      if was_held { logbook.forgotten(name) }
       protocol.forget_answer(was_held)
     }
     :begin(name) => {
       refused = board.begin_run(name, id)
-      if refused is some(reason) { Log.line("run {name} was refused: {reason.message}") }
+      if refused is some(reason) { logbook.refused(:run(name), reason.message) }
       protocol.begin_answer(refused)
     }
     :show(name) => protocol.outcome_answer(board.show_run(name))
@@ -268,7 +264,7 @@ fn obey(command: Command, id: ConnectionId) -> Reply {
     }
     :bound(bound) => {
       was = board.set_bound(bound)
-      Log.line("the bound is now {bound}, and was {was}")
+      logbook.new_bound(bound, was)
       protocol.bound_answer(was)
     }
   }
@@ -276,12 +272,13 @@ fn obey(command: Command, id: ConnectionId) -> Reply {
   :answer(answer)
 }
 
-// A probe that restarts its numbering is late from then on, which its engineer needs to see.
-fn log_receipt(report: Report, receipt: Receipt) {
-  match receipt {
-    :accepted | :duplicate => {}
-    :late(latest) => Log.line("report {report.sequence} of {report.probe} came after {latest}")
-    :refused(reason) =>
-      Log.line("report {report.sequence} of {report.probe} was refused: {reason.message}")
-  }
+// Refuses a line that may have held a glitch.
+fn lose_report(subject: Subject, problem: Malformed) -> Text {
+  Runs.lose_report()
+  refuse(subject, problem)
+}
+
+fn refuse(subject: Subject, problem: Malformed) -> Text {
+  logbook.refused(subject, problem.message)
+  protocol.refusal(problem.message)
 }

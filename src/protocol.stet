@@ -58,7 +58,7 @@ pub fn parse_report(line: [u8]) -> Report {
 }
 
 // The probe that a malformed line seems to be from.
-pub fn parse_sender(line: [u8]) -> Str? { parse_name(try line.words().first()) }
+pub fn parse_probe(line: [u8]) -> Str? { parse_name(try line.words().first()) }
 
 // Whether a run's end has to wait for this line. Three words make a report with no periods, which
 // still counts in a run, and can leave its probe silent there.
@@ -218,22 +218,6 @@ pub fn describe_outcome(outcome: Outcome) -> Text {
   }
 
   if not outcome.silent.is_empty() { line.add(" silent={outcome.silent.join(",")}") }
-  line
-}
-
-// The same line. The log would quote it, or a name of over 63 bytes, and cut it off at 1,000, so
-// it's added a character at a time. One that no name can have would still be quoted.
-pub fn outcome_log_line(outcome: Outcome) -> LogLine {
-  var line: LogLine = ""
-  for c in describe_outcome(outcome).chars {
-    line.add(match c {
-      ' ' => " "
-      '=' => "="
-      ',' => ","
-      else => any_unquoted_line("{c}")
-    })
-  }
-
   line
 }
 
