@@ -6,6 +6,7 @@ import serving
 import sockets
 import ./board { Board, Runs }
 import ./capacity
+import ./dispatch
 import ./histogram { Picoseconds }
 import ./monitor { Monitor }
 import ./notices { NoticeQueue, Notices }
@@ -26,7 +27,7 @@ claim never uses Notices.take_all except [printer.run, printer.finish]
 
 // The runs hear of just what the monitor does, and none ends without its result being noted.
 claim never uses Runs.record except [board.submit]
-claim never uses Runs.lose_report except [probes.lose_report]
+claim never uses Runs.lose_report except [dispatch.lose_report]
 claim never uses Runs.forget except [board.forget]
 claim never uses Runs.set_bound except [board.set_bound]
 claim never uses Runs.begin except [board.begin_run]
@@ -34,11 +35,11 @@ claim never uses Runs.end except [board.end_run]
 claim never uses Runs.finish except [board.finish_run]
 
 // Every report, forgetting, new bound and run comes from a line that was sent.
-claim never uses board.submit except [probes.handle_line]
-claim never uses board.forget except [probes.handle_line]
-claim never uses board.set_bound except [probes.handle_line]
-claim never uses board.begin_run except [probes.handle_line]
-claim never uses board.end_run except [probes.handle_line, board.end_all_runs]
+claim never uses board.submit except [dispatch.handle_line]
+claim never uses board.forget except [dispatch.handle_line]
+claim never uses board.set_bound except [dispatch.handle_line]
+claim never uses board.begin_run except [dispatch.handle_line]
+claim never uses board.end_run except [dispatch.handle_line, board.end_all_runs]
 
 claim never uses board.finish_run except [
   probes.finish_when_caught_up,
