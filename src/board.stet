@@ -210,15 +210,6 @@ pub fn finish_run(ender: Ender, has_backlog: Bool) -> Outcome? uses Runs, Notice
   }
 }
 
-pub fn finish_ending_runs(has_backlog: Bool) uses Runs, Notices, Clock, Log {
-  for ender in Runs.enders() { _ = finish_run(ender, has_backlog) }
-}
-
-pub fn end_all_runs(has_backlog: Bool) uses Runs, Notices, Clock, Log {
-  for name in Runs.names() { _ = end_run(name, ender: none) }
-  finish_ending_runs(has_backlog)
-}
-
 fn note_change(at: Moment, take cause: Cause) {
   Notices.push(Notice { at, event: :alarm_changed(cause, Board.alarm()) })
 }

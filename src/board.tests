@@ -3,6 +3,7 @@ import sim
 import system { FakeLog }
 import tasks
 import ./connection_id { ConnectionId }
+import ./ending
 import ./helpers {
   Draft, Few, RunName, any_connection, end_at_once, expected_counts, expects_alarm, noted_results,
   report_of,
@@ -136,7 +137,7 @@ test "each report is in just the runs that are open, while engineers and probes 
   )
 
   // The parts follow each other with no gap, so they add up to the whole.
-  end_all_runs(has_backlog: false)
+  ending.finish_all_runs(:caught_up)
   var periods = Map<Text, Int>()
   for notice in Notices.waiting {
     if notice.event is :run_ended(outcome) {
@@ -189,9 +190,9 @@ test "runs match a model, and leave the monitor as it would be without them" (
   var plain = Monitor(span), models = List<RunModel>(), results = List<Text>(), now = 0
 
   // These are of the runs that are ending, which come first in `models`.
-  var enders = List<ConnectionId>()
+  var enders = List<Ender>()
   for step, action in [Action.begin(:r)] + actions {
-    ender = ConnectionId(step)
+    ender = Ender.connection(ConnectionId(step))
     match action {
       :report(draft) => submit_to_all(draft.report(), edit plain, edit models, now)
       :steady(n) => {
@@ -257,7 +258,7 @@ test "runs match a model, and leave the monitor as it would be without them" (
     }
   }
 
-  end_all_runs(has_backlog: false)
+  ending.finish_all_runs(:caught_up)
   results.append(models.map(model => model.line(all_probes, now)))
   expect noted_results() == results
   expect Runs.have_all_passed() == results.all(line => line.contains(" pass "))
@@ -288,6 +289,6 @@ test "every run that ends is logged once, just as it's printed, however long its
     if at % 2 == 0 { _ = end_at_once(name) } else { _ = show_run(name) }
   }
 
-  end_all_runs(has_backlog: false)
+  ending.finish_all_runs(:caught_up)
   expect Log.lines == noted_results()
 }

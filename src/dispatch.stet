@@ -4,7 +4,7 @@ import ./connection_id { ConnectionId }
 import ./logbook { Subject }
 import ./protocol { Command, Malformed }
 
-// An `end` takes effect at once. Its result comes later, since it waits for other lines.
+// An `end` takes effect at once. Its result waits for other lines, and so is left to ending.stet.
 pub type Reply = answer(Text) | ending
 
 pub fn handle_line(line: [u8], id: ConnectionId) -> Reply {
@@ -89,7 +89,7 @@ fn obey(command: Command, id: ConnectionId) -> Reply {
   claim before board.begin_run(given) { command is :begin(name) and given == name }
   claim before board.show_run(given) { command is :show(name) and given == name }
   claim before board.end_run(given, ender) {
-    command is :end(name) and given == name and ender == id
+    command is :end(name) and given == name and ender == :connection(id)
   }
 
   claim before board.set_bound(given) { command == :bound(given) }
@@ -116,7 +116,7 @@ fn obey(command: Command, id: ConnectionId) -> Reply {
     }
     :show(name) => protocol.outcome_answer(board.show_run(name))
     :end(name) => {
-      if board.end_run(name, id) { return :ending }
+      if board.end_run(name, :connection(id)) { return :ending }
       protocol.outcome_answer(none)
     }
     :bound(bound) => {

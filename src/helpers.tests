@@ -13,8 +13,8 @@ pub const any_connection = ConnectionId(1)
 
 // Ends a run with no wait. Returns none if no such run is open.
 pub fn end_at_once(name: Str) -> Outcome? {
-  if board.end_run(name, any_connection) {
-    board.finish_run(any_connection, has_backlog: false)
+  if board.end_run(name, :connection(any_connection)) {
+    board.finish_run(:connection(any_connection), has_backlog: false)
   } else {
     none
   }

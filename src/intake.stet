@@ -1,7 +1,7 @@
-// Lets a run's end wait for the reports that have been delivered, and not yet handled.
+// Tells a run's end when the reports that have been delivered have been handled (see ending.stet).
 //
-// Each such wait begins a round. A connection answers it when it next finds that it has no report
-// left, and the listener when it finds that no connection is waiting to be accepted.
+// Each wait for that begins a round. A connection answers it when it next finds that it has no
+// report left, and the listener when it finds that no connection is waiting to be accepted.
 import tasks
 import ./capacity { Places }
 import ./connection_id { ConnectionId }
@@ -88,13 +88,8 @@ fn Rounds.is_answered(self, round: Round, is_full: Bool, ender: ConnectionId?) -
     and @connections.all((id, answered) => answered >= round or ender == id)
 }
 
-// Waits until the reports that have been delivered by now have been handled, and returns whether
-// they have. `gives_up` is called at each step on the way.
-pub fn catch_up(ender: ConnectionId?, gives_up: nonblocking fn() -> Bool) -> Bool {
-  round = Intake.begin()
-  _ = progress.wait_until(max_wait, () => {
-    gives_up() or Intake.is_answered(round, Places.is_full(), ender)
-  })
-
+// Whether the reports that had been delivered when the round began have all been handled. `ender`
+// is the connection whose `end` began it, unless the monitor's stop did.
+pub fn is_caught_up(round: Round, ender: ConnectionId?) -> Bool {
   Intake.is_answered(round, Places.is_full(), ender)
 }

@@ -7,6 +7,7 @@ import sockets
 import ./board { Board, Runs }
 import ./capacity
 import ./dispatch
+import ./ending
 import ./histogram { Picoseconds }
 import ./monitor { Monitor }
 import ./notices { NoticeQueue, Notices }
@@ -39,17 +40,16 @@ claim never uses board.submit except [dispatch.handle_line]
 claim never uses board.forget except [dispatch.handle_line]
 claim never uses board.set_bound except [dispatch.handle_line]
 claim never uses board.begin_run except [dispatch.handle_line]
-claim never uses board.end_run except [dispatch.handle_line, board.end_all_runs]
+claim never uses board.end_run except [dispatch.handle_line, ending.finish_all_runs]
 
 claim never uses board.finish_run except [
-  probes.finish_when_caught_up,
-  probes.finish_without_waiting,
-  board.finish_ending_runs,
+  ending.finish_when_caught_up,
+  ending.finish_without_waiting,
+  ending.finish_all_runs,
 ]
 
-claim never uses board.finish_ending_runs except [probes.serve]
-claim never uses board.end_all_runs except [probes.serve]
-claim never uses probes.finish_when_caught_up except [probes.respond]
+claim never uses ending.finish_all_runs except [probes.serve]
+claim never uses ending.finish_when_caught_up except [probes.respond]
 
 // Merges the period histograms that clock probes report, and raises an alarm on jitter.
 data Options {

@@ -18,9 +18,9 @@ pub table BeginRefusal | message: Str {
   too_many_runs        | "there are too many open runs"
 }
 
-// The connection that ended a run, or none if the monitor's stop did. A connection
-// ends one run at a time, so this tells that run from others with its name.
-pub type Ender = ConnectionId?
+// Who ended a run. Each finishes one run before it ends another, so this tells an ending run from
+// others with its name.
+pub type Ender = connection(ConnectionId) | stop
 
 // A run between its `end` and its result. It still takes reports, but no command reaches it.
 data Ending { ender: Ender, run: Run }
