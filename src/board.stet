@@ -33,117 +33,99 @@ pub shared port Runs = RunTable {
   have_all_passed,
 }
 
-// Replacing the report, merging it and noting what it did to the alarm are one step, so each change
-// is noted once, in order, and against the report that caused it. The claims are about this call
-// alone, so they rely on nothing in its `uses` list being able to wait.
+// Makes one change to the monitor, and notes it if that raises or clears the alarm.
+//
+// Each caller does that and tells the runs in one step. So each change of the alarm is noted once,
+// in order, and against its cause, and the alarm and the runs never go by different bounds. Their
+// claims are about one call alone, so they rely on nothing in their `uses` lists being able to
+// wait.
+fn noting_alarm<R>(change: nonblocking fn() -> R, cause: pure fn(R) -> Cause) -> R {
+  at = Clock.now()
+  was_raised = Board.is_raised()
+  effect = change()
+  if Board.is_raised() != was_raised {
+    Notices.push(Notice { at, event: :alarm_changed(cause(effect), Board.alarm()) })
+  }
+
+  effect
+}
+
+// The alarm's state is read twice, and there's a notice exactly if the two differ.
+spec fn is_any_change_noted() -> Bool {
+  Board.is_raised.calls.size == 2
+    and Notices.push.calls.size
+      == if Board.is_raised returned true and Board.is_raised returned false { 1 } else { 0 }
+}
+
+// This is when to make the change: between those two reads, and before the notice's figures are
+// read.
+spec fn is_time_for_change() -> Bool {
+  Board.is_raised.calls.size == 1 and Board.alarm never called
+}
+
+// It has this cause, the time of this call, and the alarm as the change left it.
+spec fn is_notice_of(notice: Notice, cause: Cause) -> Bool {
+  last Clock.now returned now
+    and last Board.alarm returned alarm
+    and notice.at == now
+    and notice.event is :alarm_changed(noted_cause, noted_alarm)
+    and noted_cause == cause
+    and noted_alarm == alarm
+}
+
 pub fn submit(report: Report) -> Receipt uses Board, Runs, Notices, Clock {
-  // The monitor gets this report once, and its receipt is the result.
+  // The monitor and the runs each get this report once, and the monitor's receipt is the result.
   claim Board.submit.calls.size == 1
   claim last Board.submit(given) returned receipt and identical(given, report) and receipt == result
-
-  // A change is noted exactly when the alarm is different before and after that.
-  claim Board.is_raised.calls.size == 2
-  claim before Board.submit { Board.is_raised.calls.size == 1 }
-  claim Notices.push.calls.size
-    == if Board.is_raised returned true and Board.is_raised returned false { 1 } else { 0 }
-
-  // It has this report's name, the time of this call, and the alarm as the report left it.
-  claim before Notices.push(notice) {
-    notice.event is :alarm_changed(cause, _) and cause == :report(report.probe, report.sequence)
-  }
-
-  claim before Notices.push(notice) { last Clock.now returned now and notice.at == now }
-  claim before Notices.push(notice) {
-    last Board.alarm returned alarm and notice.event is :alarm_changed(_, noted) and noted == alarm
-  }
-
-  claim before Board.alarm { Board.submit returned _ }
-
-  // The runs get it once too, with that receipt.
   claim Runs.record.calls.size == 1
   claim before Runs.record(given, given_receipt, _) {
     identical(given, report) and last Board.submit returned receipt and given_receipt == receipt
   }
 
-  at = Clock.now()
+  claim is_any_change_noted()
+  claim before Board.submit { is_time_for_change() }
+  claim before Notices.push(notice) { is_notice_of(notice, :report(report.probe, report.sequence)) }
+
   atomic Board {
-    was_raised = Board.is_raised()
-    receipt = Board.submit(report)
-    if Board.is_raised() != was_raised { note_change(at, :report(report.probe, report.sequence)) }
+    receipt = noting_alarm(() => Board.submit(report), _ => :report(report.probe, report.sequence))
     Runs.record(report, receipt, Clock.monotonic())
     receipt
   }
 }
 
-// Returns whether the probe was held. Like `submit`, this is one step.
+// Returns whether the probe was held.
 pub fn forget(probe: Str) -> Bool uses Board, Runs, Notices, Clock {
-  // The monitor is asked once, to forget this probe, and its answer is the result.
+  // The monitor and the runs each forget this probe once, and the monitor's answer is the result.
   claim Board.forget.calls.size == 1
   claim last Board.forget(given) returned was_held and given == probe and was_held == result
-
-  // A change is noted exactly when the alarm is different before and after that.
-  claim Board.is_raised.calls.size == 2
-  claim before Board.forget { Board.is_raised.calls.size == 1 }
-  claim Notices.push.calls.size
-    == if Board.is_raised returned true and Board.is_raised returned false { 1 } else { 0 }
-
-  // It has this probe's name, the time of this call, and the alarm as it was left.
-  claim before Notices.push(notice) {
-    notice.event is :alarm_changed(cause, _) and cause == :forgetting(probe)
-  }
-
-  claim before Notices.push(notice) { last Clock.now returned now and notice.at == now }
-  claim before Notices.push(notice) {
-    last Board.alarm returned alarm and notice.event is :alarm_changed(_, noted) and noted == alarm
-  }
-
-  claim before Board.alarm { Board.forget returned _ }
-
   claim Runs.forget.calls.size == 1 and Runs.forget(probe) called
 
-  at = Clock.now()
+  claim is_any_change_noted()
+  claim before Board.forget { is_time_for_change() }
+  claim before Notices.push(notice) { is_notice_of(notice, :forgetting(probe)) }
+
   atomic Board {
-    was_raised = Board.is_raised()
-    was_held = Board.forget(probe)
-    if Board.is_raised() != was_raised { note_change(at, :forgetting(probe)) }
+    was_held = noting_alarm(() => Board.forget(probe), _ => :forgetting(probe))
     Runs.forget(probe)
     was_held
   }
 }
 
-// Returns the bound that it replaced. This is one step too, so the alarm and the runs never go by
-// different bounds.
+// Returns the bound that it replaced.
 pub fn set_bound(bound: Picoseconds) -> Picoseconds uses Board, Runs, Notices, Clock {
   // The monitor and the runs each get this bound once, and the monitor's old one is the result.
   claim Board.set_bound.calls.size == 1
   claim last Board.set_bound(given) returned was and given == bound and was == result
   claim Runs.set_bound.calls.size == 1 and Runs.set_bound(bound) called
 
-  // A change is noted exactly when the alarm is different before and after that.
-  claim Board.is_raised.calls.size == 2
-  claim before Board.set_bound { Board.is_raised.calls.size == 1 }
-  claim Notices.push.calls.size
-    == if Board.is_raised returned true and Board.is_raised returned false { 1 } else { 0 }
-
-  // It has the old bound, the time of this call, and the alarm as it was left.
+  claim is_any_change_noted()
+  claim before Board.set_bound { is_time_for_change() }
   claim before Notices.push(notice) {
-    last Board.set_bound returned was
-      and notice.event is :alarm_changed(cause, _)
-      and cause == :new_bound(was)
+    last Board.set_bound returned was and is_notice_of(notice, :new_bound(was))
   }
 
-  claim before Notices.push(notice) { last Clock.now returned now and notice.at == now }
-  claim before Notices.push(notice) {
-    last Board.alarm returned alarm and notice.event is :alarm_changed(_, noted) and noted == alarm
-  }
-
-  claim before Board.alarm { Board.set_bound returned _ }
-
-  at = Clock.now()
   atomic Board {
-    was_raised = Board.is_raised()
-    was = Board.set_bound(bound)
-    if Board.is_raised() != was_raised { note_change(at, :new_bound(was)) }
+    was = noting_alarm(() => Board.set_bound(bound), replaced => :new_bound(replaced))
     Runs.set_bound(bound)
     was
   }
@@ -194,7 +176,7 @@ pub fn finish_run(ender: Ender, has_backlog: Bool) -> Outcome? uses Runs, Notice
 
   // The output may be lost, so each result is logged too.
   claim Log.line.calls.size == if result is none { 0 } else { 1 }
-  claim before logbook.run_ended(logged) {
+  claim before logbook.outcome_line(logged) {
     last Runs.finish returned found and identical(found, some(logged))
   }
 
@@ -208,8 +190,4 @@ pub fn finish_run(ender: Ender, has_backlog: Bool) -> Outcome? uses Runs, Notice
 
     ended
   }
-}
-
-fn note_change(at: Moment, take cause: Cause) {
-  Notices.push(Notice { at, event: :alarm_changed(cause, Board.alarm()) })
 }
