@@ -1,4 +1,6 @@
 // Words what the monitor logs while it serves.
+must not panic
+
 import error
 import ./histogram { Count, Picoseconds }
 import ./monitor { Receipt, Report }
