@@ -45,62 +45,56 @@ None.
     wipes its silence or takes its result away.
 
 ## Other rules
-- The common width is the widest, since a bucket can't be split. It narrows again when that probe
-  goes back to a finer width.
-- A report with no periods is valid, and withdraws its probe's counts. It takes no part in the common
-  width, but it's still its probe's latest report, with its sequence number and place in the quota.
-- A probe's sequence numbers have to rise, across reconnects and restarts. A timestamp will do.
-- A probe that has gone counts until it's forgotten.
-- A forgotten probe's next report is taken whatever its number, even an old one that was on its way.
-  So stop a probe before forgetting it for good.
-- Only `forget`, `begin`, `show`, `end` or `bound` in lower case, with one more word, is a command.
-  `Forget a` and `end` alone are refused as incomplete reports.
-- A probe's time without a period starts at `begin`, or when it's first held if that's later.
-- A resent report that's no longer its probe's latest is late, and not a duplicate. So it can fail a
-  run, even if it was first accepted before that run began.
-- Only an accepted report with periods breaks a probe's silence, or ends a run's gap. An empty,
-  duplicated, late or refused one doesn't. Exactly `--silence` isn't too long for either.
-- Both are timed by when the monitor handles each line, on a clock that setting the date doesn't move.
-- A probe that's forgotten and reports again is new to the open runs, so it's silent until they count
-  another of its periods.
-- A run that's ending ignores a forgetting altogether. So the forgotten probe can still become silent in it
-  during the wait, and a report from it that's then accepted counts as any other does.
-- A signal ends the runs even if the output is stalled, and so does lost output. Both wait as `end` does,
-  once for all the runs. A second Ctrl-C meanwhile kills the monitor, with no results.
+### Lines and connections
+- A report with no periods is valid, and withdraws its probe's counts. It's still that probe's latest
+  report, with its sequence number and place in the quota.
+- Blank lines get no answer, and a refused line leaves its connection open. `Forget a`, or `end` alone, is
+  refused as an incomplete report.
+- A line that's cut off by a disconnect is logged as a dropped connection. No run misses it, unless it was
+  already overlong.
+- A line that begins with `Host:`, in any case, closes its connection, so that a web page can't post
+  lines through a browser.
+- Once a probe's unread answers have stalled it for the full 30 s, its reports are taken without answers.
+- If a run kept its connection open past 10 idle minutes, and another connection ends it, the idle one
+  is closed within a second.
+- The monitor is full once its last connection is taken, whether or not another is waiting. If that
+  happens within a minute of the last log line about it, nothing is logged, then or later.
+
+### Silence and gaps
+- Only an accepted report with periods breaks a probe's silence, or ends a run's gap. Exactly `--silence`
+  isn't too long for either. Both are timed by when the monitor handles each line, on a clock that setting
+  the date doesn't move.
+- A probe's time without a period starts at `begin`, or when it's first held if that's later. One that's
+  forgotten and reports again is new to the open runs, so it's silent until they count another of its
+  periods.
+- A run that's ending ignores a forgetting altogether, so that probe can still become silent in it.
+
+### Ending and stopping
 - An `end` holds up the later lines on its own connection, so several in a row can each wait 2 s. If two
   connections have each sent a report behind an `end` at the same moment, the monitor can't tell which came
   first, and a run that ends then can miss a `backlog`.
-- An `end` that's handled after a signal waits for the reports delivered before it, but only for what's left
-  of the signal's 2 s. The open runs stay open meanwhile. If that time runs out, its run misses a `backlog`.
-- An `end` that's still waiting when the monitor stops gets no answer. Its result comes before those of the
-  open runs.
+- If a stalled connection's unread answers reach their limit during a run's wait, it stalls again, and the
+  run misses a `backlog`.
 - If the connection that sent an `end` is dropped for lack of memory while it waits, the run has its result
   at once, and misses a `backlog`.
+- When the monitor stops, it waits once for all the runs, even if the output is stalled. An `end` that's
+  handled meanwhile waits for its own reports, but only for what's left of those 2 s, and the open runs stay
+  open that long. If it's still waiting then, it gets no answer, and its run misses a `backlog`.
+- At a stop, the results of the runs that are ending come first, and then those of the open runs, oldest
+  first. A report that hasn't been answered when a signal comes may be left out of the last summary.
+- Output that's still unread 5 seconds after a signal is lost.
+
+### The output and the log
 - With no periods at all, the alarm is clear, and the summary has no percentiles, min, max or span.
-- The alarm doesn't latch. It clears as soon as the span is back within the bound.
-- Numbers are whole and from 0 to 2^63 - 1, and a width is at least 1. A report is refused if its
-  counts, or the merged ones, would add up to more.
-- Blank lines get no answer. A line that's cut off by a disconnect isn't counted.
-- A refused line leaves its connection open.
-- If a run kept its connection open past 10 idle minutes, and another connection ends it, the idle one
-  is closed within a second.
-- A line that begins with `Host:`, in any case, closes its connection, so that a web page can't post
-  lines through a browser.
-- The monitor is full once its last connection is taken, whether or not another is waiting. If that
-  happens within a minute of the last log line about it, nothing is logged, then or later.
-- A probe has to read its answers before it closes. If some are unread, TCP resets the connection and
-  discards the reports that haven't arrived, and the log says only that a connection was dropped.
-- A probe that stops reading its answers stalls for 30 seconds once they fill the connection. After
-  that its reports are taken without answers. While a run's end waits, its reports are read anyway, and up
-  to 8 MiB of answers are kept for it. Past that it stalls again, and the run misses a `backlog`.
-- Late reports, refused lines, forgotten probes and each new bound, even an equal one, are logged on
-  standard error. An unknown probe or run isn't, and nor is a run that begins or is shown. Log
-  lines that nobody reads may be dropped, even a result's.
-- If the output and the log share a pipe, a log line never lands inside a line of output. A RUN line
-  with long names can pass 512 bytes, so for those it takes a pipe that keeps 4 KiB whole, as Linux's do.
+- An ALARM or RUN line has the time and the figures of when it happened, even if it's printed later.
 - While nobody reads standard output, summaries are skipped, and the newest 10,000 changes of the alarm
   and results are kept between them. An `ALARM changes dropped=N` line stands for any older ones, of
   either kind.
-- An ALARM or RUN line has the time when it happened, even if it's printed later.
-- A report that hasn't been answered when a signal comes may be left out of the last summary.
-- Output that's still unread 5 seconds after a signal is lost, so the monitor exits with 3.
+- A result is logged as the same line that's printed, without its time. A new bound is logged with the old
+  one, even if they're equal. An unknown probe or run isn't logged, and nor is a run that begins or is shown.
+- The log names the probe of a malformed line that the runs miss, if its first word is a valid name and it
+  isn't overlong.
+- Log lines that nobody reads may be dropped, even a result's.
+- If the output and the log share a pipe, a log line never lands inside a line of output. A RUN line
+  with long names can pass 512 bytes, so for those it takes a pipe that keeps 4 KiB whole, as Linux's do.
+  On a terminal that falls behind, one line can run on from another.

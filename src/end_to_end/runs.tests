@@ -3,6 +3,18 @@ import unix
 import server/scenarios { close }
 import ./harness { play, printed, send, steady_figures, stop, with_monitor }
 
+test "the example in README.md passes" with scenarios {
+  (answers, _) = play([
+    "begin osc-1",
+    "a 1 1 999:25 1000:50 1001:25",
+    "b 1 2 998:10 1000:80 1002:10",
+    "end osc-1",
+  ])
+  outcome = "RUN osc-1 pass reports=2 periods=200 mean=1000.250 rms=0.844 min_from=b:1 "
+    + "max_from=b:1 min=998 max=1003 span=5 bound=10"
+  expect answers == ["begun", "accepted", "accepted", outcome]
+}
+
 test "a run fails for a glitch that the alarm has forgotten" with scenarios {
   (answers, output) = play(
     [
